@@ -1,0 +1,31 @@
+// An even slope that falls toward the viewer by this many millimeters in each meter.
+pub fn ramp(grade: Int) -> Soil { Soil(cell => (grid.rows - 1 - cell / columns) * grade / 2) }
+
+const middle = 70 * columns + 100
+
+test "soil that's cut lands in the next cell down the slope" {
+  var soil = ramp(600)
+  expect soil.spill(middle, 7) == 7
+  expect soil.heights[middle] == 22_200 - 7
+  expect soil.heights[middle + columns] == 21_900 + 7
+}
+
+test "a cut stops once it's level with its spoil" {
+  var soil = ramp(600)
+  expect soil.spill(middle, 5000) == 150
+}
+
+test "nothing is cut from level ground, or pushed off the map" {
+  var level = ramp(0), sloping = ramp(600)
+  expect level.spill(middle, 7) == 0
+  expect sloping.spill(cell_count - 1, 7) == 0
+}
+
+test "heights are blended between cells" {
+  var soil = ramp(0)
+  soil.reshape(columns + 1, 1000)
+  expect soil.height_at(Place { x: 500, y: 500 }) == 1000
+  expect soil.height_at(Place { x: 100, y: 500 }) == 200
+  expect soil.height_at(Place { x: 750, y: 900 }) == 100
+  expect soil.supply == 1000
+}
