@@ -1,5 +1,4 @@
-// An even slope that falls toward the viewer by this many millimeters in each meter.
-pub fn ramp(grade: Int) -> Soil { Soil(cell => (grid.rows - 1 - cell / columns) * grade / 2) }
+import ./slopes { ramp }
 
 const middle = 70 * columns + 100
 
