@@ -1,0 +1,103 @@
+// A grown vicuña, and her calf if she has one. Only this module can move an animal, so its rules
+// hold whatever the rest of the world asks for.
+import ./energy { Step }
+import ./grid { Place, meter }
+import ./ground { Ground }
+import ./headings { Heading, ahead }
+
+// The most that an animal will rise or drop in a step, in millimeters.
+pub type Limit = Int where 0 <= it <= energy.steepest
+
+pub type Member = adult | calf
+
+// `spent` is all the energy that its steps have cost.
+pub type Walker {
+  pub readonly place: Place,
+  pub readonly heading: Heading = 0,
+  pub readonly limit: Limit,
+  pub readonly spent: Int = 0,
+}
+
+pub type Family { pub readonly adult: Walker, pub readonly calf: Walker? }
+  claim if @calf is some(calf) { calf.limit <= @adult.limit }
+
+pub fn Family.alone(place: Place, limit: Limit) -> Family {
+  Family { adult: Walker { place, limit }, calf: none }
+}
+
+// A calf is never bolder than its mother.
+pub fn Family.with_calf(place: Place, limit: Limit, calf_limit: Limit) -> Family {
+  Family { adult: Walker { place, limit }, calf: Walker { place, limit: min(calf_limit, limit) } }
+}
+
+// The limit that the whole family keeps to.
+pub fn Family.limit(self) -> Limit { @calf?.limit else @adult.limit }
+
+// Whether a move's rise over its run, in millimeters a meter, is within a limit.
+spec fn is_within(limit: Int, ground: Ground, from: Place, to: Place) -> Bool {
+  rise = ground.soil.height_at(to) - ground.soil.height_at(from)
+  run_squared = (to.x - from.x) * (to.x - from.x) + (to.y - from.y) * (to.y - from.y)
+  from == to or (rise.abs() <= limit and run_squared >= meter * meter)
+}
+
+// The step that lies this way, unless it's too steep or leaves the map.
+pub fn feel(ground: Ground, from: Place, heading: Heading, limit: Limit) -> Step? {
+  to = try ahead(from, heading)
+  rise = ground.rise(from, to)
+  if rise.abs() > limit { return none }
+  footing = (ground.footing(from.halfway_to(to), heading) + ground.footing(to, heading)) / 2
+  Step { rise, footing }
+}
+
+// Has one of the family take a step, or refuse it.
+pub fn Family.step(edit self, member: Member, heading: Heading, edit ground: Ground) -> Step? {
+  // No animal takes a step that's steeper than its own limit, or than its calf's.
+  claim is_within(old @adult.limit, old ground, old @adult.place, @adult.place)
+  claim if old @calf is some(before) {
+    @calf is some(calf)
+      and calf.limit == before.limit
+      and is_within(calf.limit, old ground, before.place, calf.place)
+      and is_within(calf.limit, old ground, old @adult.place, @adult.place)
+  }
+
+  claim @adult.limit == old @adult.limit
+
+  // Walking never makes or loses soil.
+  claim ground.soil.heights.sum() == old ground.soil.heights.sum()
+  claim if result is none { identical(self, old self) and identical(ground, old ground) }
+
+  // Any other step is taken, and paid for.
+  claim if (old self).walker(member) is some(before) {
+    ahead(before.place, heading) is not some(to)
+      or (old ground).rise(before.place, to).abs() > (old self).limit()
+      or (result is some(step)
+        and step.rise == (old ground).rise(before.place, to)
+        and @walker(member) is some(after)
+        and after.place == to
+        and after.spent == before.spent + step.cost())
+  }
+
+  (limit, is_nursery) = (@limit(), @calf is not none)
+  if member == :adult { return @adult.step(heading, limit, is_nursery, edit ground) }
+  if edit @calf is some(calf) { calf.step(heading, limit, is_nursery, edit ground) } else { none }
+}
+
+pub fn Family.walker(self, member: Member) -> Walker? {
+  if member == :adult { @adult } else { @calf }
+}
+
+fn Walker.step(
+  edit self,
+  heading: Heading,
+  limit: Limit,
+  is_nursery: Bool,
+  edit ground: Ground,
+) -> Step? {
+  to = try ahead(@place, heading)
+  step = try feel(ground, @place, heading, limit)
+  ground.tread(@place.halfway_to(to).cell(), heading, is_nursery)
+  ground.tread(to.cell(), heading, is_nursery)
+  (@place, @heading) = (to, heading)
+  @spent += step.cost()
+  step
+}
