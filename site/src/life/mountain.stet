@@ -11,7 +11,7 @@ pub fn raise(seed: u16) -> Soil {
 fn height(at: Vec2, shift: F32) -> F32 {
   spurs = noise(vec2(at.x / 21 + shift, at.y / 70)) * 11 + noise(at / vec2(9, 24) + shift) * 2.6
   up_the_face = saturate((66 - at.y + spurs - 6.8) / 52)
-  face = mix(up_the_face, smoothstep(0, 1, up_the_face), 0.6) * 21
+  face = mix(up_the_face, smoothstep(0, 1, up_the_face), 0.45) * 23
   hummocks = noise(at / 6 - shift) * 0.35
   2 + (72 - at.y) * 0.06 + face + hummocks + crags(at, shift)
 }

@@ -4,7 +4,7 @@ import ./ledge { Width, full_width }
 pub const steepest = 1000
 pub const level_cost = 800
 const loose_ground_cost = 500
-const climb_cost = 4
+pub const climb_cost = 4
 const most_given_back = 400
 
 // The millimeters that a step gains, or loses if it's negative.

@@ -1,0 +1,53 @@
+// One animal's progress along a trip.
+import ../rules/family { Family, Member, Walker, Limit }
+import ../rules/ground { Ground }
+import ../rules/headings { notches_between }
+import ./looking { Stance, is_sharp, look_around }
+import ./trip { Trip }
+
+// After this many steps that bring it no nearer, an animal starts to doubt where it is.
+const patience = 5
+const hairpin_notches = 10
+
+// `height_changed` adds up the millimeters of both climbs and drops.
+pub data Tally { meters: Int = 0, height_changed: Int = 0, hairpins: Int = 0 }
+
+pub fn Tally.percent_grade(self) -> Int { (@height_changed / max(@meters, 1) + 5) / 10 }
+
+pub type Wayfinder {
+  pub readonly tally: Tally = Tally {},
+  run: Int = looking.settling_steps,
+  least_left: F64 = 1e9,
+  fruitless_steps: Int = 0,
+}
+
+pub fn Wayfinder.new() -> Wayfinder { Wayfinder {} }
+
+pub fn Wayfinder.stance(self, walker: Walker, limit: Limit) -> Stance {
+  Stance { place: walker.place, heading: walker.heading, limit, run: @run }
+}
+
+// Has the animal take the step that looks best, if there's any that it can take.
+pub fn Wayfinder.lead(
+  edit self,
+  edit family: Family,
+  member: Member,
+  edit ground: Ground,
+  edit trip: Trip,
+) {
+  walker = family.walker(member) else return
+  glances = look_around(ground, @stance(walker, family.limit()), trip)
+  best = glances.min_by(glance => glance.cost) else return
+  step = family.step(member, best.heading, edit ground) else panic("it felt this step first")
+
+  is_hairpin = notches_between(walker.heading, best.heading) >= hairpin_notches
+  if is_hairpin and min(@run, @tally.meters) >= 3 { @tally.hairpins += 1 }
+  @run = if is_sharp(walker.heading, best.heading) and @tally.meters > 0 { 0 } else { @run + 1 }
+  @tally.meters += 1
+  @tally.height_changed += step.rise.abs()
+
+  left = trip.meters_left(ground, best.places[0], family.limit())
+  @fruitless_steps = if left < @least_left { 0 } else { @fruitless_steps + 1 }
+  @least_left = min(@least_left, left)
+  if @fruitless_steps > patience { trip.doubt(walker.place) }
+}
