@@ -7,6 +7,10 @@ import ./soil { Height, Soil, is_spilled }
 // A hoof cuts one unit of soil for each this much that it widens a ledge.
 const width_per_unit = 6
 
+// A cell can stand this many millimeters above those around it without crumbling.
+const lasting_jut = 10
+const most_crumbled = 6
+
 // `soil_cut` counts all the units that hooves have moved.
 pub type Ground {
   pub readonly soil: Soil,
@@ -42,10 +46,16 @@ pub fn Ground.tread(edit self, cell: Cell, heading: Heading, is_nursery: Bool) {
   @ledges[cell] = trodden
 }
 
+// Wind and frost narrow a cell's ledge, and crumble the cell if it juts out. Without that, an old
+// trail would grow too rough to walk on.
 pub fn Ground.weather(edit self, cell: Cell) {
   claim @soil.supply == old @soil.supply
 
   if @ledges[cell].width > 0 { @ledges[cell] = @ledges[cell].weathered() }
+  jut = @soil.heights[cell] - grid.neighbors(cell).sum(other => @soil.heights[other]) / 4
+  if jut > lasting_jut {
+    _ = @soil.spill(cell, min((jut - lasting_jut) / 2, most_crumbled))
+  }
 }
 
 // Moving the ground buries a millimeter of ledge for each four that it rises or falls.

@@ -30,3 +30,13 @@ test "a ledge is lost to the weather, or under a new ridge" {
   buried.reshape(place.cell(), 23_000)
   expect weathered.footing(place, 3) == 0 and buried.footing(place, 3) == 0
 }
+
+test "the weather crumbles a bump onto the ground below, and leaves an even slope alone" {
+  var ground = Ground(ramp(600))
+  ground.weather(place.cell())
+  expect ground.soil == ramp(600)
+  ground.reshape(place.cell(), 22_300)
+  ground.weather(place.cell())
+  expect ground.soil.height_at(place) == 22_300 - 6
+  expect ground.soil.height_at(Place { ..place, y: 35_500 }) == 21_900 + 6
+}
