@@ -1,9 +1,10 @@
 // One animal's progress along a trip.
-import ../rules/family { Family, Member, Walker, Limit }
+import ../rules/family { Family, Limit, Member, Walker, feel }
 import ../rules/ground { Ground }
-import ../rules/headings { notches_between }
+import ../rules/headings { Heading, notches_between }
 import ./looking { Stance, is_sharp, look_around }
 import ./trip { Trip }
+import ../rules/grid
 
 // After this many steps that bring it no nearer, an animal starts to doubt where it is.
 const patience = 5
@@ -50,4 +51,24 @@ pub fn Wayfinder.lead(
   @fruitless_steps = if left < @least_left { 0 } else { @fruitless_steps + 1 }
   @least_left = min(@least_left, left)
   if @fruitless_steps > patience { trip.doubt(walker.place) }
+}
+
+// For a place that's close by, the animal just takes whichever step ends nearest to it. This
+// returns false if none would bring it any nearer.
+pub fn edge_toward(
+  goal: grid.Place,
+  edit family: Family,
+  member: Member,
+  edit ground: Ground,
+) -> Bool {
+  from = family.walker(member)?.place else return false
+  var best: Heading? = none, nearest = from.meters_to(goal) - 0.1
+  for heading in 0..headings.heading_count {
+    to = headings.ahead(from, heading) else continue
+    if to.meters_to(goal) < nearest and feel(ground, from, heading, family.limit()) is not none {
+      (best, nearest) = (heading, to.meters_to(goal))
+    }
+  }
+
+  best is some(heading) and family.step(member, heading, edit ground) is not none
 }

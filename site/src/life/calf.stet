@@ -1,0 +1,54 @@
+// A calf walks in its mother's footprints, and finds its own way to her if it loses them.
+import ../rules/family { Family }
+import ../rules/grid { Place }
+import ../rules/ground { Ground }
+import ./gait { Gait, Posture }
+import ./trip { Trip }
+import ./wayfinder { Wayfinder, edge_toward }
+
+const steps_behind = 3
+const lost_meters = 5.5
+
+pub type Calf { pub readonly gait: Gait, footprints: List<Place> = [], search: Search? = none }
+
+type Search { trip: Trip, wayfinder: Wayfinder }
+
+pub fn Calf.new(place: Place) -> Calf { Calf { gait: Gait(place) } }
+
+// A mother goes no farther while this is true.
+pub fn is_lagging(family: Family) -> Bool {
+  family.calf is some(calf) and calf.place.meters_to(family.adult.place) > lost_meters
+}
+
+pub fn Calf.follow(
+  edit self,
+  edit family: Family,
+  edit ground: Ground,
+  posture: Posture,
+  speed: F32,
+  seconds: F32,
+) {
+  place = family.calf?.place else return
+  if @footprints.last() != family.adult.place { @footprints.push(family.adult.place) }
+  @gait.follow(place, posture, speed * 1.1, seconds)
+  if not @gait.has_reached(place) { return }
+
+  if is_lagging(family) {
+    @seek_mother(place, edit family, edit ground)
+  } else {
+    @search = none
+    if @footprints.size > steps_behind {
+      _ = edge_toward(@footprints.remove(0), edit family, :calf, edit ground)
+    }
+  }
+}
+
+fn Calf.seek_mother(edit self, from: Place, edit family: Family, edit ground: Ground) {
+  if @search is none {
+    @search = Search { trip: Trip(from, family.adult.place, 8.0), wayfinder: Wayfinder() }
+  }
+
+  if edit @search is some(search) {
+    search.wayfinder.lead(edit family, :calf, edit ground, edit search.trip)
+  }
+}
