@@ -35,6 +35,10 @@ pub fn Gait.follow(edit self, place: Place, posture: Posture, speed: F32, second
   @lying = eased(@lying, posture == :lying and not is_moving, seconds * 4)
 }
 
+pub fn Gait.face(edit self, place: Place) {
+  @facing = if in_meters(place).x < @at.x { -1 } else { 1 }
+}
+
 fn eased(amount: F32, is_on: Bool, rate: F32) -> F32 {
   mix(amount, if is_on { 1 } else { 0 }, min(rate, 1))
 }

@@ -17,8 +17,8 @@ const dead_end_cost = 6000
 
 // Untrodden ground matters most when it's right underfoot. If it counted as much farther off, an
 // animal would see a trail run out at each hairpin, and cut the corner.
-const wariness_costs = [6000, 3500, 1500, 500, 0, 0]
-const trusted_width = 50
+const wariness_costs = [9000, 6000, 3000, 1000, 0, 0]
+const trusted_width = 90
 
 // `run` counts the steps since the animal last turned sharply.
 pub data Stance { place: Place, heading: Heading, limit: Limit, run: Int = settling_steps }

@@ -1,6 +1,7 @@
 // The shape of a new mountain: crags along the crest, a bench to sleep on, a steep face of spurs
 // and gullies, and the valley floor. Lengths here are in meters.
-import shading { Vec2, abs, mix, noise, saturate, smoothstep, vec2 }
+import math { pi }
+import shading { Vec2, mix, noise, saturate, sin, smoothstep, vec2 }
 import ../rules/grid { Cell, Place, cell_size, columns, meter }
 import ../rules/soil { Soil, max_height }
 
@@ -9,21 +10,25 @@ pub fn raise(seed: u16) -> Soil {
 }
 
 fn height(at: Vec2, shift: F32) -> F32 {
-  spurs = noise(vec2(at.x / 21 + shift, at.y / 70)) * 11 + noise(at / vec2(9, 24) + shift) * 2.6
-  up_the_face = saturate((66 - at.y + spurs - 6.8) / 52)
-  face = mix(up_the_face, smoothstep(0, 1, up_the_face), 0.45) * 23
+  across = at.x + (noise(at / vec2(30, 17) + shift) - 0.5) * 12
+  spurs = ribs(across / 39 + shift, 0.12) * 7 + ribs(across / 13.5 - shift, 0.25) * 1.3
+  up_the_face = saturate((60 - at.y + spurs) / 52)
+  face = mix(up_the_face, smoothstep(0, 1, up_the_face), 0.45) * 22.5
   hummocks = noise(at / 6 - shift) * 0.35
-  2 + (72 - at.y) * 0.06 + face + hummocks + crags(at, shift)
+  2 + (72 - at.y) * 0.06 + face + hummocks + crags(vec2(across, at.y), shift)
 }
 
+// Each spur leads up to a peak.
 fn crags(at: Vec2, shift: F32) -> F32 {
-  peaks =
-    crease(vec2(at.x / 24 - shift, 0.5)).powi(2) * 4.5 + crease(at / vec2(6, 14) + shift) * 1.5
-  peaks * smoothstep(11, -2, at.y)
+  across = at.x + (noise(at / vec2(7, 2.2) + shift) - 0.5) * 3.5
+  peaks = ribs(across / 39 + shift, 0) * (6 + noise(vec2(at.x / 30, shift)) * 8)
+  (peaks + ribs(across / 9.3 - shift, 0) * 2.2) * saturate(1 - at.y / 10).pow(1.5)
 }
 
-// Noise that's folded over, which gives it sharp tops.
-fn crease(at: Vec2) -> F32 { 1 - abs(noise(at) * 2 - 1) }
+// A wave from 0 to 1 and back in each unit, whose tops are sharp unless they're given a `rounding`.
+fn ribs(x: F32, rounding: F32) -> F32 {
+  1 - vec2(sin(x * pi), rounding).length() / vec2(1, rounding).length()
+}
 
 pub fn center_of(cell: Cell) -> Vec2 {
   vec2(F32(cell % columns), F32(cell / columns)) * cell_size / meter

@@ -4,7 +4,7 @@ import ../rules/ground { Ground }
 import ../rules/headings { Heading, notches_between }
 import ./looking { Stance, is_sharp, look_around }
 import ./trip { Trip }
-import ../rules/grid
+import ../rules/grid { Place }
 
 // After this many steps that bring it no nearer, an animal starts to doubt where it is.
 const patience = 5
@@ -55,12 +55,7 @@ pub fn Wayfinder.lead(
 
 // For a place that's close by, the animal just takes whichever step ends nearest to it. This
 // returns false if none would bring it any nearer.
-pub fn edge_toward(
-  goal: grid.Place,
-  edit family: Family,
-  member: Member,
-  edit ground: Ground,
-) -> Bool {
+pub fn edge_toward(goal: Place, edit family: Family, member: Member, edit ground: Ground) -> Bool {
   from = family.walker(member)?.place else return false
   var best: Heading? = none, nearest = from.meters_to(goal) - 0.1
   for heading in 0..headings.heading_count {

@@ -34,4 +34,4 @@ pub fn Ledge.trodden(self, slant: Slant, is_nursery: Bool) -> Ledge {
 }
 
 // The ledge after a while in the wind and frost, which take more from a wide one.
-pub fn Ledge.weathered(self) -> Ledge { Ledge { ..self, width: max(@width - 1 - @width / 32, 0) } }
+pub fn Ledge.weathered(self) -> Ledge { Ledge { ..self, width: max(@width - 2 - @width / 48, 0) } }

@@ -1,0 +1,54 @@
+// The whole living mountain: its ground, its springs and its herds, through the days.
+import random { Rng }
+import ../rules/grid { Cell, Place, cell_count, meter }
+import ../rules/ground { Ground }
+import ./day
+import ./herd { Herd, Kind }
+import ./mountain
+
+const longest_tick: F32 = 1.0 / 25
+const weatherings_a_day = 9
+
+const territories: List<(Kind, Int)> = [
+  (:nursery, 19), (:bachelors, 50), (:nursery, 81), (:bachelors, 111),
+]
+
+// `time` is in seconds since sunrise. The weather works its way through the cells in order, and
+// `weathered` is how many it has visited today.
+pub type Pasture {
+  pub readonly ground: Ground,
+  pub readonly springs: List<Place>,
+  pub readonly herds: List<Herd>,
+  pub readonly days: Int = 1,
+  pub readonly time: F32 = 0,
+  weathered: Int = 0,
+  rng: Rng,
+}
+
+pub fn Pasture.new(seed: u16) -> Pasture {
+  var rng = random.new(seed)
+  ground = Ground(mountain.raise(seed))
+  springs = territories.map(
+    ((_, x)) => Place.nearest((x + rng.between(-4, 4)) * meter, rng.between(61, 63) * meter)
+  )
+  herds = territories.map(((kind, x)) => Herd(kind, x * meter, ground, edit rng))
+  Pasture { ground, springs, herds, rng }
+}
+
+pub fn Pasture.advance(edit self, seconds: F32) {
+  ticks = (seconds / longest_tick).ceil().to_int_clamped()
+  for _ in 0..ticks { @tick(seconds / F32(ticks)) }
+}
+
+fn Pasture.tick(edit self, seconds: F32) {
+  @time += seconds
+  if @time >= day.length { (@days, @time, @weathered) = (@days + 1, 0, 0) }
+
+  due = (@time / day.length * weatherings_a_day * cell_count).to_int_clamped()
+  for visit in @weathered..due { @ground.weather(visit % cell_count) }
+  @weathered = due
+
+  for edit herd in @herds { herd.live(edit @ground, @springs, edit @rng, @time, seconds) }
+}
+
+pub fn Pasture.move_spring(edit self, index: Int, place: Place) { @springs[index] = place }

@@ -1,0 +1,62 @@
+import ./calf { is_lagging }
+import ./wayfinder { Tally }
+
+fn Pasture.advance_to(edit self, time: F32) {
+  @advance(if time > @time { time - @time } else { day.length - @time + time })
+}
+
+test "every animal drinks each day, and sleeps on high ground with its calf" {
+  set_time_limit(120s)
+  var pasture = Pasture(each(1, 2, 3, 4))
+  for _ in 0..2 {
+    pasture.advance_to(day.last_step - 1)
+    for herd in pasture.herds {
+      for member in herd.members {
+        expect member.has_drunk and member.activity == :sleeping
+        expect pasture.ground.soil.height_at(member.family.adult.place) > 25 * meter
+        expect not is_lagging(member.family)
+      }
+    }
+
+    pasture.advance(10)
+  }
+}
+
+fn mean_hairpins(tallies: [Tally]) -> F64 {
+  F64(tallies.sum(tally => tally.hairpins)) / F64(tallies.size)
+}
+
+test "mothers take longer and gentler routes than bachelors, with more hairpins" {
+  set_time_limit(120s)
+  var pasture = Pasture(each(1, 2, 3))
+  pasture.advance(day.length + day.last_drink)
+  routes = pasture.herds.map(herd => herd.members.filter_map(member => member.last_descent))
+  expect routes.map(tallies => tallies.size) == [4, 6, 4, 6]
+  for mother in routes[0] + routes[2] {
+    for bachelor in routes[1] + routes[3] {
+      expect mother.percent_grade() < bachelor.percent_grade()
+      expect mother.meters > bachelor.meters
+    }
+  }
+
+  expect mean_hairpins(routes[0] + routes[2]) > mean_hairpins(routes[1] + routes[3]) + 2.0
+}
+
+test "a day of hooves and weather moves soil, and loses none" {
+  var pasture = Pasture(1)
+  before = pasture.ground.soil.heights.sum()
+  pasture.advance(day.length)
+  expect pasture.ground.soil_cut > 10_000
+  expect pasture.ground.soil.heights.sum() == before
+}
+
+test "a herd goes after its spring when that's moved" {
+  var pasture = Pasture(1)
+  moved = Place { x: 120_000, y: 40_000 }
+  pasture.advance(20)
+  pasture.move_spring(3, moved)
+  pasture.advance_to(day.turning_home)
+  for member in pasture.herds[3].members {
+    expect member.has_drunk and member.family.adult.place.meters_to(moved) < 10.0
+  }
+}

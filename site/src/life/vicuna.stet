@@ -1,0 +1,135 @@
+// A grown vicuña's day: down to the water, back up to sleep, and grazing whenever it's hungry.
+import random { Rng }
+import shading { direction, vec2 }
+import ../rules/family { Family }
+import ../rules/grid { Place }
+import ../rules/ground { Ground }
+import ./calf { Calf, is_lagging }
+import ./day
+import ./gait { Gait, Posture }
+import ./mountain { in_meters, place_at }
+import ./trip { Trip }
+import ./wayfinder { Tally, Wayfinder, edge_toward }
+
+const meters_a_second: F32 = 4.4
+const seconds_apart: F32 = 1.7
+const arrival_meters = 3.5
+
+pub type Activity = sleeping | seeking_water | drinking | grazing | going_home
+
+// What a herd's members share. `time` is the time of day.
+pub data Outing { time: F32, to_water: Trip, to_bed: Trip }
+
+// `rank` is its turn to set out, and `spot` is where it wants to stand once a trip is over.
+// `eaten` is energy, and `pause` is how many more seconds it'll keep its head down.
+pub type Vicuna {
+  pub readonly family: Family,
+  pub readonly gait: Gait,
+  pub readonly calf: Calf?,
+  pub readonly activity: Activity = :sleeping,
+  pub readonly wayfinder: Wayfinder = Wayfinder(),
+  pub readonly last_descent: Tally? = none,
+  pub readonly has_drunk: Bool = false,
+  rank: F32,
+  spot: Place? = none,
+  eaten: Int = 0,
+  pause: F32 = 0,
+}
+
+pub fn Vicuna.new(family: Family, rank: Int) -> Vicuna {
+  calf = family.calf.map(young => Calf(young.place))
+  Vicuna { family, gait: Gait(family.adult.place), calf, rank: F32(rank) }
+}
+
+pub fn Vicuna.live(
+  edit self,
+  edit ground: Ground,
+  edit outing: Outing,
+  edit rng: Rng,
+  seconds: F32,
+) {
+  @pause = max(@pause - seconds, 0)
+  posture = @posture()
+  @gait.follow(@family.adult.place, posture, meters_a_second, seconds)
+  if edit @calf is some(calf) {
+    calf.follow(edit @family, edit ground, posture, meters_a_second, seconds)
+  }
+
+  if @pause > 0 or not @gait.has_reached(@family.adult.place) { return }
+  @decide(outing)
+  if not is_lagging(@family) { @act(edit ground, edit outing, edit rng) }
+}
+
+pub fn Vicuna.posture(self) -> Posture {
+  if @activity == :sleeping { :lying } else if @pause > 0 { :head_down } else { :upright }
+}
+
+// Its spring has moved. Unless it has turned for home, it goes after it.
+pub fn Vicuna.follow_spring(edit self) {
+  if @activity is :seeking_water | :drinking | :grazing { @set_out(:seeking_water) }
+}
+
+fn Vicuna.decide(edit self, outing: Outing) {
+  (place, own_time) = (@family.adult.place, outing.time - @rank * seconds_apart)
+  (spring, bed) = (outing.to_water.goal, outing.to_bed.goal)
+  match @activity {
+    :sleeping if day.setting_out < own_time < day.turning_home => {
+      @has_drunk = false
+      @set_out(:seeking_water)
+    }
+    :seeking_water if place.meters_to(spring) < arrival_meters => {
+      if not @has_drunk { @last_descent = @wayfinder.tally }
+      (@activity, @spot, @has_drunk) = (:drinking, @own_spot(spring, 4.2), true)
+    }
+    :seeking_water if outing.time > day.last_drink => @set_out(:going_home)
+    :grazing if own_time > day.turning_home => @set_out(:going_home)
+    :going_home if place.meters_to(bed) < arrival_meters => {
+      (@activity, @spot) = (:sleeping, @own_spot(bed, 5.5))
+    }
+    :going_home if not (day.turning_home < outing.time < day.last_step) => @activity = :sleeping
+    else => {}
+  }
+}
+
+fn Vicuna.set_out(edit self, activity: Activity) {
+  (@activity, @wayfinder, @spot) = (activity, Wayfinder(), none)
+}
+
+// Turning by the golden angle spreads any number of animals around a circle.
+fn Vicuna.own_spot(self, center: Place, radius: F32) -> Place {
+  place_at(in_meters(center) + direction(@rank * 2.4) * vec2(radius, radius * 0.6))
+}
+
+fn Vicuna.act(edit self, edit ground: Ground, edit outing: Outing, edit rng: Rng) {
+  if @spot is some(spot) {
+    if not edge_toward(spot, edit @family, :adult, edit ground) { @spot = none }
+    return
+  }
+
+  match @activity {
+    :seeking_water => @travel(edit ground, edit outing.to_water, edit rng)
+    :going_home => @travel(edit ground, edit outing.to_bed, edit rng)
+    :drinking => {
+      @gait.face(outing.to_water.goal)
+      (@activity, @pause) = (:grazing, 4)
+    }
+    :grazing => {
+      around = direction(F32(rng.float()) * 6.3) * vec2(8, 4.5)
+      (@spot, @pause) =
+        (place_at(in_meters(outing.to_water.goal) + around), F32(rng.float()) * 3 + 2)
+    }
+    :sleeping => {}
+  }
+}
+
+// It stops now and then to eat back all that it has spent, so a dear route is also a slow one. A
+// mother has farther to go, and eats faster.
+fn Vicuna.travel(edit self, edit ground: Ground, edit trip: Trip, edit rng: Rng) {
+  hunger = @family.adult.spent - @eaten
+  if hunger > 35_000 and rng.chance(0.15) {
+    @eaten += hunger
+    @pause = F32(hunger) / (if @calf is none { 14_000 } else { 34_000 })
+  } else {
+    @wayfinder.lead(edit @family, :adult, edit ground, edit trip)
+  }
+}

@@ -1,0 +1,18 @@
+// Draws a frame, from far to near.
+import browser
+import graphics { Frame }
+import ../life/pasture { Pasture }
+import ./daylight { Daylight }
+import ./hillside
+import ./land { Land }
+import ./lens { Lens }
+
+pub fn draw(canvas: HTMLCanvasElement, pasture: Pasture, lens: Lens, clock: F32) {
+  var frame = Frame(canvas)
+  light = Daylight(pasture.time, clock)
+  land = Land(edit frame, pasture.ground, light)
+  frame.render_to_screen(light.horizon, (edit pass) => {
+    pass.camera = lens.camera
+    hillside.draw(edit pass, land, lens, light)
+  })
+}
