@@ -1,5 +1,6 @@
 import shading { Vec2, vec2 }
 import test_tabs { BrowserTab, css, open_blank_tab, open_tab, wait }
+import ./life/mountain { center_of }
 
 with test_tabs
 
@@ -15,10 +16,19 @@ fn open_page() -> BrowserTab {
   tab
 }
 
-// A world like the page's, to say where things ought to be.
-fn twin() -> World {
+// Lets time pass without drawing it, which is slow.
+fn skip(tab: BrowserTab, time: Duration) {
+  tab.set_gpu_drawing(false)
+  wait(time - 200ms)
+  tab.set_gpu_drawing(true)
+  wait(200ms)
+}
+
+// A world like the page's, to say where things ought to be this long after it has opened.
+fn twin(after: Duration = 0s) -> World {
   var world = World(first_seed)
   world.resize(window.x / window.y)
+  for _ in 0..after.ms() / 100 + 2 { world.step(0.1) }
   world
 }
 
@@ -46,4 +56,23 @@ test "a grassy mountain stands under a blue sky" {
 test "a browser with no GPU is told so" {
   tab = open_tab("/")
   expect tab.is_visible("This page needs WebGPU.")
+}
+
+// The middle of the most worn ledge on the open face that one kind of herd has made.
+fn best_ledge(world: World, nursery: Int) -> Vec2 {
+  ledges = world.pasture.ground.ledges
+  cells = List
+    .filled_by(ledges.size, cell => cell)
+    .filter(cell => ledges[cell].nursery == nursery and 20 < center_of(cell).y < 45)
+  center_of(cells.max_by(cell => ledges[cell].width) else panic("there are no ledges"))
+}
+
+test "mothers wear a cream trail into the grass, and bachelors a red one" {
+  set_time_limit(120s)
+  (tab, world) = (open_page(), twin(after: 35s))
+  skip(tab, 35s)
+  cream = color_at(tab, pixel_of(world, best_ledge(world, 100)))
+  red = color_at(tab, pixel_of(world, best_ledge(world, 0)))
+  expect cream.b > 130 and cream.r - cream.g < 30
+  expect red.r - red.g > 35
 }

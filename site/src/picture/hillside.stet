@@ -6,6 +6,7 @@ import ./daylight { Daylight }
 import ./land { Land, height_at }
 import ./lens { Lens, map_size }
 import ./shapes { mottle }
+import ./trails
 
 const straw = srgb(0xa48f52)
 const olive = srgb(0x787a44)
@@ -62,7 +63,14 @@ fn color_at(point: Vec3, contour: F32, land: Land, light: Daylight) -> Rgb {
   rough =
     (grain - mottle(on_surface * 0.9 + vec2(0.25, 0))) * (0.3 + max(stony, cliff) * (1.3 - snowy))
   normal = vec3(-slope.x * 2.2 + rough, -slope.y, 1).normalize_or_zero()
-  light.shade(color.mix(snow, snowy), saturate(normal.dot(light.toward_sun) + 0.12) * relief.b)
+  worn = trails.paint(
+    color.mix(snow, snowy),
+    land.trails,
+    point.xy(),
+    slope / (slope.length() + 0.1),
+    grain,
+  )
+  light.shade(worn, saturate(normal.dot(light.toward_sun) + 0.12) * relief.b)
 }
 
 // The grass grows drier with height, in bands with ragged edges.

@@ -6,10 +6,11 @@ import ../rules/grid { cell_size, columns, meter, rows }
 import ../rules/ground { Ground }
 import ./daylight { Daylight }
 import ./lens { map_size }
+import ./trails
 
 // `heights` has each cell's, in meters. The channels of `relief` are how the ground rises to the
 // right and toward the viewer, how much direct light reaches it, and how far it bulges.
-pub data Land { heights: gpu.Buffer<F32>, relief: Texture }
+pub data Land { heights: gpu.Buffer<F32>, relief: Texture, trails: Texture }
 
 pub fn Land.new(edit frame: Frame, ground: Ground, light: Daylight) -> Land {
   heights = gpu.Buffer.of(ground.soil.heights.map(height => F32(height) / meter))
@@ -26,7 +27,7 @@ pub fn Land.new(edit frame: Frame, ground: Ground, light: Daylight) -> Land {
     })
   })
 
-  Land { heights, relief }
+  Land { heights, relief, trails: trails.map(edit frame, ground) }
 }
 
 pub fn height_at(heights: gpu.Buffer<F32>, at: Vec2) -> F32 {
