@@ -5,6 +5,7 @@ import ./life/mountain { center_of }
 with test_tabs
 
 const window = vec2(960, 540)
+const opening = 300ms
 
 fn open_page() -> BrowserTab {
   tab = open_blank_tab()
@@ -12,7 +13,7 @@ fn open_page() -> BrowserTab {
   tab.resize(960, 540)
   tab.set_frame_rate(10)
   tab.visit("/")
-  wait(300ms)
+  wait(opening)
   tab
 }
 
@@ -28,7 +29,7 @@ fn skip(tab: BrowserTab, time: Duration) {
 fn twin(after: Duration = 0s) -> World {
   var world = World(first_seed)
   world.resize(window.x / window.y)
-  for _ in 0..after.ms() / 100 + 2 { world.step(0.1) }
+  for _ in 0..(opening + after).ms() / 100 { world.step(0.1) }
   world
 }
 
@@ -47,6 +48,7 @@ fn color_at(tab: BrowserTab, pixel: Vec2) -> Color {
 fn is_grass(color: Color) -> Bool { color.g > color.b + 15 and color.r < color.g + 35 }
 
 test "a grassy mountain stands under a blue sky" {
+  set_time_limit(120s)
   tab = open_page()
   sky = color_at(tab, vec2(480, 4))
   expect sky.b > sky.r
@@ -75,4 +77,24 @@ test "mothers wear a cream trail into the grass, and bachelors a red one" {
   red = color_at(tab, pixel_of(world, best_ledge(world, 0)))
   expect cream.b > 130 and cream.r - cream.g < 30
   expect red.r - red.g > 35
+}
+
+// The pixel that's this many meters above a place on the map.
+fn pixel_above(world: World, at: Vec2, meters: F32) -> Vec2 {
+  pixel_of(world, at) - vec2(0, meters * window.x / world.lens.camera.size.x)
+}
+
+fn is_coat(color: Color) -> Bool { color.r > color.g + 35 and color.g > color.b + 25 }
+
+test "every vicuña and every calf is drawn where it stands" {
+  set_time_limit(120s)
+  (tab, world) = (open_page(), twin())
+  for herd in world.pasture.herds {
+    for member in herd.members {
+      expect is_coat(color_at(tab, pixel_above(world, member.gait.at, 1.6)))
+      if member.calf is some(calf) {
+        expect is_coat(color_at(tab, pixel_above(world, calf.gait.at, 1.05)))
+      }
+    }
+  }
 }

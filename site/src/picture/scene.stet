@@ -2,6 +2,7 @@
 import browser
 import graphics { Frame }
 import ../life/pasture { Pasture }
+import ./animals
 import ./daylight { Daylight }
 import ./hillside
 import ./land { Land }
@@ -14,5 +15,6 @@ pub fn draw(canvas: HTMLCanvasElement, pasture: Pasture, lens: Lens, clock: F32)
   frame.render_to_screen(light.horizon, (edit pass) => {
     pass.camera = lens.camera
     hillside.draw(edit pass, land, lens, light)
+    animals.draw(edit pass, pasture, land, lens, light)
   })
 }
