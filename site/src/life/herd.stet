@@ -8,8 +8,8 @@ import ./trip { Trip }
 import ./vicuna { Outing, Vicuna }
 
 pub table Kind | adults: Int | leeway: F64 {
-  nursery      | 4           | 12.0
-  bachelors    | 6           | 7.0
+  nursery      | 4           | 12.5
+  bachelors    | 6           | 5.0
 }
 
 // `territory` is the x of the middle of its strip.
@@ -29,9 +29,9 @@ pub fn Herd.new(kind: Kind, territory: Int, ground: Ground, edit rng: Rng) -> He
 
 fn new_family(kind: Kind, bed: Place, edit rng: Rng) -> Family {
   place = Place.nearest(bed.x + rng.between(-5000, 5000), bed.y + rng.between(-3000, 2000))
-  limit = rng.between(335, 360)
+  limit = rng.between(360, 380)
   match kind {
-    :nursery => Family.with_calf(place, limit, rng.between(225, 240))
+    :nursery => Family.with_calf(place, limit, rng.between(245, 255))
     :bachelors => Family.alone(place, limit)
   }
 }

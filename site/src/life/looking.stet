@@ -4,24 +4,33 @@ import ../rules/family { Limit, feel }
 import ../rules/grid { Place }
 import ../rules/ground { Ground }
 import ../rules/headings { Heading, ahead, heading_count, notches_between, turned }
+import ../rules/ledge { Percent }
 import ./trip { Trip }
 
 // How many steps ahead an animal looks.
 pub const sight = 6
 const veering_cost = 60
 const sharp_notches = 4
-const sharp_turn_cost = 3000
+const sharp_turn_cost = 5500
 pub const settling_steps = 17
 const dithering_cost = 600
 const dead_end_cost = 6000
 
 // Untrodden ground matters most when it's right underfoot. If it counted as much farther off, an
 // animal would see a trail run out at each hairpin, and cut the corner.
-const wariness_costs = [9000, 6000, 3000, 1000, 0, 0]
-const trusted_width = 90
+const wariness_costs = [15_000, 7000, 2500, 500, 0, 0]
+const trusted_width = 60
 
-// `run` counts the steps since the animal last turned sharply.
-pub data Stance { place: Place, heading: Heading, limit: Limit, run: Int = settling_steps }
+// `run` counts the steps since the animal last turned sharply. `momentum` is how set it is on its
+// heading, and `trust` is how much it cares for trails.
+pub data Stance {
+  place: Place,
+  heading: Heading,
+  limit: Limit,
+  run: Int,
+  momentum: Percent,
+  trust: Percent,
+}
 
 pub fn is_sharp(from: Heading, to: Heading) -> Bool { notches_between(from, to) >= sharp_notches }
 
@@ -74,9 +83,10 @@ fn imagine_step(ground: Ground, stance: Stance, heading: Heading, steps_off: Int
   step = try feel(ground, stance.place, heading, stance.limit)
   strain = max(step.rise.abs() * 100 / max(stance.limit, 1) - 75, 0)
   wariness = wariness_costs[steps_off] * trusted_width / (trusted_width + step.footing)
+  habit = (wariness * stance.trust + turning_cost(stance, heading) * stance.momentum) / 100
   Imagined {
     stance: Stance { ..stance, place: try ahead(stance.place, heading), heading },
-    effort: F64(step.cost() + wariness + turning_cost(stance, heading) + strain * strain),
+    effort: F64(step.cost() + habit + strain * strain),
   }
 }
 

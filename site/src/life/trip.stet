@@ -6,7 +6,7 @@ import ../rules/family { Limit }
 import ../rules/ground { Ground }
 
 // What a meter of ground that it hasn't seen is expected to cost.
-const unseen_cost = 2100.0
+const unseen_cost = 1400.0
 const straying_cost = 55.0
 const memory_columns = grid.width / meter
 const memory_rows = grid.depth / meter

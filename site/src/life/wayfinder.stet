@@ -2,7 +2,7 @@
 import ../rules/family { Family, Limit, Member, Walker, feel }
 import ../rules/ground { Ground }
 import ../rules/headings { Heading, notches_between }
-import ./looking { Stance, is_sharp, look_around }
+import ./looking { Glance, Stance, is_sharp, look_around }
 import ./trip { Trip }
 import ../rules/grid { Place }
 
@@ -24,8 +24,26 @@ pub type Wayfinder {
 
 pub fn Wayfinder.new() -> Wayfinder { Wayfinder {} }
 
-pub fn Wayfinder.stance(self, walker: Walker, limit: Limit) -> Stance {
-  Stance { place: walker.place, heading: walker.heading, limit, run: @run }
+// What the animal sees from where it stands. It turns freely as it sets off and as it arrives. It
+// loses faith in a trail that's leading nowhere, or a herd could wear a loop and never leave it.
+pub fn Wayfinder.look(
+  self,
+  walker: Walker,
+  limit: Limit,
+  ground: Ground,
+  trip: Trip,
+) -> List<Glance> {
+  under_way = (walker.place.meters_to(trip.goal) * 15.0 - 60.0).to_int_clamped(10, 100)
+  stance = Stance {
+    place: walker.place,
+    heading: walker.heading,
+    limit,
+    run: @run,
+    momentum: if @tally.meters == 0 { 0 } else { under_way },
+    trust: (120 - @fruitless_steps * 20).clamp(0, under_way),
+  }
+
+  look_around(ground, stance, trip)
 }
 
 // Has the animal take the step that looks best, if there's any that it can take.
@@ -37,7 +55,7 @@ pub fn Wayfinder.lead(
   edit trip: Trip,
 ) {
   walker = family.walker(member) else return
-  glances = look_around(ground, @stance(walker, family.limit()), trip)
+  glances = @look(walker, family.limit(), ground, trip)
   best = glances.min_by(glance => glance.cost) else return
   step = family.step(member, best.heading, edit ground) else panic("it felt this step first")
 

@@ -9,8 +9,8 @@ import ../rules/headings { slant_count }
 import ../rules/ledge { full_width }
 import ./lens { map_size }
 
-const nursery_dust = srgb(0xf3e3bd)
-const bachelor_dust = srgb(0xdb9470)
+const nursery_dust = srgb(0xe2cda2)
+const bachelor_dust = srgb(0xc98a68)
 const spoil = srgb(0x6e4c34)
 
 data Dash { at: Vec2, angle: F32, wear: F32, nursery: F32 }
@@ -24,14 +24,14 @@ pub fn map(edit frame: Frame, ground: Ground) -> Texture {
       :sum,
       dash => Quad.rectangle(dash.at, vec2(2.4, 1.3), dash.angle),
       (pixel, dash) => {
-        wear = smoothstep(0.5, 0, (pixel.uv - 0.5).length()) * dash.wear * 0.45
+        wear = smoothstep(0.5, 0, (pixel.uv - 0.5).length()) * dash.wear * 0.5
         rgba(wear, wear * dash.nursery, 0, 0)
       },
     )
   })
 }
 
-// The square root lets the very first hoofprints show.
+// The power lets the very first hoofprints show.
 fn dashes(ground: Ground) -> List<Dash> {
   var found = List<Dash>()
   for cell, ledge in ground.ledges {
@@ -39,7 +39,7 @@ fn dashes(ground: Ground) -> List<Dash> {
     found.push(Dash {
       at: center_of(cell),
       angle: F32(ledge.slant) / slant_count * pi,
-      wear: (F32(ledge.width) / full_width).sqrt(),
+      wear: (F32(ledge.width) / full_width).pow(0.7),
       nursery: F32(ledge.nursery) / 100,
     })
   }
@@ -50,7 +50,7 @@ fn dashes(ground: Ground) -> List<Dash> {
 // Paints a trail over the ground's color, with a bank above it and its spoil below.
 pub fn paint(ground: Rgb, trails: Texture, at: Vec2, uphill: Vec2, grain: F32) -> Rgb {
   here = trails.sample(at / map_size)
-  bank = smoothstep(0.15, 0.8, trails.sample((at - uphill * 0.25) / map_size).r)
+  bank = smoothstep(0.15, 0.8, trails.sample((at - uphill * 0.3) / map_size).r)
   spilled =
     smoothstep(0.15, 1, trails.sample((at + uphill * 0.45) / map_size).r * (0.4 + grain * 1.2))
   dust = bachelor_dust.mix(nursery_dust, smoothstep(0.25, 0.75, here.g / max(here.r, 0.001)))
@@ -58,6 +58,6 @@ pub fn paint(ground: Rgb, trails: Texture, at: Vec2, uphill: Vec2, grain: F32) -
     mix(smoothstep(0.03, 0.3, here.r), smoothstep(0.25, 0.6, here.r * (0.75 + grain * 0.5)), 0.75)
   ground
     .mix(spoil, spilled * 0.8)
-    .mix(ground * 0.35, bank * 0.7)
+    .mix(ground * 0.25, bank * 0.85)
     .mix(dust * (0.8 + grain * 0.3), bare)
 }
