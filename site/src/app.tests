@@ -50,8 +50,8 @@ fn is_grass(color: Color) -> Bool { color.g > color.b + 15 and color.r < color.g
 test "a grassy mountain stands under a blue sky" {
   set_time_limit(120s)
   tab = open_page()
-  sky = color_at(tab, vec2(480, 4))
-  expect sky.b > sky.r
+  sky = List.filled_by(5, k => color_at(tab, vec2(80 + F32(k) * 200, 4)))
+  expect sky.count(color => color.b > color.r + 80) >= 3
   expect is_grass(color_at(tab, pixel_of(twin(), vec2(64, 45))))
 }
 

@@ -1,6 +1,6 @@
 // The light at one time of day. Everything is lit by it, so that it all looks like one place.
 import math { pi }
-import shading { Rgb, Vec2, Vec3, cos, mix, noise, rgb, sin, smoothstep, vec2, vec3 }
+import shading { Rgb, Vec2, Vec3, cos, mix, noise, rgb, sin, smoothstep, tanh, vec2, vec3 }
 import ../life/day
 
 // `toward_sun` has x to the right, y toward the viewer and z up. At night it and `direct` are the
@@ -31,8 +31,10 @@ pub fn Daylight.new(time: F32, clock: F32) -> Daylight {
 
   sunlight = rgb(1.3, 1.17, 0.95).mix(rgb(1.9, 0.85, 0.36), twilight) * smoothstep(0, 0.14, height)
   moonlight = rgb(0.13, 0.21, 0.42) * smoothstep(0.75, 1, night)
+
+  // The sun hurries past noon, since light from the side shows the ground's shape best.
   toward_sun = if is_day {
-    vec3(-cos(arc) - 0.2, 0.3 - height * 0.25, 0.14 + height * 0.6)
+    vec3(-tanh(cos(arc) * 4) * 0.85, 0.3 - height * 0.25, 0.14 + height * 0.6)
   } else {
     vec3(0.7, 0.1, 0.7)
   }

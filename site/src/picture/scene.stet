@@ -7,6 +7,7 @@ import ./daylight { Daylight }
 import ./hillside
 import ./land { Land }
 import ./lens { Lens }
+import ./sky
 
 pub fn draw(canvas: HTMLCanvasElement, pasture: Pasture, lens: Lens, clock: F32) {
   var frame = Frame(canvas)
@@ -14,6 +15,7 @@ pub fn draw(canvas: HTMLCanvasElement, pasture: Pasture, lens: Lens, clock: F32)
   land = Land(edit frame, pasture.ground, light)
   frame.render_to_screen(light.horizon, (edit pass) => {
     pass.camera = lens.camera
+    sky.draw(edit pass, lens, light)
     hillside.draw(edit pass, land, lens, light)
     animals.draw(edit pass, pasture, land, lens, light)
   })
