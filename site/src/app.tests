@@ -1,6 +1,6 @@
 import shading { Vec2, vec2 }
 import test_tabs { BrowserTab, css, open_blank_tab, open_tab, wait }
-import ./life/mountain { center_of }
+import ./life/mountain { center_of, in_meters }
 
 with test_tabs
 
@@ -96,5 +96,17 @@ test "every vicuña and every calf is drawn where it stands" {
         expect is_coat(color_at(tab, pixel_above(world, calf.gait.at, 1.05)))
       }
     }
+  }
+}
+
+fn is_water(color: Color) -> Bool { color.b > color.r + 40 and color.b > color.g }
+
+test "each spring is a blue pool in a green marsh" {
+  set_time_limit(120s)
+  (tab, world) = (open_page(), twin())
+  for spring in world.pasture.springs {
+    expect is_water(color_at(tab, pixel_of(world, in_meters(spring))))
+    marsh = color_at(tab, pixel_of(world, in_meters(spring) + vec2(5.5, 0)))
+    expect marsh.g > marsh.r + 20 and marsh.g > marsh.b + 20
   }
 }

@@ -7,6 +7,7 @@ import ./land { Land, height_at }
 import ./lens { Lens, map_size }
 import ./shapes { mottle }
 import ./trails
+import ./water
 
 const straw = srgb(0xa48f52)
 const olive = srgb(0x787a44)
@@ -70,7 +71,8 @@ fn color_at(point: Vec3, contour: F32, land: Land, light: Daylight) -> Rgb {
     slope / (slope.length() + 0.1),
     grain,
   )
-  light.shade(worn, saturate(normal.dot(light.toward_sun) + 0.12) * relief.b)
+  watered = water.paint(worn, land.wetness, point.xy(), grain, light.clock)
+  light.shade(watered, saturate(normal.dot(light.toward_sun) + 0.12) * relief.b)
 }
 
 // The grass grows drier with height, in bands with ragged edges.

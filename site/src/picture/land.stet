@@ -2,18 +2,19 @@
 import gpu
 import graphics { Frame, Texture }
 import shading { Vec2, mix, rgba, saturate, smoothstep, transparent, vec2, vec3 }
+import ../life/pasture { Pasture }
 import ../rules/grid { cell_size, columns, meter, rows }
-import ../rules/ground { Ground }
 import ./daylight { Daylight }
 import ./lens { map_size }
 import ./trails
+import ./water
 
 // `heights` has each cell's, in meters. The channels of `relief` are how the ground rises to the
 // right and toward the viewer, how much direct light reaches it, and how far it bulges.
-pub data Land { heights: gpu.Buffer<F32>, relief: Texture, trails: Texture }
+pub data Land { heights: gpu.Buffer<F32>, relief: Texture, trails: Texture, wetness: Texture }
 
-pub fn Land.new(edit frame: Frame, ground: Ground, light: Daylight) -> Land {
-  heights = gpu.Buffer.of(ground.soil.heights.map(height => F32(height) / meter))
+pub fn Land.new(edit frame: Frame, pasture: Pasture, light: Daylight) -> Land {
+  heights = gpu.Buffer.of(pasture.ground.soil.heights.map(height => F32(height) / meter))
   relief = frame.render_to_texture(columns * 2, rows * 2, transparent, (edit pass) => {
     pass.fill_with_alpha(:replace, pixel => {
       at = pixel.uv * map_size
@@ -27,7 +28,12 @@ pub fn Land.new(edit frame: Frame, ground: Ground, light: Daylight) -> Land {
     })
   })
 
-  Land { heights, relief, trails: trails.map(edit frame, ground) }
+  Land {
+    heights,
+    relief,
+    trails: trails.map(edit frame, pasture.ground),
+    wetness: water.map(edit frame, pasture),
+  }
 }
 
 pub fn height_at(heights: gpu.Buffer<F32>, at: Vec2) -> F32 {

@@ -8,15 +8,17 @@ import ./hillside
 import ./land { Land }
 import ./lens { Lens }
 import ./sky
+import ./water
 
 pub fn draw(canvas: HTMLCanvasElement, pasture: Pasture, lens: Lens, clock: F32) {
   var frame = Frame(canvas)
   light = Daylight(pasture.time, clock)
-  land = Land(edit frame, pasture.ground, light)
+  land = Land(edit frame, pasture, light)
   frame.render_to_screen(light.horizon, (edit pass) => {
     pass.camera = lens.camera
     sky.draw(edit pass, lens, light)
     hillside.draw(edit pass, land, lens, light)
+    water.draw_pools(edit pass, pasture, lens, light)
     animals.draw(edit pass, pasture, land, lens, light)
   })
 }
