@@ -8,6 +8,7 @@ import ./hillside
 import ./land { Land }
 import ./lens { Lens }
 import ./sky
+import ./tussocks
 import ./water
 
 pub fn draw(canvas: HTMLCanvasElement, pasture: Pasture, lens: Lens, clock: F32) {
@@ -18,6 +19,7 @@ pub fn draw(canvas: HTMLCanvasElement, pasture: Pasture, lens: Lens, clock: F32)
     pass.camera = lens.camera
     sky.draw(edit pass, lens, light)
     hillside.draw(edit pass, land, lens, light)
+    tussocks.draw(edit pass, land, lens, light)
     water.draw_pools(edit pass, pasture, lens, light)
     animals.draw(edit pass, pasture, land, lens, light)
   })
