@@ -29,7 +29,7 @@ pub fn Pasture.new(seed: u16) -> Pasture {
   var rng = random.new(seed)
   ground = Ground(mountain.raise(seed))
   springs = territories.map(
-    ((_, x)) => Place.nearest((x + rng.between(-4, 4)) * meter, rng.between(61, 63) * meter)
+    ((_, x)) => Place.nearest((x + rng.between(-4, 4)) * meter, rng.between(59, 61) * meter)
   )
   herds = territories.map(((kind, x)) => Herd(kind, x * meter, ground, edit rng))
   Pasture { ground, springs, herds, rng }

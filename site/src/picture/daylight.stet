@@ -29,12 +29,12 @@ pub fn Daylight.new(time: F32, clock: F32) -> Daylight {
   height = if is_day { sin(arc) } else { 0 }
   twilight = smoothstep(0.6, 0.08, height)
 
-  sunlight = rgb(1.3, 1.17, 0.95).mix(rgb(1.9, 0.85, 0.36), twilight) * smoothstep(0, 0.14, height)
+  sunlight = rgb(1.25, 1.08, 0.84).mix(rgb(1.9, 0.85, 0.36), twilight) * smoothstep(0, 0.14, height)
   moonlight = rgb(0.13, 0.21, 0.42) * smoothstep(0.75, 1, night)
 
   // The sun hurries past noon, since light from the side shows the ground's shape best.
   toward_sun = if is_day {
-    vec3(-tanh(cos(arc) * 4) * 0.85, 0.3 - height * 0.25, 0.14 + height * 0.6)
+    vec3(-tanh(cos(arc) * 7) * 0.85, 0.3 - height * 0.25, 0.14 + height * 0.42)
   } else {
     vec3(0.7, 0.1, 0.7)
   }

@@ -15,7 +15,7 @@ const meadow = srgb(0x546e48)
 const scree = srgb(0x7d6f6e)
 const red_rock = srgb(0x96573f)
 const pale_rock = srgb(0xb39a80)
-const snow = srgb(0xeef2fa)
+const snow = srgb(0xdde2ec)
 
 // The mesh has a corner at every other cell. Its rows are drawn from far to near.
 const mesh_columns = columns / 2
@@ -71,7 +71,7 @@ fn color_at(point: Vec3, contour: F32, land: Land, light: Daylight) -> Rgb {
     slope / (slope.length() + 0.1),
     grain,
   )
-  watered = water.paint(worn, land.wetness, point.xy(), grain, light.clock)
+  watered = water.paint(worn, land.wetness, point.xy(), patches, grain, light.clock)
   light.shade(watered, saturate(normal.dot(light.toward_sun) + 0.12) * relief.b)
 }
 

@@ -10,7 +10,7 @@ import ../rules/ledge { full_width }
 import ./lens { map_size }
 
 const nursery_dust = srgb(0xe2cda2)
-const bachelor_dust = srgb(0xc98a68)
+const bachelor_dust = srgb(0xd6906c)
 const spoil = srgb(0x6e4c34)
 
 data Dash { at: Vec2, angle: F32, wear: F32, nursery: F32 }
@@ -39,7 +39,7 @@ fn dashes(ground: Ground) -> List<Dash> {
     found.push(Dash {
       at: center_of(cell),
       angle: F32(ledge.slant) / slant_count * pi,
-      wear: (F32(ledge.width) / full_width).pow(0.7),
+      wear: (F32(ledge.width) / full_width).pow(0.6),
       nursery: F32(ledge.nursery) / 100,
     })
   }

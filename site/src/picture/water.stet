@@ -10,9 +10,9 @@ import ../rules/ground { Ground }
 import ./daylight { Daylight }
 import ./lens { Lens, map_size }
 
-const moss = srgb(0x2f6638)
-const fresh_grass = srgb(0x5c9440)
-const shallows = srgb(0x58b8b0)
+const moss = srgb(0x35603f)
+const fresh_grass = srgb(0x578244)
+const shallows = srgb(0x58a8a4)
 const deeps = srgb(0x0f5c9c)
 const pebbles = srgb(0x8c8878)
 const pool_radii = vec2(3.2, 1.5)
@@ -62,12 +62,12 @@ fn downhill(ground: Ground, at: Vec2) -> Vec2 {
 }
 
 // Paints the marsh and the trickle over the ground's color. The lush grass half hides any trail.
-pub fn paint(ground: Rgb, wetness: Texture, at: Vec2, grain: F32, clock: F32) -> Rgb {
+pub fn paint(ground: Rgb, wetness: Texture, at: Vec2, patches: F32, grain: F32, clock: F32) -> Rgb {
   wet = wetness.sample(at / map_size)
   marsh = fresh_grass.mix(moss, smoothstep(0.5, 0.7, grain * 0.8 + wet.r * 0.25))
   glint = smoothstep(0.55, 0.9, noise(at * 2.5 - vec2(0, clock * 3)))
   ground
-    .mix(marsh, smoothstep(0.35, 0.6, wet.r + grain * 0.35) * 0.9)
+    .mix(marsh, smoothstep(0.35, 0.6, wet.r * (0.2 + patches * 1.6) + grain * 0.35) * 0.85)
     .mix(shallows.mix(deeps, 0.4) + glint * 0.35, smoothstep(0.4, 0.65, wet.g))
 }
 
