@@ -1,10 +1,12 @@
 // The whole living mountain: its ground, its springs and its herds, through the days.
 import random { Rng }
-import ../rules/grid { Cell, Place, cell_count, meter }
+import shading { Vec2 }
+import ../rules/grid { Place, cell_count, meter }
 import ../rules/ground { Ground }
 import ./day
 import ./herd { Herd, Kind }
 import ./mountain
+import ./sculpting { Brush }
 
 const longest_tick: F32 = 1.0 / 25
 const weatherings_a_day = 9
@@ -52,3 +54,7 @@ fn Pasture.tick(edit self, seconds: F32) {
 }
 
 pub fn Pasture.move_spring(edit self, index: Int, place: Place) { @springs[index] = place }
+
+pub fn Pasture.sculpt(edit self, brush: Brush, center: Vec2, amount: F32) {
+  sculpting.dab(edit @ground, brush, center, amount)
+}

@@ -1,3 +1,4 @@
+import shading { vec2 }
 import ./calf { is_lagging }
 import ./wayfinder { Tally }
 
@@ -59,4 +60,25 @@ test "a herd goes after its spring when that's moved" {
   for member in pasture.herds[3].members {
     expect member.has_drunk and member.family.adult.place.meters_to(moved) < 10.0
   }
+}
+
+test "every animal still gets to water when a ridge is raised across its way" {
+  set_time_limit(120s)
+  var pasture = Pasture(each(1, 2, 3))
+  pasture.advance(15)
+  for _ in 0..2 {
+    for x in 35..100 { pasture.sculpt(:raise, vec2(F32(x), 38), 0.4) }
+  }
+
+  pasture.advance(day.length)
+  pasture.advance_to(day.last_drink)
+  expect pasture.herds.all(herd => herd.members.all(member => member.has_drunk))
+}
+
+test "a herd moves its bed when the old one is dug away" {
+  var pasture = Pasture(1)
+  old_bed = pasture.herds[1].bed()
+  pasture.sculpt(:lower, mountain.in_meters(old_bed), 6)
+  pasture.advance_to(day.turning_home + 1)
+  expect pasture.ground.rise(old_bed, pasture.herds[1].bed()) > 2 * meter
 }
