@@ -1,7 +1,8 @@
-// The page: it moves the world on, and draws it on each frame.
+// The page: it passes on the viewer's requests, moves the world, and draws it on each frame.
 import browser
 import gpu
 import graphics
+import ./controls { Toolbar }
 import ./world { World }
 
 const first_seed = 3
@@ -38,18 +39,31 @@ task play {
 
     graphics.resize_to_display(canvas)
     world.resize(F32(canvas.width) / F32(max(canvas.height, 1)))
+    for request in controls.take_requests() { world.obey(request, controls.tool) }
     world.step(seconds)
-    world.draw(canvas)
+    world.draw(canvas, controls.tool)
   }
 }
 
 view Page() {
-  <main>
+  <main class="dark">
     <canvas
       role="img"
       aria-label="A mountainside in the Andes, where herds of vicuñas wear zigzag trails between their beds and their springs."
       on.mount={@screen = element}
+      on.pointerdown={controls.press(event)}
+      on.pointermove={controls.move(event)}
+      on.pointerup={controls.lift()}
+      on.pointercancel={controls.leave()}
+      on.pointerleave={controls.leave()}
     ></canvas>
-    if @has_gpu == false { <p>"This page needs WebGPU."</p> }
+    <div class="overlay">
+      <hgroup>
+        <h1>"Switchbacks Without a Surveyor"</h1>
+        <p>{controls.tool.hint}</p>
+      </hgroup>
+      <Toolbar/>
+    </div>
+    if @has_gpu == false { <p class="notice">"This page needs WebGPU."</p> }
   </main>
 }

@@ -110,3 +110,40 @@ test "each spring is a blue pool in a green marsh" {
     expect marsh.g > marsh.r + 20 and marsh.g > marsh.b + 20
   }
 }
+
+fn point_at(tab: BrowserTab, pixel: Vec2) {
+  tab.point_at(css("canvas"), F64(pixel.x), F64(pixel.y))
+}
+
+fn drag(tab: BrowserTab, from: Vec2, to: Vec2) {
+  point_at(tab, from)
+  tab.pointer_down()
+  point_at(tab, to)
+  tab.pointer_up()
+  wait(200ms)
+}
+
+test "a spring is drawn where it's dragged to" {
+  set_time_limit(120s)
+  (tab, world) = (open_page(), twin())
+  (from, to) = (pixel_of(world, in_meters(world.pasture.springs[1])), pixel_of(world, vec2(64, 45)))
+  drag(tab, from, to)
+  expect is_water(color_at(tab, to)) and is_grass(color_at(tab, from))
+}
+
+fn is_rock(color: Color) -> Bool { color.r > color.g + 5 and color.g < color.b + 35 }
+
+test "a raised hill has a face of bare rock, and the brush's ring shows around it" {
+  set_time_limit(120s)
+  tab = open_page()
+  var world = twin()
+  (summit, pointer) = (vec2(64, 40), pixel_of(world, vec2(64, 40)))
+  expect not is_rock(color_at(tab, pixel_of(world, summit + vec2(0, 4))))
+  point_at(tab, pointer)
+  tab.pointer_down()
+  skip(tab, 2s)
+  world.obey(:press(pointer / window), :raise)
+  for _ in 0..20 { world.step(0.1) }
+  expect is_rock(color_at(tab, pixel_of(world, summit + vec2(0, 4))))
+  expect color_at(tab, pixel_of(world, summit + vec2(0, 9))).b > 140
+}

@@ -1,11 +1,11 @@
 // The viewer's brush. Lengths here are in meters.
-import shading { Vec2, saturate, smoothstep, vec2 }
+import shading { Vec2, noise, saturate, smoothstep, vec2 }
 import ../rules/grid { Cell, cell_size, columns, meter, rows }
 import ../rules/ground { Ground }
 import ../rules/soil { Soil }
 import ./mountain { center_of, place_at }
 
-pub const radius: F32 = 7
+pub const radius: F32 = 9
 const highest = 46 * meter
 
 // A stroke is laid on in thin coats, since a thick one would overshoot and leave the ground rough.
@@ -47,7 +47,9 @@ fn change_at(soil: Soil, at: Vec2, brush: Brush, center: Vec2) -> F32 {
     :smooth => -jut * 3.5
   }
 
-  change * saturate(1 - (at - center).length_squared() / (radius * radius)).powi(2)
+  // The brush's rim is uneven, so that its hills have buttresses.
+  reach = radius * (1 - noise(at / vec2(3, 6)) * 0.2)
+  change * saturate(1 - (at - center).length_squared() / (reach * reach)).powi(2)
 }
 
 // How steeply the ground falls away on each side of a place.

@@ -12,11 +12,11 @@ fn height_after(strokes: [(Brush, F32)], at: Vec2) -> Int {
 test "the brush raises or lowers what's under it, and nothing else" {
   expect 900 < height_after([(:raise, 1)], center) <= 1000
   expect -1000 <= height_after([(:lower, 1)], center) < -900
-  expect height_after([(:raise, 5)], center + vec2(5, 5)) == 0
+  expect height_after([(:raise, 5)], center + vec2(6.5, 6.5)) == 0
 }
 
 test "smoothing takes the top off a hill" {
-  expect height_after([(:raise, 3), (:smooth, 10)], center)
+  expect height_after([(:raise, 3), (:smooth, 15)], center)
     < height_after([(:raise, 3)], center) / 2
 }
 

@@ -13,8 +13,8 @@ const straw = srgb(0xa48f52)
 const olive = srgb(0x787a44)
 const meadow = srgb(0x546e48)
 const scree = srgb(0x7d6f6e)
-const red_rock = srgb(0x96573f)
-const pale_rock = srgb(0xb39a80)
+const red_rock = srgb(0x7c5040)
+const pale_rock = srgb(0x94806c)
 const snow = srgb(0xdde2ec)
 
 // The mesh has a corner at every other cell. Its rows are drawn from far to near.
@@ -47,32 +47,42 @@ fn contour_line(height: F32, pixel: F32) -> F32 {
   smoothstep(pixel + 0.001, 0, abs(fract(height) - 0.5))
 }
 
+// What's known of the ground at one pixel. `patches` and `grain` are coarse and fine noise.
+data Spot { point: Vec3, slope: Vec2, bulge: F32, patches: F32, grain: F32 }
+
 fn color_at(point: Vec3, contour: F32, land: Land, light: Daylight) -> Rgb {
   // The grain is laid out by height too, so that it isn't smeared on steep ground.
-  on_surface = vec2(point.x, point.y * 0.8 - point.z)
-  relief = land.relief.sample(point.xy() / map_size)
-  (slope, patches, grain) = (relief.rg(), mottle(on_surface / vec2(9, 5)), mottle(on_surface * 0.9))
-
-  stony = smoothstep(27.6, 28.2, point.z + (patches - 0.5) * 3.5 + (grain - 0.5) * 2.5)
-  cliff = smoothstep(0.8, 0.86, slope.length() + (grain - 0.5) * 0.3)
-  snowy = smoothstep(31.8, 32, point.z + (patches - 0.5) * 6 + (grain - 0.5) * 4 - cliff * 0.8)
-  turf = grass(point.z, relief.a * 0.3 + patches * 0.45 + grain * 0.2) * (1 - contour * 0.22)
-  color = turf.mix(scree, stony).mix(strata(point, patches), cliff * (1 - stony * 0.7))
-    * (0.86 + grain * 0.28)
+  (at, on_surface) = (point.xy(), vec2(point.x, point.y * 0.8 - point.z) * 0.9)
+  relief = land.relief.sample(at / map_size)
+  (slope, patches, grain) = (relief.rg(), mottle(on_surface / vec2(8, 4.5)), mottle(on_surface))
+  (color, roughness) = Spot { point, slope, bulge: relief.a, patches, grain }.cover(contour)
+  worn = trails.paint(color, land.trails, at, slope / (slope.length() + 0.1), grain)
+  watered = water.paint(worn, land.wetness, at, patches, grain, light.clock)
 
   // Slopes across the face are exaggerated, so that its spurs stand out.
-  rough =
-    (grain - mottle(on_surface * 0.9 + vec2(0.25, 0))) * (0.3 + max(stony, cliff) * (1.3 - snowy))
-  normal = vec3(-slope.x * 2.2 + rough, -slope.y, 1).normalize_or_zero()
-  worn = trails.paint(
-    color.mix(snow, snowy),
-    land.trails,
-    point.xy(),
-    slope / (slope.length() + 0.1),
-    grain,
+  bump = (grain - mottle(on_surface + vec2(0.25, 0))) * roughness
+  normal = vec3(-slope.x * 2.2 + bump, -slope.y, 1).normalize_or_zero()
+  light.shade(
+    watered * (1 + relief.a * 0.3),
+    saturate(normal.dot(light.toward_sun) + 0.12) * relief.b,
   )
-  watered = water.paint(worn, land.wetness, point.xy(), patches, grain, light.clock)
-  light.shade(watered, saturate(normal.dot(light.toward_sun) + 0.12) * relief.b)
+}
+
+// The color and the roughness of whatever covers the ground.
+fn Spot.cover(self, contour: F32) -> (Rgb, F32) {
+  (coarse, fine) = (@patches - 0.5, @grain - 0.5)
+  layer = @point.z * 1.25 + @point.x * 0.08 + coarse * 2 + fine * 0.7
+  stony = smoothstep(27.6, 28.2, @point.z + coarse * 3.5 + fine * 2.5)
+  cliff = smoothstep(
+    0.88,
+    0.92,
+    @slope.length() + fine * 0.5 + coarse * 0.3 + (fract(layer) - 0.5) * 0.22,
+  )
+  snowy = smoothstep(31.8, 32, @point.z + coarse * 6 + fine * 4 - cliff * 0.8)
+
+  turf = grass(@point.z, @bulge * 0.25 + @patches * 0.45 + @grain * 0.2) * (1 - contour * 0.25)
+  bare = turf.mix(scree, stony).mix(strata(layer), cliff * (1 - stony * 0.5))
+  ((bare * (1 + fine * 0.28)).mix(snow, snowy), 0.3 + max(stony, cliff * 2) * (1.3 - snowy))
 }
 
 // The grass grows drier with height, in bands with ragged edges.
@@ -82,7 +92,8 @@ fn grass(height: F32, exposure: F32) -> Rgb {
   meadow.mix(olive, saturate(dryness * 2.5)).mix(straw, saturate(dryness * 2 - 0.7))
 }
 
-fn strata(point: Vec3, patches: F32) -> Rgb {
-  layer = point.z * 1.3 + point.x * 0.1 + patches * 2
-  red_rock.mix(pale_rock, smoothstep(0.3, 0.7, noise(vec2(layer, 0.5))))
+// Each bed of rock has a color of its own, and a shadow along its foot.
+fn strata(layer: F32) -> Rgb {
+  red_rock.mix(pale_rock, noise(vec2(floor(layer), 0)))
+    * (0.6 + smoothstep(0, 0.5, fract(layer)) * 0.5)
 }

@@ -1,7 +1,7 @@
 // The ground as the GPU sees it, for one frame.
 import gpu
 import graphics { Frame, Texture }
-import shading { Vec2, mix, rgba, saturate, smoothstep, transparent, vec2, vec3 }
+import shading { Vec2, mix, rgba, saturate, smoothstep, tanh, transparent, vec2, vec3 }
 import ../life/pasture { Pasture }
 import ../rules/grid { cell_size, columns, meter, rows }
 import ./daylight { Daylight }
@@ -57,10 +57,11 @@ fn slope_at(heights: gpu.Buffer<F32>, near: Vec2) -> Vec2 {
   ) / 0.8
 }
 
-// This is positive on a spur, and negative in a gully.
+// This is positive on a spur or a crest, and negative in a gully or under a cliff.
 fn bulge_at(heights: gpu.Buffer<F32>, at: Vec2) -> F32 {
-  height_at(heights, at)
-    - (height_at(heights, at + vec2(4, 0)) + height_at(heights, at - vec2(4, 0))) / 2
+  sides = height_at(heights, at + vec2(4, 0)) + height_at(heights, at - vec2(4, 0))
+  ends = height_at(heights, at + vec2(0, 3)) + height_at(heights, at - vec2(0, 3))
+  tanh(height_at(heights, at) * 2 - (sides + ends) / 2)
 }
 
 // Looks toward the sun for ground that's in the way. A near miss gives a soft edge.

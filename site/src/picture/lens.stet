@@ -37,6 +37,18 @@ pub fn Lens.standing(self, soil: Soil, at: Vec2) -> Vec2 {
 // A point of the picture, as a share of the window's width and height.
 pub fn Lens.to_window(self, point: Vec2) -> Vec2 { (point - @camera.top_left) / @camera.size }
 
+pub fn Lens.from_window(self, share: Vec2) -> Vec2 { @camera.top_left + share * @camera.size }
+
+// The place on the map that's drawn at a spot in the window. For the sky, it's the crest below.
+pub fn Lens.ground_under(self, soil: Soil, share: Vec2) -> Vec2 {
+  point = @from_window(share)
+  var at = vec2(point.x, map_size.y)
+  while at.y > 0 and @standing(soil, at).y > point.y { at.y -= 0.125 }
+  at
+}
+
+pub fn Lens.is_sky(self, soil: Soil, share: Vec2) -> Bool { @ground_under(soil, share).y <= 0 }
+
 test "the mountain fills the window, whatever its shape" {
   camera = Lens(each(0.4, 1.0, 1.78, 3.5)).camera
   expect camera.top_left.x > -0.01 and camera.top_left.x + camera.size.x < 128.01

@@ -3,6 +3,7 @@ import browser
 import graphics { Frame }
 import ../life/pasture { Pasture }
 import ./animals
+import ./chalk { Line }
 import ./daylight { Daylight }
 import ./hillside
 import ./land { Land }
@@ -11,7 +12,7 @@ import ./sky
 import ./tussocks
 import ./water
 
-pub fn draw(canvas: HTMLCanvasElement, pasture: Pasture, lens: Lens, clock: F32) {
+pub fn draw(canvas: HTMLCanvasElement, pasture: Pasture, lens: Lens, lines: [Line], clock: F32) {
   var frame = Frame(canvas)
   light = Daylight(pasture.time, clock)
   land = Land(edit frame, pasture, light)
@@ -22,5 +23,6 @@ pub fn draw(canvas: HTMLCanvasElement, pasture: Pasture, lens: Lens, clock: F32)
     tussocks.draw(edit pass, land, lens, light)
     water.draw_pools(edit pass, pasture, lens, light)
     animals.draw(edit pass, pasture, land, lens, light)
+    chalk.draw(edit pass, lines, lens)
   })
 }

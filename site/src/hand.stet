@@ -1,0 +1,85 @@
+// What the viewer's pointer does to the mountain.
+import shading { Vec2 }
+import ./life/mountain { in_meters, place_at }
+import ./life/pasture { Pasture }
+import ./life/sculpting { Brush }
+import ./picture/chalk { Line }
+import ./picture/lens { Lens, map_size }
+import ./rules/soil { Soil }
+
+// The brush works while it's held still, and also as it travels, so a quick stroke leaves a ridge.
+const meters_a_second: F32 = 3.5
+const meters_a_meter: F32 = 0.28
+const spring_reach: F32 = 4
+
+// A stroke is aimed at the ground as it was at the start. Otherwise a hill would creep toward the
+// viewer as it grew under the pointer.
+type Grip = nothing | spring(Int) | stroke(Stroke)
+type Stroke { brush: Brush, before: Soil, at: Vec2 }
+
+// `pointer` is a share of the window's width and height.
+pub type Hand { pointer: Vec2? = none, grip: Grip = :nothing }
+
+pub fn Hand.new() -> Hand { Hand {} }
+
+pub fn Hand.point(edit self, pointer: Vec2?) { @pointer = pointer }
+
+// Takes hold of the spring that's under the pointer, or else starts a stroke.
+pub fn Hand.press(edit self, brush: Brush?, pasture: Pasture, lens: Lens) {
+  pointer = @pointer else return
+  soil = pasture.ground.soil
+  if spring_under(pointer, pasture, lens) is some(index) {
+    @grip = :spring(index)
+  } else if brush is some(chosen) and not lens.is_sky(soil, pointer) {
+    @grip = :stroke(Stroke { brush: chosen, before: soil, at: lens.ground_under(soil, pointer) })
+  }
+}
+
+pub fn Hand.release(edit self) { @grip = :nothing }
+
+pub fn Hand.work(edit self, edit pasture: Pasture, lens: Lens, seconds: F32) {
+  pointer = @pointer else return
+  if @grip is :spring(index) {
+    at = lens.ground_under(pasture.ground.soil, pointer)
+    pasture.move_spring(
+      index,
+      place_at(at.max(Vec2.zero() + spring_reach).min(map_size - spring_reach)),
+    )
+  } else if edit @grip is :stroke(stroke) {
+    stroke.extend(lens.ground_under(stroke.before, pointer), edit pasture, seconds)
+  }
+}
+
+fn Stroke.extend(edit self, to: Vec2, edit pasture: Pasture, seconds: F32) {
+  distance = (to - @at).length()
+  dabs = distance.ceil().to_int_clamped(1, 200)
+  amount = (seconds * meters_a_second + distance * meters_a_meter) / F32(dabs)
+  for k in 1..=dabs {
+    pasture.sculpt(@brush, @at.mix(to, F32(k) / F32(dabs)), amount)
+  }
+
+  @at = to
+}
+
+fn spring_under(pointer: Vec2, pasture: Pasture, lens: Lens) -> Int? {
+  pasture.springs.find_last_where(
+    spring => (
+      lens.standing(pasture.ground.soil, in_meters(spring)) - lens.from_window(pointer)
+    ).length() < spring_reach
+  )
+}
+
+// A ring on the ground, around whatever the hand holds or a press would take hold of.
+pub fn Hand.ring(self, brush: Brush?, pasture: Pasture, lens: Lens) -> List<Line> {
+  pointer = @pointer else return []
+  soil = pasture.ground.soil
+  if @grip is :stroke(stroke) {
+    chalk.ring(stroke.at, sculpting.radius, soil, lens)
+  } else if spring_under(pointer, pasture, lens) is some(index) {
+    chalk.ring(in_meters(pasture.springs[index]), spring_reach + 0.5, soil, lens)
+  } else if brush is none or lens.is_sky(soil, pointer) {
+    []
+  } else {
+    chalk.ring(lens.ground_under(soil, pointer), sculpting.radius, soil, lens)
+  }
+}

@@ -1,0 +1,33 @@
+import shading { vec2 }
+import ./life/mountain { in_meters, place_at }
+
+fn World.pointer_at(self, at: Vec2) -> Vec2 {
+  @lens.to_window(@lens.standing(@pasture.ground.soil, at))
+}
+
+fn World.height_at(self, at: Vec2) -> Int { @pasture.ground.soil.height_at(place_at(at)) }
+
+fn World.drag(edit self, from: Vec2, to: Vec2, tool: Tool) {
+  for request in [Request.press(from), :point(to), :release] { @obey(request, tool) }
+}
+
+test "a stroke that's over within one frame still shapes the ground all along it" {
+  (tool, least, most) = each((Tool.raise, 1500, 2500), (Tool.lower, -2500, -1500))
+  var world = World(1)
+  before = world.height_at(vec2(60, 35))
+  world.drag(world.pointer_at(vec2(40, 35)), world.pointer_at(vec2(80, 35)), tool)
+  expect least < world.height_at(vec2(60, 35)) - before < most
+}
+
+test "a stroke that starts in the sky does nothing" {
+  var world = World(1)
+  world.drag(vec2(0.5, 0.01), vec2(0.6, 0.5), :raise)
+  expect world.pasture.ground == World(1).pasture.ground
+}
+
+test "a spring that's dragged out of the window stays in sight, and the ground is left alone" {
+  var world = World(1)
+  world.drag(world.pointer_at(in_meters(world.pasture.springs[0])), vec2(-1, 2), :raise)
+  expect in_meters(world.pasture.springs[0]) == vec2(4, 68)
+  expect world.pasture.ground == World(1).pasture.ground
+}
