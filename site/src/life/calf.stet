@@ -37,14 +37,20 @@ pub fn Calf.follow(
     @seek_mother(place, edit family, edit ground)
   } else {
     @search = none
-    if @footprints.size > steps_behind {
-      _ = edge_toward(@footprints.remove(0), edit family, :calf, edit ground)
-    }
+    if @footprints.size > steps_behind { @step_in_footprint(edit family, edit ground) }
   }
+}
+
+// If the ground has changed since she passed, it may take more than one step to reach a footprint.
+fn Calf.step_in_footprint(edit self, edit family: Family, edit ground: Ground) {
+  has_moved = edge_toward(@footprints[0], edit family, :calf, edit ground)
+  is_there = family.calf is some(calf) and calf.place.meters_to(@footprints[0]) < 0.6
+  if is_there or not has_moved { _ = @footprints.remove(0) }
 }
 
 fn Calf.seek_mother(edit self, from: Place, edit family: Family, edit ground: Ground) {
   if @search is none {
+    @footprints.clear()
     @search = Search { trip: Trip(from, family.adult.place, 8.0), wayfinder: Wayfinder() }
   }
 

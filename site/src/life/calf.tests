@@ -22,3 +22,14 @@ test "a calf that has lost her footprints finds its own way to her" {
   for _ in 0..600 { calf.follow(edit family, edit ground, :upright, 4, 0.03) }
   expect not is_lagging(family)
 }
+
+test "a calf that has fallen a little behind catches up" {
+  var ground = Ground(ramp(550)), family = Family.with_calf(start, 350, 220), calf = Calf(start)
+  _ = family.step(:adult, 0, edit ground)
+  for _ in 0..10 {
+    _ = family.step(:adult, 0, edit ground)
+    for _ in 0..10 { calf.follow(edit family, edit ground, :upright, 4, 0.03) }
+  }
+
+  expect family.calf?.place == Place { ..start, x: family.adult.place.x - 3000 }
+}
