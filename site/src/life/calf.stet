@@ -7,7 +7,8 @@ import ./trip { Trip }
 import ./wayfinder { Wayfinder, edge_toward }
 
 const steps_behind = 3
-const lost_meters = 5.5
+const lost_meters = 5.0
+const found_meters = 2.0
 
 pub type Calf { pub readonly gait: Gait, footprints: List<Place> = [], search: Search? = none }
 
@@ -15,10 +16,8 @@ type Search { trip: Trip, wayfinder: Wayfinder }
 
 pub fn Calf.new(place: Place) -> Calf { Calf { gait: Gait(place) } }
 
-// A mother goes no farther while this is true.
-pub fn is_lagging(family: Family) -> Bool {
-  family.calf is some(calf) and calf.place.meters_to(family.adult.place) > lost_meters
-}
+// Its mother goes no farther while this is true.
+pub fn Calf.is_lost(self) -> Bool { @search is not none }
 
 pub fn Calf.follow(
   edit self,
@@ -33,7 +32,7 @@ pub fn Calf.follow(
   @gait.follow(place, posture, speed * 1.1, seconds)
   if not @gait.has_reached(place) { return }
 
-  if is_lagging(family) {
+  if place.meters_to(family.adult.place) > (if @is_lost() { found_meters } else { lost_meters }) {
     @seek_mother(place, edit family, edit ground)
   } else {
     @search = none

@@ -18,9 +18,10 @@ test "a calf that has lost her footprints finds its own way to her" {
     for _ in 0..25 { _ = family.step(:adult, heading, edit ground) }
   }
 
-  expect is_lagging(family)
+  calf.follow(edit family, edit ground, :upright, 4, 0.03)
+  expect calf.is_lost()
   for _ in 0..600 { calf.follow(edit family, edit ground, :upright, 4, 0.03) }
-  expect not is_lagging(family)
+  expect family.calf is some(found) and found.place.meters_to(family.adult.place) <= 2.0
 }
 
 test "a calf that has fallen a little behind catches up" {

@@ -37,14 +37,13 @@ fn cells_under(center: Vec2) -> List<Cell> {
   cells
 }
 
-// A summit or a pit stops growing before it's too pointed for a calf to step out of.
+// Every brush smooths a little.
 fn change_at(soil: Soil, at: Vec2, brush: Brush, center: Vec2) -> F32 {
-  (near, far) = (drops(soil, at, 1), drops(soil, at, 1.5))
-  jut = (near.left + near.right + near.back + near.front) / 4
+  (bump, around) = (drops(soil, at, 0.75).mean(), drops(soil, at, 1.5))
   change = match brush {
-    :raise => room(far) * smoothstep(0.18, 0.05, jut) - jut
-    :lower => -room(far.upside_down()) * smoothstep(0.18, 0.05, -jut) - jut
-    :smooth => -jut * 3.5
+    :raise => room(around) - bump
+    :lower => -room(around.upside_down()) - bump
+    :smooth => -bump * 1.5 - drops(soil, at, 3).mean() * 3.5
   }
 
   // The brush's rim is uneven, so that its hills have buttresses.
@@ -69,15 +68,18 @@ fn drop_toward(soil: Soil, at: Vec2, offset: Vec2) -> F32 {
     / offset.length()
 }
 
+fn Drops.mean(self) -> F32 { (@left + @right + @back + @front) / 4 }
+
 // Digging a hollow steepens the slopes that raising a hill would ease.
 fn Drops.upside_down(self) -> Drops {
   Drops { left: -@right, right: -@left, back: -@front, front: -@back }
 }
 
 // This goes from 1 to 0 as the ground gets as steep as it can stand. Slopes that face away from
-// the viewer are kept gentler, so that a ridge seldom hides a trail.
+// the viewer are kept gentler, so that a ridge seldom hides a trail. A summit also stops growing
+// before it's too pointed for a calf to step off.
 fn room(around: Drops) -> F32 {
   steepness =
     vec2(max(around.left, around.right) / 1.2, max(around.back / 0.75, around.front / 1.7))
-  smoothstep(1, 0.5, steepness.max(Vec2.zero()).length())
+  smoothstep(1, 0.5, steepness.max(Vec2.zero()).length()) * smoothstep(0.32, 0, around.mean())
 }

@@ -37,11 +37,16 @@ pub fn Trip.prospect(self, ground: Ground, from: Place, limit: Limit) -> F64 {
   rise = ground.rise(from, @goal)
   lift = if rise > 0 { rise * energy.climb_cost } else { rise }
   strayed = max(@meters_off_line(from) - @leeway, 0.0)
-  doubt = @doubts[from.y / meter * memory_columns + from.x / meter]
   @meters_left(ground, from, limit) * unseen_cost
     + F64(lift)
     + strayed * strayed * straying_cost
-    + doubt
+    + @doubt_at(from)
+}
+
+// Doubts fade out around the goal, or a struggle close to it would drive the herd away.
+fn Trip.doubt_at(self, place: Place) -> F64 {
+  remoteness = min(place.meters_to(@goal) / F64(doubt_radius), 1.0)
+  @doubts[place.y / meter * memory_columns + place.x / meter] * remoteness * remoteness
 }
 
 fn Trip.meters_off_line(self, place: Place) -> F64 {

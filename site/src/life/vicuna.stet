@@ -4,7 +4,7 @@ import shading { direction, vec2 }
 import ../rules/family { Family }
 import ../rules/grid { Place }
 import ../rules/ground { Ground }
-import ./calf { Calf, is_lagging }
+import ./calf { Calf }
 import ./day
 import ./gait { Gait, Posture }
 import ./mountain { in_meters, place_at }
@@ -57,8 +57,10 @@ pub fn Vicuna.live(
 
   if @pause > 0 or not @gait.has_reached(@family.adult.place) { return }
   @decide(outing)
-  if not is_lagging(@family) { @act(edit ground, edit outing, edit rng) }
+  if not @is_waiting() { @act(edit ground, edit outing, edit rng) }
 }
+
+pub fn Vicuna.is_waiting(self) -> Bool { @calf is some(calf) and calf.is_lost() }
 
 pub fn Vicuna.posture(self) -> Posture {
   if @activity == :sleeping { :lying } else if @pause > 0 { :head_down } else { :upright }

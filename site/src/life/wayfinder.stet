@@ -8,7 +8,9 @@ import ../rules/grid { Place }
 
 // After this many steps that bring it no nearer, an animal starts to doubt where it is.
 const patience = 5
-const hairpin_notches = 10
+
+// A hairpin is a turn of more than a right angle.
+const hairpin_notches = 13
 
 // `height_changed` adds up the millimeters of both climbs and drops.
 pub data Tally { meters: Int = 0, height_changed: Int = 0, hairpins: Int = 0 }
@@ -39,7 +41,7 @@ pub fn Wayfinder.look(
     heading: walker.heading,
     limit,
     run: @run,
-    momentum: if @tally.meters == 0 { 0 } else { under_way },
+    momentum: if @tally.meters == 0 { 0 } else { min(under_way + @fruitless_steps * 10, 100) },
     trust: (120 - @fruitless_steps * 20).clamp(0, under_way),
   }
 
