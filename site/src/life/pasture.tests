@@ -81,3 +81,19 @@ test "a herd moves its bed when the old one is dug away" {
   pasture.advance_to(day.turning_home + 1)
   expect pasture.ground.rise(old_bed, pasture.herds[1].bed()) > 2 * meter
 }
+
+test "a herd strings out along its way" {
+  var pasture = Pasture(1), overlaps = 0
+  pasture.advance(12)
+  for _ in 0..100 {
+    pasture.advance(0.2)
+    walking = pasture.herds[0].members.filter(
+      member => member.is_traveling() and member.gait.striding > 0.9
+    )
+    for rank, member in walking {
+      overlaps += walking[..rank].count(elder => (elder.gait.at - member.gait.at).length() < 1)
+    }
+  }
+
+  expect overlaps <= 2
+}

@@ -11,7 +11,10 @@ import ./mountain { in_meters, place_at }
 import ./trip { Trip }
 import ./wayfinder { Tally, Wayfinder, edge_toward }
 
-const meters_a_second: F32 = 4.4
+// These are in meters a second.
+const walking_speed: F32 = 4.4
+const trotting_speed: F32 = 6
+
 const seconds_apart: F32 = 1.7
 const arrival_meters = 3.5
 
@@ -48,11 +51,12 @@ pub fn Vicuna.live(
   edit rng: Rng,
   seconds: F32,
 ) {
-  @pause = max(@pause - seconds, 0)
-  posture = @posture()
-  @gait.follow(@family.adult.place, posture, meters_a_second, seconds)
+  is_late = @is_late(outing.time)
+  @pause = if is_late { 0 } else { max(@pause - seconds, 0) }
+  (posture, speed) = (@posture(), if is_late { trotting_speed } else { walking_speed })
+  @gait.follow(@family.adult.place, posture, speed, seconds)
   if edit @calf is some(calf) {
-    calf.follow(edit @family, edit ground, posture, meters_a_second, seconds)
+    calf.follow(edit @family, edit ground, posture, speed, seconds)
   }
 
   if @pause > 0 or not @gait.has_reached(@family.adult.place) { return }
@@ -60,11 +64,31 @@ pub fn Vicuna.live(
   if not @is_waiting() { @act(edit ground, edit outing, edit rng) }
 }
 
+// An animal that's late trots, and stops for nothing.
+fn Vicuna.is_late(self, time: F32) -> Bool {
+  match @activity {
+    :seeking_water => time > day.turning_home
+    :going_home => time > day.sunset
+    else => false
+  }
+}
+
 pub fn Vicuna.is_waiting(self) -> Bool { @calf is some(calf) and calf.is_lost() }
 
 pub fn Vicuna.posture(self) -> Posture {
   if @activity == :sleeping { :lying } else if @pause > 0 { :head_down } else { :upright }
 }
+
+pub fn Vicuna.is_traveling(self) -> Bool { @activity is :seeking_water | :going_home }
+
+// Whether it's on the heels of another that's walking the same trip, or of her calf.
+pub fn Vicuna.is_crowding(self, other: Vicuna) -> Bool {
+  heels = other.calf?.gait.at else other.gait.at
+  gap = min((heels - @gait.at).length(), (other.gait.at - @gait.at).length())
+  @is_traveling() and @activity == other.activity and other.gait.striding > 0.9 and gap < 2.5
+}
+
+pub fn Vicuna.give_way(edit self) { @pause = max(@pause, 0.4) }
 
 // Its spring has moved. Unless it has turned for home, it goes after it.
 pub fn Vicuna.follow_spring(edit self) {
