@@ -18,4 +18,9 @@ hgroup p { color: white; }
 .toolbar button { padding-inline: 10px; color: inherit; }
 .toolbar button[aria-pressed=true] { background: #ecd9ae; color: #241c10; }
 
+.notebook { position: absolute; inset: auto 0 -6px; width: fit-content; margin: auto; display: flex; flex-wrap: wrap; justify-content: center; gap: 0 22px; padding: 5px 16px; font-size: 13px; font-variant-numeric: tabular-nums; }
+.notebook b::before { content: ""; display: inline-block; width: 18px; height: 4px; margin: 0 7px 3px 0; border-radius: 2px; background: var(--trail); }
+.mothers { --trail: #f0dcb0; }
+.bachelors { --trail: #e0906a; }
+
 .notice { position: fixed; inset: 45% auto auto 50%; translate: -50%; }

@@ -3,12 +3,14 @@ import browser
 import gpu
 import graphics
 import ./controls { Toolbar }
+import ./report { Report }
 import ./world { World }
 
 const first_seed = 3
 
 var screen: HTMLCanvasElement? = none
 var has_gpu: Bool? = none
+var figures: Report? = none
 
 // A browser may take its GPU away, as after a long sleep, and then have none for a while.
 task find_gpu {
@@ -41,6 +43,7 @@ task play {
     world.resize(F32(canvas.width) / F32(max(canvas.height, 1)))
     for request in controls.take_requests() { world.obey(request, controls.tool) }
     world.step(seconds)
+    @figures = Report(world.pasture)
     world.draw(canvas, controls.tool)
   }
 }
@@ -63,7 +66,18 @@ view Page() {
         <p>{controls.tool.hint}</p>
       </hgroup>
       <Toolbar/>
+      if @figures is some(shown) { <Notebook shown={shown}/> }
     </div>
     if @has_gpu == false { <p class="notice">"This page needs WebGPU."</p> }
   </main>
+}
+
+view Notebook(shown: Report) {
+  <section class="glass notebook" aria-label="Field notes">
+    <p>{shown.clock}</p>
+    <p class="mothers"><b>"Mothers: "</b>{shown.mothers}</p>
+    <p class="bachelors"><b>"Bachelors: "</b>{shown.bachelors}</p>
+    <p class="detail">{shown.drinkers}</p>
+    <p class="detail">{shown.soil}</p>
+  </section>
 }

@@ -79,6 +79,28 @@ test "mothers wear a cream trail into the grass, and bachelors a red one" {
   expect red.r - red.g > 35
 }
 
+test "the field notes follow the first day" {
+  set_time_limit(120s)
+  tab = open_page()
+  liters = twin().pasture.ground.soil_cut / 4
+  expect tab.texts(css(".notebook p")) == [
+    "Day 1, morning",
+    "Mothers: finding a way down",
+    "Bachelors: finding a way down",
+    "0 of 28 have drunk",
+    "{liters.with_commas()} liters of soil kicked downhill",
+  ]
+
+  skip(tab, 42s)
+  expected = Report(twin(after: 42s).pasture)
+  expect tab.texts(css(".notebook p"))[..4] == [
+    "Day 1, afternoon",
+    "Mothers: {expected.mothers}",
+    "Bachelors: {expected.bachelors}",
+    "28 of 28 have drunk",
+  ]
+}
+
 // The pixel that's this many meters above a place on the map.
 fn pixel_above(world: World, at: Vec2, meters: F32) -> Vec2 {
   pixel_of(world, at) - vec2(0, meters * window.x / world.lens.camera.size.x)

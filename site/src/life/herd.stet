@@ -63,10 +63,13 @@ pub fn Herd.live(
   for edit member in @members { member.live(edit ground, edit @outing, edit rng, seconds) }
 }
 
-// Each gives way to those that set out before it, so they walk in file and nobody waits in a circle.
+// Each gives way to those that set out before it, so they walk in file and nobody waits in a
+// circle.
 fn Herd.keep_apart(edit self) {
   for rank in 1..@members.size {
-    if @members[..rank].any(elder => @members[rank].is_crowding(elder)) { @members[rank].give_way() }
+    if @members[..rank].any(elder => @members[rank].is_crowding(elder)) {
+      @members[rank].give_way()
+    }
   }
 }
 

@@ -1,0 +1,72 @@
+// The figures that the page shows beside the picture.
+import ./life/day
+import ./life/herd { Kind }
+import ./life/pasture { Pasture }
+import ./life/vicuna { Vicuna }
+import ./life/wayfinder { Tally }
+
+// A unit of soil is a millimeter deep, over a quarter of a square meter.
+const units_a_liter = 4
+
+pub data Report { clock: Text, mothers: Text, bachelors: Text, drinkers: Text, soil: Text }
+
+pub fn Report.new(pasture: Pasture) -> Report {
+  (drunk, all) = (heads(pasture, member => member.has_drunk), heads(pasture, _ => true))
+  Report {
+    clock: "Day {pasture.days}, {day.part_of_day(pasture.time)}",
+    mothers: describe_routes(descents(pasture, :nursery)),
+    bachelors: describe_routes(descents(pasture, :bachelors)),
+    drinkers: "{drunk} of {all} have drunk",
+    soil: "{(pasture.ground.soil_cut / units_a_liter).with_commas()} liters of soil kicked downhill",
+  }
+}
+
+// A calf is counted along with its mother.
+fn heads(pasture: Pasture, counts: fn(Vicuna) -> Bool) -> Int {
+  var total = 0
+  for herd in pasture.herds {
+    for member in herd.members {
+      if counts(member) {
+        total += if member.calf is none { 1 } else { 2 }
+      }
+    }
+  }
+
+  total
+}
+
+fn descents(pasture: Pasture, kind: Kind) -> List<Tally> {
+  var found = List<Tally>()
+  for herd in pasture.herds {
+    if herd.kind == kind {
+      found.append(herd.members.filter_map(member => member.last_descent))
+    }
+  }
+
+  found
+}
+
+// The average of some routes.
+fn describe_routes(routes: [Tally]) -> Text {
+  if routes.is_empty() { return "finding a way down" }
+  mean = Tally {
+    meters: routes.sum(route => route.meters) / routes.size,
+    height_changed: routes.sum(route => route.height_changed) / routes.size,
+    hairpins: (routes.sum(route => route.hairpins) + routes.size / 2) / routes.size,
+  }
+
+  "{mean.meters} m at {mean.percent_grade()}%, {mean.hairpins.with_noun("hairpin", "hairpins")}"
+}
+
+expect describe_routes([
+  Tally { meters: 100, height_changed: 24_000, hairpins: 4 },
+  Tally { meters: 140, height_changed: 26_000, hairpins: 7 },
+]) == "120 m at 21%, 6 hairpins"
+
+test "the mothers' line gives the mothers' routes" {
+  var pasture = Pasture(1)
+  pasture.advance(day.last_drink)
+  report = Report(pasture)
+  expect report.mothers.cut(' ').0.to_int() is some(105..=160)
+  expect report.bachelors.cut(' ').0.to_int() is some(60..=95)
+}
