@@ -2,6 +2,8 @@
 import browser
 import gpu
 import graphics
+import widgets/dialog
+import widgets/tooltips
 import ./controls { Toolbar }
 import ./report { Report }
 import ./world { World }
@@ -42,7 +44,7 @@ task play {
     graphics.resize_to_display(canvas)
     world.resize(F32(canvas.width) / F32(max(canvas.height, 1)))
     for request in controls.take_requests() { world.obey(request, controls.tool) }
-    world.step(seconds)
+    world.step(seconds, controls.pace)
     @figures = Report(world.pasture)
     world.draw(canvas, controls.tool)
   }
@@ -69,6 +71,8 @@ view Page() {
       if @figures is some(shown) { <Notebook shown={shown}/> }
     </div>
     if @has_gpu == false { <p class="notice">"This page needs WebGPU."</p> }
+    <dialog.ConfirmDialog/>
+    <tooltips.Tooltips/>
   </main>
 }
 

@@ -169,3 +169,35 @@ test "a raised hill has a face of bare rock, and the brush's ring shows around i
   expect is_rock(color_at(tab, pixel_of(world, summit + vec2(0, 4))))
   expect color_at(tab, pixel_of(world, summit + vec2(0, 9))).b > 140
 }
+
+test "the herds stand still while it's paused, and night comes quickly at full pace" {
+  set_time_limit(120s)
+  tab = open_page()
+  tab.click("Pause")
+  notes = tab.texts(css(".notebook p"))
+  skip(tab, 1s)
+  expect tab.texts(css(".notebook p")) == notes
+
+  tab.click("16×")
+  skip(tab, 6s)
+  expect tab.is_visible("Day 1, night")
+  expect color_at(tab, pixel_of(twin(), vec2(64, 45))).g < 90
+
+  tab.click("Pause")
+  tab.click("New mountain")
+  tab.click("Start over")
+  wait(200ms)
+  expect tab.is_visible("Day 1, morning")
+}
+
+test "the same day goes on, and is drawn again, after the GPU is lost" {
+  set_time_limit(120s)
+  tab = open_page()
+  tab.click("16×")
+  skip(tab, 3s)
+  tab.click("Pause")
+  tab.lose_gpu(missing_for: 1s)
+  skip(tab, 3s)
+  expect tab.is_visible("Day 1, afternoon")
+  expect is_grass(color_at(tab, pixel_of(twin(), vec2(64, 68))))
+}

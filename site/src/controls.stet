@@ -1,9 +1,11 @@
 // The toolbar, and what the viewer has asked for since the last frame.
 import icons { Icon }
 import shading { Vec2, vec2 }
-import ./world { Request, Tool }
+import widgets/dialog
+import ./world { Pace, Request, Tool }
 
 pub var tool = Tool.raise
+pub var pace = Pace.walking
 var requests: List<Request> = []
 
 pub fn take_requests() -> List<Request> { replace(edit @requests, []) }
@@ -22,6 +24,15 @@ pub fn lift() { @requests.push(:release) }
 
 pub fn leave() { @requests.push(:leave) }
 
+action ask_for_new_mountain() {
+  skip if running
+
+  detail = "This one will be gone, with its ridges and trails."
+  if await dialog.confirm("Start on a new mountain?", detail: detail, accept: "Start over") {
+    @requests.push(:new_mountain(u16(Random.below(1000))))
+  }
+}
+
 pub view Toolbar() {
   <div class="toolbar">
     <div class="glass" role="group" aria-label="Tools">
@@ -36,6 +47,28 @@ pub view Toolbar() {
           <span>{choice.label}</span>
         </button>
       }
+    </div>
+    <div class="glass" role="group" aria-label="Pace">
+      for choice in Pace.all {
+        <button
+          class="ghost"
+          aria-pressed={@pace == choice}
+          aria-label={choice.label}
+          on.click={@pace = choice}
+        >
+          if choice == :paused { <Icon name={icons.pause}/> } else { {choice.label} }
+        </button>
+      }
+    </div>
+    <div class="glass">
+      <button
+        class="ghost"
+        aria-label="New mountain"
+        data-tip="New mountain"
+        on.click={ask_for_new_mountain()}
+      >
+        <Icon name={icons.dices}/>
+      </button>
     </div>
   </div>
 }

@@ -16,8 +16,15 @@ pub table Tool | label: Str | brush: Brush? | hint: Str {
   smooth       | "Smooth"   | :smooth       | "Rub the ground to ease a ridge or a cliff."
 }
 
+pub table Pace | label: Str | speed: F32 {
+  paused       | "Pause"    | 0
+  walking      | "1×"       | 1
+  fast         | "4×"       | 4
+  fastest      | "16×"      | 16
+}
+
 // Each Vec2 is a share of the window's width and height.
-pub type Request = point(Vec2) | press(Vec2) | release | leave
+pub type Request = point(Vec2) | press(Vec2) | release | leave | new_mountain(seed: u16)
 
 // `clock` is the seconds that the viewer has been watching.
 pub type World {
@@ -47,13 +54,15 @@ pub fn World.obey(edit self, request: Request, tool: Tool) {
       @hand.release()
     }
     :leave => @hand = Hand()
+    :new_mountain(seed) => self = World { ..World(seed), lens: @lens }
   }
 }
 
-pub fn World.step(edit self, seconds: F32) {
+// The hand works in the viewer's own time, so the mountain can be sculpted while it's paused.
+pub fn World.step(edit self, seconds: F32, pace: Pace = :walking) {
   @hand.work(edit @pasture, @lens, seconds)
   @clock += seconds
-  @pasture.advance(seconds)
+  @pasture.advance(seconds * pace.speed)
 }
 
 pub fn World.draw(self, canvas: HTMLCanvasElement, tool: Tool) {
