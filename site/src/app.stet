@@ -4,7 +4,7 @@ import gpu
 import graphics
 import widgets/dialog
 import widgets/tooltips
-import ./controls { Toolbar }
+import ./controls { Stage, Toolbar }
 import ./report { Report }
 import ./world { World }
 
@@ -39,11 +39,12 @@ task play {
     // A hidden tab gets no frames, so the gap is limited.
     seconds = F32(min(now - last_frame, 100.0) / 1000.0)
     last_frame = now
+    requests = controls.take_requests()
     if @has_gpu != true { continue }
 
     graphics.resize_to_display(canvas)
-    world.resize(F32(canvas.width) / F32(max(canvas.height, 1)))
-    for request in controls.take_requests() { world.obey(request, controls.tool) }
+    world.resize(F32(max(canvas.width, 1)) / F32(max(canvas.height, 1)))
+    for request in requests { world.obey(request, controls.tool) }
     world.step(seconds, controls.pace)
     @figures = Report(world.pasture)
     world.draw(canvas, controls.tool)
@@ -52,16 +53,7 @@ task play {
 
 view Page() {
   <main class="dark">
-    <canvas
-      role="img"
-      aria-label="A mountainside in the Andes, where herds of vicuñas wear zigzag trails between their beds and their springs."
-      on.mount={@screen = element}
-      on.pointerdown={controls.press(event)}
-      on.pointermove={controls.move(event)}
-      on.pointerup={controls.lift()}
-      on.pointercancel={controls.leave()}
-      on.pointerleave={controls.leave()}
-    ></canvas>
+    <Stage on.ready={@screen = value}/>
     <div class="overlay">
       <hgroup>
         <h1>"Switchbacks Without a Surveyor"</h1>

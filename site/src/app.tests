@@ -201,3 +201,13 @@ test "the same day goes on, and is drawn again, after the GPU is lost" {
   expect tab.is_visible("Day 1, afternoon")
   expect is_grass(color_at(tab, pixel_of(twin(), vec2(64, 68))))
 }
+
+test "the wheel zooms in on what's under the pointer" {
+  set_time_limit(120s)
+  (tab, world) = (open_page(), twin())
+  drag(tab, pixel_of(world, in_meters(world.pasture.springs[1])), window / 2)
+  expect not is_water(color_at(tab, window / 2 + vec2(45, 0)))
+  for _ in 0..4 { tab.scroll_by(css("canvas"), 0.0, -500.0) }
+  wait(200ms)
+  expect is_water(color_at(tab, window / 2 + vec2(45, 0)))
+}

@@ -1,7 +1,10 @@
-// The toolbar, and what the viewer has asked for since the last frame.
+// The canvas and the toolbar, and what the viewer has asked for since the last frame.
+import browser
+import extra/gestures
 import icons { Icon }
 import shading { Vec2, vec2 }
 import widgets/dialog
+import ./picture/lens { Slide }
 import ./world { Pace, Request, Tool }
 
 pub var tool = Tool.raise
@@ -10,19 +13,48 @@ var requests: List<Request> = []
 
 pub fn take_requests() -> List<Request> { replace(edit @requests, []) }
 
-fn in_window(event: PointerEvent) -> Vec2 {
-  vec2(F32(event.x / max(event.width, 1.0)), F32(event.y / max(event.height, 1.0)))
+// One pointer uses the tool. A second finger, another button or the wheel moves the lens instead.
+pub view Stage(on.ready: HTMLCanvasElement) {
+  var pointers = gestures.Pointers()
+
+  fn press(event: PointerEvent) {
+    @pointers.press(event)
+    uses_tool = event.button == 0 and @pointers.count() == 1
+    @requests.push(if uses_tool { :press(in_window(event.x, event.y, event)) } else { :leave })
+  }
+
+  fn move(event: PointerEvent) {
+    if @pointers.count() < 2 { @requests.push(:point(in_window(event.x, event.y, event))) }
+    if @pointers.move(event) is some(motion) { slide(motion, event) }
+  }
+
+  fn lift(event: PointerEvent) {
+    @pointers.lift(event)
+    @requests.push(:release)
+  }
+
+  <canvas
+    role="img"
+    aria-label="A mountainside in the Andes, where herds of vicuñas wear zigzag trails between their beds and their springs."
+    on.mount={on.ready(element)}
+    on.pointerdown={press(event)}
+    on.pointermove={move(event)}
+    on.pointerup={lift(event)}
+    on.pointercancel={@pointers.cancel(event); @requests.push(:leave)}
+    on.pointerleave={@requests.push(:leave)}
+    on.wheel.prevent={slide(gestures.wheel(event, always_zooms: true), event)}
+    on.contextmenu={event.prevent_default()}
+  ></canvas>
 }
 
-pub fn press(event: PointerEvent) {
-  if event.button == 0 { @requests.push(:press(in_window(event))) }
+fn slide(motion: gestures.Motion, event: PointerEvent) {
+  from = in_window(motion.x - motion.dx, motion.y - motion.dy, event)
+  @requests.push(:slide(Slide { from, to: in_window(motion.x, motion.y, event), scale: F32(motion.scale) }))
 }
 
-pub fn move(event: PointerEvent) { @requests.push(:point(in_window(event))) }
-
-pub fn lift() { @requests.push(:release) }
-
-pub fn leave() { @requests.push(:leave) }
+fn in_window(x: F64, y: F64, event: PointerEvent) -> Vec2 {
+  vec2(F32(x / max(event.width, 1.0)), F32(y / max(event.height, 1.0)))
+}
 
 action ask_for_new_mountain() {
   skip if running

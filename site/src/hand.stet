@@ -37,6 +37,8 @@ pub fn Hand.press(edit self, brush: Brush?, pasture: Pasture, lens: Lens) {
 
 pub fn Hand.release(edit self) { @grip = :nothing }
 
+pub fn Hand.is_empty(self) -> Bool { @grip is :nothing }
+
 pub fn Hand.work(edit self, edit pasture: Pasture, lens: Lens, seconds: F32) {
   pointer = @pointer else return
   if @grip is :spring(index) {

@@ -4,7 +4,7 @@ import shading { Vec2 }
 import ./hand { Hand }
 import ./life/pasture { Pasture }
 import ./life/sculpting { Brush }
-import ./picture/lens { Lens }
+import ./picture/lens { Lens, Slide }
 import ./picture/scene
 
 // The page opens this far into the first morning, when the herds are already on their way.
@@ -24,7 +24,7 @@ pub table Pace | label: Str | speed: F32 {
 }
 
 // Each Vec2 is a share of the window's width and height.
-pub type Request = point(Vec2) | press(Vec2) | release | leave | new_mountain(seed: u16)
+pub type Request = point(Vec2) | press(Vec2) | release | leave | slide(Slide) | new_mountain(seed: u16)
 
 // `clock` is the seconds that the viewer has been watching.
 pub type World {
@@ -40,7 +40,7 @@ pub fn World.new(seed: u16) -> World {
   World { pasture }
 }
 
-pub fn World.resize(edit self, aspect: F32) { @lens = Lens(aspect) }
+pub fn World.resize(edit self, aspect: F32) { @lens = Lens(aspect, @lens.zoom, @lens.center()) }
 
 pub fn World.obey(edit self, request: Request, tool: Tool) {
   match request {
@@ -54,6 +54,7 @@ pub fn World.obey(edit self, request: Request, tool: Tool) {
       @hand.release()
     }
     :leave => @hand = Hand()
+    :slide(slide) => if @hand.is_empty() { @lens = @lens.slid(slide) }
     :new_mountain(seed) => self = World { ..World(seed), lens: @lens }
   }
 }

@@ -8,21 +8,40 @@ import ../rules/soil { Soil }
 pub const map_size = vec2(F32(grid.width), F32(grid.depth)) / meter
 const foreshortening: F32 = 0.6
 const lifting: F32 = 0.7
+const most_zoom: F32 = 4
 const sky_top: F32 = -38
 const valley_bottom: F32 = 41
 
 // `stretch` makes the mountain taller or squatter, to suit the window.
-pub data Lens { camera: Camera2d, stretch: F32 }
+pub data Lens { camera: Camera2d, stretch: F32, zoom: F32 }
 
-// `aspect` is the window's width over its height.
-pub fn Lens.new(aspect: F32) -> Lens {
+// `aspect` is the window's width over its height. The lens looks as near to `center` as it can
+// without showing the edge of the world.
+pub fn Lens.new(aspect: F32, zoom: F32 = 1, center: Vec2 = vec2(64, 2)) -> Lens {
   stretch = clamp(map_size.x / aspect / (valley_bottom - sky_top), 0.66, 1.2)
-  whole = vec2(map_size.x, (valley_bottom - sky_top) * stretch)
-  size = vec2(aspect, 1) * min(whole.y, whole.x / aspect)
-  Lens {
-    camera: Camera2d { top_left: vec2(0, sky_top * stretch) + (whole - size) / 2, size },
-    stretch,
-  }
+  (corner, whole) =
+    (vec2(0, sky_top * stretch), vec2(map_size.x, (valley_bottom - sky_top) * stretch))
+  allowed_zoom = clamp(zoom, 1, most_zoom)
+  size = vec2(aspect, 1) * min(whole.y, whole.x / aspect) / allowed_zoom
+  top_left = (center - size / 2).min(corner + whole - size).max(corner)
+  Lens { camera: Camera2d { top_left, size }, stretch, zoom: allowed_zoom }
+}
+
+pub fn Lens.center(self) -> Vec2 { @from_window(vec2(0.5, 0.5)) }
+
+pub fn Lens.aimed(self, zoom: F32, center: Vec2) -> Lens {
+  Lens(@camera.size.x / @camera.size.y, zoom, center)
+}
+
+// A drag or a pinch, which takes what was at one spot in the window to another.
+pub data Slide { from: Vec2, to: Vec2, scale: F32 }
+
+pub fn Lens.slid(self, slide: Slide) -> Lens {
+  zoomed = @aimed(@zoom * slide.scale, @center())
+  zoomed.aimed(
+    zoomed.zoom,
+    zoomed.center() + @from_window(slide.from) - zoomed.from_window(slide.to),
+  )
 }
 
 pub fn Lens.project(self, at: Vec2, height: F32) -> Vec2 {
@@ -49,7 +68,15 @@ pub fn Lens.ground_under(self, soil: Soil, share: Vec2) -> Vec2 {
 
 pub fn Lens.is_sky(self, soil: Soil, share: Vec2) -> Bool { @ground_under(soil, share).y <= 0 }
 
-test "the mountain fills the window, whatever its shape" {
-  camera = Lens(each(0.4, 1.0, 1.78, 3.5)).camera
+test "the mountain fills the window, whatever its shape and however it's dragged" {
+  slide = Slide { from: vec2(0.5, 0.5), to: vec2(each(-9, 0.5, 9), 0.5), scale: each(0.1, 1, 99) }
+  camera = Lens(each(0.4, 1.0, 1.78, 3.5)).slid(slide).camera
   expect camera.top_left.x > -0.01 and camera.top_left.x + camera.size.x < 128.01
+}
+
+test "what's under the pointer stays there as the lens zooms in" {
+  (lens, pointer) = (Lens(1.78), vec2(0.2, 0.7))
+  zoomed = lens.slid(Slide { from: pointer, to: pointer, scale: 2 })
+  expect (zoomed.camera.size - lens.camera.size / 2).length() < 0.01
+  expect (zoomed.from_window(pointer) - lens.from_window(pointer)).length() < 0.01
 }
