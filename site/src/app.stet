@@ -12,6 +12,7 @@ const first_seed = 3
 
 var screen: HTMLCanvasElement? = none
 var has_gpu: Bool? = none
+var caption: Text? = none
 var figures: Report? = none
 
 // A browser may take its GPU away, as after a long sleep, and then have none for a while.
@@ -47,6 +48,7 @@ task play {
     for request in requests { world.obey(request, controls.tool) }
     world.step(seconds, controls.pace)
     @figures = Report(world.pasture)
+    @caption = world.caption()
     world.draw(canvas, controls.tool)
   }
 }
@@ -57,7 +59,7 @@ view Page() {
     <div class="overlay">
       <hgroup>
         <h1>"Switchbacks Without a Surveyor"</h1>
-        <p>{controls.tool.hint}</p>
+        <p>{@caption else controls.tool.hint}</p>
       </hgroup>
       <Toolbar/>
       if @figures is some(shown) { <Notebook shown={shown}/> }

@@ -1,5 +1,6 @@
 import shading { Vec2, vec2 }
 import test_tabs { BrowserTab, css, open_blank_tab, open_tab, wait }
+import ./watching
 import ./life/mountain { center_of, in_meters }
 
 with test_tabs
@@ -210,4 +211,31 @@ test "the wheel zooms in on what's under the pointer" {
   for _ in 0..4 { tab.scroll_by(css("canvas"), 0.0, -500.0) }
   wait(200ms)
   expect is_water(color_at(tab, window / 2 + vec2(45, 0)))
+}
+
+test "a mother who's watched shows her limits, the way that she'll take, and what's too steep" {
+  set_time_limit(120s)
+  tab = open_page()
+  var world = twin()
+  mother = world.pasture.herds[2].members[0]
+  pointer = pixel_above(world, mother.gait.at, 1.5)
+  tab.click("Pause")
+  tab.click("Watch")
+  drag(tab, pointer, pointer)
+  skip(tab, 3s)
+  world.obey(:tap(pointer / window), :watch)
+  for _ in 0..32 { world.step(0.1, pace: :paused) }
+
+  (own, shared) = (mother.family.adult.limit / 10, mother.family.limit() / 10)
+  expect tab.texts(css("hgroup p")) == [
+    "A mother, on the way to water. She could manage {own}%, but keeps to her calf's {shared}%.",
+  ]
+  subject =
+    watching.pick(vec2(0.5, 0.5), world.pasture, world.lens) else panic("she isn't in the middle")
+  lines = subject.sight_lines(world.pasture, world.lens)
+  (refused, chosen) = (lines[0], lines[lines.size - 1])
+  red = color_at(tab, world.lens.to_window(refused.from.mix(refused.to, 0.5)) * window)
+  gold = color_at(tab, world.lens.to_window(chosen.from) * window)
+  expect red.r > red.g + 40
+  expect gold.r > 230 and gold.g > 200 and gold.b < 100
 }

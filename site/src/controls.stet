@@ -1,8 +1,8 @@
 // The canvas and the toolbar, and what the viewer has asked for since the last frame.
 import browser
-import extra/gestures
 import icons { Icon }
 import shading { Vec2, vec2 }
+import extra/gestures
 import widgets/dialog
 import ./picture/lens { Slide }
 import ./world { Pace, Request, Tool }
@@ -29,8 +29,8 @@ pub view Stage(on.ready: HTMLCanvasElement) {
   }
 
   fn lift(event: PointerEvent) {
-    @pointers.lift(event)
     @requests.push(:release)
+    if @pointers.lift(event) { @requests.push(:tap(in_window(event.x, event.y, event))) }
   }
 
   <canvas
@@ -40,7 +40,10 @@ pub view Stage(on.ready: HTMLCanvasElement) {
     on.pointerdown={press(event)}
     on.pointermove={move(event)}
     on.pointerup={lift(event)}
-    on.pointercancel={@pointers.cancel(event); @requests.push(:leave)}
+    on.pointercancel={
+      @pointers.cancel(event)
+      @requests.push(:leave)
+    }
     on.pointerleave={@requests.push(:leave)}
     on.wheel.prevent={slide(gestures.wheel(event, always_zooms: true), event)}
     on.contextmenu={event.prevent_default()}
@@ -49,11 +52,21 @@ pub view Stage(on.ready: HTMLCanvasElement) {
 
 fn slide(motion: gestures.Motion, event: PointerEvent) {
   from = in_window(motion.x - motion.dx, motion.y - motion.dy, event)
-  @requests.push(:slide(Slide { from, to: in_window(motion.x, motion.y, event), scale: F32(motion.scale) }))
+  @requests.push(:slide(Slide {
+    from,
+    to: in_window(motion.x, motion.y, event),
+    scale: F32(motion.scale),
+  }))
 }
 
 fn in_window(x: F64, y: F64, event: PointerEvent) -> Vec2 {
   vec2(F32(x / max(event.width, 1.0)), F32(y / max(event.height, 1.0)))
+}
+
+// The lens lets go of any animal, since the ground would slide about under a brush.
+fn choose(chosen: Tool) {
+  @tool = chosen
+  @requests.push(:look_away)
 }
 
 action ask_for_new_mountain() {
@@ -73,7 +86,7 @@ pub view Toolbar() {
           class="ghost"
           aria-pressed={@tool == choice}
           aria-label={choice.label}
-          on.click={@tool = choice}
+          on.click={choose(choice)}
         >
           <ToolIcon shown={choice}/>
           <span>{choice.label}</span>
@@ -110,5 +123,6 @@ view ToolIcon(shown: Tool) {
     :raise => <Icon name={icons.mountain}/>
     :lower => <Icon name={icons.shovel}/>
     :smooth => <Icon name={icons.wind}/>
+    :watch => <Icon name={icons.binoculars}/>
   }
 }

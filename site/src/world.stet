@@ -1,19 +1,22 @@
 // The mountain, and the way that the viewer sees it.
 import browser
-import shading { Vec2 }
+import shading { Vec2, mix }
 import ./hand { Hand }
 import ./life/pasture { Pasture }
 import ./life/sculpting { Brush }
 import ./picture/lens { Lens, Slide }
 import ./picture/scene
+import ./watching { Subject }
 
 // The page opens this far into the first morning, when the herds are already on their way.
 const opening_time: F32 = 14
+const watching_zoom: F32 = 2.8
 
 pub table Tool | label: Str | brush: Brush? | hint: Str {
   raise        | "Raise"    | :raise        | "Drag to raise a ridge, or drag a spring somewhere new."
   lower        | "Lower"    | :lower        | "Drag to dig a gully or a pass."
   smooth       | "Smooth"   | :smooth       | "Rub the ground to ease a ridge or a cliff."
+  watch        | "Watch"    | none          | "Pick a vicuña, to follow it and see the steps that it weighs."
 }
 
 pub table Pace | label: Str | speed: F32 {
@@ -24,13 +27,24 @@ pub table Pace | label: Str | speed: F32 {
 }
 
 // Each Vec2 is a share of the window's width and height.
-pub type Request = point(Vec2) | press(Vec2) | release | leave | slide(Slide) | new_mountain(seed: u16)
+pub type Request =
+  | point(Vec2)
+  | press(Vec2)
+  | release
+  | tap(Vec2)
+  | look_away
+  | leave
+  | slide(Slide)
+  | new_mountain(seed: u16)
 
-// `clock` is the seconds that the viewer has been watching.
+// `clock` is the seconds that the page has shown it. The lens glides to `wanted_zoom`, if there is
+// one.
 pub type World {
   pub readonly pasture: Pasture,
   pub readonly lens: Lens = Lens(1.6),
   hand: Hand = Hand(),
+  subject: Subject? = none,
+  wanted_zoom: F32? = none,
   clock: F32 = 0,
 }
 
@@ -54,9 +68,22 @@ pub fn World.obey(edit self, request: Request, tool: Tool) {
       @hand.release()
     }
     :leave => @hand = Hand()
-    :slide(slide) => if @hand.is_empty() { @lens = @lens.slid(slide) }
-    :new_mountain(seed) => self = World { ..World(seed), lens: @lens }
+    :slide(slide) => if @hand.is_empty() { @slide(slide) }
+    :tap(pointer) => if tool == :watch { @watch(watching.pick(pointer, @pasture, @lens)) }
+    :look_away => if @subject is not none { @watch(none) }
+    :new_mountain(seed) => self = World { ..World(seed), lens: @lens, wanted_zoom: 1 }
   }
+}
+
+fn World.watch(edit self, subject: Subject?) {
+  @subject = subject
+  @wanted_zoom = if subject is none { 1 } else { watching_zoom }
+}
+
+// Zooming keeps hold of the animal that's being watched, and dragging lets it go.
+fn World.slide(edit self, slide: Slide) {
+  (@lens, @wanted_zoom) = (@lens.slid(slide), none)
+  if slide.scale == 1 and slide.from != slide.to { @subject = none }
 }
 
 // The hand works in the viewer's own time, so the mountain can be sculpted while it's paused.
@@ -64,8 +91,26 @@ pub fn World.step(edit self, seconds: F32, pace: Pace = :walking) {
   @hand.work(edit @pasture, @lens, seconds)
   @clock += seconds
   @pasture.advance(seconds * pace.speed)
+  @glide(min(seconds * 3, 1))
 }
 
+fn World.glide(edit self, share: F32) {
+  center = if @subject is some(subject) {
+    subject.drawn_at(@pasture, @lens)
+  } else {
+    @lens.center()
+  }
+
+  @lens = @lens.aimed(
+    mix(@lens.zoom, @wanted_zoom else @lens.zoom, share),
+    @lens.center().mix(center, share),
+  )
+}
+
+pub fn World.caption(self) -> Text? { @subject.map(subject => subject.caption(@pasture)) }
+
 pub fn World.draw(self, canvas: HTMLCanvasElement, tool: Tool) {
-  scene.draw(canvas, @pasture, @lens, @hand.ring(tool.brush, @pasture, @lens), @clock)
+  var lines = @hand.ring(tool.brush, @pasture, @lens)
+  if @subject is some(subject) { lines.append(subject.sight_lines(@pasture, @lens)) }
+  scene.draw(canvas, @pasture, @lens, lines, @clock)
 }

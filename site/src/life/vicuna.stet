@@ -7,6 +7,7 @@ import ../rules/ground { Ground }
 import ./calf { Calf }
 import ./day
 import ./gait { Gait, Posture }
+import ./looking { Glance }
 import ./mountain { in_meters, place_at }
 import ./trip { Trip }
 import ./wayfinder { Tally, Wayfinder, edge_toward }
@@ -80,6 +81,12 @@ pub fn Vicuna.posture(self) -> Posture {
 }
 
 pub fn Vicuna.is_traveling(self) -> Bool { @activity is :seeking_water | :going_home }
+
+// The ways that it's weighing for its next step.
+pub fn Vicuna.glances(self, ground: Ground, outing: Outing) -> List<Glance> {
+  trip = if @activity == :going_home { outing.to_bed } else { outing.to_water }
+  @wayfinder.look(@family.adult, @family.limit(), ground, trip)
+}
 
 // Whether it's on the heels of another that's walking the same trip, or of her calf.
 pub fn Vicuna.is_crowding(self, other: Vicuna) -> Bool {

@@ -22,7 +22,7 @@ pub fn draw(canvas: HTMLCanvasElement, pasture: Pasture, lens: Lens, lines: [Lin
     hillside.draw(edit pass, land, lens, light)
     tussocks.draw(edit pass, land, lens, light)
     water.draw_pools(edit pass, pasture, lens, light)
-    animals.draw(edit pass, pasture, land, lens, light)
     chalk.draw(edit pass, lines, lens)
+    animals.draw(edit pass, pasture, land, lens, light)
   })
 }

@@ -1,0 +1,90 @@
+// Following one animal, to see what it sees.
+import math { tau }
+import shading { Vec2, direction, srgb, vec2, white }
+import ./life/mountain { in_meters }
+import ./life/pasture { Pasture }
+import ./life/vicuna { Activity, Vicuna }
+import ./picture/chalk { Line }
+import ./picture/lens { Lens }
+import ./rules/headings { heading_count }
+
+const picking_reach: F32 = 6
+const chosen_color = srgb(0xffe23c).opaque()
+const open_color = white.with_alpha(0.3)
+const too_steep_color = srgb(0xff3c46).with_alpha(0.85)
+
+// Which animal is being watched.
+pub type Subject { herd: Int, rank: Int }
+
+// The grown animal that's drawn nearest to a spot in the window, if any is near.
+pub fn pick(pointer: Vec2, pasture: Pasture, lens: Lens) -> Subject? {
+  var best: Subject? = none, nearest = picking_reach
+  for herd in 0..pasture.herds.size {
+    for rank in 0..pasture.herds[herd].members.size {
+      subject = Subject { herd, rank }
+      distance = (subject.drawn_at(pasture, lens) - lens.from_window(pointer)).length()
+      if distance < nearest { (best, nearest) = (subject, distance) }
+    }
+  }
+
+  best
+}
+
+fn Subject.animal(self, pasture: Pasture) -> read Vicuna { pasture.herds[@herd].members[@rank] }
+
+// The middle of its body, in the picture.
+pub fn Subject.drawn_at(self, pasture: Pasture, lens: Lens) -> Vec2 {
+  lens.standing(pasture.ground.soil, @animal(pasture).gait.at) - vec2(0, 1.5)
+}
+
+pub fn Subject.caption(self, pasture: Pasture) -> Text {
+  animal = @animal(pasture)
+  own_limit = animal.family.adult.limit / 10
+  if animal.family.calf is some(calf) {
+    doing = if animal.is_waiting() { "waiting for her calf" } else { describe(animal.activity) }
+    "A mother, {doing}. She could manage {own_limit}%, but keeps to her calf's {calf.limit / 10}%."
+  } else {
+    "A bachelor, {describe(animal.activity)}. He can manage a grade of {own_limit}%."
+  }
+}
+
+table describe(activity: Activity) -> Str {
+  :sleeping             => "resting"
+  :seeking_water        => "on the way to water"
+  :drinking or :grazing => "at the spring"
+  :going_home           => "on the way to bed"
+}
+
+// A line for each way that it's weighing, and a short one for each step that it can't take.
+pub fn Subject.sight_lines(self, pasture: Pasture, lens: Lens) -> List<Line> {
+  animal = @animal(pasture)
+  soil = pasture.ground.soil
+  if not animal.is_traveling() { return [] }
+  glances = animal.glances(pasture.ground, pasture.herds[@herd].outing)
+  (here, chosen) =
+    (in_meters(animal.family.adult.place), glances.min_by(glance => glance.cost)?.heading)
+
+  var lines = List<Line>()
+  for heading in 0..heading_count {
+    if glances.any(glance => glance.heading == heading) { continue }
+    way = direction(F32(heading) / heading_count * tau)
+    lines.push(Line {
+      from: lens.standing(soil, here + way * 1.6),
+      to: lens.standing(soil, here + way * 2.4),
+      color: too_steep_color,
+    })
+  }
+
+  for glance in glances.sorted_by(glance => glance.heading == chosen) {
+    points = ([here] + glance.places.map(in_meters)).map(at => lens.standing(soil, at))
+    lines.append(
+      if glance.heading == chosen {
+        chalk.through(points, chosen_color, 2.6)
+      } else {
+        chalk.through(points, open_color, 0.8)
+      }
+    )
+  }
+
+  lines
+}
