@@ -9,9 +9,8 @@ main { color: #f6f0e2; font-size: 14px; user-select: none; }
 .overlay { position: fixed; inset: 12px 14px; display: flex; justify-content: space-between; align-items: start; gap: 12px; pointer-events: none; }
 .glass { background: rgb(16 24 44 / 0.7); backdrop-filter: blur(8px); border-radius: 10px; }
 
-hgroup { text-shadow: 0 1px 2px rgb(8 16 40 / 0.9), 0 0 14px rgb(8 16 40 / 0.7); }
-h1 { font: 600 1.5rem/1.2 Georgia, "Times New Roman", serif; letter-spacing: 0; color: white; }
-hgroup p { color: white; }
+h1 { text-shadow: 0 1px 2px rgb(8 16 40 / 0.9), 0 0 14px rgb(8 16 40 / 0.7); font: 600 1.5rem/1.2 Georgia, "Times New Roman", serif; letter-spacing: 0; color: white; }
+hgroup p { width: fit-content; margin-top: 4px; padding: 2px 10px; color: inherit; }
 
 .toolbar { display: flex; gap: 8px; }
 .toolbar > div { display: flex; padding: 3px; pointer-events: auto; }
@@ -19,6 +18,7 @@ hgroup p { color: white; }
 .toolbar button[aria-pressed=true] { background: #ecd9ae; color: #241c10; }
 
 .notebook { position: absolute; inset: auto 0 -6px; width: fit-content; margin: auto; display: flex; flex-wrap: wrap; justify-content: center; gap: 0 22px; padding: 5px 16px; font-size: 13px; font-variant-numeric: tabular-nums; }
+.notebook p { margin: 0; }
 .notebook b::before { content: ""; display: inline-block; width: 18px; height: 4px; margin: 0 7px 3px 0; border-radius: 2px; background: var(--trail); }
 .mothers { --trail: #f0dcb0; }
 .bachelors { --trail: #e0906a; }

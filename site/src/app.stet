@@ -59,7 +59,7 @@ view Page() {
     <div class="overlay">
       <hgroup>
         <h1>"Switchbacks Without a Surveyor"</h1>
-        <p>{@caption else controls.tool.hint}</p>
+        <p class="glass">{@caption else controls.tool.hint}</p>
       </hgroup>
       <Toolbar/>
       if @figures is some(shown) { <Notebook shown={shown}/> }

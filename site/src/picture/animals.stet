@@ -13,9 +13,9 @@ import ./land { Land }
 import ./lens { Lens, map_size }
 import ./shapes { limb }
 
-const cinnamon = srgb(0xd08848)
+const cinnamon = srgb(0xcc8a48)
 const fawn = srgb(0xe6a869)
-const fleece = srgb(0xfff6e6)
+const fleece = srgb(0xfff0d4)
 const umber = srgb(0x2e1b12)
 
 // They're drawn larger than life, so that they can be seen.
@@ -84,7 +84,7 @@ fn Figure.color_at(self, point: Vec2, blur: F32, sunlit: F32, light: Daylight) -
 // The belly, the legs and the long bib are white.
 fn markings(at: Vec2, coat: Rgb) -> Rgb {
   belly =
-    smoothstep(0.68, 0.6, at.y + at.x * at.x * 0.5) * mix(0.45, 1, smoothstep(0.45, 0.55, at.y))
+    smoothstep(0.68, 0.6, at.y + at.x * at.x * 0.5) * mix(0.3, 1, smoothstep(0.45, 0.55, at.y))
   bib = smoothstep(0.18, 0.12, (at - vec2(0.42, 0.66)).length())
   (coat * mix(0.8, 1.1, smoothstep(0.65, 0.95, at.y))).mix(fleece, max(belly, bib))
 }
@@ -93,7 +93,7 @@ fn markings(at: Vec2, coat: Rgb) -> Rgb {
 fn torso(at: Vec2) -> F32 {
   tail = limb(at, vec2(-0.42, 0.85), vec2(-0.54, 0.72), 0.05, 0.035)
   bib = limb(at, vec2(0.34, 0.75), vec2(0.35, 0.54), 0.11, 0.04)
-  min(limb(at, vec2(-0.26, 0.76), vec2(0.22, 0.74), 0.19, 0.18), min(tail, bib))
+  min(limb(at, vec2(-0.22, 0.77), vec2(0.2, 0.74), 0.22, 0.2), min(tail, bib))
 }
 
 fn neck(at: Vec2, head: Vec2, muzzle: Vec2) -> F32 {

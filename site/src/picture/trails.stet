@@ -9,8 +9,8 @@ import ../rules/headings { slant_count }
 import ../rules/ledge { full_width }
 import ./lens { map_size }
 
-const nursery_dust = srgb(0xe2cda2)
-const bachelor_dust = srgb(0xd6906c)
+const nursery_dust = srgb(0xe4cb98)
+const bachelor_dust = srgb(0xd08a62)
 const spoil = srgb(0x6e4c34)
 
 data Dash { at: Vec2, angle: F32, wear: F32, nursery: F32 }
@@ -47,17 +47,14 @@ fn dashes(ground: Ground) -> List<Dash> {
   found
 }
 
-// Paints a trail over the ground's color, with a bank above it and its spoil below.
-pub fn paint(ground: Rgb, trails: Texture, at: Vec2, uphill: Vec2, grain: F32) -> Rgb {
-  here = trails.sample(at / map_size)
-  bank = smoothstep(0.15, 0.8, trails.sample((at - uphill * 0.3) / map_size).r)
-  spilled =
-    smoothstep(0.15, 1, trails.sample((at + uphill * 0.45) / map_size).r * (0.4 + grain * 1.2))
+// Paints a trail over the ground's color, with a bank above it and crumbs of spoil below. `grit`
+// is fine noise, which frays their edges.
+pub fn paint(ground: Rgb, trails: Texture, at: Vec2, uphill: Vec2, grit: F32) -> Rgb {
+  (here, fray) = (trails.sample(at / map_size), 0.6 + grit * 0.8)
+  bank = smoothstep(0.3, 0.7, trails.sample((at - uphill * 0.2) / map_size).r * fray)
+  spilled = smoothstep(0.3, 0.5, trails.sample((at + uphill * 0.4) / map_size).r * (1.2 - grit))
+  bare = mix(smoothstep(0.03, 0.35, here.r * fray), smoothstep(0.42, 0.62, here.r * fray), 0.6)
   dust = bachelor_dust.mix(nursery_dust, smoothstep(0.25, 0.75, here.g / max(here.r, 0.001)))
-  bare =
-    mix(smoothstep(0.03, 0.3, here.r), smoothstep(0.25, 0.6, here.r * (0.75 + grain * 0.5)), 0.75)
-  ground
-    .mix(spoil, spilled * 0.8)
-    .mix(ground * 0.25, bank * 0.85)
-    .mix(dust * (0.8 + grain * 0.3), bare)
+  verges = ground.mix(spoil, spilled * 0.8).mix(ground * 0.25, bank * 0.85)
+  verges.mix(dust * (0.72 + grit * 0.4), bare)
 }
