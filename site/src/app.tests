@@ -1,5 +1,6 @@
 import shading { Vec2, vec2 }
 import test_tabs { BrowserTab, css, open_blank_tab, open_tab, wait }
+import ./picture/condors
 import ./watching
 import ./life/mountain { center_of, in_meters }
 
@@ -48,11 +49,13 @@ fn color_at(tab: BrowserTab, pixel: Vec2) -> Color {
 
 fn is_grass(color: Color) -> Bool { color.g > color.b + 15 and color.r < color.g + 35 }
 
-test "a grassy mountain stands under a blue sky" {
+test "a grassy mountain stands under a blue sky, where a condor soars" {
   set_time_limit(120s)
   tab = open_page()
   sky = List.filled_by(5, k => color_at(tab, vec2(80 + F32(k) * 200, 4)))
   expect sky.count(color => color.b > color.r + 80) >= 3
+  condor = twin().lens.to_window(condors.position(0, twin().lens, 0.3)) * window
+  expect color_at(tab, condor + vec2(5, -0.5)).b < 100
   expect is_grass(color_at(tab, pixel_of(twin(), vec2(64, 45))))
 }
 

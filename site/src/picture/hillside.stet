@@ -1,6 +1,8 @@
 // Paints the mountain: bunchgrass below, scree and snow above, and bare strata wherever it's steep.
 import graphics { RenderPass }
-import shading { Rgb, Vec2, Vec3, abs, floor, fract, mix, noise, saturate, smoothstep, srgb, vec2, vec3 }
+import shading {
+  Rgb, Vec2, Vec3, abs, floor, fract, mix, noise, saturate, smoothstep, srgb, vec2, vec3,
+}
 import ../rules/grid { cell_size, columns, meter, rows }
 import ./daylight { Daylight }
 import ./land { Land, height_at }
@@ -57,7 +59,8 @@ fn color_at(point: Vec3, contour: F32, land: Land, light: Daylight) -> Rgb {
   (slope, patches, grain) = (relief.rg(), mottle(on_surface / vec2(8, 4.5)), mottle(on_surface))
   (color, roughness) = Spot { point, slope, bulge: relief.a, patches, grain }.cover(contour)
   grit = mix(noise(on_surface.rotate(vec2(4.5, 2.5))), grain, 0.35)
-  worn = trails.paint(color * (0.9 + grit * 0.2), land.trails, at, slope / (slope.length() + 0.1), grit)
+  worn =
+    trails.paint(color * (0.9 + grit * 0.2), land.trails, at, slope / (slope.length() + 0.1), grit)
   watered = water.paint(worn, land.wetness, at, patches, grain, light.clock)
 
   // Slopes across the face are exaggerated, so that its spurs stand out.

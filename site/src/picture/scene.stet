@@ -4,6 +4,7 @@ import graphics { Frame }
 import ../life/pasture { Pasture }
 import ./animals
 import ./chalk { Line }
+import ./condors
 import ./daylight { Daylight }
 import ./hillside
 import ./land { Land }
@@ -24,5 +25,6 @@ pub fn draw(canvas: HTMLCanvasElement, pasture: Pasture, lens: Lens, lines: [Lin
     water.draw_pools(edit pass, pasture, lens, light)
     chalk.draw(edit pass, lines, lens)
     animals.draw(edit pass, pasture, land, lens, light)
+    condors.draw(edit pass, lens, light)
   })
 }
