@@ -24,3 +24,18 @@ hgroup p { width: fit-content; margin-top: 4px; padding: 2px 10px; color: inheri
 .bachelors { --trail: #e0906a; }
 
 .notice { position: fixed; inset: 45% auto auto 50%; translate: -50%; }
+
+dialog { width: 40rem; pointer-events: auto; user-select: text; }
+dialog h2 { outline: none; }
+
+@media (max-width: 1000px) {
+  h1 { font-size: 1.15rem; }
+  .toolbar span { display: none; }
+  .notebook .detail { display: none; }
+}
+
+@media (max-width: 700px) {
+  .overlay { inset: 10px 8px; flex-direction: column-reverse; justify-content: start; gap: 8px; }
+  .toolbar { flex-wrap: wrap; gap: 4px; }
+  .toolbar button { min-width: 0; padding-inline: 7px; }
+}

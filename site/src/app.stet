@@ -54,7 +54,7 @@ task play {
 }
 
 view Page() {
-  <main class="dark">
+  <main class="dark" on.keydown={controls.press_key(event)}>
     <Stage on.ready={@screen = value}/>
     <div class="overlay">
       <hgroup>

@@ -242,3 +242,15 @@ test "a mother who's watched shows her limits, the way that she'll take, and wha
   expect red.r > red.g + 40
   expect gold.r > 230 and gold.g > 200 and gold.b < 100
 }
+
+test "keys pick a tool, set the pace and open the guide" {
+  tab = open_tab("/")
+  tab.press("l")
+  expect tab.is_visible("Drag to dig a gully or a pass.")
+  tab.press("f")
+  expect tab.texts(css("[aria-pressed=true]")) == ["Lower", "4×"]
+  tab.press("?")
+  expect tab.is_visible("Nobody planned these paths")
+  tab.click("Back to the mountain")
+  expect not tab.is_visible("Nobody planned these paths")
+}

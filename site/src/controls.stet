@@ -4,12 +4,28 @@ import icons { Icon }
 import shading { Vec2, vec2 }
 import extra/gestures
 import widgets/dialog
+import widgets/shortcuts { Command }
+import ./guide { Guide }
 import ./picture/lens { Slide }
 import ./world { Pace, Request, Tool }
+
+type Shortcut = pick(Tool) | pause | next_pace | guide
+
+const commands: List<Command<Shortcut>> = [
+  Command { id: :pick(:raise), label: "Raise the ground", keys: "r" },
+  Command { id: :pick(:lower), label: "Lower it", keys: "l" },
+  Command { id: :pick(:smooth), label: "Smooth it", keys: "s" },
+  Command { id: :pick(:watch), label: "Watch an animal", keys: "w" },
+  Command { id: :pause, label: "Pause, or go on", keys: "p" },
+  Command { id: :next_pace, label: "Change the pace", keys: "f" },
+  Command { id: :guide, label: "Open this guide", keys: "?" },
+]
 
 pub var tool = Tool.raise
 pub var pace = Pace.walking
 var requests: List<Request> = []
+var listener = shortcuts.Listener()
+var shows_guide = false
 
 pub fn take_requests() -> List<Request> { replace(edit @requests, []) }
 
@@ -63,6 +79,16 @@ fn in_window(x: F64, y: F64, event: PointerEvent) -> Vec2 {
   vec2(F32(x / max(event.width, 1.0)), F32(y / max(event.height, 1.0)))
 }
 
+pub fn press_key(event: KeyEvent) {
+  shortcut = @listener.press(event, commands) else return
+  match shortcut {
+    :pick(chosen) => choose(chosen)
+    :pause => @pace = if @pace == :paused { :walking } else { :paused }
+    :next_pace => @pace = Pace.all.get(Int(@pace) + 1) else :walking
+    :guide => @shows_guide = true
+  }
+}
+
 // The lens lets go of any animal, since the ground would slide about under a brush.
 fn choose(chosen: Tool) {
   @tool = chosen
@@ -114,8 +140,19 @@ pub view Toolbar() {
       >
         <Icon name={icons.dices}/>
       </button>
+      <button
+        class="ghost"
+        aria-label="Field guide"
+        data-tip="Field guide"
+        on.click={@shows_guide = true}
+      >
+        <Icon name={icons.book_open}/>
+      </button>
     </div>
   </div>
+  if @shows_guide {
+    <Guide on.close={@shows_guide = false}><shortcuts.Sheet commands={commands}/></Guide>
+  }
 }
 
 view ToolIcon(shown: Tool) {
