@@ -97,3 +97,11 @@ test "a herd strings out along its way" {
 
   expect overlaps <= 2
 }
+
+test "a route is measured from bed, even if the spring is nudged on the way" {
+  var pasture = Pasture(1)
+  pasture.advance(22)
+  pasture.move_spring(0, Place { ..pasture.springs[0], y: 63 * meter })
+  pasture.advance_to(day.last_drink)
+  expect pasture.herds[0].members.all(member => member.last_descent?.meters is some(100..=170))
+}

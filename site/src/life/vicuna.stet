@@ -99,7 +99,8 @@ pub fn Vicuna.give_way(edit self) { @pause = max(@pause, 0.4) }
 
 // Its spring has moved. Unless it has turned for home, it goes after it.
 pub fn Vicuna.follow_spring(edit self) {
-  if @activity is :seeking_water | :drinking | :grazing { @set_out(:seeking_water) }
+  if @activity == :seeking_water { @wayfinder.change_goal() }
+  if @activity is :drinking | :grazing { @set_out(:seeking_water) }
 }
 
 fn Vicuna.decide(edit self, outing: Outing) {

@@ -26,6 +26,8 @@ pub type Wayfinder {
 
 pub fn Wayfinder.new() -> Wayfinder { Wayfinder {} }
 
+pub fn Wayfinder.change_goal(edit self) { self = Wayfinder { tally: @tally, run: @run } }
+
 // What the animal sees from where it stands. It turns freely as it sets off and as it arrives. It
 // loses faith in a trail that's leading nowhere, or a herd could wear a loop and never leave it.
 pub fn Wayfinder.look(
