@@ -1,6 +1,6 @@
 // The mountain, and the way that the viewer sees it.
 import browser
-import shading { Vec2, mix }
+import shading { Vec2, mix, vec2 }
 import ./hand { Hand }
 import ./life/pasture { Pasture }
 import ./life/sculpting { Brush }
@@ -11,6 +11,9 @@ import ./watching { Subject }
 // The page opens this far into the first morning, when the herds are already on their way.
 const opening_time: F32 = 14
 const watching_zoom: F32 = 2.8
+
+// A window that's too narrow for the whole mountain opens on a herd of mothers.
+const opening_lens = Lens(0.5, center: vec2(81, 2))
 
 pub table Tool | label: Str | brush: Brush? | hint: Str {
   raise        | "Raise"    | :raise        | "Drag to raise a ridge, or drag a spring somewhere new."
@@ -41,7 +44,7 @@ pub type Request =
 // one.
 pub type World {
   pub readonly pasture: Pasture,
-  pub readonly lens: Lens = Lens(1.6),
+  pub readonly lens: Lens = opening_lens,
   hand: Hand = Hand(),
   subject: Subject? = none,
   wanted_zoom: F32? = none,

@@ -1,4 +1,3 @@
-import shading { vec2 }
 import ./life/mountain { in_meters, place_at }
 
 fn World.pointer_at(self, at: Vec2) -> Vec2 {
@@ -27,7 +26,28 @@ test "a stroke that starts in the sky does nothing" {
 
 test "a spring that's dragged out of the window stays in sight, and the ground is left alone" {
   var world = World(1)
-  world.drag(world.pointer_at(in_meters(world.pasture.springs[0])), vec2(-1, 2), :raise)
+  world.drag(world.pointer_at(in_meters(world.pasture.springs[0])), vec2(-3, 2), :raise)
   expect in_meters(world.pasture.springs[0]) == vec2(4, 68)
   expect world.pasture.ground == World(1).pasture.ground
+}
+
+// Its coordinates reach a little way outside the window.
+data Gesture { tool: Tool, from: (u8, u8), to: (u8, u8), pace: Pace }
+
+fn spot(at: (u8, u8)) -> Vec2 { vec2(F32(at.0), F32(at.1)) / 215 - 0.1 }
+
+test "whatever the viewer does, the herds go on, and time alone makes or loses no soil" (
+  seed: u16,
+  gestures: [Gesture; 3],
+) {
+  set_time_limit(120s)
+  var world = World(seed)
+  world.resize(1.6)
+  for gesture in gestures {
+    world.drag(spot(gesture.from), spot(gesture.to), gesture.tool)
+    world.obey(:tap(spot(gesture.to)), gesture.tool)
+    soil = world.pasture.ground.soil.heights.sum()
+    world.step(0.1, pace: gesture.pace)
+    expect world.pasture.ground.soil.heights.sum() == soil
+  }
 }

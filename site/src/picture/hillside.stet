@@ -27,11 +27,13 @@ pub fn draw(edit pass: RenderPass, land: Land, lens: Lens, light: Daylight) {
   pass.draw(
     :triangle_strip,
     (mesh_columns + 1) * 2,
-    mesh_rows,
+    mesh_rows + 1,
     :alpha,
     (corner, row) => {
       at = vec2(F32(corner / 2), F32(row) + F32(corner % 2)) * (2 * cell_size / meter)
-      height = height_at(land.heights, at)
+
+      // A last row hangs below the map, so that raising its front edge leaves no gap.
+      height = if at.y > map_size.y { 0 } else { height_at(land.heights, at) }
       (lens.camera.project(lens.project(at, height)), Vec3.of(at, height))
     },
     (pixel, point, _) => {
