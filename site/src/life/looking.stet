@@ -1,5 +1,5 @@
 // How an animal picks its next step. It follows each opening for a few meters with its eyes, and
-// takes the first step of the one that seems cheapest. Nothing here knows what a hairpin is.
+// takes the first step of the one that seems cheapest. No route is ever planned.
 import ../rules/family { Limit, feel }
 import ../rules/grid { Place }
 import ../rules/ground { Ground }

@@ -38,6 +38,9 @@ pub fn Pasture.new(seed: u16) -> Pasture {
 }
 
 pub fn Pasture.advance(edit self, seconds: F32) {
+  // Nothing that happens by itself makes or loses any soil.
+  claim @ground.soil.heights.sum() == old @ground.soil.heights.sum()
+
   ticks = (seconds / longest_tick).ceil().to_int_clamped()
   for _ in 0..ticks { @tick(seconds / F32(ticks)) }
 }

@@ -33,13 +33,11 @@ pub fn Ground.footing(self, place: Place, heading: Heading) -> Width {
 
 // A hoof comes down on a cell.
 pub fn Ground.tread(edit self, cell: Cell, heading: Heading, is_nursery: Bool) {
-  spec slant = slant_of(heading)
-
   // All that's cut lands just below, and no other soil moves.
   claim @soil_cut >= old @soil_cut
   claim is_spilled(old @soil, @soil, cell, @soil_cut - old @soil_cut)
   claim @soil.supply == old @soil.supply
-  claim @ledges[cell] == (old @ledges)[cell].trodden(slant, is_nursery)
+  claim @ledges[cell] == (old @ledges)[cell].trodden(slant_of(heading), is_nursery)
 
   trodden = @ledges[cell].trodden(slant_of(heading), is_nursery)
   @soil_cut += @soil.spill(cell, (trodden.width - @ledges[cell].width) / width_per_unit)

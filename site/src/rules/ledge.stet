@@ -15,6 +15,8 @@ pub data Ledge { width: Width = 0, slant: Slant = 0, nursery: Percent = 0 }
 
 // How much of the ledge's width is underfoot, for a step on this slant.
 pub fn Ledge.footing(self, slant: Slant) -> Width {
+  claim if slant == @slant { result == @width }
+
   @width * max(crossing - swing(@slant, slant).abs(), 0) / crossing
 }
 
@@ -22,6 +24,9 @@ pub fn Ledge.footing(self, slant: Slant) -> Width {
 pub fn Ledge.trodden(self, slant: Slant, is_nursery: Bool) -> Ledge {
   claim result.width == min(@width + hoof_width, full_width)
   claim result.footing(slant) >= @footing(slant)
+  claim if @width == 0 or (slant == @slant and @width < full_width) {
+    result.footing(slant) > @footing(slant)
+  }
 
   notch = swing(@slant, slant).clamp(-1, 1)
   share = if is_nursery { 100 } else { 0 }

@@ -65,6 +65,10 @@ pub fn Soil.spill(edit self, cell: Cell, wanted: Height) -> Height {
 
 // The height between the cells' centers is a blend of the four around it.
 pub fn Soil.height_at(self, place: Place) -> Int {
+  claim if place.x % cell_size == 0 and place.y % cell_size == 0 {
+    result == @heights[place.cell()]
+  }
+
   corner = place.y / cell_size * columns + place.x / cell_size
   (right, front) = (place.x % cell_size, place.y % cell_size)
   left = cell_size - right
