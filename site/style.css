@@ -31,11 +31,11 @@ dialog h2 { outline: none; }
 @media (max-width: 1000px) {
   h1 { font-size: 1.15rem; }
   .toolbar span { display: none; }
-  .notebook .detail { display: none; }
 }
 
 @media (max-width: 700px) {
   .overlay { inset: 10px 8px; flex-direction: column-reverse; justify-content: start; gap: 8px; }
+  .notebook .detail { display: none; }
   .toolbar { flex-wrap: wrap; gap: 4px; }
   .toolbar button { min-width: 0; padding-inline: 7px; }
 }
