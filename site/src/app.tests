@@ -9,22 +9,23 @@ with test_tabs
 const window = vec2(960, 540)
 const opening = 300ms
 
-fn open_page() -> BrowserTab {
+fn open_page(is_drawn: Bool = true) -> BrowserTab {
   tab = open_blank_tab()
   tab.add_gpu()
   tab.resize(960, 540)
   tab.set_frame_rate(10)
   tab.visit("/")
-  wait(opening)
+  tab.set_gpu_drawing(false)
+  if is_drawn { draw_after(tab, opening) } else { wait(opening) }
   tab
 }
 
-// Lets time pass without drawing it, which is slow.
-fn skip(tab: BrowserTab, time: Duration) {
-  tab.set_gpu_drawing(false)
-  wait(time - 200ms)
+// Drawing is slow in a test, so the page only draws the frames that are looked at.
+fn draw_after(tab: BrowserTab, time: Duration) {
+  wait(time - 100ms)
   tab.set_gpu_drawing(true)
-  wait(200ms)
+  wait(100ms)
+  tab.set_gpu_drawing(false)
 }
 
 // A world like the page's, to say where things ought to be this long after it has opened.
@@ -50,7 +51,7 @@ fn color_at(tab: BrowserTab, pixel: Vec2) -> Color {
 fn is_grass(color: Color) -> Bool { color.g > color.b + 15 and color.r < color.g + 35 }
 
 test "a grassy mountain stands under a blue sky, where a condor soars" {
-  set_time_limit(120s)
+  set_time_limit(8m)
   tab = open_page()
   sky = List.filled_by(5, k => color_at(tab, vec2(80 + F32(k) * 200, 4)))
   expect sky.count(color => color.b > color.r + 80) >= 3
@@ -74,9 +75,9 @@ fn best_ledge(world: World, nursery: Int) -> Vec2 {
 }
 
 test "mothers wear a cream trail into the grass, and bachelors a red one" {
-  set_time_limit(120s)
-  (tab, world) = (open_page(), twin(after: 35s))
-  skip(tab, 35s)
+  set_time_limit(8m)
+  (tab, world) = (open_page(is_drawn: false), twin(after: 35s))
+  draw_after(tab, 35s)
   cream = color_at(tab, pixel_of(world, best_ledge(world, 100)))
   red = color_at(tab, pixel_of(world, best_ledge(world, 0)))
   expect cream.b > 130 and cream.r - cream.g < 30
@@ -84,8 +85,8 @@ test "mothers wear a cream trail into the grass, and bachelors a red one" {
 }
 
 test "the field notes follow the first day" {
-  set_time_limit(120s)
-  tab = open_page()
+  set_time_limit(8m)
+  tab = open_page(is_drawn: false)
   liters = twin().pasture.ground.soil_cut / 4
   expect tab.texts(css(".notebook p")) == [
     "Day 1, morning",
@@ -95,7 +96,7 @@ test "the field notes follow the first day" {
     "{liters.with_commas()} liters of soil kicked downhill",
   ]
 
-  skip(tab, 42s)
+  wait(42s)
   expected = Report(twin(after: 42s).pasture)
   expect tab.texts(css(".notebook p"))[..4] == [
     "Day 1, afternoon",
@@ -113,7 +114,7 @@ fn pixel_above(world: World, at: Vec2, meters: F32) -> Vec2 {
 fn is_coat(color: Color) -> Bool { color.r > color.g + 35 and color.g > color.b + 25 }
 
 test "every vicuña and every calf is drawn where it stands" {
-  set_time_limit(120s)
+  set_time_limit(8m)
   (tab, world) = (open_page(), twin())
   for herd in world.pasture.herds {
     for member in herd.members {
@@ -128,7 +129,7 @@ test "every vicuña and every calf is drawn where it stands" {
 fn is_water(color: Color) -> Bool { color.b > color.r + 40 and color.b > color.g }
 
 test "each spring is a blue pool in a green marsh" {
-  set_time_limit(120s)
+  set_time_limit(8m)
   (tab, world) = (open_page(), twin())
   for spring in world.pasture.springs {
     expect is_water(color_at(tab, pixel_of(world, in_meters(spring))))
@@ -146,12 +147,12 @@ fn drag(tab: BrowserTab, from: Vec2, to: Vec2) {
   tab.pointer_down()
   point_at(tab, to)
   tab.pointer_up()
-  wait(200ms)
+  draw_after(tab, 200ms)
 }
 
 test "a spring is drawn where it's dragged to" {
-  set_time_limit(120s)
-  (tab, world) = (open_page(), twin())
+  set_time_limit(8m)
+  (tab, world) = (open_page(is_drawn: false), twin())
   (from, to) = (pixel_of(world, in_meters(world.pasture.springs[1])), pixel_of(world, vec2(64, 45)))
   drag(tab, from, to)
   expect is_water(color_at(tab, to)) and is_grass(color_at(tab, from))
@@ -160,14 +161,14 @@ test "a spring is drawn where it's dragged to" {
 fn is_rock(color: Color) -> Bool { color.r > color.g + 5 and color.g < color.b + 35 }
 
 test "a raised hill has a face of bare rock, and the brush's ring shows around it" {
-  set_time_limit(120s)
+  set_time_limit(8m)
   tab = open_page()
   var world = twin()
   (summit, pointer) = (vec2(64, 40), pixel_of(world, vec2(64, 40)))
   expect not is_rock(color_at(tab, pixel_of(world, summit + vec2(0, 4))))
   point_at(tab, pointer)
   tab.pointer_down()
-  skip(tab, 2s)
+  draw_after(tab, 2s)
   world.obey(:press(pointer / window), :raise)
   for _ in 0..20 { world.step(0.1) }
   expect is_rock(color_at(tab, pixel_of(world, summit + vec2(0, 4))))
@@ -175,15 +176,15 @@ test "a raised hill has a face of bare rock, and the brush's ring shows around i
 }
 
 test "the herds stand still while it's paused, and night comes quickly at full pace" {
-  set_time_limit(120s)
-  tab = open_page()
+  set_time_limit(8m)
+  tab = open_page(is_drawn: false)
   tab.click("Pause")
   notes = tab.texts(css(".notebook p"))
-  skip(tab, 1s)
+  wait(1s)
   expect tab.texts(css(".notebook p")) == notes
 
   tab.click("16×")
-  skip(tab, 6s)
+  draw_after(tab, 6s)
   expect tab.is_visible("Day 1, night")
   expect color_at(tab, pixel_of(twin(), vec2(64, 45))).g < 90
 
@@ -195,37 +196,37 @@ test "the herds stand still while it's paused, and night comes quickly at full p
 }
 
 test "the same day goes on, and is drawn again, after the GPU is lost" {
-  set_time_limit(120s)
-  tab = open_page()
+  set_time_limit(8m)
+  tab = open_page(is_drawn: false)
   tab.click("16×")
-  skip(tab, 3s)
+  wait(3s)
   tab.click("Pause")
   tab.lose_gpu(missing_for: 1s)
-  skip(tab, 3s)
+  draw_after(tab, 3s)
   expect tab.is_visible("Day 1, afternoon")
   expect is_grass(color_at(tab, pixel_of(twin(), vec2(64, 68))))
 }
 
 test "the wheel zooms in on what's under the pointer" {
-  set_time_limit(120s)
-  (tab, world) = (open_page(), twin())
+  set_time_limit(8m)
+  (tab, world) = (open_page(is_drawn: false), twin())
   drag(tab, pixel_of(world, in_meters(world.pasture.springs[1])), window / 2)
   expect not is_water(color_at(tab, window / 2 + vec2(45, 0)))
   for _ in 0..4 { tab.scroll_by(css("canvas"), 0.0, -500.0) }
-  wait(200ms)
+  draw_after(tab, 200ms)
   expect is_water(color_at(tab, window / 2 + vec2(45, 0)))
 }
 
 test "a mother who's watched shows her limits, the way that she'll take, and what's too steep" {
-  set_time_limit(120s)
-  tab = open_page()
+  set_time_limit(8m)
+  tab = open_page(is_drawn: false)
   var world = twin()
   mother = world.pasture.herds[2].members[0]
   pointer = pixel_above(world, mother.gait.at, 1.5)
   tab.click("Pause")
   tab.click("Watch")
   drag(tab, pointer, pointer)
-  skip(tab, 3s)
+  draw_after(tab, 3s)
   world.obey(:tap(pointer / window), :watch)
   for _ in 0..32 { world.step(0.1, pace: :paused) }
 
