@@ -1,6 +1,7 @@
 import shading { Vec2, vec2 }
 import test_tabs { BrowserTab, css, open_blank_tab, open_tab, wait }
 import ./picture/condors
+import ./rules/headings
 import ./watching
 import ./life/mountain { center_of, in_meters }
 
@@ -242,6 +243,12 @@ test "a mother who's watched shows her limits, the way that she'll take, and wha
   gold = color_at(tab, world.lens.to_window(chosen.from) * window)
   expect red.r > red.g + 40
   expect gold.r > 230 and gold.g > 200 and gold.b < 100
+
+  // Her neck rises at the end that she's walking toward.
+  (way, _) = headings.stride(mother.family.adult.heading)
+  forward = vec2(F32(way.clamp(-1, 1)) * 0.95 * window.x / world.lens.camera.size.x, 0)
+  expect is_coat(color_at(tab, pixel_above(world, mother.gait.at, 2.2) + forward))
+  expect not is_coat(color_at(tab, pixel_above(world, mother.gait.at, 2.6) - forward))
 }
 
 test "keys pick a tool, set the pace and open the guide" {
