@@ -24,7 +24,7 @@ These are only tested, on a few mountains.
 
 - Animals go straight down an easy slope, zigzag on a steep one, and get round a wall. Those who come later spend less, and mothers' routes are longer and gentler than bachelors'.
 - Everyone drinks each day and sleeps high up. Calves keep up, herds follow a spring that's moved, and they leave a bed that's dug away.
-- Heights between cells are blended rightly, and the brush leaves no hill or pit too pointed for a calf.
+- A step cuts and feels the ledges that lie under it, heights between cells are blended rightly, and the brush leaves no hill or pit too pointed for a calf.
 - The page draws the ground, sky, trails, animals, springs, cliffs, condors and sight lines where they belong, and shows the right figures. Those tests use a software GPU, and nobody has measured the frame rate on a real one.
 
 Arriving isn't promised. On a badly broken mountain, an animal may give up on water for the day, or sleep where night finds it. It comes to no harm, and tries again in the morning.
