@@ -19,12 +19,22 @@ pub fn Place.nearest(x: Int, y: Int) -> Place {
   Place { x: x.clamp(0, width - 1), y: y.clamp(0, depth - 1) }
 }
 
-// The cell whose center is nearest.
+// Where a cell's center is.
+pub spec fn center_x(cell: Int) -> Int { cell % columns * cell_size }
+pub spec fn center_y(cell: Int) -> Int { cell / columns * cell_size }
+
+// The cell whose center is nearest. A tie goes to the right, or to the front.
 pub fn Place.cell(self) -> Cell {
+  claim -cell_size <= 2 * (@x - center_x(result)) < cell_size
+  claim -cell_size <= 2 * (@y - center_y(result)) < cell_size
+
   (@y + cell_size / 2) / cell_size * columns + (@x + cell_size / 2) / cell_size
 }
 
 pub fn Place.halfway_to(self, other: Place) -> Place {
+  claim ((result.x - @x) - (other.x - result.x)).abs() <= 1
+  claim ((result.y - @y) - (other.y - result.y)).abs() <= 1
+
   Place { x: (@x + other.x) / 2, y: (@y + other.y) / 2 }
 }
 
@@ -41,6 +51,9 @@ pub spec fn are_adjacent(a: Int, b: Int) -> Bool {
 // The four cells around one. Where the map ends, the cell stands in for its missing neighbor.
 pub fn neighbors(cell: Cell) -> [Cell; 4] {
   claim every other in result { other == cell or are_adjacent(cell, other) }
+  claim every other in 0..cell_count {
+    if are_adjacent(cell, other) { result.has(other) }
+  }
 
   [
     if cell % columns > 0 { cell - 1 } else { cell },

@@ -1,5 +1,5 @@
 // The mountain's soil. One unit is a layer a millimeter deep over one cell.
-import ./grid { Cell, Place, are_adjacent, cell_count, cell_size, columns }
+import ./grid { Cell, Place, are_adjacent, cell_count, cell_size, center_x, center_y, columns }
 
 pub const max_height = 60 * grid.meter
 
@@ -19,6 +19,10 @@ pub fn Soil.new(height_of: fn(Cell) -> Height) -> Soil {
 
 // This is the viewer's hand, and the only way to change the supply.
 pub fn Soil.reshape(edit self, cell: Cell, height: Height) {
+  claim every other in 0..cell_count {
+    @heights[other] == if other == cell { height } else { (old @heights)[other] }
+  }
+
   @supply += height - @heights[cell]
   @heights[cell] = height
 }
@@ -27,6 +31,9 @@ pub fn Soil.reshape(edit self, cell: Cell, height: Height) {
 pub fn Soil.below(self, cell: Cell) -> Cell {
   claim result == cell or (are_adjacent(cell, result) and @heights[result] < @heights[cell])
   claim every other in grid.neighbors(cell) { @heights[result] <= @heights[other] }
+  claim every other in 0..cell_count {
+    if are_adjacent(cell, other) { @heights[result] <= @heights[other] }
+  }
 
   [left, right, back, front] = grid.neighbors(cell)
   @lower_of(@lower_of(cell, @lower_of(front, back)), @lower_of(left, right))
@@ -63,8 +70,23 @@ pub fn Soil.spill(edit self, cell: Cell, wanted: Height) -> Height {
   units
 }
 
+// How much a cell counts toward a place's height. It fades evenly each way, from the whole weight
+// at the cell's own center to nothing at its neighbors'.
+spec fn weight(cell: Int, place: Place) -> Int {
+  max(cell_size - (place.x - center_x(cell)).abs(), 0)
+    * max(cell_size - (place.y - center_y(cell)).abs(), 0)
+}
+
 // The height between the cells' centers is a blend of the four around it.
 pub fn Soil.height_at(self, place: Place) -> Int {
+  spec first = place.y / cell_size * columns + place.x / cell_size
+  spec around = [first, first + 1, first + columns, first + columns + 1]
+
+  claim result == around.sum(cell => @heights[cell] * weight(cell, place)) / (cell_size * cell_size)
+
+  // It never makes up a bump or a pit that the soil doesn't have.
+  claim any cell in around { @heights[cell] <= result }
+  claim any cell in around { @heights[cell] >= result }
   claim if place.x % cell_size == 0 and place.y % cell_size == 0 {
     result == @heights[place.cell()]
   }
@@ -74,5 +96,16 @@ pub fn Soil.height_at(self, place: Place) -> Int {
   left = cell_size - right
   behind = @heights[corner] * left + @heights[corner + 1] * right
   ahead = @heights[corner + columns] * left + @heights[corner + columns + 1] * right
+  proof {
+    blend_is_between(@heights[corner], @heights[corner + 1], right)
+    blend_is_between(@heights[corner + columns], @heights[corner + columns + 1], right)
+    blend_is_between(behind, ahead, front)
+  }
+
   (behind * (cell_size - front) + ahead * front) / (cell_size * cell_size)
+}
+
+proof fn blend_is_between(a: Int, b: Int, share: Int) {
+  require 0 <= share <= cell_size
+  claim min(a, b) * cell_size <= a * (cell_size - share) + b * share <= max(a, b) * cell_size
 }

@@ -28,3 +28,12 @@ test "heights are blended between cells" {
   expect soil.height_at(Place { x: 750, y: 900 }) == 100
   expect soil.supply == 1000
 }
+
+test "a tilted plane has its true height everywhere" (places: [Place; 8]) {
+  soil = Soil(cell => cell % columns * 70 + cell / columns * 230)
+  for place in places {
+    expect soil.height_at(place) == (place.x * 70 + place.y * 230) / 500
+  }
+
+  expect soil.height_at(Place { x: 127_999, y: 71_999 }) == 51_039
+}
