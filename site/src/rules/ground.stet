@@ -1,7 +1,7 @@
 // The soil, and the ledges that are cut into it.
 import ./grid { Cell, Place, cell_count }
 import ./headings { Heading, slant_of }
-import ./ledge { Ledge, Width }
+import ./ledge { Ledge, Width, full_width, hoof_width }
 import ./soil { Height, Soil, is_spilled }
 
 // A hoof cuts one unit of soil for each this much that it widens a ledge.
@@ -24,6 +24,8 @@ pub fn Ground.new(take soil: Soil) -> Ground {
 
 // How many millimeters higher `to` is than `from`.
 pub fn Ground.rise(self, from: Place, to: Place) -> Int {
+  claim @soil.height_at(from) + result == @soil.height_at(to)
+
   @soil.height_at(to) - @soil.height_at(from)
 }
 
@@ -31,23 +33,63 @@ pub fn Ground.footing(self, place: Place, heading: Heading) -> Width {
   @ledges[place.cell()].footing(slant_of(heading))
 }
 
+// Whether every ledge but this cell's is as it was.
+spec fn keeps_other_ledges(before: Ground, after: Ground, cell: Cell) -> Bool {
+  every other in 0..cell_count { other == cell or after.ledges[other] == before.ledges[other] }
+}
+
+// The most that a cell can lose before its spoil would stand higher than it does.
+spec fn room_below(soil: Soil, cell: Cell) -> Int {
+  (soil.heights[cell] - soil.heights[soil.below(cell)]) / 2
+}
+
 // A hoof comes down on a cell.
 pub fn Ground.tread(edit self, cell: Cell, heading: Heading, is_nursery: Bool) {
+  spec widened = min(hoof_width, full_width - (old @ledges)[cell].width)
+
+  // The cut is as deep as the ledge has widened, as far as there's room for it below.
+  claim @soil_cut - old @soil_cut == min(widened / width_per_unit, room_below(old @soil, cell))
+
+  // So a hoof always marks a fresh slope, and never by more than two millimeters.
+  claim if (old @ledges)[cell].width == 0 and room_below(old @soil, cell) > 0 {
+    @soil.heights[cell] < (old @soil).heights[cell]
+  }
+
+  claim @soil.heights[cell] >= (old @soil).heights[cell] - 2
+
   // All that's cut lands just below, and no other soil moves.
   claim @soil_cut >= old @soil_cut
   claim is_spilled(old @soil, @soil, cell, @soil_cut - old @soil_cut)
   claim @soil.supply == old @soil.supply
   claim @ledges[cell] == (old @ledges)[cell].trodden(slant_of(heading), is_nursery)
+  claim keeps_other_ledges(old self, self, cell)
 
   trodden = @ledges[cell].trodden(slant_of(heading), is_nursery)
   @soil_cut += @soil.spill(cell, (trodden.width - @ledges[cell].width) / width_per_unit)
   @ledges[cell] = trodden
 }
 
+// How far a cell stands above the mean of those around it.
+spec fn jut_of(soil: Soil, cell: Cell) -> Int {
+  [left, right, back, front] = grid.neighbors(cell)
+  heights = soil.heights
+  heights[cell] - (heights[left] + heights[right] + heights[back] + heights[front]) / 4
+}
+
 // Wind and frost narrow a cell's ledge, and crumble the cell if it juts out. Without that, an old
 // trail would grow too rough to walk on.
 pub fn Ground.weather(edit self, cell: Cell) {
+  spec loosened = ((jut_of(old @soil, cell) - lasting_jut) / 2).clamp(0, most_crumbled)
+
+  // What crumbles lands just below, like a hoof's spoil, and no other soil moves.
+  claim is_spilled(old @soil, @soil, cell, min(loosened, room_below(old @soil, cell)))
   claim @soil.supply == old @soil.supply
+  claim @soil_cut == old @soil_cut
+  claim @ledges[cell] == (old @ledges)[cell].weathered()
+  claim keeps_other_ledges(old self, self, cell)
+
+  // It never digs a hollow, or deepens one.
+  claim @soil.heights[cell] == (old @soil).heights[cell] or jut_of(@soil, cell) > 0
 
   if @ledges[cell].width > 0 { @ledges[cell] = @ledges[cell].weathered() }
   jut = @soil.heights[cell] - grid.neighbors(cell).sum(other => @soil.heights[other]) / 4
@@ -58,6 +100,17 @@ pub fn Ground.weather(edit self, cell: Cell) {
 
 // Moving the ground buries a millimeter of ledge for each four that it rises or falls.
 pub fn Ground.reshape(edit self, cell: Cell, height: Height) {
+  spec moved = (height - (old @soil).heights[cell]).abs()
+  spec was = (old @ledges)[cell]
+
+  claim every other in 0..cell_count {
+    @soil.heights[other] == if other == cell { height } else { (old @soil).heights[other] }
+  }
+
+  claim @ledges[cell] == Ledge { ..was, width: max(was.width - moved / 4, 0) }
+  claim keeps_other_ledges(old self, self, cell)
+  claim @soil_cut == old @soil_cut
+
   buried = (height - @soil.heights[cell]).abs() / 4
   @ledges[cell].width = max(@ledges[cell].width - buried, 0)
   @soil.reshape(cell, height)

@@ -43,10 +43,16 @@ pub fn notches_between(a: Heading, b: Heading) -> Int {
   min((a - b).abs(), heading_count - (a - b).abs())
 }
 
-pub fn slant_of(heading: Heading) -> Slant { heading % slant_count }
+pub fn slant_of(heading: Heading) -> Slant {
+  claim heading == result or heading == result + slant_count
+
+  heading % slant_count
+}
 
 // The shortest turn that lines one slant up with another, in notches.
 pub fn swing(from: Slant, to: Slant) -> Int {
+  claim (from + result).floor_mod(slant_count) == to and result.abs() <= quarter_turn
+
   (to - from + slant_count + quarter_turn) % slant_count - quarter_turn
 }
 

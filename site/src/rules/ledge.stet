@@ -17,6 +17,10 @@ pub data Ledge { width: Width = 0, slant: Slant = 0, nursery: Percent = 0 }
 pub fn Ledge.footing(self, slant: Slant) -> Width {
   claim if slant == @slant { result == @width }
 
+  // It helps less on any other slant, and not at all at 45 degrees or more.
+  claim if slant != @slant { result < @width or result == 0 }
+  claim if swing(@slant, slant).abs() * 4 >= slant_count { result == 0 }
+
   @width * max(crossing - swing(@slant, slant).abs(), 0) / crossing
 }
 
@@ -39,4 +43,12 @@ pub fn Ledge.trodden(self, slant: Slant, is_nursery: Bool) -> Ledge {
 }
 
 // The ledge after a while in the wind and frost, which take more from a wide one.
-pub fn Ledge.weathered(self) -> Ledge { Ledge { ..self, width: max(@width - 2 - @width / 48, 0) } }
+pub fn Ledge.weathered(self) -> Ledge {
+  claim result == Ledge { ..self, width: result.width }
+
+  // It always takes something, but less than one hoof adds.
+  claim result.width < @width or result.width == 0
+  claim result.width > @width - hoof_width
+
+  Ledge { ..self, width: max(@width - 2 - @width / 48, 0) }
+}
