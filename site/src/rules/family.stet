@@ -3,7 +3,7 @@
 import ./energy { Step }
 import ./grid { Place, meter }
 import ./ground { Ground }
-import ./headings { Heading, ahead }
+import ./headings { Heading, ahead, slant_of }
 
 // The most that an animal will rise or drop in a step, in millimeters.
 pub type Limit = Int where 0 <= it <= energy.steepest
@@ -22,26 +22,67 @@ pub type Family { pub readonly adult: Walker, pub readonly calf: Walker? }
   claim if @calf is some(calf) { calf.limit <= @adult.limit }
 
 pub fn Family.alone(place: Place, limit: Limit) -> Family {
+  claim result.adult.place == place and result.adult.limit == limit and result.calf is none
+
   Family { adult: Walker { place, limit }, calf: none }
 }
 
 // A calf is never bolder than its mother.
 pub fn Family.with_calf(place: Place, limit: Limit, calf_limit: Limit) -> Family {
+  claim result.adult.place == place and result.adult.limit == limit
+  claim result.calf is some(calf) and calf.place == place and calf.limit == min(calf_limit, limit)
+
   Family { adult: Walker { place, limit }, calf: Walker { place, limit: min(calf_limit, limit) } }
 }
 
 // The limit that the whole family keeps to.
-pub fn Family.limit(self) -> Limit { @calf?.limit else @adult.limit }
+pub fn Family.limit(self) -> Limit {
+  claim result == min(@adult.limit, @calf?.limit else energy.steepest)
+
+  @calf?.limit else @adult.limit
+}
+
+// Whether two places are a meter apart, or up to two millimeters more.
+spec fn are_a_step_apart(from: Place, to: Place) -> Bool {
+  run_squared = (to.x - from.x) * (to.x - from.x) + (to.y - from.y) * (to.y - from.y)
+  meter * meter <= run_squared <= (meter + 2) * (meter + 2)
+}
 
 // Whether a move's rise over its run, in millimeters a meter, is within a limit.
 spec fn is_within(limit: Int, ground: Ground, from: Place, to: Place) -> Bool {
   rise = ground.soil.height_at(to) - ground.soil.height_at(from)
-  run_squared = (to.x - from.x) * (to.x - from.x) + (to.y - from.y) * (to.y - from.y)
-  from == to or (rise.abs() <= limit and run_squared >= meter * meter)
+  from == to or (rise.abs() <= limit and are_a_step_apart(from, to))
+}
+
+// The mean of what the ledges under a step's middle and its end give to its slant.
+spec fn footing_under(ground: Ground, from: Place, to: Place, heading: Heading) -> Int {
+  (middle, end) = (ground.ledges[from.halfway_to(to).cell()], ground.ledges[to.cell()])
+  (middle.footing(slant_of(heading)) + end.footing(slant_of(heading))) / 2
+}
+
+// The ground once a hoof has come down under a step's middle, and then another under its end.
+spec fn walked_on(
+  ground: Ground,
+  from: Place,
+  to: Place,
+  heading: Heading,
+  is_nursery: Bool,
+) -> Ground {
+  var after = ground
+  after.tread(from.halfway_to(to).cell(), heading, is_nursery)
+  after.tread(to.cell(), heading, is_nursery)
+  after
 }
 
 // The step that lies this way, unless it's too steep or leaves the map.
 pub fn feel(ground: Ground, from: Place, heading: Heading, limit: Limit) -> Step? {
+  claim (result is not none)
+    == (ahead(from, heading) is some(end) and ground.rise(from, end).abs() <= limit)
+  claim if result is some(step) and ahead(from, heading) is some(end) {
+    step.rise == ground.rise(from, end)
+      and step.footing == footing_under(ground, from, end, heading)
+  }
+
   to = try ahead(from, heading)
   rise = ground.rise(from, to)
   if rise.abs() > limit { return none }
@@ -76,6 +117,22 @@ pub fn Family.step(edit self, member: Member, heading: Heading, edit ground: Gro
         and after.place == to
         and after.spent == before.spent + step.cost())
   }
+
+  // It pays for the ledges underfoot as they were, and then cuts those and no others.
+  claim if result is some(step) {
+    (old self).walker(member) is some(before)
+      and @walker(member) is some(after)
+      and ahead(before.place, heading) == after.place
+      and after.heading == heading
+      and step.footing == footing_under(old ground, before.place, after.place, heading)
+      and identical(
+        ground,
+        walked_on(old ground, before.place, after.place, heading, old @calf is not none),
+      )
+  }
+
+  // Only the one that was asked moves or pays.
+  claim if member == :adult { identical(@calf, old @calf) } else { identical(@adult, old @adult) }
 
   (limit, is_nursery) = (@limit(), @calf is not none)
   if member == :adult { return @adult.step(heading, limit, is_nursery, edit ground) }

@@ -32,3 +32,15 @@ test "nobody walks off the map" {
   var ground = hillside(), family = Family.alone(Place { x: 500, y: 500 }, 300)
   expect family.step(:adult, 24, edit ground) is none
 }
+
+test "a step pays for the ledges under its middle and its end, and cuts just those" {
+  var ground = hillside(), family = Family.alone(start, 300)
+  here = start.cell()
+  for cell in [here, here + 1, here + 1, here + 2, here + 2, here + 2] {
+    ground.tread(cell, 0, false)
+  }
+
+  expect family.step(:adult, 0, edit ground)?.footing == (24 + 36) / 2
+  expect ground.ledges[here..here + 4].map(ledge => ledge.width) == [12, 36, 48, 0]
+  expect ground.soil.heights[here..here + 4] == [22_198, 22_194, 22_192, 22_200]
+}

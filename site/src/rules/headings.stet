@@ -30,6 +30,12 @@ pub fn stride(heading: Heading) -> (Int, Int) {
 
 // Where a step ends, unless that's off the map.
 pub fn ahead(from: Place, heading: Heading) -> Place? {
+  spec end_x = from.x + stride(heading).0
+  spec end_y = from.y + stride(heading).1
+
+  claim (result is not none) == (0 <= end_x < grid.width and 0 <= end_y < grid.depth)
+  claim if result is some(to) { to.x == end_x and to.y == end_y }
+
   (across, down) = stride(heading)
   (x, y) = (from.x + across, from.y + down)
   if 0 <= x < grid.width and 0 <= y < grid.depth { Place { x, y } } else { none }
