@@ -50,6 +50,7 @@ pub type World {
   wanted_zoom: F32? = none,
   clock: F32 = 0,
 }
+  claim every method except [obey] { @pasture.continues(old @pasture) }
 
 pub fn World.new(seed: u16) -> World {
   var pasture = Pasture(seed)
@@ -60,6 +61,9 @@ pub fn World.new(seed: u16) -> World {
 pub fn World.resize(edit self, aspect: F32) { @lens = Lens(aspect, @lens.zoom, @lens.center()) }
 
 pub fn World.obey(edit self, request: Request, tool: Tool) {
+  // Only a new mountain brings new animals.
+  claim request is :new_mountain(_) or @pasture.continues(old @pasture)
+
   match request {
     :point(pointer) => @hand.point(pointer)
     :press(pointer) => {

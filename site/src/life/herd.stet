@@ -19,6 +19,14 @@ pub type Herd {
   pub readonly outing: Outing,
   territory: Int,
 }
+  claim every method { @continues(old self) }
+
+// Whether it has the same families as earlier, and they have only walked on since.
+pub spec fn Herd.continues(self, earlier: Herd) -> Bool {
+  @members.size == earlier.members.size and every rank in 0..@members.size {
+    @members[rank].family.continues(earlier.members[rank].family)
+  }
+}
 
 pub fn Herd.new(kind: Kind, territory: Int, ground: Ground, edit rng: Rng) -> Herd {
   bed = best_bed(ground, territory)

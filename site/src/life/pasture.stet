@@ -26,6 +26,14 @@ pub type Pasture {
   weathered: Int = 0,
   rng: Rng,
 }
+  // Neither time nor the viewer adds or drops an animal, changes its limit, or moves it except by
+  // its own steps.
+  claim every method { @continues(old self) }
+
+pub spec fn Pasture.continues(self, earlier: Pasture) -> Bool {
+  @herds.size == earlier.herds.size
+    and every k in 0..@herds.size { @herds[k].continues(earlier.herds[k]) }
+}
 
 pub fn Pasture.new(seed: u16) -> Pasture {
   var rng = random.new(seed)

@@ -39,6 +39,9 @@ pub type Vicuna {
   eaten: Int = 0,
   pause: F32 = 0,
 }
+  claim every method { @family.continues(old @family) }
+  // A calf that the rules know of is also one that follows her, and is drawn.
+  claim (@calf is none) == (@family.calf is none)
 
 pub fn Vicuna.new(family: Family, rank: Int) -> Vicuna {
   calf = family.calf.map(young => Calf(young.place))

@@ -3,28 +3,63 @@
 import ./energy { Step }
 import ./grid { Place, meter }
 import ./ground { Ground }
-import ./headings { Heading, ahead, slant_of }
+import ./headings { Heading, ahead, are_a_step_apart, slant_of }
 
 // The most that an animal will rise or drop in a step, in millimeters.
 pub type Limit = Int where 0 <= it <= energy.steepest
 
 pub type Member = adult | calf
 
-// `spent` is all the energy that its steps have cost.
+// A place where an animal has stood, and how far the ground then rose on the step to it.
+pub data Footfall { place: Place, rise: Int }
+
+// `spent` is all the energy that its steps have cost. `track` has every place where it has stood.
+// That's only for proofs, and takes no memory.
 pub type Walker {
   pub readonly place: Place,
   pub readonly heading: Heading = 0,
   pub readonly limit: Limit,
   pub readonly spent: Int = 0,
+  pub readonly track: ProofOnly<List<Footfall>>,
+}
+
+fn Walker.new(place: Place, limit: Limit) -> Walker {
+  Walker { place, limit, track: proof_only([Footfall { place, rise: 0 }]) }
+}
+
+// Whether it has come to where it stands by whole steps, with none steeper than a limit.
+spec fn Walker.has_kept_to(self, limit: Int) -> Bool {
+  @track.size > 0 and @track[@track.size - 1].place == @place and every k in 1..@track.size {
+    are_a_step_apart(@track[k - 1].place, @track[k].place) and @track[k].rise.abs() <= limit
+  }
+}
+
+spec fn Walker.continues(self, earlier: Walker) -> Bool {
+  @limit == earlier.limit
+    and earlier.track.size <= @track.size
+    and every k in 0..earlier.track.size { @track[k] == earlier.track[k] }
 }
 
 pub type Family { pub readonly adult: Walker, pub readonly calf: Walker? }
   claim if @calf is some(calf) { calf.limit <= @adult.limit }
+  // No animal has ever taken a step that's steeper than its own limit, or than its calf's.
+  claim @adult.has_kept_to(@adult.limit)
+  claim if @calf is some(calf) {
+    calf.has_kept_to(calf.limit) and @adult.has_kept_to(calf.limit)
+  }
+
+// Whether these are the same animals as earlier, with the same limits, and have only walked on
+// since. Code that holds a family claims this, to show that it hasn't put another in its place.
+pub spec fn Family.continues(self, earlier: Family) -> Bool {
+  @adult.continues(earlier.adult)
+    and (@calf is none) == (earlier.calf is none)
+    and if @calf is some(calf) and earlier.calf is some(younger) { calf.continues(younger) }
+}
 
 pub fn Family.alone(place: Place, limit: Limit) -> Family {
   claim result.adult.place == place and result.adult.limit == limit and result.calf is none
 
-  Family { adult: Walker { place, limit }, calf: none }
+  Family { adult: Walker(place, limit), calf: none }
 }
 
 // A calf is never bolder than its mother.
@@ -32,7 +67,7 @@ pub fn Family.with_calf(place: Place, limit: Limit, calf_limit: Limit) -> Family
   claim result.adult.place == place and result.adult.limit == limit
   claim result.calf is some(calf) and calf.place == place and calf.limit == min(calf_limit, limit)
 
-  Family { adult: Walker { place, limit }, calf: Walker { place, limit: min(calf_limit, limit) } }
+  Family { adult: Walker(place, limit), calf: Walker(place, min(calf_limit, limit)) }
 }
 
 // The limit that the whole family keeps to.
@@ -40,12 +75,6 @@ pub fn Family.limit(self) -> Limit {
   claim result == min(@adult.limit, @calf?.limit else energy.steepest)
 
   @calf?.limit else @adult.limit
-}
-
-// Whether two places are a meter apart, or up to two millimeters more.
-spec fn are_a_step_apart(from: Place, to: Place) -> Bool {
-  run_squared = (to.x - from.x) * (to.x - from.x) + (to.y - from.y) * (to.y - from.y)
-  meter * meter <= run_squared <= (meter + 2) * (meter + 2)
 }
 
 // Whether a move's rise over its run, in millimeters a meter, is within a limit.
@@ -102,6 +131,7 @@ pub fn Family.step(edit self, member: Member, heading: Heading, edit ground: Gro
   }
 
   claim @adult.limit == old @adult.limit
+  claim @continues(old self)
 
   // Walking never makes or loses soil.
   claim ground.soil.heights.sum() == old ground.soil.heights.sum()
@@ -124,6 +154,7 @@ pub fn Family.step(edit self, member: Member, heading: Heading, edit ground: Gro
       and @walker(member) is some(after)
       and ahead(before.place, heading) == after.place
       and after.heading == heading
+      and after.track == before.track + [Footfall { place: after.place, rise: step.rise }]
       and step.footing == footing_under(old ground, before.place, after.place, heading)
       and identical(
         ground,
@@ -156,5 +187,6 @@ fn Walker.step(
   ground.tread(to.cell(), heading, is_nursery)
   (@place, @heading) = (to, heading)
   @spent += step.cost()
+  @track = proof_only(@track + [Footfall { place: to, rise: step.rise }])
   step
 }

@@ -28,13 +28,22 @@ pub fn stride(heading: Heading) -> (Int, Int) {
   }
 }
 
+// Whether two places are a meter apart, or up to two millimeters more.
+pub spec fn are_a_step_apart(from: Place, to: Place) -> Bool {
+  opaque
+  run_squared = (to.x - from.x) * (to.x - from.x) + (to.y - from.y) * (to.y - from.y)
+  meter * meter <= run_squared <= (meter + 2) * (meter + 2)
+}
+
 // Where a step ends, unless that's off the map.
 pub fn ahead(from: Place, heading: Heading) -> Place? {
   spec end_x = from.x + stride(heading).0
   spec end_y = from.y + stride(heading).1
 
   claim (result is not none) == (0 <= end_x < grid.width and 0 <= end_y < grid.depth)
-  claim if result is some(to) { to.x == end_x and to.y == end_y }
+  claim if result is some(to) {
+    to.x == end_x and to.y == end_y and are_a_step_apart(from, to)
+  }
 
   (across, down) = stride(heading)
   (x, y) = (from.x + across, from.y + down)
