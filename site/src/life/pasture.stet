@@ -1,8 +1,10 @@
 // The whole living mountain: its ground, its springs and its herds, through the days.
 import random { Rng }
 import shading { Vec2 }
+import ../rules/family { Family }
 import ../rules/grid { Place, cell_count, meter }
 import ../rules/ground { Ground }
+import ../rules/soil { Soil }
 import ./day
 import ./herd { Herd, Kind }
 import ./mountain
@@ -48,6 +50,12 @@ pub fn Pasture.new(seed: u16) -> Pasture {
 pub fn Pasture.advance(edit self, seconds: F32) {
   // Nothing that happens by itself makes or loses any soil.
   claim @ground.soil.heights.sum() == old @ground.soil.heights.sum()
+
+  // Nor does anything move it, apart from the animals' own steps and the weather.
+  claim never uses Soil.spill except [Ground.tread, Ground.weather]
+  claim never uses Ground.tread except [Family.step]
+  claim never uses Soil.reshape
+  claim never uses Ground.new
 
   ticks = (seconds / longest_tick).ceil().to_int_clamped()
   for _ in 0..ticks { @tick(seconds / F32(ticks)) }
