@@ -27,6 +27,15 @@ pub fn Calf.follow(
   speed: F32,
   seconds: F32,
 ) {
+  // It takes one step at a time, and only once it has been drawn at the end of the last.
+  claim if old family.calf is some(before) {
+    family.calf is some(after)
+      and after.track.size <= before.track.size + 1
+      and (after.place == before.place or @gait.has_reached(before.place))
+  }
+
+  claim identical(family.adult, old family.adult)
+
   place = family.calf?.place else return
   if @footprints.last() != family.adult.place { @footprints.push(family.adult.place) }
   @gait.follow(place, posture, speed * 1.1, seconds)

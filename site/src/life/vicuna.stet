@@ -55,6 +55,10 @@ pub fn Vicuna.live(
   edit rng: Rng,
   seconds: F32,
 ) {
+  // It takes one step at a time, and only once it has been drawn at the end of the last.
+  claim @family.adult.track.size <= old @family.adult.track.size + 1
+  claim @family.adult.place == old @family.adult.place or @gait.has_reached(old @family.adult.place)
+
   is_late = @is_late(outing.time)
   @pause = if is_late { 0 } else { max(@pause - seconds, 0) }
   (posture, speed) = (@posture(), if is_late { trotting_speed } else { walking_speed })
