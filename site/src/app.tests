@@ -218,6 +218,24 @@ test "the wheel zooms in on what's under the pointer" {
   expect is_water(color_at(tab, window / 2 + vec2(45, 0)))
 }
 
+test "two fingers zoom in on a spring and carry it across the window" {
+  set_time_limit(8m)
+  (tab, world) = (open_page(is_drawn: false), twin())
+  spring = pixel_of(world, in_meters(world.pasture.springs[1]))
+  (x, y) = (F64(spring.x), F64(spring.y))
+  tab.finger_down(css("canvas"), x - 60.0, y)
+  tab.finger_down(css("canvas"), x + 60.0, y, finger: 2)
+  tab.finger_move(css("canvas"), x + 330.0, y, finger: 2)
+  tab.finger_move(css("canvas"), x - 30.0, y)
+  tab.finger_up()
+  tab.finger_up(finger: 2)
+  draw_after(tab, 200ms)
+
+  // The pool reached 24 pixels to each side, and is now three times as wide.
+  across = [-100, -45, 0, 45, 100].map(aside => color_at(tab, spring + vec2(150 + F32(aside), 0)))
+  expect across.map(is_water) == [false, true, true, true, false]
+}
+
 test "a mother who's watched shows her limits, the way that she'll take, and what's too steep" {
   set_time_limit(8m)
   tab = open_page(is_drawn: false)

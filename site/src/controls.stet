@@ -1,12 +1,10 @@
 // The canvas and the toolbar, and what the viewer has asked for since the last frame.
 import browser
 import icons { Icon }
-import shading { Vec2, vec2 }
-import extra/gestures
 import widgets/dialog
 import widgets/shortcuts { Command }
 import ./guide { Guide }
-import ./picture/lens { Slide }
+import ./pointing { Pointing }
 import ./world { Pace, Request, Tool }
 
 type Shortcut = pick(Tool) | pause | next_pace | guide
@@ -29,54 +27,21 @@ var shows_guide = false
 
 pub fn take_requests() -> List<Request> { replace(edit @requests, []) }
 
-// One pointer uses the tool. A second finger, another button or the wheel moves the lens instead.
 pub view Stage(on.ready: HTMLCanvasElement) {
-  var pointers = gestures.Pointers()
-
-  fn press(event: PointerEvent) {
-    @pointers.press(event)
-    uses_tool = event.button == 0 and @pointers.count() == 1
-    @requests.push(if uses_tool { :press(in_window(event.x, event.y, event)) } else { :leave })
-  }
-
-  fn move(event: PointerEvent) {
-    if @pointers.count() < 2 { @requests.push(:point(in_window(event.x, event.y, event))) }
-    if @pointers.move(event) is some(motion) { slide(motion, event) }
-  }
-
-  fn lift(event: PointerEvent) {
-    @requests.push(:release)
-    if @pointers.lift(event) { @requests.push(:tap(in_window(event.x, event.y, event))) }
-  }
+  var pointers = Pointing()
 
   <canvas
     role="img"
     aria-label="A mountainside in the Andes, where herds of vicuñas wear zigzag trails between their beds and their springs."
     on.mount={on.ready(element)}
-    on.pointerdown={press(event)}
-    on.pointermove={move(event)}
-    on.pointerup={lift(event)}
-    on.pointercancel={
-      @pointers.cancel(event)
-      @requests.push(:leave)
-    }
+    on.pointerdown={@requests.push(@pointers.press(event))}
+    on.pointermove={@requests.append(@pointers.move(event))}
+    on.pointerup={@requests.append(@pointers.lift(event))}
+    on.pointercancel={@requests.push(@pointers.cancel(event))}
     on.pointerleave={@requests.push(:leave)}
-    on.wheel.prevent={slide(gestures.wheel(event, always_zooms: true), event)}
+    on.wheel.prevent={@requests.push(pointing.wheel(event))}
     on.contextmenu={event.prevent_default()}
   ></canvas>
-}
-
-fn slide(motion: gestures.Motion, event: PointerEvent) {
-  from = in_window(motion.x - motion.dx, motion.y - motion.dy, event)
-  @requests.push(:slide(Slide {
-    from,
-    to: in_window(motion.x, motion.y, event),
-    scale: F32(motion.scale),
-  }))
-}
-
-fn in_window(x: F64, y: F64, event: PointerEvent) -> Vec2 {
-  vec2(F32(x / max(event.width, 1.0)), F32(y / max(event.height, 1.0)))
 }
 
 pub fn press_key(event: KeyEvent) {

@@ -1,0 +1,108 @@
+// A test's browser can't drag with the right button, so these give their own events to a world.
+import ./world { Tool, World }
+
+const window = vec2(960, 540)
+
+type Pointer = left_button | right_button | thumb | finger
+
+fn event_of(pointer: Pointer, pixel: Vec2) -> PointerEvent {
+  PointerEvent {
+    x: F64(pixel.x),
+    y: F64(pixel.y),
+    width: F64(window.x),
+    height: F64(window.y),
+    button: if pointer == :right_button { 2 } else { 0 },
+    touch: pointer is :thumb | :finger,
+    id: Int(pointer),
+  }
+}
+
+// The world is paused, so nothing but the viewer changes it. A frame passes after each event.
+type Viewer { world: World, tool: Tool, pointing: Pointing = Pointing() }
+
+fn Viewer.new(tool: Tool) -> Viewer {
+  var world = World(1)
+  world.resize(window.x / window.y)
+  world.obey(:slide(Slide { from: vec2(0.5, 0.5), to: vec2(0.5, 0.5), scale: 2 }), tool)
+  Viewer { world, tool }
+}
+
+fn Viewer.frame(edit self, requests: [Request]) {
+  for request in requests { @world.obey(request, @tool) }
+  @world.step(1.0 / 60, pace: :paused)
+}
+
+fn Viewer.wait(edit self, frames: Int) {
+  for _ in 0..frames { @frame([]) }
+}
+
+fn Viewer.press(edit self, pointer: Pointer, pixel: Vec2) {
+  request = @pointing.press(event_of(pointer, pixel))
+  @frame([request])
+}
+
+fn Viewer.move(edit self, pointer: Pointer, pixel: Vec2) {
+  requests = @pointing.move(event_of(pointer, pixel))
+  @frame(requests)
+}
+
+fn Viewer.lift(edit self, pointer: Pointer, pixel: Vec2) {
+  requests = @pointing.lift(event_of(pointer, pixel))
+  @frame(requests)
+}
+
+// The point of the picture that a pixel shows.
+fn Viewer.sees_at(self, pixel: Vec2) -> Vec2 { @world.lens.from_window(pixel / window) }
+
+fn Viewer.has_left_no_mark(self) -> Bool {
+  untouched = World(1).pasture
+  @world.pasture.ground == untouched.ground and @world.pasture.springs == untouched.springs
+}
+
+test "a drag with the right button carries the picture along, and leaves the mountain alone" {
+  var viewer = Viewer(each(Tool.raise, Tool.watch))
+  held = viewer.sees_at(vec2(400, 300))
+  viewer.press(:right_button, vec2(400, 300))
+  viewer.wait(20)
+  viewer.move(:right_button, vec2(520, 260))
+  viewer.lift(:right_button, vec2(520, 260))
+  viewer.move(:right_button, vec2(100, 100))
+  expect (viewer.sees_at(vec2(520, 260)) - held).length() < 0.01
+  expect viewer.has_left_no_mark()
+}
+
+test "a drag with the left button or one finger sculpts, and leaves the picture where it is" {
+  pointer = each(Pointer.left_button, Pointer.finger)
+  var viewer = Viewer(:raise)
+  (corner, supply) = (viewer.sees_at(window), viewer.world.pasture.ground.soil.supply)
+  viewer.press(pointer, vec2(400, 300))
+  viewer.move(pointer, vec2(520, 260))
+  viewer.lift(pointer, vec2(520, 260))
+  expect (viewer.sees_at(window) - corner).length() < 0.01
+  expect viewer.world.pasture.ground.soil.supply > supply + 100_000
+}
+
+test "a touch that's canceled stops sculpting, and the next one is a first finger again" {
+  var viewer = Viewer(:raise)
+  viewer.press(:thumb, vec2(400, 300))
+  canceled = viewer.pointing.cancel(event_of(:thumb, vec2(400, 300)))
+  viewer.frame([canceled])
+  supply = viewer.world.pasture.ground.soil.supply
+  viewer.wait(20)
+  expect viewer.world.pasture.ground.soil.supply == supply
+  viewer.press(:finger, vec2(400, 300))
+  viewer.wait(20)
+  expect viewer.world.pasture.ground.soil.supply > supply
+}
+
+test "two fingers zoom and drag, and each keeps hold of what's under it" {
+  var viewer = Viewer(:raise)
+  (left, right) = (viewer.sees_at(vec2(400, 300)), viewer.sees_at(vec2(500, 300)))
+  viewer.press(:thumb, vec2(400, 300))
+  viewer.press(:finger, vec2(500, 300))
+  viewer.move(:finger, vec2(580, 260))
+  viewer.move(:thumb, vec2(430, 260))
+  expect (viewer.world.lens.zoom - 3).abs() < 0.001
+  expect (viewer.sees_at(vec2(430, 260)) - left).length() < 0.01
+  expect (viewer.sees_at(vec2(580, 260)) - right).length() < 0.01
+}
