@@ -12,13 +12,17 @@ const meters_a_second: F32 = 3.5
 const meters_a_meter: F32 = 0.28
 const spring_reach: F32 = 4
 
+// The fingers of a pinch land within this many seconds of each other.
+const pinch_gap: F32 = 0.15
+
 // A stroke is aimed at the ground as it was at the start. Otherwise a hill would creep toward the
 // viewer as it grew under the pointer.
 type Grip = nothing | spring(Int) | stroke(Stroke)
 type Stroke { brush: Brush, before: Soil, at: Vec2 }
 
-// `pointer` is a share of the window's width and height.
-pub type Hand { pointer: Vec2? = none, grip: Grip = :nothing }
+// `pointer` is a share of the window's width and height. While a finger may yet turn out to be half
+// of a pinch, `held_back` is the seconds of work that it has put off.
+pub type Hand { pointer: Vec2? = none, grip: Grip = :nothing, held_back: F32? = none }
 
 pub fn Hand.new() -> Hand { Hand {} }
 
@@ -35,11 +39,26 @@ pub fn Hand.press(edit self, brush: Brush?, pasture: Pasture, lens: Lens) {
   }
 }
 
-pub fn Hand.release(edit self) { @grip = :nothing }
+pub fn Hand.hold_back(edit self) { @held_back = 0 }
+
+pub fn Hand.release(edit self, edit pasture: Pasture, lens: Lens) {
+  @apply(edit pasture, lens, @held_back else 0)
+  @grip = :nothing
+}
 
 pub fn Hand.is_empty(self) -> Bool { @grip is :nothing }
 
 pub fn Hand.work(edit self, edit pasture: Pasture, lens: Lens, seconds: F32) {
+  owed = seconds + (@held_back else 0)
+  if @held_back is not none and owed < pinch_gap {
+    @held_back = owed
+  } else {
+    @apply(edit pasture, lens, owed)
+  }
+}
+
+fn Hand.apply(edit self, edit pasture: Pasture, lens: Lens, seconds: F32) {
+  @held_back = none
   pointer = @pointer else return
   if @grip is :spring(index) {
     at = lens.ground_under(pasture.ground.soil, pointer)

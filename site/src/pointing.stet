@@ -11,8 +11,9 @@ pub fn Pointing.new() -> Pointing { Pointing { pointers: gestures.Pointers() } }
 
 pub fn Pointing.press(edit self, event: PointerEvent) -> Request {
   @pointers.press(event)
-  uses_tool = event.button == 0 and @pointers.count() == 1
-  if uses_tool { :press(in_window(event.x, event.y, event)) } else { :leave }
+  if event.button != 0 or @pointers.count() != 1 { return :leave }
+  pointer = in_window(event.x, event.y, event)
+  if event.touch { :touch(pointer) } else { :press(pointer) }
 }
 
 pub fn Pointing.move(edit self, event: PointerEvent) -> List<Request> {

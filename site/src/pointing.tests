@@ -1,4 +1,6 @@
 // A test's browser can't drag with the right button, so these give their own events to a world.
+import ./life/mountain { in_meters }
+import ./rules/grid { Place }
 import ./world { Tool, World }
 
 const window = vec2(960, 540)
@@ -105,4 +107,38 @@ test "two fingers zoom and drag, and each keeps hold of what's under it" {
   expect (viewer.world.lens.zoom - 3).abs() < 0.001
   expect (viewer.sees_at(vec2(430, 260)) - left).length() < 0.01
   expect (viewer.sees_at(vec2(580, 260)) - right).length() < 0.01
+}
+
+fn Viewer.pixel_of(self, place: Place) -> Vec2 {
+  lens = @world.lens
+  lens.to_window(lens.standing(@world.pasture.ground.soil, in_meters(place))) * window
+}
+
+test "a pinch leaves no mark, though its fingers land and lift a moment apart" {
+  var viewer = Viewer(:raise)
+  start = each(vec2(400, 300), viewer.pixel_of(viewer.world.pasture.springs[1]) + vec2(20, 0))
+  viewer.press(:thumb, start)
+  viewer.wait(5)
+  viewer.press(:finger, start + vec2(100, 0))
+  viewer.move(:finger, start + vec2(160, 0))
+  viewer.wait(20)
+  viewer.lift(:finger, start + vec2(160, 0))
+  viewer.move(:thumb, start + vec2(30, 0))
+  viewer.wait(20)
+  viewer.lift(:thumb, start + vec2(30, 0))
+  expect viewer.has_left_no_mark()
+}
+
+fn soil_raised_by(pointer: Pointer, frames: Int) -> Int {
+  var viewer = Viewer(:raise)
+  viewer.press(pointer, vec2(400, 300))
+  viewer.wait(frames)
+  viewer.lift(pointer, vec2(400, 300))
+  viewer.world.pasture.ground.soil.supply - World(1).pasture.ground.soil.supply
+}
+
+test "a lone finger raises about as much as the mouse, however briefly it's held" {
+  frames = each(2, 30)
+  (by_finger, by_mouse) = (soil_raised_by(:finger, frames), soil_raised_by(:left_button, frames))
+  expect (by_finger - by_mouse).abs() < by_mouse / 20
 }

@@ -29,10 +29,11 @@ pub table Pace | label: Str | speed: F32 {
   fastest      | "16×"      | 16
 }
 
-// Each Vec2 is a share of the window's width and height.
+// Each Vec2 is a share of the window's width and height. A touch is a press by a finger.
 pub type Request =
   | point(Vec2)
   | press(Vec2)
+  | touch(Vec2)
   | release
   | tap(Vec2)
   | look_away
@@ -66,14 +67,12 @@ pub fn World.obey(edit self, request: Request, tool: Tool) {
 
   match request {
     :point(pointer) => @hand.point(pointer)
-    :press(pointer) => {
+    :press(pointer) | :touch(pointer) => {
       @hand.point(pointer)
       @hand.press(tool.brush, @pasture, @lens)
+      if request is :touch(_) { @hand.hold_back() }
     }
-    :release => {
-      @hand.work(edit @pasture, @lens, 0)
-      @hand.release()
-    }
+    :release => @hand.release(edit @pasture, @lens)
     :leave => @hand = Hand()
     :slide(slide) => if @hand.is_empty() { @slide(slide) }
     :tap(pointer) => if tool == :watch { @watch(watching.pick(pointer, @pasture, @lens)) }
