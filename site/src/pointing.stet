@@ -5,12 +5,27 @@ import extra/gestures
 import ./picture/lens { Slide }
 import ./world { Request }
 
-pub type Pointing { pointers: gestures.Pointers }
+const drag_pixels = 40.0
+
+pub type Pointing { pointers: gestures.Pointers, sweep: Sweep = Sweep {} }
+
+// All the motion since the latest press. Two fingers move by turns, so each of their motions
+// changes the scale, and only the total can tell a drag from a pinch.
+data Sweep { dx: F64 = 0.0, dy: F64 = 0.0, scale: F64 = 1.0 }
+
+fn Sweep.add(edit self, motion: gestures.Motion) {
+  self = Sweep { dx: @dx + motion.dx, dy: @dy + motion.dy, scale: @scale * motion.scale }
+}
+
+fn Sweep.is_drag(self) -> Bool {
+  @dx * @dx + @dy * @dy > drag_pixels * drag_pixels and 0.8 < @scale < 1.25
+}
 
 pub fn Pointing.new() -> Pointing { Pointing { pointers: gestures.Pointers() } }
 
 pub fn Pointing.press(edit self, event: PointerEvent) -> Request {
   @pointers.press(event)
+  @sweep = Sweep {}
   if event.button != 0 or @pointers.count() != 1 { return :leave }
   pointer = in_window(event.x, event.y, event)
   if event.touch { :touch(pointer) } else { :press(pointer) }
@@ -19,7 +34,12 @@ pub fn Pointing.press(edit self, event: PointerEvent) -> Request {
 pub fn Pointing.move(edit self, event: PointerEvent) -> List<Request> {
   var requests = List<Request>()
   if @pointers.count() < 2 { requests.push(:point(in_window(event.x, event.y, event))) }
-  if @pointers.move(event) is some(motion) { requests.push(slide(motion, event)) }
+  if @pointers.move(event) is some(motion) {
+    @sweep.add(motion)
+    if @sweep.is_drag() { requests.push(:look_away) }
+    requests.push(slide(motion, event))
+  }
+
   requests
 }
 

@@ -142,3 +142,50 @@ test "a lone finger raises about as much as the mouse, however briefly it's held
   (by_finger, by_mouse) = (soil_raised_by(:finger, frames), soil_raised_by(:left_button, frames))
   expect (by_finger - by_mouse).abs() < by_mouse / 20
 }
+
+fn watching_a_mother() -> Viewer {
+  var viewer = Viewer(:watch)
+  pixel = viewer.pixel_of(viewer.world.pasture.herds[2].members[0].family.adult.place)
+  viewer.press(:finger, pixel)
+  viewer.lift(:finger, pixel)
+  viewer.wait(120)
+  expect viewer.world.caption() is not none
+  viewer
+}
+
+// Two fingers that start 100 pixels apart each travel this far to the right. A browser reports
+// their moves one at a time.
+fn Viewer.sweep(edit self, thumb: F32, finger: F32) {
+  @press(:thumb, vec2(400, 300))
+  @press(:finger, vec2(500, 300))
+  for k in 1..=20 {
+    @move(:finger, vec2(500 + finger * F32(k) / 20, 300))
+    @move(:thumb, vec2(400 + thumb * F32(k) / 20, 300))
+  }
+
+  @lift(:finger, vec2(500 + finger, 300))
+  @lift(:thumb, vec2(400 + thumb, 300))
+}
+
+test "a pinch keeps hold of the animal that's watched, and a drag with two fingers lets it go" {
+  var viewer = watching_a_mother()
+  for (thumb, finger) in [(-60, 60), (-2, 200), (2, -50), (20, 20), (20, 20), (20, 20), (20, 20)] {
+    viewer.sweep(F32(thumb), F32(finger))
+    expect viewer.world.caption() is not none
+  }
+
+  zoom = viewer.world.lens.zoom
+  viewer.sweep(150, 150)
+  viewer.wait(60)
+  expect viewer.world.caption() is none
+  expect (viewer.world.lens.zoom - zoom).abs() < 0.01
+}
+
+test "the wheel keeps hold of the animal that's watched, and the right button drags away from it" {
+  var viewer = watching_a_mother()
+  viewer.frame([wheel(PointerEvent { ..event_of(:left_button, vec2(100, 100)), dy: -100.0 })])
+  expect viewer.world.caption() is not none
+  viewer.press(:right_button, vec2(400, 300))
+  viewer.move(:right_button, vec2(420, 300))
+  expect viewer.world.caption() is none
+}
