@@ -36,7 +36,7 @@ pub fn Pointing.move(edit self, event: PointerEvent) -> List<Request> {
   if @pointers.count() < 2 { requests.push(:point(in_window(event.x, event.y, event))) }
   if @pointers.move(event) is some(motion) {
     @sweep.add(motion)
-    if @sweep.is_drag() { requests.push(:look_away) }
+    if motion.pointer_count > 1 and @sweep.is_drag() { requests.push(:look_away) }
     requests.push(slide(motion, event))
   }
 

@@ -189,3 +189,13 @@ test "the wheel keeps hold of the animal that's watched, and the right button dr
   viewer.move(:right_button, vec2(420, 300))
   expect viewer.world.caption() is none
 }
+
+test "an animal is still watched while a spring is dragged" {
+  var viewer = watching_a_mother()
+  spring = viewer.world.pasture.springs[2]
+  pixel = viewer.pixel_of(spring)
+  viewer.press(:left_button, pixel)
+  viewer.move(:left_button, pixel + vec2(100, 0))
+  expect viewer.world.pasture.springs[2].x > spring.x + 3000
+  expect viewer.world.caption() is not none
+}
