@@ -1,6 +1,7 @@
 import shading { Vec2, vec2 }
 import test_tabs { BrowserTab, css, open_blank_tab, open_tab, wait }
 import ./picture/condors
+import ./picture/lens { Slide }
 import ./rules/headings
 import ./watching
 import ./life/mountain { center_of, in_meters }
@@ -216,6 +217,41 @@ test "the wheel zooms in on what's under the pointer" {
   for _ in 0..4 { tab.scroll_by(css("canvas"), 0.0, -500.0) }
   draw_after(tab, 200ms)
   expect is_water(color_at(tab, window / 2 + vec2(45, 0)))
+}
+
+// Grass has far more green than blue, and stone has about as much of each.
+fn is_stone(color: Color) -> Bool { (color.g - color.b).abs() < 20 }
+
+// How many sharp changes of shade there are along a row of 24 pixels. Each blade of grass makes
+// two.
+fn edges_around(tab: BrowserTab, pixel: Vec2) -> Int {
+  row = List.filled_by(24, k => color_at(tab, pixel + vec2(F32(k) - 12, 0)).r)
+  List.filled_by(23, k => row[k + 1] - row[k]).count(change => change.abs() > 12)
+}
+
+// The scenery always grows in the same places, and these were picked from a screenshot.
+test "a close look shows boulders, tussocks and yareta, with plain turf between them" {
+  set_time_limit(8m)
+  tab = open_page(is_drawn: false)
+  var world = twin()
+  point_at(tab, window / 2)
+  for _ in 0..4 { tab.scroll_by(css("canvas"), 0.0, -500.0) }
+  draw_after(tab, 200ms)
+  world.obey(:slide(Slide { from: vec2(0.5, 0.5), to: vec2(0.5, 0.5), scale: 4 }), :raise)
+
+  for boulder in [vec2(64.6, 28.25), vec2(62, 23.6), vec2(78.7, 32.4)] {
+    expect is_stone(color_at(tab, pixel_of(world, boulder)))
+  }
+
+  for tussock in [vec2(60.9, 22.1), vec2(68.2, 24.5)] {
+    expect edges_around(tab, pixel_of(world, tussock)) >= 8
+  }
+
+  yareta = color_at(tab, pixel_of(world, vec2(76.9, 18.1)))
+  expect yareta.g > yareta.r + 15 and yareta.g > yareta.b + 40
+
+  turf = pixel_of(world, vec2(67.3, 32.1))
+  expect is_grass(color_at(tab, turf)) and edges_around(tab, turf) == 0
 }
 
 test "two fingers zoom in on a spring and carry it across the window" {
