@@ -15,17 +15,29 @@ A mountainside in the Andes, drawn in the browser by WebGPU and written in Stet.
 
 These are proved for any ground and any step.
 
-- **No animal takes a step steeper than its limit, and a mother keeps to her calf's.** A step is a meter long, and is judged by the heights of its two ends. Any step that's within the limit and on the map is allowed, and its energy is charged. A refused step changes nothing.
-- **Soil that's cut from a ledge lands just below it, unit for unit.** It goes to the lowest of the four cells that touch the cut, and no other cell's height changes. However much time passes, the mountain's total is the same. The viewer's brush does add and remove soil.
+- **No animal ever takes a step steeper than its limit, and a mother keeps to her calf's.** A step is a meter long, or up to two millimeters more, and is judged by the heights of its two ends as it's taken. Any step that's within the limit and on the map is allowed. A refused step changes nothing.
+- **Animals move only by those steps.** Until there's a new mountain, neither time nor the viewer adds or drops an animal, changes its limit, or puts it anywhere that it didn't walk to. A step by one of a family leaves the other as it was.
+- **The height of any place is a blend of the four cells around it,** weighted by how near each is. It's never above them all, or below them all.
+- **A step pays for its rise and for the ledges under its middle and its end, and then cuts just those.** Each hoof cuts a unit of soil for every six that it widens a ledge, which is two at most. It cuts less only where the spoil would stand higher than the cut.
+- **Soil that's cut from a ledge lands just below it, unit for unit.** It goes to the lowest of the four cells that touch the cut, and no other cell's height or ledge changes. What the weather crumbles lands in the same way, and it only crumbles a cell that juts out. However much time passes, the mountain's total is the same. The viewer's brush does add and remove soil.
 - **Climbing costs more energy than descending gives back,** on any footing. No step is free, and no walk over hills and back to the same height costs less than as many level steps on a perfect path.
-- **A ledge makes its slant cheaper.** A hoof never lessens a cell's footing along its own slant. It adds to it on fresh ground, and along a ledge that isn't yet full. For the same rise, more footing always costs less.
+- **A ledge makes its slant cheaper.** It helps other slants less, and not at all from 45 degrees. A hoof never lessens a cell's footing along its own slant. It adds to it on fresh ground, and along a ledge that isn't yet full. For the same rise, more footing always costs less.
+
+This is where those proofs stop.
+
+- Nothing judges the ground between a step's two ends.
+- They don't say that a step is taken on the mountain itself and not on a copy, or how often the weather comes. A test follows every move of a whole day, on three mountains that are being sculpted, and accounts for all the energy, soil and ledges.
+- The drawn animal trails behind its steps. It's proved to take one at a time, each only once its drawing reports that it has caught up. That the drawing really stays within a quarter of a meter of the step, at a proper speed, is only tested, on those same days.
+- They cover the world's methods. The page's loop, which makes the world and passes on the viewer's requests, is only tested.
+- They're about calls that return. Indexes and sums that the compiler can't show to be safe are checked as the page runs.
 
 These are only tested, on a few mountains.
 
 - Animals go straight down an easy slope, zigzag on a steep one, and get round a wall. Those who come later spend less, and mothers' routes are longer and gentler than bachelors'.
-- Everyone drinks each day and sleeps high up. Calves keep up, herds follow a spring that's moved, and they leave a bed that's dug away.
-- A step cuts and feels the ledges that lie under it, heights between cells are blended rightly, and the brush leaves no hill or pit too pointed for a calf.
-- The page draws the ground, sky, trails, animals, springs, cliffs, condors and sight lines where they belong, and shows the right figures. Those tests use a software GPU, and nobody has measured the frame rate on a real one.
+- Every mother starts with a calf. Everyone drinks each day and sleeps high up. Calves keep up, herds follow a spring that's moved, and they leave a bed that's dug away.
+- The 48 headings are evenly spaced, and the brush leaves no hill or pit too pointed for a calf.
+- Two fingers and the right button move the picture and leave the mountain alone. A first finger waits 0.15 seconds for a second, and then uses the tool. A test's browser can't drag with the right button, so that's tested with made-up events.
+- The page draws the ground, sky, trails, animals, springs, cliffs, tussocks, boulders, condors and sight lines where they belong, and shows the right figures. Those tests read a few pixels from a software GPU, and nobody has measured the frame rate on a real one.
 
 Arriving isn't promised. On a badly broken mountain, an animal may give up on water for the day, or sleep where night finds it. It comes to no harm, and tries again in the morning.
 
@@ -37,9 +49,9 @@ It weighs the energy of the next six steps, and guesses at the rest from how far
 
 It's all in site/src.
 
-- rules/ has the soil, the ledges, energy and stepping, in whole numbers, with their claims.
+- rules/ has the soil, the ledges, energy and stepping, in whole numbers, with their claims. Each animal has a track of its footfalls that exists only in proofs, and the types that hold it claim that their methods only add to it.
 - life/ has what the animals decide, and the mountain's shape. Start with pasture.stet and looking.stet.
 - picture/ draws it, starting from scene.stet. It's a flat picture in layers, with no images.
-- world.stet joins those to the viewer's hand, and app.stet is the page.
+- world.stet joins those to the viewer's hand, pointing.stet reads the mouse and fingers, and app.stet is the page.
 
 The page uses Stet's look, icons, dialog, tooltips, shortcuts and extra/gestures. It leaves extra/zoomable, which would enlarge the canvas's pixels and take the drags that sculpt, and toasts, since it has no passing notices.
