@@ -97,6 +97,7 @@ pub fn Soil.height_at(self, place: Place) -> Int {
   behind = @heights[corner] * left + @heights[corner + 1] * right
   ahead = @heights[corner + columns] * left + @heights[corner + columns + 1] * right
   proof {
+    // Each row's blend lies between its two cells, and the result lies between the rows.
     blend_is_between(@heights[corner], @heights[corner + 1], right)
     blend_is_between(@heights[corner + columns], @heights[corner + columns + 1], right)
     blend_is_between(behind, ahead, front)
