@@ -199,3 +199,16 @@ test "an animal is still watched while a spring is dragged" {
   expect viewer.world.pasture.springs[2].x > spring.x + 3000
   expect viewer.world.caption() is not none
 }
+
+test "a click on an animal that's drinking watches it, and leaves its spring where it is" {
+  var viewer = Viewer(:watch)
+  viewer.world.step(30)
+  springs = viewer.world.pasture.springs
+  places = viewer.world.pasture.herds[1].members.map(member => member.family.adult.place)
+  drinker = places.min_by(place => place.meters_to(springs[1])) else panic("the herd is empty")
+  pixel = viewer.pixel_of(drinker)
+  viewer.press(:left_button, pixel)
+  viewer.lift(:left_button, pixel)
+  expect viewer.world.caption()?.contains("at the spring") == true
+  expect viewer.world.pasture.springs == springs
+}
