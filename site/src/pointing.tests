@@ -212,3 +212,22 @@ test "a click on an animal that's drinking watches it, and leaves its spring whe
   expect viewer.world.caption()?.contains("at the spring") == true
   expect viewer.world.pasture.springs == springs
 }
+
+// It lands within 64 pixels of a spring, and may wobble by a pixel or two.
+data Tap { tool: Tool, pointer: Pointer, offset: (i8, i8), wobble: (i8, i8), is_slow: Bool }
+
+test "only a drag moves a spring" (taps: [Tap; 6]) {
+  set_time_limit(120s)
+  var viewer = Viewer(:watch)
+  springs = viewer.world.pasture.springs
+  for tap in taps {
+    viewer.tool = tap.tool
+    down = viewer.pixel_of(springs[1]) + vec2(F32(tap.offset.0), F32(tap.offset.1)) / 2
+    up = down + vec2(F32(tap.wobble.0), F32(tap.wobble.1)) / 64
+    viewer.press(tap.pointer, down)
+    viewer.move(tap.pointer, up)
+    if tap.is_slow { viewer.wait(10) }
+    viewer.lift(tap.pointer, up)
+    expect viewer.world.pasture.springs == springs
+  }
+}
