@@ -15,9 +15,11 @@ const spring_reach: F32 = 4
 // The fingers of a pinch land within this many seconds of each other.
 const pinch_gap: F32 = 0.15
 
+// A spring that's pressed isn't carried until the pointer moves.
+type Grip = nothing | pressed_spring(Int) | carried_spring(Int) | stroke(Stroke)
+
 // A stroke is aimed at the ground as it was at the start. Otherwise a hill would creep toward the
 // viewer as it grew under the pointer.
-type Grip = nothing | spring(Int) | stroke(Stroke)
 type Stroke { brush: Brush, before: Soil, at: Vec2 }
 
 // `pointer` is a share of the window's width and height. While a finger may yet turn out to be half
@@ -26,14 +28,17 @@ pub type Hand { pointer: Vec2? = none, grip: Grip = :nothing, held_back: F32? = 
 
 pub fn Hand.new() -> Hand { Hand {} }
 
-pub fn Hand.point(edit self, pointer: Vec2?) { @pointer = pointer }
+pub fn Hand.point(edit self, pointer: Vec2?) {
+  @pointer = pointer
+  if @grip is :pressed_spring(index) { @grip = :carried_spring(index) }
+}
 
 // Takes hold of the spring that's under the pointer, or else starts a stroke.
 pub fn Hand.press(edit self, brush: Brush?, pasture: Pasture, lens: Lens) {
   pointer = @pointer else return
   soil = pasture.ground.soil
   if spring_under(pointer, pasture, lens) is some(index) {
-    @grip = :spring(index)
+    @grip = :pressed_spring(index)
   } else if brush is some(chosen) and not lens.is_sky(soil, pointer) {
     @grip = :stroke(Stroke { brush: chosen, before: soil, at: lens.ground_under(soil, pointer) })
   }
@@ -60,7 +65,7 @@ pub fn Hand.work(edit self, edit pasture: Pasture, lens: Lens, seconds: F32) {
 fn Hand.apply(edit self, edit pasture: Pasture, lens: Lens, seconds: F32) {
   @held_back = none
   pointer = @pointer else return
-  if @grip is :spring(index) {
+  if @grip is :carried_spring(index) {
     at = lens.ground_under(pasture.ground.soil, pointer)
     pasture.move_spring(
       index,

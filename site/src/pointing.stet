@@ -32,15 +32,14 @@ pub fn Pointing.press(edit self, event: PointerEvent) -> Request {
 }
 
 pub fn Pointing.move(edit self, event: PointerEvent) -> List<Request> {
-  var requests = List<Request>()
-  if @pointers.count() < 2 { requests.push(:point(in_window(event.x, event.y, event))) }
-  if @pointers.move(event) is some(motion) {
-    @sweep.add(motion)
-    if motion.pointer_count > 1 and @sweep.is_drag() { requests.push(:look_away) }
-    requests.push(slide(motion, event))
-  }
+  point = Request.point(in_window(event.x, event.y, event))
+  if @pointers.count() == 0 { return [point] }
 
-  requests
+  // A press that may still be a tap doesn't count as having moved.
+  motion = @pointers.move(event) else return []
+  @sweep.add(motion)
+  if motion.pointer_count == 1 { return [point, slide(motion, event)] }
+  if @sweep.is_drag() { [:look_away, slide(motion, event)] } else { [slide(motion, event)] }
 }
 
 pub fn Pointing.lift(edit self, event: PointerEvent) -> List<Request> {
