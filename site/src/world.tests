@@ -1,7 +1,7 @@
 import ./life/mountain { in_meters, place_at }
 
-fn World.pointer_at(self, at: Vec2) -> Vec2 {
-  @lens.to_window(@lens.standing(@pasture.ground.soil, at))
+fn World.pointer_at(self, at: Vec2, above: F32 = 0) -> Vec2 {
+  @lens.to_window(@lens.standing(@pasture.ground.soil, at) - vec2(0, above))
 }
 
 fn World.height_at(self, at: Vec2) -> Int { @pasture.ground.soil.height_at(place_at(at)) }
@@ -49,5 +49,26 @@ test "whatever the viewer does, the herds go on, and time alone makes or loses n
     soil = world.pasture.ground.soil.heights.sum()
     world.step(0.1, pace: gesture.pace)
     expect world.pasture.ground.soil.heights.sum() == soil
+  }
+}
+
+test "of two springs that are close together, a drag carries the one that it starts on" {
+  var world = World(1)
+  other = world.pasture.springs[1]
+  beside = in_meters(other) - vec2(0, 3.5)
+  world.pasture.move_spring(0, place_at(beside))
+  world.drag(world.pointer_at(beside), world.pointer_at(vec2(64, 30)), :raise)
+  expect (in_meters(world.pasture.springs[0]) - vec2(64, 30)).length() < 0.2
+  expect world.pasture.springs[1] == other
+}
+
+test "a tap on a calf watches its own mother" {
+  var world = World(3)
+  world.step(2)
+  for mother in copy world.pasture.herds[2].members {
+    calf = mother.calf else panic("she has no calf")
+    world.obey(:tap(world.pointer_at(calf.gait.at, above: 1)), :watch)
+    watched = world.subject?.drawn_at(world.pasture, world.lens)
+    expect watched?.x == mother.gait.at.x
   }
 }
