@@ -72,3 +72,33 @@ test "a tap on a calf watches its own mother" {
     expect watched?.x == mother.gait.at.x
   }
 }
+
+test "a tap on any animal in a crowd watches its family" (seed: u16, tenths: u8) {
+  set_time_limit(120s)
+  var world = World { pasture: Pasture(seed) }
+  world.step(F32(tenths) / 10)
+  for member in world.pasture.herds.flat_map(herd => herd.members) {
+    var bodies: List<Vec2> = [world.pointer_at(member.gait.at, above: 1.5)]
+    if member.calf is some(calf) { bodies.push(world.pointer_at(calf.gait.at, above: 1)) }
+    for body in bodies {
+      world.obey(:tap(body), :watch)
+      expect world.subject?.drawn_at(world.pasture, world.lens).x == member.gait.at.x
+    }
+  }
+}
+
+test "a drag from any spring in a cluster carries that one alone" (offsets: [(i8, i8); 4]) {
+  set_time_limit(120s)
+  var world = World { pasture: Pasture(1) }
+  for k, (x, y) in offsets {
+    world.pasture.move_spring(k, place_at(vec2(64, 50) + vec2(F32(x), F32(y)) / 20))
+  }
+
+  // They're carried off to the left, one by one.
+  for k, spring in copy world.pasture.springs {
+    stacked = world.pasture.springs.count(other => other == spring)
+    world.drag(world.pointer_at(in_meters(spring)), world.pointer_at(vec2(10, 50)), :watch)
+    expect world.pasture.springs.count(other => other == spring) == stacked - 1
+    expect world.pasture.springs.count(other => other.x < 20_000) == k + 1
+  }
+}
