@@ -87,12 +87,16 @@ fn Stroke.extend(edit self, to: Vec2, edit pasture: Pasture, seconds: F32) {
   @at = to
 }
 
+// The spring that's drawn nearest to the pointer, if any is within reach.
 fn spring_under(pointer: Vec2, pasture: Pasture, lens: Lens) -> Int? {
-  pasture.springs.find_last_where(
-    spring => (
-      lens.standing(pasture.ground.soil, in_meters(spring)) - lens.from_window(pointer)
-    ).length() < spring_reach
-  )
+  var best: Int? = none, nearest = spring_reach
+  for index, spring in pasture.springs {
+    pool = lens.standing(pasture.ground.soil, in_meters(spring))
+    distance = (pool - lens.from_window(pointer)).length()
+    if distance < nearest { (best, nearest) = (index, distance) }
+  }
+
+  best
 }
 
 // A ring on the ground, around whatever the hand holds or a press would take hold of.

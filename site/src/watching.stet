@@ -16,14 +16,17 @@ const too_steep_color = srgb(0xff3c46).with_alpha(0.85)
 // Which animal is being watched.
 pub type Subject { herd: Int, rank: Int }
 
-// The grown animal that's drawn nearest to a spot in the window, if any is near.
+// The animal that's drawn nearest to a spot in the window, if any is near. For a calf, it's the
+// mother.
 pub fn pick(pointer: Vec2, pasture: Pasture, lens: Lens) -> Subject? {
   var best: Subject? = none, nearest = picking_reach
   for herd in 0..pasture.herds.size {
     for rank in 0..pasture.herds[herd].members.size {
       subject = Subject { herd, rank }
-      distance = (subject.drawn_at(pasture, lens) - lens.from_window(pointer)).length()
-      if distance < nearest { (best, nearest) = (subject, distance) }
+      for body in subject.bodies(pasture, lens) {
+        distance = (body - lens.from_window(pointer)).length()
+        if distance < nearest { (best, nearest) = (subject, distance) }
+      }
     }
   }
 
@@ -35,6 +38,13 @@ fn Subject.animal(self, pasture: Pasture) -> read Vicuna { pasture.herds[@herd].
 // The middle of its body, in the picture.
 pub fn Subject.drawn_at(self, pasture: Pasture, lens: Lens) -> Vec2 {
   lens.standing(pasture.ground.soil, @animal(pasture).gait.at) - vec2(0, 1.5)
+}
+
+// The middles of its body and its calf's, in the picture.
+fn Subject.bodies(self, pasture: Pasture, lens: Lens) -> List<Vec2> {
+  own = @drawn_at(pasture, lens)
+  calf = @animal(pasture).calf else return [own]
+  [own, lens.standing(pasture.ground.soil, calf.gait.at) - vec2(0, 1)]
 }
 
 pub fn Subject.caption(self, pasture: Pasture) -> Text {
