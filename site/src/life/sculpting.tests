@@ -36,3 +36,13 @@ test "the brush can hang over the edge of the map" {
   dab(edit ground, :raise, each(vec2(0, 0), vec2(128, 72), vec2(-3, 30)), 1)
   expect ground.soil.supply > ramp(400).supply
 }
+
+test "a meter of new ground buries a trail, however many frames it takes to raise" {
+  var ground = Ground(ramp(400))
+  trail = place_at(center + vec2(6.5, 0))
+  for _ in 0..20 { ground.tread(trail.cell(), 0, false) }
+  (before, frames) = (ground.soil.height_at(trail), each(60, 480))
+  for _ in 0..frames { dab(edit ground, :raise, center, 7 / F32(frames)) }
+  expect ground.soil.height_at(trail) > before + meter
+  expect ground.footing(trail, 0) == 0
+}
