@@ -115,3 +115,23 @@ pub fn Ground.reshape(edit self, cell: Cell, height: Height) {
   @ledges[cell].width = max(@ledges[cell].width - buried, 0)
   @soil.reshape(cell, height)
 }
+
+spec fn reshaped(ground: Ground, cell: Cell, height: Height) -> Ground {
+  var after = ground
+  after.reshape(cell, height)
+  after
+}
+
+// So a slow stroke, or one on a fast screen, buries as much as any other.
+pub proof fn two_small_moves_bury_as_much_as_one(
+  ground: Ground,
+  cell: Cell,
+  partway: Height,
+  end: Height,
+) {
+  spec start = ground.soil.heights[cell]
+  spec by_stages = reshaped(reshaped(ground, cell, partway), cell, end)
+  claim if start <= partway <= end or end <= partway <= start {
+    by_stages.ledges[cell] == reshaped(ground, cell, end).ledges[cell]
+  }
+}
