@@ -98,20 +98,21 @@ pub fn Ground.weather(edit self, cell: Cell) {
   }
 }
 
-// Moving the ground buries a millimeter of ledge for each four that it rises or falls.
+// Moving the ground buries a millimeter of ledge for each four that it rises or falls. Those are
+// counted from fixed levels, so that small moves add up.
 pub fn Ground.reshape(edit self, cell: Cell, height: Height) {
-  spec moved = (height - (old @soil).heights[cell]).abs()
+  spec levels_passed = (height / 4 - (old @soil).heights[cell] / 4).abs()
   spec was = (old @ledges)[cell]
 
   claim every other in 0..cell_count {
     @soil.heights[other] == if other == cell { height } else { (old @soil).heights[other] }
   }
 
-  claim @ledges[cell] == Ledge { ..was, width: max(was.width - moved / 4, 0) }
+  claim @ledges[cell] == Ledge { ..was, width: max(was.width - levels_passed, 0) }
   claim keeps_other_ledges(old self, self, cell)
   claim @soil_cut == old @soil_cut
 
-  buried = (height - @soil.heights[cell]).abs() / 4
+  buried = (height / 4 - @soil.heights[cell] / 4).abs()
   @ledges[cell].width = max(@ledges[cell].width - buried, 0)
   @soil.reshape(cell, height)
 }
