@@ -70,3 +70,10 @@ test "the mothers' line gives the mothers' routes" {
   expect report.mothers.cut(' ').0.to_int() is some(105..=160)
   expect report.bachelors.cut(' ').0.to_int() is some(60..=95)
 }
+
+test "nobody has drunk yet as the second day dawns" {
+  var pasture = Pasture(1)
+  pasture.advance(day.length + 1)
+  report = Report(pasture)
+  expect (report.clock, report.drinkers) == ("Day 2, morning", "0 of 28 have drunk")
+}
