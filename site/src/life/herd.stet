@@ -57,6 +57,7 @@ pub fn Herd.live(
   spring = springs.min_by(place => place.meters_to(@bed())) else panic("there are no springs")
   if time < @outing.time {
     @outing.to_water = Trip(@bed(), spring, @kind.leeway)
+    for edit member in @members { member.begin_day() }
   } else if spring != @outing.to_water.goal {
     @outing.to_water = Trip(@members[0].family.adult.place, spring, @kind.leeway)
     for edit member in @members { member.follow_spring() }

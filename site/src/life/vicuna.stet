@@ -104,6 +104,8 @@ pub fn Vicuna.is_crowding(self, other: Vicuna) -> Bool {
 
 pub fn Vicuna.give_way(edit self) { @pause = max(@pause, 0.4) }
 
+pub fn Vicuna.begin_day(edit self) { @has_drunk = false }
+
 // Its spring has moved. Unless it has turned for home, it goes after it.
 pub fn Vicuna.follow_spring(edit self) {
   if @activity == :seeking_water { @wayfinder.change_goal() }
@@ -114,10 +116,7 @@ fn Vicuna.decide(edit self, outing: Outing) {
   (place, own_time) = (@family.adult.place, outing.time - @rank * seconds_apart)
   (spring, bed) = (outing.to_water.goal, outing.to_bed.goal)
   match @activity {
-    :sleeping if day.setting_out < own_time < day.turning_home => {
-      @has_drunk = false
-      @set_out(:seeking_water)
-    }
+    :sleeping if day.setting_out < own_time < day.turning_home => @set_out(:seeking_water)
     :seeking_water if place.meters_to(spring) < arrival_meters => {
       if not @has_drunk { @last_descent = @wayfinder.tally }
       (@activity, @spot, @has_drunk) = (:drinking, @own_spot(spring, 4.2), true)
