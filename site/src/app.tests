@@ -209,6 +209,25 @@ test "the same day goes on, and is drawn again, after the GPU is lost" {
   expect is_grass(color_at(tab, pixel_of(twin(), vec2(64, 68))))
 }
 
+fn without_gpu(tab: BrowserTab, act: fn()) {
+  wait(200ms)
+  tab.lose_gpu(missing_for: 1s)
+  wait(200ms)
+  act()
+  wait(3s)
+}
+
+test "a brush that's let go while the GPU is away doesn't go on working" {
+  set_time_limit(8m)
+  (tab, world) = (open_page(is_drawn: false), twin())
+  point_at(tab, pixel_of(world, vec2(30, 40)))
+  tab.pointer_down()
+  without_gpu(tab, () => tab.pointer_up())
+  point_at(tab, pixel_of(world, vec2(64, 45)))
+  draw_after(tab, 3s)
+  expect [45, 47, 49].all(y => is_grass(color_at(tab, pixel_of(world, vec2(64, F32(y))))))
+}
+
 test "the wheel zooms in on what's under the pointer" {
   set_time_limit(8m)
   (tab, world) = (open_page(is_drawn: false), twin())
