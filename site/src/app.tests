@@ -228,6 +228,44 @@ test "a brush that's let go while the GPU is away doesn't go on working" {
   expect [45, 47, 49].all(y => is_grass(color_at(tab, pixel_of(world, vec2(64, F32(y))))))
 }
 
+test "a drag that can't be seen moves nothing, whenever it begins and ends" {
+  set_time_limit(8m)
+  (tab, world) = (open_page(is_drawn: false), twin())
+  (begins_before, ends_after) = (each(true, false), each(true, false))
+  spring = pixel_of(world, in_meters(world.pasture.springs[1]))
+  point_at(tab, spring)
+  if begins_before { tab.pointer_down() }
+  without_gpu(tab, () => {
+    if not begins_before { tab.pointer_down() }
+    point_at(tab, window / 2)
+    if not ends_after { tab.pointer_up() }
+  })
+
+  point_at(tab, window / 3)
+  if ends_after { tab.pointer_up() }
+  draw_after(tab, 200ms)
+  expect is_water(color_at(tab, spring))
+}
+
+test "the toolbar works while the GPU is away" {
+  set_time_limit(8m)
+  (tab, world) = (open_page(is_drawn: false), twin())
+  tab.click("Watch")
+  point_at(tab, pixel_above(world, world.pasture.herds[2].members[0].gait.at, 1.5))
+  tab.pointer_down()
+  tab.pointer_up()
+  wait(200ms)
+  expect tab.has_text(css("hgroup p"), "A mother")
+
+  // Each of these stops watching her.
+  labels: List<Text> = each(["Lower"], ["New mountain", "Start over"])
+  without_gpu(tab, () => {
+    for label in labels { tab.click(label) }
+  })
+
+  expect not tab.has_text(css("hgroup p"), "A mother")
+}
+
 test "the wheel zooms in on what's under the pointer" {
   set_time_limit(8m)
   (tab, world) = (open_page(is_drawn: false), twin())
