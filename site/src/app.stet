@@ -41,7 +41,10 @@ task play {
     seconds = F32(min(now - last_frame, 100.0) / 1000.0)
     last_frame = now
     requests = controls.take_requests()
-    if @has_gpu != true { continue }
+    if @has_gpu != true {
+      for request in requests { world.obey(request.unseen(), controls.tool) }
+      continue
+    }
 
     graphics.resize_to_display(canvas)
     world.resize(F32(max(canvas.width, 1)) / F32(max(canvas.height, 1)))

@@ -41,6 +41,11 @@ pub type Request =
   | slide(Slide)
   | new_mountain(seed: u16)
 
+// What a request comes to while there's no picture. The toolbar still works, but the hand lets go.
+pub fn Request.unseen(self) -> Request {
+  if self is :look_away | :new_mountain(_) { self } else { :leave }
+}
+
 // `clock` is the seconds that the page has shown it. The lens glides to `wanted_zoom`, if there is
 // one.
 pub type World {
