@@ -160,6 +160,14 @@ test "a spring is drawn where it's dragged to" {
   expect is_water(color_at(tab, to)) and is_grass(color_at(tab, from))
 }
 
+test "the browser asks before a reload throws away a ridge" {
+  set_time_limit(8m)
+  tab = open_page(is_drawn: false)
+  drag(tab, vec2(300, 300), vec2(600, 300))
+  tab.reload()
+  expect tab.browser_messages() == ["Leave site?"]
+}
+
 fn is_rock(color: Color) -> Bool { color.r > color.g + 5 and color.g < color.b + 35 }
 
 test "a raised hill has a face of bare rock, and the brush's ring shows around it" {
