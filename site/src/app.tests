@@ -168,6 +168,33 @@ test "the browser asks before a reload throws away a ridge" {
   expect tab.browser_messages() == ["Leave site?"]
 }
 
+test "the browser asks before leaving if, and only if, the viewer has changed this mountain" {
+  set_time_limit(8m)
+  (tab, world) = (open_page(is_drawn: false), twin())
+  (slope, spring) = (vec2(300, 300), pixel_of(world, in_meters(world.pasture.springs[1])))
+  (tool, from, starts_over, asks) = each(
+    ("Lower", slope, false, true),
+    ("Smooth", slope, false, true),
+    ("Watch", spring, false, true),
+    ("Watch", slope, false, false),
+    ("Raise", slope, true, false),
+  )
+
+  tab.click(tool)
+  point_at(tab, from)
+  tab.pointer_down()
+  point_at(tab, window / 2)
+  tab.pointer_up()
+  if starts_over {
+    tab.click("New mountain")
+    tab.click("Start over")
+  }
+
+  wait(200ms)
+  tab.reload()
+  expect tab.browser_messages().has("Leave site?") == asks
+}
+
 fn is_rock(color: Color) -> Bool { color.r > color.g + 5 and color.g < color.b + 35 }
 
 test "a raised hill has a face of bare rock, and the brush's ring shows around it" {
