@@ -2,6 +2,7 @@
 import browser
 import gpu
 import graphics
+import router
 import widgets/dialog
 import widgets/tooltips
 import ./controls { Stage, Toolbar }
@@ -14,6 +15,7 @@ var screen: HTMLCanvasElement? = none
 var has_gpu: Bool? = none
 var caption: Text? = none
 var figures: Report? = none
+var is_shaped = false
 
 // A browser may take its GPU away, as after a long sleep, and then have none for a while.
 task find_gpu {
@@ -52,8 +54,15 @@ task play {
     world.step(seconds, controls.pace)
     @figures = Report(world.pasture)
     @caption = world.caption()
+    @is_shaped = world.pasture.is_shaped
     world.draw(canvas, controls.tool)
   }
+}
+
+task guard_the_mountain {
+  run while @is_shaped
+
+  await router.ask_before_leaving("Leave this mountain? It isn't saved.")
 }
 
 view Page() {

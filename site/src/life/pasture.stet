@@ -18,19 +18,24 @@ const territories: List<(Kind, Int)> = [
 ]
 
 // `time` is in seconds since sunrise. The weather works its way through the cells in order, and
-// `weathered` is how many it has visited today.
+// `weathered` is how many it has visited today. `is_shaped` is whether the viewer has worked on it.
 pub type Pasture {
   pub readonly ground: Ground,
   pub readonly springs: List<Place>,
   pub readonly herds: List<Herd>,
   pub readonly days: Int = 1,
   pub readonly time: F32 = 0,
+  pub readonly is_shaped: Bool = false,
   weathered: Int = 0,
   rng: Rng,
 }
   // Neither time nor the viewer adds or drops an animal, changes its limit, or moves it except by
   // its own steps.
   claim every method { @continues(old self) }
+  // Nothing moves a spring, or adds or removes soil, without marking it as shaped for good.
+  claim every method {
+    @is_shaped or (not old @is_shaped and @springs == old @springs and @ground.soil.supply == old @ground.soil.supply)
+  }
 
 pub spec fn Pasture.continues(self, earlier: Pasture) -> Bool {
   @herds.size == earlier.herds.size
@@ -72,8 +77,12 @@ fn Pasture.tick(edit self, seconds: F32) {
   for edit herd in @herds { herd.live(edit @ground, @springs, edit @rng, @time, seconds) }
 }
 
-pub fn Pasture.move_spring(edit self, index: Int, place: Place) { @springs[index] = place }
+pub fn Pasture.move_spring(edit self, index: Int, place: Place) {
+  @springs[index] = place
+  @is_shaped = true
+}
 
 pub fn Pasture.sculpt(edit self, brush: Brush, center: Vec2, amount: F32) {
   sculpting.dab(edit @ground, brush, center, amount)
+  @is_shaped = true
 }
