@@ -102,3 +102,11 @@ test "a drag from any spring in a cluster carries that one alone" (offsets: [(i8
     expect world.pasture.springs.count(other => other.x < 20_000) == k + 1
   }
 }
+
+test "the clouds still drift on a page that has been open for a week" {
+  var world = World(1)
+  world.step(7 * 24 * 3600, pace: :paused)
+  before = world.clock
+  for _ in 0..60 { world.step(1.0 / 60, pace: :paused) }
+  expect (world.clock - before - 1).abs() < 0.01
+}
