@@ -54,7 +54,7 @@ pub type World {
   hand: Hand = Hand(),
   subject: Subject? = none,
   wanted_zoom: F32? = none,
-  clock: F32 = 0,
+  clock: F64 = 0.0,
 }
   claim every method except [obey] { @pasture.continues(old @pasture) }
 
@@ -100,7 +100,7 @@ fn World.slide(edit self, slide: Slide) {
 // The hand works in the viewer's own time, so the mountain can be sculpted while it's paused.
 pub fn World.step(edit self, seconds: F32, pace: Pace = :walking) {
   @hand.work(edit @pasture, @lens, seconds)
-  @clock += seconds
+  @clock += F64(seconds)
   @pasture.advance(seconds * pace.speed)
   @glide(min(seconds * 3, 1))
 }
@@ -123,5 +123,5 @@ pub fn World.caption(self) -> Text? { @subject.map(subject => subject.caption(@p
 pub fn World.draw(self, canvas: HTMLCanvasElement, tool: Tool) {
   var lines = @hand.ring(tool.brush, @pasture, @lens)
   if @subject is some(subject) { lines.append(subject.sight_lines(@pasture, @lens)) }
-  scene.draw(canvas, @pasture, @lens, lines, @clock)
+  scene.draw(canvas, @pasture, @lens, lines, F32(@clock))
 }

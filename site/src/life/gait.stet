@@ -3,6 +3,9 @@ import shading { Vec2, mix, sign }
 import ../rules/grid { Place }
 import ./mountain { in_meters }
 
+// `walked` only swings the legs. It starts over after this far, before it's too large to add to.
+const lap_meters: F32 = 4096
+
 pub type Posture = upright | head_down | lying
 
 // `at` and `walked` are in meters. `facing` goes from -1 for left to 1 for right, and the rest go
@@ -26,7 +29,7 @@ pub fn Gait.follow(edit self, place: Place, posture: Posture, speed: F32, second
   moved = min(gap.length(), speed * seconds)
   is_moving = moved > 0.001
   @at += gap.normalize_or_zero() * moved
-  @walked += moved
+  @walked = (@walked + moved) % lap_meters
 
   side = if gap.x.abs() > 0.2 { sign(gap.x) } else if @facing < 0 { -1 } else { 1 }
   @facing = mix(@facing, side, min(seconds * 14, 1))
@@ -48,4 +51,15 @@ test "an animal faces the way that it walks, and lies down once it's there" {
   for _ in 0..60 { gait.follow(Place { x: 4000, y: 5000 }, :lying, 4, 1.0 / 30) }
   expect gait.has_reached(Place { x: 4000, y: 5000 })
   expect gait.facing < -0.9 and gait.lying > 0.9
+}
+
+test "its legs still swing after it has walked ten thousand kilometers" {
+  var gait = Gait(Place { x: 0, y: 0 })
+  for lap in 1..=100_000 {
+    gait.follow(Place { x: lap % 2 * 100_000, y: 0 }, :upright, 4, 30)
+  }
+
+  before = gait.walked
+  for _ in 0..15 { gait.follow(Place { x: 1000, y: 0 }, :upright, 4, 1.0 / 60) }
+  expect (gait.walked - before - 1).abs() < 0.01
 }
