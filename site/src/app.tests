@@ -408,3 +408,14 @@ test "keys pick a tool, set the pace and open the guide" {
   tab.click("Back to the mountain")
   expect not tab.is_visible("Nobody planned these paths")
 }
+
+test "a ridge can be raised with nothing but the keyboard" {
+  set_time_limit(8m)
+  tab = open_page(is_drawn: false)
+  tab.press("tab")
+  tab.key_down("space")
+  wait(2s)
+  tab.key_up("space")
+  draw_after(tab, 200ms)
+  expect is_rock(color_at(tab, window / 2 + vec2(0, 15)))
+}
