@@ -419,3 +419,50 @@ test "a ridge can be raised with nothing but the keyboard" {
   draw_after(tab, 200ms)
   expect is_rock(color_at(tab, window / 2 + vec2(0, 15)))
 }
+
+// Takes the crosshair from one pixel to another. Each press moves it by a fiftieth of the window.
+fn steer(tab: BrowserTab, from: Vec2, to: Vec2) {
+  presses = (to - from) / window * 50
+  (right, down) = (presses.x.round().to_int_clamped(), presses.y.round().to_int_clamped())
+  for _ in 0..right.abs() {
+    tab.press(if right > 0 { "right" } else { "left" })
+  }
+
+  for _ in 0..down.abs() {
+    tab.press(if down > 0 { "down" } else { "up" })
+  }
+}
+
+test "the keyboard carries a spring, zooms in on it, and looks around" {
+  set_time_limit(8m)
+  (tab, world) = (open_page(is_drawn: false), twin())
+  spring = pixel_of(world, in_meters(world.pasture.springs[1]))
+  tab.press("tab")
+  steer(tab, window / 2, spring)
+  tab.key_down("space")
+  steer(tab, spring, window / 2)
+  tab.key_up("space")
+  for _ in 0..2 { tab.press("+") }
+
+  // The crosshair stops just short of the edge, and the last six presses move the picture.
+  steer(tab, window / 2, window * vec2(1.1, 0.5))
+  draw_after(tab, 200ms)
+  pool = window * vec2(0.38, 0.5)
+  across = [-125, -60, 0, 60, 125].map(aside => color_at(tab, pool + vec2(F32(aside), 0)))
+  expect across.map(is_water) == [false, true, true, true, false]
+}
+
+test "the keyboard picks an animal to watch" {
+  set_time_limit(8m)
+  (tab, world) = (open_page(is_drawn: false), twin())
+  bachelor = pixel_above(world, world.pasture.herds[3].members[0].gait.at, 1.5)
+  for name in ["p", "w", "tab"] { tab.press(name) }
+  steer(tab, window / 2, bachelor)
+  tab.press("space")
+  wait(200ms)
+  expect tab.has_text(css("hgroup p"), "A bachelor")
+
+  mark = tab.bounding_box(css(".crosshair"))
+  middle = vec2(F32(mark.x + mark.width / 2.0), F32(mark.y + mark.height / 2.0))
+  expect (middle - bachelor).length() < 12
+}
