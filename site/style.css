@@ -3,6 +3,8 @@
 
 html, body { height: 100%; overflow: hidden; background: #141c2e; }
 canvas { position: fixed; inset: 0; width: 100%; height: 100%; touch-action: none; cursor: crosshair; }
+canvas:focus-visible { outline-offset: -2px; }
+.crosshair { position: fixed; display: flex; translate: -50% -50%; font-size: 24px; color: white; filter: drop-shadow(0 0 2px black); pointer-events: none; }
 main { color: #f6f0e2; font-size: 14px; user-select: none; }
 
 /* The controls float in the sky, and let the pointer through everywhere else. */

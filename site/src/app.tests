@@ -466,3 +466,18 @@ test "the keyboard picks an animal to watch" {
   middle = vec2(F32(mark.x + mark.width / 2.0), F32(mark.y + mark.height / 2.0))
   expect (middle - bachelor).length() < 12
 }
+
+test "the keys let go of a spring when the focus leaves, or the mouse takes over" {
+  set_time_limit(8m)
+  (tab, world) = (open_page(is_drawn: false), twin())
+  spring = pixel_of(world, in_meters(world.pasture.springs[1]))
+  tab.press("tab")
+  steer(tab, window / 2, spring)
+  tab.key_down("space")
+  expect tab.count(css(".crosshair")) == 1
+  if each(true, false) { tab.press("tab") } else { point_at(tab, window / 3) }
+  expect tab.count(css(".crosshair")) == 0
+  point_at(tab, window / 2)
+  draw_after(tab, 200ms)
+  expect is_water(color_at(tab, spring))
+}

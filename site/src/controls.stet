@@ -3,6 +3,7 @@ import browser
 import icons { Icon }
 import widgets/dialog
 import widgets/shortcuts { Command }
+import ./crosshair { Crosshair }
 import ./guide { Guide }
 import ./pointing { Pointing }
 import ./world { Pace, Request, Tool }
@@ -29,19 +30,45 @@ pub fn take_requests() -> List<Request> { replace(edit @requests, []) }
 
 pub view Stage(on.ready: HTMLCanvasElement) {
   var pointers = Pointing()
+  var crosshair: Crosshair? = none
+
+  // There's only one hand, so the keys wait for a drag to end, and give way to any other pointer.
+  fn steer(event: KeyEvent) {
+    if @pointers.is_down() { return }
+    var steered = @crosshair else Crosshair()
+    asked = steered.press(event) else return
+    event.prevent_default()
+    @crosshair = steered
+    @requests.append(asked)
+  }
+
+  fn stop_steering() {
+    if @crosshair is none { return }
+    @crosshair = none
+    @requests.push(:leave)
+  }
 
   <canvas
-    role="img"
-    aria-label="A mountainside in the Andes, where herds of vicuñas wear zigzag trails between their beds and their springs."
+    role="application"
+    tabindex="0"
+    aria-label="A mountainside in the Andes, where herds of vicuñas wear zigzag trails between their beds and their springs. The arrow keys move a crosshair, and Space uses the tool."
     on.mount={on.ready(element)}
-    on.pointerdown={@requests.push(@pointers.press(event))}
-    on.pointermove={@requests.append(@pointers.move(event))}
+    on.pointerdown={stop_steering(); @requests.push(@pointers.press(event))}
+    on.pointermove={stop_steering(); @requests.append(@pointers.move(event))}
     on.pointerup={@requests.append(@pointers.lift(event))}
     on.pointercancel={@requests.push(@pointers.cancel(event))}
     on.pointerleave={@requests.push(:leave)}
     on.wheel.prevent={@requests.push(pointing.wheel(event))}
     on.contextmenu={event.prevent_default()}
+    on.keydown={steer(event)}
+    on.keyup={if edit @crosshair is some(steered) { @requests.append(steered.lift(event)) }}
+    on.blur={stop_steering()}
   ></canvas>
+  if @crosshair?.at is some(at) {
+    <div class="crosshair" style.left="{at.x * 100}%" style.top="{at.y * 100}%">
+      <Icon name={icons.crosshair}/>
+    </div>
+  }
 }
 
 pub fn press_key(event: KeyEvent) {

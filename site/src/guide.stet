@@ -21,6 +21,10 @@ pub view Guide(children: view(), on.close) {
       "spring on top. Scroll or pinch to zoom, and drag with two fingers or the right button "
       "to look around."
     </p>
+    <p>
+      "With a keyboard, tab to the mountain. The arrows move a crosshair, and look around at the "
+      "window's edge. Space clicks, or drags while you hold it, and + and - zoom."
+    </p>
     children()
     <footer><button class="primary" on.click={on.close()}>"Back to the mountain"</button></footer>
   </dialog.Dialog>

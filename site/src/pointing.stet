@@ -23,6 +23,8 @@ fn Sweep.is_drag(self) -> Bool {
 
 pub fn Pointing.new() -> Pointing { Pointing { pointers: gestures.Pointers() } }
 
+pub fn Pointing.is_down(self) -> Bool { @pointers.count() > 0 }
+
 pub fn Pointing.press(edit self, event: PointerEvent) -> Request {
   @pointers.press(event)
   @sweep = Sweep {}
