@@ -1,5 +1,5 @@
 import shading { Vec2, vec2 }
-import test_tabs { BrowserTab, css, open_blank_tab, open_tab, wait }
+import test_tabs { BoundingBox, BrowserTab, css, open_blank_tab, open_tab, wait }
 import ./picture/condors
 import ./picture/lens { Slide }
 import ./rules/headings
@@ -138,6 +138,27 @@ test "each spring is a blue pool in a green marsh" {
     marsh = color_at(tab, pixel_of(world, in_meters(spring) + vec2(5.5, 0)))
     expect marsh.g > marsh.r + 20 and marsh.g > marsh.b + 20
   }
+}
+
+// How many springs have the middle of their pool under one of the page's panels.
+fn springs_covered(tab: BrowserTab) -> Int {
+  canvas = tab.bounding_box(css("canvas"))
+  var world = twin()
+  world.resize(F32(canvas.width / canvas.height))
+  panels = ["hgroup", ".toolbar", ".notebook"].map(name => tab.bounding_box(css(name)))
+  world.pasture.springs.count(spring => {
+    share = pixel_of(world, in_meters(spring)) / window
+    (x, y) = (F64(share.x) * canvas.width, F64(share.y) * canvas.height)
+    pool = BoundingBox { x: x - 4.0, y: y - 4.0, width: 8.0, height: 8.0 }
+    panels.any(panel => panel.overlaps(pool))
+  })
+}
+
+test "the field notes don't hide the springs on a phone that's held sideways" {
+  set_time_limit(8m)
+  tab = open_page(is_drawn: false)
+  tab.resize(844, 390)
+  expect springs_covered(tab) == 0
 }
 
 fn point_at(tab: BrowserTab, pixel: Vec2) {
