@@ -161,6 +161,22 @@ test "the field notes don't hide the springs on a phone that's held sideways" {
   expect springs_covered(tab) == 0
 }
 
+test "no panel hides a spring in any size of window, even once the notes are full" {
+  set_time_limit(8m)
+  tab = open_page(is_drawn: false)
+  tab.click("16×")
+  wait(3s)
+  tab.click("Pause")
+  for width in [360, 700, 844, 1024, 1280, 1920] {
+    for height in [360, 540, 740, 1000] {
+      // A very low window shows only a band of the mountain, and has to be dragged.
+      if width * 2 > height * 5 { continue }
+      tab.resize(width, height)
+      expect (width, height, springs_covered(tab)) == (width, height, 0)
+    }
+  }
+}
+
 fn point_at(tab: BrowserTab, pixel: Vec2) {
   tab.point_at(css("canvas"), F64(pixel.x), F64(pixel.y))
 }
