@@ -2,10 +2,13 @@
 @palette { color: #e2b866; gray: cool }
 
 html, body { height: 100%; overflow: hidden; background: #141c2e; }
-canvas { position: fixed; inset: 0; width: 100%; height: 100%; touch-action: none; cursor: crosshair; }
+
+/* The field notes have a strip of their own, with room to grow, so that the picture holds still. */
+main { --notes: 30px; position: fixed; inset: 0; display: grid; grid-template-rows: 1fr minmax(var(--notes), auto); color: #f6f0e2; font-size: 14px; user-select: none; }
+.stage { position: relative; }
+canvas { position: absolute; inset: 0; width: 100%; height: 100%; touch-action: none; cursor: crosshair; }
 canvas:focus-visible { outline-offset: -2px; }
-.crosshair { position: fixed; display: flex; translate: -50% -50%; font-size: 24px; color: white; filter: drop-shadow(0 0 2px black); pointer-events: none; }
-main { color: #f6f0e2; font-size: 14px; user-select: none; }
+.crosshair { position: absolute; display: flex; translate: -50% -50%; font-size: 24px; color: white; filter: drop-shadow(0 0 2px black); pointer-events: none; }
 
 /* The controls float in the sky, and let the pointer through everywhere else. */
 .overlay { position: fixed; inset: 12px 14px; display: flex; justify-content: space-between; align-items: start; gap: 12px; pointer-events: none; }
@@ -19,7 +22,7 @@ hgroup p { width: fit-content; margin-top: 4px; padding: 2px 10px; color: inheri
 .toolbar button { padding-inline: 10px; color: inherit; }
 .toolbar button[aria-pressed=true] { background: #ecd9ae; color: #241c10; }
 
-.notebook { position: absolute; inset: auto 0 -6px; width: fit-content; margin: auto; display: flex; flex-wrap: wrap; justify-content: center; gap: 0 22px; padding: 5px 16px; font-size: 13px; font-variant-numeric: tabular-nums; }
+.notebook { display: flex; flex-wrap: wrap; place-content: center; gap: 0 22px; padding: 5px 16px; font-size: 13px; font-variant-numeric: tabular-nums; }
 .notebook p { margin: 0; }
 .notebook b::before { content: ""; display: inline-block; width: 18px; height: 4px; margin: 0 7px 3px 0; border-radius: 2px; background: var(--trail); }
 .mothers { --trail: #f0dcb0; }
@@ -29,6 +32,10 @@ hgroup p { width: fit-content; margin-top: 4px; padding: 2px 10px; color: inheri
 
 dialog { width: 40rem; pointer-events: auto; user-select: text; }
 dialog h2 { outline: none; }
+
+@media (max-width: 1200px) {
+  main { --notes: 48px; }
+}
 
 @media (max-width: 1000px) {
   h1 { font-size: 1.15rem; }
@@ -40,4 +47,8 @@ dialog h2 { outline: none; }
   .notebook .detail { display: none; }
   .toolbar { flex-wrap: wrap; gap: 4px; }
   .toolbar button { min-width: 0; padding-inline: 7px; }
+}
+
+@media (max-width: 420px) {
+  main { --notes: 66px; }
 }

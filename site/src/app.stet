@@ -67,15 +67,15 @@ task guard_the_mountain {
 
 view Page() {
   <main class="dark" on.keydown={controls.press_key(event)}>
-    <Stage on.ready={@screen = value}/>
+    <div class="stage"><Stage on.ready={@screen = value}/></div>
     <div class="overlay">
       <hgroup>
         <h1>"Switchbacks Without a Surveyor"</h1>
         <p class="glass">{@caption else controls.tool.hint}</p>
       </hgroup>
       <Toolbar/>
-      if @figures is some(shown) { <Notebook shown={shown}/> }
     </div>
+    if @figures is some(shown) { <Notebook shown={shown}/> }
     if @has_gpu == false { <p class="notice">"This page needs WebGPU."</p> }
     <dialog.ConfirmDialog/>
     <tooltips.Tooltips/>
@@ -83,7 +83,7 @@ view Page() {
 }
 
 view Notebook(shown: Report) {
-  <section class="glass notebook" aria-label="Field notes">
+  <section class="notebook" aria-label="Field notes">
     <p>{shown.clock}</p>
     <p class="mothers"><b>"Mothers: "</b>{shown.mothers}</p>
     <p class="bachelors"><b>"Bachelors: "</b>{shown.bachelors}</p>

@@ -8,13 +8,15 @@ import ./life/mountain { center_of, in_meters }
 
 with test_tabs
 
+// This is the picture's size. The field notes are below it.
 const window = vec2(960, 540)
+const notes_height = 48
 const opening = 300ms
 
 fn open_page(is_drawn: Bool = true) -> BrowserTab {
   tab = open_blank_tab()
   tab.add_gpu()
-  tab.resize(960, 540)
+  tab.resize(960, 540 + notes_height)
   tab.set_frame_rate(10)
   tab.visit("/")
   tab.set_gpu_drawing(false)
