@@ -49,6 +49,25 @@ pub proof fn hills_never_pay(walk: [Step]) {
   if walk.size > 0 { hills_never_pay(walk[..walk.size - 1]) }
 }
 
+// What a step costs beyond a level one on the same footing. It's negative if it gives some back.
+spec fn Step.extra(self) -> Int { @cost() - step_cost(0, @footing) }
+
+// However a climb and its descent are divided into steps, they cost more than staying level.
+pub proof fn no_descent_repays_its_climb(walk: [Step]) {
+  claim if walk.sum(step => step.rise) == 0 and walk.any(step => step.rise > 0) {
+    walk.sum(step => step.extra()) > 0
+  }
+
+  each_climbing_step_wastes_energy(walk)
+}
+
+proof fn each_climbing_step_wastes_energy(walk: [Step]) {
+  claim walk.sum(step => step.extra())
+    >= walk.sum(step => step.rise) + walk.count(step => step.rise > 0)
+
+  if walk.size > 0 { each_climbing_step_wastes_energy(walk[..walk.size - 1]) }
+}
+
 expect step_cost(0, 0) == 1300
 expect step_cost(200, full_width) == 1600
 expect step_cost(-200, full_width) == 600
