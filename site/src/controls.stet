@@ -53,8 +53,14 @@ pub view Stage(on.ready: HTMLCanvasElement) {
     tabindex="0"
     aria-label="A mountainside in the Andes, where herds of vicuñas wear zigzag trails between their beds and their springs. The arrow keys move a crosshair, and Space uses the tool."
     on.mount={on.ready(element)}
-    on.pointerdown={stop_steering(); @requests.push(@pointers.press(event))}
-    on.pointermove={stop_steering(); @requests.append(@pointers.move(event))}
+    on.pointerdown={
+      stop_steering()
+      @requests.push(@pointers.press(event))
+    }
+    on.pointermove={
+      stop_steering()
+      @requests.append(@pointers.move(event))
+    }
     on.pointerup={@requests.append(@pointers.lift(event))}
     on.pointercancel={@requests.push(@pointers.cancel(event))}
     on.pointerleave={@requests.push(:leave)}

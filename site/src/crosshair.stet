@@ -23,7 +23,9 @@ pub fn Crosshair.press(edit self, event: KeyEvent) -> List<Request>? {
   }
 
   motion = try gestures.key(event, 1.0, 1.0)
-  if motion.scale != 1.0 { return [:slide(Slide { from: @at, to: @at, scale: F32(motion.scale) })] }
+  if motion.scale != 1.0 {
+    return [:slide(Slide { from: @at, to: @at, scale: F32(motion.scale) })]
+  }
 
   // A motion says where the picture would go, which is away from the arrow.
   @move(vec2(F32(-motion.dx), F32(-motion.dy)).normalize_or_zero())

@@ -34,7 +34,10 @@ pub type Pasture {
   claim every method { @continues(old self) }
   // Nothing moves a spring, or adds or removes soil, without marking it as shaped for good.
   claim every method {
-    @is_shaped or (not old @is_shaped and @springs == old @springs and @ground.soil.supply == old @ground.soil.supply)
+    @is_shaped
+      or (not old @is_shaped
+        and @springs == old @springs
+        and @ground.soil.supply == old @ground.soil.supply)
   }
 
 pub spec fn Pasture.continues(self, earlier: Pasture) -> Bool {
