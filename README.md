@@ -7,9 +7,20 @@ A mountainside in the Andes, drawn in the browser by WebGPU and written in Stet.
     stet prove   # proves the claims
 
 - **Raise, Lower and Smooth** shape the ground as you drag. Drag a spring with any tool to move it.
-- **Watch** follows the animal that you pick, and shows the steps that are too steep for it, the ways that it's weighing, and its choice.
+- **Watch** follows the animal that you pick, or a calf's mother, and shows the steps that are too steep for it, the ways that it's weighing, and its choice.
 - Scroll or pinch to zoom, and drag with two fingers or the right button to look around.
-- The toolbar pauses or hurries the days, makes a new mountain, and opens a guide that lists the keys. Nothing is saved when you leave.
+- With a keyboard, tab to the mountain. The arrows move a crosshair, and look around at the window's edge. Space clicks, or drags while it's held, and + and - zoom.
+- The toolbar pauses or hurries the days, makes a new mountain, and opens a guide that lists the keys. Nothing is saved, so the browser asks before you leave a mountain that you've changed.
+
+## Questions for the owner
+
+The spec doesn't settle these.
+
+1. **Is a step's steepness that of its two ends?** It is here, so an animal steps over a bump or a rut, which was up to 21 cm in trials. On an untouched mountain, 1 to 7 steps in 100 have a half that's steeper than the limit. Judging each half too makes routes longer, and strands animals: on 150 badly broken mountains, 40 had a thirsty one in place of 14, and 5 had a family stuck in place of none.
+2. **Should the brush stop short of trapping an animal?** Repeated strokes, or one at the map's edge, can leave a point that a calf can't step off. In 600 tries that caught one family, which the weather freed by the sixth day. The brush could refuse such a stroke, but would then stall for no reason that the viewer can see.
+3. **Should the mountain be saved?** A crash, or a phone that discards the tab, loses it without asking. Saving would open each visit on the old trails, in place of a fresh slope.
+4. **How near must an animal come to drink?** It's 3.5 meters on the map, at any height, so on a steep hill it may drink from almost four meters below the pool. A limit on height would leave more of them thirsty.
+5. **Should the crags weather?** They crumble as soil does, and the peaks are rounded by the hundredth day. They could be rock that never does.
 
 ## The rules, and what's proved
 
@@ -20,8 +31,9 @@ These are proved for any ground and any step.
 - **The height of any place is a blend of the four cells around it,** weighted by how near each is. It's never above them all, or below them all.
 - **A step pays for its rise and for the ledges under its middle and its end, and then cuts just those.** Each hoof cuts a unit of soil for every six that it widens a ledge, which is two at most. It cuts less only where the spoil would stand higher than the cut.
 - **Soil that's cut from a ledge lands just below it, unit for unit.** It goes to the lowest of the four cells that touch the cut, and no other cell's height or ledge changes. What the weather crumbles lands in the same way, and it only crumbles a cell that juts out. However much time passes, the mountain's total is the same. The viewer's brush does add and remove soil.
-- **Climbing costs more energy than descending gives back,** on any footing. No step is free, and no walk over hills and back to the same height costs less than as many level steps on a perfect path.
+- **Climbing costs more energy than descending gives back,** on any footing. No step is free, and any steps that climb and descend by the same total cost more than as many level ones on the same footing.
 - **A ledge makes its slant cheaper.** It helps other slants less, and not at all from 45 degrees. A hoof never lessens a cell's footing along its own slant. It adds to it on fresh ground, and along a ledge that isn't yet full. For the same rise, more footing always costs less.
+- **Ground that moves buries its ledge,** by as much in two small moves the same way as in one large one.
 
 This is where those proofs stop.
 
@@ -35,7 +47,8 @@ These are only tested, on a few mountains.
 
 - Animals go straight down an easy slope, zigzag on a steep one, and get round a wall. Those who come later spend less, and mothers' routes are longer and gentler than bachelors'.
 - Every mother starts with a calf. Everyone drinks each day and sleeps high up. Calves keep up, herds follow a spring that's moved, and they leave a bed that's dug away.
-- The 48 headings are evenly spaced, and the brush leaves no hill or pit too pointed for a calf.
+- The 48 headings are evenly spaced, and a brush that's held still in the middle of an even slope leaves no hill or pit too pointed for a calf.
+- Only a drag moves a spring, and the pointer picks the animal or spring that it's on, even in a crowd. The keyboard can do all that the mouse does. A drag does nothing while the GPU is away.
 - Two fingers and the right button move the picture and leave the mountain alone. A first finger waits 0.15 seconds for a second, and then uses the tool. A test's browser can't drag with the right button, so that's tested with made-up events.
 - The page draws the ground, sky, trails, animals, springs, cliffs, tussocks, boulders, condors and sight lines where they belong, and shows the right figures. Those tests read a few pixels from a software GPU, and nobody has measured the frame rate on a real one.
 
@@ -52,6 +65,6 @@ It's all in site/src.
 - rules/ has the soil, the ledges, energy and stepping, in whole numbers, with their claims. Each animal has a track of its footfalls that exists only in proofs, and the types that hold it claim that their methods only add to it.
 - life/ has what the animals decide, and the mountain's shape. Start with pasture.stet and looking.stet.
 - picture/ draws it, starting from scene.stet. It's a flat picture in layers, with no images.
-- world.stet joins those to the viewer's hand, pointing.stet reads the mouse and fingers, and app.stet is the page.
+- world.stet joins those to the viewer's hand, pointing.stet reads the mouse and fingers, crosshair.stet reads the keys, and app.stet is the page.
 
 The page uses Stet's look, icons, dialog, tooltips, shortcuts and extra/gestures. It leaves extra/zoomable, which would enlarge the canvas's pixels and take the drags that sculpt, and toasts, since it has no passing notices.
