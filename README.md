@@ -16,8 +16,8 @@ A mountainside in the Andes, drawn in the browser by WebGPU and written in Stet.
 
 The spec doesn't settle these.
 
-1. **Is a step's steepness that of its two ends?** It is here, so an animal steps over a bump or a rut, which was up to 21 cm in trials. On an untouched mountain, 1 to 7 steps in 100 have a half that's steeper than the limit. Judging each half too makes routes longer, and strands animals: on 150 badly broken mountains, 40 had a thirsty one in place of 14, and 5 had a family stuck in place of none.
-2. **Should the brush stop short of trapping an animal?** Repeated strokes, or one at the map's edge, can leave a point that a calf can't step off. In 600 tries that caught one family, which the weather freed by the sixth day. The brush could refuse such a stroke, but would then stall for no reason that the viewer can see.
+1. **Is a step's steepness that of its two ends?** It is here, so an animal steps over a bump or a rut, which was up to 21 cm in trials. On an untouched mountain, 1 to 7 steps in 100 have a half that's steeper than the limit. Judging each half too makes routes longer, and strands animals: on 150 badly broken mountains, 40 had a thirsty one in place of 14, and 5 had a family stuck or parted on the fourth night in place of none.
+2. **Should the brush stop short of trapping an animal?** Repeated strokes, or one at the map's edge, can leave a point that a calf can't step off. That caught one family in 600 tries, which the weather freed by the sixth day. The brush could refuse such a stroke, but would then stall for no reason that the viewer can see.
 3. **Should the mountain be saved?** A crash, or a phone that discards the tab, loses it without asking. Saving would open each visit on the old trails, in place of a fresh slope.
 4. **How near must an animal come to drink?** It's 3.5 meters on the map, at any height, so on a steep hill it may drink from almost four meters below the pool. A limit on height would leave more of them thirsty.
 5. **Should the crags weather?** They crumble as soil does, and the peaks are rounded by the hundredth day. They could be rock that never does.
