@@ -10,17 +10,30 @@ A mountainside in the Andes, drawn in the browser by WebGPU and written in Stet.
 - **Watch** follows the animal that you pick, or a calf's mother, and shows the steps that are too steep for it, the ways that it's weighing, and its choice.
 - Scroll or pinch to zoom, and drag with two fingers or the right button to look around.
 - With a keyboard, tab to the mountain. The arrows move a crosshair, and look around at the window's edge. Space clicks, or drags while it's held, and + and - zoom.
-- The toolbar pauses or hurries the days, makes a new mountain, and opens a guide that lists the keys. Nothing is saved, so the browser asks before you leave a mountain that you've changed.
+- The toolbar pauses or hurries the days, makes a new mountain, and opens a guide that lists the keys.
 
-## Questions for the owner
+## The diary
 
-The spec doesn't settle these.
+- **Pages.** It records the whole world when a mountain opens and at each sunrise, and keeps the opening and the latest 30 sunrises. While it's open the present waits, and the tools do nothing.
+- **Figures.** A sunrise's page reports the day just ended. A route is averaged over those who drank that day, and energy over all the adults, as meters of level, well-worn path. A mother who goes thirsty, or never gets home, counts as two.
+- **Carry on from here** asks, makes a page the present, and drops everything later. A change from before that page can still be undone.
+- **Undo** returns the whole world to just before the latest stroke or spring drag, up to ten deep. It asks only if that would drop a page, and does nothing during a drag or in the diary. It doesn't bring back a page that had grown too old, and the clouds drift on. There's no redo.
+- **Time** passes in ticks of a twenty-fifth of a second, whatever the pace or the frame rate. So a world that's restored and left alone repeats the same steps.
 
-1. **Is a step's steepness that of its two ends?** It is here, so an animal steps over a bump or a rut, which was up to 21 cm in trials. On an untouched mountain, 1 to 7 steps in 100 have a half that's steeper than the limit. Judging each half too makes routes longer, and strands animals: on 150 badly broken mountains, 40 had a thirsty one in place of 14, and 5 had a family stuck or parted on the fourth night in place of none.
-2. **Should the brush stop short of trapping an animal?** Repeated strokes, or one at the map's edge, can leave a point that a calf can't step off. That caught one family in 600 tries, which the weather freed by the sixth day. The brush could refuse such a stroke, but would then stall for no reason that the viewer can see.
-3. **Should the mountain be saved?** A crash, or a phone that discards the tab, loses it without asking. Saving would open each visit on the old trails, in place of a fresh slope.
-4. **How near must an animal come to drink?** It's 3.5 meters on the map, at any height, so on a steep hill it may drink from almost four meters below the pool. A limit on height would leave more of them thirsty.
-5. **Should the crags weather?** They crumble as soil does, and the peaks are rounded by the hundredth day. They could be rock that never does.
+## Saving
+
+- The browser keeps the present and the diary at each sunrise, after each change or going back, and when the tab is hidden. The next visit opens there, at 1×, with nothing to undo.
+- The browser asks before leaving only while a stroke, a spring drag, a going back or a new mountain is unsaved. If storage is full or refused, the page says so and carries on.
+- A save is one file, so one that's interrupted leaves the previous one, and of two tabs the last to save wins whole.
+- A save that's damaged, or breaks the mountain's rules, is refused whole, with a notice, and a fresh mountain opens.
+
+## Limits
+
+- **A step is judged by its two ends.** So an animal steps over a bump or a rut, which was up to 21 cm in trials. On an untouched mountain, 1 to 7 steps in 100 have a half that's steeper than the limit.
+- **The brush never refuses.** Repeated strokes, or one at the map's edge, can leave a point that a calf can't step off. That caught one family in 600 tries, which the weather freed by the sixth day.
+- **Drinking distance ignores height.** It's 3.5 meters on the map, so on a steep hill an animal may drink from almost four meters below the pool.
+- **The crags weather** as soil does, and the peaks are rounded by the hundredth day.
+- **A first finger waits 0.15 seconds for a second,** and then uses the tool. Two fingers let go of a watched animal once they've dragged by 40 pixels.
 
 ## The rules, and what's proved
 
@@ -49,7 +62,7 @@ These are only tested, on a few mountains.
 - Every mother starts with a calf. Everyone drinks each day and sleeps high up. Calves keep up, herds follow a spring that's moved, and they leave a bed that's dug away.
 - The 48 headings are evenly spaced, and a brush that's held still in the middle of an even slope leaves no hill or pit too pointed for a calf.
 - Only a drag moves a spring, and the pointer picks the animal or spring that it's on, even in a crowd. The keyboard can do all that the mouse does. A drag does nothing while the GPU is away.
-- Two fingers and the right button move the picture and leave the mountain alone. A first finger waits 0.15 seconds for a second, and then uses the tool. A test's browser can't drag with the right button, so that's tested with made-up events.
+- Two fingers and the right button move the picture and leave the mountain alone. A test's browser can't drag with the right button, so that's tested with made-up events.
 - The page draws the ground, sky, trails, animals, springs, cliffs, tussocks, boulders, condors and sight lines where they belong, and shows the right figures. Those tests read a few pixels from a software GPU, and nobody has measured the frame rate on a real one.
 
 Arriving isn't promised. On a badly broken mountain, an animal may give up on water for the day, or sleep where night finds it. It comes to no harm, and tries again in the morning.
