@@ -101,7 +101,7 @@ fn World.slide(edit self, slide: Slide) {
 pub fn World.step(edit self, seconds: F32, pace: Pace = :walking) {
   @hand.work(edit @pasture, @lens, seconds)
   @clock += F64(seconds)
-  @pasture.advance(seconds * pace.speed)
+  _ = @pasture.pass(seconds * pace.speed)
   @glide(min(seconds * 3, 1))
 }
 

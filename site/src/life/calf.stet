@@ -10,6 +10,9 @@ const steps_behind = 3
 const lost_meters = 5.0
 const found_meters = 2.0
 
+// A calf goes this many times as fast as its mother.
+pub const keeping_up: F32 = 1.1
+
 pub type Calf { pub readonly gait: Gait, footprints: List<Place> = [], search: Search? = none }
 
 type Search { trip: Trip, wayfinder: Wayfinder }
@@ -38,7 +41,7 @@ pub fn Calf.follow(
 
   place = family.calf?.place else return
   if @footprints.last() != family.adult.place { @footprints.push(family.adult.place) }
-  @gait.follow(place, posture, speed * 1.1, seconds)
+  @gait.follow(place, posture, speed * keeping_up, seconds)
   if not @gait.has_reached(place) { return }
 
   if place.meters_to(family.adult.place) > (if @is_lost() { found_meters } else { lost_meters }) {

@@ -38,6 +38,11 @@ pub fn Gait.follow(edit self, place: Place, posture: Posture, speed: F32, second
   @lying = eased(@lying, posture == :lying and not is_moving, seconds * 4)
 }
 
+pub fn Gait.after(take self, place: Place, posture: Posture, speed: F32, seconds: F32) -> Gait {
+  @follow(place, posture, speed, seconds)
+  self
+}
+
 pub fn Gait.face(edit self, place: Place) {
   @facing = if in_meters(place).x < @at.x { -1 } else { 1 }
 }

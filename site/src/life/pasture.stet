@@ -17,14 +17,16 @@ const territories: List<(Kind, Int)> = [
   (:nursery, 19), (:bachelors, 50), (:nursery, 81), (:bachelors, 111),
 ]
 
-// `time` is in seconds since sunrise. The weather works its way through the cells in order, and
-// `weathered` is how many it has visited today. `is_shaped` is whether the viewer has worked on it.
+// `time` is in seconds since sunrise, and `since_tick` is the seconds that don't yet make a tick.
+// The weather works its way through the cells in order, and `weathered` is how many it has visited
+// today. `is_shaped` is whether the viewer has worked on it.
 pub type Pasture {
   pub readonly ground: Ground,
   pub readonly springs: List<Place>,
   pub readonly herds: List<Herd>,
   pub readonly days: Int = 1,
   pub readonly time: F32 = 0,
+  pub readonly since_tick: F32 = 0,
   pub readonly is_shaped: Bool = false,
   weathered: Int = 0,
   rng: Rng,
@@ -53,6 +55,24 @@ pub fn Pasture.new(seed: u16) -> Pasture {
   )
   herds = territories.map(((kind, x)) => Herd(kind, x * meter, ground, edit rng))
   Pasture { ground, springs, herds, rng }
+}
+
+// Lets time pass in even ticks, so that what happens doesn't depend on the pace or the frame rate.
+// It returns the mountain as it was at each sunrise on the way.
+pub fn Pasture.pass(edit self, seconds: F32) -> List<Pasture> {
+  claim @ground.soil.heights.sum() == old @ground.soil.heights.sum()
+
+  var sunrises = List<Pasture>()
+  due = replace(edit @since_tick, 0) + seconds
+  left_over = due % longest_tick
+  for _ in 0..((due - left_over) / longest_tick).round().to_int_clamped() {
+    today = @days
+    @advance(longest_tick)
+    if @days != today { sunrises.push(self) }
+  }
+
+  @since_tick = left_over
+  sunrises
 }
 
 pub fn Pasture.advance(edit self, seconds: F32) {

@@ -105,3 +105,29 @@ test "a route is measured from bed, even if the spring is nudged on the way" {
   pasture.advance_to(day.last_drink)
   expect pasture.herds[0].members.all(member => member.last_descent?.meters is some(100..=170))
 }
+
+test "the same sunrise comes at any pace, however uneven the frames are" {
+  set_time_limit(120s)
+  longest_frame: F32 = each(0.01, 0.3, 1.6)
+  var steady = Pasture(1), uneven = Pasture(1), rng = random.new(7), sunrises = List<Pasture>()
+  while sunrises.is_empty() { sunrises = uneven.pass(F32(rng.float()) * longest_frame) }
+  expect (sunrises[0].days, sunrises[0].time) == (2, 0)
+  is_the_same = sunrises[0].ground == steady.pass(day.length + 5)[0].ground
+  expect is_the_same
+}
+
+test "between ticks, a mother and her calf are drawn moving at an even speed" {
+  var pasture = Pasture(1), drawn = List<(Vec2, Vec2)>()
+  pasture.advance(5)
+  for _ in 0..120 {
+    _ = pasture.pass(1.0 / 120)
+    (mother, calf) = pasture.herds[0].members[0].gaits(pasture.time, pasture.since_tick)
+    drawn.push((mother.at, calf?.at else panic("she has no calf")))
+  }
+
+  expect (pasture.time + pasture.since_tick - 6).abs() < 0.001
+  for k in 1..drawn.size {
+    expect 3 < (drawn[k].0 - drawn[k - 1].0).length() * 120 < 4.41
+    expect (drawn[k].1 - drawn[k - 1].1).length() * 120 < 4.85
+  }
+}

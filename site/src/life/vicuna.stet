@@ -4,7 +4,7 @@ import shading { direction, vec2 }
 import ../rules/family { Family }
 import ../rules/grid { Place }
 import ../rules/ground { Ground }
-import ./calf { Calf }
+import ./calf { Calf, keeping_up }
 import ./day
 import ./gait { Gait, Posture }
 import ./looking { Glance }
@@ -59,9 +59,8 @@ pub fn Vicuna.live(
   claim @family.adult.track.size <= old @family.adult.track.size + 1
   claim @family.adult.place == old @family.adult.place or @gait.has_reached(old @family.adult.place)
 
-  is_late = @is_late(outing.time)
-  @pause = if is_late { 0 } else { max(@pause - seconds, 0) }
-  (posture, speed) = (@posture(), if is_late { trotting_speed } else { walking_speed })
+  @pause = if @is_late(outing.time) { 0 } else { max(@pause - seconds, 0) }
+  (posture, speed) = (@posture(), @speed(outing.time))
   @gait.follow(@family.adult.place, posture, speed, seconds)
   if edit @calf is some(calf) {
     calf.follow(edit @family, edit ground, posture, speed, seconds)
@@ -79,6 +78,18 @@ fn Vicuna.is_late(self, time: F32) -> Bool {
     :going_home => time > day.sunset
     else => false
   }
+}
+
+fn Vicuna.speed(self, time: F32) -> F32 {
+  if @is_late(time) { trotting_speed } else { walking_speed }
+}
+
+// How it and its calf look partway to the next tick, so that they move smoothly on any screen.
+pub fn Vicuna.gaits(self, time: F32, since_tick: F32) -> (Gait, Gait?) {
+  (posture, speed) = (@posture(), @speed(time))
+  own = @gait.after(@family.adult.place, posture, speed, since_tick)
+  (some(calf), some(walker)) = (@calf, @family.calf) else return (own, none)
+  (own, calf.gait.after(walker.place, posture, speed * keeping_up, since_tick))
 }
 
 pub fn Vicuna.is_waiting(self) -> Bool { @calf is some(calf) and calf.is_lost() }

@@ -42,10 +42,9 @@ fn figures(pasture: Pasture, lens: Lens) -> List<Figure> {
   var all = List<Figure>()
   for herd in pasture.herds {
     for member in herd.members {
-      all.push(Figure(member.gait, adult_meters, cinnamon, pasture, lens))
-      if member.calf is some(calf) {
-        all.push(Figure(calf.gait, calf_meters, fawn, pasture, lens))
-      }
+      (adult, calf) = member.gaits(pasture.time, pasture.since_tick)
+      all.push(Figure(adult, adult_meters, cinnamon, pasture, lens))
+      if calf is some(gait) { all.push(Figure(gait, calf_meters, fawn, pasture, lens)) }
     }
   }
 
