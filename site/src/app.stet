@@ -54,7 +54,7 @@ task play {
     world.step(seconds, controls.pace)
     @figures = Report(world.pasture)
     @caption = world.caption()
-    @is_shaped = world.pasture.is_shaped
+    @is_shaped = world.pasture.changed_on is not none
     world.draw(canvas, controls.tool)
   }
 }

@@ -21,14 +21,11 @@ pub fn Report.new(pasture: Pasture) -> Report {
   }
 }
 
-// A calf is counted along with its mother.
 fn heads(pasture: Pasture, counts: fn(Vicuna) -> Bool) -> Int {
   var total = 0
   for herd in pasture.herds {
     for member in herd.members {
-      if counts(member) {
-        total += if member.calf is none { 1 } else { 2 }
-      }
+      if counts(member) { total += member.heads() }
     }
   }
 
@@ -48,14 +45,12 @@ fn descents(pasture: Pasture, kind: Kind) -> List<Tally> {
 
 // The average of some routes.
 fn describe_routes(routes: [Tally]) -> Text {
-  if routes.is_empty() { return "finding a way down" }
-  mean = Tally {
-    meters: routes.sum(route => route.meters) / routes.size,
-    height_changed: routes.sum(route => route.height_changed) / routes.size,
-    hairpins: (routes.sum(route => route.hairpins) + routes.size / 2) / routes.size,
-  }
+  Tally.mean(routes).map(describe_route) else "finding a way down"
+}
 
-  "{mean.meters} m at {mean.percent_grade()}%, {mean.hairpins.with_noun("hairpin", "hairpins")}"
+pub fn describe_route(route: Tally) -> Text {
+  hairpins = route.hairpins.with_noun("hairpin", "hairpins")
+  "{route.meters} m at {route.percent_grade()}%, {hairpins}"
 }
 
 expect describe_routes([

@@ -6,6 +6,7 @@ import ../rules/grid { Place, cell_count, meter }
 import ../rules/ground { Ground }
 import ../rules/soil { Soil }
 import ./day
+import ./figures { Figures }
 import ./herd { Herd, Kind }
 import ./mountain
 import ./sculpting { Brush }
@@ -19,7 +20,7 @@ const territories: List<(Kind, Int)> = [
 
 // `time` is in seconds since sunrise, and `since_tick` is the seconds that don't yet make a tick.
 // The weather works its way through the cells in order, and `weathered` is how many it has visited
-// today. `is_shaped` is whether the viewer has worked on it.
+// today. `changed_on` is the latest day on which the viewer has worked on it.
 pub type Pasture {
   pub readonly ground: Ground,
   pub readonly springs: List<Place>,
@@ -27,17 +28,18 @@ pub type Pasture {
   pub readonly days: Int = 1,
   pub readonly time: F32 = 0,
   pub readonly since_tick: F32 = 0,
-  pub readonly is_shaped: Bool = false,
+  pub readonly changed_on: Int? = none,
+  pub readonly yesterday: Figures? = none,
   weathered: Int = 0,
   rng: Rng,
 }
   // Neither time nor the viewer adds or drops an animal, changes its limit, or moves it except by
   // its own steps.
   claim every method { @continues(old self) }
-  // Nothing moves a spring, or adds or removes soil, without marking it as shaped for good.
+  // Nothing moves a spring, or adds or removes soil, without marking the day as changed.
   claim every method {
-    @is_shaped
-      or (not old @is_shaped
+    @changed_on == @days
+      or (@changed_on == old @changed_on
         and @springs == old @springs
         and @ground.soil.supply == old @ground.soil.supply)
   }
@@ -91,7 +93,10 @@ pub fn Pasture.advance(edit self, seconds: F32) {
 
 fn Pasture.tick(edit self, seconds: F32) {
   @time += seconds
-  if @time >= day.length { (@days, @time, @weathered) = (@days + 1, 0, 0) }
+  if @time >= day.length {
+    @yesterday = Figures(@herds, @changed_on == @days)
+    (@days, @time, @weathered) = (@days + 1, 0, 0)
+  }
 
   due = (@time / day.length * weatherings_a_day * cell_count).to_int_clamped()
   for visit in @weathered..due { @ground.weather(visit % cell_count) }
@@ -102,10 +107,10 @@ fn Pasture.tick(edit self, seconds: F32) {
 
 pub fn Pasture.move_spring(edit self, index: Int, place: Place) {
   @springs[index] = place
-  @is_shaped = true
+  @changed_on = @days
 }
 
 pub fn Pasture.sculpt(edit self, brush: Brush, center: Vec2, amount: F32) {
   sculpting.dab(edit @ground, brush, center, amount)
-  @is_shaped = true
+  @changed_on = @days
 }

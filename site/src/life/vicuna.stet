@@ -34,8 +34,10 @@ pub type Vicuna {
   pub readonly wayfinder: Wayfinder = Wayfinder(),
   pub readonly last_descent: Tally? = none,
   pub readonly has_drunk: Bool = false,
+  pub readonly is_home: Bool = true,
   rank: F32,
   spot: Place? = none,
+  spent_by_sunrise: Int = 0,
   eaten: Int = 0,
   pause: F32 = 0,
 }
@@ -115,7 +117,12 @@ pub fn Vicuna.is_crowding(self, other: Vicuna) -> Bool {
 
 pub fn Vicuna.give_way(edit self) { @pause = max(@pause, 0.4) }
 
-pub fn Vicuna.begin_day(edit self) { @has_drunk = false }
+pub fn Vicuna.begin_day(edit self) { (@has_drunk, @spent_by_sunrise) = (false, @family.adult.spent) }
+
+pub fn Vicuna.spent_today(self) -> Int { @family.adult.spent - @spent_by_sunrise }
+
+// A calf is counted along with its mother.
+pub fn Vicuna.heads(self) -> Int { if @calf is none { 1 } else { 2 } }
 
 // Its spring has moved. Unless it has turned for home, it goes after it.
 pub fn Vicuna.follow_spring(edit self) {
@@ -135,7 +142,7 @@ fn Vicuna.decide(edit self, outing: Outing) {
     :seeking_water if outing.time > day.last_drink => @set_out(:going_home)
     :grazing if own_time > day.turning_home => @set_out(:going_home)
     :going_home if place.meters_to(bed) < arrival_meters => {
-      (@activity, @spot) = (:sleeping, @own_spot(bed, 5.5))
+      (@activity, @spot, @is_home) = (:sleeping, @own_spot(bed, 5.5), true)
     }
     :going_home if not (day.turning_home < outing.time < day.last_step) => @activity = :sleeping
     else => {}
@@ -143,7 +150,7 @@ fn Vicuna.decide(edit self, outing: Outing) {
 }
 
 fn Vicuna.set_out(edit self, activity: Activity) {
-  (@activity, @wayfinder, @spot) = (activity, Wayfinder(), none)
+  (@activity, @wayfinder, @spot, @is_home) = (activity, Wayfinder(), none, false)
 }
 
 // Turning by the golden angle spreads any number of animals around a circle.

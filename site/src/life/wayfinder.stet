@@ -17,6 +17,15 @@ pub data Tally { meters: Int = 0, height_changed: Int = 0, hairpins: Int = 0 }
 
 pub fn Tally.percent_grade(self) -> Int { (@height_changed / max(@meters, 1) + 5) / 10 }
 
+pub fn Tally.mean(routes: [Tally]) -> Tally? {
+  if routes.is_empty() { return none }
+  Tally {
+    meters: routes.sum(route => route.meters) / routes.size,
+    height_changed: routes.sum(route => route.height_changed) / routes.size,
+    hairpins: (routes.sum(route => route.hairpins) + routes.size / 2) / routes.size,
+  }
+}
+
 pub type Wayfinder {
   pub readonly tally: Tally = Tally {},
   run: Int = looking.settling_steps,
