@@ -52,9 +52,9 @@ task play {
     world.resize(F32(max(canvas.width, 1)) / F32(max(canvas.height, 1)))
     for request in requests { world.obey(request, controls.tool) }
     world.step(seconds, controls.pace)
-    @figures = Report(world.pasture)
+    @figures = Report(world.diary.present)
     @caption = world.caption()
-    @is_shaped = world.pasture.changed_on is not none
+    @is_shaped = world.diary.present.changed_on is not none
     world.draw(canvas, controls.tool)
   }
 }

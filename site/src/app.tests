@@ -42,7 +42,7 @@ fn twin(after: Duration = 0s) -> World {
 
 // The pixel that shows a place on the map.
 fn pixel_of(world: World, at: Vec2) -> Vec2 {
-  world.lens.to_window(world.lens.standing(world.pasture.ground.soil, at)) * window
+  world.lens.to_window(world.lens.standing(world.diary.present.ground.soil, at)) * window
 }
 
 data Color { r: Int, g: Int, b: Int }
@@ -71,7 +71,7 @@ test "a browser with no GPU is told so" {
 
 // The middle of the most worn ledge on the open face that one kind of herd has made.
 fn best_ledge(world: World, nursery: Int) -> Vec2 {
-  ledges = world.pasture.ground.ledges
+  ledges = world.diary.present.ground.ledges
   cells = List
     .filled_by(ledges.size, cell => cell)
     .filter(cell => ledges[cell].nursery == nursery and 20 < center_of(cell).y < 45)
@@ -91,7 +91,7 @@ test "mothers wear a cream trail into the grass, and bachelors a red one" {
 test "the field notes follow the first day" {
   set_time_limit(8m)
   tab = open_page(is_drawn: false)
-  liters = twin().pasture.ground.soil_cut / 4
+  liters = twin().diary.present.ground.soil_cut / 4
   expect tab.texts(css(".notebook p")) == [
     "Day 1, morning",
     "Mothers: finding a way down",
@@ -101,7 +101,7 @@ test "the field notes follow the first day" {
   ]
 
   wait(42s)
-  expected = Report(twin(after: 42s).pasture)
+  expected = Report(twin(after: 42s).diary.present)
   expect tab.texts(css(".notebook p"))[..4] == [
     "Day 1, afternoon",
     "Mothers: {expected.mothers}",
@@ -120,7 +120,7 @@ fn is_coat(color: Color) -> Bool { color.r > color.g + 35 and color.g > color.b 
 test "every vicuña and every calf is drawn where it stands" {
   set_time_limit(8m)
   (tab, world) = (open_page(), twin())
-  for herd in world.pasture.herds {
+  for herd in world.diary.present.herds {
     for member in herd.members {
       expect is_coat(color_at(tab, pixel_above(world, member.gait.at, 1.6)))
       if member.calf is some(calf) {
@@ -135,7 +135,7 @@ fn is_water(color: Color) -> Bool { color.b > color.r + 40 and color.b > color.g
 test "each spring is a blue pool in a green marsh" {
   set_time_limit(8m)
   (tab, world) = (open_page(), twin())
-  for spring in world.pasture.springs {
+  for spring in world.diary.present.springs {
     expect is_water(color_at(tab, pixel_of(world, in_meters(spring))))
     marsh = color_at(tab, pixel_of(world, in_meters(spring) + vec2(5.5, 0)))
     expect marsh.g > marsh.r + 20 and marsh.g > marsh.b + 20
@@ -148,7 +148,7 @@ fn springs_covered(tab: BrowserTab) -> Int {
   var world = twin()
   world.resize(F32(canvas.width / canvas.height))
   panels = ["hgroup", ".toolbar", ".notebook"].map(name => tab.bounding_box(css(name)))
-  world.pasture.springs.count(spring => {
+  world.diary.present.springs.count(spring => {
     share = pixel_of(world, in_meters(spring)) / window
     (x, y) = (F64(share.x) * canvas.width, F64(share.y) * canvas.height)
     pool = BoundingBox { x: x - 4.0, y: y - 4.0, width: 8.0, height: 8.0 }
@@ -194,7 +194,7 @@ fn drag(tab: BrowserTab, from: Vec2, to: Vec2) {
 test "a spring is drawn where it's dragged to" {
   set_time_limit(8m)
   (tab, world) = (open_page(is_drawn: false), twin())
-  (from, to) = (pixel_of(world, in_meters(world.pasture.springs[1])), pixel_of(world, vec2(64, 45)))
+  (from, to) = (pixel_of(world, in_meters(world.diary.present.springs[1])), pixel_of(world, vec2(64, 45)))
   drag(tab, from, to)
   expect is_water(color_at(tab, to)) and is_grass(color_at(tab, from))
 }
@@ -210,7 +210,7 @@ test "the browser asks before a reload throws away a ridge" {
 test "the browser asks before leaving if, and only if, the viewer has changed this mountain" {
   set_time_limit(8m)
   (tab, world) = (open_page(is_drawn: false), twin())
-  (slope, spring) = (vec2(300, 300), pixel_of(world, in_meters(world.pasture.springs[1])))
+  (slope, spring) = (vec2(300, 300), pixel_of(world, in_meters(world.diary.present.springs[1])))
   (tool, from, starts_over, asks) = each(
     ("Lower", slope, false, true),
     ("Smooth", slope, false, true),
@@ -306,7 +306,7 @@ test "a drag that can't be seen moves nothing, whenever it begins and ends" {
   set_time_limit(8m)
   (tab, world) = (open_page(is_drawn: false), twin())
   (begins_before, ends_after) = (each(true, false), each(true, false))
-  spring = pixel_of(world, in_meters(world.pasture.springs[1]))
+  spring = pixel_of(world, in_meters(world.diary.present.springs[1]))
   point_at(tab, spring)
   if begins_before { tab.pointer_down() }
   without_gpu(tab, () => {
@@ -325,7 +325,7 @@ test "the toolbar works while the GPU is away" {
   set_time_limit(8m)
   (tab, world) = (open_page(is_drawn: false), twin())
   tab.click("Watch")
-  point_at(tab, pixel_above(world, world.pasture.herds[2].members[0].gait.at, 1.5))
+  point_at(tab, pixel_above(world, world.diary.present.herds[2].members[0].gait.at, 1.5))
   tab.pointer_down()
   tab.pointer_up()
   wait(200ms)
@@ -343,7 +343,7 @@ test "the toolbar works while the GPU is away" {
 test "the wheel zooms in on what's under the pointer" {
   set_time_limit(8m)
   (tab, world) = (open_page(is_drawn: false), twin())
-  drag(tab, pixel_of(world, in_meters(world.pasture.springs[1])), window / 2)
+  drag(tab, pixel_of(world, in_meters(world.diary.present.springs[1])), window / 2)
   expect not is_water(color_at(tab, window / 2 + vec2(45, 0)))
   for _ in 0..4 { tab.scroll_by(css("canvas"), 0.0, -500.0) }
   draw_after(tab, 200ms)
@@ -388,7 +388,7 @@ test "a close look shows boulders, tussocks and yareta, with plain turf between 
 test "two fingers zoom in on a spring and carry it across the window" {
   set_time_limit(8m)
   (tab, world) = (open_page(is_drawn: false), twin())
-  spring = pixel_of(world, in_meters(world.pasture.springs[1]))
+  spring = pixel_of(world, in_meters(world.diary.present.springs[1]))
   (x, y) = (F64(spring.x), F64(spring.y))
   tab.finger_down(css("canvas"), x - 60.0, y)
   tab.finger_down(css("canvas"), x + 60.0, y, finger: 2)
@@ -407,7 +407,7 @@ test "a mother who's watched shows her limits, the way that she'll take, and wha
   set_time_limit(8m)
   tab = open_page(is_drawn: false)
   var world = twin()
-  mother = world.pasture.herds[2].members[0]
+  mother = world.diary.present.herds[2].members[0]
   pointer = pixel_above(world, mother.gait.at, 1.5)
   tab.click("Pause")
   tab.click("Watch")
@@ -421,8 +421,8 @@ test "a mother who's watched shows her limits, the way that she'll take, and wha
     "A mother, on the way to water. She could manage {own}%, but keeps to her calf's {shared}%.",
   ]
   subject =
-    watching.pick(vec2(0.5, 0.5), world.pasture, world.lens) else panic("she isn't in the middle")
-  lines = subject.sight_lines(world.pasture, world.lens)
+    watching.pick(vec2(0.5, 0.5), world.diary.present, world.lens) else panic("she isn't in the middle")
+  lines = subject.sight_lines(world.diary.present, world.lens)
   (refused, chosen) = (lines[0], lines[lines.size - 1])
   red = color_at(tab, world.lens.to_window(refused.from.mix(refused.to, 0.5)) * window)
   gold = color_at(tab, world.lens.to_window(chosen.from) * window)
@@ -475,7 +475,7 @@ fn steer(tab: BrowserTab, from: Vec2, to: Vec2) {
 test "the keyboard carries a spring, zooms in on it, and looks around" {
   set_time_limit(8m)
   (tab, world) = (open_page(is_drawn: false), twin())
-  spring = pixel_of(world, in_meters(world.pasture.springs[1]))
+  spring = pixel_of(world, in_meters(world.diary.present.springs[1]))
   tab.press("tab")
   steer(tab, window / 2, spring)
   tab.key_down("space")
@@ -494,7 +494,7 @@ test "the keyboard carries a spring, zooms in on it, and looks around" {
 test "the keyboard picks an animal to watch" {
   set_time_limit(8m)
   (tab, world) = (open_page(is_drawn: false), twin())
-  bachelor = pixel_above(world, world.pasture.herds[3].members[0].gait.at, 1.5)
+  bachelor = pixel_above(world, world.diary.present.herds[3].members[0].gait.at, 1.5)
   for name in ["p", "w", "tab"] { tab.press(name) }
   steer(tab, window / 2, bachelor)
   tab.press("space")
@@ -509,7 +509,7 @@ test "the keyboard picks an animal to watch" {
 test "the keys let go of a spring when the focus leaves, or the mouse takes over" {
   set_time_limit(8m)
   (tab, world) = (open_page(is_drawn: false), twin())
-  spring = pixel_of(world, in_meters(world.pasture.springs[1]))
+  spring = pixel_of(world, in_meters(world.diary.present.springs[1]))
   tab.press("tab")
   steer(tab, window / 2, spring)
   tab.key_down("space")

@@ -1,5 +1,6 @@
 // What the viewer's pointer does to the mountain.
 import shading { Vec2 }
+import ./diary/diary { Diary }
 import ./life/mountain { in_meters, place_at }
 import ./life/pasture { Pasture }
 import ./life/sculpting { Brush }
@@ -46,42 +47,42 @@ pub fn Hand.press(edit self, brush: Brush?, pasture: Pasture, lens: Lens) {
 
 pub fn Hand.hold_back(edit self) { @held_back = 0 }
 
-pub fn Hand.release(edit self, edit pasture: Pasture, lens: Lens) {
-  @apply(edit pasture, lens, @held_back else 0)
+pub fn Hand.release(edit self, edit diary: Diary, lens: Lens) {
+  @apply(edit diary, lens, @held_back else 0)
   @grip = :nothing
 }
 
 pub fn Hand.is_empty(self) -> Bool { @grip is :nothing }
 
-pub fn Hand.work(edit self, edit pasture: Pasture, lens: Lens, seconds: F32) {
+pub fn Hand.work(edit self, edit diary: Diary, lens: Lens, seconds: F32) {
   owed = seconds + (@held_back else 0)
   if @held_back is not none and owed < pinch_gap {
     @held_back = owed
   } else {
-    @apply(edit pasture, lens, owed)
+    @apply(edit diary, lens, owed)
   }
 }
 
-fn Hand.apply(edit self, edit pasture: Pasture, lens: Lens, seconds: F32) {
+fn Hand.apply(edit self, edit diary: Diary, lens: Lens, seconds: F32) {
   @held_back = none
   pointer = @pointer else return
   if @grip is :carried_spring(index) {
-    at = lens.ground_under(pasture.ground.soil, pointer)
-    pasture.move_spring(
+    at = lens.ground_under(diary.present.ground.soil, pointer)
+    diary.move_spring(
       index,
       place_at(at.max(Vec2.zero() + spring_reach).min(map_size - spring_reach)),
     )
   } else if edit @grip is :stroke(stroke) {
-    stroke.extend(lens.ground_under(stroke.before, pointer), edit pasture, seconds)
+    stroke.extend(lens.ground_under(stroke.before, pointer), edit diary, seconds)
   }
 }
 
-fn Stroke.extend(edit self, to: Vec2, edit pasture: Pasture, seconds: F32) {
+fn Stroke.extend(edit self, to: Vec2, edit diary: Diary, seconds: F32) {
   distance = (to - @at).length()
   dabs = distance.ceil().to_int_clamped(1, 200)
   amount = (seconds * meters_a_second + distance * meters_a_meter) / F32(dabs)
   for k in 1..=dabs {
-    pasture.sculpt(@brush, @at.mix(to, F32(k) / F32(dabs)), amount)
+    diary.sculpt(@brush, @at.mix(to, F32(k) / F32(dabs)), amount)
   }
 
   @at = to

@@ -57,8 +57,9 @@ fn Viewer.lift(edit self, pointer: Pointer, pixel: Vec2) {
 fn Viewer.sees_at(self, pixel: Vec2) -> Vec2 { @world.lens.from_window(pixel / window) }
 
 fn Viewer.has_left_no_mark(self) -> Bool {
-  untouched = World(1).pasture
-  @world.pasture.ground == untouched.ground and @world.pasture.springs == untouched.springs
+  untouched = World(1).diary.present
+  @world.diary.present.ground == untouched.ground
+    and @world.diary.present.springs == untouched.springs
 }
 
 test "a drag with the right button carries the picture along, and leaves the mountain alone" {
@@ -76,12 +77,12 @@ test "a drag with the right button carries the picture along, and leaves the mou
 test "a drag with the left button or one finger sculpts, and leaves the picture where it is" {
   pointer = each(Pointer.left_button, Pointer.finger)
   var viewer = Viewer(:raise)
-  (corner, supply) = (viewer.sees_at(window), viewer.world.pasture.ground.soil.supply)
+  (corner, supply) = (viewer.sees_at(window), viewer.world.diary.present.ground.soil.supply)
   viewer.press(pointer, vec2(400, 300))
   viewer.move(pointer, vec2(520, 260))
   viewer.lift(pointer, vec2(520, 260))
   expect (viewer.sees_at(window) - corner).length() < 0.01
-  expect viewer.world.pasture.ground.soil.supply > supply + 100_000
+  expect viewer.world.diary.present.ground.soil.supply > supply + 100_000
 }
 
 test "a touch that's canceled stops sculpting, and the next one is a first finger again" {
@@ -89,12 +90,12 @@ test "a touch that's canceled stops sculpting, and the next one is a first finge
   viewer.press(:thumb, vec2(400, 300))
   canceled = viewer.pointing.cancel(event_of(:thumb, vec2(400, 300)))
   viewer.frame([canceled])
-  supply = viewer.world.pasture.ground.soil.supply
+  supply = viewer.world.diary.present.ground.soil.supply
   viewer.wait(20)
-  expect viewer.world.pasture.ground.soil.supply == supply
+  expect viewer.world.diary.present.ground.soil.supply == supply
   viewer.press(:finger, vec2(400, 300))
   viewer.wait(20)
-  expect viewer.world.pasture.ground.soil.supply > supply
+  expect viewer.world.diary.present.ground.soil.supply > supply
 }
 
 test "two fingers zoom and drag, and each keeps hold of what's under it" {
@@ -111,12 +112,12 @@ test "two fingers zoom and drag, and each keeps hold of what's under it" {
 
 fn Viewer.pixel_of(self, place: Place) -> Vec2 {
   lens = @world.lens
-  lens.to_window(lens.standing(@world.pasture.ground.soil, in_meters(place))) * window
+  lens.to_window(lens.standing(@world.diary.present.ground.soil, in_meters(place))) * window
 }
 
 test "a pinch leaves no mark, though its fingers land and lift a moment apart" {
   var viewer = Viewer(:raise)
-  start = each(vec2(400, 300), viewer.pixel_of(viewer.world.pasture.springs[1]) + vec2(20, 0))
+  start = each(vec2(400, 300), viewer.pixel_of(viewer.world.diary.present.springs[1]) + vec2(20, 0))
   viewer.press(:thumb, start)
   viewer.wait(5)
   viewer.press(:finger, start + vec2(100, 0))
@@ -134,7 +135,7 @@ fn soil_raised_by(pointer: Pointer, frames: Int) -> Int {
   viewer.press(pointer, vec2(400, 300))
   viewer.wait(frames)
   viewer.lift(pointer, vec2(400, 300))
-  viewer.world.pasture.ground.soil.supply - World(1).pasture.ground.soil.supply
+  viewer.world.diary.present.ground.soil.supply - World(1).diary.present.ground.soil.supply
 }
 
 test "a lone finger raises about as much as the mouse, however briefly it's held" {
@@ -145,7 +146,7 @@ test "a lone finger raises about as much as the mouse, however briefly it's held
 
 fn watching_a_mother() -> Viewer {
   var viewer = Viewer(:watch)
-  pixel = viewer.pixel_of(viewer.world.pasture.herds[2].members[0].family.adult.place)
+  pixel = viewer.pixel_of(viewer.world.diary.present.herds[2].members[0].family.adult.place)
   viewer.press(:finger, pixel)
   viewer.lift(:finger, pixel)
   viewer.wait(120)
@@ -192,25 +193,25 @@ test "the wheel keeps hold of the animal that's watched, and the right button dr
 
 test "an animal is still watched while a spring is dragged" {
   var viewer = watching_a_mother()
-  spring = viewer.world.pasture.springs[2]
+  spring = viewer.world.diary.present.springs[2]
   pixel = viewer.pixel_of(spring)
   viewer.press(:left_button, pixel)
   viewer.move(:left_button, pixel + vec2(100, 0))
-  expect viewer.world.pasture.springs[2].x > spring.x + 3000
+  expect viewer.world.diary.present.springs[2].x > spring.x + 3000
   expect viewer.world.caption() is not none
 }
 
 test "a click on an animal that's drinking watches it, and leaves its spring where it is" {
   var viewer = Viewer(:watch)
   viewer.world.step(30)
-  springs = viewer.world.pasture.springs
-  places = viewer.world.pasture.herds[1].members.map(member => member.family.adult.place)
+  springs = viewer.world.diary.present.springs
+  places = viewer.world.diary.present.herds[1].members.map(member => member.family.adult.place)
   drinker = places.min_by(place => place.meters_to(springs[1])) else panic("the herd is empty")
   pixel = viewer.pixel_of(drinker)
   viewer.press(:left_button, pixel)
   viewer.lift(:left_button, pixel)
   expect viewer.world.caption()?.contains("at the spring") == true
-  expect viewer.world.pasture.springs == springs
+  expect viewer.world.diary.present.springs == springs
 }
 
 // It lands within 64 pixels of a spring, and may wobble by a pixel or two.
@@ -219,7 +220,7 @@ data Tap { tool: Tool, pointer: Pointer, offset: (i8, i8), wobble: (i8, i8), is_
 test "only a drag moves a spring" (taps: [Tap; 6]) {
   set_time_limit(120s)
   var viewer = Viewer(:watch)
-  springs = viewer.world.pasture.springs
+  springs = viewer.world.diary.present.springs
   for tap in taps {
     viewer.tool = tap.tool
     down = viewer.pixel_of(springs[1]) + vec2(F32(tap.offset.0), F32(tap.offset.1)) / 2
@@ -228,6 +229,6 @@ test "only a drag moves a spring" (taps: [Tap; 6]) {
     viewer.move(tap.pointer, up)
     if tap.is_slow { viewer.wait(10) }
     viewer.lift(tap.pointer, up)
-    expect viewer.world.pasture.springs == springs
+    expect viewer.world.diary.present.springs == springs
   }
 }

@@ -1,15 +1,13 @@
 // The mountain, and the way that the viewer sees it.
 import browser
 import shading { Vec2, mix, vec2 }
+import ./diary/diary { Diary }
 import ./hand { Hand }
-import ./life/pasture { Pasture }
 import ./life/sculpting { Brush }
 import ./picture/lens { Lens, Slide }
 import ./picture/scene
 import ./watching { Subject }
 
-// The page opens this far into the first morning, when the herds are already on their way.
-const opening_time: F32 = 14
 const watching_zoom: F32 = 2.8
 
 // A window that's too narrow for the whole mountain opens on a herd of mothers.
@@ -49,38 +47,34 @@ pub fn Request.unseen(self) -> Request {
 // `clock` is the seconds that the page has shown it. The lens glides to `wanted_zoom`, if there is
 // one.
 pub type World {
-  pub readonly pasture: Pasture,
+  pub readonly diary: Diary,
   pub readonly lens: Lens = opening_lens,
   hand: Hand = Hand(),
   subject: Subject? = none,
   wanted_zoom: F32? = none,
   clock: F64 = 0.0,
 }
-  claim every method except [obey] { @pasture.continues(old @pasture) }
+  claim every method except [obey] { @diary.present.continues(old @diary.present) }
 
-pub fn World.new(seed: u16) -> World {
-  var pasture = Pasture(seed)
-  pasture.advance(opening_time)
-  World { pasture }
-}
+pub fn World.new(seed: u16) -> World { World { diary: Diary.of_new_mountain(seed) } }
 
 pub fn World.resize(edit self, aspect: F32) { @lens = Lens(aspect, @lens.zoom, @lens.center()) }
 
 pub fn World.obey(edit self, request: Request, tool: Tool) {
   // Only a new mountain brings new animals.
-  claim request is :new_mountain(_) or @pasture.continues(old @pasture)
+  claim request is :new_mountain(_) or @diary.present.continues(old @diary.present)
 
   match request {
     :point(pointer) => @hand.point(pointer)
     :press(pointer) | :touch(pointer) => {
       @hand.point(pointer)
-      @hand.press(tool.brush, @pasture, @lens)
+      @hand.press(tool.brush, @diary.present, @lens)
       if request is :touch(_) { @hand.hold_back() }
     }
-    :release => @hand.release(edit @pasture, @lens)
+    :release => @hand.release(edit @diary, @lens)
     :leave => @hand = Hand()
     :slide(slide) => if @hand.is_empty() { @slide(slide) }
-    :tap(pointer) => if tool == :watch { @watch(watching.pick(pointer, @pasture, @lens)) }
+    :tap(pointer) => if tool == :watch { @watch(watching.pick(pointer, @diary.present, @lens)) }
     :look_away => if @subject is not none { @watch(none) }
     :new_mountain(seed) => self = World { ..World(seed), lens: @lens, wanted_zoom: 1 }
   }
@@ -99,15 +93,15 @@ fn World.slide(edit self, slide: Slide) {
 
 // The hand works in the viewer's own time, so the mountain can be sculpted while it's paused.
 pub fn World.step(edit self, seconds: F32, pace: Pace = :walking) {
-  @hand.work(edit @pasture, @lens, seconds)
+  @hand.work(edit @diary, @lens, seconds)
   @clock += F64(seconds)
-  _ = @pasture.pass(seconds * pace.speed)
+  @diary.pass(seconds * pace.speed)
   @glide(min(seconds * 3, 1))
 }
 
 fn World.glide(edit self, share: F32) {
   center = if @subject is some(subject) {
-    subject.drawn_at(@pasture, @lens)
+    subject.drawn_at(@diary.present, @lens)
   } else {
     @lens.center()
   }
@@ -118,10 +112,10 @@ fn World.glide(edit self, share: F32) {
   )
 }
 
-pub fn World.caption(self) -> Text? { @subject.map(subject => subject.caption(@pasture)) }
+pub fn World.caption(self) -> Text? { @subject.map(subject => subject.caption(@diary.present)) }
 
 pub fn World.draw(self, canvas: HTMLCanvasElement, tool: Tool) {
-  var lines = @hand.ring(tool.brush, @pasture, @lens)
-  if @subject is some(subject) { lines.append(subject.sight_lines(@pasture, @lens)) }
-  scene.draw(canvas, @pasture, @lens, lines, F32(@clock))
+  var lines = @hand.ring(tool.brush, @diary.present, @lens)
+  if @subject is some(subject) { lines.append(subject.sight_lines(@diary.present, @lens)) }
+  scene.draw(canvas, @diary.present, @lens, lines, F32(@clock))
 }

@@ -1,10 +1,11 @@
 import ./life/mountain { in_meters, place_at }
+import ./life/pasture { Pasture }
 
 fn World.pointer_at(self, at: Vec2, above: F32 = 0) -> Vec2 {
-  @lens.to_window(@lens.standing(@pasture.ground.soil, at) - vec2(0, above))
+  @lens.to_window(@lens.standing(@diary.present.ground.soil, at) - vec2(0, above))
 }
 
-fn World.height_at(self, at: Vec2) -> Int { @pasture.ground.soil.height_at(place_at(at)) }
+fn World.height_at(self, at: Vec2) -> Int { @diary.present.ground.soil.height_at(place_at(at)) }
 
 fn World.drag(edit self, from: Vec2, to: Vec2, tool: Tool) {
   for request in [Request.press(from), :point(to), :release] { @obey(request, tool) }
@@ -21,14 +22,14 @@ test "a stroke that's over within one frame still shapes the ground all along it
 test "a stroke that starts in the sky does nothing" {
   var world = World(1)
   world.drag(vec2(0.5, 0.01), vec2(0.6, 0.5), :raise)
-  expect world.pasture.ground == World(1).pasture.ground
+  expect world.diary.present.ground == World(1).diary.present.ground
 }
 
 test "a spring that's dragged out of the window stays in sight, and the ground is left alone" {
   var world = World(1)
-  world.drag(world.pointer_at(in_meters(world.pasture.springs[0])), vec2(-3, 2), :raise)
-  expect in_meters(world.pasture.springs[0]) == vec2(4, 68)
-  expect world.pasture.ground == World(1).pasture.ground
+  world.drag(world.pointer_at(in_meters(world.diary.present.springs[0])), vec2(-3, 2), :raise)
+  expect in_meters(world.diary.present.springs[0]) == vec2(4, 68)
+  expect world.diary.present.ground == World(1).diary.present.ground
 }
 
 // Its coordinates reach a little way outside the window.
@@ -46,60 +47,60 @@ test "whatever the viewer does, the herds go on, and time alone makes or loses n
   for gesture in gestures {
     world.drag(spot(gesture.from), spot(gesture.to), gesture.tool)
     world.obey(:tap(spot(gesture.to)), gesture.tool)
-    soil = world.pasture.ground.soil.heights.sum()
+    soil = world.diary.present.ground.soil.heights.sum()
     world.step(0.1, pace: gesture.pace)
-    expect world.pasture.ground.soil.heights.sum() == soil
+    expect world.diary.present.ground.soil.heights.sum() == soil
   }
 }
 
 test "of two springs that are close together, a drag carries the one that it starts on" {
   var world = World(1)
-  other = world.pasture.springs[1]
+  other = world.diary.present.springs[1]
   beside = in_meters(other) - vec2(0, 3.5)
-  world.pasture.move_spring(0, place_at(beside))
+  world.diary.move_spring(0, place_at(beside))
   world.drag(world.pointer_at(beside), world.pointer_at(vec2(64, 30)), :raise)
-  expect (in_meters(world.pasture.springs[0]) - vec2(64, 30)).length() < 0.2
-  expect world.pasture.springs[1] == other
+  expect (in_meters(world.diary.present.springs[0]) - vec2(64, 30)).length() < 0.2
+  expect world.diary.present.springs[1] == other
 }
 
 test "a tap on a calf watches its own mother" {
   var world = World(3)
   world.step(2)
-  for mother in copy world.pasture.herds[2].members {
+  for mother in copy world.diary.present.herds[2].members {
     calf = mother.calf else panic("she has no calf")
     world.obey(:tap(world.pointer_at(calf.gait.at, above: 1)), :watch)
-    watched = world.subject?.drawn_at(world.pasture, world.lens)
+    watched = world.subject?.drawn_at(world.diary.present, world.lens)
     expect watched?.x == mother.gait.at.x
   }
 }
 
 test "a tap on any animal in a crowd watches its family" (seed: u16, tenths: u8) {
   set_time_limit(120s)
-  var world = World { pasture: Pasture(seed) }
+  var world = World { diary: Diary(Pasture(seed)) }
   world.step(F32(tenths) / 10)
-  for member in world.pasture.herds.flat_map(herd => herd.members) {
+  for member in world.diary.present.herds.flat_map(herd => herd.members) {
     var bodies: List<Vec2> = [world.pointer_at(member.gait.at, above: 1.5)]
     if member.calf is some(calf) { bodies.push(world.pointer_at(calf.gait.at, above: 1)) }
     for body in bodies {
       world.obey(:tap(body), :watch)
-      expect world.subject?.drawn_at(world.pasture, world.lens).x == member.gait.at.x
+      expect world.subject?.drawn_at(world.diary.present, world.lens).x == member.gait.at.x
     }
   }
 }
 
 test "a drag from any spring in a cluster carries that one alone" (offsets: [(i8, i8); 4]) {
   set_time_limit(120s)
-  var world = World { pasture: Pasture(1) }
+  var world = World { diary: Diary(Pasture(1)) }
   for k, (x, y) in offsets {
-    world.pasture.move_spring(k, place_at(vec2(64, 50) + vec2(F32(x), F32(y)) / 20))
+    world.diary.move_spring(k, place_at(vec2(64, 50) + vec2(F32(x), F32(y)) / 20))
   }
 
   // They're carried off to the left, one by one.
-  for k, spring in copy world.pasture.springs {
-    stacked = world.pasture.springs.count(other => other == spring)
+  for k, spring in copy world.diary.present.springs {
+    stacked = world.diary.present.springs.count(other => other == spring)
     world.drag(world.pointer_at(in_meters(spring)), world.pointer_at(vec2(10, 50)), :watch)
-    expect world.pasture.springs.count(other => other == spring) == stacked - 1
-    expect world.pasture.springs.count(other => other.x < 20_000) == k + 1
+    expect world.diary.present.springs.count(other => other == spring) == stacked - 1
+    expect world.diary.present.springs.count(other => other.x < 20_000) == k + 1
   }
 }
 
