@@ -1,5 +1,7 @@
 // A calf walks in its mother's footprints, and finds its own way to her if it loses them.
-import ../rules/family { Family }
+import bytes { Bytes }
+import ../rules/counts { is_count }
+import ../rules/family { Family, Walker }
 import ../rules/grid { Place }
 import ../rules/ground { Ground }
 import ./gait { Gait, Posture }
@@ -15,9 +17,15 @@ pub const keeping_up: F32 = 1.1
 
 pub type Calf { pub readonly gait: Gait, footprints: List<Place> = [], search: Search? = none }
 
-type Search { trip: Trip, wayfinder: Wayfinder }
+pub Calf is Bytes
+
+data Search { trip: Trip, wayfinder: Wayfinder }
 
 pub fn Calf.new(place: Place) -> Calf { Calf { gait: Gait(place) } }
+
+pub fn Calf.is_sound(self, walker: Walker) -> Bool {
+  @gait.is_sound(walker.place) and is_count(walker.spent) and @search?.wayfinder.is_sound() != false
+}
 
 // Its mother goes no farther while this is true.
 pub fn Calf.is_lost(self) -> Bool { @search is not none }

@@ -1,4 +1,5 @@
 // What a day cost the herds.
+import ../rules/counts { is_count }
 import ../rules/energy { level_cost }
 import ./herd { Herd, Kind }
 import ./vicuna { Vicuna }
@@ -14,6 +15,12 @@ pub data Toll { route: Tally?, energy: Int, thirsty: Int, benighted: Int }
 // The herds are as they were at the very end of the day.
 pub fn Figures.new(herds: [Herd], is_changed: Bool) -> Figures {
   Figures { mothers: Toll(herds, :nursery), bachelors: Toll(herds, :bachelors), is_changed }
+}
+
+pub fn Figures.is_sound(self) -> Bool { @mothers.is_sound() and @bachelors.is_sound() }
+
+fn Toll.is_sound(self) -> Bool {
+  @route?.is_sound() != false and [@energy, @thirsty, @benighted].all(is_count)
 }
 
 fn Toll.new(herds: [Herd], kind: Kind) -> Toll {

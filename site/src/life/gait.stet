@@ -21,6 +21,13 @@ pub data Gait {
 
 pub fn Gait.new(place: Place) -> Gait { Gait { at: in_meters(place) } }
 
+// It's never much more than a step behind the animal's place.
+pub fn Gait.is_sound(self, place: Place) -> Bool {
+  (in_meters(place) - @at).length() < 1.5
+    and 0 <= @walked <= lap_meters
+    and [@facing, @striding, @stoop, @lying].all(amount => amount.abs() < 1.01)
+}
+
 // The next step begins just before this one ends, so that there's no pause between them.
 pub fn Gait.has_reached(self, place: Place) -> Bool { (in_meters(place) - @at).length() < 0.25 }
 

@@ -1,4 +1,5 @@
 // A herd sleeps on the high ground of its own strip of mountain, and drinks at the nearest spring.
+import bytes { Bytes }
 import random { Rng }
 import ../rules/family { Family }
 import ../rules/grid { Place, meter }
@@ -17,9 +18,11 @@ pub type Herd {
   pub readonly kind: Kind,
   pub readonly members: List<Vicuna>,
   pub readonly outing: Outing,
-  territory: Int,
+  pub readonly territory: Int,
 }
   claim every method { @continues(old self) }
+
+pub Herd is Bytes
 
 // Whether it has the same families as earlier, and they have only walked on since.
 pub spec fn Herd.continues(self, earlier: Herd) -> Bool {
@@ -42,6 +45,14 @@ fn new_family(kind: Kind, bed: Place, edit rng: Rng) -> Family {
     :nursery => Family.with_calf(place, limit, rng.between(245, 255))
     :bachelors => Family.alone(place, limit)
   }
+}
+
+pub fn Herd.is_sound(self) -> Bool {
+  for rank, member in @members {
+    if not member.is_sound(rank) or (member.calf is none) != (@kind == :bachelors) { return false }
+  }
+
+  @members.size == @kind.adults
 }
 
 pub fn Herd.bed(self) -> Place { @outing.to_bed.goal }

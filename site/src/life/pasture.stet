@@ -1,6 +1,8 @@
 // The whole living mountain: its ground, its springs and its herds, through the days.
+import bytes { Bytes }
 import random { Rng }
 import shading { Vec2 }
+import ../rules/counts { is_count }
 import ../rules/family { Family }
 import ../rules/grid { Place, cell_count, meter }
 import ../rules/ground { Ground }
@@ -44,6 +46,8 @@ pub type Pasture {
         and @ground.soil.supply == old @ground.soil.supply)
   }
 
+pub Pasture is Bytes
+
 pub spec fn Pasture.continues(self, earlier: Pasture) -> Bool {
   @herds.size == earlier.herds.size
     and every k in 0..@herds.size { @herds[k].continues(earlier.herds[k]) }
@@ -57,6 +61,26 @@ pub fn Pasture.new(seed: u16) -> Pasture {
   )
   herds = territories.map(((kind, x)) => Herd(kind, x * meter, ground, edit rng))
   Pasture { ground, springs, herds, rng }
+}
+
+// This is none unless the bytes hold a mountain that keeps the rules, and can be carried on from.
+// Decoding checks what the types say: places are on the map, the soil adds up, and no calf is
+// bolder than its mother. Each part's `is_sound` checks the rest.
+pub fn Pasture.read(saved: [u8]) -> Pasture? {
+  pasture = try bytes.try_decode<Pasture>(saved)
+  if pasture.is_sound() { pasture } else { none }
+}
+
+fn Pasture.is_sound(self) -> Bool {
+  @springs.size == territories.size
+    and @herds.map(herd => (herd.kind, herd.territory)) == territories.map(((kind, x)) => (kind, x * meter))
+    and @herds.all(herd => herd.is_sound() and herd.outing.time == @time)
+    and is_count(@ground.soil_cut)
+    and is_count(@days)
+    and 0 <= @time < day.length
+    and 0 <= @since_tick < longest_tick
+    and @weathered == weathering_due(@time)
+    and (if @yesterday is some(figures) { @days > 1 and figures.is_sound() } else { @days == 1 })
 }
 
 // Lets time pass in even ticks, so that what happens doesn't depend on the pace or the frame rate.
@@ -98,11 +122,15 @@ fn Pasture.tick(edit self, seconds: F32) {
     (@days, @time, @weathered) = (@days + 1, 0, 0)
   }
 
-  due = (@time / day.length * weatherings_a_day * cell_count).to_int_clamped()
+  due = weathering_due(@time)
   for visit in @weathered..due { @ground.weather(visit % cell_count) }
   @weathered = due
 
   for edit herd in @herds { herd.live(edit @ground, @springs, edit @rng, @time, seconds) }
+}
+
+fn weathering_due(time: F32) -> Int {
+  (time / day.length * weatherings_a_day * cell_count).to_int_clamped()
 }
 
 pub fn Pasture.move_spring(edit self, index: Int, place: Place) {

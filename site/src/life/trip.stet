@@ -1,5 +1,6 @@
 // What a herd knows on its way somewhere. It has no map of the ground between, only a sense of how
 // far off and how high its goal is, and a memory of where it has been getting nowhere.
+import bytes { Bytes }
 import ../rules/energy
 import ../rules/grid { Place, meter }
 import ../rules/family { Limit }
@@ -19,6 +20,32 @@ pub type Trip {
   pub readonly goal: Place,
   leeway: F64,
   doubts: List<F64>,
+}
+
+// Most of a trip's doubts are zero, so a save lists just the others, each with its square meter.
+data SavedTrip { start: Place, goal: Place, leeway: F64, doubts: List<(Int, F64)> }
+pub SavedTrip is Bytes
+
+pub Trip is StandIn {
+  fn stand_in(self) -> SavedTrip {
+    var doubts = List<(Int, F64)>()
+    for square, doubt in @doubts {
+      if doubt != 0.0 { doubts.push((square, doubt)) }
+    }
+
+    SavedTrip { start: @start, goal: @goal, leeway: @leeway, doubts }
+  }
+
+  fn from_stand_in(take saved: SavedTrip) -> Trip? {
+    if not saved.leeway.is_finite() { return none }
+    var trip = Trip(saved.start, saved.goal, saved.leeway)
+    for (square, doubt) in saved.doubts {
+      if not (0 <= square < trip.doubts.size and doubt.is_finite()) { return none }
+      trip.doubts[square] = doubt
+    }
+
+    trip
+  }
 }
 
 pub fn Trip.new(start: Place, goal: Place, leeway: F64) -> Trip {

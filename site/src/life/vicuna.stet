@@ -1,6 +1,8 @@
 // A grown vicuña's day: down to the water, back up to sleep, and grazing whenever it's hungry.
+import bytes { Bytes }
 import random { Rng }
 import shading { direction, vec2 }
+import ../rules/counts { is_count }
 import ../rules/family { Family }
 import ../rules/grid { Place }
 import ../rules/ground { Ground }
@@ -45,9 +47,27 @@ pub type Vicuna {
   // A calf that the rules know of is also one that follows her, and is drawn.
   claim (@calf is none) == (@family.calf is none)
 
+pub Vicuna is Bytes
+
 pub fn Vicuna.new(family: Family, rank: Int) -> Vicuna {
   calf = family.calf.map(young => Calf(young.place))
   Vicuna { family, gait: Gait(family.adult.place), calf, rank: F32(rank) }
+}
+
+pub fn Vicuna.is_sound(self, rank: Int) -> Bool {
+  if (@calf, @family.calf) is (some(calf), some(walker)) and not calf.is_sound(walker) {
+    return false
+  }
+
+  spent = @family.adult.spent
+  @rank == F32(rank)
+    and @gait.is_sound(@family.adult.place)
+    and @wayfinder.is_sound()
+    and @last_descent?.is_sound() != false
+    and is_count(spent)
+    and 0 <= @spent_by_sunrise <= spent
+    and 0 <= @eaten <= spent
+    and @pause.is_finite()
 }
 
 pub fn Vicuna.live(

@@ -1,4 +1,6 @@
 // One animal's progress along a trip.
+import bytes { Bytes }
+import ../rules/counts { is_count }
 import ../rules/family { Family, Limit, Member, Walker, feel }
 import ../rules/ground { Ground }
 import ../rules/headings { Heading, notches_between }
@@ -17,6 +19,8 @@ pub data Tally { meters: Int = 0, height_changed: Int = 0, hairpins: Int = 0 }
 
 pub fn Tally.percent_grade(self) -> Int { (@height_changed / max(@meters, 1) + 5) / 10 }
 
+pub fn Tally.is_sound(self) -> Bool { [@meters, @height_changed, @hairpins].all(is_count) }
+
 pub fn Tally.mean(routes: [Tally]) -> Tally? {
   if routes.is_empty() { return none }
   Tally {
@@ -33,7 +37,13 @@ pub type Wayfinder {
   fruitless_steps: Int = 0,
 }
 
+pub Wayfinder is Bytes
+
 pub fn Wayfinder.new() -> Wayfinder { Wayfinder {} }
+
+pub fn Wayfinder.is_sound(self) -> Bool {
+  @tally.is_sound() and is_count(@run) and is_count(@fruitless_steps) and @least_left >= 0.0
+}
 
 pub fn Wayfinder.change_goal(edit self) { self = Wayfinder { tally: @tally, run: @run } }
 

@@ -1,5 +1,6 @@
 // A grown vicuña, and her calf if she has one. Only this module can move an animal, so its rules
 // hold whatever the rest of the world asks for.
+import bytes { Bytes }
 import ./energy { Step }
 import ./grid { Place, meter }
 import ./ground { Ground }
@@ -47,6 +48,30 @@ pub type Family { pub readonly adult: Walker, pub readonly calf: Walker? }
   claim if @calf is some(calf) {
     calf.has_kept_to(calf.limit) and @adult.has_kept_to(calf.limit)
   }
+
+data SavedWalker { place: Place, heading: Heading, limit: Limit, spent: Int }
+pub SavedWalker is Bytes
+
+fn Walker.saved(self) -> SavedWalker {
+  SavedWalker { place: @place, heading: @heading, limit: @limit, spent: @spent }
+}
+
+// Its track starts afresh from where it stands.
+fn SavedWalker.restored(self) -> Walker {
+  Walker { ..Walker(@place, @limit), heading: @heading, spent: @spent }
+}
+
+pub Family is StandIn {
+  fn stand_in(self) -> (SavedWalker, SavedWalker?) {
+    (@adult.saved(), @calf.map(calf => calf.saved()))
+  }
+
+  fn from_stand_in(take saved: (SavedWalker, SavedWalker?)) -> Family? {
+    (adult, calf) = saved
+    if calf is some(young) and young.limit > adult.limit { return none }
+    Family { adult: adult.restored(), calf: calf.map(young => young.restored()) }
+  }
+}
 
 // Whether these are the same animals as earlier, with the same limits, and have only walked on
 // since. Code that holds a family claims this, to show that it hasn't put another in its place.

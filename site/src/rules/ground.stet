@@ -1,4 +1,5 @@
 // The soil, and the ledges that are cut into it.
+import bytes { Bytes }
 import ./grid { Cell, Place, cell_count }
 import ./headings { Heading, slant_of }
 import ./ledge { Ledge, Width, full_width, hoof_width }
@@ -17,6 +18,8 @@ pub type Ground {
   pub readonly ledges: List<Ledge>,
   pub readonly soil_cut: Int = 0,
 } where ledges.size == cell_count
+
+pub Ground is Bytes
 
 pub fn Ground.new(take soil: Soil) -> Ground {
   Ground { soil, ledges: List.filled(cell_count, Ledge {}) }
