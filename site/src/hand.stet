@@ -50,6 +50,7 @@ pub fn Hand.hold_back(edit self) { @held_back = 0 }
 pub fn Hand.release(edit self, edit diary: Diary, lens: Lens) {
   @apply(edit diary, lens, @held_back else 0)
   @grip = :nothing
+  diary.end_change()
 }
 
 pub fn Hand.is_empty(self) -> Bool { @grip is :nothing }

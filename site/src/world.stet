@@ -72,12 +72,17 @@ pub fn World.obey(edit self, request: Request, tool: Tool) {
       if request is :touch(_) { @hand.hold_back() }
     }
     :release => @hand.release(edit @diary, @lens)
-    :leave => @hand = Hand()
+    :leave => @let_go()
     :slide(slide) => if @hand.is_empty() { @slide(slide) }
     :tap(pointer) => if tool == :watch { @watch(watching.pick(pointer, @diary.present, @lens)) }
     :look_away => if @subject is not none { @watch(none) }
     :new_mountain(seed) => self = World { ..World(seed), lens: @lens, wanted_zoom: 1 }
   }
+}
+
+fn World.let_go(edit self) {
+  @hand = Hand()
+  @diary.end_change()
 }
 
 fn World.watch(edit self, subject: Subject?) {

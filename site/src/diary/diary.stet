@@ -7,11 +7,19 @@ import ../rules/grid { Place }
 // A mountain opens this far into the first morning, when the herds are already on their way.
 const opening_time: F32 = 14
 const most_sunrises = 30
+const most_undos = 10
 
-// The first page is the opening, and the rest are sunrises.
-pub type Diary { pub readonly present: Pasture, pub readonly pages: List<Frozen<Pasture>> }
-  claim 1 <= @pages.size <= 1 + most_sunrises
-  claim every method { @present.continues(old @present) }
+// The first page is the opening, and the rest are sunrises. `undos` has the world as it was just
+// before each of the latest changes. A change is a stroke or a spring's drag, and `is_changing` is
+// whether one is under way.
+pub type Diary {
+  pub readonly present: Pasture,
+  pub readonly pages: List<Frozen<Pasture>>,
+  pub readonly undos: List<Frozen<Pasture>> = [],
+  pub readonly is_changing: Bool = false,
+}
+  claim 1 <= @pages.size <= 1 + most_sunrises and @undos.size <= most_undos
+  claim every method except [carry_on, undo] { @present.continues(old @present) }
 
 pub fn Diary.new(take opening: Pasture) -> Diary {
   Diary { pages: [Frozen.of(opening)], present: opening }
@@ -32,7 +40,53 @@ pub fn Diary.pass(edit self, seconds: F32) {
 }
 
 pub fn Diary.sculpt(edit self, brush: Brush, center: Vec2, amount: F32) {
+  if amount == 0 { return }
+  @begin_change()
   @present.sculpt(brush, center, amount)
 }
 
-pub fn Diary.move_spring(edit self, index: Int, place: Place) { @present.move_spring(index, place) }
+pub fn Diary.move_spring(edit self, index: Int, place: Place) {
+  if place == @present.springs[index] { return }
+  @begin_change()
+  @present.move_spring(index, place)
+}
+
+fn Diary.begin_change(edit self) {
+  if @is_changing { return }
+  if @undos.size == most_undos { _ = @undos.remove(0) }
+  @undos.push(Frozen.of(@present))
+  @is_changing = true
+}
+
+pub fn Diary.end_change(edit self) { @is_changing = false }
+
+pub fn Diary.carry_on(edit self, page: Int) {
+  claim identical(@present, (old @pages)[page].value)
+  claim identical(@pages[..], (old @pages)[..page + 1])
+
+  // Nothing from later can be undone.
+  claim every before in @undos { before.days < @present.days }
+
+  today = @pages[page].days
+  (@present, @is_changing) = (@pages[page].value, false)
+  @pages.truncate(page + 1)
+  @undos.retain(before => before.days < today)
+}
+
+pub fn Diary.undo_drops_a_page(self) -> Bool {
+  @undos.last() is some(before) and @pages[@pages.size - 1].days > before.days
+}
+
+pub fn Diary.undo(edit self) {
+  claim if (old @undos).last() is some(before) {
+    identical(@present, before.value)
+  } else {
+    identical(self, old self)
+  }
+
+  claim (@pages.size < old @pages.size) == (old self).undo_drops_a_page()
+
+  before = @undos.pop() else return
+  (@present, @is_changing) = (before.into_owned(), false)
+  while @pages[@pages.size - 1].days > @present.days { _ = @pages.pop() }
+}

@@ -1,5 +1,6 @@
 import shading { vec2 }
 import ../life/day
+import ../life/restoring { are_the_same }
 
 pub fn days_of(diary: Diary) -> List<Int> { diary.pages.map(page => page.days) }
 
@@ -38,4 +39,82 @@ test "a ridge that's raised just after sunrise is on the next day's page, and no
   untouched = diary.pages[0].ground.soil.supply
   expect diary.pages.map(page => page.ground.soil.supply > untouched) == [false, false, false, true]
   expect diary.pages.map(page => page.yesterday?.is_changed) == [none, false, false, true]
+}
+
+fn raise_hill(edit diary: Diary, at: Vec2) {
+  for _ in 0..3 { diary.sculpt(:raise, at, 1) }
+  diary.end_change()
+}
+
+test "after carrying on from day 2, day 4's page comes out just as it did, even at another pace" {
+  set_time_limit(120s)
+  var diary = Diary.of_new_mountain(3)
+  pass_until(edit diary, 4, frame: 1.6)
+  dropped = diary.pages[3]
+  raise_hill(edit diary, vec2(50, 30))
+
+  diary.carry_on(1)
+  expect days_of(diary) == [1, 2] and diary.undos.is_empty()
+  expect are_the_same(diary.present, diary.pages[1].value)
+  pass_until(edit diary, 4, frame: each(1.6, 0.0167))
+  expect are_the_same(diary.pages[3].value, dropped.value)
+}
+
+test "a change can be undone after carrying on from a later page, but not from an earlier one" {
+  set_time_limit(120s)
+  var diary = Diary.of_new_mountain(3)
+  raise_hill(edit diary, vec2(50, 30))
+  pass_until(edit diary, 2, frame: 0.04)
+  raise_hill(edit diary, vec2(80, 30))
+  diary.carry_on(1)
+  expect diary.undos.map(before => before.days) == [1]
+  diary.carry_on(0)
+  expect diary.undos.is_empty() and days_of(diary) == [1]
+}
+
+test "Undo takes back a spring's drag and then a hill, with all that has happened since" {
+  var diary = Diary.of_new_mountain(3)
+  diary.pass(5)
+  before_the_hill = copy diary.present
+  raise_hill(edit diary, vec2(50, 30))
+  diary.pass(5.01)
+  before_the_drag = copy diary.present
+  for y in [55_000, 50_000] {
+    diary.move_spring(1, Place { x: 60_000, y })
+    diary.pass(1)
+  }
+
+  diary.end_change()
+  diary.pass(5)
+  for expected in [before_the_drag, before_the_hill, before_the_hill] {
+    expect not diary.undo_drops_a_page()
+    diary.undo()
+    expect are_the_same(diary.present, expected)
+  }
+}
+
+test "undoing day 2's stroke on day 4 drops the sunrises of days 3 and 4, and day 2's mark" {
+  set_time_limit(120s)
+  var diary = Diary.of_new_mountain(3)
+  pass_until(edit diary, 2)
+  raise_hill(edit diary, vec2(50, 30))
+  pass_until(edit diary, 4)
+  expect diary.undo_drops_a_page()
+  diary.undo()
+  expect days_of(diary) == [1, 2]
+  pass_until(edit diary, 3)
+  expect diary.pages[2].yesterday?.is_changed == false
+}
+
+test "Undo goes ten deep" {
+  var diary = Diary.of_new_mountain(3), supplies = List<Int>()
+  for k in 0..12 {
+    supplies.push(diary.present.ground.soil.supply)
+    raise_hill(edit diary, vec2(F32(k) * 10, 30))
+  }
+
+  for k in reverse 0..12 {
+    diary.undo()
+    expect diary.present.ground.soil.supply == supplies[max(k, 2)]
+  }
 }
