@@ -7,7 +7,7 @@ import widgets/dialog
 import widgets/tooltips
 import ./controls { Stage, Toolbar }
 import ./report { Report }
-import ./world { World }
+import ./world { Request, World }
 
 const first_seed = 3
 
@@ -15,6 +15,7 @@ var screen: HTMLCanvasElement? = none
 var has_gpu: Bool? = none
 var caption: Text? = none
 var figures: Report? = none
+var can_undo = false
 var is_shaped = false
 
 // A browser may take its GPU away, as after a long sleep, and then have none for a while.
@@ -44,19 +45,28 @@ task play {
     last_frame = now
     requests = controls.take_requests()
     if @has_gpu != true {
-      for request in requests { world.obey(request.unseen(), controls.tool) }
+      for request in requests { obey(edit world, request.unseen()) }
       continue
     }
 
     graphics.resize_to_display(canvas)
     world.resize(F32(max(canvas.width, 1)) / F32(max(canvas.height, 1)))
-    for request in requests { world.obey(request, controls.tool) }
+    for request in requests { obey(edit world, request) }
     world.step(seconds, controls.pace)
     @figures = Report(world.diary.present)
     @caption = world.caption()
+    @can_undo = world.can_undo()
     @is_shaped = world.diary.present.changed_on is not none
     world.draw(canvas, controls.tool)
   }
+}
+
+fn obey(edit world: World, request: Request) {
+  if request is :undo(false) and world.can_undo() and world.diary.undo_drops_a_page() {
+    controls.ask_to_undo(world.diary.undos[world.diary.undos.size - 1].days)
+  }
+
+  world.obey(request, controls.tool)
 }
 
 task guard_the_mountain {
@@ -73,7 +83,7 @@ view Page() {
         <h1>"Switchbacks Without a Surveyor"</h1>
         <p class="glass">{@caption else controls.tool.hint}</p>
       </hgroup>
-      <Toolbar/>
+      <Toolbar can_undo={@can_undo}/>
     </div>
     if @figures is some(shown) { <Notebook shown={shown}/> }
     if @has_gpu == false { <p class="notice">"This page needs WebGPU."</p> }

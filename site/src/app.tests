@@ -194,7 +194,8 @@ fn drag(tab: BrowserTab, from: Vec2, to: Vec2) {
 test "a spring is drawn where it's dragged to" {
   set_time_limit(8m)
   (tab, world) = (open_page(is_drawn: false), twin())
-  (from, to) = (pixel_of(world, in_meters(world.diary.present.springs[1])), pixel_of(world, vec2(64, 45)))
+  (from, to) =
+    (pixel_of(world, in_meters(world.diary.present.springs[1])), pixel_of(world, vec2(64, 45)))
   drag(tab, from, to)
   expect is_water(color_at(tab, to)) and is_grass(color_at(tab, from))
 }
@@ -420,8 +421,8 @@ test "a mother who's watched shows her limits, the way that she'll take, and wha
   expect tab.texts(css("hgroup p")) == [
     "A mother, on the way to water. She could manage {own}%, but keeps to her calf's {shared}%.",
   ]
-  subject =
-    watching.pick(vec2(0.5, 0.5), world.diary.present, world.lens) else panic("she isn't in the middle")
+  subject = watching.pick(vec2(0.5, 0.5), world.diary.present, world.lens)
+    else panic("she isn't in the middle")
   lines = subject.sight_lines(world.diary.present, world.lens)
   (refused, chosen) = (lines[0], lines[lines.size - 1])
   red = color_at(tab, world.lens.to_window(refused.from.mix(refused.to, 0.5)) * window)
@@ -519,4 +520,49 @@ test "the keys let go of a spring when the focus leaves, or the mouse takes over
   point_at(tab, window / 2)
   draw_after(tab, 200ms)
   expect is_water(color_at(tab, spring))
+}
+
+fn stroke(tab: BrowserTab) {
+  point_at(tab, vec2(300, 300))
+  tab.pointer_down()
+  point_at(tab, vec2(600, 300))
+  tab.pointer_up()
+  wait(200ms)
+}
+
+fn field_notes(tab: BrowserTab) -> List<Text> { tab.texts(css(".notebook p")) }
+
+fn hurry(tab: BrowserTab, time: Duration) {
+  tab.click("16×")
+  wait(time)
+  tab.click("Pause")
+  wait(100ms)
+}
+
+test "Undo puts the clock back, and asks only if that would drop a page" {
+  set_time_limit(8m)
+  tab = open_page(is_drawn: false)
+  hurry(tab, 100ms)
+  expect tab.is_disabled("Undo")
+  first = field_notes(tab)
+  stroke(tab)
+  hurry(tab, 7s)
+  second = field_notes(tab)
+  stroke(tab)
+  hurry(tab, 500ms)
+  expect field_notes(tab) != second
+
+  tab.press("ctrl+z")
+  wait(200ms)
+  expect field_notes(tab) == second and second[0] == "Day 2, morning"
+  for (answer, expected) in [("Cancel", second), ("Go back", first)] {
+    tab.click("Undo")
+    wait(200ms)
+    expect tab.is_visible("Go back to day 1?")
+    tab.click(answer)
+    wait(200ms)
+    expect field_notes(tab) == expected
+  }
+
+  expect tab.is_disabled("Undo")
 }

@@ -8,7 +8,7 @@ import ./guide { Guide }
 import ./pointing { Pointing }
 import ./world { Pace, Request, Tool }
 
-type Shortcut = pick(Tool) | pause | next_pace | guide
+type Shortcut = pick(Tool) | pause | next_pace | undo | guide
 
 const commands: List<Command<Shortcut>> = [
   Command { id: :pick(:raise), label: "Raise the ground", keys: "r" },
@@ -17,6 +17,7 @@ const commands: List<Command<Shortcut>> = [
   Command { id: :pick(:watch), label: "Watch an animal", keys: "w" },
   Command { id: :pause, label: "Pause, or go on", keys: "p" },
   Command { id: :next_pace, label: "Change the pace", keys: "f" },
+  Command { id: :undo, label: "Undo a stroke or a spring's drag", keys: "mod+z" },
   Command { id: :guide, label: "Open this guide", keys: "?" },
 ]
 
@@ -25,13 +26,12 @@ pub var pace = Pace.walking
 var requests: List<Request> = []
 var listener = shortcuts.Listener()
 var shows_guide = false
+var pointers = Pointing()
+var crosshair: Crosshair? = none
 
 pub fn take_requests() -> List<Request> { replace(edit @requests, []) }
 
 pub view Stage(on.ready: HTMLCanvasElement) {
-  var pointers = Pointing()
-  var crosshair: Crosshair? = none
-
   // There's only one hand, so the keys wait for a drag to end, and give way to any other pointer.
   fn steer(event: KeyEvent) {
     if @pointers.is_down() { return }
@@ -83,6 +83,7 @@ pub fn press_key(event: KeyEvent) {
     :pick(chosen) => choose(chosen)
     :pause => @pace = if @pace == :paused { :walking } else { :paused }
     :next_pace => @pace = Pace.all.get(Int(@pace) + 1) else :walking
+    :undo => undo()
     :guide => @shows_guide = true
   }
 }
@@ -91,6 +92,21 @@ pub fn press_key(event: KeyEvent) {
 fn choose(chosen: Tool) {
   @tool = chosen
   @requests.push(:look_away)
+}
+
+// The world knows of a drag that holds something, but not of one that only looks around.
+fn undo() {
+  if @pointers.is_down() or @crosshair?.is_down() == true { return }
+  @requests.push(:undo(may_drop_pages: false))
+}
+
+pub action ask_to_undo(day: Int) {
+  skip if running
+
+  detail = "That change was made on day {day}. The diary will lose every page since."
+  if await dialog.confirm("Go back to day {day}?", detail: detail, accept: "Go back") {
+    @requests.push(:undo(may_drop_pages: true))
+  }
 }
 
 action ask_for_new_mountain() {
@@ -102,7 +118,7 @@ action ask_for_new_mountain() {
   }
 }
 
-pub view Toolbar() {
+pub view Toolbar(can_undo: Bool) {
   <div class="toolbar">
     <div class="glass" role="group" aria-label="Tools">
       for choice in Tool.all {
@@ -130,6 +146,9 @@ pub view Toolbar() {
       }
     </div>
     <div class="glass">
+      <button class="ghost" aria-label="Undo" data-tip="Undo" aria-disabled={not can_undo} on.click={undo()}>
+        <Icon name={icons.undo_2}/>
+      </button>
       <button
         class="ghost"
         aria-label="New mountain"

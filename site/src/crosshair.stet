@@ -14,6 +14,8 @@ pub type Crosshair { pub readonly at: Vec2 = vec2(0.5, 0.5), button: Button = :u
 
 pub fn Crosshair.new() -> Crosshair { Crosshair {} }
 
+pub fn Crosshair.is_down(self) -> Bool { @button != :up }
+
 // This is none for a key that isn't the crosshair's.
 pub fn Crosshair.press(edit self, event: KeyEvent) -> List<Request>? {
   if event.key == " " {

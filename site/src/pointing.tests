@@ -232,3 +232,40 @@ test "only a drag moves a spring" (taps: [Tap; 6]) {
     expect viewer.world.diary.present.springs == springs
   }
 }
+
+const undo = Request.undo(may_drop_pages: false)
+
+test "a whole drag is undone at once, but not while it's under way" {
+  var viewer = Viewer(:raise)
+  pointer = each(Pointer.left_button, Pointer.finger)
+  start = each(vec2(400, 300), viewer.pixel_of(viewer.world.diary.present.springs[1]))
+  viewer.press(pointer, start)
+  for k in 1..=20 { viewer.move(pointer, start + vec2(F32(k) * 5, 0)) }
+  viewer.frame([undo])
+  viewer.lift(pointer, start + vec2(100, 0))
+  expect not viewer.has_left_no_mark() and viewer.world.diary.undos.size == 1
+  viewer.frame([undo])
+  expect viewer.has_left_no_mark() and not viewer.world.can_undo()
+}
+
+test "a stroke that's cut short and the next one are undone separately" {
+  var viewer = Viewer(:raise)
+  viewer.press(:left_button, vec2(400, 300))
+  canceled = viewer.pointing.cancel(event_of(:left_button, vec2(400, 300)))
+  viewer.frame([canceled])
+  viewer.press(:left_button, vec2(500, 300))
+  expect viewer.world.diary.undos.size == 2
+}
+
+test "a pinch, a click on a spring and a press on the sky leave nothing to undo" {
+  var viewer = Viewer(:raise)
+  spring = viewer.pixel_of(viewer.world.diary.present.springs[1])
+  for pixel in [spring, vec2(400, -260)] {
+    viewer.press(:left_button, pixel)
+    viewer.wait(20)
+    viewer.lift(:left_button, pixel)
+  }
+
+  viewer.sweep(-60, 60)
+  expect not viewer.world.can_undo() and viewer.world.diary.present.changed_on is none
+}

@@ -38,10 +38,11 @@ pub type Request =
   | leave
   | slide(Slide)
   | new_mountain(seed: u16)
+  | undo(may_drop_pages: Bool)
 
 // What a request comes to while there's no picture. The toolbar still works, but the hand lets go.
 pub fn Request.unseen(self) -> Request {
-  if self is :look_away | :new_mountain(_) { self } else { :leave }
+  if self is :point(_) | :press(_) | :touch(_) | :release | :tap(_) | :slide(_) { :leave } else { self }
 }
 
 // `clock` is the seconds that the page has shown it. The lens glides to `wanted_zoom`, if there is
@@ -61,8 +62,8 @@ pub fn World.new(seed: u16) -> World { World { diary: Diary.of_new_mountain(seed
 pub fn World.resize(edit self, aspect: F32) { @lens = Lens(aspect, @lens.zoom, @lens.center()) }
 
 pub fn World.obey(edit self, request: Request, tool: Tool) {
-  // Only a new mountain brings new animals.
-  claim request is :new_mountain(_) or @diary.present.continues(old @diary.present)
+  // Animals move only by their own steps, unless the whole world is replaced.
+  claim request is :new_mountain(_) | :undo(_) or @diary.present.continues(old @diary.present)
 
   match request {
     :point(pointer) => @hand.point(pointer)
@@ -77,8 +78,13 @@ pub fn World.obey(edit self, request: Request, tool: Tool) {
     :tap(pointer) => if tool == :watch { @watch(watching.pick(pointer, @diary.present, @lens)) }
     :look_away => if @subject is not none { @watch(none) }
     :new_mountain(seed) => self = World { ..World(seed), lens: @lens, wanted_zoom: 1 }
+    :undo(may_drop_pages) => {
+      if @can_undo() and (may_drop_pages or not @diary.undo_drops_a_page()) { @diary.undo() }
+    }
   }
 }
+
+pub fn World.can_undo(self) -> Bool { @hand.is_empty() and not @diary.undos.is_empty() }
 
 fn World.let_go(edit self) {
   @hand = Hand()
