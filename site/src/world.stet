@@ -4,6 +4,7 @@ import shading { Vec2, mix, vec2 }
 import ./diary/diary { Diary }
 import ./hand { Hand }
 import ./life/sculpting { Brush }
+import ./picture/daylight { Daylight }
 import ./picture/lens { Lens, Slide }
 import ./picture/scene
 import ./watching { Subject }
@@ -39,23 +40,36 @@ pub type Request =
   | slide(Slide)
   | new_mountain(seed: u16)
   | undo(may_drop_pages: Bool)
+  | open_diary
+  | turn_to(page: Int)
+  | carry_on
+  | close_diary
 
 // What a request comes to while there's no picture. The toolbar still works, but the hand lets go.
 pub fn Request.unseen(self) -> Request {
-  if self is :point(_) | :press(_) | :touch(_) | :release | :tap(_) | :slide(_) { :leave } else { self }
+  if self is :point(_) | :press(_) | :touch(_) | :release | :tap(_) | :slide(_) {
+    :leave
+  } else {
+    self
+  }
 }
 
 // `clock` is the seconds that the page has shown it. The lens glides to `wanted_zoom`, if there is
-// one.
+// one. While the diary is open at a page, the present waits.
 pub type World {
   pub readonly diary: Diary,
   pub readonly lens: Lens = opening_lens,
+  pub readonly open_page: Int? = none,
   hand: Hand = Hand(),
   subject: Subject? = none,
   wanted_zoom: F32? = none,
   clock: F64 = 0.0,
 }
   claim every method except [obey] { @diary.present.continues(old @diary.present) }
+  claim every method except [obey] {
+    if old @open_page is not none { identical(@diary, old @diary) }
+  }
+  claim if @open_page is not none { @hand.is_empty() and not @diary.is_changing }
 
 pub fn World.new(seed: u16) -> World { World { diary: Diary.of_new_mountain(seed) } }
 
@@ -63,9 +77,16 @@ pub fn World.resize(edit self, aspect: F32) { @lens = Lens(aspect, @lens.zoom, @
 
 pub fn World.obey(edit self, request: Request, tool: Tool) {
   // Animals move only by their own steps, unless the whole world is replaced.
-  claim request is :new_mountain(_) | :undo(_) or @diary.present.continues(old @diary.present)
+  claim request is :new_mountain(_) | :undo(_) | :carry_on
+    or @diary.present.continues(old @diary.present)
+
+  // Looking through the diary changes neither the present nor any page.
+  claim if old @open_page is not none {
+    request is :new_mountain(_) | :carry_on or identical(@diary, old @diary)
+  }
 
   match request {
+    :point(_) | :press(_) | :touch(_) | :release | :tap(_) if @open_page is not none => {}
     :point(pointer) => @hand.point(pointer)
     :press(pointer) | :touch(pointer) => {
       @hand.point(pointer)
@@ -81,10 +102,19 @@ pub fn World.obey(edit self, request: Request, tool: Tool) {
     :undo(may_drop_pages) => {
       if @can_undo() and (may_drop_pages or not @diary.undo_drops_a_page()) { @diary.undo() }
     }
+    :open_diary => {
+      @let_go()
+      @open_page = @open_page else @diary.pages.size - 1
+    }
+    :turn_to(page) => if @open_page is not none { @open_page = page }
+    :carry_on => if @open_page.take() is some(page) { @diary.carry_on(page) }
+    :close_diary => @open_page = none
   }
 }
 
-pub fn World.can_undo(self) -> Bool { @hand.is_empty() and not @diary.undos.is_empty() }
+pub fn World.can_undo(self) -> Bool {
+  @open_page is none and @hand.is_empty() and not @diary.undos.is_empty()
+}
 
 fn World.let_go(edit self) {
   @hand = Hand()
@@ -104,6 +134,7 @@ fn World.slide(edit self, slide: Slide) {
 
 // The hand works in the viewer's own time, so the mountain can be sculpted while it's paused.
 pub fn World.step(edit self, seconds: F32, pace: Pace = :walking) {
+  if @open_page is not none { return }
   @hand.work(edit @diary, @lens, seconds)
   @clock += F64(seconds)
   @diary.pass(seconds * pace.speed)
@@ -123,10 +154,22 @@ fn World.glide(edit self, share: F32) {
   )
 }
 
-pub fn World.caption(self) -> Text? { @subject.map(subject => subject.caption(@diary.present)) }
+pub fn World.caption(self) -> Text? {
+  if @open_page is not none {
+    return "The present is waiting. Drag and zoom to look around."
+  }
+
+  @subject.map(subject => subject.caption(@diary.present))
+}
 
 pub fn World.draw(self, canvas: HTMLCanvasElement, tool: Tool) {
-  var lines = @hand.ring(tool.brush, @diary.present, @lens)
-  if @subject is some(subject) { lines.append(subject.sight_lines(@diary.present, @lens)) }
-  scene.draw(canvas, @diary.present, @lens, lines, F32(@clock))
+  if @open_page is some(page) {
+    scene.draw(canvas, @diary.pages[page].value, @lens, [], Daylight.clear())
+    return
+  }
+
+  present = @diary.present
+  var lines = @hand.ring(tool.brush, present, @lens)
+  if @subject is some(subject) { lines.append(subject.sight_lines(present, @lens)) }
+  scene.draw(canvas, present, @lens, lines, Daylight(present.time, F32(@clock)))
 }

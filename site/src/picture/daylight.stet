@@ -4,7 +4,7 @@ import shading { Rgb, Vec2, Vec3, cos, mix, noise, rgb, sin, smoothstep, tanh, v
 import ../life/day
 
 // `toward_sun` has x to the right, y toward the viewer and z up. At night it and `direct` are the
-// moon's. `twilight` and `night` go from 0 to 1. `clock` is seconds, for whatever drifts or sways.
+// moon's. `twilight`, `night` and `clouds` go from 0 to 1. `clock` is seconds, for whatever drifts or sways.
 pub data Daylight {
   toward_sun: Vec3,
   direct: Rgb,
@@ -13,6 +13,7 @@ pub data Daylight {
   horizon: Rgb,
   twilight: F32,
   night: F32,
+  clouds: F32 = 1,
   clock: F32,
 }
 
@@ -57,6 +58,11 @@ pub fn Daylight.new(time: F32, clock: F32) -> Daylight {
   }
 }
 
+// The light on every page of the diary: a still, cloudless morning, with the sun on the cliffs.
+pub fn Daylight.clear() -> Daylight {
+  Daylight { ..Daylight(35, 0), toward_sun: vec3(-0.8, 0.25, 0.55).normalize_or_zero(), clouds: 0 }
+}
+
 // How a color looks when this share of the direct light falls on it.
 pub fn Daylight.shade(self, color: Rgb, exposure: F32) -> Rgb {
   color * (@ambient + @direct * exposure)
@@ -65,7 +71,7 @@ pub fn Daylight.shade(self, color: Rgb, exposure: F32) -> Rgb {
 // The share of the direct light that gets past the clouds to a place on the map.
 pub fn Daylight.past_clouds(self, at: Vec2) -> F32 {
   drifted = at / vec2(34, 22) - vec2(@clock * 0.025, 0)
-  mix(1, 0.45, smoothstep(0.56, 0.74, noise(drifted) * 0.75 + noise(drifted * 3) * 0.25))
+  mix(1, 0.45, smoothstep(0.56, 0.74, noise(drifted) * 0.75 + noise(drifted * 3) * 0.25) * @clouds)
 }
 
 test "the light never jumps, even from one day to the next" {

@@ -13,9 +13,8 @@ import ./sky
 import ./tussocks
 import ./water
 
-pub fn draw(canvas: HTMLCanvasElement, pasture: Pasture, lens: Lens, lines: [Line], clock: F32) {
+pub fn draw(canvas: HTMLCanvasElement, pasture: Pasture, lens: Lens, lines: [Line], light: Daylight) {
   var frame = Frame(canvas)
-  light = Daylight(pasture.time, clock)
   land = Land(edit frame, pasture, light)
   frame.render_to_screen(light.horizon, (edit pass) => {
     pass.camera = lens.camera

@@ -57,7 +57,7 @@ fn behind_clouds(sky: Rgb, at: Vec2, light: Daylight) -> Rgb {
   lit = saturate(0.55 + (density - mottle(drifted + vec2(0, 0.16))) * 4)
   sky.mix(
     light.shade(rgb(0.75, 0.75, 0.78), lit * 0.8) + light.horizon * 0.2,
-    smoothstep(0.56, 0.74, density) * 0.85,
+    smoothstep(0.56, 0.74, density) * 0.85 * light.clouds,
   )
 }
 
