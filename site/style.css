@@ -5,13 +5,13 @@ html, body { height: 100%; overflow: hidden; background: #141c2e; }
 
 /* The field notes have a strip of their own, with room to grow, so that the picture holds still. */
 main { --notes: 30px; position: fixed; inset: 0; display: grid; grid-template-rows: 1fr minmax(var(--notes), auto); color: #f6f0e2; font-size: 14px; user-select: none; }
-.stage { position: relative; }
+.stage { position: relative; container-type: size; }
 canvas { position: absolute; inset: 0; width: 100%; height: 100%; touch-action: none; cursor: crosshair; }
 canvas:focus-visible { outline-offset: -2px; }
 .crosshair { position: absolute; display: flex; translate: -50% -50%; font-size: 24px; color: white; filter: drop-shadow(0 0 2px black); pointer-events: none; }
 
 /* The controls float in the sky, and let the pointer through everywhere else. */
-.overlay { position: fixed; inset: 12px 14px; display: flex; justify-content: space-between; align-items: start; gap: 12px; pointer-events: none; }
+.overlay { position: absolute; inset: 12px 14px; display: flex; justify-content: space-between; align-items: start; gap: 12px; pointer-events: none; }
 .glass { background: rgb(16 24 44 / 0.7); backdrop-filter: blur(8px); border-radius: 10px; }
 
 h1 { text-shadow: 0 1px 2px rgb(8 16 40 / 0.9), 0 0 14px rgb(8 16 40 / 0.7); font: 600 1.5rem/1.2 Georgia, "Times New Roman", serif; letter-spacing: 0; color: white; }
@@ -24,9 +24,24 @@ hgroup p { width: fit-content; margin-top: 4px; padding: 2px 10px; color: inheri
 
 .notebook { display: flex; flex-wrap: wrap; place-content: center; gap: 0 22px; padding: 5px 16px; font-size: 13px; font-variant-numeric: tabular-nums; }
 .notebook p { margin: 0; }
-.notebook b::before { content: ""; display: inline-block; width: 18px; height: 4px; margin: 0 7px 3px 0; border-radius: 2px; background: var(--trail); }
+:is(.mothers, .bachelors) b::before { content: ""; display: inline-block; width: 18px; height: 4px; margin: 0 7px 3px 0; border-radius: 2px; background: var(--trail); }
 .mothers { --trail: #f0dcb0; }
 .bachelors { --trail: #e0906a; }
+
+/* The diary takes their place. In a wide window it's beside the picture, which would be too low. */
+.diary { position: relative; display: grid; grid-template-columns: repeat(auto-fit, minmax(280px, 1fr)); align-content: start; gap: 8px 28px; padding: 8px 12px; overflow-y: auto; font-size: 13px; line-height: 18px; font-variant-numeric: tabular-nums; }
+.diary h2 { margin: 0; font: 600 1.05rem/26px Georgia, "Times New Roman", serif; }
+.diary p { margin: 0; }
+.diary .close { position: absolute; top: 2px; right: 2px; }
+.timeline input { display: block; width: 100%; height: 28px; margin: 0 0 4px; }
+.timeline .buttons { display: flex; gap: 4px; }
+.timeline .buttons > :last-child { margin-left: auto; }
+.figures { min-height: 90px; }
+.figures span { display: block; opacity: 0.8; }
+
+@media (min-aspect-ratio: 17 / 10) {
+  main.reading { grid-template: 100% / 1fr 320px; }
+}
 
 .notice { position: fixed; inset: 45% auto auto 50%; translate: -50%; }
 
@@ -37,14 +52,17 @@ dialog h2 { outline: none; }
   main { --notes: 48px; }
 }
 
-@media (max-width: 1000px) {
+@container (max-width: 1150px) {
   h1 { font-size: 1.15rem; }
   .toolbar span { display: none; }
 }
 
 @media (max-width: 700px) {
-  .overlay { inset: 10px 8px; flex-direction: column-reverse; justify-content: start; gap: 8px; }
   .notebook .detail { display: none; }
+}
+
+@container (max-width: 760px) {
+  .overlay { inset: 10px 8px; flex-direction: column-reverse; justify-content: start; gap: 8px; }
   .toolbar { flex-wrap: wrap; gap: 4px; }
   .toolbar button { min-width: 0; padding-inline: 7px; }
 }

@@ -7,6 +7,7 @@ import widgets/dialog
 import widgets/tooltips
 import ./controls { Stage, Toolbar }
 import ./report { Report }
+import ./timeline { Entry, Timeline }
 import ./world { Request, World }
 
 const first_seed = 3
@@ -15,6 +16,7 @@ var screen: HTMLCanvasElement? = none
 var has_gpu: Bool? = none
 var caption: Text? = none
 var figures: Report? = none
+var entries: List<Entry>? = none
 var can_undo = false
 var is_shaped = false
 
@@ -46,6 +48,7 @@ task play {
     requests = controls.take_requests()
     if @has_gpu != true {
       for request in requests { obey(edit world, request.unseen()) }
+      show_controls(world)
       continue
     }
 
@@ -55,10 +58,15 @@ task play {
     world.step(seconds, controls.pace)
     @figures = Report(world.diary.present)
     @caption = world.caption()
-    @can_undo = world.can_undo()
+    show_controls(world)
     @is_shaped = world.diary.present.changed_on is not none
     world.draw(canvas, controls.tool)
   }
+}
+
+fn show_controls(world: World) {
+  @can_undo = world.can_undo()
+  @entries = world.open_page.map(_ => timeline.entries_of(world.diary))
 }
 
 fn obey(edit world: World, request: Request) {
@@ -76,16 +84,28 @@ task guard_the_mountain {
 }
 
 view Page() {
-  <main class="dark" on.keydown={controls.press_key(event)}>
-    <div class="stage"><Stage on.ready={@screen = value}/></div>
-    <div class="overlay">
-      <hgroup>
-        <h1>"Switchbacks Without a Surveyor"</h1>
-        <p class="glass">{@caption else controls.tool.hint}</p>
-      </hgroup>
-      <Toolbar can_undo={@can_undo}/>
+  live is_reading = @entries is not none
+
+  <main
+    class="dark"
+    class.reading={@is_reading}
+    on.keydown={controls.press_key(event, @is_reading)}
+  >
+    <div class="stage">
+      <Stage on.ready={@screen = value}/>
+      <div class="overlay">
+        <hgroup>
+          <h1>"Switchbacks Without a Surveyor"</h1>
+          <p class="glass">{@caption else controls.tool.hint}</p>
+        </hgroup>
+        <Toolbar can_undo={@can_undo} is_reading={@is_reading}/>
+      </div>
     </div>
-    if @figures is some(shown) { <Notebook shown={shown}/> }
+    if @entries is some(entries) {
+      <Timeline entries={entries} on.request={controls.ask(value)}/>
+    } else if @figures is some(shown) {
+      <Notebook shown={shown}/>
+    }
     if @has_gpu == false { <p class="notice">"This page needs WebGPU."</p> }
     <dialog.ConfirmDialog/>
     <tooltips.Tooltips/>

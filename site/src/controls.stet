@@ -8,7 +8,7 @@ import ./guide { Guide }
 import ./pointing { Pointing }
 import ./world { Pace, Request, Tool }
 
-type Shortcut = pick(Tool) | pause | next_pace | undo | guide
+type Shortcut = pick(Tool) | pause | next_pace | undo | diary | guide
 
 const commands: List<Command<Shortcut>> = [
   Command { id: :pick(:raise), label: "Raise the ground", keys: "r" },
@@ -18,6 +18,7 @@ const commands: List<Command<Shortcut>> = [
   Command { id: :pause, label: "Pause, or go on", keys: "p" },
   Command { id: :next_pace, label: "Change the pace", keys: "f" },
   Command { id: :undo, label: "Undo a stroke or a spring's drag", keys: "mod+z" },
+  Command { id: :diary, label: "Open the diary, or close it", keys: "d" },
   Command { id: :guide, label: "Open this guide", keys: "?" },
 ]
 
@@ -30,6 +31,13 @@ var pointers = Pointing()
 var crosshair: Crosshair? = none
 
 pub fn take_requests() -> List<Request> { replace(edit @requests, []) }
+
+pub fn ask(request: Request) {
+  @requests.push(request)
+
+  // The diary is about to go, and the focus may be in it.
+  if request is :close_diary | :carry_on { Window.focus("diary-button") }
+}
 
 pub view Stage(on.ready: HTMLCanvasElement) {
   // There's only one hand, so the keys wait for a drag to end, and give way to any other pointer.
@@ -77,13 +85,16 @@ pub view Stage(on.ready: HTMLCanvasElement) {
   }
 }
 
-pub fn press_key(event: KeyEvent) {
+pub fn press_key(event: KeyEvent, is_reading: Bool) {
+  if is_reading and event.key == "Escape" { ask(:close_diary) }
   shortcut = @listener.press(event, commands) else return
   match shortcut {
+    :pick(_) | :pause | :next_pace if is_reading => {}
     :pick(chosen) => choose(chosen)
     :pause => @pace = if @pace == :paused { :walking } else { :paused }
     :next_pace => @pace = Pace.all.get(Int(@pace) + 1) else :walking
     :undo => undo()
+    :diary => ask(if is_reading { :close_diary } else { :open_diary })
     :guide => @shows_guide = true
   }
 }
@@ -112,13 +123,13 @@ pub action ask_to_undo(day: Int) {
 action ask_for_new_mountain() {
   skip if running
 
-  detail = "This one will be gone, with its ridges and trails."
+  detail = "This one will be gone, with its ridges and trails, and its diary too."
   if await dialog.confirm("Start on a new mountain?", detail: detail, accept: "Start over") {
     @requests.push(:new_mountain(u16(Random.below(1000))))
   }
 }
 
-pub view Toolbar(can_undo: Bool) {
+pub view Toolbar(can_undo: Bool, is_reading: Bool) {
   <div class="toolbar">
     <div class="glass" role="group" aria-label="Tools">
       for choice in Tool.all {
@@ -126,6 +137,7 @@ pub view Toolbar(can_undo: Bool) {
           class="ghost"
           aria-pressed={@tool == choice}
           aria-label={choice.label}
+          disabled={is_reading}
           on.click={choose(choice)}
         >
           <ToolIcon shown={choice}/>
@@ -139,6 +151,7 @@ pub view Toolbar(can_undo: Bool) {
           class="ghost"
           aria-pressed={@pace == choice}
           aria-label={choice.label}
+          disabled={is_reading}
           on.click={@pace = choice}
         >
           if choice == :paused { <Icon name={icons.pause}/> } else { {choice.label} }
@@ -148,6 +161,10 @@ pub view Toolbar(can_undo: Bool) {
     <div class="glass">
       <button class="ghost" aria-label="Undo" data-tip="Undo" aria-disabled={not can_undo} on.click={undo()}>
         <Icon name={icons.undo_2}/>
+      </button>
+      <button id="diary-button" class="ghost" aria-label="Diary" aria-pressed={is_reading} on.click={ask(if is_reading { :close_diary } else { :open_diary })}>
+        <Icon name={icons.calendar_days}/>
+        <span>"Diary"</span>
       </button>
       <button
         class="ghost"
