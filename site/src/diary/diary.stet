@@ -31,6 +31,19 @@ pub fn Diary.of_new_mountain(seed: u16) -> Diary {
   Diary(pasture)
 }
 
+// This is none unless the pages are an opening, and then sunrises that lead up to the present.
+pub fn Diary.restore(take pages: List<Pasture>, take present: Pasture) -> Diary? {
+  if pages.first()?.days != 1 or pages.size > 1 + most_sunrises { return none }
+  for k in 1..pages.size {
+    if pages[k].days <= pages[k - 1].days or pages[k].time != 0 { return none }
+  }
+
+  if pages[pages.size - 1].days > present.days { return none }
+  var frozen = List<Frozen<Pasture>>()
+  for page in take pages { frozen.push(Frozen.of(page)) }
+  Diary { present, pages: frozen }
+}
+
 pub fn Diary.pass(edit self, seconds: F32) {
   sunrises = @present.pass(seconds)
   for sunrise in take sunrises {
