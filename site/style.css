@@ -16,6 +16,7 @@ canvas:focus-visible { outline-offset: -2px; }
 
 h1 { text-shadow: 0 1px 2px rgb(8 16 40 / 0.9), 0 0 14px rgb(8 16 40 / 0.7); font: 600 1.5rem/1.2 Georgia, "Times New Roman", serif; letter-spacing: 0; color: white; }
 hgroup p { width: fit-content; margin-top: 4px; padding: 2px 10px; color: inherit; }
+.unsaved { background: rgb(122 38 22 / 0.9); }
 
 .toolbar { display: flex; gap: 8px; }
 .toolbar > div { display: flex; padding: 3px; pointer-events: auto; }
@@ -43,6 +44,7 @@ hgroup p { width: fit-content; margin-top: 4px; padding: 2px 10px; color: inheri
   main.reading { grid-template: 100% / 1fr 320px; }
 }
 
+.toasts { --toasts-inset: 150px 8px auto auto; }
 .notice { position: fixed; inset: 45% auto auto 50%; translate: -50%; }
 
 dialog { width: 40rem; pointer-events: auto; user-select: text; }

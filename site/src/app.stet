@@ -4,8 +4,10 @@ import gpu
 import graphics
 import router
 import widgets/dialog
+import widgets/toasts
 import widgets/tooltips
 import ./controls { Stage, Toolbar }
+import ./keeping { Keeper }
 import ./report { Report }
 import ./timeline { Entry, Timeline }
 import ./world { Request, World }
@@ -18,7 +20,6 @@ var caption: Text? = none
 var figures: Report? = none
 var entries: List<Entry>? = none
 var can_undo = false
-var is_shaped = false
 
 // A browser may take its GPU away, as after a long sleep, and then have none for a while.
 task find_gpu {
@@ -37,36 +38,43 @@ task find_gpu {
 task play {
   run while @screen is some(canvas)
 
-  var world = World(first_seed)
+  var world = if await keeping.load() is some(diary) { World.of(diary) } else { World(first_seed) }
+  var keeper = Keeper(world.diary)
+  for request in controls.take_requests() { obey(edit world, request.unseen()) }
+
   var last_frame = await Window.next_frame()
   loop {
-    now = await Window.next_frame()
-
-    // A hidden tab gets no frames, so the gap is limited.
-    seconds = F32(min(now - last_frame, 100.0) / 1000.0)
-    last_frame = now
-    requests = controls.take_requests()
-    if @has_gpu != true {
-      for request in requests { obey(edit world, request.unseen()) }
-      show_controls(world)
-      continue
+    now = await race(() => some(await Window.next_frame()), () => await until_hidden())
+    if now is some(frame) and @has_gpu == true {
+      // A hidden tab gets no frames, so the gap is limited.
+      show_frame(edit world, canvas, F32(min(frame - last_frame, 100.0) / 1000.0))
+    } else {
+      for request in controls.take_requests() { obey(edit world, request.unseen()) }
     }
 
-    graphics.resize_to_display(canvas)
-    world.resize(F32(max(canvas.width, 1)) / F32(max(canvas.height, 1)))
-    for request in requests { obey(edit world, request) }
-    world.step(seconds, controls.pace)
-    @figures = Report(world.diary.present)
-    @caption = world.caption()
-    show_controls(world)
-    @is_shaped = world.diary.present.changed_on is not none
-    world.draw(canvas, controls.tool)
+    last_frame = now else last_frame
+    @can_undo = world.can_undo()
+    @entries = world.open_page.map(_ => timeline.entries_of(world.diary))
+    keeping.keep_up(edit keeper, world.diary, now is none)
   }
 }
 
-fn show_controls(world: World) {
-  @can_undo = world.can_undo()
-  @entries = world.open_page.map(_ => timeline.entries_of(world.diary))
+// It stands in for the next frame, which has no time since it isn't coming.
+fn until_hidden() -> F64? {
+  loop {
+    await Window.wait_for(["visibilitychange"])
+    if not Window.is_visible() { return none }
+  }
+}
+
+fn show_frame(edit world: World, canvas: HTMLCanvasElement, seconds: F32) {
+  graphics.resize_to_display(canvas)
+  world.resize(F32(max(canvas.width, 1)) / F32(max(canvas.height, 1)))
+  for request in controls.take_requests() { obey(edit world, request) }
+  world.step(seconds, controls.pace)
+  @figures = Report(world.diary.present)
+  @caption = world.caption()
+  world.draw(canvas, controls.tool)
 }
 
 fn obey(edit world: World, request: Request) {
@@ -75,12 +83,6 @@ fn obey(edit world: World, request: Request) {
   }
 
   world.obey(request, controls.tool)
-}
-
-task guard_the_mountain {
-  run while @is_shaped
-
-  await router.ask_before_leaving("Leave this mountain? It isn't saved.")
 }
 
 view Page() {
@@ -97,6 +99,9 @@ view Page() {
         <hgroup>
           <h1>"Switchbacks Without a Surveyor"</h1>
           <p class="glass">{@caption else controls.tool.hint}</p>
+          if keeping.has_failed {
+            <p class="glass unsaved" role="alert">"This mountain isn't saved. Storage is full or refused."</p>
+          }
         </hgroup>
         <Toolbar can_undo={@can_undo} is_reading={@is_reading}/>
       </div>
@@ -108,6 +113,7 @@ view Page() {
     }
     if @has_gpu == false { <p class="notice">"This page needs WebGPU."</p> }
     <dialog.ConfirmDialog/>
+    <toasts.ToastList/>
     <tooltips.Tooltips/>
   </main>
 }

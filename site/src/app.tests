@@ -13,7 +13,7 @@ const window = vec2(960, 540)
 const notes_height = 48
 const opening = 300ms
 
-fn open_page(is_drawn: Bool = true) -> BrowserTab {
+pub fn open_page(is_drawn: Bool = true) -> BrowserTab {
   tab = open_blank_tab()
   tab.add_gpu()
   tab.resize(960, 540 + notes_height)
@@ -179,7 +179,7 @@ test "no panel hides a spring in any size of window, even once the notes are ful
   }
 }
 
-fn point_at(tab: BrowserTab, pixel: Vec2) {
+pub fn point_at(tab: BrowserTab, pixel: Vec2) {
   tab.point_at(css("canvas"), F64(pixel.x), F64(pixel.y))
 }
 
@@ -203,12 +203,13 @@ test "a spring is drawn where it's dragged to" {
 test "the browser asks before a reload throws away a ridge" {
   set_time_limit(8m)
   tab = open_page(is_drawn: false)
+  tab.set_storage_full(true)
   drag(tab, vec2(300, 300), vec2(600, 300))
   tab.reload()
   expect tab.browser_messages() == ["Leave site?"]
 }
 
-test "the browser asks before leaving if, and only if, the viewer has changed this mountain" {
+test "with storage full, the browser asks before leaving if, and only if, there was a change" {
   set_time_limit(8m)
   (tab, world) = (open_page(is_drawn: false), twin())
   (slope, spring) = (vec2(300, 300), pixel_of(world, in_meters(world.diary.present.springs[1])))
@@ -217,9 +218,10 @@ test "the browser asks before leaving if, and only if, the viewer has changed th
     ("Smooth", slope, false, true),
     ("Watch", spring, false, true),
     ("Watch", slope, false, false),
-    ("Raise", slope, true, false),
+    ("Watch", slope, true, true),
   )
 
+  tab.set_storage_full(true)
   tab.click(tool)
   point_at(tab, from)
   tab.pointer_down()
@@ -522,7 +524,7 @@ test "the keys let go of a spring when the focus leaves, or the mouse takes over
   expect is_water(color_at(tab, spring))
 }
 
-fn stroke(tab: BrowserTab) {
+pub fn stroke(tab: BrowserTab) {
   point_at(tab, vec2(300, 300))
   tab.pointer_down()
   point_at(tab, vec2(600, 300))
@@ -530,9 +532,9 @@ fn stroke(tab: BrowserTab) {
   wait(200ms)
 }
 
-fn field_notes(tab: BrowserTab) -> List<Text> { tab.texts(css(".notebook p")) }
+pub fn field_notes(tab: BrowserTab) -> List<Text> { tab.texts(css(".notebook p")) }
 
-fn hurry(tab: BrowserTab, time: Duration) {
+pub fn hurry(tab: BrowserTab, time: Duration) {
   tab.click("16×")
   wait(time)
   tab.click("Pause")
@@ -567,7 +569,7 @@ test "Undo puts the clock back, and asks only if that would drop a page" {
   expect tab.is_disabled("Undo")
 }
 
-fn click_and_wait(tab: BrowserTab, target: Str) {
+pub fn click_and_wait(tab: BrowserTab, target: Str) {
   tab.click(target)
   wait(100ms)
 }

@@ -73,6 +73,8 @@ pub type World {
 
 pub fn World.new(seed: u16) -> World { World { diary: Diary.of_new_mountain(seed) } }
 
+pub fn World.of(take diary: Diary) -> World { World { diary } }
+
 pub fn World.resize(edit self, aspect: F32) { @lens = Lens(aspect, @lens.zoom, @lens.center()) }
 
 pub fn World.obey(edit self, request: Request, tool: Tool) {
@@ -98,7 +100,10 @@ pub fn World.obey(edit self, request: Request, tool: Tool) {
     :slide(slide) => if @hand.is_empty() { @slide(slide) }
     :tap(pointer) => if tool == :watch { @watch(watching.pick(pointer, @diary.present, @lens)) }
     :look_away => if @subject is not none { @watch(none) }
-    :new_mountain(seed) => self = World { ..World(seed), lens: @lens, wanted_zoom: 1 }
+    :new_mountain(seed) => {
+      @diary.start_over(seed)
+      self = World { diary: @diary, lens: @lens, wanted_zoom: 1 }
+    }
     :undo(may_drop_pages) => {
       if @can_undo() and (may_drop_pages or not @diary.undo_drops_a_page()) { @diary.undo() }
     }

@@ -11,15 +11,18 @@ const most_undos = 10
 
 // The first page is the opening, and the rest are sunrises. `undos` has the world as it was just
 // before each of the latest changes. A change is a stroke or a spring's drag, and `is_changing` is
-// whether one is under way.
+// whether one is under way. To tell when a save is due, `recorded` counts the pages that have been
+// added, and `edits` the times that the viewer has altered or replaced the present.
 pub type Diary {
   pub readonly present: Pasture,
   pub readonly pages: List<Frozen<Pasture>>,
   pub readonly undos: List<Frozen<Pasture>> = [],
   pub readonly is_changing: Bool = false,
+  pub readonly recorded: Int = 0,
+  pub readonly edits: Int = 0,
 }
   claim 1 <= @pages.size <= 1 + most_sunrises and @undos.size <= most_undos
-  claim every method except [carry_on, undo] { @present.continues(old @present) }
+  claim every method except [start_over, carry_on, undo] { @present.continues(old @present) }
 
 pub fn Diary.new(take opening: Pasture) -> Diary {
   Diary { pages: [Frozen.of(opening)], present: opening }
@@ -44,27 +47,33 @@ pub fn Diary.restore(take pages: List<Pasture>, take present: Pasture) -> Diary?
   Diary { present, pages: frozen }
 }
 
+pub fn Diary.start_over(edit self, seed: u16) {
+  self = Diary { ..Diary.of_new_mountain(seed), recorded: @recorded + 1, edits: @edits + 1 }
+}
+
 pub fn Diary.pass(edit self, seconds: F32) {
   sunrises = @present.pass(seconds)
   for sunrise in take sunrises {
     if @pages.size > most_sunrises { _ = @pages.remove(1) }
     @pages.push(Frozen.of(sunrise))
+    @recorded += 1
   }
 }
 
 pub fn Diary.sculpt(edit self, brush: Brush, center: Vec2, amount: F32) {
   if amount == 0 { return }
-  @begin_change()
+  @before_edit()
   @present.sculpt(brush, center, amount)
 }
 
 pub fn Diary.move_spring(edit self, index: Int, place: Place) {
   if place == @present.springs[index] { return }
-  @begin_change()
+  @before_edit()
   @present.move_spring(index, place)
 }
 
-fn Diary.begin_change(edit self) {
+fn Diary.before_edit(edit self) {
+  @edits += 1
   if @is_changing { return }
   if @undos.size == most_undos { _ = @undos.remove(0) }
   @undos.push(Frozen.of(@present))
@@ -84,6 +93,7 @@ pub fn Diary.carry_on(edit self, page: Int) {
   (@present, @is_changing) = (@pages[page].value, false)
   @pages.truncate(page + 1)
   @undos.retain(before => before.days < today)
+  @edits += 1
 }
 
 pub fn Diary.undo_drops_a_page(self) -> Bool {
@@ -102,4 +112,5 @@ pub fn Diary.undo(edit self) {
   before = @undos.pop() else return
   (@present, @is_changing) = (before.into_owned(), false)
   while @pages[@pages.size - 1].days > @present.days { _ = @pages.pop() }
+  @edits += 1
 }

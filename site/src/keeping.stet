@@ -1,0 +1,100 @@
+// Keeps the diary in the browser. A save is one file, which the browser replaces whole or not at
+// all.
+import browser
+import router
+import widgets/toasts
+import ./diary/diary { Diary }
+import ./diary/save_file
+import ./life/pasture { Pasture }
+
+pub const file_name = "mountain"
+
+// `edits` is the diary's count when the save was made.
+data Save { file: File, edits: Int }
+
+pub var has_failed = false
+var waiting: Save? = none
+var edits = 0
+var saved_edits = 0
+
+// If the browser won't hand over its save, there may still be a good one, which mustn't be
+// replaced.
+var may_write = true
+
+task guard_the_mountain {
+  run while @edits != @saved_edits
+
+  await router.ask_before_leaving("Leave this mountain? Your latest change isn't saved.")
+}
+
+pub fn load() -> Diary? {
+  match await Storage.get_file(file_name) {
+    :found(file) => {
+      restored = if await Files.read_bytes(file) is some(saved) {
+        save_file.read(saved)
+      } else {
+        none
+      }
+
+      if restored is none {
+        toasts.show(
+          "The saved mountain was damaged, so this is a fresh one.",
+          kind: :warning,
+          duration: 0s,
+        )
+      }
+
+      restored
+    }
+    :missing => none
+    :failed(_) => {
+      (@may_write, @has_failed) = (false, true)
+      none
+    }
+  }
+}
+
+// `records` has each page by its day, ready to be saved, so that a save holds up no frame. The
+// counts are the diary's, as of the latest save.
+pub type Keeper { records: Map<Int, Blob>, recorded: Int, edits: Int }
+
+pub fn Keeper.new(diary: Diary) -> Keeper {
+  records = Map.of(diary.pages, page => (page.days, record_of(page.value)))
+  Keeper { records, recorded: diary.recorded, edits: diary.edits }
+}
+
+fn record_of(world: Pasture) -> Blob { Blob([Uint8Array(save_file.record(world))]) }
+
+// Saves the diary if that's due. A stroke or a drag is saved once it's over.
+pub fn keep_up(edit keeper: Keeper, diary: Diary, is_hidden: Bool) {
+  @edits = diary.edits
+  is_edited = diary.edits != keeper.edits and not diary.is_changing
+  if @may_write and (is_hidden or is_edited or diary.recorded != keeper.recorded) {
+    @waiting = keeper.save(diary)
+    write()
+  }
+}
+
+fn Keeper.save(edit self, diary: Diary) -> Save {
+  // A new page may have the same day as one that was dropped.
+  first_new = max(diary.pages.size - (diary.recorded - @recorded), 0)
+  for page in diary.pages[first_new..] { @records[page.days] = record_of(page.value) }
+  @records.retain((day, _) => diary.pages.any(page => page.days == day))
+  (@recorded, @edits) = (diary.recorded, diary.edits)
+
+  pages = diary.pages.map(page => @records.get(page.days) else panic("each page has a record"))
+  file =
+    File([Uint8Array(save_file.header(diary)), Blob(pages), record_of(diary.present)], file_name)
+  Save { file, edits: diary.edits }
+}
+
+// If saves come faster than the disk takes them, only the latest waits its turn.
+action write() {
+  skip if running
+
+  while @waiting.take() is some(save) {
+    is_stored = await Storage.set_file(file_name, save.file)
+    @has_failed = not is_stored
+    if is_stored { @saved_edits = save.edits }
+  }
+}

@@ -1,0 +1,155 @@
+import test_tabs { BrowserTab, open_tab, role, wait }
+import ./app { click_and_wait, field_notes, hurry, open_page, stroke }
+import ./diary/save_file { forged_save, save_of, three_pages }
+import ./life/restoring { are_the_same }
+
+with test_tabs
+
+const damaged = "The saved mountain was damaged, so this is a fresh one."
+const unsaved = "This mountain isn't saved. Storage is full or refused."
+
+fn stored_bytes(tab: BrowserTab) -> List<u8> {
+  tab.stored_file(file_name)?.body else panic("nothing is saved")
+}
+
+fn stored(tab: BrowserTab) -> Diary { save_file.read(stored_bytes(tab)) else panic("it's damaged") }
+
+fn holds(tab: BrowserTab, saved: [u8]) -> Bool { stored_bytes(tab) == saved }
+
+fn hide_and_show(tab: BrowserTab) {
+  tab.hide()
+  wait(200ms)
+  tab.show()
+}
+
+fn reload(tab: BrowserTab) {
+  tab.reload()
+  wait(300ms)
+}
+
+// With no GPU no time passes, so what this page saves is just what it opened.
+fn open_still_page(saved: [u8]) -> BrowserTab {
+  tab = open_tab("/")
+  tab.store_file(file_name, saved)
+
+  // Otherwise the page that's leaving might save over it.
+  tab.set_storage_full(true)
+  reload(tab)
+  tab.set_storage_full(false)
+  tab
+}
+
+fn start_over(tab: BrowserTab) {
+  tab.click("New mountain")
+  expect tab.has_text(role(:dialog), "its diary too")
+  click_and_wait(tab, "Start over")
+}
+
+test "each sunrise, change and going back is saved, and a reload opens there without asking" {
+  set_time_limit(8m)
+  tab = open_page(is_drawn: false)
+  hurry(tab, 15s)
+  expect stored(tab).pages.size == 3
+
+  tab.click("Lower")
+  stroke(tab)
+  (dug, notes) = (stored_bytes(tab), field_notes(tab))
+  expect stored(tab).present.ground.soil.supply < stored(tab).pages[2].ground.soil.supply
+  stroke(tab)
+  expect not holds(tab, dug)
+  click_and_wait(tab, "Undo")
+  expect holds(tab, dug)
+
+  tab.reload()
+  tab.set_gpu_drawing(false)
+  tab.click("Pause")
+  wait(300ms)
+  expect tab.browser_messages().is_empty() and field_notes(tab) == notes
+  tab.store_file(file_name, none)
+  hide_and_show(tab)
+  expect holds(tab, dug)
+
+  // Day 3 dawns again on other ground, and its old page mustn't be saved in place of the new.
+  for label in ["Diary", "Earlier page", "Carry on from here", "Carry on"] {
+    click_and_wait(tab, label)
+  }
+
+  expect are_the_same(stored(tab).present, stored(tab).pages[1].value)
+  stroke(tab)
+  hurry(tab, 8s)
+  expect stored(tab).pages.map(page => page.yesterday?.is_changed) == [none, false, true]
+}
+
+test "a new mountain is saved with one page, and of two tabs the last to save wins whole" {
+  set_time_limit(8m)
+  old_mountain = save_of(three_pages(1))
+  (first, second) = (open_still_page(old_mountain), open_tab("/"))
+  wait(200ms)
+  start_over(second)
+  new_mountain = stored_bytes(second)
+  expect stored(second).pages.size == 1
+  expect are_the_same(stored(second).pages[0].value, stored(second).present)
+
+  hide_and_show(first)
+  expect holds(first, old_mountain)
+  hide_and_show(second)
+  expect holds(first, new_mountain)
+
+  // They both save at once.
+  first.hide()
+  second.hide()
+  wait(200ms)
+  expect holds(first, old_mountain) or holds(first, new_mountain)
+}
+
+test "with storage full the page says so and carries on, and the last good save is kept" {
+  set_time_limit(8m)
+  tab = open_page(is_drawn: false)
+  stroke(tab)
+  (good, notes) = (stored_bytes(tab), field_notes(tab))
+  expect not tab.is_visible(unsaved)
+  tab.set_storage_full(true)
+  stroke(tab)
+  hurry(tab, 1s)
+  expect tab.is_visible(unsaved) and field_notes(tab) != notes
+
+  click_and_wait(tab, "Diary")
+  expect tab.is_visible("The opening")
+  for label in ["Close the diary", "Undo"] { click_and_wait(tab, label) }
+  expect field_notes(tab) == notes
+  stroke(tab)
+  tab.reload()
+  expect tab.browser_messages() == ["Leave site?"] and holds(tab, good)
+}
+
+test "once there's room again, the warning goes and the browser doesn't ask" {
+  set_time_limit(8m)
+  tab = open_still_page(save_of(Diary.of_new_mountain(1)))
+  tab.set_storage_full(true)
+  start_over(tab)
+  expect tab.is_visible(unsaved)
+  tab.set_storage_full(false)
+  hide_and_show(tab)
+  expect not tab.is_visible(unsaved)
+  reload(tab)
+  expect tab.browser_messages().is_empty()
+}
+
+test "a save that's damaged or breaks a rule gives a notice, and a fresh mountain that saves" {
+  set_time_limit(8m)
+  diary = Diary.of_new_mountain(1)
+  tab = open_still_page(
+    each(
+      save_of(diary)[..300_000].list(),
+      forged_save(diary, :off_the_map),
+      forged_save(diary, :no_springs),
+      forged_save(diary, :bold_calf),
+    )
+  )
+
+  expect tab.is_visible(damaged)
+  hide_and_show(tab)
+  expect stored(tab).present.springs == Diary.of_new_mountain(3).present.springs
+  reload(tab)
+  expect not tab.is_visible(damaged)
+}
