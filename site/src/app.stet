@@ -9,8 +9,11 @@ import widgets/tooltips
 import ./controls { Stage, Toolbar }
 import ./keeping { Keeper }
 import ./report { Report }
+import ./shelf { BrowserShelf, Shelf }
 import ./timeline { Entry, Timeline }
 import ./world { Request, World }
+
+with Shelf = BrowserShelf {}
 
 const first_seed = 3
 

@@ -1,13 +1,13 @@
-// Keeps the diary in the browser. A save is one file, which the browser replaces whole or not at
-// all.
+// Opens the saved diary, and saves it whenever that's due.
 import browser
 import router
 import widgets/toasts
 import ./diary/diary { Diary }
 import ./diary/save_file
 import ./life/pasture { Pasture }
+import ./shelf { Shelf, file_name }
 
-pub const file_name = "mountain"
+const damaged_notice = "The saved mountain was damaged, so this is a fresh one."
 
 // `edits` is the diary's count when the save was made.
 data Save { file: File, edits: Int }
@@ -28,30 +28,14 @@ task guard_the_mountain {
 }
 
 pub fn load() -> Diary? {
-  match await Storage.get_file(file_name) {
-    :found(file) => {
-      restored = if await Files.read_bytes(file) is some(saved) {
-        save_file.read(saved)
-      } else {
-        none
-      }
-
-      if restored is none {
-        toasts.show(
-          "The saved mountain was damaged, so this is a fresh one.",
-          kind: :warning,
-          duration: 0s,
-        )
-      }
-
-      restored
-    }
-    :missing => none
-    :failed(_) => {
-      (@may_write, @has_failed) = (false, true)
-      none
-    }
+  match await Shelf.fetch() {
+    :found(saved) if save_file.read(saved) is some(diary) => return diary
+    :found(_) | :unreadable => toasts.show(damaged_notice, kind: :warning, duration: 0s)
+    :missing => {}
+    else => (@may_write, @has_failed) = (false, true)
   }
+
+  none
 }
 
 // `records` has each page by its day, ready to be saved, so that a save holds up no frame. The
@@ -93,7 +77,7 @@ action write() {
   skip if running
 
   while @waiting.take() is some(save) {
-    is_stored = await Storage.set_file(file_name, save.file)
+    is_stored = await Shelf.store(save.file) is :stored
     @has_failed = not is_stored
     if is_stored { @saved_edits = save.edits }
   }

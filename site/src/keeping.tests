@@ -153,3 +153,37 @@ test "a save that's damaged or breaks a rule gives a notice, and a fresh mountai
   reload(tab)
   expect not tab.is_visible(damaged)
 }
+
+data FakeShelf { hands_over: Bool }
+
+FakeShelf is Shelf {
+  fn fetch(self) -> Shelf.fetch {
+    if @hands_over { :missing } else { :refused }
+  }
+
+  fn store(self, _file: File) -> Shelf.store { :stored }
+}
+
+test "a save that the browser won't hand over isn't replaced"
+    with Shelf = FakeShelf { hands_over: false } {
+  set_time_limit(8m)
+  tab = open_tab("/")
+  wait(200ms)
+  expect tab.is_visible(unsaved) and not tab.is_visible(damaged)
+  start_over(tab)
+  hide_and_show(tab)
+  tab.reload()
+  expect tab.browser_messages() == ["Leave site?"] and Shelf.store.calls.is_empty()
+}
+
+test "a change whose save is interrupted is still unsaved"
+    with Shelf = FakeShelf { hands_over: true } {
+  set_time_limit(8m)
+  is_interrupted = each(true, false)
+  tab = open_tab("/")
+  if is_interrupted { Shelf.store.answer_next(:malformed) }
+  start_over(tab)
+  expect tab.is_visible(unsaved) == is_interrupted
+  tab.reload()
+  expect tab.browser_messages().has("Leave site?") == is_interrupted
+}
