@@ -37,6 +37,16 @@ hgroup p { width: fit-content; margin-top: 4px; padding: 2px 10px; color: inheri
 .timeline input { display: block; width: 100%; height: 28px; margin: 0 0 4px; }
 .timeline .buttons { display: flex; gap: 4px; }
 .timeline .buttons > :last-child { margin-left: auto; }
+
+/* It's inset by half of the slider's thumb, so that each day stands above its page. */
+.chart { margin: 0 8px; }
+.chart figcaption { display: flex; justify-content: space-between; margin: 0 -8px 2px; font-size: 11px; color: inherit; opacity: 0.8; }
+.chart figcaption span { padding-left: 5px; border-left: 6px solid #4d7fb8; }
+.chart svg { display: block; width: 100%; height: 52px; overflow: visible; border-block: 1px solid rgb(255 255 255 / 0.15); }
+.chart g { fill: var(--trail); stroke: var(--trail); stroke-width: 1.5; }
+.chart .changed { stroke: #4d7fb8; stroke-width: 6; }
+.chart .shown { stroke: white; stroke-dasharray: 2 2; }
+
 .figures { min-height: 90px; }
 .figures span { display: block; opacity: 0.8; }
 

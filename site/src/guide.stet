@@ -22,8 +22,22 @@ pub view Guide(children: view(), on.close) {
       "to look around."
     </p>
     <p>
+      "The diary has a page for the opening, and for each of the latest 30 sunrises. Pick one, or "
+      "play through them, while the present waits. Each tells of the day before: the average route "
+      "to water, the energy that an adult spent, as meters of level, well-worn path, and how many "
+      "went thirsty or never got home. A calf counts with its mother. Blue bars on the chart mark "
+      "the days on which you changed something."
+    </p>
+    <p>
+      "“Carry on from here” makes a page the present, and drops all that came later. Undo takes "
+      "the whole world back to just before your latest stroke or spring drag, up to ten times. "
+      "There's no redo. This browser saves the mountain and its diary as you go, and tells you "
+      "if it can't."
+    </p>
+    <p>
       "With a keyboard, tab to the mountain. The arrows move a crosshair, and look around at the "
-      "window's edge. Space clicks, or drags while you hold it, and + and - zoom."
+      "window's edge. Space clicks, or drags while you hold it, and + and - zoom. In the diary, "
+      "the arrows turn the pages, and Escape closes it."
     </p>
     children()
     <footer><button class="primary" on.click={on.close()}>"Back to the mountain"</button></footer>

@@ -28,7 +28,7 @@ fn reload(tab: BrowserTab) {
 }
 
 // With no GPU no time passes, so what this page saves is just what it opened.
-fn open_still_page(saved: [u8]) -> BrowserTab {
+pub fn open_still_page(saved: [u8]) -> BrowserTab {
   tab = open_tab("/")
   tab.store_file(file_name, saved)
 

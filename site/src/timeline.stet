@@ -1,6 +1,7 @@
 // The open diary: a timeline of its pages, with the figures of the one that's shown.
 import icons { Icon }
 import widgets/dialog
+import ./chart { Chart }
 import ./diary/diary { Diary }
 import ./life/figures { Figures, Toll }
 import ./report { describe_route }
@@ -59,6 +60,7 @@ pub view Timeline(entries: List<Entry>, on.request: Request) {
   <section class="diary" aria-label="The mountain's diary">
     <div class="timeline">
       <h2>{entries[@page].title()}</h2>
+      <Chart entries={entries} page={@page}/>
       <input
         type="range"
         aria-label="Page"
