@@ -59,10 +59,11 @@ fn color_at(point: Vec3, contour: F32, land: Land, light: Daylight) -> Rgb {
   (at, on_surface) = (point.xy(), vec2(point.x, point.y * 0.8 - point.z) * 0.9)
   relief = land.relief.sample(at / map_size)
   (slope, patches, grain) = (relief.rg(), mottle(on_surface / vec2(8, 4.5)), mottle(on_surface))
-  (color, roughness) = Spot { point, slope, bulge: relief.a, patches, grain }.cover(contour)
+  (color, roughness, cliff) = Spot { point, slope, bulge: relief.a, patches, grain }.cover(contour)
   grit = mix(noise(on_surface.rotate(vec2(4.5, 2.5))), grain, 0.35)
-  worn =
-    trails.paint(color * (0.9 + grit * 0.2), land.trails, at, slope / (slope.length() + 0.1), grit)
+  (unworn, uphill) = (color * (0.9 + grit * 0.2), slope / (slope.length() + 0.1))
+  worn = trails.paint(unworn, land.trails, at, uphill, grit)
+    .mix(trails.paint_cliff(unworn, land.trails, at, uphill, grit), max(cliff, smoothstep(0.7, 0.9, slope.length())))
   watered = water.paint(worn, land.wetness, at, patches, grain, light.clock)
 
   // Slopes across the face are exaggerated, so that its spurs stand out.
@@ -74,8 +75,8 @@ fn color_at(point: Vec3, contour: F32, land: Land, light: Daylight) -> Rgb {
   )
 }
 
-// The color and the roughness of whatever covers the ground.
-fn Spot.cover(self, contour: F32) -> (Rgb, F32) {
+// The color and the roughness of whatever covers the ground, and how much of it is cliff.
+fn Spot.cover(self, contour: F32) -> (Rgb, F32, F32) {
   (coarse, fine) = (@patches - 0.5, @grain - 0.5)
   layer = @point.z * 1.25 + @point.x * 0.08 + coarse * 2 + fine * 0.7
   stony = smoothstep(27.6, 28.2, @point.z + coarse * 3.5 + fine * 2.5)
@@ -88,7 +89,7 @@ fn Spot.cover(self, contour: F32) -> (Rgb, F32) {
 
   turf = grass(@point.z, @bulge * 0.25 + @patches * 0.45 + @grain * 0.2) * (1 - contour * 0.25)
   bare = turf.mix(scree, stony).mix(strata(layer), cliff * (1 - stony * 0.5))
-  ((bare * (1 + fine * 0.28)).mix(snow, snowy), 0.3 + max(stony, cliff * 2) * (1.3 - snowy))
+  ((bare * (1 + fine * 0.28)).mix(snow, snowy), 0.3 + max(stony, cliff * 2) * (1.3 - snowy), cliff)
 }
 
 // The grass grows drier with height, in bands with ragged edges.

@@ -1,0 +1,109 @@
+// What the picture has to show, on a mountain that's opened from a save.
+import shading { Vec2, vec2 }
+import test_tabs { BrowserTab, TestColor, css, open_blank_tab, wait }
+import ./diary/diary { Diary }
+import ./diary/save_file { save_of }
+import ./life/mountain { center_of, place_at }
+import ./life/pasture { Pasture }
+import ./picture/lens { Lens }
+import ./shelf { file_name }
+import ./world { World }
+
+with test_tabs
+
+// Four strokes of Raise were drawn across the whole face, just after sunrise on day 3.
+fn ridged(until_day: Int) -> Diary {
+  var world = World(3)
+  world.resize(16.0 / 9)
+  while world.diary.present.days < 3 { world.step(1) }
+  for _ in 0..4 {
+    world.obey(:press(vec2(0, 0.6)), :raise)
+    for k in 1..=20 {
+      world.obey(:point(vec2(F32(k) / 20, 0.6)), :raise)
+      world.step(0.05, pace: :paused)
+    }
+
+    world.obey(:release, :raise)
+  }
+
+  while world.diary.present.days < until_day { world.step(1) }
+  world.diary
+}
+
+fn open_saved(diary: Diary) -> BrowserTab {
+  tab = open_blank_tab()
+  tab.add_gpu()
+  tab.resize(320, 200)
+  tab.set_frame_rate(10)
+  tab.visit("/")
+  tab.set_gpu_drawing(false)
+  tab.store_file(file_name, save_of(diary))
+  tab.set_storage_full(true)
+  tab.reload()
+  tab.set_gpu_drawing(false)
+  tab.set_storage_full(false)
+  tab.press("p")
+  wait(300ms)
+  tab
+}
+
+fn draw_at(tab: BrowserTab, width: Int, height: Int) {
+  tab.set_gpu_drawing(false)
+  tab.resize(width, height)
+  wait(100ms)
+  tab.set_gpu_drawing(true)
+  wait(100ms)
+}
+
+fn canvas_size(tab: BrowserTab) -> Vec2 {
+  canvas = tab.bounding_box(css("canvas"))
+  vec2(F32(canvas.width), F32(canvas.height))
+}
+
+// The color of a place on the map, in a picture that has the whole mountain.
+fn color_of(tab: BrowserTab, size: Vec2, shown: Pasture, at: Vec2) -> TestColor {
+  lens = Lens(size.x / size.y)
+  pixel = lens.to_window(lens.standing(shown.ground.soil, at)) * size
+  tab.color_at(css("canvas"), F64(pixel.x), F64(pixel.y))
+}
+
+// The well-worn ledges that one kind of herd has cut into a cliff.
+fn cliff_ledges(shown: Pasture, nursery: Int) -> List<Vec2> {
+  var found = List<Vec2>()
+  for cell, ledge in shown.ground.ledges {
+    at = center_of(cell)
+    is_steep = shown.ground.rise(place_at(at + vec2(0, 1)), place_at(at - vec2(0, 1))) > 2100
+    if is_steep and ledge.width > 200 and ledge.nursery == nursery { found.push(at) }
+  }
+
+  found
+}
+
+test "on a page, a cliff's trails are bright lines on dark rock, and earlier pages have no cliff" {
+  set_time_limit(8m)
+  diary = ridged(8)
+  (tab, page) = (open_saved(diary), diary.pages[7].value)
+  tab.press("d")
+  draw_at(tab, 1280, 540)
+  size = canvas_size(tab)
+  for nursery in [0, 100] {
+    ledges = cliff_ledges(page, nursery)
+    expect ledges.size > 50
+    for k in 0..6 {
+      at = ledges[ledges.size * k / 6]
+      across =
+        List.filled_by(15, step => color_of(tab, size, page, at + vec2(0, F32(step - 7) / 10)))
+      line = across.max_by(color => color.r) else panic("there are fifteen")
+      expect line.r > 170 and (line.r - line.g > 50) == (nursery == 0)
+      expect across.count(color => color.r * 3 < line.r * 2) >= 6
+    }
+  }
+
+  // This is the sunrise of day 3, and then that of day 4.
+  for (number, is_rock) in [("2", false), ("3", true)] {
+    tab.type("Page", number)
+    draw_at(tab, 1280, 540)
+    color = color_of(tab, size, page, vec2(3, 42))
+    expect (color.g < color.b + 35) == is_rock
+  }
+}
