@@ -10,8 +10,8 @@ canvas { position: absolute; inset: 0; width: 100%; height: 100%; touch-action: 
 canvas:focus-visible { outline-offset: -2px; }
 .crosshair { position: absolute; display: flex; translate: -50% -50%; font-size: 24px; color: white; filter: drop-shadow(0 0 2px black); pointer-events: none; }
 
-/* The controls float in the sky, and let the pointer through everywhere else. */
-.overlay { position: absolute; inset: 12px 14px; display: flex; justify-content: space-between; align-items: start; gap: 12px; pointer-events: none; }
+/* The controls float in the sky, and let the pointer through everywhere else. They leave a corner for the moon, which is five of the picture's meters wide. */
+.overlay { --moon: max(3.9cqw, 5.3cqh); position: absolute; inset: 12px var(--moon) 12px 14px; display: flex; justify-content: space-between; align-items: start; gap: 12px; pointer-events: none; }
 .glass { background: rgb(16 24 44 / 0.7); backdrop-filter: blur(8px); border-radius: 10px; }
 
 h1 { text-shadow: 0 1px 2px rgb(8 16 40 / 0.9), 0 0 14px rgb(8 16 40 / 0.7); font: 600 1.5rem/1.2 Georgia, "Times New Roman", serif; letter-spacing: 0; color: white; }
@@ -30,7 +30,7 @@ hgroup p { width: fit-content; margin-top: 4px; padding: 2px 10px; color: inheri
 .bachelors { --trail: #e0906a; }
 
 /* The diary takes their place. In a wide window it's beside the picture, which would be too low. */
-.diary { position: relative; display: grid; grid-template-columns: repeat(auto-fit, minmax(280px, 1fr)); align-content: start; gap: 8px 28px; padding: 8px 12px; overflow-y: auto; font-size: 13px; line-height: 18px; font-variant-numeric: tabular-nums; }
+.diary { position: relative; display: grid; grid-template-columns: repeat(auto-fit, minmax(280px, 1fr)); align-content: start; gap: 8px 28px; max-height: 50dvh; padding: 8px 12px; overflow-y: auto; font-size: 13px; line-height: 18px; font-variant-numeric: tabular-nums; }
 .diary h2 { margin: 0; font: 600 1.05rem/26px Georgia, "Times New Roman", serif; }
 .diary p { margin: 0; }
 .diary .close { position: absolute; top: 2px; right: 2px; }
@@ -52,6 +52,7 @@ hgroup p { width: fit-content; margin-top: 4px; padding: 2px 10px; color: inheri
 
 @media (min-aspect-ratio: 17 / 10) {
   main.reading { grid-template: 100% / 1fr 320px; }
+  .diary { max-height: none; }
 }
 
 .toasts { --toasts-inset: 150px 8px auto auto; }
@@ -64,7 +65,7 @@ dialog h2 { outline: none; }
   main { --notes: 48px; }
 }
 
-@container (max-width: 1150px) {
+@container (max-width: 1180px) {
   h1 { font-size: 1.15rem; }
   .toolbar span { display: none; }
 }
@@ -73,12 +74,20 @@ dialog h2 { outline: none; }
   .notebook .detail { display: none; }
 }
 
-@container (max-width: 760px) {
-  .overlay { inset: 10px 8px; flex-direction: column-reverse; justify-content: start; gap: 8px; }
+@container (max-width: 780px) {
+  .overlay { inset: 0 8px; flex-direction: column; justify-content: start; gap: 0; }
+  hgroup { display: contents; }
+  h1 { display: flex; align-items: center; min-height: max(var(--moon), 32px); margin-right: var(--moon); }
+  hgroup p { order: 1; }
   .toolbar { flex-wrap: wrap; gap: 4px; }
-  .toolbar button { min-width: 0; padding-inline: 7px; }
+  .toolbar button { min-width: 0; padding-inline: 6px; }
 }
 
 @media (max-width: 420px) {
   main { --notes: 66px; }
+}
+
+/* Here the toolbar takes two rows, and a page has no room for buttons that do nothing. */
+@container (max-width: 370px) {
+  .reading .toolbar [role=group] { display: none; }
 }

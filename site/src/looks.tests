@@ -1,11 +1,13 @@
 // What the picture has to show, on a mountain that's opened from a save.
 import shading { Vec2, vec2 }
-import test_tabs { BrowserTab, TestColor, css, open_blank_tab, wait }
+import test_tabs { BoundingBox, BrowserTab, TestColor, css, open_blank_tab, wait }
 import ./diary/diary { Diary }
 import ./diary/save_file { save_of }
-import ./life/mountain { center_of, place_at }
+import ./keeping { open_still_page }
+import ./life/mountain { center_of, in_meters, place_at }
 import ./life/pasture { Pasture }
 import ./picture/lens { Lens }
+import ./picture/sky
 import ./shelf { file_name }
 import ./world { World }
 
@@ -105,5 +107,68 @@ test "on a page, a cliff's trails are bright lines on dark rock, and earlier pag
     draw_at(tab, 1280, 540)
     color = color_of(tab, size, page, vec2(3, 42))
     expect (color.g < color.b + 35) == is_rock
+  }
+}
+
+// Whether all of a square around a point of the picture is in the window, and under no panel.
+fn is_in_sight(tab: BrowserTab, lens: Lens, point: Vec2, radius: F32) -> Bool {
+  size = canvas_size(tab)
+  (first, last) = (lens.to_window(point - radius) * size, lens.to_window(point + radius) * size)
+  side = F64(last.x - first.x)
+  square = BoundingBox { x: F64(first.x), y: F64(first.y), width: side, height: side }
+  panels = tab.bounding_boxes(css("h1, .glass, .notebook, .diary"))
+  first.x > 0
+    and first.y > 0
+    and last.x < size.x
+    and last.y < size.y
+    and not panels.any(panel => panel.overlaps(square))
+}
+
+const windows = [
+  (320, 568), (360, 360), (360, 740), (568, 320), (700, 1000), (844, 330), (900, 540), (1024, 768),
+  (1200, 740), (1920, 900),
+]
+
+test "nothing hides the moon in any size of window, and a page is in daylight even at night" {
+  set_time_limit(8m)
+  var diary = Diary.of_new_mountain(3)
+  diary.pass(94)
+  tab = open_saved(diary)
+  for (width, height) in windows {
+    tab.resize(width, height)
+    lens = Lens(canvas_size(tab).x / canvas_size(tab).y)
+    expect (width, is_in_sight(tab, lens, sky.moon_position(lens), 1.5)) == (width, true)
+  }
+
+  for (width, height) in [(360, 740), (844, 390)] {
+    draw_at(tab, width, height)
+    lens = Lens(canvas_size(tab).x / canvas_size(tab).y)
+    crescent = lens.to_window(sky.moon_position(lens) + vec2(1, 0.5)) * canvas_size(tab)
+    expect tab.color_at(css("canvas"), F64(crescent.x), F64(crescent.y)).r > 150
+  }
+
+  expect color_of(tab, canvas_size(tab), diary.present, vec2(64, 45)).g < 90
+  tab.press("d")
+  draw_at(tab, 844, 390)
+  expect color_of(tab, canvas_size(tab), diary.present, vec2(64, 45)).g > 100
+}
+
+test "the open diary hides no spring, and can be reached, in any size of window" {
+  set_time_limit(8m)
+  diary = ridged(4)
+  tab = open_still_page(save_of(diary))
+  tab.tap("Diary")
+  wait(100ms)
+  for (width, height) in windows {
+    tab.resize(width, height)
+    for spring in diary.present.springs.map(in_meters) {
+      // A narrow window has to be dragged sideways to each.
+      lens = Lens(canvas_size(tab).x / canvas_size(tab).y, center: vec2(spring.x, 2))
+      pool = lens.standing(diary.present.ground.soil, spring)
+      expect (width, is_in_sight(tab, lens, pool, 1.5)) == (width, true)
+    }
+
+    expect not tab.overflows_horizontally(css(".diary"))
+    for label in ["Earlier page", "Later page", "Carry on from here", "Cancel"] { tab.tap(label) }
   }
 }

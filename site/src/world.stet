@@ -161,7 +161,7 @@ fn World.glide(edit self, share: F32) {
 
 pub fn World.caption(self) -> Text? {
   if @open_page is not none {
-    return "The present is waiting. Drag and zoom to look around."
+    return "The present waits while you look around."
   }
 
   @subject.map(subject => subject.caption(@diary.present))
