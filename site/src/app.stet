@@ -2,7 +2,6 @@
 import browser
 import gpu
 import graphics
-import router
 import widgets/dialog
 import widgets/toasts
 import widgets/tooltips

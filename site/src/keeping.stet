@@ -38,9 +38,9 @@ pub fn load() -> Diary? {
   none
 }
 
-// `records` has each page by its day, ready to be saved, so that a save holds up no frame. The
-// counts are the diary's, as of the latest save.
-pub type Keeper { records: Map<Int, Blob>, recorded: Int, edits: Int }
+// `records` has each page by its day, ready to be saved. `recorded` and `edits` are the diary's
+// counts as of those records, and as of the latest save.
+pub type Keeper { records: Map<Int, Blob>, recorded: Int, edits: Int, has_new_page: Bool = false }
 
 pub fn Keeper.new(diary: Diary) -> Keeper {
   records = Map.of(diary.pages, page => (page.days, record_of(page.value)))
@@ -52,24 +52,36 @@ fn record_of(world: Pasture) -> Blob { Blob([Uint8Array(save_file.record(world))
 // Saves the diary if that's due. A stroke or a drag is saved once it's over.
 pub fn keep_up(edit keeper: Keeper, diary: Diary, is_hidden: Bool) {
   @edits = diary.edits
-  is_edited = diary.edits != keeper.edits and not diary.is_changing
-  if @may_write and (is_hidden or is_edited or diary.recorded != keeper.recorded) {
+  if not @may_write { return }
+  if diary.recorded != keeper.recorded {
+    keeper.add_new_pages(diary)
+
+    // That's enough work for one frame.
+    if not is_hidden { return }
+  }
+
+  if is_hidden or keeper.has_new_page or (diary.edits != keeper.edits and not diary.is_changing) {
     @waiting = keeper.save(diary)
     write()
   }
 }
 
-fn Keeper.save(edit self, diary: Diary) -> Save {
-  // A new page may have the same day as one that was dropped.
+// A new page may have the same day as one that was dropped.
+fn Keeper.add_new_pages(edit self, diary: Diary) {
   first_new = max(diary.pages.size - (diary.recorded - @recorded), 0)
   for page in diary.pages[first_new..] { @records[page.days] = record_of(page.value) }
   @records.retain((day, _) => diary.pages.any(page => page.days == day))
-  (@recorded, @edits) = (diary.recorded, diary.edits)
+  (@recorded, @has_new_page) = (diary.recorded, true)
+}
 
+fn Keeper.save(edit self, diary: Diary) -> Save {
+  (@edits, @has_new_page) = (diary.edits, false)
   pages = diary.pages.map(page => @records.get(page.days) else panic("each page has a record"))
-  file =
-    File([Uint8Array(save_file.header(diary)), Blob(pages), record_of(diary.present)], file_name)
-  Save { file, edits: diary.edits }
+  header = Uint8Array(save_file.header(diary))
+  Save {
+    file: File([header, Blob(pages), record_of(diary.present)], file_name),
+    edits: diary.edits,
+  }
 }
 
 // If saves come faster than the disk takes them, only the latest waits its turn.

@@ -1,8 +1,8 @@
 // The soil, and the ledges that are cut into it.
 import bytes { Bytes }
 import ./grid { Cell, Place, cell_count }
-import ./headings { Heading, slant_of }
-import ./ledge { Ledge, Width, full_width, hoof_width }
+import ./headings { Heading, Slant, slant_of }
+import ./ledge { Ledge, Percent, Width, full_width, hoof_width }
 import ./soil { Height, Soil, is_spilled }
 
 // A hoof cuts one unit of soil for each this much that it widens a ledge.
@@ -19,7 +19,43 @@ pub type Ground {
   pub readonly soil_cut: Int = 0,
 } where ledges.size == cell_count
 
-pub Ground is Bytes
+// A save has five bytes for each cell, which are far quicker to write than numbers and records are:
+// two for its height, and then its ledge's width, slant and nursery.
+data SavedGround { cells: List<u8>, supply: Int, soil_cut: Int } where cells.size == 5 * cell_count
+pub SavedGround is Bytes
+
+pub Ground is StandIn {
+  fn stand_in(self) -> SavedGround {
+    var cells = List.filled(5 * cell_count, u8(0))
+    for cell, ledge in @ledges {
+      cells[5 * cell] = u8(@soil.heights[cell] / 256)
+      cells[5 * cell + 1] = u8(@soil.heights[cell] % 256)
+      cells[5 * cell + 2] = u8(ledge.width)
+      cells[5 * cell + 3] = u8(ledge.slant)
+      cells[5 * cell + 4] = u8(ledge.nursery)
+    }
+
+    SavedGround { cells, supply: @soil.supply, soil_cut: @soil_cut }
+  }
+
+  fn from_stand_in(take saved: SavedGround) -> Ground? {
+    var ground = Ground { ..Ground(Soil(_ => 0)), soil_cut: saved.soil_cut }
+    for cell in 0..cell_count {
+      five = saved.cells[5 * cell..]
+      ground.soil.reshape(cell, try Height.of(Int(five[0]) * 256 + five[1]))
+      ledge = Ledge {
+        width: try Width.of(five[2]),
+        slant: try Slant.of(five[3]),
+        nursery: try Percent.of(five[4]),
+      }
+
+      // Untrodden cells go on sharing one blank ledge, which saves the page's memory.
+      if ledge != ground.ledges[cell] { ground.ledges[cell] = ledge }
+    }
+
+    if ground.soil.supply == saved.supply { ground } else { none }
+  }
+}
 
 pub fn Ground.new(take soil: Soil) -> Ground {
   Ground { soil, ledges: List.filled(cell_count, Ledge {}) }
@@ -116,7 +152,7 @@ pub fn Ground.reshape(edit self, cell: Cell, height: Height) {
   claim @soil_cut == old @soil_cut
 
   buried = (height / 4 - @soil.heights[cell] / 4).abs()
-  @ledges[cell].width = max(@ledges[cell].width - buried, 0)
+  @ledges[cell] = Ledge { ..@ledges[cell], width: max(@ledges[cell].width - buried, 0) }
   @soil.reshape(cell, height)
 }
 

@@ -1,5 +1,4 @@
 // The mountain's soil. One unit is a layer a millimeter deep over one cell.
-import bytes { Bytes }
 import ./grid { Cell, Place, are_adjacent, cell_count, cell_size, center_x, center_y, columns }
 
 pub const max_height = 60 * grid.meter
@@ -11,8 +10,6 @@ pub type Soil { pub readonly heights: List<Height>, pub readonly supply: Int }
   where heights.size == cell_count
   // Nothing else makes or loses any soil.
   claim @heights.sum() == @supply
-
-pub Soil is Bytes
 
 pub fn Soil.new(height_of: fn(Cell) -> Height) -> Soil {
   var soil = Soil { heights: List.filled(cell_count, 0), supply: 0 }
