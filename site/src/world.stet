@@ -87,6 +87,9 @@ pub fn World.obey(edit self, request: Request, tool: Tool) {
     request is :new_mountain(_) | :carry_on or identical(@diary, old @diary)
   }
 
+  // Undo never drops a page without leave.
+  claim if request is :undo(false) { @diary.pages.size == old @diary.pages.size }
+
   match request {
     :point(_) | :press(_) | :touch(_) | :release | :tap(_) if @open_page is not none => {}
     :point(pointer) => @hand.point(pointer)
@@ -160,9 +163,7 @@ fn World.glide(edit self, share: F32) {
 }
 
 pub fn World.caption(self) -> Text? {
-  if @open_page is not none {
-    return "The present waits while you look around."
-  }
+  if @open_page is not none { return "The present waits while you look around." }
 
   @subject.map(subject => subject.caption(@diary.present))
 }

@@ -22,7 +22,20 @@ pub type Diary {
   pub readonly edits: Int = 0,
 }
   claim 1 <= @pages.size <= 1 + most_sunrises and @undos.size <= most_undos
+  // Nothing is earlier than the opening.
+  claim @pages[0].days <= @present.days
+  claim every world in @pages { @pages[0].days <= world.days }
+  claim every world in @undos { @pages[0].days <= world.days }
   claim every method except [start_over, carry_on, undo] { @present.continues(old @present) }
+  // Whatever the viewer does to the present is counted, so it can't pass for saved.
+  claim every method except [pass] { @edits > old @edits or identical(@present, old @present) }
+  // Nothing alters a page. Each is just as it was recorded, unless it's of a day that has only now
+  // dawned, and the opening is never dropped.
+  claim every method except [start_over] {
+    identical(@pages[0], (old @pages)[0]) and every page in @pages {
+      page.days > old @present.days or any was in old @pages { identical(page, was) }
+    }
+  }
 
 pub fn Diary.new(take opening: Pasture) -> Diary {
   Diary { pages: [Frozen.of(opening)], present: opening }
@@ -52,21 +65,37 @@ pub fn Diary.start_over(edit self, seed: u16) {
 }
 
 pub fn Diary.pass(edit self, seconds: F32) {
+  // Each sunrise adds a page, and none is dropped until the diary is full.
+  claim @pages.size == min(old @pages.size + @present.days - old @present.days, 31)
+
   sunrises = @present.pass(seconds)
-  for sunrise in take sunrises {
+  for k, sunrise in take sunrises {
+    invariant @pages.size == min(old @pages.size + k, 31)
+
     if @pages.size > most_sunrises { _ = @pages.remove(1) }
     @pages.push(Frozen.of(sunrise))
     @recorded += 1
   }
 }
 
+// A change's first edit keeps the world as it was for Undo, and its later ones leave that alone.
+spec fn Diary.can_return_to(self, earlier: Diary) -> Bool {
+  if earlier.is_changing { return @is_changing and identical(@undos, earlier.undos) }
+  identical(self, earlier)
+    or (@is_changing and @undos.last() is some(kept) and identical(kept.value, earlier.present))
+}
+
 pub fn Diary.sculpt(edit self, brush: Brush, center: Vec2, amount: F32) {
+  claim @can_return_to(old self)
+
   if amount == 0 { return }
   @before_edit()
   @present.sculpt(brush, center, amount)
 }
 
 pub fn Diary.move_spring(edit self, index: Int, place: Place) {
+  claim @can_return_to(old self)
+
   if place == @present.springs[index] { return }
   @before_edit()
   @present.move_spring(index, place)

@@ -38,6 +38,7 @@ pub type Pasture {
   // Neither time nor the viewer adds or drops an animal, changes its limit, or moves it except by
   // its own steps.
   claim every method { @continues(old self) }
+  claim every method { @days >= old @days }
   // Nothing moves a spring, or adds or removes soil, without marking the day as changed.
   claim every method {
     @changed_on == @days
@@ -73,7 +74,8 @@ pub fn Pasture.read(saved: [u8]) -> Pasture? {
 
 fn Pasture.is_sound(self) -> Bool {
   @springs.size == territories.size
-    and @herds.map(herd => (herd.kind, herd.territory)) == territories.map(((kind, x)) => (kind, x * meter))
+    and @herds.map(herd => (herd.kind, herd.territory))
+      == territories.map(((kind, x)) => (kind, x * meter))
     and @herds.all(herd => herd.is_sound() and herd.outing.time == @time)
     and is_count(@ground.soil_cut)
     and is_count(@days)
@@ -87,13 +89,21 @@ fn Pasture.is_sound(self) -> Bool {
 // It returns the mountain as it was at each sunrise on the way.
 pub fn Pasture.pass(edit self, seconds: F32) -> List<Pasture> {
   claim @ground.soil.heights.sum() == old @ground.soil.heights.sum()
+  claim result.size == @days - old @days
+  claim every sunrise in result { old @days < sunrise.days <= @days }
+
+  // As in `advance`, only the animals' own steps and the weather move any soil.
+  claim never uses Soil.spill except [Ground.tread, Ground.weather]
+  claim never uses Ground.tread except [Family.step]
+  claim never uses Soil.reshape
+  claim never uses Ground.new
 
   var sunrises = List<Pasture>()
   due = replace(edit @since_tick, 0) + seconds
   left_over = due % longest_tick
   for _ in 0..((due - left_over) / longest_tick).round().to_int_clamped() {
     today = @days
-    @advance(longest_tick)
+    @tick(longest_tick)
     if @days != today { sunrises.push(self) }
   }
 
