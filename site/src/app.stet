@@ -102,7 +102,9 @@ view Page() {
           <h1>"Switchbacks Without a Surveyor"</h1>
           <p class="glass">{@caption else controls.tool.hint}</p>
           if keeping.has_failed {
-            <p class="glass unsaved" role="alert">"This mountain isn't saved. Storage is full or refused."</p>
+            <p class="glass unsaved" role="alert">
+              "This mountain isn't saved. Storage is full or refused."
+            </p>
           }
         </hgroup>
         <Toolbar can_undo={@can_undo} is_reading={@is_reading}/>

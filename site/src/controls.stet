@@ -159,10 +159,22 @@ pub view Toolbar(can_undo: Bool, is_reading: Bool) {
       }
     </div>
     <div class="glass">
-      <button class="ghost" aria-label="Undo" data-tip="Undo" aria-disabled={not can_undo} on.click={undo()}>
+      <button
+        class="ghost"
+        aria-label="Undo"
+        data-tip="Undo"
+        aria-disabled={not can_undo}
+        on.click={undo()}
+      >
         <Icon name={icons.undo_2}/>
       </button>
-      <button id="diary-button" class="ghost" aria-label="Diary" aria-pressed={is_reading} on.click={ask(if is_reading { :close_diary } else { :open_diary })}>
+      <button
+        id="diary-button"
+        class="ghost"
+        aria-label="Diary"
+        aria-pressed={is_reading}
+        on.click={ask(if is_reading { :close_diary } else { :open_diary })}
+      >
         <Icon name={icons.calendar_days}/>
         <span>"Diary"</span>
       </button>

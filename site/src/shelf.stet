@@ -11,7 +11,11 @@ pub data BrowserShelf {}
 pub BrowserShelf is Shelf {
   fn fetch(self) -> Shelf.fetch {
     match await Storage.get_file(file_name) {
-      :found(file) => if await Files.read_bytes(file) is some(saved) { :found(saved) } else { :unreadable }
+      :found(file) => if await Files.read_bytes(file) is some(saved) {
+        :found(saved)
+      } else {
+        :unreadable
+      }
       :missing => :missing
       :failed(_) => :refused
     }

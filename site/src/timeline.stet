@@ -52,7 +52,11 @@ pub view Timeline(entries: List<Entry>, on.request: Request) {
 
     @is_playing = false
     detail = "This page will become the present, and all that came after it will be gone."
-    if await dialog.confirm("Carry on from day {entries[@page].day}?", detail: detail, accept: "Carry on") {
+    if await dialog.confirm(
+      "Carry on from day {entries[@page].day}?",
+      detail: detail,
+      accept: "Carry on",
+    ) {
       await on.request(:carry_on)
     }
   }
@@ -72,13 +76,27 @@ pub view Timeline(entries: List<Entry>, on.request: Request) {
         on.input={pick(value)}
       />
       <div class="buttons">
-        <button class="icon" aria-label="Earlier page" aria-disabled={@page == 0} on.click={pick(@page - 1)}>
+        <button
+          class="icon"
+          aria-label="Earlier page"
+          aria-disabled={@page == 0}
+          on.click={pick(@page - 1)}
+        >
           <Icon name={icons.chevron_left}/>
         </button>
-        <button class="icon" aria-label={if @is_playing { "Stop" } else { "Play" }} on.click={@is_playing = not @is_playing}>
+        <button
+          class="icon"
+          aria-label={if @is_playing { "Stop" } else { "Play" }}
+          on.click={@is_playing = not @is_playing}
+        >
           if @is_playing { <Icon name={icons.square}/> } else { <Icon name={icons.play}/> }
         </button>
-        <button class="icon" aria-label="Later page" aria-disabled={@page == @last} on.click={pick(@page + 1)}>
+        <button
+          class="icon"
+          aria-label="Later page"
+          aria-disabled={@page == @last}
+          on.click={pick(@page + 1)}
+        >
           <Icon name={icons.chevron_right}/>
         </button>
         <button on.click={ask_to_carry_on()}>"Carry on from here"</button>
@@ -96,7 +114,11 @@ pub view Timeline(entries: List<Entry>, on.request: Request) {
         <p>"The mountain as you found it. Each sunrise adds a page, with the day's figures."</p>
       }
     </div>
-    <button class="ghost icon close" aria-label="Close the diary" on.click={on.request(:close_diary)}>
+    <button
+      class="ghost icon close"
+      aria-label="Close the diary"
+      on.click={on.request(:close_diary)}
+    >
       <Icon name={icons.x}/>
     </button>
   </section>
@@ -104,5 +126,7 @@ pub view Timeline(entries: List<Entry>, on.request: Request) {
 
 view Costs(toll: Toll) {
   "{toll.route.map(describe_route) else "none reached water"} "
-  <span>"Spent {toll.energy.with_commas()} m · {toll.thirsty} thirsty · {toll.benighted} never got home"</span>
+  <span>
+    "Spent {toll.energy.with_commas()} m · {toll.thirsty} thirsty · {toll.benighted} never got home"
+  </span>
 }

@@ -137,12 +137,16 @@ pub fn Vicuna.is_crowding(self, other: Vicuna) -> Bool {
 
 pub fn Vicuna.give_way(edit self) { @pause = max(@pause, 0.4) }
 
-pub fn Vicuna.begin_day(edit self) { (@has_drunk, @spent_by_sunrise) = (false, @family.adult.spent) }
+pub fn Vicuna.begin_day(edit self) {
+  (@has_drunk, @spent_by_sunrise) = (false, @family.adult.spent)
+}
 
 pub fn Vicuna.spent_today(self) -> Int { @family.adult.spent - @spent_by_sunrise }
 
 // A calf is counted along with its mother.
-pub fn Vicuna.heads(self) -> Int { if @calf is none { 1 } else { 2 } }
+pub fn Vicuna.heads(self) -> Int {
+  if @calf is none { 1 } else { 2 }
+}
 
 // Its spring has moved. Unless it has turned for home, it goes after it.
 pub fn Vicuna.follow_spring(edit self) {

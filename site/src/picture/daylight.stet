@@ -4,7 +4,8 @@ import shading { Rgb, Vec2, Vec3, cos, mix, noise, rgb, sin, smoothstep, tanh, v
 import ../life/day
 
 // `toward_sun` has x to the right, y toward the viewer and z up. At night it and `direct` are the
-// moon's. `twilight`, `night` and `clouds` go from 0 to 1. `clock` is seconds, for whatever drifts or sways.
+// moon's. `twilight`, `night` and `clouds` go from 0 to 1. `clock` is seconds, for whatever drifts
+// or sways.
 pub data Daylight {
   toward_sun: Vec3,
   direct: Rgb,

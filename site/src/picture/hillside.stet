@@ -62,8 +62,10 @@ fn color_at(point: Vec3, contour: F32, land: Land, light: Daylight) -> Rgb {
   (color, roughness, cliff) = Spot { point, slope, bulge: relief.a, patches, grain }.cover(contour)
   grit = mix(noise(on_surface.rotate(vec2(4.5, 2.5))), grain, 0.35)
   (unworn, uphill) = (color * (0.9 + grit * 0.2), slope / (slope.length() + 0.1))
-  worn = trails.paint(unworn, land.trails, at, uphill, grit)
-    .mix(trails.paint_cliff(unworn, land.trails, at, uphill, grit), max(cliff, smoothstep(0.7, 0.9, slope.length())))
+  worn = trails.paint(unworn, land.trails, at, uphill, grit).mix(
+    trails.paint_cliff(unworn, land.trails, at, uphill, grit),
+    max(cliff, smoothstep(0.7, 0.9, slope.length())),
+  )
   watered = water.paint(worn, land.wetness, at, patches, grain, light.clock)
 
   // Slopes across the face are exaggerated, so that its spurs stand out.

@@ -13,7 +13,13 @@ import ./sky
 import ./tussocks
 import ./water
 
-pub fn draw(canvas: HTMLCanvasElement, pasture: Pasture, lens: Lens, lines: [Line], light: Daylight) {
+pub fn draw(
+  canvas: HTMLCanvasElement,
+  pasture: Pasture,
+  lens: Lens,
+  lines: [Line],
+  light: Daylight,
+) {
   var frame = Frame(canvas)
   land = Land(edit frame, pasture, light)
   frame.render_to_screen(light.horizon, (edit pass) => {

@@ -10,9 +10,11 @@ import ./shapes { mottle }
 // How far above the picture's origin the horizon is.
 const horizon_meters: F32 = 20
 
-// Where the moon is in the picture. It's too far off to grow or slide as the lens moves, so it keeps
-// to the window's top right corner, which style.css leaves free.
-pub fn moon_position(lens: Lens) -> Vec2 { lens.from_window(vec2(1, 0)) + vec2(-2.5, 2.5) / lens.zoom }
+// Where the moon is in the picture. It's too far off to grow or slide as the lens moves, so it
+// keeps to the window's top right corner, which style.css leaves free.
+pub fn moon_position(lens: Lens) -> Vec2 {
+  lens.from_window(vec2(1, 0)) + vec2(-2.5, 2.5) / lens.zoom
+}
 
 pub fn draw(edit pass: RenderPass, lens: Lens, light: Daylight) {
   moon = moon_position(lens)
@@ -22,7 +24,11 @@ pub fn draw(edit pass: RenderPass, lens: Lens, light: Daylight) {
     blur = pixel.width_of(it => it.position_2d().y)
     if at.y < -4 { return haze(light) }
     behind_ranges(
-      behind_clouds(air(at, light) + night_lights(at, (pixel.position_2d() - moon) * lens.zoom, light), at, light),
+      behind_clouds(
+        air(at, light) + night_lights(at, (pixel.position_2d() - moon) * lens.zoom, light),
+        at,
+        light,
+      ),
       at,
       blur,
       light,
