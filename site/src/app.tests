@@ -552,6 +552,14 @@ test "Undo puts the clock back, and asks only if that would drop a page" {
   second = field_notes(tab)
   stroke(tab)
   hurry(tab, 500ms)
+
+  // It does nothing during a drag, even one that only looks around.
+  tab.click("Watch")
+  point_at(tab, vec2(900, 300))
+  tab.pointer_down()
+  tab.press("ctrl+z")
+  tab.pointer_up()
+  wait(200ms)
   expect field_notes(tab) != second
 
   tab.press("ctrl+z")
