@@ -10,12 +10,12 @@ A mountainside in the Andes, drawn in the browser by WebGPU and written in Stet.
 - **Watch** follows the animal that you pick, or a calf's mother, and shows the steps that are too steep for it, the ways that it's weighing, and its choice.
 - Scroll or pinch to zoom, and drag with two fingers or the right button to look around.
 - With a keyboard, tab to the mountain. The arrows move a crosshair, and look around at the window's edge. Space clicks, or drags while it's held, and + and - zoom.
-- The toolbar pauses or hurries the days, makes a new mountain, and opens a guide that lists the keys.
+- The toolbar pauses or hurries the days, undoes a change, opens the diary, makes a new mountain, and opens a guide that lists the keys.
 
 ## The diary
 
-- **Pages.** It records the whole world when a mountain opens and at each sunrise, and keeps the opening and the latest 30 sunrises. While it's open the present waits, and the tools do nothing.
-- **Figures.** A sunrise's page reports the day just ended. A route is averaged over those who drank that day, and energy over all the adults, as meters of level, well-worn path. A mother who goes thirsty, or never gets home, counts as two.
+- **Pages.** It records the whole world when a mountain opens and at each sunrise, and keeps the opening and the latest 30 sunrises. While it's open the present waits, and the tools and the pace can't be used. Play shows two pages a second, and starts over if it's pressed on the last.
+- **Figures.** A sunrise's page reports the day just ended. A route is averaged over those who drank that day, and energy over all the adults, as meters of level, well-worn path. A mother who goes thirsty, or never gets home, counts as two. Home is within 3.5 meters of the herd's bed. The chart marks the days with a stroke or a spring drag.
 - **Carry on from here** asks, makes a page the present, and drops everything later. A change from before that page can still be undone.
 - **Undo** returns the whole world to just before the latest stroke or spring drag, up to ten deep. It asks only if that would drop a page, and does nothing during a drag or in the diary. It doesn't bring back a page that had grown too old, and the clouds drift on. There's no redo.
 - **Time** passes in ticks of a twenty-fifth of a second, whatever the pace or the frame rate. So a world that's restored and left alone repeats the same steps.
@@ -25,7 +25,7 @@ A mountainside in the Andes, drawn in the browser by WebGPU and written in Stet.
 - The browser keeps the present and the diary at each sunrise, after each change or going back, and when the tab is hidden. The next visit opens there, at 1×, with nothing to undo.
 - The browser asks before leaving only while a stroke, a spring drag, a going back or a new mountain is unsaved. If storage is full or refused, the page says so and carries on.
 - A save is one file, so one that's interrupted leaves the previous one, and of two tabs the last to save wins whole.
-- A save that's damaged, or breaks the mountain's rules, is refused whole, with a notice, and a fresh mountain opens.
+- A save that's damaged, or breaks the mountain's rules, is refused whole, with a notice, and a fresh mountain opens. If the browser won't hand over a save at all, there may still be a good one, so that visit saves nothing and says so.
 
 ## Limits
 
@@ -40,20 +40,24 @@ A mountainside in the Andes, drawn in the browser by WebGPU and written in Stet.
 These are proved for any ground and any step.
 
 - **No animal ever takes a step steeper than its limit, and a mother keeps to her calf's.** A step is a meter long, or up to two millimeters more, and is judged by the heights of its two ends as it's taken. Any step that's within the limit and on the map is allowed. A refused step changes nothing.
-- **Animals move only by those steps.** Until there's a new mountain, neither time nor the viewer adds or drops an animal, changes its limit, or puts it anywhere that it didn't walk to. A step by one of a family leaves the other as it was.
+- **Animals move only by those steps.** Unless the whole world is replaced, by a new mountain, going back or a reload, neither time nor the viewer adds or drops an animal, changes its limit, or puts it anywhere that it didn't walk to. A step by one of a family leaves the other as it was.
 - **The height of any place is a blend of the four cells around it,** weighted by how near each is. It's never above them all, or below them all.
 - **A step pays for its rise and for the ledges under its middle and its end, and then cuts just those.** Each hoof cuts a unit of soil for every six that it widens a ledge, which is two at most. It cuts less only where the spoil would stand higher than the cut.
 - **Soil that's cut from a ledge lands just below it, unit for unit.** It goes to the lowest of the four cells that touch the cut, and no other cell's height or ledge changes. What the weather crumbles lands in the same way, and it only crumbles a cell that juts out. However much time passes, the mountain's total is the same. The viewer's brush does add and remove soil.
 - **Climbing costs more energy than descending gives back,** on any footing. No step is free, and any steps that climb and descend by the same total cost more than as many level ones on the same footing.
 - **A ledge makes its slant cheaper.** It helps other slants less, and not at all from 45 degrees. A hoof never lessens a cell's footing along its own slant. It adds to it on fresh ground, and along a ledge that isn't yet full. For the same rise, more footing always costs less.
 - **Ground that moves buries its ledge,** by as much in two small moves the same way as in one large one.
+- **Nothing alters a page.** Each sunrise adds one, and time drops none until there are 31. Only a new mountain replaces the opening.
+- **Looking through the diary changes neither the present nor any page,** whatever time passes or is asked for, short of carrying on or a new mountain.
+- **Going back gives exactly the world that was kept.** Carrying on keeps just the pages up to that one, and nothing later to undo. A change keeps the world from just before it, and Undo returns to that, and drops no page unless it's told that it may.
 
 This is where those proofs stop.
 
 - Nothing judges the ground between a step's two ends.
 - They don't say that a step is taken on the mountain itself and not on a copy, or how often the weather comes. A test follows every move of a whole day, on three mountains that are being sculpted, and accounts for all the energy, soil and ledges.
 - The drawn animal trails behind its steps. It's proved to take one at a time, each only once its drawing reports that it has caught up. That the drawing really stays within a quarter of a meter of the step, at a proper speed, is only tested, on those same days.
-- They cover the world's methods. The page's loop, which makes the world and passes on the viewer's requests, is only tested.
+- They cover the world's methods. The page's loop, which makes the world, passes on the viewer's requests, asks its questions and saves, is only tested. So is where one change ends and the next begins.
+- The rules of steepness, soil and energy hold in a world that's read from a save, from then on. That it's the same world that was saved is only tested, as is that a restored world repeats its steps.
 - They're about calls that return. Indexes and sums that the compiler can't show to be safe are checked as the page runs.
 
 These are only tested, on a few mountains.
@@ -63,7 +67,12 @@ These are only tested, on a few mountains.
 - The 48 headings are evenly spaced, and a brush that's held still in the middle of an even slope leaves no hill or pit too pointed for a calf.
 - Only a drag moves a spring, and the pointer picks the animal or spring that it's on, even in a crowd. The keyboard can do all that the mouse does. A drag does nothing while the GPU is away.
 - Two fingers and the right button move the picture and leave the mountain alone. A test's browser can't drag with the right button, so that's tested with made-up events.
+- The diary's figures match those of a test that follows every animal. Undo goes ten deep, and it's the oldest sunrise that a full diary drops.
+- Damaged and forged saves are refused, and the page copes with full storage and with two tabs. That a write is all or nothing is the browser's promise. Saves that overlap in one tab were only tried by hand.
+- A cliff's trails are bright lines on dark rock, and no panel hides the moon or a spring, in ten sizes of window.
 - The page draws the ground, sky, trails, animals, springs, cliffs, tussocks, boulders, condors and sight lines where they belong, and shows the right figures. Those tests read a few pixels from a software GPU, and nobody has measured the frame rate on a real one.
+
+A full diary's save is 6.5 MB. Timed by hand in Chromium, over 40 days at 16× with nothing drawn, a sunrise's frame took about 12 ms of script, and an ordinary one 9.
 
 Arriving isn't promised. On a badly broken mountain, an animal may give up on water for the day, or sleep where night finds it. It comes to no harm, and tries again in the morning.
 
@@ -77,7 +86,8 @@ It's all in site/src.
 
 - rules/ has the soil, the ledges, energy and stepping, in whole numbers, with their claims. Each animal has a track of its footfalls that exists only in proofs, and the types that hold it claim that their methods only add to it.
 - life/ has what the animals decide, and the mountain's shape. Start with pasture.stet and looking.stet.
+- diary/ has the pages, going back, and the layout of a save. saved/, at the project's top, records the types that a save holds, so run `stet accept` after changing one.
 - picture/ draws it, starting from scene.stet. It's a flat picture in layers, with no images.
-- world.stet joins those to the viewer's hand, pointing.stet reads the mouse and fingers, crosshair.stet reads the keys, and app.stet is the page.
+- world.stet joins those to the viewer's hand, pointing.stet reads the mouse and fingers, crosshair.stet reads the keys, and app.stet is the page. timeline.stet and chart.stet are the open diary, and keeping.stet decides when to save.
 
-The page uses Stet's look, icons, dialog, tooltips, shortcuts and extra/gestures. It leaves extra/zoomable, which would enlarge the canvas's pixels and take the drags that sculpt, and toasts, since it has no passing notices.
+The page uses Stet's look, icons, dialog, toasts, tooltips, shortcuts and extra/gestures. It leaves extra/zoomable, which would enlarge the canvas's pixels and take the drags that sculpt, and extra/undo, which can't look at a step before taking it, or drop just the later ones. It leaves extra/data_table too, since a page's figures are two lines like the field notes', with nothing to sort or select.
