@@ -67,7 +67,7 @@ These are only tested, on a few mountains.
 - The 48 headings are evenly spaced, and a brush that's held still in the middle of an even slope leaves no hill or pit too pointed for a calf.
 - Only a drag moves a spring, and the pointer picks the animal or spring that it's on, even in a crowd. The keyboard can do all that the mouse does. A drag does nothing while the GPU is away.
 - Two fingers and the right button move the picture and leave the mountain alone. A test's browser can't drag with the right button, so that's tested with made-up events.
-- The diary's figures match those of a test that follows every animal. Undo goes ten deep, and it's the oldest sunrise that a full diary drops.
+- The diary's figures match those of a test that follows every animal. A page is the world at its very sunrise. Undo goes ten deep and drops just the later pages, and it's the oldest sunrise that a full diary drops.
 - Damaged and forged saves are refused, and the page copes with full storage and with two tabs. That a write is all or nothing is the browser's promise. Saves that overlap in one tab were only tried by hand.
 - A cliff's trails are bright lines on dark rock, and no panel hides the moon or a spring, in ten sizes of window.
 - The page draws the ground, sky, trails, animals, springs, cliffs, tussocks, boulders, condors and sight lines where they belong, and shows the right figures. Those tests read a few pixels from a software GPU, and nobody has measured the frame rate on a real one.

@@ -82,6 +82,15 @@ pub fn World.obey(edit self, request: Request, tool: Tool) {
   claim request is :new_mountain(_) | :undo(_) | :carry_on
     or @diary.present.continues(old @diary.present)
 
+  // Going back replaces it only with the open page, or the world from before the latest change.
+  claim if request is :carry_on and old @open_page is some(page) {
+    identical(@diary.present, (old @diary.pages)[page].value)
+  }
+
+  claim if request is :undo(_) and not identical(@diary, old @diary) {
+    (old @diary.undos).last() is some(before) and identical(@diary.present, before.value)
+  }
+
   // Looking through the diary changes neither the present nor any page.
   claim if old @open_page is not none {
     request is :new_mountain(_) | :carry_on or identical(@diary, old @diary)
