@@ -75,11 +75,12 @@ dialog h2 { outline: none; }
 }
 
 @container (max-width: 780px) {
-  .overlay { inset: 0 8px; flex-direction: column; justify-content: start; gap: 0; }
-  hgroup { display: contents; }
+  .overlay { inset: 0 8px; display: grid; grid-template: repeat(4, auto) / 100%; align-content: start; gap: 0; }
+  hgroup { display: grid; grid-area: 1 / 1 / -1; grid-template-rows: subgrid; gap: 0; }
   h1 { display: flex; align-items: center; min-height: max(var(--moon), 32px); margin-right: var(--moon); }
-  hgroup p { order: 1; }
-  .toolbar { flex-wrap: wrap; gap: 4px; }
+  hgroup p { grid-row: 3; }
+  hgroup .unsaved { grid-row: 4; }
+  .toolbar { grid-area: 2 / 1; flex-wrap: wrap; gap: 4px; }
   .toolbar button { min-width: 0; padding-inline: 6px; }
 }
 
