@@ -7,23 +7,34 @@ A mountainside in the Andes, drawn in the browser by WebGPU and written in Stet.
     stet prove   # proves the claims
 
 - **Raise, Lower and Smooth** shape the ground as you drag. Drag a spring with any tool to move it.
-- **Watch** follows the animal that you pick, or a calf's mother, and shows the steps that are too steep for it, the ways that it's weighing, and its choice.
+- **Watch** follows the animal that you pick, or a calf's mother, and shows the steps that are too steep for it, the ways that it's weighing, and its choice. Drag from an animal to call it.
 - Scroll or pinch to zoom, and drag with two fingers or the right button to look around.
 - With a keyboard, tab to the mountain. The arrows move a crosshair, and look around at the window's edge. Space clicks, or drags while it's held, and + and - zoom.
 - The toolbar pauses or hurries the days, undoes a change, opens the diary, makes a new mountain, and opens a guide that lists the keys.
 
+## Calling
+
+- **With Watch, drag from a vicuña and let go on the ground.** It walks straight there, without stopping to eat, drink or sleep, and a flag marks the spot. Once it's within a meter, it takes up its day from there. A drag from a calf calls its mother, who still waits if her calf is lost.
+- **A call never makes it take a step that's too steep.** Where the straight way is, it finds its own, as it does to water, until the rest is clear. It may not get there.
+- **A call lasts 15 seconds at most,** and ends when stragglers lie down. A new one to the same animal replaces it, and several animals may each have one. A sleeping animal can't be called.
+- **It goes at a walk,** even if it was trotting because it was late. If the call ends after sunset, it turns for home, thirsty or not.
+- **Its steps cost energy and wear ledges,** and count in its route if it's on the way to water.
+- **A call is a change,** as a stroke and a spring drag are. It marks the day, is saved, and can be undone.
+- **Letting go in the sky or outside the picture calls nobody,** and nor does a drag that a second finger joins.
+- **A press within 3 meters of an animal takes it, unless that would take a spring.** There it has to be right on the animal, and nearer to it than to the middle of the pool. A ring shows which it will be.
+
 ## The diary
 
 - **Pages.** It records the whole world when a mountain opens and at each sunrise, and keeps the opening and the latest 30 sunrises. While it's open the present waits, and the tools and the pace can't be used. Play shows two pages a second, and starts over if it's pressed on the last.
-- **Figures.** A sunrise's page reports the day just ended. A route is averaged over those who drank that day, and energy over all the adults, as meters of level, well-worn path. A mother who goes thirsty, or never gets home, counts as two. Home is within 3.5 meters of the herd's bed. The chart marks the days with a stroke or a spring drag.
+- **Figures.** A sunrise's page reports the day just ended. A route is averaged over those who drank that day, and energy over all the adults, as meters of level, well-worn path. A mother who goes thirsty, or never gets home, counts as two. Home is within 3.5 meters of the herd's bed. The chart marks the days with a stroke, a spring drag or a call.
 - **Carry on from here** asks, makes a page the present, and drops everything later. A change from before that page can still be undone.
-- **Undo** returns the whole world to just before the latest stroke or spring drag, up to ten deep. It asks only if that would drop a page, and does nothing during a drag or in the diary. It doesn't bring back a page that had grown too old, and the clouds drift on. There's no redo.
+- **Undo** returns the whole world to just before the latest stroke, spring drag or call, up to ten deep. It asks only if that would drop a page, and does nothing during a drag or in the diary. It doesn't bring back a page that had grown too old, and the clouds drift on. There's no redo.
 - **Time** passes in ticks of a twenty-fifth of a second, whatever the pace or the frame rate. So a world that's restored and left alone repeats the same steps.
 
 ## Saving
 
 - The browser keeps the present and the diary at each sunrise, after each change or going back, and when the tab is hidden. The next visit opens there, at 1×, with nothing to undo.
-- The browser asks before leaving only while a stroke, a spring drag, a going back or a new mountain is unsaved. If storage is full or refused, the page says so and carries on.
+- The browser asks before leaving only while a stroke, a spring drag, a call, a going back or a new mountain is unsaved. If storage is full or refused, the page says so and carries on.
 - A save is one file, so one that's interrupted leaves the previous one, and of two tabs the last to save wins whole.
 - A save that's damaged, or breaks the mountain's rules, is refused whole, with a notice, and a fresh mountain opens. If the browser won't hand over a save at all, there may still be a good one, so that visit saves nothing and says so.
 
