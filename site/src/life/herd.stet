@@ -49,13 +49,18 @@ fn new_family(kind: Kind, bed: Place, edit rng: Rng) -> Family {
 
 pub fn Herd.is_sound(self) -> Bool {
   for rank, member in @members {
-    if not member.is_sound(rank) or (member.calf is none) != (@kind == :bachelors) { return false }
+    if not member.is_sound(rank, @outing.time) { return false }
+    if (member.calf is none) != (@kind == :bachelors) { return false }
   }
 
   @members.size == @kind.adults
 }
 
 pub fn Herd.bed(self) -> Place { @outing.to_bed.goal }
+
+pub fn Herd.can_call(self, rank: Int) -> Bool { @members[rank].can_be_called(@outing.time) }
+
+pub fn Herd.call(edit self, rank: Int, spot: Place) { @members[rank].call_to(spot, @outing.time) }
 
 pub fn Herd.live(
   edit self,

@@ -152,3 +152,10 @@ pub fn Pasture.sculpt(edit self, brush: Brush, center: Vec2, amount: F32) {
   sculpting.dab(edit @ground, brush, center, amount)
   @changed_on = @days
 }
+
+// Calls one of a herd's adults to a spot, unless it's asleep or it's time that it was.
+pub fn Pasture.call(edit self, herd: Int, rank: Int, spot: Place) {
+  if not @herds[herd].can_call(rank) { return }
+  @herds[herd].call(rank, spot)
+  @changed_on = @days
+}

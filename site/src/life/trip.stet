@@ -63,7 +63,7 @@ pub fn Trip.meters_left(self, ground: Ground, from: Place, limit: Limit) -> F64 
 pub fn Trip.prospect(self, ground: Ground, from: Place, limit: Limit) -> F64 {
   rise = ground.rise(from, @goal)
   lift = if rise > 0 { rise * energy.climb_cost } else { rise }
-  strayed = max(@meters_off_line(from) - @leeway, 0.0)
+  strayed = max(from.meters_off_line(@start, @goal) - @leeway, 0.0)
   @meters_left(ground, from, limit) * unseen_cost
     + F64(lift)
     + strayed * strayed * straying_cost
@@ -74,12 +74,6 @@ pub fn Trip.prospect(self, ground: Ground, from: Place, limit: Limit) -> F64 {
 fn Trip.doubt_at(self, place: Place) -> F64 {
   remoteness = min(place.meters_to(@goal) / F64(doubt_radius), 1.0)
   @doubts[place.y / meter * memory_columns + place.x / meter] * remoteness * remoteness
-}
-
-fn Trip.meters_off_line(self, place: Place) -> F64 {
-  area = F64(@goal.x - @start.x) * F64(place.y - @start.y)
-    - F64(@goal.y - @start.y) * F64(place.x - @start.x)
-  area.abs() / F64(meter * meter) / max(@start.meters_to(@goal), 1.0)
 }
 
 // One of the herd is making no headway here. They all think less of the place, and range wider.

@@ -7,6 +7,7 @@ import ../rules/family { Family }
 import ../rules/grid { Place }
 import ../rules/ground { Ground }
 import ./calf { Calf, keeping_up }
+import ./call { Call }
 import ./day
 import ./gait { Gait, Posture }
 import ./looking { Glance }
@@ -27,7 +28,8 @@ pub type Activity = sleeping | seeking_water | drinking | grazing | going_home
 pub data Outing { time: F32, to_water: Trip, to_bed: Trip }
 
 // `rank` is its turn to set out, and `spot` is where it wants to stand once a trip is over.
-// `eaten` is energy, and `pause` is how many more seconds it'll keep its head down.
+// `eaten` is energy, and `pause` is how many more seconds it'll keep its head down. While it has a
+// `call`, its activity waits.
 pub type Vicuna {
   pub readonly family: Family,
   pub readonly gait: Gait,
@@ -37,6 +39,7 @@ pub type Vicuna {
   pub readonly last_descent: Tally? = none,
   pub readonly has_drunk: Bool = false,
   pub readonly is_home: Bool = true,
+  pub readonly call: Call? = none,
   rank: F32,
   spot: Place? = none,
   spent_by_sunrise: Int = 0,
@@ -54,7 +57,8 @@ pub fn Vicuna.new(family: Family, rank: Int) -> Vicuna {
   Vicuna { family, gait: Gait(family.adult.place), calf, rank: F32(rank) }
 }
 
-pub fn Vicuna.is_sound(self, rank: Int) -> Bool {
+pub fn Vicuna.is_sound(self, rank: Int, time: F32) -> Bool {
+  if @call is some(call) and not (call.is_sound(time) and @can_be_called(time)) { return false }
   if (@calf, @family.calf) is (some(calf), some(walker)) and not calf.is_sound(walker) {
     return false
   }
@@ -81,6 +85,7 @@ pub fn Vicuna.live(
   claim @family.adult.track.size <= old @family.adult.track.size + 1
   claim @family.adult.place == old @family.adult.place or @gait.has_reached(old @family.adult.place)
 
+  if @call?.stands_at(outing.time) == false { @end_call(outing.time) }
   @pause = if @is_late(outing.time) { 0 } else { max(@pause - seconds, 0) }
   (posture, speed) = (@posture(), @speed(outing.time))
   @gait.follow(@family.adult.place, posture, speed, seconds)
@@ -89,12 +94,32 @@ pub fn Vicuna.live(
   }
 
   if @pause > 0 or not @gait.has_reached(@family.adult.place) { return }
-  @decide(outing)
+  if @call?.is_answered_at(@family.adult.place) == true { @end_call(outing.time) }
+  if @call is none { @decide(outing) }
   if not @is_waiting() { @act(edit ground, edit outing, edit rng) }
+}
+
+pub fn Vicuna.can_be_called(self, time: F32) -> Bool {
+  @activity != :sleeping and time < day.last_step
+}
+
+// It leaves off whatever it was doing at the spring, and will graze wherever the call leaves it.
+pub fn Vicuna.call_to(edit self, spot: Place, time: F32) {
+  require @can_be_called(time)
+
+  (@call, @spot, @pause) = (Call(@family.adult.place, spot, time), none, 0)
+  if @activity == :drinking { @activity = :grazing }
+}
+
+// After sunset there's no time left to drink or graze, or morning would find it still up.
+fn Vicuna.end_call(edit self, time: F32) {
+  @call = none
+  if time > day.sunset { @set_out(:going_home) } else { @wayfinder.change_goal() }
 }
 
 // An animal that's late trots, and stops for nothing.
 fn Vicuna.is_late(self, time: F32) -> Bool {
+  if @call is not none { return false }
   match @activity {
     :seeking_water => time > day.turning_home
     :going_home => time > day.sunset
@@ -120,7 +145,10 @@ pub fn Vicuna.posture(self) -> Posture {
   if @activity == :sleeping { :lying } else if @pause > 0 { :head_down } else { :upright }
 }
 
-pub fn Vicuna.is_traveling(self) -> Bool { @activity is :seeking_water | :going_home }
+// Whether it's on one of its herd's trips.
+pub fn Vicuna.is_traveling(self) -> Bool {
+  @call is none and @activity is :seeking_water | :going_home
+}
 
 // The ways that it's weighing for its next step.
 pub fn Vicuna.glances(self, ground: Ground, outing: Outing) -> List<Glance> {
@@ -183,6 +211,11 @@ fn Vicuna.own_spot(self, center: Place, radius: F32) -> Place {
 }
 
 fn Vicuna.act(edit self, edit ground: Ground, edit outing: Outing, edit rng: Rng) {
+  if edit @call is some(call) {
+    call.lead(edit @wayfinder, edit @family, edit ground)
+    return
+  }
+
   if @spot is some(spot) {
     if not edge_toward(spot, edit @family, :adult, edit ground) { @spot = none }
     return

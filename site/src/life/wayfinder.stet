@@ -80,18 +80,30 @@ pub fn Wayfinder.lead(
   walker = family.walker(member) else return
   glances = @look(walker, family.limit(), ground, trip)
   best = glances.min_by(glance => glance.cost) else return
-  step = family.step(member, best.heading, edit ground) else panic("it felt this step first")
-
-  is_hairpin = notches_between(walker.heading, best.heading) >= hairpin_notches
-  if is_hairpin and min(@run, @tally.meters) >= 3 { @tally.hairpins += 1 }
-  @run = if is_sharp(walker.heading, best.heading) and @tally.meters > 0 { 0 } else { @run + 1 }
-  @tally.meters += 1
-  @tally.height_changed += step.rise.abs()
+  @step(edit family, member, best.heading, edit ground)
 
   left = trip.meters_left(ground, best.places[0], family.limit())
   @fruitless_steps = if left < @least_left { 0 } else { @fruitless_steps + 1 }
   @least_left = min(@least_left, left)
   if @fruitless_steps > patience { trip.doubt(walker.place) }
+}
+
+// Has the animal take a step that it has felt, and counts it in its route.
+pub fn Wayfinder.step(
+  edit self,
+  edit family: Family,
+  member: Member,
+  heading: Heading,
+  edit ground: Ground,
+) {
+  walker = family.walker(member) else return
+  step = family.step(member, heading, edit ground) else panic("it felt this step first")
+
+  is_hairpin = notches_between(walker.heading, heading) >= hairpin_notches
+  if is_hairpin and min(@run, @tally.meters) >= 3 { @tally.hairpins += 1 }
+  @run = if is_sharp(walker.heading, heading) and @tally.meters > 0 { 0 } else { @run + 1 }
+  @tally.meters += 1
+  @tally.height_changed += step.rise.abs()
 }
 
 // For a place that's close by, the animal just takes whichever step ends nearest to it. This

@@ -43,6 +43,12 @@ pub fn Place.meters_to(self, other: Place) -> F64 {
   (across * across + down * down).sqrt() / F64(meter)
 }
 
+// How far it is from the straight line through two other places.
+pub fn Place.meters_off_line(self, start: Place, end: Place) -> F64 {
+  area = F64(end.x - start.x) * F64(@y - start.y) - F64(end.y - start.y) * F64(@x - start.x)
+  area.abs() / F64(meter * meter) / max(start.meters_to(end), 1.0)
+}
+
 // Whether two cells share a side.
 pub spec fn are_adjacent(a: Int, b: Int) -> Bool {
   (a % columns - b % columns).abs() + (a / columns - b / columns).abs() == 1
