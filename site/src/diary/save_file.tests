@@ -1,5 +1,6 @@
 import shading { vec2 }
 import ../life/restoring { Fault, are_the_same, forged }
+import ../life/vicuna { bytes_before_calls }
 
 pub fn save_of(diary: Diary) -> List<u8> {
   header(diary) + diary.pages.flat_map(page => record(page.value)) + record(diary.present)
@@ -32,6 +33,46 @@ test "a save gives back the present and every page, and they go on as they would
     diary.pass(120)
     restored.pass(120)
   }
+}
+
+// It's 34 seconds into day 3, and a ridge was raised on day 2.
+fn with_a_ridge() -> Diary {
+  var diary = Diary.of_new_mountain(3)
+  diary.pass(120)
+  for x in 30..100 { diary.sculpt(:raise, vec2(F32(x), 36), 1) }
+  diary.end_change()
+  diary.pass(140)
+  diary
+}
+
+fn record_before_calls(world: Pasture) -> List<u8> {
+  var body = bytes.encode(world)
+  for herd in world.herds {
+    body = body.replace(bytes.encode(herd.members), bytes_before_calls(herd.members))
+  }
+
+  sealed(body)
+}
+
+// The save that the page made of a diary before there were calls. Rebuilding it saves keeping
+// 800 KB in the project.
+fn save_before_calls(diary: Diary) -> List<u8> {
+  header(diary)
+    + diary.pages.flat_map(page => record_before_calls(page.value))
+    + record_before_calls(diary.present)
+}
+
+test "with no calls the herds take the same steps as before, and a save from then still opens" {
+  set_time_limit(120s)
+  diary = with_a_ridge()
+  saved = save_before_calls(diary)
+
+  // These were measured at the last commit before calls.
+  expect (saved.size, crc.crc32(0, saved)) == (828_093, 1_687_418_680)
+
+  restored = read(saved) else panic("an old save was refused")
+  expect restored.pages.size == 3 and are_the_same(restored.present, diary.present)
+  for k, page in diary.pages { expect are_the_same(restored.pages[k].value, page.value) }
 }
 
 fn is_refused(saved: [u8]) -> Bool { read(saved) is none }
