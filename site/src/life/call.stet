@@ -5,18 +5,26 @@ import ../rules/grid { Place }
 import ../rules/ground { Ground }
 import ../rules/headings { Heading, ahead, heading_count }
 import ./day
+import ./trip { Trip }
 import ./wayfinder { Wayfinder }
 
 // It's just short of 15, so that the clock's rounding can't add a tick.
 const longest_seconds: F32 = 14.99
 const arrival_meters = 1.0
+const detour_leeway = 5.0
 
 // A step is still straight if it gains this many meters, and ends this near to the line.
 const least_gain = 0.9
 const most_drift = 0.7
 
-// `made_at` is a time of day, and the straight line to the spot begins at `start`.
-pub type Call { pub readonly spot: Place, pub readonly made_at: F32, start: Place }
+// `made_at` is a time of day, and the straight line to the spot begins at `start`. While that
+// way is too steep, the animal is on a `detour`.
+pub type Call {
+  pub readonly spot: Place,
+  pub readonly made_at: F32,
+  pub readonly detour: Trip? = none,
+  start: Place,
+}
 
 pub Call is Bytes
 
@@ -32,11 +40,37 @@ pub fn Call.stands_at(self, time: F32) -> Bool {
 
 pub fn Call.is_answered_at(self, place: Place) -> Bool { place.meters_to(@spot) <= arrival_meters }
 
-// Has the adult take its next step, if there's any that it can take.
+// Has the adult take its next step. It goes straight until that's too steep, and then finds its way
+// as on any trip, until the rest is clear.
 pub fn Call.lead(edit self, edit wayfinder: Wayfinder, edit family: Family, edit ground: Ground) {
-  if @straight_on(family.adult.place, family.limit(), ground) is some(heading) {
-    wayfinder.step(edit family, :adult, heading, edit ground)
+  (here, limit) = (family.adult.place, family.limit())
+  if @detour is not none {
+    afresh = Call(here, @spot, @made_at)
+    if afresh.is_clear(limit, ground) { self = afresh }
   }
+
+  if @detour is none and @straight_on(here, limit, ground) is some(heading) {
+    wayfinder.step(edit family, :adult, heading, edit ground)
+    return
+  }
+
+  if @detour is none {
+    @detour = Trip(here, @spot, detour_leeway)
+    wayfinder.change_goal()
+  }
+
+  if edit @detour is some(trip) { wayfinder.lead(edit family, :adult, edit ground, edit trip) }
+}
+
+// Whether it could be walked straight, all the way from its start.
+fn Call.is_clear(self, limit: Limit, ground: Ground) -> Bool {
+  var at = @start
+  while not @is_answered_at(at) {
+    heading = @straight_on(at, limit, ground) else return false
+    at = ahead(at, heading) else panic("it felt this step first")
+  }
+
+  true
 }
 
 // The step that keeps best to the line, of those that are straight and within the limit.

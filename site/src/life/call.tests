@@ -1,5 +1,8 @@
+import random
 import shading { Vec2, direction, vec2 }
-import ./mountain { in_meters, place_at }
+import ../rules/grid { cell_count }
+import ../rules/slopes { ramp }
+import ./mountain { center_of, in_meters, place_at }
 import ./pasture { Pasture }
 import ./restoring { are_the_same }
 import ./vicuna { Activity, Vicuna }
@@ -129,6 +132,32 @@ test "a sleeping animal can't be called" {
   expect are_the_same(pasture, before)
 }
 
+// The bachelor is called across the valley just before he gets to water, and passes the spring.
+test "a called animal doesn't drink as it passes, and its steps count in its route" {
+  var pasture = first_mountain(14)
+  while place_of(bachelor(pasture)).meters_to(pasture.springs[3]) > 4.6 { tick(edit pasture) }
+  start = in_meters(place_of(bachelor(pasture)))
+  beyond = place_at(start.mix(in_meters(pasture.springs[3]), 3.2))
+  pasture.call(3, 4, beyond)
+  seen = follow_call(edit pasture, 3, 4)
+  expect seen.any(animal => place_of(animal).meters_to(pasture.springs[3]) < 1.0)
+  expect seen.all(animal => not animal.has_drunk)
+
+  var steps = 0
+  for k in 1..seen.size {
+    if place_of(seen[k]) != place_of(seen[k - 1]) { steps += 1 }
+  }
+
+  expect steps > 12
+  while not bachelor(pasture).has_drunk {
+    stood = place_of(bachelor(pasture))
+    tick(edit pasture)
+    if not bachelor(pasture).has_drunk and place_of(bachelor(pasture)) != stood { steps += 1 }
+  }
+
+  expect bachelor(pasture).last_descent?.meters == seen[0].wayfinder.tally.meters + steps
+}
+
 // Calls the bachelor up and down the valley, so that he never arrives and is out late.
 fn keep_out_until(edit pasture: Pasture, time: F32) {
   while pasture.time < time {
@@ -154,4 +183,74 @@ test "a call ends when stragglers lie down, and the next day is an ordinary one"
   expect pasture.pass(2)[0].yesterday?.bachelors.benighted == 1
   pass_until(edit pasture, day.last_drink)
   expect bachelor(pasture).has_drunk
+}
+
+test "a call up the face goes straight as far as it can, and then in zigzags" {
+  (herd, rank, spot) =
+    each((3, 4, Place { x: 101_000, y: 40_000 }), (0, 3, Place { x: 25_000, y: 45_000 }))
+  var pasture = first_mountain(46)
+  pasture.call(herd, rank, spot)
+  seen = follow_call(edit pasture, herd, rank)
+  turned_at = seen.find_where(animal => animal.call?.detour is not none) else panic("it's steep")
+  foot = place_of(seen[turned_at - 1])
+  onward = place_at(in_meters(foot) + (in_meters(spot) - in_meters(foot)).normalize_or_zero())
+  expect first_mountain(46).ground.rise(foot, onward) > seen[0].family.limit()
+  expect foot.y < place_of(seen[0]).y - 1500 and widest_drift(seen[..turned_at], spot) <= 0.7
+  expect widest_drift(seen, spot) > 2 and seen[seen.size - 2].call?.detour is none
+  expect place_of(seen[seen.size - 1]).meters_to(spot) <= 1.0
+}
+
+test "a called animal gets round a sheer tower, but never onto it" {
+  (spot, arrives) =
+    each((Place { x: 75_000, y: 35_000 }, true), (Place { x: 60_000, y: 35_000 }, false))
+  var ground = Ground(ramp(100)), family = Family.alone(Place { x: 45_000, y: 35_000 }, 380)
+  for cell in 0..cell_count {
+    if (center_of(cell) - vec2(60, 35)).length() < 5 { ground.reshape(cell, 20_000) }
+  }
+
+  // This is as many steps as a call has time for.
+  var call = Call(family.adult.place, spot, 0), wayfinder = Wayfinder()
+  for _ in 0..66 {
+    if not call.is_answered_at(family.adult.place) {
+      call.lead(edit wayfinder, edit family, edit ground)
+    }
+
+    expect ground.soil.height_at(family.adult.place) < 6000
+  }
+
+  expect call.is_answered_at(family.adult.place) == arrives
+}
+
+test "on an untouched mountain, everyone gets to a spot 12 meters off in any direction" {
+  set_time_limit(120s)
+  var pasture = first_mountain(each(18, 46))
+  var rng = random.new(each(1, 2))
+  var spots = Map<(Int, Int), Place>()
+  for k, herd in copy pasture.herds {
+    for rank, member in herd.members {
+      spots[(k, rank)] = place_at(member.gait.at + direction(F32(rng.float()) * 6.3) * 12)
+      pasture.call(k, rank, spots[(k, rank)])
+    }
+  }
+
+  expect called_spots(pasture).size == 20
+  while not called_spots(pasture).is_empty() {
+    tick(edit pasture)
+    spots.retain((who, spot) => place_of(pasture.herds[who.0].members[who.1]).meters_to(spot) > 1.0)
+  }
+
+  expect spots.is_empty()
+}
+
+test "a save is refused if its call was made later, or should have ended" {
+  var pasture = first_mountain(46)
+  pasture.call(3, 4, far_spot)
+  call = bachelor(pasture).call else panic("he was called")
+  are_refused = [call.made_at, 32, 31, 47, F32(0) / 0].map(made_at => {
+    forged =
+      bytes.encode(pasture).replace(bytes.encode(call), bytes.encode(Call { ..call, made_at }))
+    Pasture.read(forged) is none
+  })
+
+  expect are_refused == [false, false, true, true, true]
 }

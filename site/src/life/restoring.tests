@@ -13,7 +13,7 @@ pub fn are_the_same(a: Pasture, b: Pasture) -> Bool {
 
 test "a mountain that's read back every second of a hard day lives just as one that isn't" {
   set_time_limit(8m)
-  seed: u16 = each(1, 2)
+  (seed, has_calls) = each((u16(1), false), (u16(2), false), (u16(1), true))
   var kept = Pasture(seed), rng = random.new(seed), has_lost_a_calf = false
   for x in 10..120 { kept.sculpt(:raise, vec2(F32(x), 38), 1) }
 
@@ -25,6 +25,12 @@ test "a mountain that's read back every second of a hard day lives just as one t
     if second == 30 {
       kept.move_spring(1, place_at(near))
       restored.move_spring(1, place_at(near))
+    }
+
+    if has_calls {
+      (herd, rank) = (rng.below(4), rng.below(4))
+      kept.call(herd, rank, place_at(near))
+      restored.call(herd, rank, place_at(near))
     }
 
     restored = Pasture.read(bytes.encode(restored)) else panic("a sound mountain was refused")

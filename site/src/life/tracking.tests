@@ -121,9 +121,10 @@ fn Tracker.sculpt(edit self, edit pasture: Pasture, brush: Brush, center: Vec2, 
   sculpting.dab(edit @ground, brush, center, amount)
 }
 
-test "every move of a day of sculpting is a fair step, which is paid for, cut and drawn" {
+test "every move of a day of sculpting and calls is a fair step, which is paid for, cut and drawn" {
   set_time_limit(120s)
-  seed: u16 = each(1, 2, 3)
+  (seed, has_calls) =
+    each((u16(1), false), (u16(2), false), (u16(3), false), (u16(1), true), (u16(2), true))
   var pasture = Pasture(seed), rng = random.new(seed), has_lost_a_calf = false
   var tracker = Tracker(pasture)
   for x in 10..120 { tracker.sculpt(edit pasture, :raise, vec2(F32(x), 38), 0.5) }
@@ -141,6 +142,7 @@ test "every move of a day of sculpting is a fair step, which is paid for, cut an
       pasture.move_spring(rng.below(4), place_at(near + vec2(0, 20)))
     }
 
+    if has_calls { pasture.call(rng.below(4), rng.below(4), place_at(near)) }
     for _ in 0..ticks_a_second {
       pasture.advance(1.0 / ticks_a_second)
       tracker.follow(pasture)
