@@ -10,9 +10,10 @@ const most_sunrises = 30
 const most_undos = 10
 
 // The first page is the opening, and the rest are sunrises. `undos` has the world as it was just
-// before each of the latest changes. A change is a stroke or a spring's drag, and `is_changing` is
-// whether one is under way. To tell when a save is due, `recorded` counts the pages that have been
-// added, and `edits` the times that the viewer has altered or replaced the present.
+// before each of the latest changes. A change is a stroke, a spring's drag or a call, and
+// `is_changing` is whether one is under way. To tell when a save is due, `recorded` counts the
+// pages that have been added, and `edits` the times that the viewer has altered or replaced the
+// present.
 pub type Diary {
   pub readonly present: Pasture,
   pub readonly pages: List<Frozen<Pasture>>,
@@ -99,6 +100,14 @@ pub fn Diary.move_spring(edit self, index: Int, place: Place) {
   if place == @present.springs[index] { return }
   @before_edit()
   @present.move_spring(index, place)
+}
+
+pub fn Diary.call(edit self, herd: Int, rank: Int, spot: Place) {
+  claim @can_return_to(old self)
+
+  if not @present.herds[herd].can_call(rank) { return }
+  @before_edit()
+  @present.call(herd, rank, spot)
 }
 
 fn Diary.before_edit(edit self) {

@@ -1,4 +1,5 @@
 import shading { vec2 }
+import ../life/call { bachelor, called_spots, far_spot, near_spot }
 import ../life/day
 import ../life/restoring { are_the_same }
 
@@ -117,4 +118,53 @@ test "Undo goes ten deep" {
     diary.undo()
     expect diary.present.ground.soil.supply == supplies[max(k, 2)]
   }
+}
+
+// It's 46 seconds after the first sunrise, and the bachelor has just been called to each spot.
+pub fn after_calls(spots: [Place]) -> Diary {
+  var diary = Diary.of_new_mountain(3)
+  diary.pass(32.01)
+  for spot in spots {
+    diary.call(3, 4, spot)
+    diary.end_change()
+  }
+
+  diary
+}
+
+test "Undo takes back a call that replaced another, and then that one and the day's mark" {
+  var diary = after_calls([near_spot, far_spot])
+  expect called_spots(diary.present) == [far_spot]
+  diary.undo()
+  expect called_spots(diary.present) == [near_spot] and diary.present.changed_on == 1
+  diary.undo()
+  expect called_spots(diary.present).is_empty()
+  pass_until(edit diary, 2)
+  expect diary.pages[1].yesterday?.is_changed == false
+}
+
+test "a call takes the same steps at 1× as at 16×, and after going back to the middle of it" {
+  set_time_limit(120s)
+
+  // The second is up the face, where he has to zigzag.
+  var slow = after_calls([each(far_spot, Place { x: 90_000, y: 20_000 })])
+  var fast = copy slow
+  pass_until(edit slow, 2, frame: 1.0 / 60)
+
+  fast.pass(5)
+  fast.call(3, 4, near_spot)
+  fast.end_change()
+  fast.pass(3)
+  fast.undo()
+  expect bachelor(fast.present).call is not none
+  pass_until(edit fast, 2, frame: 16.0 / 60)
+  expect are_the_same(fast.pages[1].value, slow.pages[1].value)
+  expect slow.pages[1].yesterday?.is_changed == true
+}
+
+test "calling an animal that's asleep leaves nothing to undo or to save" {
+  var diary = Diary.of_new_mountain(3)
+  diary.pass(96)
+  diary.call(3, 4, near_spot)
+  expect diary.undos.is_empty() and diary.edits == 0
 }

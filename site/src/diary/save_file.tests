@@ -1,6 +1,8 @@
 import shading { vec2 }
+import ../life/call { bachelor, called_spots, far_spot }
 import ../life/restoring { Fault, are_the_same, forged }
 import ../life/vicuna { bytes_before_calls }
+import ./diary { after_calls }
 
 pub fn save_of(diary: Diary) -> List<u8> {
   header(diary) + diary.pages.flat_map(page => record(page.value)) + record(diary.present)
@@ -73,6 +75,18 @@ test "with no calls the herds take the same steps as before, and a save from the
   restored = read(saved) else panic("an old save was refused")
   expect restored.pages.size == 3 and are_the_same(restored.present, diary.present)
   for k, page in diary.pages { expect are_the_same(restored.pages[k].value, page.value) }
+}
+
+test "a call that's saved after five seconds ends ten seconds later, in the same place" {
+  var diary = after_calls([far_spot])
+  diary.pass(5)
+  var restored = read(save_of(diary)) else panic("a good save was refused")
+  restored.pass(9.96)
+  expect called_spots(restored.present) == [far_spot]
+  restored.pass(0.04)
+  expect called_spots(restored.present).is_empty()
+  diary.pass(10)
+  expect bachelor(restored.present).gait == bachelor(diary.present).gait
 }
 
 fn is_refused(saved: [u8]) -> Bool { read(saved) is none }
