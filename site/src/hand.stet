@@ -6,18 +6,30 @@ import ./life/pasture { Pasture }
 import ./life/sculpting { Brush }
 import ./picture/chalk { Line }
 import ./picture/lens { Lens, map_size }
+import ./rules/grid { Place }
 import ./rules/soil { Soil }
+import ./watching { Subject }
 
 // The brush works while it's held still, and also as it travels, so a quick stroke leaves a ridge.
 const meters_a_second: F32 = 3.5
 const meters_a_meter: F32 = 0.28
 const spring_reach: F32 = 4
 
+// A press takes an animal from this far off, but beside a spring it has to be right on its body.
+const animal_reach: F32 = 3
+const body_reach: F32 = 1.2
+
 // The fingers of a pinch land within this many seconds of each other.
 const pinch_gap: F32 = 0.15
 
-// A spring that's pressed isn't carried until the pointer moves.
-type Grip = nothing | pressed_spring(Int) | carried_spring(Int) | stroke(Stroke)
+// A spring that's pressed isn't carried until the pointer moves, and nor is an animal called.
+type Grip =
+  | nothing
+  | pressed_spring(Int)
+  | carried_spring(Int)
+  | pressed_animal(Subject)
+  | calling(Subject)
+  | stroke(Stroke)
 
 // A stroke is aimed at the ground as it was at the start. Otherwise a hill would creep toward the
 // viewer as it grew under the pointer.
@@ -32,13 +44,16 @@ pub fn Hand.new() -> Hand { Hand {} }
 pub fn Hand.point(edit self, pointer: Vec2?) {
   @pointer = pointer
   if @grip is :pressed_spring(index) { @grip = :carried_spring(index) }
+  if @grip is :pressed_animal(subject) { @grip = :calling(subject) }
 }
 
-// Takes hold of the spring that's under the pointer, or else starts a stroke.
+// Takes hold of the animal or spring that's under the pointer, or else starts a stroke.
 pub fn Hand.press(edit self, brush: Brush?, pasture: Pasture, lens: Lens) {
   pointer = @pointer else return
   soil = pasture.ground.soil
-  if spring_under(pointer, pasture, lens) is some(index) {
+  if brush is none and animal_under(pointer, pasture, lens) is some(subject) {
+    @grip = :pressed_animal(subject)
+  } else if spring_under(pointer, pasture, lens) is some(index) {
     @grip = :pressed_spring(index)
   } else if brush is some(chosen) and not lens.is_sky(soil, pointer) {
     @grip = :stroke(Stroke { brush: chosen, before: soil, at: lens.ground_under(soil, pointer) })
@@ -49,8 +64,19 @@ pub fn Hand.hold_back(edit self) { @held_back = 0 }
 
 pub fn Hand.release(edit self, edit diary: Diary, lens: Lens) {
   @apply(edit diary, lens, @held_back else 0)
+  if @grip is :calling(subject) and @spot(diary.present.ground.soil, lens) is some(spot) {
+    diary.call(subject.herd, subject.rank, place_at(spot))
+  }
+
   @grip = :nothing
   diary.end_change()
+}
+
+// The ground that it's over, unless it's in the sky or has been dragged out of the picture.
+fn Hand.spot(self, soil: Soil, lens: Lens) -> Vec2? {
+  pointer = try @pointer
+  if not (0 <= pointer.x <= 1 and 0 <= pointer.y <= 1) or lens.is_sky(soil, pointer) { return none }
+  lens.ground_under(soil, pointer)
 }
 
 pub fn Hand.is_empty(self) -> Bool { @grip is :nothing }
@@ -93,12 +119,28 @@ fn Stroke.extend(edit self, to: Vec2, edit diary: Diary, seconds: F32) {
 fn spring_under(pointer: Vec2, pasture: Pasture, lens: Lens) -> Int? {
   var best: Int? = none, nearest = spring_reach
   for index, spring in pasture.springs {
-    pool = lens.standing(pasture.ground.soil, in_meters(spring))
-    distance = (pool - lens.from_window(pointer)).length()
+    distance = distance_to(spring, pointer, pasture, lens)
     if distance < nearest { (best, nearest) = (index, distance) }
   }
 
   best
+}
+
+fn distance_to(spring: Place, pointer: Vec2, pasture: Pasture, lens: Lens) -> F32 {
+  (lens.standing(pasture.ground.soil, in_meters(spring)) - lens.from_window(pointer)).length()
+}
+
+// The animal that's drawn nearest to the pointer, if it's within reach and can be called. One that
+// stands in a pool can be, but the middle of the pool is always the spring's.
+fn animal_under(pointer: Vec2, pasture: Pasture, lens: Lens) -> Subject? {
+  reach = if spring_under(pointer, pasture, lens) is some(index) {
+    min(body_reach, distance_to(pasture.springs[index], pointer, pasture, lens))
+  } else {
+    animal_reach
+  }
+
+  subject = try watching.pick(pointer, pasture, lens, reach: reach)
+  if subject.can_be_called(pasture) { subject } else { none }
 }
 
 // A ring on the ground, around whatever the hand holds or a press would take hold of.

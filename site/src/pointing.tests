@@ -1,4 +1,6 @@
 // A test's browser can't drag with the right button, so these give their own events to a world.
+import ./diary/diary { Diary }
+import ./life/call { bachelor, called_spots, first_mountain, near_spot }
 import ./life/mountain { in_meters }
 import ./rules/grid { Place }
 import ./world { Tool, World }
@@ -268,4 +270,160 @@ test "a pinch, a click on a spring and a press on the sky leave nothing to undo"
 
   viewer.sweep(-60, 60)
   expect not viewer.world.can_undo() and viewer.world.diary.present.changed_on is none
+}
+
+// It's watching the whole of the first mountain, at a time of its first day.
+fn caller(time: F32) -> Viewer {
+  var world = World.of(Diary(first_mountain(time)))
+  world.resize(window.x / window.y)
+  Viewer { world, tool: :watch }
+}
+
+// The pixel that's this many meters above an animal's feet.
+fn Viewer.pixel_above(self, at: Vec2, meters: F32) -> Vec2 {
+  lens = @world.lens
+  lens.to_window(lens.standing(@world.diary.present.ground.soil, at) - vec2(0, meters)) * window
+}
+
+fn Viewer.on_the_bachelor(self) -> Vec2 {
+  @pixel_above(bachelor(@world.diary.present).gait.at, 1.5)
+}
+
+fn Viewer.drag(edit self, pointer: Pointer, from: Vec2, to: Vec2) {
+  @press(pointer, from)
+  for k in 1..=4 { @move(pointer, from.mix(to, F32(k) / 4)) }
+  @lift(pointer, to)
+}
+
+fn Viewer.has_called_nobody(self) -> Bool {
+  called_spots(@world.diary.present).is_empty()
+    and @world.diary.undos.is_empty()
+    and @world.diary.present.changed_on is none
+}
+
+test "a drag from an animal calls it to where it's let go, and the picture holds still" {
+  var viewer = caller(46)
+  (corner, stood) = (viewer.sees_at(window), bachelor(viewer.world.diary.present).gait)
+  viewer.drag(
+    each(Pointer.left_button, Pointer.finger),
+    viewer.on_the_bachelor(),
+    viewer.pixel_of(near_spot),
+  )
+  called = copy bachelor(viewer.world.diary.present)
+  expect called.call is some(call) and call.spot.meters_to(near_spot) < 0.2
+  expect called_spots(viewer.world.diary.present).size == 1 and called.gait == stood
+  expect (viewer.sees_at(window) - corner).length() < 0.01 and viewer.world.caption() is none
+  viewer.frame([undo])
+  expect viewer.has_called_nobody()
+}
+
+test "a drag from a calf calls its mother, though it stands at the edge of a pool" {
+  var viewer = caller(46)
+  (mother, springs) =
+    (copy viewer.world.diary.present.herds[0].members[3], viewer.world.diary.present.springs)
+  calf = mother.calf else panic("she has no calf")
+  expect (mother.gait.at - vec2(23, 62)).length() < 1
+    and (calf.gait.at - in_meters(springs[0])).length() < 3
+  meadow = Place { x: 33_000, y: 69_000 }
+  viewer.drag(:finger, viewer.pixel_above(calf.gait.at, 1), viewer.pixel_of(meadow))
+  expect called_spots(viewer.world.diary.present).size == 1
+    and viewer.world.diary.present.springs == springs
+
+  viewer.world.step(3)
+  walked = viewer.world.diary.present.herds[0].members[3]
+  expect walked.call is none and walked.family.adult.place.meters_to(meadow) < 1.2
+  expect walked.family.calf is some(young) and young.place.meters_to(meadow) < 5.0
+}
+
+test "a drag from a pool still carries the spring, with a calf beside it" {
+  var viewer = caller(46)
+  spring = viewer.world.diary.present.springs[0]
+  from = viewer.pixel_above(in_meters(spring) + vec2(each(-2.5, 0, 1), 0), 0)
+  viewer.drag(:left_button, from, viewer.pixel_of(near_spot))
+  expect viewer.world.diary.present.springs[0].meters_to(near_spot) < 1.1
+  expect called_spots(viewer.world.diary.present).is_empty()
+}
+
+test "a drag from the middle of a pool carries the spring, whoever is wading in it" {
+  var viewer = caller(46)
+  behind = bachelor(viewer.world.diary.present).gait.at - vec2(0.3, 1.5)
+  viewer.drag(
+    :left_button,
+    viewer.pixel_of(viewer.world.diary.present.springs[3]),
+    viewer.pixel_above(behind, 0),
+  )
+  from = viewer.pixel_above(behind, 0)
+  expect (from - viewer.on_the_bachelor()).length() < 7
+  viewer.drag(:left_button, from, window / 2)
+  expect viewer.world.diary.present.springs[3].x < 70_000
+  expect called_spots(viewer.world.diary.present).is_empty()
+}
+
+test "a tap on an animal watches it, and calls nobody" {
+  var viewer = caller(46)
+  (pointer, from) = (each(Pointer.left_button, Pointer.finger), viewer.on_the_bachelor())
+  viewer.drag(pointer, from, from + 1)
+  expect viewer.has_called_nobody() and viewer.world.caption() is not none
+}
+
+test "a drag that ends in the sky, or outside the picture, calls nobody" {
+  var viewer = caller(46)
+  to = each(vec2(800, 10), vec2(800, 560), vec2(980, 500))
+  viewer.drag(:left_button, viewer.on_the_bachelor(), to)
+  expect viewer.has_called_nobody()
+}
+
+test "a drag from an animal that's asleep, or lies down meanwhile, calls nobody" {
+  var viewer = caller(each(46, 110))
+  viewer.press(:left_button, viewer.on_the_bachelor())
+  viewer.move(:left_button, window / 2)
+  viewer.world.step(110 - viewer.world.diary.present.time)
+  viewer.lift(:left_button, window / 2)
+  expect viewer.has_called_nobody()
+}
+
+test "a pinch that starts on an animal calls nobody, however late its second finger is" {
+  var viewer = caller(46)
+  from = viewer.on_the_bachelor()
+  viewer.press(:thumb, from)
+  if each(true, false) {
+    viewer.move(:thumb, from - vec2(30, 0))
+    viewer.wait(30)
+  }
+
+  viewer.press(:finger, from - vec2(100, 0))
+  viewer.move(:finger, from - vec2(200, 0))
+  viewer.lift(:finger, from - vec2(200, 0))
+  viewer.move(:thumb, from - vec2(50, 0))
+  viewer.lift(:thumb, from - vec2(50, 0))
+  expect viewer.has_called_nobody() and viewer.world.lens.zoom > 1.5
+}
+
+test "a drag from an animal calls nobody if the diary is open, or opens meanwhile" {
+  var viewer = caller(46)
+  is_open = each(true, false)
+  if is_open { viewer.frame([:open_diary]) }
+  viewer.press(:left_button, viewer.on_the_bachelor())
+  viewer.move(:left_button, window / 2)
+  viewer.frame([:open_diary])
+  viewer.lift(:left_button, window / 2)
+  expect viewer.has_called_nobody()
+}
+
+test "a drag from bare ground still looks around, even four meters from an animal" {
+  var viewer = caller(46)
+  viewer.frame([:slide(Slide { from: vec2(0.8, 0.9), to: vec2(0.8, 0.9), scale: 2 })])
+  from = viewer.pixel_above(bachelor(viewer.world.diary.present).gait.at, -2.5)
+  held = viewer.sees_at(from)
+  viewer.drag(:left_button, from, from + vec2(100, 0))
+  expect (viewer.sees_at(from + vec2(100, 0)) - held).length() < 0.01 and viewer.has_called_nobody()
+}
+
+test "with any other tool, a drag from an animal sculpts" {
+  var viewer = caller(46)
+  viewer.tool = each(Tool.raise, Tool.lower, Tool.smooth)
+  supply = viewer.world.diary.present.ground.soil.supply
+  viewer.drag(:left_button, viewer.on_the_bachelor(), window / 2)
+  expect called_spots(viewer.world.diary.present).is_empty()
+  expect viewer.world.diary.present.ground.soil.supply != supply
 }

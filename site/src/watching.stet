@@ -13,13 +13,13 @@ const chosen_color = srgb(0xffe23c).opaque()
 const open_color = white.with_alpha(0.3)
 const too_steep_color = srgb(0xff3c46).with_alpha(0.85)
 
-// Which animal is being watched.
-pub type Subject { herd: Int, rank: Int }
+// Which animal is being watched or called.
+pub type Subject { pub readonly herd: Int, pub readonly rank: Int }
 
 // The animal that's drawn nearest to a spot in the window, if any is near. For a calf, it's the
 // mother.
-pub fn pick(pointer: Vec2, pasture: Pasture, lens: Lens) -> Subject? {
-  var best: Subject? = none, nearest = picking_reach
+pub fn pick(pointer: Vec2, pasture: Pasture, lens: Lens, reach: F32 = picking_reach) -> Subject? {
+  var best: Subject? = none, nearest = reach
   for herd in 0..pasture.herds.size {
     for rank in 0..pasture.herds[herd].members.size {
       subject = Subject { herd, rank }
@@ -34,6 +34,8 @@ pub fn pick(pointer: Vec2, pasture: Pasture, lens: Lens) -> Subject? {
 }
 
 fn Subject.animal(self, pasture: Pasture) -> read Vicuna { pasture.herds[@herd].members[@rank] }
+
+pub fn Subject.can_be_called(self, pasture: Pasture) -> Bool { pasture.herds[@herd].can_call(@rank) }
 
 // The middle of its body, in the picture.
 pub fn Subject.drawn_at(self, pasture: Pasture, lens: Lens) -> Vec2 {
