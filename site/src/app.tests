@@ -9,7 +9,7 @@ import ./life/mountain { center_of, in_meters }
 with test_tabs
 
 // This is the picture's size. The field notes are below it.
-const window = vec2(960, 540)
+pub const window = vec2(960, 540)
 const notes_height = 48
 const opening = 300ms
 
@@ -25,7 +25,7 @@ pub fn open_page(is_drawn: Bool = true) -> BrowserTab {
 }
 
 // Drawing is slow in a test, so the page only draws the frames that are looked at.
-fn draw_after(tab: BrowserTab, time: Duration) {
+pub fn draw_after(tab: BrowserTab, time: Duration) {
   wait(time - 100ms)
   tab.set_gpu_drawing(true)
   wait(100ms)
@@ -463,7 +463,7 @@ test "a ridge can be raised with nothing but the keyboard" {
 }
 
 // Takes the crosshair from one pixel to another. Each press moves it by a fiftieth of the window.
-fn steer(tab: BrowserTab, from: Vec2, to: Vec2) {
+pub fn steer(tab: BrowserTab, from: Vec2, to: Vec2) {
   presses = (to - from) / window * 50
   (right, down) = (presses.x.round().to_int_clamped(), presses.y.round().to_int_clamped())
   for _ in 0..right.abs() {

@@ -143,12 +143,21 @@ fn animal_under(pointer: Vec2, pasture: Pasture, lens: Lens) -> Subject? {
   if subject.can_be_called(pasture) { subject } else { none }
 }
 
-// A ring on the ground, around whatever the hand holds or a press would take hold of.
-pub fn Hand.ring(self, brush: Brush?, pasture: Pasture, lens: Lens) -> List<Line> {
+// A ring on the ground, around whatever the hand holds or a press would take hold of. A call has
+// a line, and a ring wherever it could be let go.
+pub fn Hand.lines(self, brush: Brush?, pasture: Pasture, lens: Lens) -> List<Line> {
   pointer = @pointer else return []
   soil = pasture.ground.soil
   if @grip is :stroke(stroke) {
     chalk.ring(stroke.at, sculpting.radius, soil, lens)
+  } else if @grip is :calling(subject) {
+    ends = [subject.drawn_at(pasture, lens), lens.from_window(pointer)]
+    ring = @spot(soil, lens).map(spot => chalk.ring(spot, 1, soil, lens))
+    chalk.through(ends, chalk.call_color, 1.8) + (ring else [])
+  } else if brush is none
+      and @grip is not :carried_spring(_)
+      and animal_under(pointer, pasture, lens) is some(subject) {
+    chalk.ring(subject.at(pasture), body_reach + 0.5, soil, lens)
   } else if spring_under(pointer, pasture, lens) is some(index) {
     chalk.ring(in_meters(pasture.springs[index]), spring_reach + 0.5, soil, lens)
   } else if brush is none or lens.is_sky(soil, pointer) {

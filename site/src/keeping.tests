@@ -5,14 +5,14 @@ import ./life/restoring { are_the_same }
 
 with test_tabs
 
-const damaged = "The saved mountain was damaged, so this is a fresh one."
+pub const damaged = "The saved mountain was damaged, so this is a fresh one."
 const unsaved = "This mountain isn't saved. Storage is full or refused."
 
 fn stored_bytes(tab: BrowserTab) -> List<u8> {
   tab.stored_file(file_name)?.body else panic("nothing is saved")
 }
 
-fn stored(tab: BrowserTab) -> Diary { save_file.read(stored_bytes(tab)) else panic("it's damaged") }
+pub fn stored(tab: BrowserTab) -> Diary { save_file.read(stored_bytes(tab)) else panic("it's damaged") }
 
 fn holds(tab: BrowserTab, saved: [u8]) -> Bool { stored_bytes(tab) == saved }
 

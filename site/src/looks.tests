@@ -32,14 +32,14 @@ fn ridged(until_day: Int) -> Diary {
   world.diary
 }
 
-fn open_saved(diary: Diary) -> BrowserTab {
+pub fn open_saved(saved: [u8]) -> BrowserTab {
   tab = open_blank_tab()
   tab.add_gpu()
   tab.resize(320, 200)
   tab.set_frame_rate(10)
   tab.visit("/")
   tab.set_gpu_drawing(false)
-  tab.store_file(file_name, save_of(diary))
+  tab.store_file(file_name, saved)
   tab.set_storage_full(true)
   tab.reload()
   tab.set_gpu_drawing(false)
@@ -84,7 +84,7 @@ fn cliff_ledges(shown: Pasture, nursery: Int) -> List<Vec2> {
 test "on a page, a cliff's trails are bright lines on dark rock, and earlier pages have no cliff" {
   set_time_limit(8m)
   diary = ridged(8)
-  (tab, page) = (open_saved(diary), diary.pages[7].value)
+  (tab, page) = (open_saved(save_of(diary)), diary.pages[7].value)
   tab.press("d")
   draw_at(tab, 1280, 540)
   size = canvas_size(tab)
@@ -133,7 +133,7 @@ test "nothing hides the moon in any size of window, and a page is in daylight ev
   set_time_limit(8m)
   var diary = Diary.of_new_mountain(3)
   diary.pass(94)
-  tab = open_saved(diary)
+  tab = open_saved(save_of(diary))
   for (width, height) in windows {
     tab.resize(width, height)
     lens = Lens(canvas_size(tab).x / canvas_size(tab).y)

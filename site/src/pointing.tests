@@ -1,8 +1,9 @@
 // A test's browser can't drag with the right button, so these give their own events to a world.
 import ./diary/diary { Diary }
-import ./life/call { bachelor, called_spots, first_mountain, near_spot }
+import ./life/call { bachelor, first_mountain, near_spot }
 import ./life/mountain { in_meters }
 import ./rules/grid { Place }
+import ./watching
 import ./world { Tool, World }
 
 const window = vec2(960, 540)
@@ -296,7 +297,7 @@ fn Viewer.drag(edit self, pointer: Pointer, from: Vec2, to: Vec2) {
 }
 
 fn Viewer.has_called_nobody(self) -> Bool {
-  called_spots(@world.diary.present).is_empty()
+  @world.diary.present.called_spots().is_empty()
     and @world.diary.undos.is_empty()
     and @world.diary.present.changed_on is none
 }
@@ -311,7 +312,7 @@ test "a drag from an animal calls it to where it's let go, and the picture holds
   )
   called = copy bachelor(viewer.world.diary.present)
   expect called.call is some(call) and call.spot.meters_to(near_spot) < 0.2
-  expect called_spots(viewer.world.diary.present).size == 1 and called.gait == stood
+  expect viewer.world.diary.present.called_spots().size == 1 and called.gait == stood
   expect (viewer.sees_at(window) - corner).length() < 0.01 and viewer.world.caption() is none
   viewer.frame([undo])
   expect viewer.has_called_nobody()
@@ -326,7 +327,7 @@ test "a drag from a calf calls its mother, though it stands at the edge of a poo
     and (calf.gait.at - in_meters(springs[0])).length() < 3
   meadow = Place { x: 33_000, y: 69_000 }
   viewer.drag(:finger, viewer.pixel_above(calf.gait.at, 1), viewer.pixel_of(meadow))
-  expect called_spots(viewer.world.diary.present).size == 1
+  expect viewer.world.diary.present.called_spots().size == 1
     and viewer.world.diary.present.springs == springs
 
   viewer.world.step(3)
@@ -341,7 +342,7 @@ test "a drag from a pool still carries the spring, with a calf beside it" {
   from = viewer.pixel_above(in_meters(spring) + vec2(each(-2.5, 0, 1), 0), 0)
   viewer.drag(:left_button, from, viewer.pixel_of(near_spot))
   expect viewer.world.diary.present.springs[0].meters_to(near_spot) < 1.1
-  expect called_spots(viewer.world.diary.present).is_empty()
+  expect viewer.world.diary.present.called_spots().is_empty()
 }
 
 test "a drag from the middle of a pool carries the spring, whoever is wading in it" {
@@ -356,7 +357,7 @@ test "a drag from the middle of a pool carries the spring, whoever is wading in 
   expect (from - viewer.on_the_bachelor()).length() < 7
   viewer.drag(:left_button, from, window / 2)
   expect viewer.world.diary.present.springs[3].x < 70_000
-  expect called_spots(viewer.world.diary.present).is_empty()
+  expect viewer.world.diary.present.called_spots().is_empty()
 }
 
 test "a tap on an animal watches it, and calls nobody" {
@@ -424,6 +425,26 @@ test "with any other tool, a drag from an animal sculpts" {
   viewer.tool = each(Tool.raise, Tool.lower, Tool.smooth)
   supply = viewer.world.diary.present.ground.soil.supply
   viewer.drag(:left_button, viewer.on_the_bachelor(), window / 2)
-  expect called_spots(viewer.world.diary.present).is_empty()
+  expect viewer.world.diary.present.called_spots().is_empty()
   expect viewer.world.diary.present.ground.soil.supply != supply
+}
+
+test "a watched animal's caption says that it's called, and it weighs its steps only on a detour" {
+  var viewer = caller(46)
+  viewer.drag(:left_button, viewer.on_the_bachelor(), viewer.on_the_bachelor())
+  subject = watching.pick(
+    viewer.on_the_bachelor() / window,
+    viewer.world.diary.present,
+    viewer.world.lens,
+  ) else panic("he's there")
+  (spot, weighs) =
+    each((Place { x: 85_000, y: 69_000 }, false), (Place { x: 101_000, y: 48_000 }, true))
+  viewer.wait(120)
+  viewer.drag(:left_button, viewer.on_the_bachelor(), viewer.pixel_of(spot))
+  viewer.world.step(2)
+  expect viewer.world.caption()?.starts_with("A bachelor, called to the flag. He can") == true
+  expect subject.sight_lines(viewer.world.diary.present, viewer.world.lens).is_empty() != weighs
+
+  while not viewer.world.diary.present.called_spots().is_empty() { viewer.world.step(0.04) }
+  expect viewer.world.caption()?.starts_with("A bachelor, grazing.") == true
 }

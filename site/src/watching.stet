@@ -6,9 +6,13 @@ import ./life/pasture { Pasture }
 import ./life/vicuna { Activity, Vicuna }
 import ./picture/chalk { Line }
 import ./picture/lens { Lens }
+import ./rules/grid { Place }
 import ./rules/headings { heading_count }
 
 const picking_reach: F32 = 6
+
+// Only a call leaves an animal grazing farther than this from its spring.
+const grazing_meters = 10.0
 const chosen_color = srgb(0xffe23c).opaque()
 const open_color = white.with_alpha(0.3)
 const too_steep_color = srgb(0xff3c46).with_alpha(0.85)
@@ -37,6 +41,9 @@ fn Subject.animal(self, pasture: Pasture) -> read Vicuna { pasture.herds[@herd].
 
 pub fn Subject.can_be_called(self, pasture: Pasture) -> Bool { pasture.herds[@herd].can_call(@rank) }
 
+// Where it stands, on the map.
+pub fn Subject.at(self, pasture: Pasture) -> Vec2 { @animal(pasture).gait.at }
+
 // The middle of its body, in the picture.
 pub fn Subject.drawn_at(self, pasture: Pasture, lens: Lens) -> Vec2 {
   lens.standing(pasture.ground.soil, @animal(pasture).gait.at) - vec2(0, 1.5)
@@ -52,12 +59,23 @@ fn Subject.bodies(self, pasture: Pasture, lens: Lens) -> List<Vec2> {
 pub fn Subject.caption(self, pasture: Pasture) -> Text {
   animal = @animal(pasture)
   own_limit = animal.family.adult.limit / 10
+  doing = doings(animal, pasture.herds[@herd].outing.to_water.goal)
   if animal.family.calf is some(calf) {
-    doing = if animal.is_waiting() { "waiting for her calf" } else { describe(animal.activity) }
     "A mother, {doing}. She could manage {own_limit}%, but keeps to her calf's {calf.limit / 10}%."
   } else {
-    "A bachelor, {describe(animal.activity)}. He can manage a grade of {own_limit}%."
+    "A bachelor, {doing}. He can manage a grade of {own_limit}%."
   }
+}
+
+fn doings(animal: Vicuna, spring: Place) -> Str {
+  is_called = animal.call is not none
+  if animal.is_waiting() {
+    return if is_called { "called, but waiting for her calf" } else { "waiting for her calf" }
+  }
+
+  if is_called { return "called to the flag" }
+  is_far = animal.family.adult.place.meters_to(spring) > grazing_meters
+  if animal.activity == :grazing and is_far { "grazing" } else { describe(animal.activity) }
 }
 
 table describe(activity: Activity) -> Str {
@@ -71,7 +89,7 @@ table describe(activity: Activity) -> Str {
 pub fn Subject.sight_lines(self, pasture: Pasture, lens: Lens) -> List<Line> {
   animal = @animal(pasture)
   soil = pasture.ground.soil
-  if not animal.is_traveling() { return [] }
+  if not animal.is_traveling() and animal.call?.detour is none { return [] }
   glances = animal.glances(pasture.ground, pasture.herds[@herd].outing)
   (here, chosen) =
     (in_meters(animal.family.adult.place), glances.min_by(glance => glance.cost)?.heading)

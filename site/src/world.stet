@@ -3,7 +3,9 @@ import browser
 import shading { Vec2, mix, vec2 }
 import ./diary/diary { Diary }
 import ./hand { Hand }
+import ./life/mountain { in_meters }
 import ./life/sculpting { Brush }
+import ./picture/chalk
 import ./picture/daylight { Daylight }
 import ./picture/lens { Lens, Slide }
 import ./picture/scene
@@ -184,7 +186,11 @@ pub fn World.draw(self, canvas: HTMLCanvasElement, tool: Tool) {
   }
 
   present = @diary.present
-  var lines = @hand.ring(tool.brush, present, @lens)
+  var lines = @hand.lines(tool.brush, present, @lens)
   if @subject is some(subject) { lines.append(subject.sight_lines(present, @lens)) }
+  for spot in present.called_spots() {
+    lines.append(chalk.flag(@lens.standing(present.ground.soil, in_meters(spot)), @lens))
+  }
+
   scene.draw(canvas, present, @lens, lines, Daylight(present.time, F32(@clock)))
 }

@@ -1,5 +1,5 @@
 import shading { vec2 }
-import ../life/call { bachelor, called_spots, far_spot, near_spot }
+import ../life/call { bachelor, far_spot, near_spot }
 import ../life/day
 import ../life/restoring { are_the_same }
 
@@ -134,11 +134,11 @@ pub fn after_calls(spots: [Place]) -> Diary {
 
 test "Undo takes back a call that replaced another, and then that one and the day's mark" {
   var diary = after_calls([near_spot, far_spot])
-  expect called_spots(diary.present) == [far_spot]
+  expect diary.present.called_spots() == [far_spot]
   diary.undo()
-  expect called_spots(diary.present) == [near_spot] and diary.present.changed_on == 1
+  expect diary.present.called_spots() == [near_spot] and diary.present.changed_on == 1
   diary.undo()
-  expect called_spots(diary.present).is_empty()
+  expect diary.present.called_spots().is_empty()
   pass_until(edit diary, 2)
   expect diary.pages[1].yesterday?.is_changed == false
 }

@@ -1,5 +1,5 @@
 import shading { vec2 }
-import ../life/call { bachelor, called_spots, far_spot }
+import ../life/call { bachelor, far_spot }
 import ../life/restoring { Fault, are_the_same, forged }
 import ../life/vicuna { bytes_before_calls }
 import ./diary { after_calls }
@@ -38,7 +38,7 @@ test "a save gives back the present and every page, and they go on as they would
 }
 
 // It's 34 seconds into day 3, and a ridge was raised on day 2.
-fn with_a_ridge() -> Diary {
+pub fn with_a_ridge() -> Diary {
   var diary = Diary.of_new_mountain(3)
   diary.pass(120)
   for x in 30..100 { diary.sculpt(:raise, vec2(F32(x), 36), 1) }
@@ -58,7 +58,7 @@ fn record_before_calls(world: Pasture) -> List<u8> {
 
 // The save that the page made of a diary before there were calls. Rebuilding it saves keeping
 // 800 KB in the project.
-fn save_before_calls(diary: Diary) -> List<u8> {
+pub fn save_before_calls(diary: Diary) -> List<u8> {
   header(diary)
     + diary.pages.flat_map(page => record_before_calls(page.value))
     + record_before_calls(diary.present)
@@ -82,9 +82,9 @@ test "a call that's saved after five seconds ends ten seconds later, in the same
   diary.pass(5)
   var restored = read(save_of(diary)) else panic("a good save was refused")
   restored.pass(9.96)
-  expect called_spots(restored.present) == [far_spot]
+  expect restored.present.called_spots() == [far_spot]
   restored.pass(0.04)
-  expect called_spots(restored.present).is_empty()
+  expect restored.present.called_spots().is_empty()
   diary.pass(10)
   expect bachelor(restored.present).gait == bachelor(diary.present).gait
 }

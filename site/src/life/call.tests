@@ -28,10 +28,6 @@ fn pass_until(edit pasture: Pasture, time: F32) {
 // At 46 seconds, he's grazing 101 m across and 62 m from the back.
 pub fn bachelor(pasture: Pasture) -> read Vicuna { pasture.herds[3].members[4] }
 
-pub fn called_spots(pasture: Pasture) -> List<Place> {
-  pasture.herds.flat_map(herd => herd.members.filter_map(member => member.call?.spot))
-}
-
 // How one animal is at each tick, up to the one at which its call ends.
 fn follow_call(edit pasture: Pasture, herd: Int, rank: Int) -> List<Vicuna> {
   var seen: List<Vicuna> = [pasture.herds[herd].members[rank]]
@@ -57,7 +53,7 @@ test "the bachelor walks straight to a spot nearby, and is home that night" {
   before = copy bachelor(pasture)
   expect (before.gait.at - vec2(101, 62)).length() < 1 and before.activity == :grazing
   pasture.call(3, 4, near_spot)
-  expect called_spots(pasture) == [near_spot] and bachelor(pasture).gait == before.gait
+  expect pasture.called_spots() == [near_spot] and bachelor(pasture).gait == before.gait
 
   seen = follow_call(edit pasture, 3, 4)
   expect pasture.time < 51 and widest_drift(seen, near_spot) < 0.1
@@ -107,7 +103,7 @@ test "several animals each walk to their latest call, and a calf follows its mot
   pasture.call(0, 3, meadow)
   pass_until(edit pasture, 47)
   pasture.call(3, 4, near_spot)
-  expect called_spots(pasture) == [meadow, near_spot]
+  expect pasture.called_spots() == [meadow, near_spot]
 
   mother = follow_call(edit pasture, 0, 3).last() else panic("she was seen")
   expect place_of(mother).meters_to(meadow) <= 1.0
@@ -177,7 +173,7 @@ test "a call ends when stragglers lie down, and the next day is an ordinary one"
 
   lay_at = place_of(bachelor(pasture))
   pasture.call(3, 4, near_spot)
-  expect called_spots(pasture).is_empty()
+  expect pasture.called_spots().is_empty()
   pass_until(edit pasture, 119)
   expect bachelor(pasture).activity == :sleeping and place_of(bachelor(pasture)) == lay_at
   expect pasture.pass(2)[0].yesterday?.bachelors.benighted == 1
@@ -233,8 +229,8 @@ test "on an untouched mountain, everyone gets to a spot 12 meters off in any dir
     }
   }
 
-  expect called_spots(pasture).size == 20
-  while not called_spots(pasture).is_empty() {
+  expect pasture.called_spots().size == 20
+  while not pasture.called_spots().is_empty() {
     tick(edit pasture)
     spots.retain((who, spot) => place_of(pasture.herds[who.0].members[who.1]).meters_to(spot) > 1.0)
   }

@@ -159,3 +159,7 @@ pub fn Pasture.call(edit self, herd: Int, rank: Int, spot: Place) {
   @herds[herd].call(rank, spot)
   @changed_on = @days
 }
+
+pub fn Pasture.called_spots(self) -> List<Place> {
+  @herds.flat_map(herd => herd.members.filter_map(member => member.call?.spot))
+}

@@ -152,7 +152,7 @@ pub fn Vicuna.is_traveling(self) -> Bool {
 
 // The ways that it's weighing for its next step.
 pub fn Vicuna.glances(self, ground: Ground, outing: Outing) -> List<Glance> {
-  trip = if @activity == :going_home { outing.to_bed } else { outing.to_water }
+  trip = @call?.detour else if @activity == :going_home { outing.to_bed } else { outing.to_water }
   @wayfinder.look(@family.adult, @family.limit(), ground, trip)
 }
 

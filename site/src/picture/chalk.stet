@@ -2,12 +2,14 @@
 import gpu
 import graphics { RenderPass }
 import math { tau }
-import shading { Quad, Rgba, Vec2, direction, saturate, white }
+import shading { Quad, Rgba, Vec2, direction, saturate, srgb, vec2, white }
 import ../rules/soil { Soil }
 import ./lens { Lens }
 import ./shapes { limb }
 
 const ring_sides = 48
+const pennant_threads = 9
+pub const call_color = srgb(0xff3c9e).opaque()
 
 // `from` and `to` are points of the picture. A `weight` of 1 is a fine line at any zoom.
 pub data Line { from: Vec2, to: Vec2, color: Rgba, weight: F32 = 1 }
@@ -19,6 +21,20 @@ pub fn ring(center: Vec2, radius: F32, soil: Soil, lens: Lens) -> List<Line> {
     k => lens.standing(soil, center + direction(F32(k) / ring_sides * tau) * radius),
   )
   through(corners, white.with_alpha(0.75), 1)
+}
+
+// A small flag at a point of the picture. It's the same size at any zoom.
+pub fn flag(foot: Vec2, lens: Lens) -> List<Line> {
+  height = lens.camera.size.length() / 45
+  (top, tip) = (foot - vec2(0, height), foot + vec2(0.6, -0.8) * height)
+  pennant = List.filled_by(pennant_threads, k => Line {
+    from: top.mix(foot, F32(k) / pennant_threads * 0.45),
+    to: tip,
+    color: call_color,
+    weight: 1.5,
+  })
+
+  pennant + through([foot, top], white.opaque(), 1.2)
 }
 
 pub fn through(points: [Vec2], color: Rgba, weight: F32) -> List<Line> {
