@@ -1,6 +1,6 @@
 // Calling an animal on the page itself, by mouse, finger and keyboard.
 import shading { Vec2, vec2 }
-import test_tabs { BrowserTab, css, wait }
+import test_tabs { BrowserTab, css, open_tab, wait }
 import ./app { click_and_wait, draw_after, hurry, point_at, steer, window }
 import ./diary/diary { after_calls }
 import ./diary/save_file { save_before_calls, save_of, with_a_ridge }
@@ -135,4 +135,12 @@ test "a save from before calls opens with no notice, and its animals can be call
   expect flags(tab, shown) == [false, true]
   has_the_ridge = stored(tab).present.ground == shown.ground
   expect has_the_ridge and stored(tab).pages.size == 3
+}
+
+test "Watch's hint and the guide explain calling" {
+  tab = open_tab("/")
+  tab.press("w")
+  expect tab.is_visible("Pick a vicuña to follow it, or drag from one to call it.")
+  tab.press("?")
+  expect tab.has_text(css("dialog"), "To call a vicuña, choose Watch, drag from it")
 }

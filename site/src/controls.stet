@@ -14,10 +14,10 @@ const commands: List<Command<Shortcut>> = [
   Command { id: :pick(:raise), label: "Raise the ground", keys: "r" },
   Command { id: :pick(:lower), label: "Lower it", keys: "l" },
   Command { id: :pick(:smooth), label: "Smooth it", keys: "s" },
-  Command { id: :pick(:watch), label: "Watch an animal", keys: "w" },
+  Command { id: :pick(:watch), label: "Watch or call an animal", keys: "w" },
   Command { id: :pause, label: "Pause, or go on", keys: "p" },
   Command { id: :next_pace, label: "Change the pace", keys: "f" },
-  Command { id: :undo, label: "Undo a stroke or a spring's drag", keys: "mod+z" },
+  Command { id: :undo, label: "Undo a stroke, a spring's drag or a call", keys: "mod+z" },
   Command { id: :diary, label: "Open the diary, or close it", keys: "d" },
   Command { id: :guide, label: "Open this guide", keys: "?" },
 ]

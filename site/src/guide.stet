@@ -17,6 +17,12 @@ pub view Guide(children: view(), on.close) {
       "white lines are ways that it's weighing, and the yellow one is its choice."
     </p>
     <p>
+      "To call a vicuña, choose Watch, drag from it, and let go on the ground. It walks straight "
+      "to the flag, or finds its own way where that's too steep, and then takes up its day. "
+      "A drag from a calf calls its mother. A call lasts 15 seconds at most, and an animal "
+      "that's asleep won't come. Let go in the sky to call nobody."
+    </p>
+    <p>
       "Try a ridge across a trail, and then dig a pass through it. Or raise a hill, and put a "
       "spring on top. Scroll or pinch to zoom, and drag with two fingers or the right button "
       "to look around."
@@ -30,13 +36,14 @@ pub view Guide(children: view(), on.close) {
     </p>
     <p>
       "“Carry on from here” makes a page the present, and drops all that came later. Undo takes "
-      "the whole world back to just before your latest stroke or spring drag, up to ten times. "
-      "There's no redo. This browser saves the mountain and its diary as you go, and tells you "
-      "if it can't."
+      "the whole world back to just before your latest stroke, spring drag or call, up to ten "
+      "times. There's no redo. This browser saves the mountain and its diary as you go, and tells "
+      "you if it can't."
     </p>
     <p>
       "With a keyboard, tab to the mountain. The arrows move a crosshair, and look around at the "
-      "window's edge. Space clicks, or drags while you hold it, and + and - zoom. In the diary, "
+      "window's edge. Space clicks, or drags while you hold it, and + and - zoom. To call an "
+      "animal, hold Space on it, steer to the spot, and let go. In the diary, "
       "the arrows turn the pages, and Escape closes it."
     </p>
     children()

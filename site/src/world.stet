@@ -20,7 +20,7 @@ pub table Tool | label: Str | brush: Brush? | hint: Str {
   raise        | "Raise"    | :raise        | "Drag to raise a ridge, or drag a spring somewhere new."
   lower        | "Lower"    | :lower        | "Drag to dig a gully or a pass."
   smooth       | "Smooth"   | :smooth       | "Rub the ground to ease a ridge or a cliff."
-  watch        | "Watch"    | none          | "Pick a vicuña, to follow it and see the steps that it weighs."
+  watch        | "Watch"    | none          | "Pick a vicuña to follow it, or drag from one to call it."
 }
 
 pub table Pace | label: Str | speed: F32 {
