@@ -47,7 +47,7 @@ hgroup p { width: fit-content; margin-top: 4px; padding: 2px 10px; color: inheri
 .chart .changed { stroke: #4d7fb8; stroke-width: 6; }
 .chart .shown { stroke: white; stroke-dasharray: 2 2; }
 
-.figures { min-height: 90px; }
+.figures { min-height: 126px; }
 .figures span { display: block; opacity: 0.8; }
 
 @media (min-aspect-ratio: 17 / 10) {

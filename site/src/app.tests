@@ -606,8 +606,8 @@ test "the diary plays through its pages, and then the present resumes as it was"
   routes = Report(twin(after: 100s).diary.present)
   expect tab.texts(css(".figures p")) == [
     "Day 1",
-    "Mothers: {routes.mothers} Spent {first_day.mothers.energy} m · 0 thirsty · 0 never got home",
-    "Bachelors: {routes.bachelors} Spent {first_day.bachelors.energy} m · 0 thirsty · 0 never got home",
+    "Mothers: {routes.mothers} Spent the energy of walking {first_day.mothers.energy} m on the level 0 thirsty · 0 never got home",
+    "Bachelors: {routes.bachelors} Spent the energy of walking {first_day.bachelors.energy} m on the level 0 thirsty · 0 never got home",
   ]
 
   stroke(tab)

@@ -126,7 +126,6 @@ pub view Timeline(entries: List<Entry>, on.request: Request) {
 
 view Costs(toll: Toll) {
   "{toll.route.map(describe_route) else "none reached water"} "
-  <span>
-    "Spent {toll.energy.with_commas()} m · {toll.thirsty} thirsty · {toll.benighted} never got home"
-  </span>
+  <span>"Spent the energy of walking {toll.energy.with_commas()} m on the level "</span>
+  <span>"{toll.thirsty} thirsty · {toll.benighted} never got home"</span>
 }
