@@ -21,7 +21,7 @@ A mountainside in the Andes, drawn in the browser by WebGPU and written in Stet.
 - **Its steps cost energy and wear ledges,** and count in its route if it's on the way to water.
 - **A call is a change,** as a stroke and a spring drag are. It marks the day, is saved, and can be undone.
 - **Letting go in the sky or outside the picture calls nobody,** and nor does a drag that a second finger joins.
-- **A press within 3 meters of an animal takes it, unless that would take a spring.** There it has to be right on the animal, and nearer to it than to the middle of the pool. A ring shows which it will be.
+- **A press within 3 meters of an animal takes it, away from the springs.** Within 2 meters of a pool's middle it always takes the spring, and out to 4 it does unless it's right on an animal. A ring shows which it will be.
 
 ## The diary
 

@@ -6,7 +6,6 @@ import ./life/pasture { Pasture }
 import ./life/sculpting { Brush }
 import ./picture/chalk { Line }
 import ./picture/lens { Lens, map_size }
-import ./rules/grid { Place }
 import ./rules/soil { Soil }
 import ./watching { Subject }
 
@@ -16,8 +15,10 @@ const meters_a_meter: F32 = 0.28
 const spring_reach: F32 = 4
 
 // A press takes an animal from this far off, but beside a spring it has to be right on its body.
+// The middle of a pool is the spring's, whoever is wading in it.
 const animal_reach: F32 = 3
 const body_reach: F32 = 1.2
+const pool_middle: F32 = 2
 
 // The fingers of a pinch land within this many seconds of each other.
 const pinch_gap: F32 = 0.15
@@ -116,29 +117,21 @@ fn Stroke.extend(edit self, to: Vec2, edit diary: Diary, seconds: F32) {
 }
 
 // The spring that's drawn nearest to the pointer, if any is within reach.
-fn spring_under(pointer: Vec2, pasture: Pasture, lens: Lens) -> Int? {
-  var best: Int? = none, nearest = spring_reach
+fn spring_under(pointer: Vec2, pasture: Pasture, lens: Lens, reach: F32 = spring_reach) -> Int? {
+  var best: Int? = none, nearest = reach
   for index, spring in pasture.springs {
-    distance = distance_to(spring, pointer, pasture, lens)
+    pool = lens.standing(pasture.ground.soil, in_meters(spring))
+    distance = (pool - lens.from_window(pointer)).length()
     if distance < nearest { (best, nearest) = (index, distance) }
   }
 
   best
 }
 
-fn distance_to(spring: Place, pointer: Vec2, pasture: Pasture, lens: Lens) -> F32 {
-  (lens.standing(pasture.ground.soil, in_meters(spring)) - lens.from_window(pointer)).length()
-}
-
-// The animal that's drawn nearest to the pointer, if it's within reach and can be called. One that
-// stands in a pool can be, but the middle of the pool is always the spring's.
+// The animal that's drawn nearest to the pointer, if it's within reach and can be called.
 fn animal_under(pointer: Vec2, pasture: Pasture, lens: Lens) -> Subject? {
-  reach = if spring_under(pointer, pasture, lens) is some(index) {
-    min(body_reach, distance_to(pasture.springs[index], pointer, pasture, lens))
-  } else {
-    animal_reach
-  }
-
+  if spring_under(pointer, pasture, lens, reach: pool_middle) is not none { return none }
+  reach = if spring_under(pointer, pasture, lens) is none { animal_reach } else { body_reach }
   subject = try watching.pick(pointer, pasture, lens, reach: reach)
   if subject.can_be_called(pasture) { subject } else { none }
 }

@@ -339,7 +339,7 @@ test "a drag from a calf calls its mother, though it stands at the edge of a poo
 test "a drag from a pool still carries the spring, with a calf beside it" {
   var viewer = caller(46)
   spring = viewer.world.diary.present.springs[0]
-  from = viewer.pixel_above(in_meters(spring) + vec2(each(-2.5, 0, 1), 0), 0)
+  from = viewer.pixel_above(in_meters(spring) + vec2(each(-2.5, 0, 1.5), 0), 0)
   viewer.drag(:left_button, from, viewer.pixel_of(near_spot))
   expect viewer.world.diary.present.springs[0].meters_to(near_spot) < 1.1
   expect viewer.world.diary.present.called_spots().is_empty()
@@ -353,7 +353,7 @@ test "a drag from the middle of a pool carries the spring, whoever is wading in 
     viewer.pixel_of(viewer.world.diary.present.springs[3]),
     viewer.pixel_above(behind, 0),
   )
-  from = viewer.pixel_above(behind, 0)
+  from = each(viewer.pixel_above(behind, 0), viewer.on_the_bachelor())
   expect (from - viewer.on_the_bachelor()).length() < 7
   viewer.drag(:left_button, from, window / 2)
   expect viewer.world.diary.present.springs[3].x < 70_000
