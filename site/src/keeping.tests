@@ -12,7 +12,9 @@ fn stored_bytes(tab: BrowserTab) -> List<u8> {
   tab.stored_file(file_name)?.body else panic("nothing is saved")
 }
 
-pub fn stored(tab: BrowserTab) -> Diary { save_file.read(stored_bytes(tab)) else panic("it's damaged") }
+pub fn stored(tab: BrowserTab) -> Diary {
+  save_file.read(stored_bytes(tab)) else panic("it's damaged")
+}
 
 fn holds(tab: BrowserTab, saved: [u8]) -> Bool { stored_bytes(tab) == saved }
 

@@ -39,7 +39,9 @@ pub fn pick(pointer: Vec2, pasture: Pasture, lens: Lens, reach: F32 = picking_re
 
 fn Subject.animal(self, pasture: Pasture) -> read Vicuna { pasture.herds[@herd].members[@rank] }
 
-pub fn Subject.can_be_called(self, pasture: Pasture) -> Bool { pasture.herds[@herd].can_call(@rank) }
+pub fn Subject.can_be_called(self, pasture: Pasture) -> Bool {
+  pasture.herds[@herd].can_call(@rank)
+}
 
 // Where it stands, on the map.
 pub fn Subject.at(self, pasture: Pasture) -> Vec2 { @animal(pasture).gait.at }

@@ -21,6 +21,7 @@ pub type Herd {
   pub readonly territory: Int,
 }
   claim every method { @continues(old self) }
+  claim every method except [call] { @has_no_new_call(old self) }
 
 pub Herd is Bytes
 
@@ -29,6 +30,11 @@ pub spec fn Herd.continues(self, earlier: Herd) -> Bool {
   @members.size == earlier.members.size and every rank in 0..@members.size {
     @members[rank].family.continues(earlier.members[rank].family)
   }
+}
+
+pub spec fn Herd.has_no_new_call(self, earlier: Herd) -> Bool {
+  @members.size == earlier.members.size
+    and every rank in 0..@members.size { @members[rank].has_no_new_call(earlier.members[rank]) }
 }
 
 pub fn Herd.new(kind: Kind, territory: Int, ground: Ground, edit rng: Rng) -> Herd {

@@ -46,6 +46,10 @@ pub type Pasture {
         and @springs == old @springs
         and @ground.soil.supply == old @ground.soil.supply)
   }
+  // Nothing else calls an animal, or makes a call last longer.
+  claim every method except [call] {
+    every k in 0..@herds.size { @herds[k].has_no_new_call((old @herds)[k]) }
+  }
 
 pub Pasture is Bytes
 
@@ -155,6 +159,26 @@ pub fn Pasture.sculpt(edit self, brush: Brush, center: Vec2, amount: F32) {
 
 // Calls one of a herd's adults to a spot, unless it's asleep or it's time that it was.
 pub fn Pasture.call(edit self, herd: Int, rank: Int, spot: Place) {
+  spec animal = (old @herds)[herd].members[rank]
+  spec time = (old @herds)[herd].outing.time
+  claim if animal.activity != :sleeping and time < day.last_step {
+    @herds[herd].members[rank].call is some(call)
+      and call.spot == spot
+      and identical(call.made_at, time)
+      and @changed_on == @days
+  } else {
+    identical(self, old self)
+  }
+
+  // Nobody moves, and nobody else hears it.
+  claim identical(@herds[herd].members[rank].family, animal.family)
+  claim every k in 0..@herds.size {
+    every other in 0..@herds[k].members.size {
+      (k == herd and other == rank)
+        or identical(@herds[k].members[other], (old @herds)[k].members[other])
+    }
+  }
+
   if not @herds[herd].can_call(rank) { return }
   @herds[herd].call(rank, spot)
   @changed_on = @days

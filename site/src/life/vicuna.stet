@@ -49,8 +49,16 @@ pub type Vicuna {
   claim every method { @family.continues(old @family) }
   // A calf that the rules know of is also one that follows her, and is drawn.
   claim (@calf is none) == (@family.calf is none)
+  // Only the viewer makes a call, moves its spot or gives it more time.
+  claim every method except [call_to] { @has_no_new_call(old self) }
 
 pub Vicuna is Bytes
+
+pub spec fn Vicuna.has_no_new_call(self, earlier: Vicuna) -> Bool {
+  if @call is some(call) {
+    earlier.call is some(was) and call.spot == was.spot and identical(call.made_at, was.made_at)
+  }
+}
 
 pub fn Vicuna.new(family: Family, rank: Int) -> Vicuna {
   calf = family.calf.map(young => Calf(young.place))
@@ -84,6 +92,21 @@ pub fn Vicuna.live(
   // It takes one step at a time, and only once it has been drawn at the end of the last.
   claim @family.adult.track.size <= old @family.adult.track.size + 1
   claim @family.adult.place == old @family.adult.place or @gait.has_reached(old @family.adult.place)
+
+  // No call outlasts its 15 seconds, or keeps an animal up once stragglers have lain down.
+  claim if @call is some(call) {
+    (old outing).time - call.made_at < 15 and (old outing).time < day.last_step
+  }
+
+  // While it's called, it doesn't eat, drink or lie down.
+  claim if @call is not none {
+    @eaten == old @eaten and @has_drunk == old @has_drunk and @activity == old @activity
+  }
+
+  // A call ends only once it's within a meter, or its time is up.
+  claim if old @call is some(call) and @call is none {
+    (old @family.adult.place).meters_to(call.spot) <= 1.0 or not call.stands_at((old outing).time)
+  }
 
   if @call?.stands_at(outing.time) == false { @end_call(outing.time) }
   @pause = if @is_late(outing.time) { 0 } else { max(@pause - seconds, 0) }
