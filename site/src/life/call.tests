@@ -250,3 +250,41 @@ test "a save is refused if its call was made later, or should have ended" {
 
   expect are_refused == [false, false, true, true, true]
 }
+
+test "whichever byte of a call is changed, the mountain is refused or else the call ends in time" {
+  set_time_limit(120s)
+  var pasture = first_mountain(46), rng = random.new(1), opened = 0
+  pasture.call(3, 4, Place { x: 101_000, y: 5000 })
+  pass_until(edit pasture, 60)
+  call = bachelor(pasture).call else panic("he's still on his way")
+  (whole, honest) = (bytes.encode(pasture), bytes.encode(call))
+  start = whole.find_bytes(honest) else panic("the call is in there")
+  for at in start..start + min(honest.size, 80) {
+    var changed = copy whole
+    changed[at] = u8(rng.below(256))
+    var restored = Pasture.read(changed) else continue
+    expect follow_call(edit restored, 3, 4).size <= 1 + 15 * 25
+    opened += 1
+  }
+
+  expect call.detour is not none and opened > 5
+}
+
+test "after a day of calls to anywhere, everyone is asleep by sunrise, and drinks the next day" {
+  set_time_limit(120s)
+  seed: u16 = each(1, 2)
+  var pasture = Pasture(seed), rng = random.new(seed)
+  for second in 1..119 {
+    pass_until(edit pasture, F32(second))
+    for herd in 0..4 {
+      spot = Place { x: rng.below(128_000), y: rng.below(72_000) }
+      pasture.call(herd, rng.below(pasture.herds[herd].members.size), spot)
+    }
+  }
+
+  sunrise = pasture.pass(3)[0]
+  expect sunrise.called_spots().is_empty()
+  expect sunrise.herds.all(herd => herd.members.all(member => member.activity == :sleeping))
+  pass_until(edit pasture, day.last_step)
+  expect pasture.herds.all(herd => herd.members.all(member => member.has_drunk))
+}
