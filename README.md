@@ -15,9 +15,9 @@ A mountainside in the Andes, drawn in the browser by WebGPU and written in Stet.
 ## Calling
 
 - **With Watch, drag from a vicuña and let go on the ground.** It walks straight there, without stopping to eat, drink or sleep, and a flag marks the spot. Once it's within a meter, it takes up its day from there. A drag from a calf calls its mother, who still waits if her calf is lost.
-- **A call never makes it take a step that's too steep.** Where the straight way is, it finds its own, as it does to water, until the rest is clear. It may not get there.
+- **A call never makes it take a step that's too steep.** That rule outranks walking straight. So it goes straight as far as it can, with sidesteps of up to 70 cm, and then finds its own way, as it does to water, until the rest is clear. It may not get there.
 - **A call lasts 15 seconds at most,** and ends when stragglers lie down. A new one to the same animal replaces it, and several animals may each have one. A sleeping animal can't be called.
-- **It goes at a walk,** even if it was trotting because it was late. If the call ends after sunset, it turns for home, thirsty or not.
+- **It goes at a walk,** even if it was trotting because it was late. Afterward it eats back what it spent, as on any trip. If the call ends after sunset, it turns for home, thirsty or not.
 - **Its steps cost energy and wear ledges,** and count in its route if it's on the way to water.
 - **A call is a change,** as a stroke and a spring drag are. It marks the day, is saved, and can be undone.
 - **Letting go in the sky or outside the picture calls nobody,** and nor does a drag that a second finger joins.
@@ -36,6 +36,7 @@ A mountainside in the Andes, drawn in the browser by WebGPU and written in Stet.
 - The browser keeps the present and the diary at each sunrise, after each change or going back, and when the tab is hidden. The next visit opens there, at 1×, with nothing to undo.
 - The browser asks before leaving only while a stroke, a spring drag, a call, a going back or a new mountain is unsaved. If storage is full or refused, the page says so and carries on.
 - A save is one file, so one that's interrupted leaves the previous one, and of two tabs the last to save wins whole.
+- A save from before there were calls still opens. A page from then can't read a newer save, and would take it for damaged.
 - A save that's damaged, or breaks the mountain's rules, is refused whole, with a notice, and a fresh mountain opens. If the browser won't hand over a save at all, there may still be a good one, so that visit saves nothing and says so.
 
 ## Limits
@@ -58,6 +59,8 @@ These are proved for any ground and any step.
 - **Climbing costs more energy than descending gives back,** on any footing. No step is free, and any steps that climb and descend by the same total cost more than as many level ones on the same footing.
 - **A ledge makes its slant cheaper.** It helps other slants less, and not at all from 45 degrees. A hoof never lessens a cell's footing along its own slant. It adds to it on fresh ground, and along a ledge that isn't yet full. For the same rise, more footing always costs less.
 - **Ground that moves buries its ledge,** by as much in two small moves the same way as in one large one.
+- **A call reaches just the animal that's called,** moves nobody, and marks the day. One to an animal that's asleep, or once stragglers have lain down, changes nothing. Nothing else makes a call, moves its spot or gives it more time.
+- **Each tick of an animal ends a call that's 15 seconds old, or that has lasted until stragglers lie down.** It ends one sooner only within a meter of the spot, or in its last hundredth of a second. While the call goes on, it doesn't eat back energy, drink or lie down.
 - **Nothing alters a page.** Each sunrise adds one, and time drops none until there are 31. Only a new mountain replaces the opening.
 - **Looking through the diary changes neither the present nor any page,** whatever time passes or is asked for, short of carrying on or a new mountain.
 - **Going back gives exactly the world that was kept.** Carrying on keeps just the pages up to that one, and nothing later to undo. A change keeps the world from just before it, and Undo returns to that, and drops no page unless it's told that it may.
@@ -65,7 +68,7 @@ These are proved for any ground and any step.
 This is where those proofs stop.
 
 - Nothing judges the ground between a step's two ends.
-- They don't say that a step is taken on the mountain itself and not on a copy, or how often the weather comes. A test follows every move of a whole day, on three mountains that are being sculpted, and accounts for all the energy, soil and ledges.
+- They don't say that a step is taken on the mountain itself and not on a copy, or how often the weather comes. A test follows every move of a whole day, on three mountains that are being sculpted, with and without calls, and accounts for all the energy, soil and ledges.
 - The drawn animal trails behind its steps. It's proved to take one at a time, each only once its drawing reports that it has caught up. That the drawing really stays within a quarter of a meter of the step, at a proper speed, is only tested, on those same days.
 - They cover the world's methods. The page's loop, which makes the world, passes on the viewer's requests, asks its questions and saves, is only tested. So is where one change ends and the next begins.
 - The rules of steepness, soil and energy hold in a world that's read from a save, from then on. That it's the same world that was saved is only tested, as is that a restored world repeats its steps.
@@ -75,13 +78,15 @@ These are only tested, on a few mountains.
 
 - Animals go straight down an easy slope, zigzag on a steep one, and get round a wall. Those who come later spend less, and mothers' routes are longer and gentler than bachelors'.
 - Every mother starts with a calf. Everyone drinks each day and sleeps high up. Calves keep up, herds follow a spring that's moved, and they leave a bed that's dug away.
+- A called animal walks straight and steadily on easy ground, zigzags up the face, gets round a tower, and takes up its day. Its steps count in its route, and its calf follows. Which drags call whom is only tested, as is that every animal gets its ticks.
+- With no calls, the first two days and a morning, with a ridge, come out byte for byte as they did before there were calls, and that save opens.
 - The 48 headings are evenly spaced, and a brush that's held still in the middle of an even slope leaves no hill or pit too pointed for a calf.
 - Only a drag moves a spring, and the pointer picks the animal or spring that it's on, even in a crowd. The keyboard can do all that the mouse does. A drag does nothing while the GPU is away.
 - Two fingers and the right button move the picture and leave the mountain alone. A test's browser can't drag with the right button, so that's tested with made-up events.
 - The diary's figures match those of a test that follows every animal. A page is the world at its very sunrise. Undo goes ten deep and drops just the later pages, and it's the oldest sunrise that a full diary drops.
 - Damaged and forged saves are refused, and the page copes with full storage and with two tabs. That a write is all or nothing is the browser's promise. Saves that overlap in one tab were only tried by hand.
 - A cliff's trails are bright lines on dark rock, and no panel hides the moon or a spring, in ten sizes of window.
-- The page draws the ground, sky, trails, animals, springs, cliffs, tussocks, boulders, condors and sight lines where they belong, and shows the right figures. Those tests read a few pixels from a software GPU, and nobody has measured the frame rate on a real one.
+- The page draws the ground, sky, trails, animals, springs, cliffs, tussocks, boulders, condors, sight lines and a call's line and flag where they belong, and shows the right figures. Those tests read a few pixels from a software GPU, and nobody has measured the frame rate on a real one.
 
 A full diary's save is 6.5 MB. Timed by hand in Chromium, over 40 days at 16× with nothing drawn, a sunrise's frame took about 12 ms of script, and an ordinary one 9.
 
@@ -96,7 +101,7 @@ It weighs the energy of the next six steps, and guesses at the rest from how far
 It's all in site/src.
 
 - rules/ has the soil, the ledges, energy and stepping, in whole numbers, with their claims. Each animal has a track of its footfalls that exists only in proofs, and the types that hold it claim that their methods only add to it.
-- life/ has what the animals decide, and the mountain's shape. Start with pasture.stet and looking.stet.
+- life/ has what the animals decide, and the mountain's shape. Start with pasture.stet and looking.stet. call.stet has the way to a called spot.
 - diary/ has the pages, going back, and the layout of a save. saved/, at the project's top, records the types that a save holds, so run `stet accept` after changing one.
 - picture/ draws it, starting from scene.stet. It's a flat picture in layers, with no images.
 - world.stet joins those to the viewer's hand, pointing.stet reads the mouse and fingers, crosshair.stet reads the keys, and app.stet is the page. timeline.stet and chart.stet are the open diary, and keeping.stet decides when to save.
