@@ -105,7 +105,8 @@ pub fn Vicuna.live(
 
   // A call ends only once it's within a meter, or its time is up.
   claim if old @call is some(call) and @call is none {
-    (old @family.adult.place).meters_to(call.spot) <= 1.0 or not call.stands_at((old outing).time)
+    (old @family.adult.place).meters_to(call.spot) <= 1.0
+      or not ((old outing).time - call.made_at < 14.99 and (old outing).time < day.last_step)
   }
 
   if @call?.stands_at(outing.time) == false { @end_call(outing.time) }
