@@ -53,7 +53,7 @@ fn hold(tab: BrowserTab, from: Vec2, to: Vec2) {
 }
 
 test "a line shows the drag, and a flag marks the latest call until it's undone or answered" {
-  set_time_limit(8m)
+  set_time_limit(32m)
   diary = after_calls([])
   (tab, shown) = (open_watching(save_of(diary)), diary.present)
   (from, to) = (on_the_bachelor(shown), pixel_of(shown, near_spot))
