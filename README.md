@@ -49,36 +49,36 @@ A mountainside in the Andes, drawn in the browser by WebGPU and written in Stet.
 
 ## The rules, and what's proved
 
-These are proved for any ground and any step.
+These are proved for any ground and any step. The ground is a grid of cells, half a meter apart, and a unit of soil is a millimeter of one cell's height. A step's slant is the line that it follows on the map, in either direction.
 
 - **No animal ever takes a step steeper than its limit, and a mother keeps to her calf's.** A step is a meter long, or up to two millimeters more, and is judged by the heights of its two ends as it's taken. Any step that's within the limit and on the map is allowed. A refused step changes nothing.
-- **Animals move only by those steps.** Unless the whole world is replaced, by a new mountain, going back or a reload, neither time nor the viewer adds or drops an animal, changes its limit, or puts it anywhere that it didn't walk to. A step by one of a family leaves the other as it was.
+- **Animals move only by those steps.** Unless the whole world is replaced, by a new mountain, going back or a reload, neither time nor the viewer adds or drops an animal, changes its limit, or puts it anywhere that it didn't walk to. A mother's step doesn't move her calf, nor the calf's its mother.
 - **The height of any place is a blend of the four cells around it,** weighted by how near each is. It's never above them all, or below them all.
-- **A step pays for its rise and for the ledges under its middle and its end, and then cuts just those.** Each hoof cuts a unit of soil for every six that it widens a ledge, which is two at most. It cuts less only where the spoil would stand higher than the cut.
+- **A step's cost depends on its rise, and on the ledges under its middle and its end.** It then wears just those ledges. A hoof widens a ledge by up to 12 millimeters, and cuts a unit of soil for every 6. It cuts less only where the loose soil would pile up higher than the cut.
 - **Soil that's cut from a ledge lands just below it, unit for unit.** It goes to the lowest of the four cells that touch the cut, and no other cell's height or ledge changes. What the weather crumbles lands in the same way, and it only crumbles a cell that juts out. However much time passes, the mountain's total is the same. The viewer's brush does add and remove soil.
-- **Climbing costs more energy than descending gives back,** on any footing. No step is free, and any steps that climb and descend by the same total cost more than as many level ones on the same footing.
-- **A ledge makes its slant cheaper.** It helps other slants less, and not at all from 45 degrees. A hoof never lessens a cell's footing along its own slant. It adds to it on fresh ground, and along a ledge that isn't yet full. For the same rise, more footing always costs less.
-- **Ground that moves buries its ledge,** by as much in two small moves the same way as in one large one.
-- **A call reaches just the animal that's called,** moves nobody, and marks the day. One to an animal that's asleep, or once stragglers have lain down, changes nothing. Nothing else makes a call, moves its spot or gives it more time.
-- **Each tick of an animal ends a call that's 15 seconds old, or that has lasted until stragglers lie down.** It ends one sooner only within a meter of the spot, or in its last hundredth of a second. While the call goes on, it doesn't eat back energy, drink or lie down.
+- **Climbing costs more energy than descending the same height gives back,** on any footing. No step is free. A walk that climbs and ends at the height where it began costs more than as many level steps on the same footing.
+- **A ledge makes steps along its slant cheaper,** and the wider it is, the cheaper. It helps other slants less, and not at all from 45 degrees off. A hoof never leaves a ledge worse for the next step on the hoof's slant. It leaves it better on fresh ground, and along a ledge that can still widen.
+- **Raising or lowering a cell with the brush buries its ledge,** by as much in two small moves the same way as in one large one. Soil that hooves or the weather move buries nothing.
+- **A call reaches just the animal that's called,** moves nobody by itself, and marks the day. Calling an animal that's asleep, or calling once stragglers have lain down, changes nothing. Only calling makes a call, moves its spot or gives it more time, though going back can bring one back.
+- **A call is over after 15 seconds, or when stragglers lie down.** While it lasts, the animal doesn't eat, drink or lie down. The animal gives it up early only within a meter of the spot, or in its last hundredth of a second. That it walks there, and that arriving does end the call, is only tested.
 - **Nothing alters a page.** Each sunrise adds one, and time drops none until there are 31. Only a new mountain replaces the opening.
 - **Looking through the diary changes neither the present nor any page,** whatever time passes or is asked for, short of carrying on or a new mountain.
-- **Going back gives exactly the world that was kept.** Carrying on keeps just the pages up to that one, and nothing later to undo. A change keeps the world from just before it, and Undo returns to that, and drops no page unless it's told that it may.
+- **Going back gives exactly the world that was kept.** Carrying on keeps just the pages up to that one, and nothing later to undo. Undo returns to the world from just before the latest change, and drops a page only when the viewer's request allows that. Which pages it drops is only tested.
 
 This is where those proofs stop.
 
 - Nothing judges the ground between a step's two ends.
-- They don't say that a step is taken on the mountain itself and not on a copy, or how often the weather comes. A test follows every move of a whole day, on three mountains that are being sculpted, with and without calls, and accounts for all the energy, soil and ledges.
-- The drawn animal trails behind its steps. It's proved to take one at a time, each only once its drawing reports that it has caught up. That the drawing really stays within a quarter of a meter of the step, at a proper speed, is only tested, on those same days.
-- They cover the world's methods. The page's loop, which makes the world, passes on the viewer's requests, asks its questions and saves, is only tested. So is where one change ends and the next begins.
+- The rules of soil, ledges, energy, calls and keeping pages are proved of the parts that do those jobs. That the rest of the program uses those parts rightly is only tested: that a step wears the mountain itself and not a copy, that every animal gets each tick with the right time of day, that the weather comes as often as it should, and that nothing else sculpts, calls or replaces the diary. One test follows every move of a whole day, on three mountains that are being sculpted, with and without calls, and accounts for all the energy, soil and ledges.
+- The drawn animal trails behind its steps. It's proved that an animal takes one step at a time, and only once its drawing reports that it has caught up. That the drawing really stays within a quarter of a meter of the step, at a proper speed, is only tested, on those same days.
+- No proof covers the page's own code, which opens the mountain, passes on the viewer's requests, asks before going back, and saves. That's only tested, and so is where one change ends and the next begins.
 - The rules of steepness, soil and energy hold in a world that's read from a save, from then on. That it's the same world that was saved is only tested, as is that a restored world repeats its steps.
-- They're about calls that return. Indexes and sums that the compiler can't show to be safe are checked as the page runs.
+- They don't rule out a crash or a freeze. Indexes and sums that the compiler can't show to be safe are checked as the page runs.
 
 These are only tested, on a few mountains.
 
 - Animals go straight down an easy slope, zigzag on a steep one, and get round a wall. Those who come later spend less, and mothers' routes are longer and gentler than bachelors'.
 - Every mother starts with a calf. Everyone drinks each day and sleeps high up. Calves keep up, herds follow a spring that's moved, and they leave a bed that's dug away.
-- A called animal walks straight and steadily on easy ground, zigzags up the face, gets round a tower, and takes up its day. Its steps count in its route, and its calf follows. Which drags call whom is only tested, as is that every animal gets its ticks.
+- A called animal walks straight and steadily on easy ground, zigzags up the face, gets round a tower, and takes up its day. Its steps count in its route, and its calf follows. Which drags call whom is tested too, but REVIEWS.md has two that go wrong.
 - With no calls, the first two days and a morning, with a ridge, come out byte for byte as they did before there were calls, and that save opens.
 - The 48 headings are evenly spaced, and a brush that's held still in the middle of an even slope leaves no hill or pit too pointed for a calf.
 - Only a drag moves a spring, and the pointer picks the animal or spring that it's on, even in a crowd. The keyboard can do all that the mouse does. A drag does nothing while the GPU is away.
