@@ -38,3 +38,46 @@ I tried each of these. README.md allows them or they look deliberate, but they c
 - On the page: Escape, D and Undo under dialogs; calling a watched animal; letting go on the field notes; losing the GPU during a drag; a phone's window; and 60 random steps.
 
 I didn't try a real GPU or touch screen, a hundred days of weather, or the point that traps a calf once in 600 tries.
+
+## 2027-01-08, a second look, at 1cfe173
+
+Three small bugs, all in how the mouse and fingers are read. I found no panic, no good save that was refused, and no wrong figure. I looked where the review above didn't: at long runs, every mountain, the brush, real storage, and input that a test's browser can't send.
+
+The bugs were seen in the built page, in Chromium, with input sent through its DevTools protocol. They start on the first mountain, paused just after it opens, in a window of 960 × 588. Pixels are from the picture's top left corner.
+
+### Bugs
+
+1. **The brush sticks down if the button is let go in another tab, and Undo then doesn't work.**
+   - **Input.** With Raise, press at (300, 350). Switch to another tab with the button still down, let go there, and switch back. Move the mouse to (800, 350) with no button held. Then press Ctrl+Z, and click Undo.
+   - **Right answer.** The stroke is over, moving the mouse changes nothing, and Undo takes the stroke back. README.md says that the tools shape the ground "as you drag". Commit 078a2fc calls the same thing a bug when the GPU is away.
+   - **What it did.** The brush went on working wherever the mouse hovered, until it left the picture. It raised a ridge from 34 to 112 meters across and up to 3.9 meters high, and that was saved. Ctrl+Z did nothing. Undo then looked enabled, but two clicks on it did nothing either. It worked again only after a click on the mountain.
+2. **A drag with the right button sculpts, if it took over from the left.**
+   - **Input.** With Raise, press the left button at (300, 350). Press the right, and let go of the left. Drag to (700, 350) with only the right held, and let go.
+   - **Right answer.** The stroke ends at (300, 350). README.md says that "two fingers and the right button move the picture and leave the mountain alone".
+   - **What it did.** It raised a ridge all the way, from 36 to 97 meters across and up to 3.3 meters high, and that was saved. Undo takes it back. A drag that begins with the right button leaves no mark.
+3. **A pinch lets go of the watched animal if the last finger slips by a pixel as it lifts.**
+   - **Input.** With Watch, tap the mother at (600, 258). Put two fingers at (380, 400) and (580, 400), and spread each by 50 pixels. Lift the right one, move the left by one pixel, and lift it.
+   - **Right answer.** She's still watched. README.md says that "two fingers let go of a watched animal once they've dragged by 40 pixels", and a test is named "a pinch keeps hold of the animal that's watched". Real fingers seldom lift together without moving.
+   - **What it did.** She was no longer watched, and her caption gave way to Watch's hint. Without that one pixel, she's kept.
+
+### For the owner to decide
+
+1. **Raise lowers the tallest peak.** Two seconds of it at (629, 78) took the top from 41.7 meters to 39.2, and filled in its flanks. The code says that every brush smooths a little, but README.md and the guide don't.
+2. **A still press draws a ridge, just after watching an animal.** Choosing a brush zooms back out, and the ground slides under it meanwhile. Half a second after pressing R, a still press at (200, 400) raised 28 meters of hillside. It ordinarily raises 12.
+3. **One hill at a spring can upset a herd for weeks.** In 3 of 333 tries at holding a brush beside a mother, some mothers went thirsty or never got home on each of the next 20 days. All three were 4 to 6 seconds of Raise on the leftmost pool, run outside the browser. README.md allows that "on a badly broken mountain", but the guide suggests a hill with a spring on top.
+4. **Reloading or closing the tab doesn't save, though hiding it does.** Day 3's evening came back as its morning, with no question asked. No change was lost, only the time since the latest save.
+5. **Holding Ctrl+Z undoes one change after another,** and there's no redo. One held press took back all four of my strokes.
+6. **A rollback does cost the mountain,** as the review above expected. The page from ebfcf9c called today's save damaged, and had replaced it by the next sunrise.
+
+### What I tried that held
+
+- All 1,000 mountains that New mountain can give, for three days each. Everyone drank and got home.
+- The first mountain, untouched, for 2,500 days. Nobody went thirsty, and each sunrise's world could be saved and read back. On 11 days, the first of them day 222, one or two mothers didn't get home.
+- Twelve strokes around the mothers, on each of 297 mountains. No adult was stuck the next day.
+- In Chromium, 100 days at 16×. The script's memory stayed near 60 MB and the browser's profile at 15 MB, the diary had its 31 pages, and the save reopened.
+- A real save from the page at ebfcf9c, on day 3 with a ridge and a moved spring. It opened with no notice, the same figures and its three pages.
+- Real storage: a quota that's used up and then freed, the site's data cleared during a visit, a save's file cut short, eight quick strokes, a reload straight after a stroke, and leaving and coming Back.
+- All four springs in one corner, and all four on one hill. Everyone drank, and the field notes agreed with the diary.
+- A drag with the right button alone, D during a stroke, a held Enter on New mountain, fingers on the same spot, three fingers, and the diary on a phone, upright and sideways.
+
+I didn't try a real GPU, mouse or touch screen, or any browser but Chromium.
