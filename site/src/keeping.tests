@@ -8,7 +8,7 @@ with test_tabs
 pub const damaged = "The saved mountain was damaged, so this is a fresh one."
 const unsaved = "This mountain isn't saved. Storage is full or refused."
 
-fn stored_bytes(tab: BrowserTab) -> List<u8> {
+pub fn stored_bytes(tab: BrowserTab) -> List<u8> {
   tab.stored_file(file_name)?.body else panic("nothing is saved")
 }
 
@@ -16,9 +16,9 @@ pub fn stored(tab: BrowserTab) -> Diary {
   save_file.read(stored_bytes(tab)) else panic("it's damaged")
 }
 
-fn holds(tab: BrowserTab, saved: [u8]) -> Bool { stored_bytes(tab) == saved }
+pub fn holds(tab: BrowserTab, saved: [u8]) -> Bool { stored_bytes(tab) == saved }
 
-fn hide_and_show(tab: BrowserTab) {
+pub fn hide_and_show(tab: BrowserTab) {
   tab.hide()
   wait(200ms)
   tab.show()

@@ -1,0 +1,81 @@
+// Several tabs that share one save.
+import shading { vec2 }
+import test_tabs { BrowserTab, wait }
+import ./app { field_notes, hurry, open_page, point_at }
+import ./diary/diary { Diary }
+import ./keeping { hide_and_show, holds, stored, stored_bytes }
+import ./life/mountain { place_at }
+
+with test_tabs
+
+const behind =
+  "Another tab has saved the mountain. Reload to open that one. A change here will replace it."
+
+fn open_paused() -> BrowserTab {
+  tab = open_page(is_drawn: false)
+  tab.click("Pause")
+  tab
+}
+
+fn raise_hill(tab: BrowserTab, x: F32) {
+  point_at(tab, vec2(x, 350))
+  tab.pointer_down()
+  wait(1s)
+  tab.pointer_up()
+  wait(200ms)
+}
+
+// Whether a hill has been raised 150 pixels from the left of the picture, and from the right.
+fn hills(saved: Diary) -> List<Bool> {
+  (now, opening) = (saved.present.ground.soil, saved.pages[0].ground.soil)
+  [20, 108].map(x => {
+    column = List.filled_by(72, y => place_at(vec2(F32(x), F32(y))))
+    column.any(place => now.height_at(place) > opening.height_at(place) + 1000)
+  })
+}
+
+// It's paused on day 1, and in view again. A second tab has raised a hill on the left, played to
+// day 4, and gone.
+fn old_tab() -> BrowserTab {
+  first = open_paused()
+  first.hide()
+  wait(200ms)
+  second = open_paused()
+  raise_hill(second, 150)
+  hurry(second, 23s)
+  second.hide()
+  wait(200ms)
+  second.close()
+  first.show()
+  wait(200ms)
+  first
+}
+
+test "an old tab leaves newer work alone and says so, and a reload opens that work" {
+  set_time_limit(16m)
+  tab = old_tab()
+  newer = stored_bytes(tab)
+  expect stored(tab).pages.size == 4 and hills(stored(tab)) == [true, false]
+  hide_and_show(tab)
+  expect stored(tab).pages.size == 4
+  hurry(tab, 8s)
+  expect field_notes(tab)[0] == "Day 2, morning" and tab.is_visible(behind) and holds(tab, newer)
+
+  tab.reload()
+  tab.set_gpu_drawing(false)
+  wait(300ms)
+  expect tab.browser_messages().is_empty() and not tab.is_visible(behind)
+  hide_and_show(tab)
+  expect field_notes(tab)[0] == "Day 4, morning" and hills(stored(tab)) == [true, false]
+}
+
+test "a stroke in an old tab replaces the save whole, and the tab then saves as usual" {
+  set_time_limit(16m)
+  tab = old_tab()
+  expect tab.is_visible(behind)
+  raise_hill(tab, 810)
+  expect not tab.is_visible(behind)
+  expect stored(tab).pages.size == 1 and hills(stored(tab)) == [false, true]
+  hurry(tab, 8s)
+  expect stored(tab).pages.size == 2 and not tab.is_visible(behind)
+}
