@@ -24,7 +24,7 @@ pub fn hide_and_show(tab: BrowserTab) {
   tab.show()
 }
 
-fn reload(tab: BrowserTab) {
+pub fn reload(tab: BrowserTab) {
   tab.reload()
   wait(300ms)
 }
@@ -41,7 +41,7 @@ pub fn open_still_page(saved: [u8]) -> BrowserTab {
   tab
 }
 
-fn start_over(tab: BrowserTab) {
+pub fn start_over(tab: BrowserTab) {
   tab.click("New mountain")
   expect tab.has_text(role(:dialog), "its diary too")
   click_and_wait(tab, "Start over")

@@ -1,9 +1,11 @@
 // Several tabs that share one save.
+import random
 import shading { vec2 }
-import test_tabs { BrowserTab, wait }
-import ./app { field_notes, hurry, open_page, point_at }
+import test_tabs { BrowserTab, open_tab, wait }
+import ./app { click_and_wait, field_notes, hurry, open_page, point_at }
 import ./diary/diary { Diary }
-import ./keeping { hide_and_show, holds, stored, stored_bytes }
+import ./diary/save_file { save_of }
+import ./keeping { hide_and_show, holds, open_still_page, reload, start_over, stored, stored_bytes }
 import ./life/mountain { place_at }
 
 with test_tabs
@@ -78,4 +80,82 @@ test "a stroke in an old tab replaces the save whole, and the tab then saves as 
   expect stored(tab).pages.size == 1 and hills(stored(tab)) == [false, true]
   hurry(tab, 8s)
   expect stored(tab).pages.size == 2 and not tab.is_visible(behind)
+}
+
+// A tab, and what the rules say of it. No time passes without a GPU, so `mountain` is what it would
+// save until it's changed.
+data Visit { tab: BrowserTab, mountain: List<u8>, is_behind: Bool = false }
+
+type Step = hide | reload | new_mountain | go_back
+
+fn note_save(edit visits: [Visit], saver: Int) {
+  for k, edit visit in visits { visit.is_behind = k != saver }
+}
+
+test "whatever three tabs do, only a change replaces a newer save, and those behind say so" {
+  set_time_limit(16m)
+  var rng = random.new(each(1, 2, 3)), saved = save_of(Diary.of_new_mountain(1))
+  tabs = [open_still_page(saved), open_tab("/"), open_tab("/")]
+  var visits = tabs.map(tab => Visit { tab, mountain: saved })
+  wait(300ms)
+  for _ in 0..20 {
+    (k, step) = (rng.below(3), Step.all[rng.below(4)])
+    tab = tabs[k]
+    match step {
+      :hide | :reload => {
+        hide_and_show(tab)
+        if not visits[k].is_behind {
+          saved = visits[k].mountain
+          note_save(edit visits, k)
+        }
+
+        if step == :reload {
+          reload(tab)
+          visits[k] = Visit { tab, mountain: saved }
+        }
+      }
+      :new_mountain | :go_back => {
+        if step == :new_mountain { start_over(tab) } else { go_back(tab) }
+        saved = stored_bytes(tab)
+        is_its_own = (saved == visits[k].mountain) == (step == :go_back)
+        expect is_its_own
+        visits[k].mountain = saved
+        note_save(edit visits, k)
+      }
+    }
+
+    wait(200ms)
+    expect holds(tab, saved)
+    expect tabs.map(other => other.is_visible(behind)) == visits.map(visit => visit.is_behind)
+  }
+
+  expect tabs.all(tab => tab.browser_messages().is_empty())
+}
+
+fn go_back(tab: BrowserTab) {
+  for label in ["Diary", "Carry on from here", "Carry on"] { click_and_wait(tab, label) }
+}
+
+test "a lone tab is never behind, however it's hidden, shown, played and reloaded" {
+  set_time_limit(16m)
+  var rng = random.new(1)
+  tab = open_paused()
+  for _ in 0..16 {
+    match rng.below(4) {
+      0 => hurry(tab, 4s)
+      1 => hide_and_show(tab)
+      else => {
+        // Its save may still be on the way as it goes.
+        tab.hide()
+        tab.reload()
+        tab.show()
+        tab.set_gpu_drawing(false)
+        wait(300ms)
+      }
+    }
+
+    expect not tab.is_visible(behind)
+  }
+
+  expect stored(tab).pages.size > 1
 }
