@@ -16,7 +16,7 @@ canvas:focus-visible { outline-offset: -2px; }
 
 h1 { text-shadow: 0 1px 2px rgb(8 16 40 / 0.9), 0 0 14px rgb(8 16 40 / 0.7); font: 600 1.5rem/1.2 Georgia, "Times New Roman", serif; letter-spacing: 0; color: white; }
 hgroup p { width: fit-content; margin-top: 4px; padding: 2px 10px; color: inherit; }
-.unsaved { background: rgb(122 38 22 / 0.9); }
+.unsaved, .behind { background: rgb(122 38 22 / 0.9); }
 
 .toolbar { display: flex; gap: 8px; }
 .toolbar > div { display: flex; padding: 3px; pointer-events: auto; }
@@ -75,11 +75,12 @@ dialog h2 { outline: none; }
 }
 
 @container (max-width: 780px) {
-  .overlay { inset: 0 8px; display: grid; grid-template: repeat(4, auto) / 100%; align-content: start; gap: 0; }
+  .overlay { inset: 0 8px; display: grid; grid-template: repeat(5, auto) / 100%; align-content: start; gap: 0; }
   hgroup { display: grid; grid-area: 1 / 1 / -1; grid-template-rows: subgrid; gap: 0; }
   h1 { display: flex; align-items: center; min-height: max(var(--moon), 32px); margin-right: var(--moon); }
   hgroup p { grid-row: 3; }
   hgroup .unsaved { grid-row: 4; }
+  hgroup .behind { grid-row: 5; }
   .toolbar { grid-area: 2 / 1; flex-wrap: wrap; gap: 4px; }
   .toolbar button { min-width: 0; padding-inline: 6px; }
 }

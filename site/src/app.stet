@@ -106,6 +106,12 @@ view Page() {
               "This mountain isn't saved. Storage is full or refused."
             </p>
           }
+          if keeping.is_behind {
+            <p class="glass behind" role="alert">
+              "Another tab has saved the mountain. Reload to open that one. "
+              "A change here will replace it."
+            </p>
+          }
         </hgroup>
         <Toolbar can_undo={@can_undo} is_reading={@is_reading}/>
       </div>

@@ -1,25 +1,40 @@
-// Opens the saved diary, and saves it whenever that's due.
+// Opens the saved diary, and saves it whenever that's due, unless another tab has saved since.
 import browser
 import router
+import storage
+import uuid
 import widgets/toasts
 import ./diary/diary { Diary }
 import ./diary/save_file
 import ./life/pasture { Pasture }
-import ./shelf { Shelf, file_name }
+import ./shelf { Shelf, Stamp, file_name }
+import ./standing { Standing }
 
 const damaged_notice = "The saved mountain was damaged, so this is a fresh one."
 
 // `edits` is the diary's count when the save was made.
-data Save { file: File, edits: Int }
+data Save { contents: Blob, edits: Int }
 
 pub var has_failed = false
 var waiting: Save? = none
 var edits = 0
+var tried_edits = 0
 var saved_edits = 0
 
 // If the browser won't hand over its save, there may still be a good one, which mustn't be
-// replaced.
-var may_write = true
+// replaced. This then stays none, and nothing is saved.
+var standing: Standing? = none
+pub live is_behind = @standing?.is_behind() == true
+
+live other_tabs = storage.watch(file_name, on.outside_change: check_on_other_tabs())
+
+// A hidden tab may be frozen, and hear nothing.
+task check_on_return {
+  loop {
+    await Window.wait_for(["visibilitychange"])
+    if Window.is_visible() { check_on_other_tabs() }
+  }
+}
 
 task guard_the_mountain {
   run while @edits != @saved_edits
@@ -29,13 +44,44 @@ task guard_the_mountain {
 
 pub fn load() -> Diary? {
   match await Shelf.fetch() {
-    :found(saved) if save_file.read(saved) is some(diary) => return diary
-    :found(_) | :unreadable => toasts.show(damaged_notice, kind: :warning, duration: 0s)
-    :missing => {}
-    else => (@may_write, @has_failed) = (false, true)
+    :found(stamp, saved) if save_file.read(saved) is some(diary) => {
+      start_visit(stamp)
+      return diary
+    }
+    :found(stamp, _) | :unreadable(stamp) => {
+      start_visit(stamp)
+      toasts.show(damaged_notice, kind: :warning, duration: 0s)
+    }
+    :missing => start_visit(none)
+    else => @has_failed = true
   }
 
   none
+}
+
+fn start_visit(opened: Stamp?) {
+  @standing = Standing("{uuid.v4(Random.bytes(16))}", opened)
+
+  // One of them may have saved while this tab was reading.
+  check_on_other_tabs()
+}
+
+action check_on_other_tabs() {
+  queue if running
+
+  _ = await look_at_shelf()
+}
+
+// Returns false if the browser won't say what it holds.
+fn look_at_shelf() -> Bool {
+  latest = match await Shelf.peek() {
+    :found(stamp) => some(stamp)
+    :missing => none
+    else => return false
+  }
+
+  if edit @standing is some(standing) { standing.see(latest) }
+  true
 }
 
 // `records` has each page by its day, ready to be saved. `recorded` and `edits` are the diary's
@@ -52,7 +98,7 @@ fn record_of(world: Pasture) -> Blob { Blob([Uint8Array(save_file.record(world))
 // Saves the diary if that's due. A stroke or a drag is saved once it's over.
 pub fn keep_up(edit keeper: Keeper, diary: Diary, is_hidden: Bool) {
   @edits = diary.edits
-  if not @may_write { return }
+  if @standing is none { return }
   if diary.recorded != keeper.recorded {
     keeper.add_new_pages(diary)
 
@@ -78,10 +124,7 @@ fn Keeper.save(edit self, diary: Diary) -> Save {
   (@edits, @has_new_page) = (diary.edits, false)
   pages = diary.pages.map(page => @records.get(page.days) else panic("each page has a record"))
   header = Uint8Array(save_file.header(diary))
-  Save {
-    file: File([header, Blob(pages), record_of(diary.present)], file_name),
-    edits: diary.edits,
-  }
+  Save { contents: Blob([header, Blob(pages), record_of(diary.present)]), edits: diary.edits }
 }
 
 // If saves come faster than the disk takes them, only the latest waits its turn.
@@ -89,8 +132,15 @@ action write() {
   skip if running
 
   while @waiting.take() is some(save) {
-    is_stored = await Shelf.store(save.file) is :stored
-    @has_failed = not is_stored
-    if is_stored { @saved_edits = save.edits }
+    has_change = replace(edit @tried_edits, save.edits) != save.edits
+    has_looked = await look_at_shelf()
+    if not has_looked and not has_change {
+      @has_failed = true
+    } else if @standing?.take_turn(has_change) is some(name) {
+      is_stored = await Shelf.store(File([save.contents], name)) is :stored
+      @has_failed = not is_stored
+      if is_stored { @saved_edits = save.edits }
+      if is_stored and edit @standing is some(standing) { standing.catch_up() }
+    }
   }
 }

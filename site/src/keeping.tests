@@ -6,7 +6,7 @@ import ./life/restoring { are_the_same }
 with test_tabs
 
 pub const damaged = "The saved mountain was damaged, so this is a fresh one."
-const unsaved = "This mountain isn't saved. Storage is full or refused."
+pub const unsaved = "This mountain isn't saved. Storage is full or refused."
 
 pub fn stored_bytes(tab: BrowserTab) -> List<u8> {
   tab.stored_file(file_name)?.body else panic("nothing is saved")
@@ -82,7 +82,7 @@ test "each sunrise, change and going back is saved, and a reload opens there wit
   expect stored(tab).pages.map(page => page.yesterday?.is_changed) == [none, false, true]
 }
 
-test "a new mountain is saved with one page, and of two tabs the last to save wins whole" {
+test "a new mountain is saved with one page, and a tab with the old one leaves it alone" {
   set_time_limit(8m)
   old_mountain = save_of(three_pages(1))
   (first, second) = (open_still_page(old_mountain), open_tab("/"))
@@ -93,15 +93,13 @@ test "a new mountain is saved with one page, and of two tabs the last to save wi
   expect are_the_same(stored(second).pages[0].value, stored(second).present)
 
   hide_and_show(first)
-  expect holds(first, old_mountain)
-  hide_and_show(second)
   expect holds(first, new_mountain)
 
-  // They both save at once.
+  // They're both hidden at once.
   first.hide()
   second.hide()
   wait(200ms)
-  expect holds(first, old_mountain) or holds(first, new_mountain)
+  expect holds(first, new_mountain)
 }
 
 test "with storage full the page says so and carries on, and the last good save is kept" {
@@ -163,6 +161,10 @@ FakeShelf is Shelf {
     if @hands_over { :missing } else { :refused }
   }
 
+  fn peek(self) -> Shelf.peek {
+    if @hands_over { :missing } else { :refused }
+  }
+
   fn store(self, _file: File) -> Shelf.store { :stored }
 }
 
@@ -188,4 +190,18 @@ test "a change whose save is interrupted is still unsaved"
   expect tab.is_visible(unsaved) == is_interrupted
   tab.reload()
   expect tab.browser_messages().has("Leave site?") == is_interrupted
+}
+
+test "a tab that can't tell whether another has saved says so, and saves only a change"
+    with Shelf = FakeShelf { hands_over: true } {
+  set_time_limit(8m)
+  tab = open_tab("/")
+  wait(200ms)
+  Shelf.peek.answer_next(:refused)
+  hide_and_show(tab)
+  expect tab.is_visible(unsaved) and Shelf.store.calls.is_empty()
+  wait(200ms)
+  Shelf.peek.answer_next(:refused)
+  start_over(tab)
+  expect not tab.is_visible(unsaved) and Shelf.store.calls.size == 1
 }

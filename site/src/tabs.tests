@@ -5,8 +5,11 @@ import test_tabs { BrowserTab, open_tab, wait }
 import ./app { click_and_wait, field_notes, hurry, open_page, point_at }
 import ./diary/diary { Diary }
 import ./diary/save_file { save_of }
-import ./keeping { hide_and_show, holds, open_still_page, reload, start_over, stored, stored_bytes }
+import ./keeping {
+  hide_and_show, holds, open_still_page, reload, start_over, stored, stored_bytes, unsaved,
+}
 import ./life/mountain { place_at }
+import ./shelf { file_name }
 
 with test_tabs
 
@@ -158,4 +161,45 @@ test "a lone tab is never behind, however it's hidden, shown, played and reloade
   }
 
   expect stored(tab).pages.size > 1
+}
+
+test "of two tabs that save at once, one wins whole, and the other is behind" {
+  set_time_limit(16m)
+  tabs = [open_paused(), open_paused()]
+  hurry(tabs[1], 1s)
+  for tab in tabs { tab.hide() }
+  wait(200ms)
+  for tab in tabs { tab.show() }
+  wait(200ms)
+  loser = if stored(tabs[0]).present.time > 20 { 0 } else { 1 }
+  expect tabs[loser].is_visible(behind) and not tabs[1 - loser].is_visible(behind)
+}
+
+test "a change that met full storage is tried again, but never over a save that came after it" {
+  set_time_limit(16m)
+  (first, second) = (open_still_page(save_of(Diary.of_new_mountain(1))), open_tab("/"))
+  wait(200ms)
+  start_over(second)
+  first.set_storage_full(true)
+  start_over(first)
+  expect first.is_visible(unsaved) and first.is_visible(behind)
+  first.set_storage_full(false)
+
+  comes_after = each(true, false)
+  if comes_after { hide_and_show(second) }
+  seconds = stored_bytes(second)
+  hide_and_show(first)
+  expect holds(first, seconds) == comes_after and first.is_visible(behind) == comes_after
+  reload(first)
+  expect first.browser_messages().has("Leave site?") == comes_after
+}
+
+test "a save by a page from before there were stamps isn't replaced either" {
+  set_time_limit(16m)
+  tab = open_still_page(save_of(Diary.of_new_mountain(1)))
+  expect not tab.is_visible(behind)
+  newer = save_of(Diary.of_new_mountain(2))
+  tab.store_file(file_name, newer)
+  hide_and_show(tab)
+  expect tab.is_visible(behind) and holds(tab, newer)
 }
