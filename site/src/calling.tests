@@ -18,7 +18,7 @@ with test_tabs
 const whole = Lens(window.x / window.y)
 
 // The page is paused on a save, with Watch.
-fn open_watching(saved: [u8]) -> BrowserTab {
+pub fn open_watching(saved: [u8]) -> BrowserTab {
   tab = open_saved(saved)
   tab.resize(960, 588)
   tab.press("w")
@@ -31,9 +31,9 @@ fn pixel_above(shown: Pasture, at: Vec2, meters: F32) -> Vec2 {
   whole.to_window(whole.standing(shown.ground.soil, at) - vec2(0, meters)) * window
 }
 
-fn on_the_bachelor(shown: Pasture) -> Vec2 { pixel_above(shown, bachelor(shown).gait.at, 1.5) }
+pub fn on_the_bachelor(shown: Pasture) -> Vec2 { pixel_above(shown, bachelor(shown).gait.at, 1.5) }
 
-fn pixel_of(shown: Pasture, place: Place) -> Vec2 { pixel_above(shown, in_meters(place), 0) }
+pub fn pixel_of(shown: Pasture, place: Place) -> Vec2 { pixel_above(shown, in_meters(place), 0) }
 
 fn is_pink(tab: BrowserTab, pixel: Vec2) -> Bool {
   seen = tab.color_at(css("canvas"), F64(pixel.x), F64(pixel.y))
@@ -46,7 +46,7 @@ fn flags(tab: BrowserTab, shown: Pasture) -> List<Bool> {
   [near_spot, far_spot].map(spot => is_pink(tab, pixel_of(shown, spot) + vec2(5, -19)))
 }
 
-fn hold(tab: BrowserTab, from: Vec2, to: Vec2) {
+pub fn hold(tab: BrowserTab, from: Vec2, to: Vec2) {
   point_at(tab, from)
   tab.pointer_down()
   point_at(tab, to)

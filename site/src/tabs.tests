@@ -16,7 +16,7 @@ with test_tabs
 const behind =
   "Another tab has saved the mountain. Reload to open that one. A change here will replace it."
 
-fn open_paused() -> BrowserTab {
+pub fn open_paused() -> BrowserTab {
   tab = open_page(is_drawn: false)
   tab.click("Pause")
   tab
