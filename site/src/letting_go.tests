@@ -1,7 +1,7 @@
 // Drags whose end the page never hears of.
-import shading { vec2 }
-import test_tabs { wait }
-import ./app { point_at }
+import shading { Vec2, vec2 }
+import test_tabs { BrowserTab, css, wait }
+import ./app { point_at, steer, window }
 import ./calling { hold, on_the_bachelor, open_watching, pixel_of }
 import ./diary/diary { after_calls }
 import ./diary/save_file { save_of }
@@ -47,4 +47,91 @@ test "hiding the tab leaves a spring where it was last carried, and calls nobody
 
   expect stored(tab).present.called_spots().is_empty()
   expect stored(tab).present.springs[3].meters_to(near_spot) < 1.1
+}
+
+type Holder = mouse | finger | space
+
+// The last two are what a browser sends when it finds that the button is up, as the mouse next
+// moves over the picture or over something else.
+type Ending = hidden | hovering | elsewhere
+
+fn Holder.press(self, tab: BrowserTab, pixel: Vec2) {
+  match self {
+    :mouse => {
+      point_at(tab, pixel)
+      tab.pointer_down()
+    }
+    :finger => tab.finger_down(css("canvas"), F64(pixel.x), F64(pixel.y))
+    :space => {
+      // The mouse takes the crosshair away, so it starts again in the middle.
+      point_at(tab, window / 2)
+      tab.focus(css("canvas"))
+      steer(tab, window / 2, pixel)
+      tab.key_down("space")
+    }
+  }
+}
+
+fn Holder.move(self, tab: BrowserTab, from: Vec2, to: Vec2) {
+  match self {
+    :mouse => point_at(tab, to)
+    :finger => tab.finger_move(css("canvas"), F64(to.x), F64(to.y))
+    :space => steer(tab, from, to)
+  }
+
+  wait(300ms)
+}
+
+fn Holder.lift(self, tab: BrowserTab) {
+  match self {
+    :mouse => tab.pointer_up()
+    :finger => tab.finger_up()
+    :space => tab.key_up("space")
+  }
+
+  wait(200ms)
+}
+
+test "any drag that's cut off keeps what it did, does no more, and can be undone at once" {
+  set_time_limit(16m)
+  (holder, ending) = each(
+    (Holder.mouse, Ending.hidden),
+    (Holder.mouse, Ending.hovering),
+    (Holder.mouse, Ending.elsewhere),
+    (Holder.finger, Ending.hidden),
+    (Holder.space, Ending.hidden),
+  )
+
+  diary = after_calls([])
+  (tab, shown) = (open_watching(save_of(diary)), diary.present)
+  hide_and_show(tab)
+  untouched = stored_bytes(tab)
+  for (tool, from, is_change) in [
+    ("r", vec2(700, 400), true),
+    ("w", pixel_of(shown, shown.springs[3]), true),
+    ("w", on_the_bachelor(shown), false),
+  ] {
+    (middle, end) = (from - vec2(60, 0), from - vec2(120, 0))
+    tab.press(tool)
+    holder.press(tab, from)
+    holder.move(tab, from, middle)
+    match ending {
+      :hidden => hide_and_show(tab)
+      :hovering => tab.fire_event(css("canvas"), "pointermove")
+      :elsewhere => tab.fire_event(css("canvas"), "pointerleave")
+    }
+
+    wait(200ms)
+    kept = stored_bytes(tab)
+    has_changed = kept != untouched
+    expect has_changed == is_change
+    holder.move(tab, middle, end)
+    expect holds(tab, kept) and tab.is_disabled("Undo") != is_change
+
+    tab.press("ctrl+z")
+    wait(200ms)
+    expect holds(tab, untouched)
+    holder.lift(tab)
+    expect holds(tab, untouched) and tab.is_disabled("Undo")
+  }
 }
