@@ -39,6 +39,19 @@ pub fn ask(request: Request) {
   if request is :close_diary | :carry_on { Window.focus("diary-button") }
 }
 
+// A button or a key that's let go in another tab or window is never reported.
+task let_go_when_away {
+  loop {
+    await Window.wait_for(["visibilitychange", "blur"])
+    (@pointers, @crosshair) = (Pointing(), none)
+    @requests.push(:leave)
+  }
+}
+
+fn buttons_of(event: PointerEvent) -> Int {
+  browser.event_of(event.handle)?.as<MouseEvent>()?.buttons else panic("it's a pointer's handler")
+}
+
 pub view Stage(on.ready: HTMLCanvasElement) {
   // There's only one hand, so the keys wait for a drag to end, and give way to any other pointer.
   fn steer(event: KeyEvent) {
@@ -67,11 +80,11 @@ pub view Stage(on.ready: HTMLCanvasElement) {
     }
     on.pointermove={
       stop_steering()
-      @requests.append(@pointers.move(event))
+      @requests.append(@pointers.move(event, buttons_of(event)))
     }
     on.pointerup={@requests.append(@pointers.lift(event))}
     on.pointercancel={@requests.push(@pointers.cancel(event))}
-    on.pointerleave={@requests.push(:leave)}
+    on.pointerleave={@requests.push(@pointers.cancel(event))}
     on.wheel.prevent={@requests.push(pointing.wheel(event))}
     on.contextmenu={event.prevent_default()}
     on.keydown={steer(event)}

@@ -1,6 +1,6 @@
 // Drags whose end the page never hears of.
 import shading { Vec2, vec2 }
-import test_tabs { BrowserTab, css, wait }
+import test_tabs { BrowserTab, css, role, wait }
 import ./app { point_at, steer, window }
 import ./calling { hold, on_the_bachelor, open_watching, pixel_of }
 import ./diary/diary { after_calls }
@@ -27,9 +27,10 @@ test "hiding the tab ends a stroke, which keeps its hill and can be undone at on
   hide_and_show(tab)
   expect holds(tab, hidden)
 
-  if each(true, false) { tab.press("ctrl+z") } else { tab.press_in("Undo", "enter") }
+  if each(true, false) { tab.press("ctrl+z") } else { tab.press_in(role(:button, "Undo"), "enter") }
   wait(200ms)
-  expect stored(tab).present.ground.soil.supply == opening_supply and tab.is_disabled("Undo")
+  expect stored(tab).present.ground.soil.supply == opening_supply
+    and tab.is_disabled(role(:button, "Undo"))
 }
 
 test "hiding the tab leaves a spring where it was last carried, and calls nobody" {

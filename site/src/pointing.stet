@@ -33,9 +33,17 @@ pub fn Pointing.press(edit self, event: PointerEvent) -> Request {
   if event.touch { :touch(pointer) } else { :press(pointer) }
 }
 
-pub fn Pointing.move(edit self, event: PointerEvent) -> List<Request> {
+// `buttons` has a bit for each of the pointer's buttons that's held, as the browser gives them.
+pub fn Pointing.move(edit self, event: PointerEvent, buttons: Int) -> List<Request> {
   point = Request.point(in_window(event.x, event.y, event))
-  if @pointers.count() == 0 { return [point] }
+  count = @pointers.count()
+  if count == 0 { return [point] }
+
+  // If it was down, it has been let go where the page couldn't hear.
+  if buttons == 0 and not event.touch {
+    @pointers.cancel(event)
+    return if @pointers.count() < count { [:leave, point] } else { [] }
+  }
 
   // A press that may still be a tap doesn't count as having moved.
   motion = @pointers.move(event) else return []

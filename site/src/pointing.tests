@@ -47,7 +47,11 @@ fn Viewer.press(edit self, pointer: Pointer, pixel: Vec2) {
 }
 
 fn Viewer.move(edit self, pointer: Pointer, pixel: Vec2) {
-  requests = @pointing.move(event_of(pointer, pixel))
+  @move_with(pointer, pixel, if pointer == :right_button { 2 } else { 1 })
+}
+
+fn Viewer.move_with(edit self, pointer: Pointer, pixel: Vec2, buttons: Int) {
+  requests = @pointing.move(event_of(pointer, pixel), buttons)
   @frame(requests)
 }
 
@@ -72,7 +76,7 @@ test "a drag with the right button carries the picture along, and leaves the mou
   viewer.wait(20)
   viewer.move(:right_button, vec2(520, 260))
   viewer.lift(:right_button, vec2(520, 260))
-  viewer.move(:right_button, vec2(100, 100))
+  viewer.move_with(:right_button, vec2(100, 100), 0)
   expect (viewer.sees_at(vec2(520, 260)) - held).length() < 0.01
   expect viewer.has_left_no_mark()
 }
@@ -258,6 +262,22 @@ test "a stroke that's cut short and the next one are undone separately" {
   viewer.frame([canceled])
   viewer.press(:left_button, vec2(500, 300))
   expect viewer.world.diary.undos.size == 2
+}
+
+test "a press ends a stroke whose own end was never heard" {
+  var viewer = Viewer(:raise)
+  viewer.press(:left_button, vec2(400, 300))
+  viewer.press(:left_button, vec2(500, 300))
+  viewer.lift(:left_button, vec2(500, 300))
+  expect viewer.world.diary.undos.size == 2 and not viewer.pointing.is_down()
+}
+
+test "a mouse that hovers doesn't end a finger's stroke" {
+  var viewer = Viewer(:raise)
+  viewer.press(:finger, vec2(400, 300))
+  viewer.move_with(:left_button, vec2(100, 100), 0)
+  viewer.wait(20)
+  expect viewer.world.diary.is_changing
 }
 
 test "a pinch, a click on a spring and a press on the sky leave nothing to undo" {

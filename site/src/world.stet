@@ -105,6 +105,8 @@ pub fn World.obey(edit self, request: Request, tool: Tool) {
     :point(_) | :press(_) | :touch(_) | :release | :tap(_) if @open_page is not none => {}
     :point(pointer) => @hand.point(pointer)
     :press(pointer) | :touch(pointer) => {
+      // The end of the last drag may never have been heard.
+      @let_go()
       @hand.point(pointer)
       @hand.press(tool.brush, @diary.present, @lens)
       if request is :touch(_) { @hand.hold_back() }
