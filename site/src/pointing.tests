@@ -1,7 +1,7 @@
 // A test's browser can't drag with the right button, so these give their own events to a world.
 import ./diary/diary { Diary }
 import ./life/call { bachelor, first_mountain, near_spot }
-import ./life/mountain { in_meters }
+import ./life/mountain { center_of, in_meters }
 import ./rules/grid { Place }
 import ./watching
 import ./world { Tool, World }
@@ -467,4 +467,33 @@ test "a watched animal's caption says that it's called, and it weighs its steps 
 
   while not viewer.world.diary.present.called_spots().is_empty() { viewer.world.step(0.04) }
   expect viewer.world.caption()?.starts_with("A bachelor, grazing.") == true
+}
+
+// It's looking at the whole of the first mountain, just as the page opens.
+fn first_viewer(tool: Tool) -> Viewer {
+  var world = World(3)
+  world.resize(window.x / window.y)
+  Viewer { world, tool }
+}
+
+test "the right button ends a stroke, and doesn't sculpt once the left is let go" {
+  var viewer = first_viewer(:raise)
+  before = copy viewer.world.diary.present.ground.soil
+  start = viewer.world.lens.ground_under(before, vec2(300, 350) / window)
+
+  // A browser reports a mouse's second press, and its first release, as moves.
+  viewer.press(:left_button, vec2(300, 350))
+  for buttons in [3, 2] { viewer.move_with(:left_button, vec2(300, 350), buttons) }
+  viewer.move_with(:left_button, vec2(700, 350), 2)
+  viewer.lift(:left_button, vec2(700, 350))
+  soil = viewer.world.diary.present.ground.soil
+  expect soil.supply > before.supply
+  for cell, height in soil.heights {
+    expect height == before.heights[cell] or (center_of(cell) - start).length() <= 10
+  }
+
+  viewer.frame([undo])
+  expect viewer.world.diary.present.ground.soil == before and not viewer.world.can_undo()
+  viewer.drag(:left_button, vec2(300, 350), vec2(700, 350))
+  expect viewer.world.diary.present.ground.soil.supply > before.supply + 100_000
 }
