@@ -8,9 +8,9 @@ import ./world { Tool, World }
 
 const window = vec2(960, 540)
 
-type Pointer = left_button | right_button | thumb | finger
+pub type Pointer = left_button | right_button | thumb | finger
 
-fn event_of(pointer: Pointer, pixel: Vec2) -> PointerEvent {
+pub fn event_of(pointer: Pointer, pixel: Vec2) -> PointerEvent {
   PointerEvent {
     x: F64(pixel.x),
     y: F64(pixel.y),
@@ -23,7 +23,7 @@ fn event_of(pointer: Pointer, pixel: Vec2) -> PointerEvent {
 }
 
 // The world is paused, so nothing but the viewer changes it. A frame passes after each event.
-type Viewer { world: World, tool: Tool, pointing: Pointing = Pointing() }
+pub data Viewer { world: World, tool: Tool, pointing: Pointing = Pointing() }
 
 fn Viewer.new(tool: Tool) -> Viewer {
   var world = World(1)
@@ -32,30 +32,30 @@ fn Viewer.new(tool: Tool) -> Viewer {
   Viewer { world, tool }
 }
 
-fn Viewer.frame(edit self, requests: [Request]) {
+pub fn Viewer.frame(edit self, requests: [Request]) {
   for request in requests { @world.obey(request, @tool) }
   @world.step(1.0 / 60, pace: :paused)
 }
 
-fn Viewer.wait(edit self, frames: Int) {
+pub fn Viewer.wait(edit self, frames: Int) {
   for _ in 0..frames { @frame([]) }
 }
 
-fn Viewer.press(edit self, pointer: Pointer, pixel: Vec2) {
+pub fn Viewer.press(edit self, pointer: Pointer, pixel: Vec2) {
   request = @pointing.press(event_of(pointer, pixel))
   @frame([request])
 }
 
-fn Viewer.move(edit self, pointer: Pointer, pixel: Vec2) {
+pub fn Viewer.move(edit self, pointer: Pointer, pixel: Vec2) {
   @move_with(pointer, pixel, if pointer == :right_button { 2 } else { 1 })
 }
 
-fn Viewer.move_with(edit self, pointer: Pointer, pixel: Vec2, buttons: Int) {
+pub fn Viewer.move_with(edit self, pointer: Pointer, pixel: Vec2, buttons: Int) {
   requests = @pointing.move(event_of(pointer, pixel), buttons)
   @frame(requests)
 }
 
-fn Viewer.lift(edit self, pointer: Pointer, pixel: Vec2) {
+pub fn Viewer.lift(edit self, pointer: Pointer, pixel: Vec2) {
   requests = @pointing.lift(event_of(pointer, pixel))
   @frame(requests)
 }
@@ -117,7 +117,7 @@ test "two fingers zoom and drag, and each keeps hold of what's under it" {
   expect (viewer.sees_at(vec2(580, 260)) - right).length() < 0.01
 }
 
-fn Viewer.pixel_of(self, place: Place) -> Vec2 {
+pub fn Viewer.pixel_of(self, place: Place) -> Vec2 {
   lens = @world.lens
   lens.to_window(lens.standing(@world.diary.present.ground.soil, in_meters(place))) * window
 }
@@ -294,7 +294,7 @@ test "a pinch, a click on a spring and a press on the sky leave nothing to undo"
 }
 
 // It's watching the whole of the first mountain, at a time of its first day.
-fn caller(time: F32) -> Viewer {
+pub fn caller(time: F32) -> Viewer {
   var world = World.of(Diary(first_mountain(time)))
   world.resize(window.x / window.y)
   Viewer { world, tool: :watch }
@@ -306,7 +306,7 @@ fn Viewer.pixel_above(self, at: Vec2, meters: F32) -> Vec2 {
   lens.to_window(lens.standing(@world.diary.present.ground.soil, at) - vec2(0, meters)) * window
 }
 
-fn Viewer.on_the_bachelor(self) -> Vec2 {
+pub fn Viewer.on_the_bachelor(self) -> Vec2 {
   @pixel_above(bachelor(@world.diary.present).gait.at, 1.5)
 }
 
