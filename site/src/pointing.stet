@@ -6,8 +6,10 @@ import ./picture/lens { Slide }
 import ./world { Request }
 
 const drag_pixels = 40.0
+const left_alone = 1
 
-pub type Pointing { pointers: gestures.Pointers, sweep: Sweep = Sweep {} }
+// `has_chord` is whether two buttons have been held together since the latest press.
+pub type Pointing { pointers: gestures.Pointers, sweep: Sweep = Sweep {}, has_chord: Bool = false }
 
 // All the motion since the latest press. Two fingers move by turns, so each of their motions
 // changes the scale, and only the total can tell a drag from a pinch.
@@ -27,7 +29,7 @@ pub fn Pointing.is_down(self) -> Bool { @pointers.count() > 0 }
 
 pub fn Pointing.press(edit self, event: PointerEvent) -> Request {
   @pointers.press(event)
-  @sweep = Sweep {}
+  (@sweep, @has_chord) = (Sweep {}, false)
   if event.button != 0 or @pointers.count() != 1 { return :leave }
   pointer = in_window(event.x, event.y, event)
   if event.touch { :touch(pointer) } else { :press(pointer) }
@@ -38,13 +40,20 @@ pub fn Pointing.move(edit self, event: PointerEvent, buttons: Int) -> List<Reque
   point = Request.point(in_window(event.x, event.y, event))
   count = @pointers.count()
   if count == 0 { return [point] }
+  if event.touch or buttons == left_alone { return @drag(event, point) }
 
   // If it was down, it has been let go where the page couldn't hear.
-  if buttons == 0 and not event.touch {
+  if buttons == 0 {
     @pointers.cancel(event)
     return if @pointers.count() < count { [:leave, point] } else { [] }
   }
 
+  // A second button comes as a move, and not as a press.
+  if buttons.count_ones() > 1 { @has_chord = true }
+  [Request.leave] + @drag(event, point)
+}
+
+fn Pointing.drag(edit self, event: PointerEvent, point: Request) -> List<Request> {
   // A press that may still be a tap doesn't count as having moved.
   motion = @pointers.move(event) else return []
   @sweep.add(motion)
@@ -53,7 +62,7 @@ pub fn Pointing.move(edit self, event: PointerEvent, buttons: Int) -> List<Reque
 }
 
 pub fn Pointing.lift(edit self, event: PointerEvent) -> List<Request> {
-  is_tap = @pointers.lift(event)
+  is_tap = @pointers.lift(event) and not @has_chord
   if is_tap { [:release, :tap(in_window(event.x, event.y, event))] } else { [:release] }
 }
 

@@ -497,3 +497,12 @@ test "the right button ends a stroke, and doesn't sculpt once the left is let go
   viewer.drag(:left_button, vec2(300, 350), vec2(700, 350))
   expect viewer.world.diary.present.ground.soil.supply > before.supply + 100_000
 }
+
+test "a click that a second button joins is no click" {
+  var viewer = caller(46)
+  (from, is_joined) = (viewer.on_the_bachelor(), each(true, false))
+  viewer.press(:left_button, from)
+  for buttons in [if is_joined { 3 } else { 1 }, 1] { viewer.move_with(:left_button, from, buttons) }
+  viewer.lift(:left_button, from)
+  expect (viewer.world.caption() is none) == is_joined and viewer.has_called_nobody()
+}
