@@ -502,7 +502,25 @@ test "a click that a second button joins is no click" {
   var viewer = caller(46)
   (from, is_joined) = (viewer.on_the_bachelor(), each(true, false))
   viewer.press(:left_button, from)
-  for buttons in [if is_joined { 3 } else { 1 }, 1] { viewer.move_with(:left_button, from, buttons) }
+  for buttons in [if is_joined { 3 } else { 1 }, 1] {
+    viewer.move_with(:left_button, from, buttons)
+  }
+
   viewer.lift(:left_button, from)
   expect (viewer.world.caption() is none) == is_joined and viewer.has_called_nobody()
+}
+
+test "the finger that's left from a pinch keeps hold of the animal, unless it drags away" {
+  (slip, is_kept) = each((1, true), (10, true), (100, false))
+  var viewer = first_viewer(:watch)
+  viewer.drag(:finger, vec2(600, 258), vec2(600, 258))
+  viewer.press(:thumb, vec2(380, 400))
+  viewer.press(:finger, vec2(580, 400))
+  viewer.move(:thumb, vec2(330, 400))
+  viewer.move(:finger, vec2(630, 400))
+  viewer.lift(:finger, vec2(630, 400))
+  expect viewer.world.caption()?.starts_with("A mother") == true
+  viewer.move(:thumb, vec2(330 + F32(slip), 400))
+  viewer.lift(:thumb, vec2(330 + F32(slip), 400))
+  expect (viewer.world.caption() is not none) == is_kept
 }
