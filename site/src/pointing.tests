@@ -524,3 +524,44 @@ test "the finger that's left from a pinch keeps hold of the animal, unless it dr
   viewer.lift(:thumb, vec2(330 + F32(slip), 400))
   expect (viewer.world.caption() is not none) == is_kept
 }
+
+// A pinch begins with a finger's twitch across the line between the two, which barely changes
+// their distance, and then spreads them. One finger goes, and the other slips.
+data Pinch { twitch: i8, spread: u8, thumb_goes: Bool, is_canceled: Bool, slips: [(i8, i8); 3] }
+
+test "any pinch keeps hold of the animal, until its last finger has dragged by 40 pixels" (
+  pinch: Pinch,
+) {
+  set_time_limit(120s)
+  var viewer = first_viewer(:watch)
+  viewer.drag(:finger, vec2(600, 258), vec2(600, 258))
+  (apart, twitch) = (vec2(F32(pinch.spread) / 2 + 10, 0), vec2(0, F32(pinch.twitch) / 1000))
+  (left, right) = (vec2(380, 400) - apart, vec2(580, 400) + apart)
+  viewer.press(:thumb, vec2(380, 400))
+  viewer.press(:finger, vec2(580, 400))
+  viewer.move(:thumb, vec2(380, 400) + twitch)
+  for k in 1..=4 {
+    viewer.move(:thumb, vec2(380, 400).mix(left, F32(k) / 4))
+    viewer.move(:finger, vec2(580, 400).mix(right, F32(k) / 4))
+  }
+
+  (gone, gone_at, last, start) = if pinch.thumb_goes {
+    (Pointer.thumb, left, Pointer.finger, right)
+  } else {
+    (Pointer.finger, right, Pointer.thumb, left)
+  }
+
+  if pinch.is_canceled {
+    viewer.frame([viewer.pointing.cancel(event_of(gone, gone_at))])
+  } else {
+    viewer.lift(gone, gone_at)
+  }
+
+  var has_dragged = false
+  for (x, y) in pinch.slips {
+    slip = vec2(F32(x), F32(y)) / 2
+    viewer.move(last, start + slip)
+    if slip.length() >= 40 { has_dragged = true }
+    expect (viewer.world.caption() is none) == has_dragged
+  }
+}
