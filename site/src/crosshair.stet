@@ -38,7 +38,7 @@ fn Crosshair.move(edit self, way: Vec2) -> List<Request> {
   wanted = @at + way * notch
   if @button == :down { @button = :dragging }
   if max((wanted.x - 0.5).abs(), (wanted.y - 0.5).abs()) > 0.5 - notch / 2 {
-    return [:slide(Slide { from: wanted, to: @at, scale: 1 })]
+    return [:pan(Slide { from: wanted, to: @at, scale: 1 })]
   }
 
   @at = wanted

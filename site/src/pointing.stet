@@ -8,19 +8,26 @@ import ./world { Request }
 const drag_pixels = 40.0
 const left_alone = 1
 
-// `has_chord` is whether two buttons have been held together since the latest press.
-pub type Pointing { pointers: gestures.Pointers, sweep: Sweep = Sweep {}, has_chord: Bool = false }
+// `is_pinch` is whether the latest press joined another, and `has_chord` whether two buttons have
+// been held together since.
+pub type Pointing {
+  pointers: gestures.Pointers,
+  sweep: Sweep = Sweep {},
+  is_pinch: Bool = false,
+  has_chord: Bool = false,
+}
 
-// All the motion since the latest press. Two fingers move by turns, so each of their motions
-// changes the scale, and only the total can tell a drag from a pinch.
-data Sweep { dx: F64 = 0.0, dy: F64 = 0.0, scale: F64 = 1.0 }
+// All the motion since a finger last landed or lifted. Two fingers move by turns, so each of their
+// motions changes the scale, and only the total can tell a drag from a pinch.
+data Sweep { fingers: Int = 0, dx: F64 = 0.0, dy: F64 = 0.0, scale: F64 = 1.0 }
 
 fn Sweep.add(edit self, motion: gestures.Motion) {
-  self = Sweep { dx: @dx + motion.dx, dy: @dy + motion.dy, scale: @scale * motion.scale }
+  if motion.pointer_count != @fingers { self = Sweep { fingers: motion.pointer_count } }
+  (@dx, @dy, @scale) = (@dx + motion.dx, @dy + motion.dy, @scale * motion.scale)
 }
 
 fn Sweep.is_drag(self) -> Bool {
-  @dx * @dx + @dy * @dy > drag_pixels * drag_pixels and 0.8 < @scale < 1.25
+  @dx * @dx + @dy * @dy >= drag_pixels * drag_pixels and 0.8 < @scale < 1.25
 }
 
 pub fn Pointing.new() -> Pointing { Pointing { pointers: gestures.Pointers() } }
@@ -29,7 +36,7 @@ pub fn Pointing.is_down(self) -> Bool { @pointers.count() > 0 }
 
 pub fn Pointing.press(edit self, event: PointerEvent) -> Request {
   @pointers.press(event)
-  (@sweep, @has_chord) = (Sweep {}, false)
+  (@sweep, @is_pinch, @has_chord) = (Sweep {}, @pointers.count() > 1, false)
   if event.button != 0 or @pointers.count() != 1 { return :leave }
   pointer = in_window(event.x, event.y, event)
   if event.touch { :touch(pointer) } else { :press(pointer) }
@@ -57,8 +64,9 @@ fn Pointing.drag(edit self, event: PointerEvent, point: Request) -> List<Request
   // A press that may still be a tap doesn't count as having moved.
   motion = @pointers.move(event) else return []
   @sweep.add(motion)
-  if motion.pointer_count == 1 { return [point, slide(motion, event)] }
-  if @sweep.is_drag() { [:look_away, slide(motion, event)] } else { [slide(motion, event)] }
+  moved = slide(motion, event)
+  request: Request = if @is_pinch and not @sweep.is_drag() { :slide(moved) } else { :pan(moved) }
+  if motion.pointer_count == 1 { [point, request] } else { [request] }
 }
 
 pub fn Pointing.lift(edit self, event: PointerEvent) -> List<Request> {
@@ -72,15 +80,15 @@ pub fn Pointing.cancel(edit self, event: PointerEvent) -> Request {
 }
 
 pub fn wheel(event: PointerEvent) -> Request {
-  slide(gestures.wheel(event, always_zooms: true), event)
+  :slide(slide(gestures.wheel(event, always_zooms: true), event))
 }
 
-fn slide(motion: gestures.Motion, event: PointerEvent) -> Request {
-  :slide(Slide {
+fn slide(motion: gestures.Motion, event: PointerEvent) -> Slide {
+  Slide {
     from: in_window(motion.x - motion.dx, motion.y - motion.dy, event),
     to: in_window(motion.x, motion.y, event),
     scale: F32(motion.scale),
-  })
+  }
 }
 
 fn in_window(x: F64, y: F64, event: PointerEvent) -> Vec2 {

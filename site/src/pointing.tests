@@ -1,4 +1,5 @@
 // A test's browser can't drag with the right button, so these give their own events to a world.
+import ./crosshair { Crosshair }
 import ./diary/diary { Diary }
 import ./life/call { bachelor, first_mountain, near_spot }
 import ./life/mountain { center_of, in_meters }
@@ -563,5 +564,14 @@ test "any pinch keeps hold of the animal, until its last finger has dragged by 4
     viewer.move(last, start + slip)
     if slip.length() >= 40 { has_dragged = true }
     expect (viewer.world.caption() is none) == has_dragged
+  }
+}
+
+test "the keys let go of the watched animal once they look around at the window's edge" {
+  var viewer = watching_a_mother(), crosshair = Crosshair()
+  for presses in 1..=25 {
+    left = KeyEvent { key: "ArrowLeft", target_is_self: true }
+    viewer.frame(crosshair.press(left) else panic("the arrows are its keys"))
+    expect (viewer.world.caption() is none) == (presses == 25)
   }
 }

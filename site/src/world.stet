@@ -30,7 +30,8 @@ pub table Pace | label: Str | speed: F32 {
   fastest      | "16×"      | 16
 }
 
-// Each Vec2 is a share of the window's width and height. A touch is a press by a finger.
+// Each Vec2 is a share of the window's width and height. A touch is a press by a finger. A slide
+// keeps hold of the animal that's being watched, and a pan lets it go.
 pub type Request =
   | point(Vec2)
   | press(Vec2)
@@ -40,6 +41,7 @@ pub type Request =
   | look_away
   | leave
   | slide(Slide)
+  | pan(Slide)
   | new_mountain(seed: u16)
   | undo(may_drop_pages: Bool)
   | open_diary
@@ -49,7 +51,7 @@ pub type Request =
 
 // What a request comes to while there's no picture. The toolbar still works, but the hand lets go.
 pub fn Request.unseen(self) -> Request {
-  if self is :point(_) | :press(_) | :touch(_) | :release | :tap(_) | :slide(_) {
+  if self is :point(_) | :press(_) | :touch(_) | :release | :tap(_) | :slide(_) | :pan(_) {
     :leave
   } else {
     self
@@ -113,7 +115,10 @@ pub fn World.obey(edit self, request: Request, tool: Tool) {
     }
     :release => @hand.release(edit @diary, @lens)
     :leave => @let_go()
-    :slide(slide) => if @hand.is_empty() { @slide(slide) }
+    :slide(slide) | :pan(slide) => if @hand.is_empty() {
+      (@lens, @wanted_zoom) = (@lens.slid(slide), none)
+      if request is :pan(_) { @subject = none }
+    }
     :tap(pointer) => if tool == :watch { @watch(watching.pick(pointer, @diary.present, @lens)) }
     :look_away => if @subject is not none { @watch(none) }
     :new_mountain(seed) => {
@@ -145,12 +150,6 @@ fn World.let_go(edit self) {
 fn World.watch(edit self, subject: Subject?) {
   @subject = subject
   @wanted_zoom = if subject is none { 1 } else { watching_zoom }
-}
-
-// Zooming keeps hold of the animal that's being watched, and dragging lets it go.
-fn World.slide(edit self, slide: Slide) {
-  (@lens, @wanted_zoom) = (@lens.slid(slide), none)
-  if slide.scale == 1 and slide.from != slide.to { @subject = none }
 }
 
 // The hand works in the viewer's own time, so the mountain can be sculpted while it's paused.
