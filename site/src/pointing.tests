@@ -575,3 +575,23 @@ test "the keys let go of the watched animal once they look around at the window'
     expect (viewer.world.caption() is none) == (presses == 25)
   }
 }
+
+test "a drag from a head beside a pool calls the animal, and one from the pool carries the spring" {
+  (from, is_on_him) = each(
+    (vec2(799, 469), true),
+    (vec2(790, 479), true),
+    (vec2(810, 495), false),
+    (vec2(830, 495), false),
+  )
+
+  var viewer = caller(46)
+  viewer.drag(each(Pointer.left_button, Pointer.finger), from, vec2(600, 500))
+  (present, spot) = (viewer.world.diary.present, Place { x: 80_000, y: 63_000 })
+  if is_on_him {
+    expect present.springs[3] == Place { x: 108_000, y: 61_000 }
+    expect present.called_spots().size == 1
+    expect present.herds[3].members[3].call is some(call) and call.spot.meters_to(spot) < 0.5
+  } else {
+    expect present.springs[3].meters_to(spot) < 0.5 and present.called_spots().is_empty()
+  }
+}
