@@ -144,3 +144,17 @@ test "Watch's hint and the guide explain calling" {
   tab.press("?")
   expect tab.has_text(css("dialog"), "To call a vicuña, choose Watch, drag from it")
 }
+
+test "the head that the page draws beside a pool calls its bachelor" {
+  set_time_limit(8m)
+  tab = open_watching(save_of(after_calls([])))
+  draw_after(tab, 200ms)
+  head = tab.color_at(css("canvas"), 799.0, 469.0)
+  expect head.r > head.g + 25 and head.g > head.b + 25
+  hold(tab, vec2(799, 469), vec2(600, 500))
+  tab.pointer_up()
+  wait(200ms)
+  present = stored(tab).present
+  expect present.herds[3].members[3].call is not none
+  expect present.springs[3] == Place { x: 108_000, y: 61_000 }
+}

@@ -14,8 +14,8 @@ const meters_a_second: F32 = 3.5
 const meters_a_meter: F32 = 0.28
 const spring_reach: F32 = 4
 
-// A press takes an animal from this far off, but beside a spring it has to be right on its body.
-// The middle of a pool is the spring's, whoever is wading in it.
+// A press takes an animal by any part that's drawn, or from this far off its body's middle, which
+// is less beside a spring. The middle of a pool is the spring's, whoever is wading in it.
 const animal_reach: F32 = 3
 const body_reach: F32 = 1.2
 const pool_middle: F32 = 2
@@ -52,11 +52,8 @@ pub fn Hand.point(edit self, pointer: Vec2?) {
 pub fn Hand.press(edit self, brush: Brush?, pasture: Pasture, lens: Lens) {
   pointer = @pointer else return
   soil = pasture.ground.soil
-  if brush is none and animal_under(pointer, pasture, lens) is some(subject) {
-    @grip = :pressed_animal(subject)
-  } else if spring_under(pointer, pasture, lens) is some(index) {
-    @grip = :pressed_spring(index)
-  } else if brush is some(chosen) and not lens.is_sky(soil, pointer) {
+  @grip = grip_at(pointer, brush, pasture, lens)
+  if @is_empty() and brush is some(chosen) and not lens.is_sky(soil, pointer) {
     @grip = :stroke(Stroke { brush: chosen, before: soil, at: lens.ground_under(soil, pointer) })
   }
 }
@@ -116,6 +113,19 @@ fn Stroke.extend(edit self, to: Vec2, edit diary: Diary, seconds: F32) {
   @at = to
 }
 
+// The animal or spring that a press would take hold of.
+fn grip_at(pointer: Vec2, brush: Brush?, pasture: Pasture, lens: Lens) -> Grip {
+  if brush is none and animal_under(pointer, pasture, lens) is some(subject) {
+    return :pressed_animal(subject)
+  }
+
+  if spring_under(pointer, pasture, lens) is some(index) {
+    :pressed_spring(index)
+  } else {
+    :nothing
+  }
+}
+
 // The spring that's drawn nearest to the pointer, if any is within reach.
 fn spring_under(pointer: Vec2, pasture: Pasture, lens: Lens, reach: F32 = spring_reach) -> Int? {
   var best: Int? = none, nearest = reach
@@ -128,7 +138,7 @@ fn spring_under(pointer: Vec2, pasture: Pasture, lens: Lens, reach: F32 = spring
   best
 }
 
-// The animal that's drawn nearest to the pointer, if it's within reach and can be called.
+// The animal that the pointer is on or near, if it can be called.
 fn animal_under(pointer: Vec2, pasture: Pasture, lens: Lens) -> Subject? {
   if spring_under(pointer, pasture, lens, reach: pool_middle) is not none { return none }
   reach = if spring_under(pointer, pasture, lens) is none { animal_reach } else { body_reach }
@@ -141,21 +151,18 @@ fn animal_under(pointer: Vec2, pasture: Pasture, lens: Lens) -> Subject? {
 pub fn Hand.lines(self, brush: Brush?, pasture: Pasture, lens: Lens) -> List<Line> {
   pointer = @pointer else return []
   soil = pasture.ground.soil
-  if @grip is :stroke(stroke) {
-    chalk.ring(stroke.at, sculpting.radius, soil, lens)
-  } else if @grip is :calling(subject) {
-    ends = [subject.drawn_at(pasture, lens), lens.from_window(pointer)]
-    ring = @spot(soil, lens).map(spot => chalk.ring(spot, 1, soil, lens))
-    chalk.through(ends, chalk.call_color, 1.8) + (ring else [])
-  } else if brush is none
-      and @grip is not :carried_spring(_)
-      and animal_under(pointer, pasture, lens) is some(subject) {
-    chalk.ring(subject.at(pasture), body_reach + 0.5, soil, lens)
-  } else if spring_under(pointer, pasture, lens) is some(index) {
-    chalk.ring(in_meters(pasture.springs[index]), spring_reach + 0.5, soil, lens)
-  } else if brush is none or lens.is_sky(soil, pointer) {
-    []
-  } else {
-    chalk.ring(lens.ground_under(soil, pointer), sculpting.radius, soil, lens)
+  match if @is_empty() { grip_at(pointer, brush, pasture, lens) } else { @grip } {
+    :stroke(stroke) => chalk.ring(stroke.at, sculpting.radius, soil, lens)
+    :calling(subject) => {
+      ends = [subject.drawn_at(pasture, lens), lens.from_window(pointer)]
+      ring = @spot(soil, lens).map(spot => chalk.ring(spot, 1, soil, lens))
+      chalk.through(ends, chalk.call_color, 1.8) + (ring else [])
+    }
+    :pressed_animal(subject) => chalk.ring(subject.at(pasture), body_reach + 0.5, soil, lens)
+    :pressed_spring(index) | :carried_spring(index) => {
+      chalk.ring(in_meters(pasture.springs[index]), spring_reach + 0.5, soil, lens)
+    }
+    :nothing if brush is none or lens.is_sky(soil, pointer) => []
+    :nothing => chalk.ring(lens.ground_under(soil, pointer), sculpting.radius, soil, lens)
   }
 }

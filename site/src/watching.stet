@@ -4,6 +4,7 @@ import shading { Vec2, direction, srgb, vec2, white }
 import ./life/mountain { in_meters }
 import ./life/pasture { Pasture }
 import ./life/vicuna { Activity, Vicuna }
+import ./picture/animals
 import ./picture/chalk { Line }
 import ./picture/lens { Lens }
 import ./rules/grid { Place }
@@ -20,9 +21,13 @@ const too_steep_color = srgb(0xff3c46).with_alpha(0.85)
 // Which animal is being watched or called.
 pub type Subject { pub readonly herd: Int, pub readonly rank: Int }
 
-// The animal that's drawn nearest to a spot in the window, if any is near. For a calf, it's the
-// mother.
+// The animal that's drawn at a spot in the window, or else the one whose body's middle is nearest,
+// if any is within reach. For a calf, it's the mother.
 pub fn pick(pointer: Vec2, pasture: Pasture, lens: Lens, reach: F32 = picking_reach) -> Subject? {
+  if animals.drawn_at(lens.from_window(pointer), pasture, lens) is some((herd, rank)) {
+    return Subject { herd, rank }
+  }
+
   var best: Subject? = none, nearest = reach
   for herd in 0..pasture.herds.size {
     for rank in 0..pasture.herds[herd].members.size {

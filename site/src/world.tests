@@ -1,6 +1,7 @@
 import ./life/mountain { in_meters, place_at }
 import ./life/pasture { Pasture }
 import ./life/restoring { are_the_same }
+import ./picture/animals
 
 fn World.pointer_at(self, at: Vec2, above: F32 = 0) -> Vec2 {
   @lens.to_window(@lens.standing(@diary.present.ground.soil, at) - vec2(0, above))
@@ -84,7 +85,15 @@ test "a tap on any animal in a crowd watches its family" (seed: u16, tenths: u8)
     if member.calf is some(calf) { bodies.push(world.pointer_at(calf.gait.at, above: 1)) }
     for body in bodies {
       world.obey(:tap(body), :watch)
-      expect world.subject?.drawn_at(world.diary.present, world.lens).x == member.gait.at.x
+
+      // Another animal may be drawn over that very spot. hand.tests checks which is in front.
+      present = world.diary.present
+      seen = match animals.drawn_at(world.lens.from_window(body), present, world.lens) {
+        some((herd, rank)) => present.herds[herd].members[rank].gait.at
+        none => member.gait.at
+      }
+
+      expect world.subject?.drawn_at(present, world.lens).x == seen.x
     }
   }
 }

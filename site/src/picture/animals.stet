@@ -8,6 +8,7 @@ import shading {
 }
 import ../life/gait { Gait }
 import ../life/pasture { Pasture }
+import ../life/vicuna { Vicuna }
 import ./daylight { Daylight }
 import ./land { Land }
 import ./lens { Lens, map_size }
@@ -21,6 +22,9 @@ const umber = srgb(0x2e1b12)
 // They're drawn larger than life, so that they can be seen.
 const adult_meters: F32 = 2
 const calf_meters: F32 = 1.3
+
+// The dark line around an animal is about this wide when the whole mountain is in view.
+const outline_meters: F32 = 0.2
 
 // `feet` is a point of the picture, and `tilt` is how much the ground there drops to the right.
 data Figure { gait: Gait, feet: Vec2, tilt: F32, size: F32, coat: Rgb }
@@ -41,14 +45,34 @@ pub fn draw(edit pass: RenderPass, pasture: Pasture, land: Land, lens: Lens, lig
 fn figures(pasture: Pasture, lens: Lens) -> List<Figure> {
   var all = List<Figure>()
   for herd in pasture.herds {
-    for member in herd.members {
-      (adult, calf) = member.gaits(pasture.time, pasture.since_tick)
-      all.push(Figure(adult, adult_meters, cinnamon, pasture, lens))
-      if calf is some(gait) { all.push(Figure(gait, calf_meters, fawn, pasture, lens)) }
-    }
+    for member in herd.members { all.append(figures_of(member, pasture, lens)) }
   }
 
   all.sorted_by(figure => figure.gait.at.y)
+}
+
+fn figures_of(member: Vicuna, pasture: Pasture, lens: Lens) -> List<Figure> {
+  (adult, calf) = member.gaits(pasture.time, pasture.since_tick)
+  own = Figure(adult, adult_meters, cinnamon, pasture, lens)
+  if calf is some(gait) { [own, Figure(gait, calf_meters, fawn, pasture, lens)] } else { [own] }
+}
+
+// The herd and rank of the animal that's drawn at a point of the picture, or whose calf is. Where
+// they overlap, it's the one in front.
+pub fn drawn_at(point: Vec2, pasture: Pasture, lens: Lens) -> (Int, Int)? {
+  var best: (Int, Int)? = none, least_gap = outline_meters, front: F32 = 0
+  for number, herd in pasture.herds {
+    for rank, member in herd.members {
+      for figure in figures_of(member, pasture, lens) {
+        gap = max(figure.outside(point) * figure.size, 0)
+        if gap < least_gap or (gap == least_gap and figure.gait.at.y >= front) {
+          (best, least_gap, front) = ((number, rank), gap, figure.gait.at.y)
+        }
+      }
+    }
+  }
+
+  best
 }
 
 fn Figure.new(gait: Gait, size: F32, coat: Rgb, pasture: Pasture, lens: Lens) -> Figure {
@@ -58,7 +82,9 @@ fn Figure.new(gait: Gait, size: F32, coat: Rgb, pasture: Pasture, lens: Lens) ->
   Figure { gait, feet: lens.standing(soil, gait.at), tilt: tilt.clamp(-0.3, 0.3), size, coat }
 }
 
-fn Figure.color_at(self, point: Vec2, blur: F32, sunlit: F32, light: Daylight) -> Rgba {
+// A point of the picture in its own units: as its legs have it, and as its body does, which bobs and
+// lies down.
+fn Figure.locate(self, point: Vec2) -> (Vec2, Vec2) {
   offset = (point - @feet) / @size
 
   // An animal looks narrow for a moment as it turns around.
@@ -66,9 +92,20 @@ fn Figure.color_at(self, point: Vec2, blur: F32, sunlit: F32, light: Daylight) -
     offset.x * sign(@gait.facing) / max(@gait.facing.abs(), 0.45),
     offset.x * @tilt - offset.y,
   )
-  on_body = at + vec2(0, @gait.lying * 0.54 - sin(@phase() * 2) * 0.015 * @gait.striding)
+  (at, at + vec2(0, @gait.lying * 0.54 - sin(@phase() * 2) * 0.015 * @gait.striding))
+}
+
+// How far a point of the picture is from its outline, in its own units. It's negative inside.
+fn Figure.outside(self, point: Vec2) -> F32 {
+  (at, on_body) = @locate(point)
   (head, muzzle) = @head()
-  outside = min(min(torso(on_body), neck(on_body, head, muzzle)), @legs(at))
+  min(min(torso(on_body), neck(on_body, head, muzzle)), @legs(at))
+}
+
+fn Figure.color_at(self, point: Vec2, blur: F32, sunlit: F32, light: Daylight) -> Rgba {
+  (offset, outside) = ((point - @feet) / @size, @outside(point))
+  (at, on_body) = @locate(point)
+  (head, muzzle) = @head()
 
   coat = markings(on_body, @coat)
     .mix(umber, smoothstep(0.03, 0.015, (on_body - head - muzzle * 0.03).length()))
