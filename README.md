@@ -12,6 +12,12 @@ A mountainside in the Andes, drawn in the browser by WebGPU and written in Stet.
 - With a keyboard, tab to the mountain. The arrows move a crosshair, and look around at the window's edge. Space clicks, or drags while it's held, and + and - zoom.
 - The toolbar pauses or hurries the days, undoes a change, opens the diary, makes a new mountain, and opens a guide that lists the keys.
 
+## Dragging
+
+- **The brush works, and a spring is carried, only while the left button, one finger or Space is held.**
+- **A drag is cut off** by a second finger or button, by hiding the tab or leaving the window, and by finding that its button is no longer held. A stroke keeps what it has done, a spring stays where it was last carried, and nobody is called.
+- After a second finger or button, the mountain is left alone until they're all up, though the picture can still be moved. After the others, Undo works at once.
+
 ## Calling
 
 - **With Watch, drag from a vicuña and let go on the ground.** It walks straight there, without stopping to eat, drink or sleep, and a flag marks the spot. Once it's within a meter, it takes up its day from there. A drag from a calf calls its mother, who still waits if her calf is lost.
@@ -20,8 +26,9 @@ A mountainside in the Andes, drawn in the browser by WebGPU and written in Stet.
 - **It goes at a walk,** even if it was trotting because it was late. Afterward it eats back what it spent, as on any trip. If the call ends after sunset, it turns for home, thirsty or not.
 - **Its steps cost energy and wear ledges,** and count in its route if it's on the way to water.
 - **A call is a change,** as a stroke and a spring drag are. It marks the day, is saved, and can be undone.
-- **Letting go in the sky or outside the picture calls nobody,** and nor does a drag that a second finger joins.
-- **A press within 3 meters of an animal takes it, away from the springs.** Within 2 meters of a pool's middle it always takes the spring, and out to 4 it does unless it's right on an animal. A ring shows which it will be.
+- **Letting go in the sky or outside the picture calls nobody,** and nor does a drag that's cut off.
+- **A press on any part of an animal or her calf, as it's drawn, takes her.** Where animals overlap, it's the one in front, for a click too. Within 2 meters of a pool's middle, a press always takes the spring. A ring shows which it will be, and stays on what's held.
+- **A press that just misses** takes an animal from up to 3 meters off its body's middle. Within 4 meters of a pool's middle that's only 1.2, and otherwise it takes the spring.
 
 ## The diary
 
@@ -35,7 +42,10 @@ A mountainside in the Andes, drawn in the browser by WebGPU and written in Stet.
 
 - The browser keeps the present and the diary at each sunrise, after each change or going back, and when the tab is hidden. The next visit opens there, at 1×, with nothing to undo.
 - The browser asks before leaving only while a stroke, a spring drag, a call, a going back or a new mountain is unsaved. If storage is full or refused, the page says so and carries on.
-- A save is one file, so one that's interrupted leaves the previous one, and of two tabs the last to save wins whole.
+- A save is one file, so one that's interrupted leaves the previous one.
+- **A tab never replaces another tab's newer save unless the viewer changes something in it.** A tab is behind once another has saved since it last opened or saved, even if that one was only hidden. It carries on, but saves nothing at sunrise or when it's hidden, and says so. A reload opens the newer save. A lone tab is never behind.
+- A stroke, a spring drag, a call, a going back or a new mountain in a tab that's behind replaces the save whole, and the tab then saves as usual. If storage is full, it tries again at each save that's due, until another tab saves again.
+- If two tabs save at the same moment, either may win, and the other is then behind. If the browser won't say whose save it holds, a tab saves only a change, and otherwise says that it isn't saved.
 - A save from before there were calls still opens. A page from then can't read a newer save, and would take it for damaged.
 - A save that's damaged, or breaks the mountain's rules, is refused whole, with a notice, and a fresh mountain opens. If the browser won't hand over a save at all, there may still be a good one, so that visit saves nothing and says so.
 
@@ -45,7 +55,10 @@ A mountainside in the Andes, drawn in the browser by WebGPU and written in Stet.
 - **The brush never refuses.** Repeated strokes, or one at the map's edge, can leave a point that a calf can't step off. That caught one family in 600 tries, which the weather freed by the sixth day.
 - **Drinking distance ignores height.** It's 3.5 meters on the map, so on a steep hill an animal may drink from almost four meters below the pool.
 - **The crags weather** as soil does, and the peaks are rounded by the hundredth day.
-- **A first finger waits 0.15 seconds for a second,** and then uses the tool. Two fingers let go of a watched animal once they've dragged by 40 pixels.
+- **A first finger waits 0.15 seconds for a second,** and then uses the tool. Two fingers let go of a watched animal once they've dragged by 40 pixels, and so does the one that's left from a pinch.
+- **A second finger counts only if it lands on the picture.**
+- **Every brush smooths a little,** so Raise can blunt a sharp peak.
+- **Reloading or closing loses the time since the latest save,** but no change.
 
 ## The rules, and what's proved
 
@@ -78,13 +91,14 @@ These are only tested, on a few mountains.
 
 - Animals go straight down an easy slope, zigzag on a steep one, and get round a wall. Those who come later spend less, and mothers' routes are longer and gentler than bachelors'.
 - Every mother starts with a calf. Everyone drinks each day and sleeps high up. Calves keep up, herds follow a spring that's moved, and they leave a bed that's dug away.
-- A called animal walks straight and steadily on easy ground, zigzags up the face, gets round a tower, and takes up its day. Its steps count in its route, and its calf follows. Which drags call whom is tested too, but REVIEWS.md has two that go wrong.
+- A called animal walks straight and steadily on easy ground, zigzags up the face, gets round a tower, and takes up its day. Its steps count in its route, and its calf follows. Which drags call whom is tested too, by pressing all over every animal that's drawn, in 24 scenes.
 - With no calls, the first two days and a morning, with a ridge, come out byte for byte as they did before there were calls, and that save opens.
 - The 48 headings are evenly spaced, and a brush that's held still in the middle of an even slope leaves no hill or pit too pointed for a calf.
 - Only a drag moves a spring, and the pointer picks the animal or spring that it's on, even in a crowd. The keyboard can do all that the mouse does. A drag does nothing while the GPU is away.
-- Two fingers and the right button move the picture and leave the mountain alone. A test's browser can't drag with the right button, so that's tested with made-up events.
+- Two fingers and the right button move the picture and leave the mountain alone. A test's browser can't drag with the right button, so that's tested with made-up events, as are buttons and fingers in any order, and the end of a pinch.
+- A drag by mouse, finger or Space ends when the tab is hidden, and the mouse's when its button is found to be up. Leaving the window was only tried by hand, with a made-up event.
 - The diary's figures match those of a test that follows every animal. A page is the world at its very sunrise. Undo goes ten deep and drops just the later pages, and it's the oldest sunrise that a full diary drops.
-- Damaged and forged saves are refused, and the page copes with full storage and with two tabs. That a write is all or nothing is the browser's promise. Saves that overlap in one tab were only tried by hand.
+- Damaged and forged saves are refused, and the page copes with full storage. Three tabs that take turns at random keep to the rules of who may save, and give the notice just when they're behind. That a write is all or nothing is the browser's promise. Saves that overlap in one tab were only tried by hand.
 - A cliff's trails are bright lines on dark rock, and no panel hides the moon or a spring, in ten sizes of window.
 - The page draws the ground, sky, trails, animals, springs, cliffs, tussocks, boulders, condors, sight lines and a call's line and flag where they belong, and shows the right figures. Those tests read a few pixels from a software GPU, and nobody has measured the frame rate on a real one.
 
@@ -104,6 +118,6 @@ It's all in site/src.
 - life/ has what the animals decide, and the mountain's shape. Start with pasture.stet and looking.stet. call.stet has the way to a called spot.
 - diary/ has the pages, going back, and the layout of a save. saved/, at the project's top, records the types that a save holds, so run `stet accept` after changing one.
 - picture/ draws it, starting from scene.stet. It's a flat picture in layers, with no images.
-- world.stet joins those to the viewer's hand, pointing.stet reads the mouse and fingers, crosshair.stet reads the keys, and app.stet is the page. timeline.stet and chart.stet are the open diary, and keeping.stet decides when to save.
+- world.stet joins those to the viewer's hand, pointing.stet reads the mouse and fingers, crosshair.stet reads the keys, and app.stet is the page. timeline.stet and chart.stet are the open diary, keeping.stet decides when to save, and standing.stet whether another tab is ahead.
 
 The page uses Stet's look, icons, dialog, toasts, tooltips, shortcuts and extra/gestures. It leaves extra/zoomable, which would enlarge the canvas's pixels and take the drags that sculpt, and extra/undo, which can't look at a step before taking it, or drop just the later ones. It leaves extra/data_table too, since a page's figures are two lines like the field notes', with nothing to sort or select.

@@ -1,5 +1,7 @@
 # Reviews
 
+Each tells of the commit that it names. Their bugs have since been fixed, or are among README.md's limits.
+
 ## 2027-01-08, at 1e49854
 
 Two small bugs, both in which drags make a call. I found no panic, no good save that was refused, and no break of the spec's three rules as README.md words them.
