@@ -82,8 +82,8 @@ fn Figure.new(gait: Gait, size: F32, coat: Rgb, pasture: Pasture, lens: Lens) ->
   Figure { gait, feet: lens.standing(soil, gait.at), tilt: tilt.clamp(-0.3, 0.3), size, coat }
 }
 
-// A point of the picture in its own units: as its legs have it, and as its body does, which bobs and
-// lies down.
+// A point of the picture in its own units: as its legs have it, and as its body does, which bobs
+// and lies down.
 fn Figure.locate(self, point: Vec2) -> (Vec2, Vec2) {
   offset = (point - @feet) / @size
 

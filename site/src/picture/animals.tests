@@ -4,7 +4,8 @@ pub fn painted(pasture: Pasture, lens: Lens) -> List<(Vec2, Int, Int)> {
   var last = Map<(Int, Int), (Vec2, Int, Int)>()
   for figure in figures(pasture, lens) {
     (herd, rank) = family_of(figure, pasture)
-    (left, top) = ((figure.feet.x * 5).to_int_clamped() - 12, (figure.feet.y * 5).to_int_clamped() - 19)
+    (left, top) =
+      ((figure.feet.x * 5).to_int_clamped() - 12, (figure.feet.y * 5).to_int_clamped() - 19)
     for x in left..left + 25 {
       for y in top..top + 23 {
         point = vec2(F32(x), F32(y)) / 5
