@@ -2,16 +2,16 @@
 import shading { Vec2, vec2 }
 import test_tabs { BrowserTab, css, open_tab, wait }
 import ./app { click_and_wait, draw_after, hurry, point_at, steer, window }
-import ./diary/diary { after_calls }
-import ./diary/save_file { save_before_calls, save_of, with_a_ridge }
+import ./diary/save_file { save_before_calls, save_of }
 import ./keeping { damaged, stored }
-import ./life/call { bachelor, far_spot, near_spot }
 import ./life/mountain { in_meters }
 import ./life/pasture { Pasture }
-import ./life/restoring { are_the_same }
 import ./looks { open_saved }
 import ./picture/lens { Lens }
 import ./rules/grid { Place }
+import ./testing/scenes {
+  are_the_same, bachelor, call_the_bachelor, far_spot, first_mountain, near_spot, with_a_ridge,
+}
 
 with test_tabs
 
@@ -54,7 +54,7 @@ pub fn hold(tab: BrowserTab, from: Vec2, to: Vec2) {
 
 test "a line shows the drag, and a flag marks the latest call until it's undone or answered" {
   set_time_limit(32m)
-  diary = after_calls([])
+  diary = first_mountain(46)
   (tab, shown) = (open_watching(save_of(diary)), diary.present)
   (from, to) = (on_the_bachelor(shown), pixel_of(shown, near_spot))
   hold(tab, from, to)
@@ -84,7 +84,7 @@ test "a line shows the drag, and a flag marks the latest call until it's undone 
 
 test "a finger calls an animal, and so does the keyboard" {
   set_time_limit(8m)
-  diary = after_calls([])
+  diary = first_mountain(46)
   (tab, shown) = (open_watching(save_of(diary)), diary.present)
   (from, to) = (on_the_bachelor(shown), pixel_of(shown, near_spot))
   if each(true, false) {
@@ -106,7 +106,8 @@ test "a finger calls an animal, and so does the keyboard" {
 
 test "a call goes on after the tab is hidden and reloaded, just as it would have" {
   set_time_limit(8m)
-  var diary = after_calls([far_spot])
+  var diary = first_mountain(46)
+  call_the_bachelor(edit diary, far_spot)
   tab = open_watching(save_of(diary))
   tab.click("1×")
   wait(5s)
@@ -147,7 +148,7 @@ test "Watch's hint and the guide explain calling" {
 
 test "the head that the page draws beside a pool calls its bachelor" {
   set_time_limit(8m)
-  tab = open_watching(save_of(after_calls([])))
+  tab = open_watching(save_of(first_mountain(46)))
   draw_after(tab, 200ms)
   head = tab.color_at(css("canvas"), 799.0, 469.0)
   expect head.r > head.g + 25 and head.g > head.b + 25

@@ -1,8 +1,9 @@
 import test_tabs { css }
 import ./app { click_and_wait }
-import ./diary/save_file { save_of, three_pages }
+import ./diary/save_file { save_of }
 import ./keeping { open_still_page }
 import ./life/figures { Figures, Toll }
+import ./testing/scenes { three_pages }
 
 fn sunrise(day: Int, mothers: Int, bachelors: Int) -> Entry {
   toll = Toll { route: none, energy: mothers, thirsty: 0, benighted: 0 }

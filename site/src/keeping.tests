@@ -1,7 +1,7 @@
 import test_tabs { BrowserTab, open_tab, role, wait }
 import ./app { click_and_wait, field_notes, hurry, open_page, stroke }
-import ./diary/save_file { forged_save, save_of, three_pages }
-import ./life/restoring { are_the_same }
+import ./diary/save_file { forged_save, save_of }
+import ./testing/scenes { are_the_same, three_pages }
 
 with test_tabs
 

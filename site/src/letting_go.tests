@@ -3,11 +3,10 @@ import shading { Vec2, vec2 }
 import test_tabs { BrowserTab, css, role, wait }
 import ./app { point_at, steer, window }
 import ./calling { hold, on_the_bachelor, open_watching, pixel_of }
-import ./diary/diary { after_calls }
 import ./diary/save_file { save_of }
 import ./keeping { hide_and_show, holds, stored, stored_bytes }
-import ./life/call { near_spot }
 import ./tabs { open_paused }
+import ./testing/scenes { first_mountain, near_spot }
 
 with test_tabs
 
@@ -35,7 +34,7 @@ test "hiding the tab ends a stroke, which keeps its hill and can be undone at on
 
 test "hiding the tab leaves a spring where it was last carried, and calls nobody" {
   set_time_limit(8m)
-  diary = after_calls([])
+  diary = first_mountain(46)
   (tab, shown) = (open_watching(save_of(diary)), diary.present)
   for from in [on_the_bachelor(shown), pixel_of(shown, shown.springs[3])] {
     hold(tab, from, pixel_of(shown, near_spot))
@@ -103,7 +102,7 @@ test "any drag that's cut off keeps what it did, does no more, and can be undone
     (Holder.space, Ending.hidden),
   )
 
-  diary = after_calls([])
+  diary = first_mountain(46)
   (tab, shown) = (open_watching(save_of(diary)), diary.present)
   hide_and_show(tab)
   untouched = stored_bytes(tab)

@@ -1,9 +1,8 @@
 // A test's browser can't drag with the right button, so these give their own events to a world.
 import ./crosshair { Crosshair }
-import ./diary/diary { Diary }
-import ./life/call { bachelor, first_mountain, near_spot }
 import ./life/mountain { center_of, in_meters }
 import ./rules/grid { Place }
+import ./testing/scenes { bachelor, first_mountain, near_spot }
 import ./watching
 import ./world { Tool, World }
 
@@ -296,7 +295,7 @@ test "a pinch, a click on a spring and a press on the sky leave nothing to undo"
 
 // It's watching the whole of the first mountain, at a time of its first day.
 pub fn caller(time: F32) -> Viewer {
-  var world = World.of(Diary(first_mountain(time)))
+  var world = World.of(first_mountain(time))
   world.resize(window.x / window.y)
   Viewer { world, tool: :watch }
 }

@@ -1,7 +1,7 @@
 import ./life/mountain { in_meters, place_at }
 import ./life/pasture { Pasture }
-import ./life/restoring { are_the_same }
 import ./picture/animals
+import ./testing/scenes { are_the_same }
 
 fn World.pointer_at(self, at: Vec2, above: F32 = 0) -> Vec2 {
   @lens.to_window(@lens.standing(@diary.present.ground.soil, at) - vec2(0, above))

@@ -1,8 +1,8 @@
-import shading { vec2 }
-import ../life/call { bachelor, far_spot }
-import ../life/restoring { Fault, are_the_same, forged }
+import ../life/restoring { Fault, forged }
 import ../life/vicuna { bytes_before_calls }
-import ./diary { after_calls }
+import ../testing/scenes {
+  are_the_same, bachelor, call_the_bachelor, far_spot, first_mountain, three_pages, with_a_ridge,
+}
 
 pub fn save_of(diary: Diary) -> List<u8> {
   header(diary) + diary.pages.flat_map(page => record(page.value)) + record(diary.present)
@@ -12,16 +12,6 @@ pub fn save_of(diary: Diary) -> List<u8> {
 pub fn forged_save(diary: Diary, fault: Fault) -> List<u8> {
   whole = save_of(diary)
   whole[..whole.size - record(diary.present).size] + sealed(forged(diary.present, fault))
-}
-
-// It's day 3, and a gully was dug this morning.
-pub fn three_pages(seed: u16) -> Diary {
-  var diary = Diary.of_new_mountain(seed)
-  diary.pass(240)
-  diary.sculpt(:lower, vec2(64, 40), 3)
-  diary.end_change()
-  diary.pass(1.01)
-  diary
 }
 
 test "a save gives back the present and every page, and they go on as they would have" {
@@ -35,16 +25,6 @@ test "a save gives back the present and every page, and they go on as they would
     diary.pass(120)
     restored.pass(120)
   }
-}
-
-// It's 34 seconds into day 3, and a ridge was raised on day 2.
-pub fn with_a_ridge() -> Diary {
-  var diary = Diary.of_new_mountain(3)
-  diary.pass(120)
-  for x in 30..100 { diary.sculpt(:raise, vec2(F32(x), 36), 1) }
-  diary.end_change()
-  diary.pass(140)
-  diary
 }
 
 fn record_before_calls(world: Pasture) -> List<u8> {
@@ -78,7 +58,8 @@ test "with no calls the herds take the same steps as before, and a save from the
 }
 
 test "a call that's saved after five seconds ends ten seconds later, in the same place" {
-  var diary = after_calls([far_spot])
+  var diary = first_mountain(46)
+  call_the_bachelor(edit diary, far_spot)
   diary.pass(5)
   var restored = read(save_of(diary)) else panic("a good save was refused")
   restored.pass(9.96)

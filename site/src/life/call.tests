@@ -2,31 +2,12 @@ import random
 import shading { Vec2, direction, vec2 }
 import ../rules/grid { cell_count }
 import ../rules/slopes { ramp }
+import ../testing/scenes {
+  are_the_same, bachelor, far_spot, first_mountain, near_spot, pass_to_time, tick,
+}
 import ./mountain { center_of, in_meters, place_at }
 import ./pasture { Pasture }
-import ./restoring { are_the_same }
 import ./vicuna { Activity, Vicuna }
-
-// These are in the valley. The bachelor can reach the first in one call, but not the second.
-pub const near_spot = Place { x: 111_000, y: 69_000 }
-pub const far_spot = Place { x: 1000, y: 70_000 }
-
-// The first mountain, at a time of its first day.
-pub fn first_mountain(time: F32) -> Pasture {
-  var pasture = Pasture(3)
-  pasture.advance(14)
-  pass_until(edit pasture, time)
-  pasture
-}
-
-fn tick(edit pasture: Pasture) { _ = pasture.pass(0.04) }
-
-fn pass_until(edit pasture: Pasture, time: F32) {
-  while pasture.time < time - 0.02 { tick(edit pasture) }
-}
-
-// At 46 seconds, he's grazing 101 m across and 62 m from the back.
-pub fn bachelor(pasture: Pasture) -> read Vicuna { pasture.herds[3].members[4] }
 
 // How one animal is at each tick, up to the one at which its call ends.
 fn follow_call(edit pasture: Pasture, herd: Int, rank: Int) -> List<Vicuna> {
@@ -49,7 +30,7 @@ fn widest_drift(seen: [Vicuna], spot: Place) -> F32 {
 }
 
 test "the bachelor walks straight to a spot nearby, and is home that night" {
-  var pasture = first_mountain(46)
+  var pasture = first_mountain(46).present
   before = copy bachelor(pasture)
   expect (before.gait.at - vec2(101, 62)).length() < 1 and before.activity == :grazing
   pasture.call(3, 4, near_spot)
@@ -61,13 +42,13 @@ test "the bachelor walks straight to a spot nearby, and is home that night" {
   expect pasture.ground.ledges[place_of(bachelor(pasture)).cell()].width > 0
   expect bachelor(pasture).family.adult.spent > before.family.adult.spent + 11 * 800
 
-  pass_until(edit pasture, 119)
+  pass_to_time(edit pasture, 119)
   expect bachelor(pasture).is_home
   expect pasture.pass(2)[0].yesterday?.is_changed == true
 }
 
 test "a far call ends after 15 seconds of steady walking, and the bachelor turns for home" {
-  var pasture = first_mountain(46)
+  var pasture = first_mountain(46).present
   pasture.call(3, 4, far_spot)
   seen = follow_call(edit pasture, 3, 4)
   expect seen.size == 1 + 15 * 25 and widest_drift(seen, far_spot) < 0.2
@@ -76,18 +57,18 @@ test "a far call ends after 15 seconds of steady walking, and the bachelor turns
 
   left_at = place_of(bachelor(pasture))
   expect left_at.meters_to(far_spot) > 30.0
-  pass_until(edit pasture, 62)
+  pass_to_time(edit pasture, 62)
   expect bachelor(pasture).activity == :going_home
 
   // He has to eat back what the call cost him before he gets far.
-  pass_until(edit pasture, 80)
+  pass_to_time(edit pasture, 80)
   bed = pasture.herds[3].bed()
   expect place_of(bachelor(pasture)).meters_to(bed) < left_at.meters_to(bed) - 10.0
 }
 
 test "on easy ground a call is walked straight, whichever way it points, even into a corner" {
   set_time_limit(120s)
-  grazing = first_mountain(46)
+  grazing = first_mountain(46).present
   for spot in [(127_999, 71_999), (101_200, 71_999), (50_000, 65_000), (45_000, 71_999)] {
     var pasture = copy grazing
     pasture.call(3, 4, Place { x: spot.0, y: spot.1 })
@@ -97,11 +78,11 @@ test "on easy ground a call is walked straight, whichever way it points, even in
 }
 
 test "several animals each walk to their latest call, and a calf follows its mother" {
-  var pasture = first_mountain(46)
+  var pasture = first_mountain(46).present
   meadow = Place { x: 33_000, y: 69_000 }
   pasture.call(3, 4, far_spot)
   pasture.call(0, 3, meadow)
-  pass_until(edit pasture, 47)
+  pass_to_time(edit pasture, 47)
   pasture.call(3, 4, near_spot)
   expect pasture.called_spots() == [meadow, near_spot]
 
@@ -113,16 +94,16 @@ test "several animals each walk to their latest call, and a calf follows its mot
 }
 
 test "a new call has its own 15 seconds, and outlasts a move of the spring" {
-  var pasture = first_mountain(46)
+  var pasture = first_mountain(46).present
   pasture.call(3, 4, far_spot)
-  pass_until(edit pasture, 50)
+  pass_to_time(edit pasture, 50)
   pasture.call(3, 4, far_spot)
   pasture.move_spring(3, near_spot)
   expect follow_call(edit pasture, 3, 4).size == 1 + 15 * 25
 }
 
 test "a sleeping animal can't be called" {
-  var pasture = first_mountain(110)
+  var pasture = first_mountain(110).present
   before = copy pasture
   pasture.call(3, 4, near_spot)
   expect are_the_same(pasture, before)
@@ -130,7 +111,7 @@ test "a sleeping animal can't be called" {
 
 // The bachelor is called across the valley just before he gets to water, and passes the spring.
 test "a called animal doesn't drink as it passes, and its steps count in its route" {
-  var pasture = first_mountain(14)
+  var pasture = first_mountain(14).present
   while place_of(bachelor(pasture)).meters_to(pasture.springs[3]) > 4.6 { tick(edit pasture) }
   start = in_meters(place_of(bachelor(pasture)))
   beyond = place_at(start.mix(in_meters(pasture.springs[3]), 3.2))
@@ -159,13 +140,13 @@ fn keep_out_until(edit pasture: Pasture, time: F32) {
   while pasture.time < time {
     is_on_the_right = place_of(bachelor(pasture)).x > 64_000
     pasture.call(3, 4, Place { x: if is_on_the_right { 1000 } else { 127_000 }, y: 69_000 })
-    pass_until(edit pasture, min(pasture.time + 5, time + 0.04))
+    pass_to_time(edit pasture, min(pasture.time + 5, time + 0.04))
   }
 }
 
 test "a call ends when stragglers lie down, and the next day is an ordinary one" {
   set_time_limit(120s)
-  var pasture = first_mountain(46)
+  var pasture = first_mountain(46).present
   keep_out_until(edit pasture, 113)
   expect bachelor(pasture).call is not none
   _ = follow_call(edit pasture, 3, 4)
@@ -174,23 +155,23 @@ test "a call ends when stragglers lie down, and the next day is an ordinary one"
   lay_at = place_of(bachelor(pasture))
   pasture.call(3, 4, near_spot)
   expect pasture.called_spots().is_empty()
-  pass_until(edit pasture, 119)
+  pass_to_time(edit pasture, 119)
   expect bachelor(pasture).activity == :sleeping and place_of(bachelor(pasture)) == lay_at
   expect pasture.pass(2)[0].yesterday?.bachelors.benighted == 1
-  pass_until(edit pasture, day.last_drink)
+  pass_to_time(edit pasture, day.last_drink)
   expect bachelor(pasture).has_drunk
 }
 
 test "a call up the face goes straight as far as it can, and then in zigzags" {
   (herd, rank, spot) =
     each((3, 4, Place { x: 101_000, y: 40_000 }), (0, 3, Place { x: 25_000, y: 45_000 }))
-  var pasture = first_mountain(46)
+  var pasture = first_mountain(46).present
   pasture.call(herd, rank, spot)
   seen = follow_call(edit pasture, herd, rank)
   turned_at = seen.find_where(animal => animal.call?.detour is not none) else panic("it's steep")
   foot = place_of(seen[turned_at - 1])
   onward = place_at(in_meters(foot) + (in_meters(spot) - in_meters(foot)).normalize_or_zero())
-  expect first_mountain(46).ground.rise(foot, onward) > seen[0].family.limit()
+  expect first_mountain(46).present.ground.rise(foot, onward) > seen[0].family.limit()
   expect foot.y < place_of(seen[0]).y - 1500 and widest_drift(seen[..turned_at], spot) <= 0.7
   expect widest_drift(seen, spot) > 2 and seen[seen.size - 2].call?.detour is none
   expect place_of(seen[seen.size - 1]).meters_to(spot) <= 1.0
@@ -219,7 +200,7 @@ test "a called animal gets round a sheer tower, but never onto it" {
 
 test "on an untouched mountain, everyone gets to a spot 12 meters off in any direction" {
   set_time_limit(120s)
-  var pasture = first_mountain(each(18, 46))
+  var pasture = first_mountain(each(18, 46)).present
   var rng = random.new(each(1, 2))
   var spots = Map<(Int, Int), Place>()
   for k, herd in copy pasture.herds {
@@ -239,7 +220,7 @@ test "on an untouched mountain, everyone gets to a spot 12 meters off in any dir
 }
 
 test "a save is refused if its call was made later, or should have ended" {
-  var pasture = first_mountain(46)
+  var pasture = first_mountain(46).present
   pasture.call(3, 4, far_spot)
   call = bachelor(pasture).call else panic("he was called")
   are_refused = [call.made_at, 32, 31, 47, F32(0) / 0].map(made_at => {
@@ -253,9 +234,9 @@ test "a save is refused if its call was made later, or should have ended" {
 
 test "whichever byte of a call is changed, the mountain is refused or else the call ends in time" {
   set_time_limit(120s)
-  var pasture = first_mountain(46), rng = random.new(1), opened = 0
+  var pasture = first_mountain(46).present, rng = random.new(1), opened = 0
   pasture.call(3, 4, Place { x: 101_000, y: 5000 })
-  pass_until(edit pasture, 60)
+  pass_to_time(edit pasture, 60)
   call = bachelor(pasture).call else panic("he's still on his way")
   (whole, honest) = (bytes.encode(pasture), bytes.encode(call))
   start = whole.find_bytes(honest) else panic("the call is in there")
@@ -275,7 +256,7 @@ test "after a day of calls to anywhere, everyone is asleep by sunrise, and drink
   seed: u16 = each(1, 2)
   var pasture = Pasture(seed), rng = random.new(seed)
   for second in 1..119 {
-    pass_until(edit pasture, F32(second))
+    pass_to_time(edit pasture, F32(second))
     for herd in 0..4 {
       spot = Place { x: rng.below(128_000), y: rng.below(72_000) }
       pasture.call(herd, rng.below(pasture.herds[herd].members.size), spot)
@@ -285,6 +266,6 @@ test "after a day of calls to anywhere, everyone is asleep by sunrise, and drink
   sunrise = pasture.pass(3)[0]
   expect sunrise.called_spots().is_empty()
   expect sunrise.herds.all(herd => herd.members.all(member => member.activity == :sleeping))
-  pass_until(edit pasture, day.last_step)
+  pass_to_time(edit pasture, day.last_step)
   expect pasture.herds.all(herd => herd.members.all(member => member.has_drunk))
 }

@@ -2,14 +2,10 @@
 import bytes
 import random
 import shading { vec2 }
+import ../testing/scenes { are_the_same }
 import ./mountain { place_at }
 import ./pasture { Pasture }
 import ./sculpting { Brush }
-
-// Comparing here keeps two whole mountains out of a failure's report.
-pub fn are_the_same(a: Pasture, b: Pasture) -> Bool {
-  a.ground == b.ground and bytes.encode(a) == bytes.encode(b)
-}
 
 test "a mountain that's read back every second of a hard day lives just as one that isn't" {
   set_time_limit(8m)
