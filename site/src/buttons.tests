@@ -1,6 +1,8 @@
 // Which buttons and fingers may change the mountain, in whatever order they come and go.
 import shading { Vec2, vec2 }
-import ./pointing { Pointer, Viewer, caller, event_of }
+import ./testing/pixels { on_spring, on_the_bachelor }
+import ./testing/scenes { first_mountain }
+import ./testing/viewer { Pointer, Viewer, event_of }
 
 // `number` is the browser's for a button that changes, and `bit` for one that's held.
 table Button | number: Int | bit: Int {
@@ -78,12 +80,11 @@ test "only the left button or one finger changes the mountain, and only while it
   steps: [Step; 8],
 ) {
   set_time_limit(5m)
-  var viewer = caller(46)
-  if target == :ground { viewer.tool = :raise }
+  viewer = Viewer(if target == :ground { :raise } else { :watch }, first_mountain(46))
   at = match target {
     :ground => vec2(700, 350)
-    :spring => viewer.pixel_of(viewer.world.diary.present.springs[3])
-    :animal => viewer.on_the_bachelor()
+    :spring => on_spring(viewer.world, 3)
+    :animal => on_the_bachelor(viewer.world)
   }
 
   var desk = Desk { viewer, at }

@@ -1,76 +1,15 @@
-// A test's browser can't drag with the right button, so these give their own events to a world.
 import ./crosshair { Crosshair }
+import ./diary/diary { Diary }
 import ./life/mountain { center_of, in_meters }
 import ./rules/grid { Place }
+import ./testing/pixels { on_place, on_spring, on_the_bachelor, pixel_of, window }
 import ./testing/scenes { bachelor, first_mountain, near_spot }
+import ./testing/viewer { Pointer, Viewer, event_of }
 import ./watching
 import ./world { Tool, World }
 
-const window = vec2(960, 540)
-
-pub type Pointer = left_button | right_button | thumb | finger
-
-pub fn event_of(pointer: Pointer, pixel: Vec2) -> PointerEvent {
-  PointerEvent {
-    x: F64(pixel.x),
-    y: F64(pixel.y),
-    width: F64(window.x),
-    height: F64(window.y),
-    button: if pointer == :right_button { 2 } else { 0 },
-    touch: pointer is :thumb | :finger,
-    id: Int(pointer),
-  }
-}
-
-// The world is paused, so nothing but the viewer changes it. A frame passes after each event.
-pub data Viewer { world: World, tool: Tool, pointing: Pointing = Pointing() }
-
-fn Viewer.new(tool: Tool) -> Viewer {
-  var world = World(1)
-  world.resize(window.x / window.y)
-  world.obey(:slide(Slide { from: vec2(0.5, 0.5), to: vec2(0.5, 0.5), scale: 2 }), tool)
-  Viewer { world, tool }
-}
-
-pub fn Viewer.frame(edit self, requests: [Request]) {
-  for request in requests { @world.obey(request, @tool) }
-  @world.step(1.0 / 60, pace: :paused)
-}
-
-pub fn Viewer.wait(edit self, frames: Int) {
-  for _ in 0..frames { @frame([]) }
-}
-
-pub fn Viewer.press(edit self, pointer: Pointer, pixel: Vec2) {
-  request = @pointing.press(event_of(pointer, pixel))
-  @frame([request])
-}
-
-pub fn Viewer.move(edit self, pointer: Pointer, pixel: Vec2) {
-  @move_with(pointer, pixel, if pointer == :right_button { 2 } else { 1 })
-}
-
-pub fn Viewer.move_with(edit self, pointer: Pointer, pixel: Vec2, buttons: Int) {
-  requests = @pointing.move(event_of(pointer, pixel), buttons)
-  @frame(requests)
-}
-
-pub fn Viewer.lift(edit self, pointer: Pointer, pixel: Vec2) {
-  requests = @pointing.lift(event_of(pointer, pixel))
-  @frame(requests)
-}
-
-// The point of the picture that a pixel shows.
-fn Viewer.sees_at(self, pixel: Vec2) -> Vec2 { @world.lens.from_window(pixel / window) }
-
-fn Viewer.has_left_no_mark(self) -> Bool {
-  untouched = World(1).diary.present
-  @world.diary.present.ground == untouched.ground
-    and @world.diary.present.springs == untouched.springs
-}
-
 test "a drag with the right button carries the picture along, and leaves the mountain alone" {
-  var viewer = Viewer(each(Tool.raise, Tool.watch))
+  var viewer = Viewer(each(Tool.raise, Tool.watch), Diary.of_new_mountain(1), zoom: 2)
   held = viewer.sees_at(vec2(400, 300))
   viewer.press(:right_button, vec2(400, 300))
   viewer.wait(20)
@@ -83,7 +22,7 @@ test "a drag with the right button carries the picture along, and leaves the mou
 
 test "a drag with the left button or one finger sculpts, and leaves the picture where it is" {
   pointer = each(Pointer.left_button, Pointer.finger)
-  var viewer = Viewer(:raise)
+  var viewer = Viewer(:raise, Diary.of_new_mountain(1), zoom: 2)
   (corner, supply) = (viewer.sees_at(window), viewer.world.diary.present.ground.soil.supply)
   viewer.press(pointer, vec2(400, 300))
   viewer.move(pointer, vec2(520, 260))
@@ -93,10 +32,9 @@ test "a drag with the left button or one finger sculpts, and leaves the picture 
 }
 
 test "a touch that's canceled stops sculpting, and the next one is a first finger again" {
-  var viewer = Viewer(:raise)
+  var viewer = Viewer(:raise, Diary.of_new_mountain(1), zoom: 2)
   viewer.press(:thumb, vec2(400, 300))
-  canceled = viewer.pointing.cancel(event_of(:thumb, vec2(400, 300)))
-  viewer.frame([canceled])
+  viewer.cancel(:thumb, vec2(400, 300))
   supply = viewer.world.diary.present.ground.soil.supply
   viewer.wait(20)
   expect viewer.world.diary.present.ground.soil.supply == supply
@@ -106,7 +44,7 @@ test "a touch that's canceled stops sculpting, and the next one is a first finge
 }
 
 test "two fingers zoom and drag, and each keeps hold of what's under it" {
-  var viewer = Viewer(:raise)
+  var viewer = Viewer(:raise, Diary.of_new_mountain(1), zoom: 2)
   (left, right) = (viewer.sees_at(vec2(400, 300)), viewer.sees_at(vec2(500, 300)))
   viewer.press(:thumb, vec2(400, 300))
   viewer.press(:finger, vec2(500, 300))
@@ -117,14 +55,9 @@ test "two fingers zoom and drag, and each keeps hold of what's under it" {
   expect (viewer.sees_at(vec2(580, 260)) - right).length() < 0.01
 }
 
-pub fn Viewer.pixel_of(self, place: Place) -> Vec2 {
-  lens = @world.lens
-  lens.to_window(lens.standing(@world.diary.present.ground.soil, in_meters(place))) * window
-}
-
 test "a pinch leaves no mark, though its fingers land and lift a moment apart" {
-  var viewer = Viewer(:raise)
-  start = each(vec2(400, 300), viewer.pixel_of(viewer.world.diary.present.springs[1]) + vec2(20, 0))
+  var viewer = Viewer(:raise, Diary.of_new_mountain(1), zoom: 2)
+  start = each(vec2(400, 300), on_spring(viewer.world, 1) + vec2(20, 0))
   viewer.press(:thumb, start)
   viewer.wait(5)
   viewer.press(:finger, start + vec2(100, 0))
@@ -138,7 +71,7 @@ test "a pinch leaves no mark, though its fingers land and lift a moment apart" {
 }
 
 fn soil_raised_by(pointer: Pointer, frames: Int) -> Int {
-  var viewer = Viewer(:raise)
+  var viewer = Viewer(:raise, Diary.of_new_mountain(1), zoom: 2)
   viewer.press(pointer, vec2(400, 300))
   viewer.wait(frames)
   viewer.lift(pointer, vec2(400, 300))
@@ -152,27 +85,13 @@ test "a lone finger raises about as much as the mouse, however briefly it's held
 }
 
 fn watching_a_mother() -> Viewer {
-  var viewer = Viewer(:watch)
-  pixel = viewer.pixel_of(viewer.world.diary.present.herds[2].members[0].family.adult.place)
+  var viewer = Viewer(:watch, Diary.of_new_mountain(1), zoom: 2)
+  pixel = on_place(viewer.world, viewer.world.diary.present.herds[2].members[0].family.adult.place)
   viewer.press(:finger, pixel)
   viewer.lift(:finger, pixel)
   viewer.wait(120)
   expect viewer.world.caption() is not none
   viewer
-}
-
-// Two fingers that start 100 pixels apart each travel this far to the right. A browser reports
-// their moves one at a time.
-fn Viewer.sweep(edit self, thumb: F32, finger: F32) {
-  @press(:thumb, vec2(400, 300))
-  @press(:finger, vec2(500, 300))
-  for k in 1..=20 {
-    @move(:finger, vec2(500 + finger * F32(k) / 20, 300))
-    @move(:thumb, vec2(400 + thumb * F32(k) / 20, 300))
-  }
-
-  @lift(:finger, vec2(500 + finger, 300))
-  @lift(:thumb, vec2(400 + thumb, 300))
 }
 
 test "a pinch keeps hold of the animal that's watched, and a drag with two fingers lets it go" {
@@ -201,7 +120,7 @@ test "the wheel keeps hold of the animal that's watched, and the right button dr
 test "an animal is still watched while a spring is dragged" {
   var viewer = watching_a_mother()
   spring = viewer.world.diary.present.springs[2]
-  pixel = viewer.pixel_of(spring)
+  pixel = on_place(viewer.world, spring)
   viewer.press(:left_button, pixel)
   viewer.move(:left_button, pixel + vec2(100, 0))
   expect viewer.world.diary.present.springs[2].x > spring.x + 3000
@@ -209,12 +128,12 @@ test "an animal is still watched while a spring is dragged" {
 }
 
 test "a click on an animal that's drinking watches it, and leaves its spring where it is" {
-  var viewer = Viewer(:watch)
+  var viewer = Viewer(:watch, Diary.of_new_mountain(1), zoom: 2)
   viewer.world.step(30)
   springs = viewer.world.diary.present.springs
   places = viewer.world.diary.present.herds[1].members.map(member => member.family.adult.place)
   drinker = places.min_by(place => place.meters_to(springs[1])) else panic("the herd is empty")
-  pixel = viewer.pixel_of(drinker)
+  pixel = on_place(viewer.world, drinker)
   viewer.press(:left_button, pixel)
   viewer.lift(:left_button, pixel)
   expect viewer.world.caption()?.contains("at the spring") == true
@@ -226,11 +145,11 @@ data Tap { tool: Tool, pointer: Pointer, offset: (i8, i8), wobble: (i8, i8), is_
 
 test "only a drag moves a spring" (taps: [Tap; 6]) {
   set_time_limit(120s)
-  var viewer = Viewer(:watch)
+  var viewer = Viewer(:watch, Diary.of_new_mountain(1), zoom: 2)
   springs = viewer.world.diary.present.springs
   for tap in taps {
     viewer.tool = tap.tool
-    down = viewer.pixel_of(springs[1]) + vec2(F32(tap.offset.0), F32(tap.offset.1)) / 2
+    down = on_spring(viewer.world, 1) + vec2(F32(tap.offset.0), F32(tap.offset.1)) / 2
     up = down + vec2(F32(tap.wobble.0), F32(tap.wobble.1)) / 64
     viewer.press(tap.pointer, down)
     viewer.move(tap.pointer, up)
@@ -243,9 +162,9 @@ test "only a drag moves a spring" (taps: [Tap; 6]) {
 const undo = Request.undo(may_drop_pages: false)
 
 test "a whole drag is undone at once, but not while it's under way" {
-  var viewer = Viewer(:raise)
+  var viewer = Viewer(:raise, Diary.of_new_mountain(1), zoom: 2)
   pointer = each(Pointer.left_button, Pointer.finger)
-  start = each(vec2(400, 300), viewer.pixel_of(viewer.world.diary.present.springs[1]))
+  start = each(vec2(400, 300), on_spring(viewer.world, 1))
   viewer.press(pointer, start)
   for k in 1..=20 { viewer.move(pointer, start + vec2(F32(k) * 5, 0)) }
   viewer.frame([undo])
@@ -256,16 +175,15 @@ test "a whole drag is undone at once, but not while it's under way" {
 }
 
 test "a stroke that's cut short and the next one are undone separately" {
-  var viewer = Viewer(:raise)
+  var viewer = Viewer(:raise, Diary.of_new_mountain(1), zoom: 2)
   viewer.press(:left_button, vec2(400, 300))
-  canceled = viewer.pointing.cancel(event_of(:left_button, vec2(400, 300)))
-  viewer.frame([canceled])
+  viewer.cancel(:left_button, vec2(400, 300))
   viewer.press(:left_button, vec2(500, 300))
   expect viewer.world.diary.undos.size == 2
 }
 
 test "a press ends a stroke whose own end was never heard" {
-  var viewer = Viewer(:raise)
+  var viewer = Viewer(:raise, Diary.of_new_mountain(1), zoom: 2)
   viewer.press(:left_button, vec2(400, 300))
   viewer.press(:left_button, vec2(500, 300))
   viewer.lift(:left_button, vec2(500, 300))
@@ -273,7 +191,7 @@ test "a press ends a stroke whose own end was never heard" {
 }
 
 test "a mouse that hovers doesn't end a finger's stroke" {
-  var viewer = Viewer(:raise)
+  var viewer = Viewer(:raise, Diary.of_new_mountain(1), zoom: 2)
   viewer.press(:finger, vec2(400, 300))
   viewer.move_with(:left_button, vec2(100, 100), 0)
   viewer.wait(20)
@@ -281,8 +199,8 @@ test "a mouse that hovers doesn't end a finger's stroke" {
 }
 
 test "a pinch, a click on a spring and a press on the sky leave nothing to undo" {
-  var viewer = Viewer(:raise)
-  spring = viewer.pixel_of(viewer.world.diary.present.springs[1])
+  var viewer = Viewer(:raise, Diary.of_new_mountain(1), zoom: 2)
+  spring = on_spring(viewer.world, 1)
   for pixel in [spring, vec2(400, -260)] {
     viewer.press(:left_button, pixel)
     viewer.wait(20)
@@ -293,42 +211,13 @@ test "a pinch, a click on a spring and a press on the sky leave nothing to undo"
   expect not viewer.world.can_undo() and viewer.world.diary.present.changed_on is none
 }
 
-// It's watching the whole of the first mountain, at a time of its first day.
-pub fn caller(time: F32) -> Viewer {
-  var world = World.of(first_mountain(time))
-  world.resize(window.x / window.y)
-  Viewer { world, tool: :watch }
-}
-
-// The pixel that's this many meters above an animal's feet.
-fn Viewer.pixel_above(self, at: Vec2, meters: F32) -> Vec2 {
-  lens = @world.lens
-  lens.to_window(lens.standing(@world.diary.present.ground.soil, at) - vec2(0, meters)) * window
-}
-
-pub fn Viewer.on_the_bachelor(self) -> Vec2 {
-  @pixel_above(bachelor(@world.diary.present).gait.at, 1.5)
-}
-
-fn Viewer.drag(edit self, pointer: Pointer, from: Vec2, to: Vec2) {
-  @press(pointer, from)
-  for k in 1..=4 { @move(pointer, from.mix(to, F32(k) / 4)) }
-  @lift(pointer, to)
-}
-
-fn Viewer.has_called_nobody(self) -> Bool {
-  @world.diary.present.called_spots().is_empty()
-    and @world.diary.undos.is_empty()
-    and @world.diary.present.changed_on is none
-}
-
 test "a drag from an animal calls it to where it's let go, and the picture holds still" {
-  var viewer = caller(46)
+  var viewer = Viewer(:watch, first_mountain(46))
   (corner, stood) = (viewer.sees_at(window), bachelor(viewer.world.diary.present).gait)
   viewer.drag(
     each(Pointer.left_button, Pointer.finger),
-    viewer.on_the_bachelor(),
-    viewer.pixel_of(near_spot),
+    on_the_bachelor(viewer.world),
+    on_place(viewer.world, near_spot),
   )
   called = copy bachelor(viewer.world.diary.present)
   expect called.call is some(call) and call.spot.meters_to(near_spot) < 0.2
@@ -339,14 +228,18 @@ test "a drag from an animal calls it to where it's let go, and the picture holds
 }
 
 test "a drag from a calf calls its mother, though it stands at the edge of a pool" {
-  var viewer = caller(46)
+  var viewer = Viewer(:watch, first_mountain(46))
   (mother, springs) =
     (copy viewer.world.diary.present.herds[0].members[3], viewer.world.diary.present.springs)
   calf = mother.calf else panic("she has no calf")
   expect (mother.gait.at - vec2(23, 62)).length() < 1
     and (calf.gait.at - in_meters(springs[0])).length() < 3
   meadow = Place { x: 33_000, y: 69_000 }
-  viewer.drag(:finger, viewer.pixel_above(calf.gait.at, 1), viewer.pixel_of(meadow))
+  viewer.drag(
+    :finger,
+    pixel_of(viewer.world, calf.gait.at, above: 1),
+    on_place(viewer.world, meadow),
+  )
   expect viewer.world.diary.present.called_spots().size == 1
     and viewer.world.diary.present.springs == springs
 
@@ -357,46 +250,42 @@ test "a drag from a calf calls its mother, though it stands at the edge of a poo
 }
 
 test "a drag from a pool still carries the spring, with a calf beside it" {
-  var viewer = caller(46)
+  var viewer = Viewer(:watch, first_mountain(46))
   spring = viewer.world.diary.present.springs[0]
-  from = viewer.pixel_above(in_meters(spring) + vec2(each(-2.5, 0, 1.5), 0), 0)
-  viewer.drag(:left_button, from, viewer.pixel_of(near_spot))
+  from = pixel_of(viewer.world, in_meters(spring) + vec2(each(-2.5, 0, 1.5), 0))
+  viewer.drag(:left_button, from, on_place(viewer.world, near_spot))
   expect viewer.world.diary.present.springs[0].meters_to(near_spot) < 1.1
   expect viewer.world.diary.present.called_spots().is_empty()
 }
 
 test "a drag from the middle of a pool carries the spring, whoever is wading in it" {
-  var viewer = caller(46)
+  var viewer = Viewer(:watch, first_mountain(46))
   behind = bachelor(viewer.world.diary.present).gait.at - vec2(0.3, 1.5)
-  viewer.drag(
-    :left_button,
-    viewer.pixel_of(viewer.world.diary.present.springs[3]),
-    viewer.pixel_above(behind, 0),
-  )
-  from = each(viewer.pixel_above(behind, 0), viewer.on_the_bachelor())
-  expect (from - viewer.on_the_bachelor()).length() < 7
+  viewer.drag(:left_button, on_spring(viewer.world, 3), pixel_of(viewer.world, behind))
+  from = each(pixel_of(viewer.world, behind), on_the_bachelor(viewer.world))
+  expect (from - on_the_bachelor(viewer.world)).length() < 7
   viewer.drag(:left_button, from, window / 2)
   expect viewer.world.diary.present.springs[3].x < 70_000
   expect viewer.world.diary.present.called_spots().is_empty()
 }
 
 test "a tap on an animal watches it, and calls nobody" {
-  var viewer = caller(46)
-  (pointer, from) = (each(Pointer.left_button, Pointer.finger), viewer.on_the_bachelor())
+  var viewer = Viewer(:watch, first_mountain(46))
+  (pointer, from) = (each(Pointer.left_button, Pointer.finger), on_the_bachelor(viewer.world))
   viewer.drag(pointer, from, from + 1)
   expect viewer.has_called_nobody() and viewer.world.caption() is not none
 }
 
 test "a drag that ends in the sky, or outside the picture, calls nobody" {
-  var viewer = caller(46)
+  var viewer = Viewer(:watch, first_mountain(46))
   to = each(vec2(800, 10), vec2(800, 560), vec2(980, 500))
-  viewer.drag(:left_button, viewer.on_the_bachelor(), to)
+  viewer.drag(:left_button, on_the_bachelor(viewer.world), to)
   expect viewer.has_called_nobody()
 }
 
 test "a drag from an animal that's asleep, or lies down meanwhile, calls nobody" {
-  var viewer = caller(each(46, 110))
-  viewer.press(:left_button, viewer.on_the_bachelor())
+  var viewer = Viewer(:watch, first_mountain(each(46, 110)))
+  viewer.press(:left_button, on_the_bachelor(viewer.world))
   viewer.move(:left_button, window / 2)
   viewer.world.step(110 - viewer.world.diary.present.time)
   viewer.lift(:left_button, window / 2)
@@ -404,8 +293,8 @@ test "a drag from an animal that's asleep, or lies down meanwhile, calls nobody"
 }
 
 test "a pinch that starts on an animal calls nobody, however late its second finger is" {
-  var viewer = caller(46)
-  from = viewer.on_the_bachelor()
+  var viewer = Viewer(:watch, first_mountain(46))
+  from = on_the_bachelor(viewer.world)
   viewer.press(:thumb, from)
   if each(true, false) {
     viewer.move(:thumb, from - vec2(30, 0))
@@ -421,10 +310,10 @@ test "a pinch that starts on an animal calls nobody, however late its second fin
 }
 
 test "a drag from an animal calls nobody if the diary is open, or opens meanwhile" {
-  var viewer = caller(46)
+  var viewer = Viewer(:watch, first_mountain(46))
   is_open = each(true, false)
   if is_open { viewer.frame([:open_diary]) }
-  viewer.press(:left_button, viewer.on_the_bachelor())
+  viewer.press(:left_button, on_the_bachelor(viewer.world))
   viewer.move(:left_button, window / 2)
   viewer.frame([:open_diary])
   viewer.lift(:left_button, window / 2)
@@ -432,35 +321,35 @@ test "a drag from an animal calls nobody if the diary is open, or opens meanwhil
 }
 
 test "a drag from bare ground still looks around, even four meters from an animal" {
-  var viewer = caller(46)
+  var viewer = Viewer(:watch, first_mountain(46))
   viewer.frame([:slide(Slide { from: vec2(0.8, 0.9), to: vec2(0.8, 0.9), scale: 2 })])
-  from = viewer.pixel_above(bachelor(viewer.world.diary.present).gait.at, -2.5)
+  from = pixel_of(viewer.world, bachelor(viewer.world.diary.present).gait.at, above: -2.5)
   held = viewer.sees_at(from)
   viewer.drag(:left_button, from, from + vec2(100, 0))
   expect (viewer.sees_at(from + vec2(100, 0)) - held).length() < 0.01 and viewer.has_called_nobody()
 }
 
 test "with any other tool, a drag from an animal sculpts" {
-  var viewer = caller(46)
+  var viewer = Viewer(:watch, first_mountain(46))
   viewer.tool = each(Tool.raise, Tool.lower, Tool.smooth)
   supply = viewer.world.diary.present.ground.soil.supply
-  viewer.drag(:left_button, viewer.on_the_bachelor(), window / 2)
+  viewer.drag(:left_button, on_the_bachelor(viewer.world), window / 2)
   expect viewer.world.diary.present.called_spots().is_empty()
   expect viewer.world.diary.present.ground.soil.supply != supply
 }
 
 test "a watched animal's caption says that it's called, and it weighs its steps only on a detour" {
-  var viewer = caller(46)
-  viewer.drag(:left_button, viewer.on_the_bachelor(), viewer.on_the_bachelor())
+  var viewer = Viewer(:watch, first_mountain(46))
+  viewer.drag(:left_button, on_the_bachelor(viewer.world), on_the_bachelor(viewer.world))
   subject = watching.pick(
-    viewer.on_the_bachelor() / window,
+    on_the_bachelor(viewer.world) / window,
     viewer.world.diary.present,
     viewer.world.lens,
   ) else panic("he's there")
   (spot, weighs) =
     each((Place { x: 85_000, y: 69_000 }, false), (Place { x: 101_000, y: 48_000 }, true))
   viewer.wait(120)
-  viewer.drag(:left_button, viewer.on_the_bachelor(), viewer.pixel_of(spot))
+  viewer.drag(:left_button, on_the_bachelor(viewer.world), on_place(viewer.world, spot))
   viewer.world.step(2)
   expect viewer.world.caption()?.starts_with("A bachelor, called to the flag. He can") == true
   expect subject.sight_lines(viewer.world.diary.present, viewer.world.lens).is_empty() != weighs
@@ -469,15 +358,8 @@ test "a watched animal's caption says that it's called, and it weighs its steps 
   expect viewer.world.caption()?.starts_with("A bachelor, grazing.") == true
 }
 
-// It's looking at the whole of the first mountain, just as the page opens.
-fn first_viewer(tool: Tool) -> Viewer {
-  var world = World(3)
-  world.resize(window.x / window.y)
-  Viewer { world, tool }
-}
-
 test "the right button ends a stroke, and doesn't sculpt once the left is let go" {
-  var viewer = first_viewer(:raise)
+  var viewer = Viewer(:raise, Diary.of_new_mountain(3))
   before = copy viewer.world.diary.present.ground.soil
   start = viewer.world.lens.ground_under(before, vec2(300, 350) / window)
 
@@ -499,8 +381,8 @@ test "the right button ends a stroke, and doesn't sculpt once the left is let go
 }
 
 test "a click that a second button joins is no click" {
-  var viewer = caller(46)
-  (from, is_joined) = (viewer.on_the_bachelor(), each(true, false))
+  var viewer = Viewer(:watch, first_mountain(46))
+  (from, is_joined) = (on_the_bachelor(viewer.world), each(true, false))
   viewer.press(:left_button, from)
   for buttons in [if is_joined { 3 } else { 1 }, 1] {
     viewer.move_with(:left_button, from, buttons)
@@ -512,7 +394,7 @@ test "a click that a second button joins is no click" {
 
 test "the finger that's left from a pinch keeps hold of the animal, unless it drags away" {
   (slip, is_kept) = each((1, true), (10, true), (100, false))
-  var viewer = first_viewer(:watch)
+  var viewer = Viewer(:watch, Diary.of_new_mountain(3))
   viewer.drag(:finger, vec2(600, 258), vec2(600, 258))
   viewer.press(:thumb, vec2(380, 400))
   viewer.press(:finger, vec2(580, 400))
@@ -533,7 +415,7 @@ test "any pinch keeps hold of the animal, until its last finger has dragged by 4
   pinch: Pinch,
 ) {
   set_time_limit(120s)
-  var viewer = first_viewer(:watch)
+  var viewer = Viewer(:watch, Diary.of_new_mountain(3))
   viewer.drag(:finger, vec2(600, 258), vec2(600, 258))
   (apart, twitch) = (vec2(F32(pinch.spread) / 2 + 10, 0), vec2(0, F32(pinch.twitch) / 1000))
   (left, right) = (vec2(380, 400) - apart, vec2(580, 400) + apart)
@@ -551,11 +433,7 @@ test "any pinch keeps hold of the animal, until its last finger has dragged by 4
     (Pointer.finger, right, Pointer.thumb, left)
   }
 
-  if pinch.is_canceled {
-    viewer.frame([viewer.pointing.cancel(event_of(gone, gone_at))])
-  } else {
-    viewer.lift(gone, gone_at)
-  }
+  if pinch.is_canceled { viewer.cancel(gone, gone_at) } else { viewer.lift(gone, gone_at) }
 
   var has_dragged = false
   for (x, y) in pinch.slips {
@@ -583,7 +461,7 @@ test "a drag from a head beside a pool calls the animal, and one from the pool c
     (vec2(830, 495), false),
   )
 
-  var viewer = caller(46)
+  var viewer = Viewer(:watch, first_mountain(46))
   viewer.drag(each(Pointer.left_button, Pointer.finger), from, vec2(600, 500))
   (present, spot) = (viewer.world.diary.present, Place { x: 80_000, y: 63_000 })
   if is_on_him {

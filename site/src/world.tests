@@ -1,11 +1,8 @@
 import ./life/mountain { in_meters, place_at }
 import ./life/pasture { Pasture }
 import ./picture/animals
+import ./testing/pixels { pointer_at }
 import ./testing/scenes { are_the_same }
-
-fn World.pointer_at(self, at: Vec2, above: F32 = 0) -> Vec2 {
-  @lens.to_window(@lens.standing(@diary.present.ground.soil, at) - vec2(0, above))
-}
 
 fn World.height_at(self, at: Vec2) -> Int { @diary.present.ground.soil.height_at(place_at(at)) }
 
@@ -17,7 +14,7 @@ test "a stroke that's over within one frame still shapes the ground all along it
   (tool, least, most) = each((Tool.raise, 1500, 2500), (Tool.lower, -2500, -1500))
   var world = World(1)
   before = world.height_at(vec2(60, 35))
-  world.drag(world.pointer_at(vec2(40, 35)), world.pointer_at(vec2(80, 35)), tool)
+  world.drag(pointer_at(world, vec2(40, 35)), pointer_at(world, vec2(80, 35)), tool)
   expect least < world.height_at(vec2(60, 35)) - before < most
 }
 
@@ -29,7 +26,7 @@ test "a stroke that starts in the sky does nothing" {
 
 test "a spring that's dragged out of the window stays in sight, and the ground is left alone" {
   var world = World(1)
-  world.drag(world.pointer_at(in_meters(world.diary.present.springs[0])), vec2(-3, 2), :raise)
+  world.drag(pointer_at(world, in_meters(world.diary.present.springs[0])), vec2(-3, 2), :raise)
   expect in_meters(world.diary.present.springs[0]) == vec2(4, 68)
   expect world.diary.present.ground == World(1).diary.present.ground
 }
@@ -60,7 +57,7 @@ test "of two springs that are close together, a drag carries the one that it sta
   other = world.diary.present.springs[1]
   beside = in_meters(other) - vec2(0, 3.5)
   world.diary.move_spring(0, place_at(beside))
-  world.drag(world.pointer_at(beside), world.pointer_at(vec2(64, 30)), :raise)
+  world.drag(pointer_at(world, beside), pointer_at(world, vec2(64, 30)), :raise)
   expect (in_meters(world.diary.present.springs[0]) - vec2(64, 30)).length() < 0.2
   expect world.diary.present.springs[1] == other
 }
@@ -70,7 +67,7 @@ test "a tap on a calf watches its own mother" {
   world.step(2)
   for mother in copy world.diary.present.herds[2].members {
     calf = mother.calf else panic("she has no calf")
-    world.obey(:tap(world.pointer_at(calf.gait.at, above: 1)), :watch)
+    world.obey(:tap(pointer_at(world, calf.gait.at, above: 1)), :watch)
     watched = world.subject?.drawn_at(world.diary.present, world.lens)
     expect watched?.x == mother.gait.at.x
   }
@@ -81,8 +78,8 @@ test "a tap on any animal in a crowd watches its family" (seed: u16, tenths: u8)
   var world = World { diary: Diary(Pasture(seed)) }
   world.step(F32(tenths) / 10)
   for member in world.diary.present.herds.flat_map(herd => herd.members) {
-    var bodies: List<Vec2> = [world.pointer_at(member.gait.at, above: 1.5)]
-    if member.calf is some(calf) { bodies.push(world.pointer_at(calf.gait.at, above: 1)) }
+    var bodies: List<Vec2> = [pointer_at(world, member.gait.at, above: 1.5)]
+    if member.calf is some(calf) { bodies.push(pointer_at(world, calf.gait.at, above: 1)) }
     for body in bodies {
       world.obey(:tap(body), :watch)
 
@@ -108,7 +105,7 @@ test "a drag from any spring in a cluster carries that one alone" (offsets: [(i8
   // They're carried off to the left, one by one.
   for k, spring in copy world.diary.present.springs {
     stacked = world.diary.present.springs.count(other => other == spring)
-    world.drag(world.pointer_at(in_meters(spring)), world.pointer_at(vec2(10, 50)), :watch)
+    world.drag(pointer_at(world, in_meters(spring)), pointer_at(world, vec2(10, 50)), :watch)
     expect world.diary.present.springs.count(other => other == spring) == stacked - 1
     expect world.diary.present.springs.count(other => other.x < 20_000) == k + 1
   }
@@ -136,8 +133,8 @@ test "in the diary the lens moves, but time, the tools and Undo do nothing" {
   world.obey(:point(vec2(0.3, 0.5)), tool)
   world.step(1, pace: :fast)
   world.drag(vec2(0.4, 0.6), vec2(0.6, 0.6), tool)
-  world.drag(world.pointer_at(in_meters(before.springs[2])), vec2(0.5, 0.5), tool)
-  world.obey(:tap(world.pointer_at(before.herds[2].members[0].gait.at)), tool)
+  world.drag(pointer_at(world, in_meters(before.springs[2])), vec2(0.5, 0.5), tool)
+  world.obey(:tap(pointer_at(world, before.herds[2].members[0].gait.at)), tool)
   world.obey(:undo(may_drop_pages: true), tool)
   world.obey(:slide(Slide { from: vec2(0.5, 0.5), to: vec2(0.5, 0.5), scale: 2 }), tool)
   world.obey(:press(vec2(0.5, 0.5)), tool)
