@@ -1,62 +1,22 @@
 import shading { Vec2, vec2 }
-import test_tabs { BoundingBox, BrowserTab, css, open_blank_tab, open_tab, wait }
+import test_tabs { BoundingBox, BrowserTab, css, open_tab, wait }
+import ./life/mountain { center_of, in_meters }
 import ./picture/condors
 import ./picture/lens { Slide }
 import ./rules/headings
+import ./testing/colors { color_at, is_coat, is_grass, is_rock, is_stone, is_water }
+import ./testing/page {
+  click_and_wait, drag, draw_after, field_notes, hurry, open_page, point_at, start_over, steer,
+  stroke, twin,
+}
+import ./testing/pixels { on_place, on_spring, pixel_of, pointer_at, window }
 import ./watching
-import ./life/mountain { center_of, in_meters }
 
 with test_tabs
 
-// This is the picture's size. The field notes are below it.
-pub const window = vec2(960, 540)
-const notes_height = 48
-const opening = 300ms
-
-pub fn open_page(is_drawn: Bool = true) -> BrowserTab {
-  tab = open_blank_tab()
-  tab.add_gpu()
-  tab.resize(960, 540 + notes_height)
-  tab.set_frame_rate(10)
-  tab.visit("/")
-  tab.set_gpu_drawing(false)
-  if is_drawn { draw_after(tab, opening) } else { wait(opening) }
-  tab
-}
-
-// Drawing is slow in a test, so the page only draws the frames that are looked at.
-pub fn draw_after(tab: BrowserTab, time: Duration) {
-  wait(time - 100ms)
-  tab.set_gpu_drawing(true)
-  wait(100ms)
-  tab.set_gpu_drawing(false)
-}
-
-// A world like the page's, to say where things ought to be this long after it has opened.
-fn twin(after: Duration = 0s) -> World {
-  var world = World(first_seed)
-  world.resize(window.x / window.y)
-  for _ in 0..(opening + after).ms() / 100 { world.step(0.1) }
-  world
-}
-
-// The pixel that shows a place on the map.
-fn pixel_of(world: World, at: Vec2) -> Vec2 {
-  world.lens.to_window(world.lens.standing(world.diary.present.ground.soil, at)) * window
-}
-
-data Color { r: Int, g: Int, b: Int }
-
-fn color_at(tab: BrowserTab, pixel: Vec2) -> Color {
-  seen = tab.color_at(css("canvas"), F64(pixel.x), F64(pixel.y))
-  Color { r: Int(seen.r), g: Int(seen.g), b: Int(seen.b) }
-}
-
-fn is_grass(color: Color) -> Bool { color.g > color.b + 15 and color.r < color.g + 35 }
-
 test "a grassy mountain stands under a blue sky, where a condor soars" {
   set_time_limit(8m)
-  tab = open_page()
+  tab = open_page(is_drawn: true)
   sky = List.filled_by(5, k => color_at(tab, vec2(80 + F32(k) * 200, 4)))
   expect sky.count(color => color.b > color.r + 80) >= 3
   condor = twin().lens.to_window(condors.position(0, twin().lens, 0.3)) * window
@@ -80,7 +40,7 @@ fn best_ledge(world: World, nursery: Int) -> Vec2 {
 
 test "mothers wear a cream trail into the grass, and bachelors a red one" {
   set_time_limit(8m)
-  (tab, world) = (open_page(is_drawn: false), twin(after: 35s))
+  (tab, world) = (open_page(), twin(after: 35s))
   draw_after(tab, 35s)
   cream = color_at(tab, pixel_of(world, best_ledge(world, 100)))
   red = color_at(tab, pixel_of(world, best_ledge(world, 0)))
@@ -90,9 +50,9 @@ test "mothers wear a cream trail into the grass, and bachelors a red one" {
 
 test "the field notes follow the first day" {
   set_time_limit(8m)
-  tab = open_page(is_drawn: false)
+  tab = open_page()
   liters = twin().diary.present.ground.soil_cut / 4
-  expect tab.texts(css(".notebook p")) == [
+  expect field_notes(tab) == [
     "Day 1, morning",
     "Mothers: finding a way down",
     "Bachelors: finding a way down",
@@ -102,7 +62,7 @@ test "the field notes follow the first day" {
 
   wait(42s)
   expected = Report(twin(after: 42s).diary.present)
-  expect tab.texts(css(".notebook p"))[..4] == [
+  expect field_notes(tab)[..4] == [
     "Day 1, afternoon",
     "Mothers: {expected.mothers}",
     "Bachelors: {expected.bachelors}",
@@ -110,33 +70,24 @@ test "the field notes follow the first day" {
   ]
 }
 
-// The pixel that's this many meters above a place on the map.
-fn pixel_above(world: World, at: Vec2, meters: F32) -> Vec2 {
-  pixel_of(world, at) - vec2(0, meters * window.x / world.lens.camera.size.x)
-}
-
-fn is_coat(color: Color) -> Bool { color.r > color.g + 35 and color.g > color.b + 25 }
-
 test "every vicuña and every calf is drawn where it stands" {
   set_time_limit(8m)
-  (tab, world) = (open_page(), twin())
+  (tab, world) = (open_page(is_drawn: true), twin())
   for herd in world.diary.present.herds {
     for member in herd.members {
-      expect is_coat(color_at(tab, pixel_above(world, member.gait.at, 1.6)))
+      expect is_coat(color_at(tab, pixel_of(world, member.gait.at, above: 1.6)))
       if member.calf is some(calf) {
-        expect is_coat(color_at(tab, pixel_above(world, calf.gait.at, 1.05)))
+        expect is_coat(color_at(tab, pixel_of(world, calf.gait.at, above: 1.05)))
       }
     }
   }
 }
 
-fn is_water(color: Color) -> Bool { color.b > color.r + 40 and color.b > color.g }
-
 test "each spring is a blue pool in a green marsh" {
   set_time_limit(8m)
-  (tab, world) = (open_page(), twin())
+  (tab, world) = (open_page(is_drawn: true), twin())
   for spring in world.diary.present.springs {
-    expect is_water(color_at(tab, pixel_of(world, in_meters(spring))))
+    expect is_water(color_at(tab, on_place(world, spring)))
     marsh = color_at(tab, pixel_of(world, in_meters(spring) + vec2(5.5, 0)))
     expect marsh.g > marsh.r + 20 and marsh.g > marsh.b + 20
   }
@@ -149,7 +100,7 @@ fn springs_covered(tab: BrowserTab) -> Int {
   world.resize(F32(canvas.width / canvas.height))
   panels = ["hgroup", ".toolbar", ".notebook"].map(name => tab.bounding_box(css(name)))
   world.diary.present.springs.count(spring => {
-    share = pixel_of(world, in_meters(spring)) / window
+    share = pointer_at(world, in_meters(spring))
     (x, y) = (F64(share.x) * canvas.width, F64(share.y) * canvas.height)
     pool = BoundingBox { x: x - 4.0, y: y - 4.0, width: 8.0, height: 8.0 }
     panels.any(panel => panel.overlaps(pool))
@@ -158,14 +109,14 @@ fn springs_covered(tab: BrowserTab) -> Int {
 
 test "the field notes don't hide the springs on a phone that's held sideways" {
   set_time_limit(8m)
-  tab = open_page(is_drawn: false)
+  tab = open_page()
   tab.resize(844, 390)
   expect springs_covered(tab) == 0
 }
 
 test "no panel hides a spring in any size of window, even once the notes are full" {
   set_time_limit(8m)
-  tab = open_page(is_drawn: false)
+  tab = open_page()
   tab.click("16×")
   wait(3s)
   tab.click("Pause")
@@ -179,40 +130,28 @@ test "no panel hides a spring in any size of window, even once the notes are ful
   }
 }
 
-pub fn point_at(tab: BrowserTab, pixel: Vec2) {
-  tab.point_at(css("canvas"), F64(pixel.x), F64(pixel.y))
-}
-
-fn drag(tab: BrowserTab, from: Vec2, to: Vec2) {
-  point_at(tab, from)
-  tab.pointer_down()
-  point_at(tab, to)
-  tab.pointer_up()
-  draw_after(tab, 200ms)
-}
-
 test "a spring is drawn where it's dragged to" {
   set_time_limit(8m)
-  (tab, world) = (open_page(is_drawn: false), twin())
-  (from, to) =
-    (pixel_of(world, in_meters(world.diary.present.springs[1])), pixel_of(world, vec2(64, 45)))
+  (tab, world) = (open_page(), twin())
+  (from, to) = (on_spring(world, 1), pixel_of(world, vec2(64, 45)))
   drag(tab, from, to)
+  draw_after(tab, 100ms)
   expect is_water(color_at(tab, to)) and is_grass(color_at(tab, from))
 }
 
 test "the browser asks before a reload throws away a ridge" {
   set_time_limit(8m)
-  tab = open_page(is_drawn: false)
+  tab = open_page()
   tab.set_storage_full(true)
-  drag(tab, vec2(300, 300), vec2(600, 300))
+  stroke(tab)
   tab.reload()
   expect tab.browser_messages() == ["Leave site?"]
 }
 
 test "with storage full, the browser asks before leaving if, and only if, there was a change" {
   set_time_limit(8m)
-  (tab, world) = (open_page(is_drawn: false), twin())
-  (slope, spring) = (vec2(300, 300), pixel_of(world, in_meters(world.diary.present.springs[1])))
+  (tab, world) = (open_page(), twin())
+  (slope, spring) = (vec2(300, 300), on_spring(world, 1))
   (tool, from, starts_over, asks) = each(
     ("Lower", slope, false, true),
     ("Smooth", slope, false, true),
@@ -223,25 +162,15 @@ test "with storage full, the browser asks before leaving if, and only if, there 
 
   tab.set_storage_full(true)
   tab.click(tool)
-  point_at(tab, from)
-  tab.pointer_down()
-  point_at(tab, window / 2)
-  tab.pointer_up()
-  if starts_over {
-    tab.click("New mountain")
-    tab.click("Start over")
-  }
-
-  wait(200ms)
+  drag(tab, from, window / 2)
+  if starts_over { start_over(tab) }
   tab.reload()
   expect tab.browser_messages().has("Leave site?") == asks
 }
 
-fn is_rock(color: Color) -> Bool { color.r > color.g + 5 and color.g < color.b + 35 }
-
 test "a raised hill has a face of bare rock, and the brush's ring shows around it" {
   set_time_limit(8m)
-  tab = open_page()
+  tab = open_page(is_drawn: true)
   var world = twin()
   (summit, pointer) = (vec2(64, 40), pixel_of(world, vec2(64, 40)))
   expect not is_rock(color_at(tab, pixel_of(world, summit + vec2(0, 4))))
@@ -256,11 +185,11 @@ test "a raised hill has a face of bare rock, and the brush's ring shows around i
 
 test "the herds stand still while it's paused, and night comes quickly at full pace" {
   set_time_limit(8m)
-  tab = open_page(is_drawn: false)
+  tab = open_page()
   tab.click("Pause")
-  notes = tab.texts(css(".notebook p"))
+  notes = field_notes(tab)
   wait(1s)
-  expect tab.texts(css(".notebook p")) == notes
+  expect field_notes(tab) == notes
 
   tab.click("16×")
   draw_after(tab, 6s)
@@ -276,7 +205,7 @@ test "the herds stand still while it's paused, and night comes quickly at full p
 
 test "the same day goes on, and is drawn again, after the GPU is lost" {
   set_time_limit(8m)
-  tab = open_page(is_drawn: false)
+  tab = open_page()
   tab.click("16×")
   wait(3s)
   tab.click("Pause")
@@ -296,7 +225,7 @@ fn without_gpu(tab: BrowserTab, act: fn()) {
 
 test "a brush that's let go while the GPU is away doesn't go on working" {
   set_time_limit(8m)
-  (tab, world) = (open_page(is_drawn: false), twin())
+  (tab, world) = (open_page(), twin())
   point_at(tab, pixel_of(world, vec2(30, 40)))
   tab.pointer_down()
   without_gpu(tab, () => tab.pointer_up())
@@ -307,9 +236,9 @@ test "a brush that's let go while the GPU is away doesn't go on working" {
 
 test "a drag that can't be seen moves nothing, whenever it begins and ends" {
   set_time_limit(8m)
-  (tab, world) = (open_page(is_drawn: false), twin())
+  (tab, world) = (open_page(), twin())
   (begins_before, ends_after) = (each(true, false), each(true, false))
-  spring = pixel_of(world, in_meters(world.diary.present.springs[1]))
+  spring = on_spring(world, 1)
   point_at(tab, spring)
   if begins_before { tab.pointer_down() }
   without_gpu(tab, () => {
@@ -326,9 +255,9 @@ test "a drag that can't be seen moves nothing, whenever it begins and ends" {
 
 test "the toolbar works while the GPU is away" {
   set_time_limit(8m)
-  (tab, world) = (open_page(is_drawn: false), twin())
+  (tab, world) = (open_page(), twin())
   tab.click("Watch")
-  point_at(tab, pixel_above(world, world.diary.present.herds[2].members[0].gait.at, 1.5))
+  point_at(tab, pixel_of(world, world.diary.present.herds[2].members[0].gait.at, above: 1.5))
   tab.pointer_down()
   tab.pointer_up()
   wait(200ms)
@@ -345,16 +274,14 @@ test "the toolbar works while the GPU is away" {
 
 test "the wheel zooms in on what's under the pointer" {
   set_time_limit(8m)
-  (tab, world) = (open_page(is_drawn: false), twin())
-  drag(tab, pixel_of(world, in_meters(world.diary.present.springs[1])), window / 2)
+  (tab, world) = (open_page(), twin())
+  drag(tab, on_spring(world, 1), window / 2)
+  draw_after(tab, 100ms)
   expect not is_water(color_at(tab, window / 2 + vec2(45, 0)))
   for _ in 0..4 { tab.scroll_by(css("canvas"), 0.0, -500.0) }
   draw_after(tab, 200ms)
   expect is_water(color_at(tab, window / 2 + vec2(45, 0)))
 }
-
-// Grass has far more green than blue, and stone has about as much of each.
-fn is_stone(color: Color) -> Bool { (color.g - color.b).abs() < 20 }
 
 // How many sharp changes of shade there are along a row of 24 pixels. Each blade of grass makes
 // two.
@@ -366,7 +293,7 @@ fn edges_around(tab: BrowserTab, pixel: Vec2) -> Int {
 // The scenery always grows in the same places, and these were picked from a screenshot.
 test "a close look shows boulders, tussocks and yareta, with plain turf between them" {
   set_time_limit(8m)
-  tab = open_page(is_drawn: false)
+  tab = open_page()
   var world = twin()
   point_at(tab, window / 2)
   for _ in 0..4 { tab.scroll_by(css("canvas"), 0.0, -500.0) }
@@ -390,8 +317,8 @@ test "a close look shows boulders, tussocks and yareta, with plain turf between 
 
 test "two fingers zoom in on a spring and carry it across the window" {
   set_time_limit(8m)
-  (tab, world) = (open_page(is_drawn: false), twin())
-  spring = pixel_of(world, in_meters(world.diary.present.springs[1]))
+  (tab, world) = (open_page(), twin())
+  spring = on_spring(world, 1)
   (x, y) = (F64(spring.x), F64(spring.y))
   tab.finger_down(css("canvas"), x - 60.0, y)
   tab.finger_down(css("canvas"), x + 60.0, y, finger: 2)
@@ -408,10 +335,10 @@ test "two fingers zoom in on a spring and carry it across the window" {
 
 test "a mother who's watched shows her limits, the way that she'll take, and what's too steep" {
   set_time_limit(8m)
-  tab = open_page(is_drawn: false)
+  tab = open_page()
   var world = twin()
   mother = world.diary.present.herds[2].members[0]
-  pointer = pixel_above(world, mother.gait.at, 1.5)
+  pointer = pixel_of(world, mother.gait.at, above: 1.5)
   tab.click("Pause")
   tab.click("Watch")
   drag(tab, pointer, pointer)
@@ -435,8 +362,8 @@ test "a mother who's watched shows her limits, the way that she'll take, and wha
   // Her neck rises at the end that she's walking toward.
   (way, _) = headings.stride(mother.family.adult.heading)
   forward = vec2(F32(way.clamp(-1, 1)) * 0.95 * window.x / world.lens.camera.size.x, 0)
-  expect is_coat(color_at(tab, pixel_above(world, mother.gait.at, 2.2) + forward))
-  expect not is_coat(color_at(tab, pixel_above(world, mother.gait.at, 2.6) - forward))
+  expect is_coat(color_at(tab, pixel_of(world, mother.gait.at, above: 2.2) + forward))
+  expect not is_coat(color_at(tab, pixel_of(world, mother.gait.at, above: 2.6) - forward))
 }
 
 test "keys pick a tool, set the pace and open the guide" {
@@ -453,7 +380,7 @@ test "keys pick a tool, set the pace and open the guide" {
 
 test "a ridge can be raised with nothing but the keyboard" {
   set_time_limit(8m)
-  tab = open_page(is_drawn: false)
+  tab = open_page()
   tab.press("tab")
   tab.key_down("space")
   wait(2s)
@@ -462,23 +389,10 @@ test "a ridge can be raised with nothing but the keyboard" {
   expect is_rock(color_at(tab, window / 2 + vec2(0, 15)))
 }
 
-// Takes the crosshair from one pixel to another. Each press moves it by a fiftieth of the window.
-pub fn steer(tab: BrowserTab, from: Vec2, to: Vec2) {
-  presses = (to - from) / window * 50
-  (right, down) = (presses.x.round().to_int_clamped(), presses.y.round().to_int_clamped())
-  for _ in 0..right.abs() {
-    tab.press(if right > 0 { "right" } else { "left" })
-  }
-
-  for _ in 0..down.abs() {
-    tab.press(if down > 0 { "down" } else { "up" })
-  }
-}
-
 test "the keyboard carries a spring, zooms in on it, and looks around" {
   set_time_limit(8m)
-  (tab, world) = (open_page(is_drawn: false), twin())
-  spring = pixel_of(world, in_meters(world.diary.present.springs[1]))
+  (tab, world) = (open_page(), twin())
+  spring = on_spring(world, 1)
   tab.press("tab")
   steer(tab, window / 2, spring)
   tab.key_down("space")
@@ -496,8 +410,8 @@ test "the keyboard carries a spring, zooms in on it, and looks around" {
 
 test "the keyboard picks an animal to watch" {
   set_time_limit(8m)
-  (tab, world) = (open_page(is_drawn: false), twin())
-  bachelor = pixel_above(world, world.diary.present.herds[3].members[0].gait.at, 1.5)
+  (tab, world) = (open_page(), twin())
+  bachelor = pixel_of(world, world.diary.present.herds[3].members[0].gait.at, above: 1.5)
   for name in ["p", "w", "tab"] { tab.press(name) }
   steer(tab, window / 2, bachelor)
   tab.press("space")
@@ -511,8 +425,8 @@ test "the keyboard picks an animal to watch" {
 
 test "the keys let go of a spring when the focus leaves, or the mouse takes over" {
   set_time_limit(8m)
-  (tab, world) = (open_page(is_drawn: false), twin())
-  spring = pixel_of(world, in_meters(world.diary.present.springs[1]))
+  (tab, world) = (open_page(), twin())
+  spring = on_spring(world, 1)
   tab.press("tab")
   steer(tab, window / 2, spring)
   tab.key_down("space")
@@ -524,26 +438,9 @@ test "the keys let go of a spring when the focus leaves, or the mouse takes over
   expect is_water(color_at(tab, spring))
 }
 
-pub fn stroke(tab: BrowserTab) {
-  point_at(tab, vec2(300, 300))
-  tab.pointer_down()
-  point_at(tab, vec2(600, 300))
-  tab.pointer_up()
-  wait(200ms)
-}
-
-pub fn field_notes(tab: BrowserTab) -> List<Text> { tab.texts(css(".notebook p")) }
-
-pub fn hurry(tab: BrowserTab, time: Duration) {
-  tab.click("16×")
-  wait(time)
-  tab.click("Pause")
-  wait(100ms)
-}
-
 test "Undo puts the clock back, and asks only if that would drop a page" {
   set_time_limit(8m)
-  tab = open_page(is_drawn: false)
+  tab = open_page()
   hurry(tab, 100ms)
   expect tab.is_disabled("Undo")
   first = field_notes(tab)
@@ -577,16 +474,11 @@ test "Undo puts the clock back, and asks only if that would drop a page" {
   expect tab.is_disabled("Undo")
 }
 
-pub fn click_and_wait(tab: BrowserTab, target: Str) {
-  tab.click(target)
-  wait(100ms)
-}
-
 fn open_title(tab: BrowserTab) -> Text { tab.texts(css(".diary h2")).join("") }
 
 test "the diary plays through its pages, and then the present resumes as it was" {
   set_time_limit(8m)
-  tab = open_page(is_drawn: false)
+  tab = open_page()
   hurry(tab, 15s)
   before = field_notes(tab)
   tab.click("4×")
@@ -619,7 +511,7 @@ test "the diary plays through its pages, and then the present resumes as it was"
 
 test "the keyboard picks a page of the diary, and carrying on from it asks first" {
   set_time_limit(8m)
-  tab = open_page(is_drawn: false)
+  tab = open_page()
   hurry(tab, 15s)
   tab.press("d")
   wait(100ms)

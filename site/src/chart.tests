@@ -1,8 +1,7 @@
 import test_tabs { css }
-import ./app { click_and_wait }
-import ./diary/save_file { save_of }
-import ./keeping { open_still_page }
 import ./life/figures { Figures, Toll }
+import ./testing/page { click_and_wait, open_page }
+import ./testing/saves { save_of }
 import ./testing/scenes { three_pages }
 
 fn sunrise(day: Int, mothers: Int, bachelors: Int) -> Entry {
@@ -28,7 +27,7 @@ test "the chart has each day, and marks the one with a gully" with test_tabs {
   set_time_limit(8m)
   var diary = three_pages(3)
   diary.pass(240)
-  tab = open_still_page(save_of(diary))
+  tab = open_page(saved: save_of(diary), has_gpu: false)
   click_and_wait(tab, "Diary")
   expect tab.count(css(".mothers circle")) == 4 and tab.count(css(".bachelors circle")) == 4
   expect tab.attribute(css(".chart .changed"), "x1") == "75%"

@@ -1,55 +1,16 @@
-import test_tabs { BrowserTab, open_tab, role, wait }
-import ./app { click_and_wait, field_notes, hurry, open_page, stroke }
-import ./diary/save_file { forged_save, save_of }
+import test_tabs { open_tab, wait }
+import ./diary/save_file { forged_save }
+import ./testing/page {
+  click_and_wait, field_notes, hide_and_show, hurry, open_page, reload, start_over, stroke,
+}
+import ./testing/saves { damaged, holds, save_of, stored, stored_bytes, unsaved }
 import ./testing/scenes { are_the_same, three_pages }
 
 with test_tabs
 
-pub const damaged = "The saved mountain was damaged, so this is a fresh one."
-pub const unsaved = "This mountain isn't saved. Storage is full or refused."
-
-pub fn stored_bytes(tab: BrowserTab) -> List<u8> {
-  tab.stored_file(file_name)?.body else panic("nothing is saved")
-}
-
-pub fn stored(tab: BrowserTab) -> Diary {
-  save_file.read(stored_bytes(tab)) else panic("it's damaged")
-}
-
-pub fn holds(tab: BrowserTab, saved: [u8]) -> Bool { stored_bytes(tab) == saved }
-
-pub fn hide_and_show(tab: BrowserTab) {
-  tab.hide()
-  wait(200ms)
-  tab.show()
-}
-
-pub fn reload(tab: BrowserTab) {
-  tab.reload()
-  wait(300ms)
-}
-
-// With no GPU no time passes, so what this page saves is just what it opened.
-pub fn open_still_page(saved: [u8]) -> BrowserTab {
-  tab = open_tab("/")
-  tab.store_file(file_name, saved)
-
-  // Otherwise the page that's leaving might save over it.
-  tab.set_storage_full(true)
-  reload(tab)
-  tab.set_storage_full(false)
-  tab
-}
-
-pub fn start_over(tab: BrowserTab) {
-  tab.click("New mountain")
-  expect tab.has_text(role(:dialog), "its diary too")
-  click_and_wait(tab, "Start over")
-}
-
 test "each sunrise, change and going back is saved, and a reload opens there without asking" {
   set_time_limit(8m)
-  tab = open_page(is_drawn: false)
+  tab = open_page()
   hurry(tab, 15s)
   expect stored(tab).pages.size == 3
 
@@ -85,7 +46,7 @@ test "each sunrise, change and going back is saved, and a reload opens there wit
 test "a new mountain is saved with one page, and a tab with the old one leaves it alone" {
   set_time_limit(8m)
   old_mountain = save_of(three_pages(1))
-  (first, second) = (open_still_page(old_mountain), open_tab("/"))
+  (first, second) = (open_page(saved: old_mountain, has_gpu: false), open_tab("/"))
   wait(200ms)
   start_over(second)
   new_mountain = stored_bytes(second)
@@ -104,7 +65,7 @@ test "a new mountain is saved with one page, and a tab with the old one leaves i
 
 test "with storage full the page says so and carries on, and the last good save is kept" {
   set_time_limit(8m)
-  tab = open_page(is_drawn: false)
+  tab = open_page()
   stroke(tab)
   (good, notes) = (stored_bytes(tab), field_notes(tab))
   expect not tab.is_visible(unsaved)
@@ -124,7 +85,7 @@ test "with storage full the page says so and carries on, and the last good save 
 
 test "once there's room again, the warning goes and the browser doesn't ask" {
   set_time_limit(8m)
-  tab = open_still_page(save_of(Diary.of_new_mountain(1)))
+  tab = open_page(saved: save_of(Diary.of_new_mountain(1)), has_gpu: false)
   tab.set_storage_full(true)
   start_over(tab)
   expect tab.is_visible(unsaved)
@@ -138,15 +99,14 @@ test "once there's room again, the warning goes and the browser doesn't ask" {
 test "a save that's damaged or breaks a rule gives a notice, and a fresh mountain that saves" {
   set_time_limit(8m)
   diary = Diary.of_new_mountain(1)
-  tab = open_still_page(
-    each(
-      save_of(diary)[..300_000].list(),
-      forged_save(diary, :off_the_map),
-      forged_save(diary, :no_springs),
-      forged_save(diary, :bold_calf),
-    )
+  saved = each(
+    save_of(diary)[..300_000].list(),
+    forged_save(diary, :off_the_map),
+    forged_save(diary, :no_springs),
+    forged_save(diary, :bold_calf),
   )
 
+  tab = open_page(saved: saved, has_gpu: false)
   expect tab.is_visible(damaged)
   hide_and_show(tab)
   expect stored(tab).present.springs == Diary.of_new_mountain(3).present.springs

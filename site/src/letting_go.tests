@@ -1,18 +1,16 @@
 // Drags whose end the page never hears of.
 import shading { Vec2, vec2 }
 import test_tabs { BrowserTab, css, role, wait }
-import ./app { point_at, steer, window }
-import ./calling { hold, on_the_bachelor, open_watching, pixel_of }
-import ./diary/save_file { save_of }
-import ./keeping { hide_and_show, holds, stored, stored_bytes }
-import ./tabs { open_paused }
+import ./testing/page { hide_and_show, hold, open_page, point_at, steer }
+import ./testing/pixels { in_window, on_place, on_spring, on_the_bachelor, window }
+import ./testing/saves { holds, save_of, stored, stored_bytes }
 import ./testing/scenes { first_mountain, near_spot }
 
 with test_tabs
 
 test "hiding the tab ends a stroke, which keeps its hill and can be undone at once" {
   set_time_limit(8m)
-  tab = open_paused()
+  tab = open_page(keys: ["p"])
   point_at(tab, vec2(300, 350))
   tab.pointer_down()
   wait(300ms)
@@ -35,9 +33,9 @@ test "hiding the tab ends a stroke, which keeps its hill and can be undone at on
 test "hiding the tab leaves a spring where it was last carried, and calls nobody" {
   set_time_limit(8m)
   diary = first_mountain(46)
-  (tab, shown) = (open_watching(save_of(diary)), diary.present)
-  for from in [on_the_bachelor(shown), pixel_of(shown, shown.springs[3])] {
-    hold(tab, from, pixel_of(shown, near_spot))
+  (tab, shown) = (open_page(saved: save_of(diary), keys: ["p", "w"]), in_window(diary))
+  for from in [on_the_bachelor(shown), on_spring(shown, 3)] {
+    hold(tab, from, on_place(shown, near_spot))
     wait(200ms)
     hide_and_show(tab)
     point_at(tab, vec2(600, 500))
@@ -103,12 +101,12 @@ test "any drag that's cut off keeps what it did, does no more, and can be undone
   )
 
   diary = first_mountain(46)
-  (tab, shown) = (open_watching(save_of(diary)), diary.present)
+  (tab, shown) = (open_page(saved: save_of(diary), keys: ["p", "w"]), in_window(diary))
   hide_and_show(tab)
   untouched = stored_bytes(tab)
   for (tool, from, is_change) in [
     ("r", vec2(700, 400), true),
-    ("w", pixel_of(shown, shown.springs[3]), true),
+    ("w", on_spring(shown, 3), true),
     ("w", on_the_bachelor(shown), false),
   ] {
     (middle, end) = (from - vec2(60, 0), from - vec2(120, 0))

@@ -1,22 +1,21 @@
 // What the picture has to show, on a mountain that's opened from a save.
 import shading { Vec2, vec2 }
-import test_tabs { BoundingBox, BrowserTab, TestColor, css, open_blank_tab, wait }
+import test_tabs { BoundingBox, BrowserTab, TestColor, css, wait }
 import ./diary/diary { Diary }
-import ./diary/save_file { save_of }
-import ./keeping { open_still_page }
 import ./life/mountain { center_of, in_meters, place_at }
 import ./life/pasture { Pasture }
 import ./picture/lens { Lens }
 import ./picture/sky
-import ./shelf { file_name }
-import ./world { World }
+import ./testing/colors { color_at }
+import ./testing/page { open_page }
+import ./testing/pixels { in_window, pointer_at }
+import ./testing/saves { save_of }
 
 with test_tabs
 
 // Four strokes of Raise were drawn across the whole face, just after sunrise on day 3.
 fn ridged(until_day: Int) -> Diary {
-  var world = World(3)
-  world.resize(16.0 / 9)
+  var world = in_window(Diary.of_new_mountain(3))
   while world.diary.present.days < 3 { world.step(1) }
   for _ in 0..4 {
     world.obey(:press(vec2(0, 0.6)), :raise)
@@ -32,23 +31,6 @@ fn ridged(until_day: Int) -> Diary {
   world.diary
 }
 
-pub fn open_saved(saved: [u8]) -> BrowserTab {
-  tab = open_blank_tab()
-  tab.add_gpu()
-  tab.resize(320, 200)
-  tab.set_frame_rate(10)
-  tab.visit("/")
-  tab.set_gpu_drawing(false)
-  tab.store_file(file_name, saved)
-  tab.set_storage_full(true)
-  tab.reload()
-  tab.set_gpu_drawing(false)
-  tab.set_storage_full(false)
-  tab.press("p")
-  wait(300ms)
-  tab
-}
-
 fn draw_at(tab: BrowserTab, width: Int, height: Int) {
   tab.set_gpu_drawing(false)
   tab.resize(width, height)
@@ -62,11 +44,11 @@ fn canvas_size(tab: BrowserTab) -> Vec2 {
   vec2(F32(canvas.width), F32(canvas.height))
 }
 
-// The color of a place on the map, in a picture that has the whole mountain.
+// The color of a place on the map, once the window has been resized.
 fn color_of(tab: BrowserTab, size: Vec2, shown: Pasture, at: Vec2) -> TestColor {
-  lens = Lens(size.x / size.y)
-  pixel = lens.to_window(lens.standing(shown.ground.soil, at)) * size
-  tab.color_at(css("canvas"), F64(pixel.x), F64(pixel.y))
+  var world = in_window(Diary(shown))
+  world.resize(size.x / size.y)
+  color_at(tab, pointer_at(world, at) * size)
 }
 
 // The well-worn ledges that one kind of herd has cut into a cliff.
@@ -84,7 +66,7 @@ fn cliff_ledges(shown: Pasture, nursery: Int) -> List<Vec2> {
 test "on a page, a cliff's trails are bright lines on dark rock, and earlier pages have no cliff" {
   set_time_limit(8m)
   diary = ridged(8)
-  (tab, page) = (open_saved(save_of(diary)), diary.pages[7].value)
+  (tab, page) = (open_page(saved: save_of(diary), keys: ["p"]), diary.pages[7].value)
   tab.press("d")
   draw_at(tab, 1280, 540)
   size = canvas_size(tab)
@@ -133,7 +115,7 @@ test "nothing hides the moon in any size of window, and a page is in daylight ev
   set_time_limit(8m)
   var diary = Diary.of_new_mountain(3)
   diary.pass(94)
-  tab = open_saved(save_of(diary))
+  tab = open_page(saved: save_of(diary), keys: ["p"])
   for (width, height) in windows {
     tab.resize(width, height)
     lens = Lens(canvas_size(tab).x / canvas_size(tab).y)
@@ -144,7 +126,7 @@ test "nothing hides the moon in any size of window, and a page is in daylight ev
     draw_at(tab, width, height)
     lens = Lens(canvas_size(tab).x / canvas_size(tab).y)
     crescent = lens.to_window(sky.moon_position(lens) + vec2(1, 0.5)) * canvas_size(tab)
-    expect tab.color_at(css("canvas"), F64(crescent.x), F64(crescent.y)).r > 150
+    expect color_at(tab, crescent).r > 150
   }
 
   expect color_of(tab, canvas_size(tab), diary.present, vec2(64, 45)).g < 90
@@ -156,7 +138,7 @@ test "nothing hides the moon in any size of window, and a page is in daylight ev
 test "the open diary hides no spring, and can be reached, in any size of window" {
   set_time_limit(8m)
   diary = ridged(4)
-  tab = open_still_page(save_of(diary))
+  tab = open_page(saved: save_of(diary), has_gpu: false)
   tab.tap("Diary")
   wait(100ms)
   for (width, height) in windows {

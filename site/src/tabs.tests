@@ -2,25 +2,15 @@
 import random
 import shading { vec2 }
 import test_tabs { BrowserTab, open_tab, wait }
-import ./app { click_and_wait, field_notes, hurry, open_page, point_at }
 import ./diary/diary { Diary }
-import ./diary/save_file { save_of }
-import ./keeping {
-  hide_and_show, holds, open_still_page, reload, start_over, stored, stored_bytes, unsaved,
-}
 import ./life/mountain { place_at }
 import ./shelf { file_name }
+import ./testing/page {
+  click_and_wait, field_notes, hide_and_show, hurry, open_page, point_at, reload, start_over,
+}
+import ./testing/saves { behind, holds, save_of, stored, stored_bytes, unsaved }
 
 with test_tabs
-
-const behind =
-  "Another tab has saved the mountain. Reload to open that one. A change here will replace it."
-
-pub fn open_paused() -> BrowserTab {
-  tab = open_page(is_drawn: false)
-  tab.click("Pause")
-  tab
-}
 
 fn raise_hill(tab: BrowserTab, x: F32) {
   point_at(tab, vec2(x, 350))
@@ -42,10 +32,10 @@ fn hills(saved: Diary) -> List<Bool> {
 // It's paused on day 1, and in view again. A second tab has raised a hill on the left, played to
 // day 4, and gone.
 fn old_tab() -> BrowserTab {
-  first = open_paused()
+  first = open_page(keys: ["p"])
   first.hide()
   wait(200ms)
-  second = open_paused()
+  second = open_page(keys: ["p"])
   raise_hill(second, 150)
   hurry(second, 23s)
   second.hide()
@@ -98,7 +88,7 @@ fn note_save(edit visits: [Visit], saver: Int) {
 test "whatever three tabs do, only a change replaces a newer save, and those behind say so" {
   set_time_limit(16m)
   var rng = random.new(each(1, 2, 3)), saved = save_of(Diary.of_new_mountain(1))
-  tabs = [open_still_page(saved), open_tab("/"), open_tab("/")]
+  tabs = [open_page(saved: saved, has_gpu: false), open_tab("/"), open_tab("/")]
   var visits = tabs.map(tab => Visit { tab, mountain: saved })
   wait(300ms)
   for _ in 0..20 {
@@ -142,7 +132,7 @@ fn go_back(tab: BrowserTab) {
 test "a lone tab is never behind, however it's hidden, shown, played and reloaded" {
   set_time_limit(16m)
   var rng = random.new(1)
-  tab = open_paused()
+  tab = open_page(keys: ["p"])
   for _ in 0..16 {
     match rng.below(4) {
       0 => hurry(tab, 4s)
@@ -165,7 +155,7 @@ test "a lone tab is never behind, however it's hidden, shown, played and reloade
 
 test "of two tabs that save at once, one wins whole, and the other is behind" {
   set_time_limit(16m)
-  tabs = [open_paused(), open_paused()]
+  tabs = [open_page(keys: ["p"]), open_page(keys: ["p"])]
   hurry(tabs[1], 1s)
   for tab in tabs { tab.hide() }
   wait(200ms)
@@ -177,7 +167,8 @@ test "of two tabs that save at once, one wins whole, and the other is behind" {
 
 test "a change that met full storage is tried again, but never over a save that came after it" {
   set_time_limit(16m)
-  (first, second) = (open_still_page(save_of(Diary.of_new_mountain(1))), open_tab("/"))
+  (first, second) =
+    (open_page(saved: save_of(Diary.of_new_mountain(1)), has_gpu: false), open_tab("/"))
   wait(200ms)
   start_over(second)
   first.set_storage_full(true)
@@ -196,7 +187,7 @@ test "a change that met full storage is tried again, but never over a save that 
 
 test "a save by a page from before there were stamps isn't replaced either" {
   set_time_limit(16m)
-  tab = open_still_page(save_of(Diary.of_new_mountain(1)))
+  tab = open_page(saved: save_of(Diary.of_new_mountain(1)), has_gpu: false)
   expect not tab.is_visible(behind)
   newer = save_of(Diary.of_new_mountain(2))
   tab.store_file(file_name, newer)

@@ -1,11 +1,8 @@
 import ../life/restoring { Fault, forged }
 import ../life/vicuna { bytes_before_calls }
+import ../testing/saves { save_of }
 import ../testing/scenes {
   are_the_same, bachelor, call_the_bachelor, far_spot, first_mountain, three_pages, with_a_ridge,
-}
-
-pub fn save_of(diary: Diary) -> List<u8> {
-  header(diary) + diary.pages.flat_map(page => record(page.value)) + record(diary.present)
 }
 
 // Its checksums are right, but its present breaks a rule.
