@@ -1,8 +1,12 @@
+// When a lone tab saves, what it opens, and what it says if it can't.
+import shading { vec2 }
 import test_tabs { open_tab, wait }
 import ./diary/save_file { forged_save }
 import ./testing/page {
-  click_and_wait, field_notes, hide_and_show, hurry, open_page, reload, start_over, stroke,
+  click_and_wait, drag, field_notes, hide_and_show, hurry, open_page, reload, start_over, stroke,
+  twin,
 }
+import ./testing/pixels { on_spring, window }
 import ./testing/saves { damaged, holds, save_of, stored, stored_bytes, unsaved }
 import ./testing/scenes { are_the_same, three_pages }
 
@@ -164,4 +168,33 @@ test "a tab that can't tell whether another has saved says so, and saves only a 
   Shelf.peek.answer_next(:refused)
   start_over(tab)
   expect not tab.is_visible(unsaved) and Shelf.store.calls.size == 1
+}
+
+test "the browser asks before a reload throws away a ridge" {
+  set_time_limit(8m)
+  tab = open_page()
+  tab.set_storage_full(true)
+  stroke(tab)
+  tab.reload()
+  expect tab.browser_messages() == ["Leave site?"]
+}
+
+test "with storage full, the browser asks before leaving if, and only if, there was a change" {
+  set_time_limit(8m)
+  (tab, world) = (open_page(), twin())
+  (slope, spring) = (vec2(300, 300), on_spring(world, 1))
+  (tool, from, starts_over, asks) = each(
+    ("Lower", slope, false, true),
+    ("Smooth", slope, false, true),
+    ("Watch", spring, false, true),
+    ("Watch", slope, false, false),
+    ("Watch", slope, true, true),
+  )
+
+  tab.set_storage_full(true)
+  tab.click(tool)
+  drag(tab, from, window / 2)
+  if starts_over { start_over(tab) }
+  tab.reload()
+  expect tab.browser_messages().has("Leave site?") == asks
 }

@@ -1,7 +1,8 @@
 // Drags whose end the page never hears of.
 import shading { Vec2, vec2 }
 import test_tabs { BrowserTab, css, role, wait }
-import ./testing/page { hide_and_show, hold, open_page, point_at, steer }
+import ./testing/colors { color_at, is_water }
+import ./testing/page { draw_after, hide_and_show, hold, open_page, point_at, steer, twin }
 import ./testing/pixels { in_window, on_place, on_spring, on_the_bachelor, window }
 import ./testing/saves { holds, save_of, stored, stored_bytes }
 import ./testing/scenes { first_mountain, near_spot }
@@ -132,4 +133,19 @@ test "any drag that's cut off keeps what it did, does no more, and can be undone
     holder.lift(tab)
     expect holds(tab, untouched) and tab.is_disabled("Undo")
   }
+}
+
+test "the keys let go of a spring when the focus leaves, or the mouse takes over" {
+  set_time_limit(8m)
+  (tab, world) = (open_page(), twin())
+  spring = on_spring(world, 1)
+  tab.press("tab")
+  steer(tab, window / 2, spring)
+  tab.key_down("space")
+  expect tab.count(css(".crosshair")) == 1
+  if each(true, false) { tab.press("tab") } else { point_at(tab, window / 3) }
+  expect tab.count(css(".crosshair")) == 0
+  point_at(tab, window / 2)
+  draw_after(tab, 200ms)
+  expect is_water(color_at(tab, spring))
 }

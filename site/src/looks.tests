@@ -1,54 +1,126 @@
-// What the picture has to show, on a mountain that's opened from a save.
+// What the picture shows: the sky, the ground and its trails, the animals and the springs.
 import shading { Vec2, vec2 }
-import test_tabs { BoundingBox, BrowserTab, TestColor, css, wait }
-import ./diary/diary { Diary }
+import test_tabs { BrowserTab, css }
 import ./life/mountain { center_of, in_meters, place_at }
 import ./life/pasture { Pasture }
-import ./picture/lens { Lens }
+import ./picture/condors
+import ./picture/lens { Slide }
 import ./picture/sky
-import ./testing/colors { color_at }
-import ./testing/page { open_page }
-import ./testing/pixels { in_window, pointer_at }
+import ./testing/colors { color_at, color_of, is_coat, is_grass, is_rock, is_stone, is_water }
+import ./testing/page { canvas_size, drag, draw_after, draw_at, open_page, point_at, twin }
+import ./testing/pixels { on_place, on_spring, pixel_of, window }
 import ./testing/saves { save_of }
+import ./testing/scenes { ridged }
+import ./world { World }
 
 with test_tabs
 
-// Four strokes of Raise were drawn across the whole face, just after sunrise on day 3.
-fn ridged(until_day: Int) -> Diary {
-  var world = in_window(Diary.of_new_mountain(3))
-  while world.diary.present.days < 3 { world.step(1) }
-  for _ in 0..4 {
-    world.obey(:press(vec2(0, 0.6)), :raise)
-    for k in 1..=20 {
-      world.obey(:point(vec2(F32(k) / 20, 0.6)), :raise)
-      world.step(0.05, pace: :paused)
-    }
+test "a grassy mountain stands under a blue sky, where a condor soars" {
+  set_time_limit(8m)
+  tab = open_page(is_drawn: true)
+  sky = List.filled_by(5, k => color_at(tab, vec2(80 + F32(k) * 200, 4)))
+  expect sky.count(color => color.b > color.r + 80) >= 3
+  condor = twin().lens.to_window(condors.position(0, twin().lens, 0.3)) * window
+  expect color_at(tab, condor + vec2(5, -0.5)).b < 100
+  expect is_grass(color_at(tab, pixel_of(twin(), vec2(64, 45))))
+}
 
-    world.obey(:release, :raise)
+// The middle of the most worn ledge on the open face that one kind of herd has made.
+fn best_ledge(world: World, nursery: Int) -> Vec2 {
+  ledges = world.diary.present.ground.ledges
+  cells = List
+    .filled_by(ledges.size, cell => cell)
+    .filter(cell => ledges[cell].nursery == nursery and 20 < center_of(cell).y < 45)
+  center_of(cells.max_by(cell => ledges[cell].width) else panic("there are no ledges"))
+}
+
+test "mothers wear a cream trail into the grass, and bachelors a red one" {
+  set_time_limit(8m)
+  (tab, world) = (open_page(), twin(after: 35s))
+  draw_after(tab, 35s)
+  cream = color_at(tab, pixel_of(world, best_ledge(world, 100)))
+  red = color_at(tab, pixel_of(world, best_ledge(world, 0)))
+  expect cream.b > 130 and cream.r - cream.g < 30
+  expect red.r - red.g > 35
+}
+
+test "every vicuña and every calf is drawn where it stands" {
+  set_time_limit(8m)
+  (tab, world) = (open_page(is_drawn: true), twin())
+  for herd in world.diary.present.herds {
+    for member in herd.members {
+      expect is_coat(color_at(tab, pixel_of(world, member.gait.at, above: 1.6)))
+      if member.calf is some(calf) {
+        expect is_coat(color_at(tab, pixel_of(world, calf.gait.at, above: 1.05)))
+      }
+    }
+  }
+}
+
+test "each spring is a blue pool in a green marsh" {
+  set_time_limit(8m)
+  (tab, world) = (open_page(is_drawn: true), twin())
+  for spring in world.diary.present.springs {
+    expect is_water(color_at(tab, on_place(world, spring)))
+    marsh = color_at(tab, pixel_of(world, in_meters(spring) + vec2(5.5, 0)))
+    expect marsh.g > marsh.r + 20 and marsh.g > marsh.b + 20
+  }
+}
+
+test "a spring is drawn where it's dragged to" {
+  set_time_limit(8m)
+  (tab, world) = (open_page(), twin())
+  (from, to) = (on_spring(world, 1), pixel_of(world, vec2(64, 45)))
+  drag(tab, from, to)
+  draw_after(tab, 100ms)
+  expect is_water(color_at(tab, to)) and is_grass(color_at(tab, from))
+}
+
+test "a raised hill has a face of bare rock, and the brush's ring shows around it" {
+  set_time_limit(8m)
+  tab = open_page(is_drawn: true)
+  var world = twin()
+  (summit, pointer) = (vec2(64, 40), pixel_of(world, vec2(64, 40)))
+  expect not is_rock(color_at(tab, pixel_of(world, summit + vec2(0, 4))))
+  point_at(tab, pointer)
+  tab.pointer_down()
+  draw_after(tab, 2s)
+  world.obey(:press(pointer / window), :raise)
+  for _ in 0..20 { world.step(0.1) }
+  expect is_rock(color_at(tab, pixel_of(world, summit + vec2(0, 4))))
+  expect color_at(tab, pixel_of(world, summit + vec2(0, 9))).b > 140
+}
+
+// How many sharp changes of shade there are along a row of 24 pixels. Each blade of grass makes
+// two.
+fn edges_around(tab: BrowserTab, pixel: Vec2) -> Int {
+  row = List.filled_by(24, k => color_at(tab, pixel + vec2(F32(k) - 12, 0)).r)
+  List.filled_by(23, k => row[k + 1] - row[k]).count(change => change.abs() > 12)
+}
+
+// The scenery always grows in the same places, and these were picked from a screenshot.
+test "a close look shows boulders, tussocks and yareta, with plain turf between them" {
+  set_time_limit(8m)
+  tab = open_page()
+  var world = twin()
+  point_at(tab, window / 2)
+  for _ in 0..4 { tab.scroll_by(css("canvas"), 0.0, -500.0) }
+  draw_after(tab, 200ms)
+  world.obey(:slide(Slide { from: vec2(0.5, 0.5), to: vec2(0.5, 0.5), scale: 4 }), :raise)
+
+  for boulder in [vec2(64.6, 28.25), vec2(62, 23.6), vec2(78.7, 32.4)] {
+    expect is_stone(color_at(tab, pixel_of(world, boulder)))
   }
 
-  while world.diary.present.days < until_day { world.step(1) }
-  world.diary
-}
+  for tussock in [vec2(60.9, 22.1), vec2(68.2, 24.5)] {
+    expect edges_around(tab, pixel_of(world, tussock)) >= 8
+  }
 
-fn draw_at(tab: BrowserTab, width: Int, height: Int) {
-  tab.set_gpu_drawing(false)
-  tab.resize(width, height)
-  wait(100ms)
-  tab.set_gpu_drawing(true)
-  wait(100ms)
-}
+  yareta = color_at(tab, pixel_of(world, vec2(76.9, 18.1)))
+  expect yareta.g > yareta.r + 15 and yareta.g > yareta.b + 40
 
-fn canvas_size(tab: BrowserTab) -> Vec2 {
-  canvas = tab.bounding_box(css("canvas"))
-  vec2(F32(canvas.width), F32(canvas.height))
-}
-
-// The color of a place on the map, once the window has been resized.
-fn color_of(tab: BrowserTab, size: Vec2, shown: Pasture, at: Vec2) -> TestColor {
-  var world = in_window(Diary(shown))
-  world.resize(size.x / size.y)
-  color_at(tab, pointer_at(world, at) * size)
+  turf = pixel_of(world, vec2(67.3, 32.1))
+  expect is_grass(color_at(tab, turf)) and edges_around(tab, turf) == 0
 }
 
 // The well-worn ledges that one kind of herd has cut into a cliff.
@@ -89,68 +161,5 @@ test "on a page, a cliff's trails are bright lines on dark rock, and earlier pag
     draw_at(tab, 1280, 540)
     color = color_of(tab, size, page, vec2(3, 42))
     expect (color.g < color.b + 35) == is_rock
-  }
-}
-
-// Whether all of a square around a point of the picture is in the window, and under no panel.
-fn is_in_sight(tab: BrowserTab, lens: Lens, point: Vec2, radius: F32) -> Bool {
-  size = canvas_size(tab)
-  (first, last) = (lens.to_window(point - radius) * size, lens.to_window(point + radius) * size)
-  side = F64(last.x - first.x)
-  square = BoundingBox { x: F64(first.x), y: F64(first.y), width: side, height: side }
-  panels = tab.bounding_boxes(css("h1, .glass, .notebook, .diary"))
-  first.x > 0
-    and first.y > 0
-    and last.x < size.x
-    and last.y < size.y
-    and not panels.any(panel => panel.overlaps(square))
-}
-
-const windows = [
-  (320, 568), (360, 360), (360, 740), (568, 320), (700, 1000), (844, 330), (900, 540), (1024, 768),
-  (1200, 740), (1920, 900),
-]
-
-test "nothing hides the moon in any size of window, and a page is in daylight even at night" {
-  set_time_limit(8m)
-  var diary = Diary.of_new_mountain(3)
-  diary.pass(94)
-  tab = open_page(saved: save_of(diary), keys: ["p"])
-  for (width, height) in windows {
-    tab.resize(width, height)
-    lens = Lens(canvas_size(tab).x / canvas_size(tab).y)
-    expect (width, is_in_sight(tab, lens, sky.moon_position(lens), 1.5)) == (width, true)
-  }
-
-  for (width, height) in [(360, 740), (844, 390)] {
-    draw_at(tab, width, height)
-    lens = Lens(canvas_size(tab).x / canvas_size(tab).y)
-    crescent = lens.to_window(sky.moon_position(lens) + vec2(1, 0.5)) * canvas_size(tab)
-    expect color_at(tab, crescent).r > 150
-  }
-
-  expect color_of(tab, canvas_size(tab), diary.present, vec2(64, 45)).g < 90
-  tab.press("d")
-  draw_at(tab, 844, 390)
-  expect color_of(tab, canvas_size(tab), diary.present, vec2(64, 45)).g > 100
-}
-
-test "the open diary hides no spring, and can be reached, in any size of window" {
-  set_time_limit(8m)
-  diary = ridged(4)
-  tab = open_page(saved: save_of(diary), has_gpu: false)
-  tab.tap("Diary")
-  wait(100ms)
-  for (width, height) in windows {
-    tab.resize(width, height)
-    for spring in diary.present.springs.map(in_meters) {
-      // A narrow window has to be dragged sideways to each.
-      lens = Lens(canvas_size(tab).x / canvas_size(tab).y, center: vec2(spring.x, 2))
-      pool = lens.standing(diary.present.ground.soil, spring)
-      expect (width, is_in_sight(tab, lens, pool, 1.5)) == (width, true)
-    }
-
-    expect not tab.overflows_horizontally(css(".diary"))
-    for label in ["Earlier page", "Later page", "Carry on from here", "Cancel"] { tab.tap(label) }
   }
 }

@@ -1,7 +1,10 @@
+import test_tabs { css }
 import ./crosshair { Crosshair }
 import ./diary/diary { Diary }
 import ./life/mountain { center_of, in_meters }
 import ./rules/grid { Place }
+import ./testing/colors { color_at, is_water }
+import ./testing/page { drag, draw_after, open_page, twin }
 import ./testing/pixels { on_place, on_spring, on_the_bachelor, pixel_of, window }
 import ./testing/scenes { bachelor, first_mountain, near_spot }
 import ./testing/viewer { Pointer, Viewer, event_of }
@@ -471,4 +474,33 @@ test "a drag from a head beside a pool calls the animal, and one from the pool c
   } else {
     expect present.springs[3].meters_to(spot) < 0.5 and present.called_spots().is_empty()
   }
+}
+
+test "the wheel zooms in on what's under the pointer" with test_tabs {
+  set_time_limit(8m)
+  (tab, world) = (open_page(), twin())
+  drag(tab, on_spring(world, 1), window / 2)
+  draw_after(tab, 100ms)
+  expect not is_water(color_at(tab, window / 2 + vec2(45, 0)))
+  for _ in 0..4 { tab.scroll_by(css("canvas"), 0.0, -500.0) }
+  draw_after(tab, 200ms)
+  expect is_water(color_at(tab, window / 2 + vec2(45, 0)))
+}
+
+test "two fingers zoom in on a spring and carry it across the window" with test_tabs {
+  set_time_limit(8m)
+  (tab, world) = (open_page(), twin())
+  spring = on_spring(world, 1)
+  (x, y) = (F64(spring.x), F64(spring.y))
+  tab.finger_down(css("canvas"), x - 60.0, y)
+  tab.finger_down(css("canvas"), x + 60.0, y, finger: 2)
+  tab.finger_move(css("canvas"), x + 330.0, y, finger: 2)
+  tab.finger_move(css("canvas"), x - 30.0, y)
+  tab.finger_up()
+  tab.finger_up(finger: 2)
+  draw_after(tab, 200ms)
+
+  // The pool reached 24 pixels to each side, and is now three times as wide.
+  across = [-100, -45, 0, 45, 100].map(aside => color_at(tab, spring + vec2(150 + F32(aside), 0)))
+  expect across.map(is_water) == [false, true, true, true, false]
 }

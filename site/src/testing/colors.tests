@@ -1,9 +1,19 @@
 // Reading the picture that the page has drawn.
 import shading { Vec2 }
 import test_tabs { BrowserTab, TestColor, css }
+import ../diary/diary { Diary }
+import ../life/pasture { Pasture }
+import ./pixels { in_window, pointer_at }
 
 pub fn color_at(tab: BrowserTab, pixel: Vec2) -> TestColor {
   tab.color_at(css("canvas"), F64(pixel.x), F64(pixel.y))
+}
+
+// The color of a place on the map, once the window has been resized.
+pub fn color_of(tab: BrowserTab, size: Vec2, shown: Pasture, at: Vec2) -> TestColor {
+  var world = in_window(Diary(shown))
+  world.resize(size.x / size.y)
+  color_at(tab, pointer_at(world, at) * size)
 }
 
 pub fn is_grass(color: TestColor) -> Bool { color.g > color.b + 15 and color.r < color.g + 35 }

@@ -114,3 +114,16 @@ pub fn draw_after(tab: BrowserTab, time: Duration) {
 }
 
 pub fn field_notes(tab: BrowserTab) -> List<Text> { tab.texts(css(".notebook p")) }
+
+pub fn draw_at(tab: BrowserTab, width: Int, height: Int) {
+  tab.set_gpu_drawing(false)
+  tab.resize(width, height)
+  wait(100ms)
+  tab.set_gpu_drawing(true)
+  wait(100ms)
+}
+
+pub fn canvas_size(tab: BrowserTab) -> Vec2 {
+  canvas = tab.bounding_box(css("canvas"))
+  vec2(F32(canvas.width), F32(canvas.height))
+}

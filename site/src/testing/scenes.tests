@@ -5,6 +5,7 @@ import ../diary/diary { Diary }
 import ../life/pasture { Pasture }
 import ../life/vicuna { Vicuna }
 import ../rules/grid { Place }
+import ./pixels { in_window }
 
 // The first mountain, at a time of its first day. It's a little way to the next tick, as a page is.
 pub fn first_mountain(time: F32) -> Diary {
@@ -43,6 +44,24 @@ pub fn with_a_ridge() -> Diary {
   diary.end_change()
   diary.pass(140)
   diary
+}
+
+// Four strokes of Raise were drawn across the whole face, just after sunrise on day 3.
+pub fn ridged(until_day: Int) -> Diary {
+  var world = in_window(Diary.of_new_mountain(3))
+  while world.diary.present.days < 3 { world.step(1) }
+  for _ in 0..4 {
+    world.obey(:press(vec2(0, 0.6)), :raise)
+    for k in 1..=20 {
+      world.obey(:point(vec2(F32(k) / 20, 0.6)), :raise)
+      world.step(0.05, pace: :paused)
+    }
+
+    world.obey(:release, :raise)
+  }
+
+  while world.diary.present.days < until_day { world.step(1) }
+  world.diary
 }
 
 pub fn tick(edit pasture: Pasture) { _ = pasture.pass(0.04) }
