@@ -1,6 +1,8 @@
 // Which buttons and fingers may change the mountain, in whatever order they come and go.
 import shading { Vec2, vec2 }
-import ./testing/pixels { on_spring, on_the_bachelor }
+import ./diary/diary { Diary }
+import ./life/mountain { center_of }
+import ./testing/pixels { on_spring, on_the_bachelor, window }
 import ./testing/scenes { first_mountain }
 import ./testing/viewer { Pointer, Viewer, event_of }
 
@@ -101,4 +103,46 @@ test "only the left button or one finger changes the mountain, and only while it
       expect desk.viewer.world.diary.edits > edits
     }
   }
+}
+
+test "the right button ends a stroke, and doesn't sculpt once the left is let go" {
+  var viewer = Viewer(:raise, Diary.of_new_mountain(3))
+  before = copy viewer.world.diary.present.ground.soil
+  start = viewer.world.lens.ground_under(before, vec2(300, 350) / window)
+
+  // A browser reports a mouse's second press, and its first release, as moves.
+  viewer.press(:left_button, vec2(300, 350))
+  for buttons in [3, 2] { viewer.move_with(:left_button, vec2(300, 350), buttons) }
+  viewer.move_with(:left_button, vec2(700, 350), 2)
+  viewer.lift(:left_button, vec2(700, 350))
+  soil = viewer.world.diary.present.ground.soil
+  expect soil.supply > before.supply
+  for cell, height in soil.heights {
+    expect height == before.heights[cell] or (center_of(cell) - start).length() <= 10
+  }
+
+  viewer.undo()
+  expect viewer.world.diary.present.ground.soil == before and not viewer.world.can_undo()
+  viewer.drag(:left_button, vec2(300, 350), vec2(700, 350))
+  expect viewer.world.diary.present.ground.soil.supply > before.supply + 100_000
+}
+
+test "a click that a second button joins is no click" {
+  var viewer = Viewer(:watch, first_mountain(46))
+  (from, is_joined) = (on_the_bachelor(viewer.world), each(true, false))
+  viewer.press(:left_button, from)
+  for buttons in [if is_joined { 3 } else { 1 }, 1] {
+    viewer.move_with(:left_button, from, buttons)
+  }
+
+  viewer.lift(:left_button, from)
+  expect (viewer.world.caption() is none) == is_joined and viewer.has_called_nobody()
+}
+
+test "a mouse that hovers doesn't end a finger's stroke" {
+  var viewer = Viewer(:raise, Diary.of_new_mountain(1), zoom: 2)
+  viewer.press(:finger, vec2(400, 300))
+  viewer.move_with(:left_button, vec2(100, 100), 0)
+  viewer.wait(20)
+  expect viewer.world.diary.is_changing
 }

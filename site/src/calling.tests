@@ -1,18 +1,19 @@
-// Calling an animal on the page itself, by mouse, finger and keyboard.
+// How the viewer calls an animal, and which drags call nobody. life/call.tests has what it then
+// does.
 import shading { Vec2, vec2 }
 import test_tabs { BrowserTab, css, open_tab, wait }
 import ./diary/save_file { save_before_calls }
+import ./life/mountain { in_meters }
 import ./rules/grid { Place }
 import ./testing/colors { color_at }
-import ./testing/page { click_and_wait, drag, draw_after, hold, hurry, open_page, steer }
+import ./testing/page { click_and_wait, draw_after, hold, hurry, open_page, steer }
 import ./testing/pixels { in_window, on_place, on_the_bachelor, pixel_of, window }
 import ./testing/saves { damaged, save_of, stored }
 import ./testing/scenes {
   are_the_same, bachelor, call_the_bachelor, far_spot, first_mountain, near_spot, with_a_ridge,
 }
-import ./world { World }
-
-with test_tabs
+import ./testing/viewer { Pointer, Viewer }
+import ./world { Tool, World }
 
 fn is_pink(tab: BrowserTab, pixel: Vec2) -> Bool {
   seen = color_at(tab, pixel)
@@ -25,7 +26,8 @@ fn flags(tab: BrowserTab, shown: World) -> List<Bool> {
   [near_spot, far_spot].map(spot => is_pink(tab, on_place(shown, spot) + vec2(5, -19)))
 }
 
-test "a line shows the drag, and a flag marks the latest call until it's undone or answered" {
+test "a line shows the drag, and a flag marks the latest call until it's undone or answered"
+    with test_tabs {
   set_time_limit(32m)
   diary = first_mountain(46)
   (tab, shown) = (open_page(saved: save_of(diary), keys: ["p", "w"]), in_window(diary))
@@ -55,7 +57,7 @@ test "a line shows the drag, and a flag marks the latest call until it's undone 
   expect tab.texts(css(".figures p"))[0] == "Day 1, when you changed the mountain"
 }
 
-test "a finger calls an animal, and so does the keyboard" {
+test "a finger calls an animal, and so does the keyboard" with test_tabs {
   set_time_limit(8m)
   diary = first_mountain(46)
   (tab, shown) = (open_page(saved: save_of(diary), keys: ["p", "w"]), in_window(diary))
@@ -77,7 +79,7 @@ test "a finger calls an animal, and so does the keyboard" {
   expect bachelor(stored(tab).present).call is some(call) and call.spot.meters_to(near_spot) < 2.0
 }
 
-test "a call goes on after the tab is hidden and reloaded, just as it would have" {
+test "a call goes on after the tab is hidden and reloaded, just as it would have" with test_tabs {
   set_time_limit(8m)
   var diary = first_mountain(46)
   call_the_bachelor(edit diary, far_spot)
@@ -99,7 +101,7 @@ test "a call goes on after the tab is hidden and reloaded, just as it would have
   expect are_the_same(stored(tab).pages[1].value, diary.pages[1].value)
 }
 
-test "a save from before calls opens with no notice, and its animals can be called" {
+test "a save from before calls opens with no notice, and its animals can be called" with test_tabs {
   set_time_limit(8m)
   diary = with_a_ridge()
   (tab, shown) = (open_page(saved: save_before_calls(diary), keys: ["p", "w"]), in_window(diary))
@@ -112,7 +114,7 @@ test "a save from before calls opens with no notice, and its animals can be call
   expect has_the_ridge and stored(tab).pages.size == 3
 }
 
-test "Watch's hint and the guide explain calling" {
+test "Watch's hint and the guide explain calling" with test_tabs {
   tab = open_tab("/")
   tab.press("w")
   expect tab.is_visible("Pick a vicuña to follow it, or drag from one to call it.")
@@ -120,14 +122,100 @@ test "Watch's hint and the guide explain calling" {
   expect tab.has_text(css("dialog"), "To call a vicuña, choose Watch, drag from it")
 }
 
-test "the head that the page draws beside a pool calls its bachelor" {
-  set_time_limit(8m)
-  tab = open_page(saved: save_of(first_mountain(46)), keys: ["p", "w"])
-  draw_after(tab, 200ms)
-  head = color_at(tab, vec2(799, 469))
-  expect head.r > head.g + 25 and head.g > head.b + 25
-  drag(tab, vec2(799, 469), vec2(600, 500))
-  present = stored(tab).present
-  expect present.herds[3].members[3].call is not none
-  expect present.springs[3] == Place { x: 108_000, y: 61_000 }
+test "a drag from an animal calls it to where it's let go, and the picture holds still" {
+  var viewer = Viewer(:watch, first_mountain(46))
+  (corner, stood) = (viewer.sees_at(window), bachelor(viewer.world.diary.present).gait)
+  viewer.drag(
+    each(Pointer.left_button, Pointer.finger),
+    on_the_bachelor(viewer.world),
+    on_place(viewer.world, near_spot),
+  )
+  called = copy bachelor(viewer.world.diary.present)
+  expect called.call is some(call) and call.spot.meters_to(near_spot) < 0.2
+  expect viewer.world.diary.present.called_spots().size == 1 and called.gait == stood
+  expect (viewer.sees_at(window) - corner).length() < 0.01 and viewer.world.caption() is none
+  viewer.undo()
+  expect viewer.has_called_nobody()
+}
+
+test "a drag from a calf calls its mother, though it stands at the edge of a pool" {
+  var viewer = Viewer(:watch, first_mountain(46))
+  (mother, springs) =
+    (copy viewer.world.diary.present.herds[0].members[3], viewer.world.diary.present.springs)
+  calf = mother.calf else panic("she has no calf")
+  expect (mother.gait.at - vec2(23, 62)).length() < 1
+    and (calf.gait.at - in_meters(springs[0])).length() < 3
+  meadow = Place { x: 33_000, y: 69_000 }
+  viewer.drag(
+    :finger,
+    pixel_of(viewer.world, calf.gait.at, above: 1),
+    on_place(viewer.world, meadow),
+  )
+  expect viewer.world.diary.present.called_spots().size == 1
+    and viewer.world.diary.present.springs == springs
+
+  viewer.world.step(3)
+  walked = viewer.world.diary.present.herds[0].members[3]
+  expect walked.call is none and walked.family.adult.place.meters_to(meadow) < 1.2
+  expect walked.family.calf is some(young) and young.place.meters_to(meadow) < 5.0
+}
+
+test "a tap on an animal watches it, and calls nobody" {
+  var viewer = Viewer(:watch, first_mountain(46))
+  (pointer, from) = (each(Pointer.left_button, Pointer.finger), on_the_bachelor(viewer.world))
+  viewer.drag(pointer, from, from + 1)
+  expect viewer.has_called_nobody() and viewer.world.caption() is not none
+}
+
+test "a drag that ends in the sky, or outside the picture, calls nobody" {
+  var viewer = Viewer(:watch, first_mountain(46))
+  to = each(vec2(800, 10), vec2(800, 560), vec2(980, 500))
+  viewer.drag(:left_button, on_the_bachelor(viewer.world), to)
+  expect viewer.has_called_nobody()
+}
+
+test "a drag from an animal that's asleep, or lies down meanwhile, calls nobody" {
+  var viewer = Viewer(:watch, first_mountain(each(46, 110)))
+  viewer.press(:left_button, on_the_bachelor(viewer.world))
+  viewer.move(:left_button, window / 2)
+  viewer.world.step(110 - viewer.world.diary.present.time)
+  viewer.lift(:left_button, window / 2)
+  expect viewer.has_called_nobody()
+}
+
+test "a pinch that starts on an animal calls nobody, however late its second finger is" {
+  var viewer = Viewer(:watch, first_mountain(46))
+  from = on_the_bachelor(viewer.world)
+  viewer.press(:thumb, from)
+  if each(true, false) {
+    viewer.move(:thumb, from - vec2(30, 0))
+    viewer.wait(30)
+  }
+
+  viewer.press(:finger, from - vec2(100, 0))
+  viewer.move(:finger, from - vec2(200, 0))
+  viewer.lift(:finger, from - vec2(200, 0))
+  viewer.move(:thumb, from - vec2(50, 0))
+  viewer.lift(:thumb, from - vec2(50, 0))
+  expect viewer.has_called_nobody() and viewer.world.lens.zoom > 1.5
+}
+
+test "a drag from an animal calls nobody if the diary is open, or opens meanwhile" {
+  var viewer = Viewer(:watch, first_mountain(46))
+  is_open = each(true, false)
+  if is_open { viewer.frame([:open_diary]) }
+  viewer.press(:left_button, on_the_bachelor(viewer.world))
+  viewer.move(:left_button, window / 2)
+  viewer.frame([:open_diary])
+  viewer.lift(:left_button, window / 2)
+  expect viewer.has_called_nobody()
+}
+
+test "with any other tool, a drag from an animal sculpts" {
+  var viewer = Viewer(:watch, first_mountain(46))
+  viewer.tool = each(Tool.raise, Tool.lower, Tool.smooth)
+  supply = viewer.world.diary.present.ground.soil.supply
+  viewer.drag(:left_button, on_the_bachelor(viewer.world), window / 2)
+  expect viewer.world.diary.present.called_spots().is_empty()
+  expect viewer.world.diary.present.ground.soil.supply != supply
 }

@@ -1,15 +1,15 @@
-// Drags whose end the page never hears of.
+// Drags that are cut off, or whose end the page never hears of.
 import shading { Vec2, vec2 }
 import test_tabs { BrowserTab, css, role, wait }
+import ./diary/diary { Diary }
 import ./testing/colors { color_at, is_water }
 import ./testing/page { draw_after, hide_and_show, hold, open_page, point_at, steer, twin }
 import ./testing/pixels { in_window, on_place, on_spring, on_the_bachelor, window }
 import ./testing/saves { holds, save_of, stored, stored_bytes }
 import ./testing/scenes { first_mountain, near_spot }
+import ./testing/viewer { Viewer }
 
-with test_tabs
-
-test "hiding the tab ends a stroke, which keeps its hill and can be undone at once" {
+test "hiding the tab ends a stroke, which keeps its hill and can be undone at once" with test_tabs {
   set_time_limit(8m)
   tab = open_page(keys: ["p"])
   point_at(tab, vec2(300, 350))
@@ -31,7 +31,7 @@ test "hiding the tab ends a stroke, which keeps its hill and can be undone at on
     and tab.is_disabled(role(:button, "Undo"))
 }
 
-test "hiding the tab leaves a spring where it was last carried, and calls nobody" {
+test "hiding the tab leaves a spring where it was last carried, and calls nobody" with test_tabs {
   set_time_limit(8m)
   diary = first_mountain(46)
   (tab, shown) = (open_page(saved: save_of(diary), keys: ["p", "w"]), in_window(diary))
@@ -91,7 +91,8 @@ fn Holder.lift(self, tab: BrowserTab) {
   wait(200ms)
 }
 
-test "any drag that's cut off keeps what it did, does no more, and can be undone at once" {
+test "any drag that's cut off keeps what it did, does no more, and can be undone at once"
+    with test_tabs {
   set_time_limit(16m)
   (holder, ending) = each(
     (Holder.mouse, Ending.hidden),
@@ -135,7 +136,7 @@ test "any drag that's cut off keeps what it did, does no more, and can be undone
   }
 }
 
-test "the keys let go of a spring when the focus leaves, or the mouse takes over" {
+test "the keys let go of a spring when the focus leaves, or the mouse takes over" with test_tabs {
   set_time_limit(8m)
   (tab, world) = (open_page(), twin())
   spring = on_spring(world, 1)
@@ -148,4 +149,24 @@ test "the keys let go of a spring when the focus leaves, or the mouse takes over
   point_at(tab, window / 2)
   draw_after(tab, 200ms)
   expect is_water(color_at(tab, spring))
+}
+
+test "a touch that's canceled stops sculpting, and the next one is a first finger again" {
+  var viewer = Viewer(:raise, Diary.of_new_mountain(1), zoom: 2)
+  viewer.press(:thumb, vec2(400, 300))
+  viewer.cancel(:thumb, vec2(400, 300))
+  supply = viewer.world.diary.present.ground.soil.supply
+  viewer.wait(20)
+  expect viewer.world.diary.present.ground.soil.supply == supply
+  viewer.press(:finger, vec2(400, 300))
+  viewer.wait(20)
+  expect viewer.world.diary.present.ground.soil.supply > supply
+}
+
+test "a press ends a stroke whose own end was never heard" {
+  var viewer = Viewer(:raise, Diary.of_new_mountain(1), zoom: 2)
+  viewer.press(:left_button, vec2(400, 300))
+  viewer.press(:left_button, vec2(500, 300))
+  viewer.lift(:left_button, vec2(500, 300))
+  expect viewer.world.diary.undos.size == 2 and not viewer.pointing.is_down()
 }

@@ -1,7 +1,10 @@
 // What the viewer can undo, and when. diary/diary.tests has what going back does to the world.
 import shading { vec2 }
 import test_tabs { wait }
+import ./diary/diary { Diary }
 import ./testing/page { field_notes, hurry, open_page, point_at, stroke }
+import ./testing/pixels { on_spring }
+import ./testing/viewer { Pointer, Viewer }
 
 test "Undo puts the clock back, and asks only if that would drop a page" with test_tabs {
   set_time_limit(8m)
@@ -37,4 +40,38 @@ test "Undo puts the clock back, and asks only if that would drop a page" with te
   }
 
   expect tab.is_disabled("Undo")
+}
+
+test "a whole drag is undone at once, but not while it's under way" {
+  var viewer = Viewer(:raise, Diary.of_new_mountain(1), zoom: 2)
+  pointer = each(Pointer.left_button, Pointer.finger)
+  start = each(vec2(400, 300), on_spring(viewer.world, 1))
+  viewer.press(pointer, start)
+  for k in 1..=20 { viewer.move(pointer, start + vec2(F32(k) * 5, 0)) }
+  viewer.undo()
+  viewer.lift(pointer, start + vec2(100, 0))
+  expect not viewer.has_left_no_mark() and viewer.world.diary.undos.size == 1
+  viewer.undo()
+  expect viewer.has_left_no_mark() and not viewer.world.can_undo()
+}
+
+test "a stroke that's cut short and the next one are undone separately" {
+  var viewer = Viewer(:raise, Diary.of_new_mountain(1), zoom: 2)
+  viewer.press(:left_button, vec2(400, 300))
+  viewer.cancel(:left_button, vec2(400, 300))
+  viewer.press(:left_button, vec2(500, 300))
+  expect viewer.world.diary.undos.size == 2
+}
+
+test "a pinch, a click on a spring and a press on the sky leave nothing to undo" {
+  var viewer = Viewer(:raise, Diary.of_new_mountain(1), zoom: 2)
+  spring = on_spring(viewer.world, 1)
+  for pixel in [spring, vec2(400, -260)] {
+    viewer.press(:left_button, pixel)
+    viewer.wait(20)
+    viewer.lift(:left_button, pixel)
+  }
+
+  viewer.sweep(-60, 60)
+  expect not viewer.world.can_undo() and viewer.world.diary.present.changed_on is none
 }

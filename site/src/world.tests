@@ -1,35 +1,9 @@
-import ./life/mountain { in_meters, place_at }
+// The world as a whole: time, taps in a crowd, and what waits while the diary is open.
 import ./life/pasture { Pasture }
 import ./picture/animals
 import ./testing/pixels { pointer_at }
 import ./testing/scenes { are_the_same }
-
-fn World.height_at(self, at: Vec2) -> Int { @diary.present.ground.soil.height_at(place_at(at)) }
-
-fn World.drag(edit self, from: Vec2, to: Vec2, tool: Tool) {
-  for request in [Request.press(from), :point(to), :release] { @obey(request, tool) }
-}
-
-test "a stroke that's over within one frame still shapes the ground all along it" {
-  (tool, least, most) = each((Tool.raise, 1500, 2500), (Tool.lower, -2500, -1500))
-  var world = World(1)
-  before = world.height_at(vec2(60, 35))
-  world.drag(pointer_at(world, vec2(40, 35)), pointer_at(world, vec2(80, 35)), tool)
-  expect least < world.height_at(vec2(60, 35)) - before < most
-}
-
-test "a stroke that starts in the sky does nothing" {
-  var world = World(1)
-  world.drag(vec2(0.5, 0.01), vec2(0.6, 0.5), :raise)
-  expect world.diary.present.ground == World(1).diary.present.ground
-}
-
-test "a spring that's dragged out of the window stays in sight, and the ground is left alone" {
-  var world = World(1)
-  world.drag(pointer_at(world, in_meters(world.diary.present.springs[0])), vec2(-3, 2), :raise)
-  expect in_meters(world.diary.present.springs[0]) == vec2(4, 68)
-  expect world.diary.present.ground == World(1).diary.present.ground
-}
+import ./testing/viewer { flick }
 
 // Its coordinates reach a little way outside the window.
 data Gesture { tool: Tool, from: (u8, u8), to: (u8, u8), pace: Pace }
@@ -44,22 +18,12 @@ test "whatever the viewer does, the herds go on, and time alone makes or loses n
   var world = World(seed)
   world.resize(1.6)
   for gesture in gestures {
-    world.drag(spot(gesture.from), spot(gesture.to), gesture.tool)
+    flick(edit world, spot(gesture.from), spot(gesture.to), gesture.tool)
     world.obey(:tap(spot(gesture.to)), gesture.tool)
     soil = world.diary.present.ground.soil.heights.sum()
     world.step(0.1, pace: gesture.pace)
     expect world.diary.present.ground.soil.heights.sum() == soil
   }
-}
-
-test "of two springs that are close together, a drag carries the one that it starts on" {
-  var world = World(1)
-  other = world.diary.present.springs[1]
-  beside = in_meters(other) - vec2(0, 3.5)
-  world.diary.move_spring(0, place_at(beside))
-  world.drag(pointer_at(world, beside), pointer_at(world, vec2(64, 30)), :raise)
-  expect (in_meters(world.diary.present.springs[0]) - vec2(64, 30)).length() < 0.2
-  expect world.diary.present.springs[1] == other
 }
 
 test "a tap on a calf watches its own mother" {
@@ -95,22 +59,6 @@ test "a tap on any animal in a crowd watches its family" (seed: u16, tenths: u8)
   }
 }
 
-test "a drag from any spring in a cluster carries that one alone" (offsets: [(i8, i8); 4]) {
-  set_time_limit(120s)
-  var world = World { diary: Diary(Pasture(1)) }
-  for k, (x, y) in offsets {
-    world.diary.move_spring(k, place_at(vec2(64, 50) + vec2(F32(x), F32(y)) / 20))
-  }
-
-  // They're carried off to the left, one by one.
-  for k, spring in copy world.diary.present.springs {
-    stacked = world.diary.present.springs.count(other => other == spring)
-    world.drag(pointer_at(world, in_meters(spring)), pointer_at(world, vec2(10, 50)), :watch)
-    expect world.diary.present.springs.count(other => other == spring) == stacked - 1
-    expect world.diary.present.springs.count(other => other.x < 20_000) == k + 1
-  }
-}
-
 test "the clouds still drift on a page that has been open for a week" {
   var world = World(1)
   world.step(7 * 24 * 3600, pace: :paused)
@@ -122,7 +70,7 @@ test "the clouds still drift on a page that has been open for a week" {
 test "in the diary the lens moves, but time, the tools and Undo do nothing" {
   tool = Tool.all[each(0..4)]
   var world = World(1)
-  world.drag(vec2(0.4, 0.6), vec2(0.6, 0.6), :raise)
+  flick(edit world, vec2(0.4, 0.6), vec2(0.6, 0.6), :raise)
 
   // The diary is opened in the middle of a stroke.
   world.obey(:press(vec2(0.5, 0.5)), tool)
@@ -132,8 +80,8 @@ test "in the diary the lens moves, but time, the tools and Undo do nothing" {
 
   world.obey(:point(vec2(0.3, 0.5)), tool)
   world.step(1, pace: :fast)
-  world.drag(vec2(0.4, 0.6), vec2(0.6, 0.6), tool)
-  world.drag(pointer_at(world, in_meters(before.springs[2])), vec2(0.5, 0.5), tool)
+  flick(edit world, vec2(0.4, 0.6), vec2(0.6, 0.6), tool)
+  flick(edit world, pointer_at(world, in_meters(before.springs[2])), vec2(0.5, 0.5), tool)
   world.obey(:tap(pointer_at(world, before.herds[2].members[0].gait.at)), tool)
   world.obey(:undo(may_drop_pages: true), tool)
   world.obey(:slide(Slide { from: vec2(0.5, 0.5), to: vec2(0.5, 0.5), scale: 2 }), tool)

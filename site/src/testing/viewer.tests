@@ -83,6 +83,8 @@ pub fn Viewer.sweep(edit self, thumb: F32, finger: F32) {
   @lift(:thumb, vec2(400 + thumb, 300))
 }
 
+pub fn Viewer.undo(edit self) { @frame([:undo(may_drop_pages: false)]) }
+
 // The point of the picture that a pixel shows.
 pub fn Viewer.sees_at(self, pixel: Vec2) -> Vec2 { @world.lens.from_window(pixel / window) }
 
@@ -95,4 +97,9 @@ pub fn Viewer.has_called_nobody(self) -> Bool {
   @world.diary.present.called_spots().is_empty()
     and @world.diary.undos.is_empty()
     and @world.diary.present.changed_on is none
+}
+
+// A whole drag between two frames. Its ends are shares of the picture, as a request's are.
+pub fn flick(edit world: World, from: Vec2, to: Vec2, tool: Tool) {
+  for request in [Request.press(from), :point(to), :release] { world.obey(request, tool) }
 }
