@@ -38,3 +38,22 @@ test "the herds stand still while it's paused, and night comes quickly at full p
   wait(200ms)
   expect tab.is_visible("Day 1, morning")
 }
+
+test "F goes round the paces, and after a pause either F or P goes on at 1×" {
+  tab = open_tab("/")
+  expect tab.attribute("1×", "aria-pressed") == "true"
+  for (name, pace) in [
+    ("f", "4×"),
+    ("f", "16×"),
+    ("f", "1×"),
+    ("f", "4×"),
+    ("f", "16×"),
+    ("p", "Pause"),
+    ("p", "1×"),
+    ("p", "Pause"),
+    ("f", "1×"),
+  ] {
+    tab.press(name)
+    expect tab.name_of(css("[aria-label=Pace] [aria-pressed=true]")) == pace
+  }
+}

@@ -7,7 +7,7 @@ import ./testing/page {
   twin,
 }
 import ./testing/pixels { on_spring, window }
-import ./testing/saves { damaged, holds, save_of, stored, stored_bytes, unsaved }
+import ./testing/saves { damaged, fingerprint, holds, save_of, stored, stored_bytes, unsaved }
 import ./testing/scenes { are_the_same, three_pages }
 
 with test_tabs
@@ -197,4 +197,11 @@ test "with storage full, the browser asks before leaving if, and only if, there 
   if starts_over { start_over(tab) }
   tab.reload()
   expect tab.browser_messages().has("Leave site?") == asks
+}
+
+test "the page opens and saves the first mountain to the byte" {
+  set_time_limit(8m)
+  tab = open_page(has_gpu: false)
+  hide_and_show(tab)
+  expect fingerprint(stored_bytes(tab)) == (381_284, 1_670_454_336)
 }

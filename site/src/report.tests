@@ -1,6 +1,10 @@
 // The field notes.
-import test_tabs { wait }
-import ./testing/page { field_notes, open_page, twin }
+import shading { vec2 }
+import test_tabs { css, wait }
+import ./diary/diary { Diary }
+import ./testing/page { click_and_wait, field_notes, open_page, twin }
+import ./testing/saves { save_of }
+import ./testing/scenes { pass_to_day }
 
 test "the mothers' line gives the mothers' routes" {
   var pasture = Pasture(1)
@@ -59,4 +63,27 @@ test "the field notes follow the first day" with test_tabs {
     "Bachelors: {expected.bachelors}",
     "28 of 28 have drunk",
   ]
+}
+
+test "the notes give each animal's latest route, and the diary only those of its own day"
+    with test_tabs {
+  set_time_limit(8m)
+  var diary = Diary.of_new_mountain(3)
+  pass_to_day(edit diary, 2, frame: 0.04)
+  for x in 0..=128 by 2 { diary.sculpt(:lower, vec2(F32(x), 24), 5) }
+  for _ in 0..4 {
+    for x in 0..=128 { diary.sculpt(:raise, vec2(F32(x), 36), 0.3) }
+  }
+
+  pass_to_day(edit diary, 3, frame: 0.04)
+  tab = open_page(saved: save_of(diary), keys: ["p"])
+  expect field_notes(tab)[1..3]
+    == ["Mothers: 116 m at 20%, 6 hairpins", "Bachelors: 137 m at 24%, 6 hairpins"]
+
+  click_and_wait(tab, "Diary")
+  expect tab.texts(css(".figures .mothers")) == [
+    "Mothers: none reached water Spent the energy of walking 815 m on the level 16 thirsty · 10 never got home",
+  ]
+  bachelors = tab.texts(css(".figures .bachelors")).join("")
+  expect bachelors.starts_with("Bachelors: 221 m at 20%, 9 hairpins Spent")
 }

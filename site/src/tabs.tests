@@ -6,9 +6,11 @@ import ./diary/diary { Diary }
 import ./life/mountain { place_at }
 import ./shelf { file_name }
 import ./testing/page {
-  click_and_wait, field_notes, hide_and_show, hurry, open_page, point_at, reload, start_over,
+  click_and_wait, drag, field_notes, hide_and_show, hurry, open_page, point_at, reload, start_over,
 }
+import ./testing/pixels { in_window, on_place, on_spring }
 import ./testing/saves { behind, holds, save_of, stored, stored_bytes, unsaved }
+import ./testing/scenes { first_mountain, near_spot }
 
 with test_tabs
 
@@ -193,4 +195,44 @@ test "a save by a page from before there were stamps isn't replaced either" {
   tab.store_file(file_name, newer)
   hide_and_show(tab)
   expect tab.is_visible(behind) and holds(tab, newer)
+}
+
+test "in a tab that's behind, looking saves nothing, but a call, a spring drag or Undo does" {
+  set_time_limit(16m)
+  diary = first_mountain(46)
+  (first, shown) = (open_page(saved: save_of(diary), keys: ["p", "w"]), in_window(diary))
+  second = open_page(keys: ["p"])
+  newer = put_behind(first, second)
+  drag(first, vec2(300, 300), vec2(400, 300))
+  for label in ["Diary", "Close the diary"] { click_and_wait(first, label) }
+  first.press("ctrl+z")
+  wait(200ms)
+  expect first.is_visible(behind) and holds(first, newer)
+
+  drag(first, vec2(790, 479), vec2(600, 500))
+  expect not first.is_visible(behind)
+  expect stored(first).present.herds[3].members[3].call is not none
+  called = stored_bytes(first)
+
+  _ = put_behind(first, second)
+  drag(first, on_spring(shown, 3), on_place(shown, near_spot))
+  expect not first.is_visible(behind) and stored(first).present.called_spots().size == 1
+  expect stored(first).present.springs[3].meters_to(near_spot) < 1.1
+
+  _ = put_behind(first, second)
+  first.press("ctrl+z")
+  wait(200ms)
+  expect not first.is_visible(behind) and holds(first, called)
+}
+
+// While a tab is hidden, another starts a new mountain. This gives the save that the other made.
+fn put_behind(tab: BrowserTab, other: BrowserTab) -> List<u8> {
+  tab.hide()
+  wait(200ms)
+  start_over(other)
+  wait(200ms)
+  tab.show()
+  wait(200ms)
+  expect tab.is_visible(behind) and stored(tab).present.time == stored(tab).pages[0].time
+  stored_bytes(other)
 }

@@ -60,3 +60,20 @@ test "the keyboard picks a page of the diary, and carrying on from it asks first
     expect tab.attribute("Page", "max") == last_page
   }
 }
+
+test "on day 1 the diary has just the opening, with no chart, and Play soon stops" {
+  set_time_limit(8m)
+  tab = open_page()
+  click_and_wait(tab, "Diary")
+  expect tab.texts(css(".diary h2, .figures p")) == [
+    "The opening",
+    "The mountain as you found it. Each sunrise adds a page, with the day's figures.",
+  ]
+  expect tab.count(css(".chart")) == 0
+  expect tab.texts(css("hgroup p")) == ["The present waits while you look around."]
+
+  before = tab.screen()
+  tab.click("Play")
+  wait(1s)
+  expect tab.screen() == before and tab.is_visible("Play")
+}

@@ -1,11 +1,12 @@
 // Watching an animal: what's shown of it, and when the lens lets it go.
-import test_tabs { css }
+import test_tabs { css, wait }
 import ./crosshair { Crosshair }
 import ./diary/diary { Diary }
 import ./pointing
 import ./testing/colors { color_at, is_coat }
 import ./testing/page { drag, draw_after, open_page, twin }
 import ./testing/pixels { on_place, on_the_bachelor, pixel_of, window }
+import ./testing/saves { save_of }
 import ./testing/scenes { first_mountain }
 import ./testing/viewer { Pointer, Viewer, event_of }
 
@@ -167,4 +168,22 @@ test "the keys let go of the watched animal once they look around at the window'
     viewer.frame(crosshair.press(left) else panic("the arrows are its keys"))
     expect (viewer.world.caption() is none) == (presses == 25)
   }
+}
+
+test "a watched bachelor's caption follows him to bed, and back to water" with test_tabs {
+  set_time_limit(8m)
+  tab = open_page(saved: save_of(first_mountain(46)), keys: ["p", "w"])
+  drag(tab, vec2(790, 479), vec2(790, 479))
+  var captions = tab.texts(css("hgroup p"))
+
+  // This is 100 seconds of the mountain's time.
+  tab.click("16×")
+  for _ in 0..63 {
+    wait(100ms)
+    caption = tab.texts(css("hgroup p")).join("")
+    if captions.last() != caption { captions.push(caption) }
+  }
+
+  doings = ["at the spring", "on the way to bed", "resting", "on the way to water"]
+  expect captions == doings.map(doing => "A bachelor, {doing}. He can manage a grade of 36%.")
 }

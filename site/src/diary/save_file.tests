@@ -1,6 +1,6 @@
 import ../life/restoring { Fault, forged }
 import ../life/vicuna { bytes_before_calls }
-import ../testing/saves { save_of }
+import ../testing/saves { fingerprint, save_of }
 import ../testing/scenes {
   are_the_same, bachelor, call_the_bachelor, far_spot, first_mountain, three_pages, with_a_ridge,
 }
@@ -47,7 +47,7 @@ test "with no calls the herds take the same steps as before, and a save from the
   saved = save_before_calls(diary)
 
   // These were measured at the last commit before calls.
-  expect (saved.size, crc.crc32(0, saved)) == (828_093, 1_687_418_680)
+  expect fingerprint(saved) == (828_093, 1_687_418_680)
 
   restored = read(saved) else panic("an old save was refused")
   expect restored.pages.size == 3 and are_the_same(restored.present, diary.present)

@@ -1,4 +1,5 @@
 // What a browser has saved, and what the page says about it.
+import crc
 import test_tabs { BrowserTab }
 import ../diary/diary { Diary }
 import ../diary/save_file { header, record }
@@ -13,6 +14,9 @@ pub const behind =
 pub fn save_of(diary: Diary) -> List<u8> {
   header(diary) + diary.pages.flat_map(page => record(page.value)) + record(diary.present)
 }
+
+// Its size and its checksum.
+pub fn fingerprint(saved: [u8]) -> (Int, Int) { (saved.size, Int(crc.crc32(0, saved))) }
 
 pub fn stored_bytes(tab: BrowserTab) -> List<u8> {
   tab.stored_file(file_name)?.body else panic("nothing is saved")
