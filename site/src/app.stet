@@ -6,7 +6,8 @@ import widgets/dialog
 import widgets/toasts
 import widgets/tooltips
 import ./controls { Stage, Toolbar }
-import ./keeping { Keeper }
+import ./diary/save_file { Writer }
+import ./keeping
 import ./report { Report }
 import ./shelf { BrowserShelf, Shelf }
 import ./timeline { Entry, Timeline }
@@ -41,7 +42,7 @@ task play {
   run while @screen is some(canvas)
 
   var world = if await keeping.load() is some(diary) { World.of(diary) } else { World(first_seed) }
-  var keeper = Keeper(world.diary)
+  var writer = Writer(world.diary)
   for request in controls.take_requests() { obey(edit world, request.unseen()) }
 
   var last_frame = await Window.next_frame()
@@ -57,7 +58,7 @@ task play {
     last_frame = now else last_frame
     @can_undo = world.can_undo()
     @entries = world.open_page.map(_ => timeline.entries_of(world.diary))
-    keeping.keep_up(edit keeper, world.diary, now is none)
+    keeping.keep_up(edit writer, world.diary, now is none)
   }
 }
 

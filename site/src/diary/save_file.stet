@@ -1,5 +1,6 @@
 // A save is the number of worlds in it, and then a record for each: the pages, and last the
 // present. A record is its world's size, checksum and bytes. So a page's record is only made once.
+import browser
 import bytes
 import crc
 import ../life/pasture { Pasture }
@@ -19,6 +20,32 @@ fn sealed(body: [u8]) -> List<u8> {
   written.put_le32(crc.crc32(0, body))
   written.extend(body)
   written
+}
+
+// Lays out a diary's saves. `records` has each page's record by its day, and `recorded` is the
+// diary's count of pages as of those.
+pub type Writer { records: Map<Int, Blob>, recorded: Int }
+
+pub fn Writer.new(diary: Diary) -> Writer {
+  records = Map.of(diary.pages, page => (page.days, blob_of(page.value)))
+  Writer { records, recorded: diary.recorded }
+}
+
+fn blob_of(world: Pasture) -> Blob { Blob([Uint8Array(record(world))]) }
+
+// A new page may have the same day as one that was dropped.
+pub fn Writer.record_pages(edit self, diary: Diary) {
+  if diary.recorded == @recorded { return }
+  first_new = max(diary.pages.size - (diary.recorded - @recorded), 0)
+  for page in diary.pages[first_new..] { @records[page.days] = blob_of(page.value) }
+  @records.retain((day, _) => diary.pages.any(page => page.days == day))
+  @recorded = diary.recorded
+}
+
+pub fn Writer.save(edit self, diary: Diary) -> Blob {
+  @record_pages(diary)
+  pages = diary.pages.map(page => @records.get(page.days) else panic("each page has a record"))
+  Blob([Uint8Array(header(diary)), Blob(pages), blob_of(diary.present)])
 }
 
 // This is none if any part of the save is damaged, or breaks a rule.
