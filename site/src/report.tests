@@ -4,11 +4,11 @@ import test_tabs { css, wait }
 import ./diary/diary { Diary }
 import ./testing/page { click_and_wait, field_notes, open_page, twin }
 import ./testing/saves { save_of }
-import ./testing/scenes { pass_to_day }
+import ./testing/scenes { pass_to_day, tick }
 
 test "the mothers' line gives the mothers' routes" {
   var pasture = Pasture(1)
-  pasture.advance(day.last_drink)
+  _ = pasture.pass(day.last_drink)
   report = Report(pasture)
   expect report.mothers.cut(' ').0.to_int() is some(105..=160)
   expect report.bachelors.cut(' ').0.to_int() is some(60..=95)
@@ -16,7 +16,7 @@ test "the mothers' line gives the mothers' routes" {
 
 test "nobody has drunk yet as the second day dawns" {
   var pasture = Pasture(1)
-  pasture.advance(day.length + 1)
+  _ = pasture.pass(day.length + 1)
   report = Report(pasture)
   expect (report.clock, report.drinkers) == ("Day 2, morning", "0 of 28 have drunk")
 }
@@ -25,7 +25,7 @@ test "at every moment, the notes count those who have been seen drinking since s
   set_time_limit(120s)
   var pasture = Pasture(each(1, 2)), seen = Map<(Int, Int), Int>(), today = 1
   while today < 3 {
-    pasture.advance(1.0 / 32)
+    tick(edit pasture)
     if pasture.days != today {
       expect seen.size == 20
       (seen, today) = (Map(), pasture.days)

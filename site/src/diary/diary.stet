@@ -4,8 +4,6 @@ import ../life/pasture { Pasture }
 import ../life/sculpting { Brush }
 import ../rules/grid { Place }
 
-// A mountain opens this far into the first morning, when the herds are already on their way.
-const opening_time: F32 = 14
 const most_sunrises = 30
 const most_undos = 10
 
@@ -42,11 +40,7 @@ pub fn Diary.new(take opening: Pasture) -> Diary {
   Diary { pages: [Frozen.of(opening)], present: opening }
 }
 
-pub fn Diary.of_new_mountain(seed: u16) -> Diary {
-  var pasture = Pasture(seed)
-  pasture.advance(opening_time)
-  Diary(pasture)
-}
+pub fn Diary.of_new_mountain(seed: u16) -> Diary { Diary(Pasture.opening(seed)) }
 
 // This is none unless the pages are an opening, and then sunrises that lead up to the present.
 pub fn Diary.restore(take pages: List<Pasture>, take present: Pasture) -> Diary? {

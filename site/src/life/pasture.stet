@@ -13,8 +13,11 @@ import ./herd { Herd, Kind }
 import ./mountain
 import ./sculpting { Brush }
 
-const longest_tick: F32 = 1.0 / 25
+const tick_seconds: F32 = 1.0 / 25
 const weatherings_a_day = 9
+
+// A mountain opens this far into the first morning, when the herds are already on their way.
+const opening_time: F32 = 14
 
 const territories: List<(Kind, Int)> = [
   (:nursery, 19), (:bachelors, 50), (:nursery, 81), (:bachelors, 111),
@@ -68,6 +71,15 @@ pub fn Pasture.new(seed: u16) -> Pasture {
   Pasture { ground, springs, herds, rng }
 }
 
+// A new mountain, as the viewer first sees it. That's exactly at a tick, so the third of a
+// microsecond that rounding leaves over is dropped.
+pub fn Pasture.opening(seed: u16) -> Pasture {
+  var pasture = Pasture(seed)
+  _ = pasture.pass(opening_time)
+  pasture.since_tick = 0
+  pasture
+}
+
 // This is none unless the bytes hold a mountain that keeps the rules, and can be carried on from.
 // Decoding checks what the types say: places are on the map, the soil adds up, and no calf is
 // bolder than its mother. Each part's `is_sound` checks the rest.
@@ -84,7 +96,7 @@ fn Pasture.is_sound(self) -> Bool {
     and is_count(@ground.soil_cut)
     and is_count(@days)
     and 0 <= @time < day.length
-    and 0 <= @since_tick < longest_tick
+    and 0 <= @since_tick < tick_seconds
     and @weathered == weathering_due(@time)
     and (if @yesterday is some(figures) { @days > 1 and figures.is_sound() } else { @days == 1 })
 }
@@ -92,30 +104,9 @@ fn Pasture.is_sound(self) -> Bool {
 // Lets time pass in even ticks, so that what happens doesn't depend on the pace or the frame rate.
 // It returns the mountain as it was at each sunrise on the way.
 pub fn Pasture.pass(edit self, seconds: F32) -> List<Pasture> {
-  claim @ground.soil.heights.sum() == old @ground.soil.heights.sum()
   claim result.size == @days - old @days
   claim every sunrise in result { old @days < sunrise.days <= @days }
 
-  // As in `advance`, only the animals' own steps and the weather move any soil.
-  claim never uses Soil.spill except [Ground.tread, Ground.weather]
-  claim never uses Ground.tread except [Family.step]
-  claim never uses Soil.reshape
-  claim never uses Ground.new
-
-  var sunrises = List<Pasture>()
-  due = replace(edit @since_tick, 0) + seconds
-  left_over = due % longest_tick
-  for _ in 0..((due - left_over) / longest_tick).round().to_int_clamped() {
-    today = @days
-    @tick(longest_tick)
-    if @days != today { sunrises.push(self) }
-  }
-
-  @since_tick = left_over
-  sunrises
-}
-
-pub fn Pasture.advance(edit self, seconds: F32) {
   // Nothing that happens by itself makes or loses any soil.
   claim @ground.soil.heights.sum() == old @ground.soil.heights.sum()
 
@@ -125,12 +116,21 @@ pub fn Pasture.advance(edit self, seconds: F32) {
   claim never uses Soil.reshape
   claim never uses Ground.new
 
-  ticks = (seconds / longest_tick).ceil().to_int_clamped()
-  for _ in 0..ticks { @tick(seconds / F32(ticks)) }
+  var sunrises = List<Pasture>()
+  due = replace(edit @since_tick, 0) + seconds
+  left_over = due % tick_seconds
+  for _ in 0..((due - left_over) / tick_seconds).round().to_int_clamped() {
+    today = @days
+    @tick()
+    if @days != today { sunrises.push(self) }
+  }
+
+  @since_tick = left_over
+  sunrises
 }
 
-fn Pasture.tick(edit self, seconds: F32) {
-  @time += seconds
+fn Pasture.tick(edit self) {
+  @time += tick_seconds
   if @time >= day.length {
     @yesterday = Figures(@herds, @changed_on == @days)
     (@days, @time, @weathered) = (@days + 1, 0, 0)
@@ -140,7 +140,9 @@ fn Pasture.tick(edit self, seconds: F32) {
   for visit in @weathered..due { @ground.weather(visit % cell_count) }
   @weathered = due
 
-  for edit herd in @herds { herd.live(edit @ground, @springs, edit @rng, @time, seconds) }
+  for edit herd in @herds {
+    herd.live(edit @ground, @springs, edit @rng, @time, tick_seconds)
+  }
 }
 
 fn weathering_due(time: F32) -> Int {

@@ -1,15 +1,12 @@
 import shading { vec2 }
+import ../testing/scenes { pass_to_time }
 import ./wayfinder { Tally }
-
-fn Pasture.advance_to(edit self, time: F32) {
-  @advance(if time > @time { time - @time } else { day.length - @time + time })
-}
 
 test "every animal drinks each day, and sleeps on high ground with its calf" {
   set_time_limit(120s)
   var pasture = Pasture(each(1, 2, 3, 4))
   for _ in 0..2 {
-    pasture.advance_to(day.last_step - 1)
+    pass_to_time(edit pasture, day.last_step - 1)
     for herd in pasture.herds {
       for member in herd.members {
         expect member.has_drunk and member.activity == :sleeping
@@ -18,7 +15,7 @@ test "every animal drinks each day, and sleeps on high ground with its calf" {
       }
     }
 
-    pasture.advance(10)
+    _ = pasture.pass(10)
   }
 }
 
@@ -29,7 +26,7 @@ fn mean_hairpins(tallies: [Tally]) -> F64 {
 test "mothers take longer and gentler routes than bachelors, with more hairpins" {
   set_time_limit(120s)
   var pasture = Pasture(each(1, 2, 3))
-  pasture.advance(day.length + day.last_drink)
+  _ = pasture.pass(day.length + day.last_drink)
   routes = pasture.herds.map(herd => herd.members.filter_map(member => member.last_descent))
   expect routes.map(tallies => tallies.size) == [4, 6, 4, 6]
   for mother in routes[0] + routes[2] {
@@ -45,7 +42,7 @@ test "mothers take longer and gentler routes than bachelors, with more hairpins"
 test "a day of hooves and weather moves soil, and loses none" {
   var pasture = Pasture(1)
   before = pasture.ground.soil.heights.sum()
-  pasture.advance(day.length)
+  _ = pasture.pass(day.length)
   expect pasture.ground.soil_cut > 10_000
   expect pasture.ground.soil.heights.sum() == before
 }
@@ -53,9 +50,9 @@ test "a day of hooves and weather moves soil, and loses none" {
 test "a herd goes after its spring when that's moved" {
   var pasture = Pasture(1)
   moved = Place { x: 120_000, y: 40_000 }
-  pasture.advance(20)
+  _ = pasture.pass(20)
   pasture.move_spring(3, moved)
-  pasture.advance_to(day.turning_home)
+  pass_to_time(edit pasture, day.turning_home)
   for member in pasture.herds[3].members {
     expect member.has_drunk and member.family.adult.place.meters_to(moved) < 10.0
   }
@@ -64,13 +61,13 @@ test "a herd goes after its spring when that's moved" {
 test "every animal still gets to water when a ridge is raised across its way" {
   set_time_limit(120s)
   var pasture = Pasture(each(1, 2, 3))
-  pasture.advance(15)
+  _ = pasture.pass(15)
   for _ in 0..2 {
     for x in 35..100 { pasture.sculpt(:raise, vec2(F32(x), 38), 0.4) }
   }
 
-  pasture.advance(day.length)
-  pasture.advance_to(day.last_drink)
+  _ = pasture.pass(day.length)
+  pass_to_time(edit pasture, day.last_drink)
   expect pasture.herds.all(herd => herd.members.all(member => member.has_drunk))
 }
 
@@ -78,15 +75,15 @@ test "a herd moves its bed when the old one is dug away" {
   var pasture = Pasture(1)
   old_bed = pasture.herds[1].bed()
   pasture.sculpt(:lower, mountain.in_meters(old_bed), 6)
-  pasture.advance_to(day.turning_home + 1)
+  pass_to_time(edit pasture, day.turning_home + 1)
   expect pasture.ground.rise(old_bed, pasture.herds[1].bed()) > 2 * meter
 }
 
 test "a herd strings out along its way" {
   var pasture = Pasture(1), overlaps = 0
-  pasture.advance(12)
+  _ = pasture.pass(12)
   for _ in 0..100 {
-    pasture.advance(0.2)
+    _ = pasture.pass(0.2)
     walking = pasture.herds[0].members.filter(
       member => member.is_traveling() and member.gait.striding > 0.9
     )
@@ -100,9 +97,9 @@ test "a herd strings out along its way" {
 
 test "a route is measured from bed, even if the spring is nudged on the way" {
   var pasture = Pasture(1)
-  pasture.advance(22)
+  _ = pasture.pass(22)
   pasture.move_spring(0, Place { ..pasture.springs[0], y: 63 * meter })
-  pasture.advance_to(day.last_drink)
+  pass_to_time(edit pasture, day.last_drink)
   expect pasture.herds[0].members.all(member => member.last_descent?.meters is some(100..=170))
 }
 
@@ -118,7 +115,7 @@ test "the same sunrise comes at any pace, however uneven the frames are" {
 
 test "between ticks, a mother and her calf are drawn moving at an even speed" {
   var pasture = Pasture(1), drawn = List<(Vec2, Vec2)>()
-  pasture.advance(5)
+  _ = pasture.pass(5)
   for _ in 0..120 {
     _ = pasture.pass(1.0 / 120)
     (mother, calf) = pasture.herds[0].members[0].gaits(pasture.time, pasture.since_tick)

@@ -73,8 +73,7 @@ fn springs_of(pasture: Pasture) -> List<u8> {
 }
 
 test "a mountain that breaks a rule is refused" {
-  var pasture = Pasture(3)
-  pasture.advance(14)
+  pasture = Pasture.opening(3)
   saves = [bytes.encode(pasture), forged(pasture, Fault.all[each(0..6)])]
   are_refused = saves.map(saved => Pasture.read(saved) is none)
   expect are_refused == [false, true]
@@ -82,8 +81,8 @@ test "a mountain that breaks a rule is refused" {
 
 test "whichever byte of a herd is changed, the mountain is refused or else carries on" {
   set_time_limit(8m)
-  var pasture = Pasture(3), rng = random.new(1), refused = 0
-  pasture.advance(14)
+  pasture = Pasture.opening(3)
+  var rng = random.new(1), refused = 0
   (whole, herd) = (bytes.encode(pasture), bytes.encode(pasture.herds[0].members))
   start = whole.find_bytes(herd) else panic("the herd is in there")
   for at in start..start + herd.size {

@@ -6,13 +6,14 @@ import ../rules/energy { step_cost }
 import ../rules/grid { Place, cell_count }
 import ../rules/ground { Ground }
 import ../rules/headings { Heading }
+import ../testing/scenes { tick }
 import ./day
 import ./mountain { in_meters, place_at }
 import ./pasture { Pasture }
 import ./sculpting { Brush }
 
-// An animal takes at most one step in so short a time.
-const ticks_a_second = 32
+// These are the page's own ticks, and an animal takes at most one step in each.
+const ticks_a_second = 25
 
 // `limit` is its calf's if it has one, and `drawn` is where the picture has it.
 data Sighting {
@@ -144,7 +145,7 @@ test "every move of a day of sculpting and calls is a fair step, which is paid f
 
     if has_calls { pasture.call(rng.below(4), rng.below(4), place_at(near)) }
     for _ in 0..ticks_a_second {
-      pasture.advance(1.0 / ticks_a_second)
+      tick(edit pasture)
       tracker.follow(pasture)
       if pasture.herds.any(herd => herd.members.any(member => member.is_waiting())) {
         has_lost_a_calf = true
@@ -175,7 +176,7 @@ test "every mother has a calf that's far more careful than she is, and no bachel
 
 test "a hurried day has the same moves as a slow one" {
   var hurried = Pasture(1), slow = Pasture(1)
-  hurried.advance(20)
-  for _ in 0..500 { slow.advance(0.04) }
+  _ = hurried.pass(20)
+  for _ in 0..500 { tick(edit slow) }
   expect sightings(hurried) == sightings(slow)
 }
