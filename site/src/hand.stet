@@ -1,36 +1,27 @@
 // What the viewer's pointer does to the mountain.
 import shading { Vec2 }
 import ./diary/diary { Diary }
-import ./life/mountain { in_meters, place_at }
+import ./life/mountain { place_at }
 import ./life/pasture { Pasture }
 import ./life/sculpting { Brush }
+import ./picking { Target }
+import ./picture/animals
 import ./picture/chalk { Line }
 import ./picture/lens { Lens, map_size }
 import ./rules/soil { Soil }
-import ./watching { Subject }
 
 // The brush works while it's held still, and also as it travels, so a quick stroke leaves a ridge.
 const meters_a_second: F32 = 3.5
 const meters_a_meter: F32 = 0.28
-const spring_reach: F32 = 4
 
-// A press takes an animal by any part that's drawn, or from this far off its body's middle, which
-// is less beside a spring. The middle of a pool is the spring's, whoever is wading in it.
-const animal_reach: F32 = 3
-const body_reach: F32 = 1.2
-const pool_middle: F32 = 2
+// A spring is never carried nearer than this to the map's edge, so its pool stays in sight.
+const spring_margin: F32 = 4
 
 // The fingers of a pinch land within this many seconds of each other.
 const pinch_gap: F32 = 0.15
 
 // A spring that's pressed isn't carried until the pointer moves, and nor is an animal called.
-type Grip =
-  | nothing
-  | pressed_spring(Int)
-  | carried_spring(Int)
-  | pressed_animal(Subject)
-  | calling(Subject)
-  | stroke(Stroke)
+type Grip = nothing | pressed(Target) | dragged(Target) | stroke(Stroke)
 
 // A stroke is aimed at the ground as it was at the start. Otherwise a hill would creep toward the
 // viewer as it grew under the pointer.
@@ -44,8 +35,7 @@ pub fn Hand.new() -> Hand { Hand {} }
 
 pub fn Hand.point(edit self, pointer: Vec2?) {
   @pointer = pointer
-  if @grip is :pressed_spring(index) { @grip = :carried_spring(index) }
-  if @grip is :pressed_animal(subject) { @grip = :calling(subject) }
+  if @grip is :pressed(target) { @grip = :dragged(target) }
 }
 
 // Takes hold of the animal or spring that's under the pointer, or else starts a stroke.
@@ -62,8 +52,8 @@ pub fn Hand.hold_back(edit self) { @held_back = 0 }
 
 pub fn Hand.release(edit self, edit diary: Diary, lens: Lens) {
   @apply(edit diary, lens, @held_back else 0)
-  if @grip is :calling(subject) and @spot(diary.present.ground.soil, lens) is some(spot) {
-    diary.call(subject.herd, subject.rank, place_at(spot))
+  if @grip is :dragged(:animal(id)) and @spot(diary.present.ground.soil, lens) is some(spot) {
+    diary.call(id, place_at(spot))
   }
 
   @grip = :nothing
@@ -91,11 +81,11 @@ pub fn Hand.work(edit self, edit diary: Diary, lens: Lens, seconds: F32) {
 fn Hand.apply(edit self, edit diary: Diary, lens: Lens, seconds: F32) {
   @held_back = none
   pointer = @pointer else return
-  if @grip is :carried_spring(index) {
+  if @grip is :dragged(:spring(index)) {
     at = lens.ground_under(diary.present.ground.soil, pointer)
     diary.move_spring(
       index,
-      place_at(at.max(Vec2.zero() + spring_reach).min(map_size - spring_reach)),
+      place_at(at.max(Vec2.zero() + spring_margin).min(map_size - spring_margin)),
     )
   } else if edit @grip is :stroke(stroke) {
     stroke.extend(lens.ground_under(stroke.before, pointer), edit diary, seconds)
@@ -113,37 +103,9 @@ fn Stroke.extend(edit self, to: Vec2, edit diary: Diary, seconds: F32) {
   @at = to
 }
 
-// The animal or spring that a press would take hold of.
+// Only Watch, which has no brush, calls an animal.
 fn grip_at(pointer: Vec2, brush: Brush?, pasture: Pasture, lens: Lens) -> Grip {
-  if brush is none and animal_under(pointer, pasture, lens) is some(subject) {
-    return :pressed_animal(subject)
-  }
-
-  if spring_under(pointer, pasture, lens) is some(index) {
-    :pressed_spring(index)
-  } else {
-    :nothing
-  }
-}
-
-// The spring that's drawn nearest to the pointer, if any is within reach.
-fn spring_under(pointer: Vec2, pasture: Pasture, lens: Lens, reach: F32 = spring_reach) -> Int? {
-  var best: Int? = none, nearest = reach
-  for index, spring in pasture.springs {
-    pool = lens.standing(pasture.ground.soil, in_meters(spring))
-    distance = (pool - lens.from_window(pointer)).length()
-    if distance < nearest { (best, nearest) = (index, distance) }
-  }
-
-  best
-}
-
-// The animal that the pointer is on or near, if it can be called.
-fn animal_under(pointer: Vec2, pasture: Pasture, lens: Lens) -> Subject? {
-  if spring_under(pointer, pasture, lens, reach: pool_middle) is not none { return none }
-  reach = if spring_under(pointer, pasture, lens) is none { animal_reach } else { body_reach }
-  subject = try watching.pick(pointer, pasture, lens, reach: reach)
-  if subject.can_be_called(pasture) { subject } else { none }
+  :pressed(picking.pressed(pointer, brush is none, pasture, lens) else return :nothing)
 }
 
 // A ring on the ground, around whatever the hand holds or a press would take hold of. A call has
@@ -153,15 +115,12 @@ pub fn Hand.lines(self, brush: Brush?, pasture: Pasture, lens: Lens) -> List<Lin
   soil = pasture.ground.soil
   match if @is_empty() { grip_at(pointer, brush, pasture, lens) } else { @grip } {
     :stroke(stroke) => chalk.ring(stroke.at, sculpting.radius, soil, lens)
-    :calling(subject) => {
-      ends = [subject.drawn_at(pasture, lens), lens.from_window(pointer)]
+    :dragged(:animal(id)) => {
+      ends = [animals.middle_of(pasture.vicuna(id), pasture, lens), lens.from_window(pointer)]
       ring = @spot(soil, lens).map(spot => chalk.ring(spot, 1, soil, lens))
       chalk.through(ends, chalk.call_color, 1.8) + (ring else [])
     }
-    :pressed_animal(subject) => chalk.ring(subject.at(pasture), body_reach + 0.5, soil, lens)
-    :pressed_spring(index) | :carried_spring(index) => {
-      chalk.ring(in_meters(pasture.springs[index]), spring_reach + 0.5, soil, lens)
-    }
+    :pressed(target) | :dragged(target) => target.ring(pasture, lens)
     :nothing if brush is none or lens.is_sky(soil, pointer) => []
     :nothing => chalk.ring(lens.ground_under(soil, pointer), sculpting.radius, soil, lens)
   }

@@ -1,5 +1,6 @@
 // What the hand takes hold of, and what it does to the ground and the springs.
 import shading { vec2 }
+import ./life/mountain { in_meters }
 import ./picture/animals { painted }
 import ./testing/pixels { on_spring, pointer_at, window }
 import ./testing/viewer { Pointer, Viewer, flick }
@@ -25,23 +26,22 @@ test "a press on any part of an animal, as it's painted, takes it, and the ring 
   pools = pasture.springs.map(spring => lens.standing(pasture.ground.soil, in_meters(spring)))
   points = painted(pasture, lens)
   expect points.size > 500
-  for (point, herd, rank) in points {
+  for (point, id) in points {
     var hand = Hand()
     hand.point(lens.to_window(point))
     ring_x = hand.ring_x(pasture, lens)
     hand.press(none, pasture, lens)
     to_pool = pools.map(pool => (pool - point).length()).min() else panic("there are four")
     if to_pool < 1.999 {
-      expect hand.grip is :pressed_spring(k) and (ring_x - pools[k].x).abs() < 0.01
-    } else if not pasture.herds[herd].can_call(rank) {
-      expect hand.grip is not :pressed_animal(_)
+      expect hand.grip is :pressed(:spring(k)) and (ring_x - pools[k].x).abs() < 0.01
+    } else if not pasture.herds[id.herd].can_call(id.rank) {
+      expect hand.grip is not :pressed(:animal(_))
     } else if to_pool > 2.001 {
-      expect hand.grip is :pressed_animal(taken) and (taken.herd, taken.rank) == (herd, rank)
-      expect (ring_x - pasture.herds[herd].members[rank].gait.at.x).abs() < 0.01
+      expect hand.grip is :pressed(:animal(taken)) and taken == id
+      expect (ring_x - pasture.vicuna(id).gait.at.x).abs() < 0.01
     }
 
-    tapped = watching.pick(lens.to_window(point), pasture, lens)
-    expect (tapped?.herd, tapped?.rank) == (some(herd), some(rank))
+    expect picking.tapped(lens.to_window(point), pasture, lens) == id
   }
 }
 
@@ -51,8 +51,8 @@ test "the ring stays on what's pressed, though an animal walks out from under th
   hand.point(lens.to_window(lens.standing(diary.present.ground.soil, at) - vec2(0, 1.5)))
   hand.press(none, diary.present, lens)
   diary.pass(3)
-  expect hand.grip is :pressed_animal(subject)
-    and (hand.ring_x(diary.present, lens) - subject.at(diary.present).x).abs() < 0.01
+  expect hand.grip is :pressed(:animal(id))
+    and (hand.ring_x(diary.present, lens) - diary.present.vicuna(id).gait.at.x).abs() < 0.01
 }
 
 fn height_at(world: World, at: Vec2) -> Int {

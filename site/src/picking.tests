@@ -2,8 +2,8 @@
 import shading { vec2 }
 import test_tabs
 import ./diary/diary { Diary }
-import ./life/mountain { in_meters, place_at }
-import ./life/pasture { Pasture }
+import ./life/mountain { place_at }
+import ./picture/animals { painted_at }
 import ./picture/lens { Slide }
 import ./rules/grid { Place }
 import ./testing/colors { color_at }
@@ -114,4 +114,35 @@ test "a drag from bare ground still looks around, even four meters from an anima
   held = viewer.sees_at(from)
   viewer.drag(:left_button, from, from + vec2(100, 0))
   expect (viewer.sees_at(from + vec2(100, 0)) - held).length() < 0.01 and viewer.has_called_nobody()
+}
+
+test "a tap on a calf watches its own mother" {
+  var world = World(3)
+  world.step(2)
+  for rank, mother in copy world.diary.present.herds[2].members {
+    calf = mother.calf else panic("she has no calf")
+    world.obey(:tap(pointer_at(world, calf.gait.at, above: 1)), :watch)
+    expect world.watched == VicunaId { herd: 2, rank }
+  }
+}
+
+test "a tap on any animal in a crowd watches its family, unless another is painted over it" (
+  seed: u16,
+  tenths: u8,
+) {
+  set_time_limit(120s)
+  var world = World.of(Diary(Pasture(seed)))
+  world.step(F32(tenths) / 10)
+  present = copy world.diary.present
+  for herd in 0..4 {
+    for rank, member in present.herds[herd].members {
+      var bodies: List<Vec2> = [pointer_at(world, member.gait.at, above: 1.5)]
+      if member.calf is some(calf) { bodies.push(pointer_at(world, calf.gait.at, above: 1)) }
+      for body in bodies {
+        world.obey(:tap(body), :watch)
+        seen = painted_at(world.lens.from_window(body), present, world.lens)
+        expect world.watched == (seen else VicunaId { herd, rank })
+      }
+    }
+  }
 }

@@ -2,6 +2,7 @@
 import shading { vec2 }
 import test_tabs { css, wait }
 import ./diary/diary { Diary }
+import ./life/pasture { VicunaId }
 import ./testing/page { click_and_wait, field_notes, open_page, twin }
 import ./testing/saves { save_of }
 import ./testing/scenes { pass_to_day, tick }
@@ -23,7 +24,7 @@ test "nobody has drunk yet as the second day dawns" {
 
 test "at every moment, the notes count those who have been seen drinking since sunrise" {
   set_time_limit(120s)
-  var pasture = Pasture(each(1, 2)), seen = Map<(Int, Int), Int>(), today = 1
+  var pasture = Pasture(each(1, 2)), seen = Map<VicunaId, Int>(), today = 1
   while today < 3 {
     tick(edit pasture)
     if pasture.days != today {
@@ -31,11 +32,9 @@ test "at every moment, the notes count those who have been seen drinking since s
       (seen, today) = (Map(), pasture.days)
     }
 
-    for k, herd in pasture.herds {
-      for rank, member in herd.members {
-        if member.activity == :drinking {
-          seen[(k, rank)] = if herd.kind == :nursery { 2 } else { 1 }
-        }
+    for id in pasture.ids() {
+      if pasture.vicuna(id).activity == :drinking {
+        seen[id] = if pasture.herds[id.herd].kind == :nursery { 2 } else { 1 }
       }
     }
 

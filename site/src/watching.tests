@@ -1,7 +1,9 @@
 // Watching an animal: what's shown of it, and when the lens lets it go.
+import shading { vec2 }
 import test_tabs { css, wait }
 import ./crosshair { Crosshair }
 import ./diary/diary { Diary }
+import ./picking
 import ./pointing
 import ./testing/colors { color_at, is_coat }
 import ./testing/page { drag, draw_after, open_page, twin }
@@ -28,9 +30,9 @@ test "a mother who's watched shows her limits, the way that she'll take, and wha
   expect tab.texts(css("hgroup p")) == [
     "A mother, on the way to water. She could manage {own}%, but keeps to her calf's {shared}%.",
   ]
-  subject =
-    pick(vec2(0.5, 0.5), world.diary.present, world.lens) else panic("she isn't in the middle")
-  lines = subject.sight_lines(world.diary.present, world.lens)
+  id = picking.tapped(vec2(0.5, 0.5), world.diary.present, world.lens)
+    else panic("she isn't in the middle")
+  lines = sight_lines(id, world.diary.present, world.lens)
   (refused, chosen) = (lines[0], lines[lines.size - 1])
   red = color_at(tab, world.lens.to_window(refused.from.mix(refused.to, 0.5)) * window)
   gold = color_at(tab, world.lens.to_window(chosen.from) * window)
@@ -47,7 +49,7 @@ test "a mother who's watched shows her limits, the way that she'll take, and wha
 test "a watched animal's caption says that it's called, and it weighs its steps only on a detour" {
   var viewer = Viewer(:watch, first_mountain(46))
   viewer.drag(:left_button, on_the_bachelor(viewer.world), on_the_bachelor(viewer.world))
-  subject = pick(
+  id = picking.tapped(
     on_the_bachelor(viewer.world) / window,
     viewer.world.diary.present,
     viewer.world.lens,
@@ -58,7 +60,7 @@ test "a watched animal's caption says that it's called, and it weighs its steps 
   viewer.drag(:left_button, on_the_bachelor(viewer.world), on_place(viewer.world, spot))
   viewer.world.step(2)
   expect viewer.world.caption()?.starts_with("A bachelor, called to the flag. He can") == true
-  expect subject.sight_lines(viewer.world.diary.present, viewer.world.lens).is_empty() != weighs
+  expect sight_lines(id, viewer.world.diary.present, viewer.world.lens).is_empty() != weighs
 
   while not viewer.world.diary.present.called_spots().is_empty() { viewer.world.step(0.04) }
   expect viewer.world.caption()?.starts_with("A bachelor, grazing.") == true

@@ -4,12 +4,15 @@ import shading { Vec2, mix, vec2 }
 import ./diary/diary { Diary }
 import ./hand { Hand }
 import ./life/mountain { in_meters }
+import ./life/pasture { VicunaId }
 import ./life/sculpting { Brush }
+import ./picking
+import ./picture/animals
 import ./picture/chalk
 import ./picture/daylight { Daylight }
 import ./picture/lens { Lens, Slide }
 import ./picture/scene
-import ./watching { Subject }
+import ./watching
 
 const watching_zoom: F32 = 2.8
 
@@ -64,8 +67,8 @@ pub type World {
   pub readonly diary: Diary,
   pub readonly lens: Lens = opening_lens,
   pub readonly open_page: Int? = none,
+  pub readonly watched: VicunaId? = none,
   hand: Hand = Hand(),
-  subject: Subject? = none,
   wanted_zoom: F32? = none,
   clock: F64 = 0.0,
 }
@@ -117,10 +120,10 @@ pub fn World.obey(edit self, request: Request, tool: Tool) {
     :leave => @let_go()
     :slide(slide) | :pan(slide) => if @hand.is_empty() {
       (@lens, @wanted_zoom) = (@lens.slid(slide), none)
-      if request is :pan(_) { @subject = none }
+      if request is :pan(_) { @watched = none }
     }
-    :tap(pointer) => if tool == :watch { @watch(watching.pick(pointer, @diary.present, @lens)) }
-    :look_away => if @subject is not none { @watch(none) }
+    :tap(pointer) => if tool == :watch { @watch(picking.tapped(pointer, @diary.present, @lens)) }
+    :look_away => if @watched is not none { @watch(none) }
     :new_mountain(seed) => {
       @diary.start_over(seed)
       self = World { diary: @diary, lens: @lens, wanted_zoom: 1 }
@@ -147,9 +150,9 @@ fn World.let_go(edit self) {
   @diary.end_change()
 }
 
-fn World.watch(edit self, subject: Subject?) {
-  @subject = subject
-  @wanted_zoom = if subject is none { 1 } else { watching_zoom }
+fn World.watch(edit self, id: VicunaId?) {
+  @watched = id
+  @wanted_zoom = if id is none { 1 } else { watching_zoom }
 }
 
 // The hand works in the viewer's own time, so the mountain can be sculpted while it's paused.
@@ -162,8 +165,8 @@ pub fn World.step(edit self, seconds: F32, pace: Pace = :walking) {
 }
 
 fn World.glide(edit self, share: F32) {
-  center = if @subject is some(subject) {
-    subject.drawn_at(@diary.present, @lens)
+  center = if @watched is some(id) {
+    animals.middle_of(@diary.present.vicuna(id), @diary.present, @lens)
   } else {
     @lens.center()
   }
@@ -177,7 +180,7 @@ fn World.glide(edit self, share: F32) {
 pub fn World.caption(self) -> Text? {
   if @open_page is not none { return "The present waits while you look around." }
 
-  @subject.map(subject => subject.caption(@diary.present))
+  @watched.map(id => watching.caption(id, @diary.present))
 }
 
 pub fn World.draw(self, canvas: HTMLCanvasElement, tool: Tool) {
@@ -188,7 +191,7 @@ pub fn World.draw(self, canvas: HTMLCanvasElement, tool: Tool) {
 
   present = @diary.present
   var lines = @hand.lines(tool.brush, present, @lens)
-  if @subject is some(subject) { lines.append(subject.sight_lines(present, @lens)) }
+  if @watched is some(id) { lines.append(watching.sight_lines(id, present, @lens)) }
   for spot in present.called_spots() {
     lines.append(chalk.flag(@lens.standing(present.ground.soil, in_meters(spot)), @lens))
   }

@@ -1,6 +1,4 @@
-// The world as a whole: time, taps in a crowd, and what waits while the diary is open.
-import ./life/pasture { Pasture }
-import ./picture/animals
+// The world as a whole: its time, and what waits while the diary is open.
 import ./testing/pixels { pointer_at }
 import ./testing/scenes { are_the_same }
 import ./testing/viewer { flick }
@@ -23,39 +21,6 @@ test "whatever the viewer does, the herds go on, and time alone makes or loses n
     soil = world.diary.present.ground.soil.heights.sum()
     world.step(0.1, pace: gesture.pace)
     expect world.diary.present.ground.soil.heights.sum() == soil
-  }
-}
-
-test "a tap on a calf watches its own mother" {
-  var world = World(3)
-  world.step(2)
-  for mother in copy world.diary.present.herds[2].members {
-    calf = mother.calf else panic("she has no calf")
-    world.obey(:tap(pointer_at(world, calf.gait.at, above: 1)), :watch)
-    watched = world.subject?.drawn_at(world.diary.present, world.lens)
-    expect watched?.x == mother.gait.at.x
-  }
-}
-
-test "a tap on any animal in a crowd watches its family" (seed: u16, tenths: u8) {
-  set_time_limit(120s)
-  var world = World { diary: Diary(Pasture(seed)) }
-  world.step(F32(tenths) / 10)
-  for member in world.diary.present.herds.flat_map(herd => herd.members) {
-    var bodies: List<Vec2> = [pointer_at(world, member.gait.at, above: 1.5)]
-    if member.calf is some(calf) { bodies.push(pointer_at(world, calf.gait.at, above: 1)) }
-    for body in bodies {
-      world.obey(:tap(body), :watch)
-
-      // Another animal may be drawn over that very spot. hand.tests checks which is in front.
-      present = world.diary.present
-      seen = match animals.drawn_at(world.lens.from_window(body), present, world.lens) {
-        some((herd, rank)) => present.herds[herd].members[rank].gait.at
-        none => member.gait.at
-      }
-
-      expect world.subject?.drawn_at(present, world.lens).x == seen.x
-    }
   }
 }
 

@@ -1,7 +1,7 @@
 // Mountains come out the same to the byte, from one version of the program to the next.
 import ../rules/grid { Place }
 import ../testing/saves { fingerprint, save_of }
-import ../testing/scenes { call_the_bachelor, first_mountain, pass_to_day }
+import ../testing/scenes { call_the_bachelor, first_mountain, mother_id, pass_to_day }
 import ./diary { Diary }
 import ./save_file
 
@@ -26,7 +26,7 @@ test "two calls, and the day after them, always come out the same" {
   set_time_limit(120s)
   var diary = first_mountain(46)
   call_the_bachelor(edit diary, Place { x: 90_000, y: 20_000 })
-  diary.call(0, 3, Place { x: 33_000, y: 69_000 })
+  diary.call(mother_id, Place { x: 33_000, y: 69_000 })
   diary.pass(10)
   expect fingerprint(save_of(diary)) == (381_805, 423_243_781)
   diary.pass(120)

@@ -1,6 +1,6 @@
 // The present, and the pages that record how it came about. A page is the whole world, frozen.
 import shading { Vec2 }
-import ../life/pasture { Pasture }
+import ../life/pasture { Pasture, VicunaId }
 import ../life/sculpting { Brush }
 import ../rules/grid { Place }
 
@@ -96,12 +96,12 @@ pub fn Diary.move_spring(edit self, index: Int, place: Place) {
   @present.move_spring(index, place)
 }
 
-pub fn Diary.call(edit self, herd: Int, rank: Int, spot: Place) {
+pub fn Diary.call(edit self, id: VicunaId, spot: Place) {
   claim @can_return_to(old self)
 
-  if not @present.herds[herd].can_call(rank) { return }
+  if not @present.can_call(id) { return }
   @before_edit()
-  @present.call(herd, rank, spot)
+  @present.call(id, spot)
 }
 
 fn Diary.before_edit(edit self) {

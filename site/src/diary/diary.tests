@@ -1,7 +1,8 @@
 import shading { vec2 }
 import ../life/day
 import ../testing/scenes {
-  are_the_same, bachelor, call_the_bachelor, far_spot, first_mountain, near_spot, pass_to_day,
+  are_the_same, bachelor, bachelor_id, call_the_bachelor, far_spot, first_mountain, near_spot,
+  pass_to_day,
 }
 
 fn days_of(diary: Diary) -> List<Int> { diary.pages.map(page => page.days) }
@@ -151,6 +152,6 @@ test "a call takes the same steps at 1× as at 16×, and after going back to the
 test "calling an animal that's asleep leaves nothing to undo or to save" {
   var diary = Diary.of_new_mountain(3)
   diary.pass(96)
-  diary.call(3, 4, near_spot)
+  diary.call(bachelor_id, near_spot)
   expect diary.undos.is_empty() and diary.edits == 0
 }

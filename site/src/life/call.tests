@@ -3,18 +3,19 @@ import shading { Vec2, direction, vec2 }
 import ../rules/grid { cell_count }
 import ../rules/slopes { ramp }
 import ../testing/scenes {
-  are_the_same, bachelor, far_spot, first_mountain, near_spot, pass_to_time, tick,
+  are_the_same, bachelor, bachelor_id, far_spot, first_mountain, mother_id, near_spot, pass_to_time,
+  tick,
 }
 import ./mountain { center_of, in_meters, place_at }
-import ./pasture { Pasture }
+import ./pasture { Pasture, VicunaId }
 import ./vicuna { Activity, Vicuna }
 
 // How one animal is at each tick, up to the one at which its call ends.
-fn follow_call(edit pasture: Pasture, herd: Int, rank: Int) -> List<Vicuna> {
-  var seen: List<Vicuna> = [pasture.herds[herd].members[rank]]
-  while pasture.herds[herd].members[rank].call is not none {
+fn follow_call(edit pasture: Pasture, id: VicunaId) -> List<Vicuna> {
+  var seen: List<Vicuna> = [pasture.vicuna(id)]
+  while pasture.vicuna(id).call is not none {
     tick(edit pasture)
-    seen.push(pasture.herds[herd].members[rank])
+    seen.push(pasture.vicuna(id))
   }
 
   seen
@@ -33,10 +34,10 @@ test "the bachelor walks straight to a spot nearby, and is home that night" {
   var pasture = first_mountain(46).present
   before = copy bachelor(pasture)
   expect (before.gait.at - vec2(101, 62)).length() < 1 and before.activity == :grazing
-  pasture.call(3, 4, near_spot)
+  pasture.call(bachelor_id, near_spot)
   expect pasture.called_spots() == [near_spot] and bachelor(pasture).gait == before.gait
 
-  seen = follow_call(edit pasture, 3, 4)
+  seen = follow_call(edit pasture, bachelor_id)
   expect pasture.time < 51 and widest_drift(seen, near_spot) < 0.1
   expect place_of(bachelor(pasture)).meters_to(near_spot) <= 1.0
   expect pasture.ground.ledges[place_of(bachelor(pasture)).cell()].width > 0
@@ -49,8 +50,8 @@ test "the bachelor walks straight to a spot nearby, and is home that night" {
 
 test "a far call ends after 15 seconds of steady walking, and the bachelor turns for home" {
   var pasture = first_mountain(46).present
-  pasture.call(3, 4, far_spot)
-  seen = follow_call(edit pasture, 3, 4)
+  pasture.call(bachelor_id, far_spot)
+  seen = follow_call(edit pasture, bachelor_id)
   expect seen.size == 1 + 15 * 25 and widest_drift(seen, far_spot) < 0.2
   expect seen[..seen.size - 1].all(animal => animal.posture() == :upright)
   expect 65 < bachelor(pasture).gait.walked - seen[0].gait.walked < 66.01
@@ -71,8 +72,9 @@ test "on easy ground a call is walked straight, whichever way it points, even in
   grazing = first_mountain(46).present
   for spot in [(127_999, 71_999), (101_200, 71_999), (50_000, 65_000), (45_000, 71_999)] {
     var pasture = copy grazing
-    pasture.call(3, 4, Place { x: spot.0, y: spot.1 })
-    expect widest_drift(follow_call(edit pasture, 3, 4), Place { x: spot.0, y: spot.1 }) < 0.3
+    pasture.call(bachelor_id, Place { x: spot.0, y: spot.1 })
+    expect widest_drift(follow_call(edit pasture, bachelor_id), Place { x: spot.0, y: spot.1 })
+      < 0.3
     expect place_of(bachelor(pasture)).meters_to(Place { x: spot.0, y: spot.1 }) <= 1.0
   }
 }
@@ -80,32 +82,32 @@ test "on easy ground a call is walked straight, whichever way it points, even in
 test "several animals each walk to their latest call, and a calf follows its mother" {
   var pasture = first_mountain(46).present
   meadow = Place { x: 33_000, y: 69_000 }
-  pasture.call(3, 4, far_spot)
-  pasture.call(0, 3, meadow)
+  pasture.call(bachelor_id, far_spot)
+  pasture.call(mother_id, meadow)
   pass_to_time(edit pasture, 47)
-  pasture.call(3, 4, near_spot)
+  pasture.call(bachelor_id, near_spot)
   expect pasture.called_spots() == [meadow, near_spot]
 
-  mother = follow_call(edit pasture, 0, 3).last() else panic("she was seen")
+  mother = follow_call(edit pasture, mother_id).last() else panic("she was seen")
   expect place_of(mother).meters_to(meadow) <= 1.0
   expect mother.family.calf is some(calf) and calf.place.meters_to(meadow) < 5.0
-  _ = follow_call(edit pasture, 3, 4)
+  _ = follow_call(edit pasture, bachelor_id)
   expect place_of(bachelor(pasture)).meters_to(near_spot) <= 1.0
 }
 
 test "a new call has its own 15 seconds, and outlasts a move of the spring" {
   var pasture = first_mountain(46).present
-  pasture.call(3, 4, far_spot)
+  pasture.call(bachelor_id, far_spot)
   pass_to_time(edit pasture, 50)
-  pasture.call(3, 4, far_spot)
+  pasture.call(bachelor_id, far_spot)
   pasture.move_spring(3, near_spot)
-  expect follow_call(edit pasture, 3, 4).size == 1 + 15 * 25
+  expect follow_call(edit pasture, bachelor_id).size == 1 + 15 * 25
 }
 
 test "a sleeping animal can't be called" {
   var pasture = first_mountain(110).present
   before = copy pasture
-  pasture.call(3, 4, near_spot)
+  pasture.call(bachelor_id, near_spot)
   expect are_the_same(pasture, before)
 }
 
@@ -115,8 +117,8 @@ test "a called animal doesn't drink as it passes, and its steps count in its rou
   while place_of(bachelor(pasture)).meters_to(pasture.springs[3]) > 4.6 { tick(edit pasture) }
   start = in_meters(place_of(bachelor(pasture)))
   beyond = place_at(start.mix(in_meters(pasture.springs[3]), 3.2))
-  pasture.call(3, 4, beyond)
-  seen = follow_call(edit pasture, 3, 4)
+  pasture.call(bachelor_id, beyond)
+  seen = follow_call(edit pasture, bachelor_id)
   expect seen.any(animal => place_of(animal).meters_to(pasture.springs[3]) < 1.0)
   expect seen.all(animal => not animal.has_drunk)
 
@@ -139,7 +141,7 @@ test "a called animal doesn't drink as it passes, and its steps count in its rou
 fn keep_out_until(edit pasture: Pasture, time: F32) {
   while pasture.time < time {
     is_on_the_right = place_of(bachelor(pasture)).x > 64_000
-    pasture.call(3, 4, Place { x: if is_on_the_right { 1000 } else { 127_000 }, y: 69_000 })
+    pasture.call(bachelor_id, Place { x: if is_on_the_right { 1000 } else { 127_000 }, y: 69_000 })
     pass_to_time(edit pasture, min(pasture.time + 5, time + 0.04))
   }
 }
@@ -149,11 +151,11 @@ test "a call ends when stragglers lie down, and the next day is an ordinary one"
   var pasture = first_mountain(46).present
   keep_out_until(edit pasture, 113)
   expect bachelor(pasture).call is not none
-  _ = follow_call(edit pasture, 3, 4)
+  _ = follow_call(edit pasture, bachelor_id)
   expect 114 <= pasture.time < 114.05
 
   lay_at = place_of(bachelor(pasture))
-  pasture.call(3, 4, near_spot)
+  pasture.call(bachelor_id, near_spot)
   expect pasture.called_spots().is_empty()
   pass_to_time(edit pasture, 119)
   expect bachelor(pasture).activity == :sleeping and place_of(bachelor(pasture)) == lay_at
@@ -163,11 +165,13 @@ test "a call ends when stragglers lie down, and the next day is an ordinary one"
 }
 
 test "a call up the face goes straight as far as it can, and then in zigzags" {
-  (herd, rank, spot) =
-    each((3, 4, Place { x: 101_000, y: 40_000 }), (0, 3, Place { x: 25_000, y: 45_000 }))
+  (id, spot) = each(
+    (bachelor_id, Place { x: 101_000, y: 40_000 }),
+    (mother_id, Place { x: 25_000, y: 45_000 }),
+  )
   var pasture = first_mountain(46).present
-  pasture.call(herd, rank, spot)
-  seen = follow_call(edit pasture, herd, rank)
+  pasture.call(id, spot)
+  seen = follow_call(edit pasture, id)
   turned_at = seen.find_where(animal => animal.call?.detour is not none) else panic("it's steep")
   foot = place_of(seen[turned_at - 1])
   onward = place_at(in_meters(foot) + (in_meters(spot) - in_meters(foot)).normalize_or_zero())
@@ -202,18 +206,16 @@ test "on an untouched mountain, everyone gets to a spot 12 meters off in any dir
   set_time_limit(120s)
   var pasture = first_mountain(each(18, 46)).present
   var rng = random.new(each(1, 2))
-  var spots = Map<(Int, Int), Place>()
-  for k, herd in copy pasture.herds {
-    for rank, member in herd.members {
-      spots[(k, rank)] = place_at(member.gait.at + direction(F32(rng.float()) * 6.3) * 12)
-      pasture.call(k, rank, spots[(k, rank)])
-    }
+  var spots = Map<VicunaId, Place>()
+  for id in pasture.ids() {
+    spots[id] = place_at(pasture.vicuna(id).gait.at + direction(F32(rng.float()) * 6.3) * 12)
+    pasture.call(id, spots[id])
   }
 
   expect pasture.called_spots().size == 20
   while not pasture.called_spots().is_empty() {
     tick(edit pasture)
-    spots.retain((who, spot) => place_of(pasture.herds[who.0].members[who.1]).meters_to(spot) > 1.0)
+    spots.retain((id, spot) => place_of(pasture.vicuna(id)).meters_to(spot) > 1.0)
   }
 
   expect spots.is_empty()
@@ -221,7 +223,7 @@ test "on an untouched mountain, everyone gets to a spot 12 meters off in any dir
 
 test "a save is refused if its call was made later, or should have ended" {
   var pasture = first_mountain(46).present
-  pasture.call(3, 4, far_spot)
+  pasture.call(bachelor_id, far_spot)
   call = bachelor(pasture).call else panic("he was called")
   are_refused = [call.made_at, 32, 31, 47, F32(0) / 0].map(made_at => {
     forged =
@@ -235,7 +237,7 @@ test "a save is refused if its call was made later, or should have ended" {
 test "whichever byte of a call is changed, the mountain is refused or else the call ends in time" {
   set_time_limit(120s)
   var pasture = first_mountain(46).present, rng = random.new(1), opened = 0
-  pasture.call(3, 4, Place { x: 101_000, y: 5000 })
+  pasture.call(bachelor_id, Place { x: 101_000, y: 5000 })
   pass_to_time(edit pasture, 60)
   call = bachelor(pasture).call else panic("he's still on his way")
   (whole, honest) = (bytes.encode(pasture), bytes.encode(call))
@@ -244,7 +246,7 @@ test "whichever byte of a call is changed, the mountain is refused or else the c
     var changed = copy whole
     changed[at] = u8(rng.below(256))
     var restored = Pasture.read(changed) else continue
-    expect follow_call(edit restored, 3, 4).size <= 1 + 15 * 25
+    expect follow_call(edit restored, bachelor_id).size <= 1 + 15 * 25
     opened += 1
   }
 
@@ -259,7 +261,7 @@ test "after a day of calls to anywhere, everyone is asleep by sunrise, and drink
     pass_to_time(edit pasture, F32(second))
     for herd in 0..4 {
       spot = Place { x: rng.below(128_000), y: rng.below(72_000) }
-      pasture.call(herd, rng.below(pasture.herds[herd].members.size), spot)
+      pasture.call(VicunaId { herd, rank: rng.below(pasture.herds[herd].members.size) }, spot)
     }
   }
 

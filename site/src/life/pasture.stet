@@ -12,6 +12,7 @@ import ./figures { Figures }
 import ./herd { Herd, Kind }
 import ./mountain
 import ./sculpting { Brush }
+import ./vicuna { Vicuna }
 
 const tick_seconds: F32 = 1.0 / 25
 const weatherings_a_day = 9
@@ -22,6 +23,9 @@ const opening_time: F32 = 14
 const territories: List<(Kind, Int)> = [
   (:nursery, 19), (:bachelors, 50), (:nursery, 81), (:bachelors, 111),
 ]
+
+// Which adult, by its herd's number and its rank there. A calf goes by its mother's.
+pub data VicunaId { herd: Int, rank: Int }
 
 // `time` is in seconds since sunrise, and `since_tick` is the seconds that don't yet make a tick.
 // The weather works its way through the cells in order, and `weathered` is how many it has visited
@@ -159,12 +163,25 @@ pub fn Pasture.sculpt(edit self, brush: Brush, center: Vec2, amount: F32) {
   @changed_on = @days
 }
 
-// Calls one of a herd's adults to a spot, unless it's asleep or it's time that it was.
-pub fn Pasture.call(edit self, herd: Int, rank: Int, spot: Place) {
-  spec animal = (old @herds)[herd].members[rank]
-  spec time = (old @herds)[herd].outing.time
+pub fn Pasture.ids(self) -> List<VicunaId> {
+  var all = List<VicunaId>()
+  for herd in 0..@herds.size {
+    for rank in 0..@herds[herd].members.size { all.push(VicunaId { herd, rank }) }
+  }
+
+  all
+}
+
+pub fn Pasture.vicuna(self, id: VicunaId) -> read Vicuna { @herds[id.herd].members[id.rank] }
+
+pub fn Pasture.can_call(self, id: VicunaId) -> Bool { @herds[id.herd].can_call(id.rank) }
+
+// Calls an adult to a spot, unless it's asleep or it's time that it was.
+pub fn Pasture.call(edit self, id: VicunaId, spot: Place) {
+  spec animal = (old @herds)[id.herd].members[id.rank]
+  spec time = (old @herds)[id.herd].outing.time
   claim if animal.activity != :sleeping and time < day.last_step {
-    @herds[herd].members[rank].call is some(call)
+    @herds[id.herd].members[id.rank].call is some(call)
       and call.spot == spot
       and identical(call.made_at, time)
       and @changed_on == @days
@@ -173,16 +190,16 @@ pub fn Pasture.call(edit self, herd: Int, rank: Int, spot: Place) {
   }
 
   // Nobody moves, and nobody else hears it.
-  claim identical(@herds[herd].members[rank].family, animal.family)
+  claim identical(@herds[id.herd].members[id.rank].family, animal.family)
   claim every k in 0..@herds.size {
     every other in 0..@herds[k].members.size {
-      (k == herd and other == rank)
+      (k == id.herd and other == id.rank)
         or identical(@herds[k].members[other], (old @herds)[k].members[other])
     }
   }
 
-  if not @herds[herd].can_call(rank) { return }
-  @herds[herd].call(rank, spot)
+  if not @can_call(id) { return }
+  @herds[id.herd].call(id.rank, spot)
   @changed_on = @days
 }
 

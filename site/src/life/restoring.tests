@@ -4,7 +4,7 @@ import random
 import shading { vec2 }
 import ../testing/scenes { are_the_same }
 import ./mountain { place_at }
-import ./pasture { Pasture }
+import ./pasture { Pasture, VicunaId }
 import ./sculpting { Brush }
 
 test "a mountain that's read back every second of a hard day lives just as one that isn't" {
@@ -24,9 +24,9 @@ test "a mountain that's read back every second of a hard day lives just as one t
     }
 
     if has_calls {
-      (herd, rank) = (rng.below(4), rng.below(4))
-      kept.call(herd, rank, place_at(near))
-      restored.call(herd, rank, place_at(near))
+      id = VicunaId { herd: rng.below(4), rank: rng.below(4) }
+      kept.call(id, place_at(near))
+      restored.call(id, place_at(near))
     }
 
     restored = Pasture.read(bytes.encode(restored)) else panic("a sound mountain was refused")

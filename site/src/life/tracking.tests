@@ -9,7 +9,7 @@ import ../rules/headings { Heading }
 import ../testing/scenes { tick }
 import ./day
 import ./mountain { in_meters, place_at }
-import ./pasture { Pasture }
+import ./pasture { Pasture, VicunaId }
 import ./sculpting { Brush }
 
 // These are the page's own ticks, and an animal takes at most one step in each.
@@ -143,7 +143,10 @@ test "every move of a day of sculpting and calls is a fair step, which is paid f
       pasture.move_spring(rng.below(4), place_at(near + vec2(0, 20)))
     }
 
-    if has_calls { pasture.call(rng.below(4), rng.below(4), place_at(near)) }
+    if has_calls {
+      pasture.call(VicunaId { herd: rng.below(4), rank: rng.below(4) }, place_at(near))
+    }
+
     for _ in 0..ticks_a_second {
       tick(edit pasture)
       tracker.follow(pasture)

@@ -19,15 +19,18 @@ const fawn = srgb(0xe6a869)
 const fleece = srgb(0xfff0d4)
 const umber = srgb(0x2e1b12)
 
-// They're drawn larger than life, so that they can be seen.
-const adult_meters: F32 = 2
-const calf_meters: F32 = 1.3
+// They're drawn larger than life, so that they can be seen. `size` is a body's length in meters,
+// and `middle` is how far its middle stands above the ground, about three quarters of that.
+table Age | size: F32 | middle: F32 | coat: Rgb {
+  adult   | 2         | 1.5         | cinnamon
+  calf    | 1.3       | 1           | fawn
+}
 
 // The dark line around an animal is about this wide when the whole mountain is in view.
-const outline_meters: F32 = 0.2
+pub const outline_meters: F32 = 0.2
 
 // `feet` is a point of the picture, and `tilt` is how much the ground there drops to the right.
-data Figure { gait: Gait, feet: Vec2, tilt: F32, size: F32, coat: Rgb }
+pub data Figure { gait: Gait, feet: Vec2, tilt: F32, size: F32, coat: Rgb }
 
 pub fn draw(edit pass: RenderPass, pasture: Pasture, land: Land, lens: Lens, light: Daylight) {
   pass.draw_quads(
@@ -51,35 +54,35 @@ fn figures(pasture: Pasture, lens: Lens) -> List<Figure> {
   all.sorted_by(figure => figure.gait.at.y)
 }
 
-fn figures_of(member: Vicuna, pasture: Pasture, lens: Lens) -> List<Figure> {
+pub fn figures_of(member: Vicuna, pasture: Pasture, lens: Lens) -> List<Figure> {
   (adult, calf) = member.gaits(pasture.time, pasture.since_tick)
-  own = Figure(adult, adult_meters, cinnamon, pasture, lens)
-  if calf is some(gait) { [own, Figure(gait, calf_meters, fawn, pasture, lens)] } else { [own] }
+  own = Figure(adult, :adult, pasture, lens)
+  if calf is some(gait) { [own, Figure(gait, :calf, pasture, lens)] } else { [own] }
 }
 
-// The herd and rank of the animal that's drawn at a point of the picture, or whose calf is. Where
-// they overlap, it's the one in front.
-pub fn drawn_at(point: Vec2, pasture: Pasture, lens: Lens) -> (Int, Int)? {
-  var best: (Int, Int)? = none, least_gap = outline_meters, front: F32 = 0
-  for number, herd in pasture.herds {
-    for rank, member in herd.members {
-      for figure in figures_of(member, pasture, lens) {
-        gap = max(figure.outside(point) * figure.size, 0)
-        if gap < least_gap or (gap == least_gap and figure.gait.at.y >= front) {
-          (best, least_gap, front) = ((number, rank), gap, figure.gait.at.y)
-        }
-      }
-    }
-  }
-
-  best
+// The middle of an adult's body, in the picture, as of the latest tick.
+pub fn middle_of(member: Vicuna, pasture: Pasture, lens: Lens) -> Vec2 {
+  lens.standing(pasture.ground.soil, member.gait.at) - vec2(0, Age.adult.middle)
 }
 
-fn Figure.new(gait: Gait, size: F32, coat: Rgb, pasture: Pasture, lens: Lens) -> Figure {
+// The same for it and any calf.
+pub fn middles_of(member: Vicuna, pasture: Pasture, lens: Lens) -> List<Vec2> {
+  own = middle_of(member, pasture, lens)
+  calf = member.calf else return [own]
+  [own, lens.standing(pasture.ground.soil, calf.gait.at) - vec2(0, Age.calf.middle)]
+}
+
+fn Figure.new(gait: Gait, age: Age, pasture: Pasture, lens: Lens) -> Figure {
   soil = pasture.ground.soil
   tilt =
     (lens.standing(soil, gait.at + vec2(1, 0)).y - lens.standing(soil, gait.at - vec2(1, 0)).y) / 2
-  Figure { gait, feet: lens.standing(soil, gait.at), tilt: tilt.clamp(-0.3, 0.3), size, coat }
+  Figure {
+    gait,
+    feet: lens.standing(soil, gait.at),
+    tilt: tilt.clamp(-0.3, 0.3),
+    size: age.size,
+    coat: age.coat,
+  }
 }
 
 // A point of the picture in its own units: as its legs have it, and as its body does, which bobs
@@ -101,6 +104,9 @@ fn Figure.outside(self, point: Vec2) -> F32 {
   (head, muzzle) = @head()
   min(min(torso(on_body), neck(on_body, head, muzzle)), @legs(at))
 }
+
+// The same in meters, but it's 0 anywhere inside.
+pub fn Figure.gap_to(self, point: Vec2) -> F32 { max(@outside(point) * @size, 0) }
 
 fn Figure.color_at(self, point: Vec2, blur: F32, sunlit: F32, light: Daylight) -> Rgba {
   (offset, outside) = ((point - @feet) / @size, @outside(point))

@@ -2,7 +2,7 @@
 import bytes
 import shading { vec2 }
 import ../diary/diary { Diary }
-import ../life/pasture { Pasture }
+import ../life/pasture { Pasture, VicunaId }
 import ../life/vicuna { Vicuna }
 import ../rules/grid { Place }
 import ./pixels { in_window }
@@ -15,14 +15,19 @@ pub fn first_mountain(time: F32) -> Diary {
 }
 
 // At 46 seconds on the first mountain, he's grazing 101 m across and 62 m from the back.
-pub fn bachelor(pasture: Pasture) -> read Vicuna { pasture.herds[3].members[4] }
+pub const bachelor_id = VicunaId { herd: 3, rank: 4 }
+
+pub fn bachelor(pasture: Pasture) -> read Vicuna { pasture.vicuna(bachelor_id) }
+
+// At the same time, she's grazing with her calf beside the leftmost pool.
+pub const mother_id = VicunaId { herd: 0, rank: 3 }
 
 // These are in the valley. The bachelor can reach the first in one call, but not the second.
 pub const near_spot = Place { x: 111_000, y: 69_000 }
 pub const far_spot = Place { x: 1000, y: 70_000 }
 
 pub fn call_the_bachelor(edit diary: Diary, spot: Place) {
-  diary.call(3, 4, spot)
+  diary.call(bachelor_id, spot)
   diary.end_change()
 }
 
