@@ -5,12 +5,16 @@ import graphics
 import widgets/dialog
 import widgets/toasts
 import widgets/tooltips
-import ./controls { Stage, Toolbar }
+import ./controls
 import ./diary/save_file { Writer }
 import ./keeping
+import ./questions
 import ./report { Report }
+import ./requests
 import ./shelf { BrowserShelf, Shelf }
+import ./stage { Stage }
 import ./timeline { Entry, Timeline }
+import ./toolbar { Toolbar }
 import ./world { Request, World }
 
 with Shelf = BrowserShelf {}
@@ -43,7 +47,7 @@ task play {
 
   var world = if await keeping.load() is some(diary) { World.of(diary) } else { World(first_seed) }
   var writer = Writer(world.diary)
-  for request in controls.take_requests() { obey(edit world, request.unseen()) }
+  for request in requests.take_all() { obey(edit world, request.unseen()) }
 
   var last_frame = await Window.next_frame()
   loop {
@@ -52,7 +56,7 @@ task play {
       // A hidden tab gets no frames, so the gap is limited.
       show_frame(edit world, canvas, F32(min(frame - last_frame, 100.0) / 1000.0))
     } else {
-      for request in controls.take_requests() { obey(edit world, request.unseen()) }
+      for request in requests.take_all() { obey(edit world, request.unseen()) }
     }
 
     last_frame = now else last_frame
@@ -73,7 +77,7 @@ fn until_hidden() -> F64? {
 fn show_frame(edit world: World, canvas: HTMLCanvasElement, seconds: F32) {
   graphics.resize_to_display(canvas)
   world.resize(F32(max(canvas.width, 1)) / F32(max(canvas.height, 1)))
-  for request in controls.take_requests() { obey(edit world, request) }
+  for request in requests.take_all() { obey(edit world, request) }
   world.step(seconds, controls.pace)
   @figures = Report(world.diary.present)
   @caption = world.caption()
@@ -82,7 +86,7 @@ fn show_frame(edit world: World, canvas: HTMLCanvasElement, seconds: F32) {
 
 fn obey(edit world: World, request: Request) {
   if request is :undo(false) and world.can_undo() and world.diary.undo_drops_a_page() {
-    controls.ask_to_undo(world.diary.undos[world.diary.undos.size - 1].days)
+    questions.ask_to_undo(world.diary.undos[world.diary.undos.size - 1].days)
   }
 
   world.obey(request, controls.tool)
@@ -118,7 +122,7 @@ view Page() {
       </div>
     </div>
     if @entries is some(entries) {
-      <Timeline entries={entries} on.request={controls.ask(value)}/>
+      <Timeline entries={entries} on.request={requests.ask(value)}/>
     } else if @figures is some(shown) {
       <Notebook shown={shown}/>
     }
