@@ -37,7 +37,7 @@ fn Desk.take_step(edit self, step: Step) -> Bool {
       @buttons ^= button.bit
       if before == 0 {
         @worker = if was_clear and button == :left { :left_button } else { none }
-        @viewer.frame([@viewer.pointing.press(event)])
+        @viewer.frame(@viewer.pointing.press(event))
       } else if @buttons == 0 {
         @viewer.frame(@viewer.pointing.lift(event))
         return @worker.take() is not none

@@ -170,3 +170,21 @@ test "a press ends a stroke whose own end was never heard" {
   viewer.lift(:left_button, vec2(500, 300))
   expect viewer.world.diary.undos.size == 2 and not viewer.pointing.is_down()
 }
+
+test "the keys wait for a pointer's drag to end, and give way to any other pointer" {
+  var viewer = Viewer(:raise, Diary.of_new_mountain(1))
+  space = KeyEvent { key: " ", target_is_self: true }
+  viewer.press(:left_button, vec2(400, 300))
+  expect viewer.pointing.press_key(space) is none and viewer.pointing.crosshair is none
+  viewer.lift(:left_button, vec2(400, 300))
+  viewer.frame(viewer.pointing.press_key(space) else panic("no pointer is down"))
+  expect viewer.world.diary.is_changing and viewer.pointing.is_down()
+
+  if each(true, false) {
+    viewer.move_with(:left_button, vec2(400, 300), 0)
+  } else {
+    viewer.press(:right_button, vec2(400, 300))
+  }
+
+  expect not viewer.world.diary.is_changing and viewer.pointing.crosshair is none
+}

@@ -1,16 +1,22 @@
-// What the mouse, the fingers and the wheel ask of the world. One pointer uses the tool. A second
-// finger, another button or the wheel moves the lens instead.
+// What the mouse, the fingers, the wheel and the crosshair ask of the world. One pointer uses the
+// tool. A second finger, another button or the wheel moves the lens instead.
 import shading { Vec2, vec2 }
 import extra/gestures
+import ./crosshair { Crosshair }
 import ./picture/lens { Slide }
 import ./world { Request }
 
 const drag_pixels = 40.0
-const left_alone = 1
+
+// A browser gives the buttons that are held as bits: 1 for the left, 2 for the right, and so on.
+const no_buttons = 0
+const only_the_left_button = 1
 
 // `is_pinch` is whether the latest press joined another, and `has_chord` whether two buttons have
-// been held together since.
+// been held together since. There's only one hand, so there's no `crosshair` while any of the
+// `pointers` is down.
 pub type Pointing {
+  pub readonly crosshair: Crosshair? = none,
   pointers: gestures.Pointers,
   sweep: Sweep = Sweep {},
   is_pinch: Bool = false,
@@ -32,32 +38,49 @@ fn Sweep.is_drag(self) -> Bool {
 
 pub fn Pointing.new() -> Pointing { Pointing { pointers: gestures.Pointers() } }
 
-pub fn Pointing.is_down(self) -> Bool { @pointers.count() > 0 }
+pub fn Pointing.is_down(self) -> Bool { @pointers.count() > 0 or @crosshair?.is_down() == true }
 
-pub fn Pointing.press(edit self, event: PointerEvent) -> Request {
-  @pointers.press(event)
-  (@sweep, @is_pinch, @has_chord) = (Sweep {}, @pointers.count() > 1, false)
-  if event.button != 0 or @pointers.count() != 1 { return :leave }
-  pointer = in_window(event.x, event.y, event)
-  if event.touch { :touch(pointer) } else { :press(pointer) }
+// Why a drag ends with no release. A pointer that's `joined` by another finger or button can still
+// move the picture. One that's `lost` is forgotten, and so is everything once the viewer has turned
+// `away` from the tab, the window or the crosshair.
+pub type Cutoff = joined | lost(PointerEvent) | away
+
+// A stroke keeps what it has done, a spring stays where it is, and nobody is called.
+pub fn Pointing.cut_off(edit self, cause: Cutoff) -> List<Request> {
+  match cause {
+    :joined => {}
+    :lost(event) => @pointers.cancel(event)
+    :away => self = Pointing()
+  }
+
+  [:leave]
 }
 
-// `buttons` has a bit for each of the pointer's buttons that's held, as the browser gives them.
+pub fn Pointing.press(edit self, event: PointerEvent) -> List<Request> {
+  stopped = @stop_steering()
+  @pointers.press(event)
+  (@sweep, @is_pinch, @has_chord) = (Sweep {}, @pointers.count() > 1, false)
+  if event.button != 0 or @pointers.count() != 1 { return stopped + @cut_off(:joined) }
+  pointer = in_window(event.x, event.y, event)
+  stopped + [if event.touch { Request.touch(pointer) } else { Request.press(pointer) }]
+}
+
 pub fn Pointing.move(edit self, event: PointerEvent, buttons: Int) -> List<Request> {
   point = Request.point(in_window(event.x, event.y, event))
   count = @pointers.count()
-  if count == 0 { return [point] }
-  if event.touch or buttons == left_alone { return @drag(event, point) }
+  if count == 0 { return @stop_steering() + [point] }
+  if event.touch or buttons == only_the_left_button { return @drag(event, point) }
 
-  // If it was down, it has been let go where the page couldn't hear.
-  if buttons == 0 {
-    @pointers.cancel(event)
-    return if @pointers.count() < count { [:leave, point] } else { [] }
+  // If it was down, it has been let go where the page couldn't hear. If not, it's only hovering
+  // while a finger drags.
+  if buttons == no_buttons {
+    ending = @cut_off(:lost(event))
+    return if @pointers.count() < count { ending + [point] } else { [] }
   }
 
   // A second button comes as a move, and not as a press.
   if buttons.count_ones() > 1 { @has_chord = true }
-  [Request.leave] + @drag(event, point)
+  @cut_off(:joined) + @drag(event, point)
 }
 
 fn Pointing.drag(edit self, event: PointerEvent, point: Request) -> List<Request> {
@@ -74,9 +97,22 @@ pub fn Pointing.lift(edit self, event: PointerEvent) -> List<Request> {
   if is_tap { [:release, :tap(in_window(event.x, event.y, event))] } else { [:release] }
 }
 
-pub fn Pointing.cancel(edit self, event: PointerEvent) -> Request {
-  @pointers.cancel(event)
-  :leave
+// This is none for a key that isn't the crosshair's, and for any key until a pointer's drag ends.
+pub fn Pointing.press_key(edit self, event: KeyEvent) -> List<Request>? {
+  if @pointers.count() > 0 { return none }
+  var steered = @crosshair else Crosshair()
+  asked = try steered.press(event)
+  @crosshair = steered
+  asked
+}
+
+pub fn Pointing.lift_key(edit self, event: KeyEvent) -> List<Request> {
+  if edit @crosshair is some(steered) { steered.lift(event) } else { [] }
+}
+
+// The crosshair goes when the picture loses the focus, and gives way to any other pointer.
+pub fn Pointing.stop_steering(edit self) -> List<Request> {
+  if @crosshair is none { [] } else { @cut_off(:away) }
 }
 
 pub fn wheel(event: PointerEvent) -> Request {

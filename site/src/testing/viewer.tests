@@ -40,8 +40,8 @@ pub fn Viewer.wait(edit self, frames: Int) {
 }
 
 pub fn Viewer.press(edit self, pointer: Pointer, pixel: Vec2) {
-  request = @pointing.press(event_of(pointer, pixel))
-  @frame([request])
+  requests = @pointing.press(event_of(pointer, pixel))
+  @frame(requests)
 }
 
 pub fn Viewer.move(edit self, pointer: Pointer, pixel: Vec2) {
@@ -59,8 +59,8 @@ pub fn Viewer.lift(edit self, pointer: Pointer, pixel: Vec2) {
 }
 
 pub fn Viewer.cancel(edit self, pointer: Pointer, pixel: Vec2) {
-  request = @pointing.cancel(event_of(pointer, pixel))
-  @frame([request])
+  requests = @pointing.cut_off(:lost(event_of(pointer, pixel)))
+  @frame(requests)
 }
 
 pub fn Viewer.drag(edit self, pointer: Pointer, from: Vec2, to: Vec2) {
