@@ -85,8 +85,8 @@ fn show_frame(edit world: World, canvas: HTMLCanvasElement, seconds: F32) {
 }
 
 fn obey(edit world: World, request: Request) {
-  if request is :undo(false) and world.can_undo() and world.diary.undo_drops_a_page() {
-    questions.ask_to_undo(world.diary.undos[world.diary.undos.size - 1].days)
+  if request is :undo(false) and world.day_to_ask_about() is some(day) {
+    questions.ask_to_undo(day)
   }
 
   world.obey(request, controls.tool)

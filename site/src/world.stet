@@ -52,13 +52,13 @@ pub type Request =
   | carry_on
   | close_diary
 
+fn Request.uses_the_tool(self) -> Bool {
+  self is :point(_) | :press(_) | :touch(_) | :release | :tap(_)
+}
+
 // What a request comes to while there's no picture. The toolbar still works, but the hand lets go.
 pub fn Request.unseen(self) -> Request {
-  if self is :point(_) | :press(_) | :touch(_) | :release | :tap(_) | :slide(_) | :pan(_) {
-    :leave
-  } else {
-    self
-  }
+  if @uses_the_tool() or self is :slide(_) | :pan(_) { :leave } else { self }
 }
 
 // `clock` is the seconds that the page has shown it. The lens glides to `wanted_zoom`, if there is
@@ -106,8 +106,8 @@ pub fn World.obey(edit self, request: Request, tool: Tool) {
   // Undo never drops a page without leave.
   claim if request is :undo(false) { @diary.pages.size == old @diary.pages.size }
 
+  if @open_page is not none and request.uses_the_tool() { return }
   match request {
-    :point(_) | :press(_) | :touch(_) | :release | :tap(_) if @open_page is not none => {}
     :point(pointer) => @hand.point(pointer)
     :press(pointer) | :touch(pointer) => {
       // The end of the last drag may never have been heard.
@@ -129,7 +129,7 @@ pub fn World.obey(edit self, request: Request, tool: Tool) {
       self = World { diary: @diary, lens: @lens, wanted_zoom: 1 }
     }
     :undo(may_drop_pages) => {
-      if @can_undo() and (may_drop_pages or not @diary.undo_drops_a_page()) { @diary.undo() }
+      if @can_undo() and (may_drop_pages or @day_to_ask_about() is none) { @diary.undo() }
     }
     :open_diary => {
       @let_go()
@@ -143,6 +143,11 @@ pub fn World.obey(edit self, request: Request, tool: Tool) {
 
 pub fn World.can_undo(self) -> Bool {
   @open_page is none and @hand.is_empty() and not @diary.undos.is_empty()
+}
+
+// Undo has to ask first if it would drop a page. This is then the day that it would go back to.
+pub fn World.day_to_ask_about(self) -> Int? {
+  if @can_undo() and @diary.undo_drops_a_page() { @diary.undos.last()?.days } else { none }
 }
 
 fn World.let_go(edit self) {
