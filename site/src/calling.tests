@@ -1,5 +1,4 @@
-// How the viewer calls an animal, and which drags call nobody. life/call.tests has what it then
-// does.
+// How the viewer calls an animal, and which drags call nobody. life/call.tests has where it goes.
 import shading { Vec2, vec2 }
 import test_tabs { BrowserTab, css, open_tab, wait }
 import ./diary/save_file { save_before_calls }

@@ -2,7 +2,7 @@
 import shading { vec2 }
 import ./life/mountain { in_meters }
 import ./picture/animals { painted }
-import ./testing/pixels { on_spring, pointer_at, window }
+import ./testing/pixels { in_window, on_spring, pointer_at, window }
 import ./testing/viewer { Pointer, Viewer, flick }
 import ./world { Tool, World }
 
@@ -47,12 +47,12 @@ test "a press on any part of an animal, as it's painted, takes it, and the ring 
 
 test "the ring stays on what's pressed, though an animal walks out from under the pointer" {
   var diary = Diary.of_new_mountain(3), hand = Hand()
-  (lens, at) = (Lens(16.0 / 9), diary.present.herds[3].members[0].gait.at)
-  hand.point(lens.to_window(lens.standing(diary.present.ground.soil, at) - vec2(0, 1.5)))
-  hand.press(none, diary.present, lens)
+  shown = in_window(diary)
+  hand.point(pointer_at(shown, diary.present.herds[3].members[0].gait.at, above: 1.5))
+  hand.press(none, diary.present, shown.lens)
   diary.pass(3)
   expect hand.grip is :pressed(:animal(id))
-    and (hand.ring_x(diary.present, lens) - diary.present.vicuna(id).gait.at.x).abs() < 0.01
+    and (hand.ring_x(diary.present, shown.lens) - diary.present.vicuna(id).gait.at.x).abs() < 0.01
 }
 
 fn height_at(world: World, at: Vec2) -> Int {

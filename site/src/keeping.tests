@@ -1,4 +1,4 @@
-// When a lone tab saves, what it opens, and what it says if it can't.
+// When a tab saves, what it opens, and what it says if it can't. tabs.tests has several at once.
 import shading { vec2 }
 import test_tabs { open_tab, wait }
 import ./diary/save_file { forged_save }
@@ -8,7 +8,7 @@ import ./testing/page {
 }
 import ./testing/pixels { on_spring, window }
 import ./testing/saves { damaged, fingerprint, holds, save_of, stored, stored_bytes, unsaved }
-import ./testing/scenes { are_the_same, three_pages }
+import ./testing/scenes { are_the_same }
 
 with test_tabs
 
@@ -45,26 +45,6 @@ test "each sunrise, change and going back is saved, and a reload opens there wit
   stroke(tab)
   hurry(tab, 8s)
   expect stored(tab).pages.map(page => page.yesterday?.is_changed) == [none, false, true]
-}
-
-test "a new mountain is saved with one page, and a tab with the old one leaves it alone" {
-  set_time_limit(8m)
-  old_mountain = save_of(three_pages(1))
-  (first, second) = (open_page(saved: old_mountain, has_gpu: false), open_tab("/"))
-  wait(200ms)
-  start_over(second)
-  new_mountain = stored_bytes(second)
-  expect stored(second).pages.size == 1
-  expect are_the_same(stored(second).pages[0].value, stored(second).present)
-
-  hide_and_show(first)
-  expect holds(first, new_mountain)
-
-  // They're both hidden at once.
-  first.hide()
-  second.hide()
-  wait(200ms)
-  expect holds(first, new_mountain)
 }
 
 test "with storage full the page says so and carries on, and the last good save is kept" {

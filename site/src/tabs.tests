@@ -10,7 +10,7 @@ import ./testing/page {
 }
 import ./testing/pixels { in_window, on_place, on_spring }
 import ./testing/saves { behind, holds, save_of, stored, stored_bytes, unsaved }
-import ./testing/scenes { first_mountain, near_spot }
+import ./testing/scenes { are_the_same, first_mountain, near_spot, three_pages }
 
 with test_tabs
 
@@ -235,4 +235,24 @@ fn put_behind(tab: BrowserTab, other: BrowserTab) -> List<u8> {
   wait(200ms)
   expect tab.is_visible(behind) and stored(tab).present.time == stored(tab).pages[0].time
   stored_bytes(other)
+}
+
+test "a new mountain is saved with one page, and a tab with the old one leaves it alone" {
+  set_time_limit(8m)
+  old_mountain = save_of(three_pages(1))
+  (first, second) = (open_page(saved: old_mountain, has_gpu: false), open_tab("/"))
+  wait(200ms)
+  start_over(second)
+  new_mountain = stored_bytes(second)
+  expect stored(second).pages.size == 1
+  expect are_the_same(stored(second).pages[0].value, stored(second).present)
+
+  hide_and_show(first)
+  expect holds(first, new_mountain)
+
+  // They're both hidden at once.
+  first.hide()
+  second.hide()
+  wait(200ms)
+  expect holds(first, new_mountain)
 }

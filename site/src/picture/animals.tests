@@ -1,5 +1,4 @@
-// Who can be seen where, going by what the shader paints. These are models for the tests of
-// picking.
+// Who can be seen where, going by what the shader paints. The tests of picking compare with these.
 import ../life/pasture { VicunaId }
 
 // The family that the shader paints last at a point of the picture, for each point of a fine grid
