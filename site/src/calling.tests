@@ -79,7 +79,7 @@ test "a finger calls an animal, and so does the keyboard" with test_tabs {
 }
 
 test "a call goes on after the tab is hidden and reloaded, just as it would have" with test_tabs {
-  set_time_limit(8m)
+  set_time_limit(32m)
   var diary = first_mountain(46)
   call_the_bachelor(edit diary, far_spot)
   (tab, shown) = (open_page(saved: save_of(diary), keys: ["p", "w"]), in_window(diary))

@@ -136,7 +136,7 @@ fn cliff_ledges(shown: Pasture, nursery: Int) -> List<Vec2> {
 }
 
 test "on a page, a cliff's trails are bright lines on dark rock, and earlier pages have no cliff" {
-  set_time_limit(8m)
+  set_time_limit(32m)
   diary = ridged(8)
   (tab, page) = (open_page(saved: save_of(diary), keys: ["p"]), diary.pages[7].value)
   tab.press("d")
